@@ -1,0 +1,102 @@
+// The graph as far as the walkers have reported it. Where two reports differ, the later one wins.
+
+// What a move costs or a walker can spend, in any unit. The limit keeps a route's total exact.
+pub type Cost = Int where 0 <= it <= 0xffff_ffff
+
+// An exit as a walker sees it. Its name only has to be unique at its own node.
+pub data Exit { name: Text, cost: Cost }
+
+// Positions in Atlas.nodes and Atlas.edges, which only grow.
+pub type NodeId = Size
+pub type EdgeId = Size
+
+// An exit is gone if the latest report of its node left it out.
+pub type End = untried | leads_to(NodeId) | blocked | gone
+
+// All that's known of one exit. A two-way passage is two edges.
+pub data Edge { from: NodeId, name: Text, cost: Cost, end: End }
+
+pub data Node { name: Text, exits: Map<Text, EdgeId> = Map(), entrances: List<EdgeId> = [] }
+
+pub type Atlas {
+  pub readonly nodes: List<Node> = [],
+  pub readonly edges: List<Edge> = [],
+  pub readonly untried: Set<EdgeId> = Set(),
+  ids: Map<Text, NodeId> = Map(),
+}
+
+// What some changes to an atlas mean for the routes across it.
+pub data News {
+  // The edges that may give a cheaper route than before.
+  shortcuts: List<EdgeId> = [],
+  // Whether a route that was good may now be broken, or cost more.
+  has_setback: Bool = false,
+}
+
+pub fn Atlas.new() -> Atlas { Atlas {} }
+
+pub fn Atlas.find_edge(self, node: Str, exit: Str) -> EdgeId? {
+  @nodes[try @ids.get(node)].exits.get(exit)
+}
+
+// Whether something has been discovered, and all of its exits have been tried.
+pub fn Atlas.is_complete(self) -> Bool { not @nodes.is_empty() and @untried.is_empty() }
+
+// Records a node with all of its exits, whose names have to differ.
+pub fn Atlas.record(edit self, name: Str, exits: [Exit], edit news: News) -> NodeId {
+  node = @ids.get(name) else { @add_node(name) }
+  for exit in exits { @record_exit(node, exit, edit news) }
+  if @nodes[node].exits.size > exits.size {
+    seen = Set.of(exits.map(exit => exit.name))
+    for id in @nodes[node].exits.values() {
+      if not seen.has(@edges[id].name) { @set_end(id, :gone, edit news) }
+    }
+  }
+
+  node
+}
+
+fn Atlas.add_node(edit self, name: Str) -> NodeId {
+  node = @nodes.size
+  @nodes.push(Node { name })
+  @ids[name] = node
+  node
+}
+
+fn Atlas.record_exit(edit self, node: NodeId, exit: Exit, edit news: News) {
+  if @nodes[node].exits.get(exit.name) is some(id) {
+    if @edges[id].end is :gone { @set_end(id, :untried, edit news) }
+    @set_cost(id, exit.cost, edit news)
+  } else {
+    id = @edges.size
+    @edges.push(Edge { from: node, name: exit.name, cost: exit.cost, end: :untried })
+    @nodes[node].exits[exit.name] = id
+    @untried.add(id)
+  }
+}
+
+fn Atlas.set_cost(edit self, id: EdgeId, cost: Cost, edit news: News) {
+  edit edge = @edges[id]
+  if edge.end is :leads_to(_) {
+    if cost > edge.cost { news.has_setback = true }
+    if cost < edge.cost { news.shortcuts.push(id) }
+  }
+
+  edge.cost = cost
+}
+
+pub fn Atlas.set_end(edit self, id: EdgeId, end: End, edit news: News) {
+  if @edges[id].end == end { return }
+  if @edges[id].end is :leads_to(node) {
+    @nodes[node].entrances.retain(entrance => entrance != id)
+    news.has_setback = true
+  }
+
+  if end is :leads_to(node) {
+    @nodes[node].entrances.push(id)
+    news.shortcuts.push(id)
+  }
+
+  if end is :untried { @untried.add(id) } else { @untried.swap_remove(id) }
+  @edges[id].end = end
+}
