@@ -1,0 +1,29 @@
+// From the dock, edge 0 leads up to the hall, and edge 1 is the hall's way down. The hall's east
+// exit, edge 2, is untried.
+fn dock_and_hall(back: Str?) -> Chart {
+  var chart = Chart.new()
+  _ = chart.add_home("dock", [Exit { name: "up", cost: 3 }])
+  exits = [Exit { name: "down", cost: 3 }, Exit { name: "east", cost: 5 }]
+  _ = chart.record_move(0, "hall", exits, back)
+  chart
+}
+
+test "an edge needs enough charge to get home afterward" {
+  chart = dock_and_hall("down")
+  expect chart.charge_needed(0, 0) == 6 and chart.charge_needed(0, 1) == 3
+  expect chart.charge_needed(0, 2) == 13 and chart.range_needed(0, 2) == 16
+}
+
+test "a known edge with no way back can't be taken, but a walker beyond it may go on" {
+  chart = dock_and_hall(none)
+  expect chart.charge_needed(0, 0) is none
+  expect chart.charge_needed(0, 2) == 5 and chart.range_needed(0, 2) is none
+}
+
+test "each home has its own ways" {
+  var chart = dock_and_hall("down")
+  shed = chart.add_home("shed", [Exit { name: "west", cost: 5 }])
+  expect chart.way_home(shed, 0) is none
+  _ = chart.record_move(2, "shed", [Exit { name: "west", cost: 5 }], "west")
+  expect chart.way_home(shed, 0)?.cost == 8 and chart.way_home(shed, 1)?.cost == 5
+}
