@@ -1,0 +1,54 @@
+// Finds the nearest untried exit that a walker can afford, and the route to it.
+
+import ./atlas { EdgeId, NodeId }
+import ./chart { Chart }
+
+// `distance` is the cost from the start of this leg to the end of the route.
+pub data Leg { edge: EdgeId, distance: Int }
+
+// The route ends at the target's node. Its next leg is the last in the list.
+pub data Plan { target: EdgeId, route: List<Leg> }
+
+pub data Start { node: NodeId, charge: Int, home: NodeId }
+
+type Reached { distance: Int, edge: EdgeId? }
+type Queued { distance: Int, node: NodeId }
+
+// Ties go to the node that was discovered last, which keeps a walker in the area it was exploring.
+fn is_nearer(a: Queued, b: Queued) -> Bool { (a.distance, b.node) < (b.distance, a.node) }
+
+// Dijkstra's algorithm, over just the edges that the walker could afford when it got to them.
+pub fn find_plan(chart: Chart, start: Start, taken: Set<EdgeId>) -> Plan? {
+  var reached = Map.of_pairs([(start.node, Reached { distance: 0, edge: none })])
+  var queue = Heap.of([Queued { distance: 0, node: start.node }], is_nearer)
+  while queue.pop(is_nearer) is some(next) {
+    if next.distance > reached[next.node].distance { continue }
+
+    for _, id in chart.atlas.nodes[next.node].exits {
+      needed = chart.charge_needed(start.home, id) else continue
+      if needed > start.charge - next.distance { continue }
+
+      edge = chart.atlas.edges[id]
+      if edge.end is :leads_to(node) {
+        distance = next.distance + edge.cost
+        if reached.get(node) is some(known) and known.distance <= distance { continue }
+        reached[node] = Reached { distance, edge: id }
+        queue.push(Queued { distance, node }, is_nearer)
+      } else if not taken.has(id) {
+        return Plan { target: id, route: route_to(chart, reached, next.node) }
+      }
+    }
+  }
+
+  none
+}
+
+fn route_to(chart: Chart, reached: Map<NodeId, Reached>, goal: NodeId) -> List<Leg> {
+  var route = List<Leg>(), node = goal
+  while reached[node].edge is some(edge) {
+    node = chart.atlas.edges[edge].from
+    route.push(Leg { edge, distance: reached[goal].distance - reached[node].distance })
+  }
+
+  route
+}

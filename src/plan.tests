@@ -1,0 +1,34 @@
+import ./atlas { Exit }
+
+fn exit(name: Str, cost: Int) -> Exit { Exit { name, cost } }
+
+// A corridor of three nodes, with the walker at the far end and its home at the other.
+//
+//     dock --2-- hall --3-- attic
+//      | 1        | 4
+//   edge 1     edge 4
+fn corridor() -> Chart {
+  var chart = Chart.new()
+  _ = chart.add_home("dock", [exit("up", 2), exit("hatch", 1)])
+  _ = chart.record_move(0, "hall", [exit("down", 2), exit("up", 3), exit("door", 4)], "down")
+  _ = chart.record_move(3, "attic", [exit("down", 3)], "down")
+  chart
+}
+
+fn from_attic(charge: Int, taken: [EdgeId] = []) -> Plan? {
+  find_plan(corridor(), Start { node: 2, charge, home: 0 }, Set.of(taken))
+}
+
+test "the nearest exit is chosen if the charge just covers it and the way home" {
+  expect from_attic(13) == Plan { target: 4, route: [Leg { edge: 5, distance: 3 }] }
+}
+
+test "an exit that costs too much, or is taken, is passed over" {
+  route = [Leg { edge: 2, distance: 2 }, Leg { edge: 5, distance: 5 }]
+  expect from_attic(12) == Plan { target: 1, route }
+  expect from_attic(13, taken: [4]) == Plan { target: 1, route }
+}
+
+test "there's no plan if the charge covers no exit" {
+  expect from_attic(7) is not none and from_attic(6) is none
+}
