@@ -9,6 +9,17 @@ pub data Leg { edge: EdgeId, distance: Int }
 // The route ends at the target's node. Its next leg is the last in the list.
 pub data Plan { target: EdgeId, route: List<Leg> }
 
+pub fn Plan.next_edge(self) -> EdgeId { @route.last()?.edge else @target }
+
+// Whether the target is still untried, and the next leg is still known to lead somewhere.
+pub fn Plan.is_open(self, chart: Chart) -> Bool {
+  if @route.last() is some(leg) and chart.atlas.edges[leg.edge].end is not :leads_to(_) {
+    return false
+  }
+
+  chart.atlas.edges[@target].end is :untried
+}
+
 pub data Start { node: NodeId, charge: Int, home: NodeId }
 
 type Reached { distance: Int, edge: EdgeId? }

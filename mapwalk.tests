@@ -1,0 +1,59 @@
+fn exit(name: Str, cost: Cost) -> Exit { Exit { name, cost } }
+
+const dock: List<Exit> = [exit("north", 2), exit("east", 3)]
+const hall: List<Exit> = [exit("south", 2)]
+const shed: List<Exit> = [exit("west", 3)]
+
+test "a walker tries each exit, and recharges whenever it's home" {
+  var explorer = Explorer.new()
+  expect explorer.add_walker("ada", 6, "dock", dock) == :go("north")
+  expect explorer.next("ada") == :go("north")
+  expect explorer.arrive("ada", "hall", hall, back: "south") == :go("south")
+  expect explorer.arrive("ada", "dock", dock, back: "north") == :recharge
+  expect explorer.next("ada") == :recharge
+  expect explorer.recharged("ada") == :go("east") and not explorer.is_complete()
+  expect explorer.arrive("ada", "shed", shed, back: "west") == :go("west")
+  expect explorer.is_complete() and not explorer.is_finished()
+  expect explorer.arrive("ada", "dock", dock, back: "east") == :recharge
+  expect explorer.recharged("ada") == :wait and explorer.is_finished()
+}
+
+test "an exit that can be reached but not returned from is left alone" {
+  var explorer = Explorer.new()
+  expect explorer.add_walker("ada", 3, "dock", dock) == :wait
+  expect explorer.is_finished() and not explorer.is_complete()
+}
+
+test "each walker gets a different exit, and a spare one waits until there's more" {
+  var explorer = Explorer.new()
+  expect explorer.add_walker("ada", 20, "dock", dock) == :go("north")
+  expect explorer.add_walker("bo", 20, "dock", dock) == :go("east")
+  expect explorer.add_walker("cy", 20, "dock", dock) == :wait
+  fork = hall + [exit("left", 1), exit("right", 1)]
+  expect explorer.arrive("ada", "hall", fork, back: "south") == :go("left")
+  expect explorer.next("cy") == :go("north")
+  expect explorer.arrive("cy", "hall", fork, back: "south") == :go("right")
+}
+
+test "a home with no exits is complete at once" {
+  var explorer = Explorer.new()
+  expect not explorer.is_complete()
+  expect explorer.add_walker("ada", 0, "cell", []) == :wait and explorer.is_complete()
+}
+
+test "a refused call changes nothing" {
+  var explorer = Explorer.new()
+  explorer.add_walker("ada", 6, "dock", dock)
+  explorer.add_walker("bo", 0, "dock", dock)
+  before = copy explorer
+  expect explorer.add_walker("ada", 9, "shed", shed) fails :duplicate_walker("ada")
+  expect explorer.add_walker("cy", 9, "shed", shed + shed) fails :duplicate_exit("west")
+  expect explorer.arrive("cy", "hall", hall, "south") fails :unknown_walker("cy")
+  expect explorer.arrive("bo", "hall", hall, "south") fails :not_moving("bo")
+  expect explorer.arrive("ada", "hall", hall + hall, "south") fails :duplicate_exit("south")
+  expect explorer.arrive("ada", "hall", hall, "down") fails :unknown_exit("down")
+  expect explorer.recharged("ada") fails :still_moving("ada")
+  expect explorer.recharged("cy") fails :unknown_walker("cy")
+  expect explorer.next("cy") fails :unknown_walker("cy")
+  expect explorer == before
+}
