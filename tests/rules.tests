@@ -1,0 +1,105 @@
+// The rules in NOTES.md, checked from outside on generated worlds with two-way, truthful edges.
+
+import random
+import ./world { Passage, Robot, World, passage_of }
+
+// The true cost from a node to each one that it's connected to.
+fn distances(world: World, start: Int) -> Map<Int, Int> {
+  var costs = Map.of_pairs([(start, 0)]), has_changed = true
+  while has_changed {
+    has_changed = false
+    for passage in world.passages {
+      for (from, to) in [(passage.a, passage.b), (passage.b, passage.a)] {
+        cost = passage.cost + (costs.get(from) else continue)
+        if costs.get(to) is some(known) and known <= cost { continue }
+        costs[to] = cost
+        has_changed = true
+      }
+    }
+  }
+
+  costs
+}
+
+fn check_everyone_can_return(world: World, from_homes: [Map<Int, Int>]) {
+  for i, body in world.bodies {
+    expect from_homes[i][body.node] <= body.charge and body.order != :stranded
+  }
+}
+
+fn check_no_exit_is_shared(world: World) {
+  var being_tried = Set<Text>()
+  for body in world.bodies {
+    if body.order is :go(exit) and not world.walked.has(passage_of(exit)) {
+      expect being_tried.add(exit)
+    }
+  }
+}
+
+fn check_completeness(world: World) {
+  is_all_tried = world.seen.all(node => {
+    world.exits(node).all(exit => world.walked.has(passage_of(exit.name)))
+  })
+
+  expect world.explorer.is_complete() == (is_all_tried and not world.seen.is_empty())
+}
+
+// Everyone is home and charged, and a passage was walked just if someone could go to its far end
+// and come back.
+fn check_ending(world: World, from_homes: [Map<Int, Int>]) {
+  var in_range = Set<Int>()
+  for i, body in world.bodies {
+    expect body.node == body.robot.home and body.charge == body.robot.range
+    for number, passage in world.passages {
+      distance = from_homes[i].get(passage.a) else continue
+      nearer_end = min(distance, from_homes[i][passage.b])
+      if 2 * (nearer_end + passage.cost) <= body.robot.range { in_range.add(number) }
+    }
+  }
+
+  expect world.walked == in_range
+}
+
+fn explore(passages: [Passage], robots: [Robot], seed: Int) {
+  var world = World.of(passages, robots)
+  from_homes = robots.map(robot => distances(world, robot.home))
+  world.run(seed, now => {
+    check_everyone_can_return(now, from_homes)
+    check_no_exit_is_shared(now)
+    check_completeness(now)
+  })
+
+  check_ending(world, from_homes)
+}
+
+type Few = Int where 0 <= it < 6
+type Range = Int where 0 <= it <= 30
+
+test "the rules hold in small worlds" (ends: [(Few, Few, Few)], starts: [(Few, Range)], seed: Int) {
+  passages = ends.map(((a, b, cost)) => Passage { a, b, cost })
+  explore(passages, starts.map(((home, range)) => Robot { home, range }), seed)
+}
+
+test "the rules hold in long, winding worlds" {
+  seed = each(0..100)
+  var rng = random.new(seed)
+  var passages = List.filled_by(40, i => {
+    Passage { a: i + 1, b: rng.between(max(0, i - 3), i), cost: rng.below(5) }
+  })
+
+  for _ in 0..rng.below(15) {
+    passages.push(Passage { a: rng.below(41), b: rng.below(41), cost: rng.below(9) })
+  }
+
+  robots = List.filled_by(1 + rng.below(4), _ => {
+    Robot { home: 20 * rng.below(3), range: rng.below(80) }
+  })
+
+  explore(passages, robots, seed)
+}
+
+test "the largest costs and ranges are exact" {
+  most = 0xffff_ffff
+  passages = [Passage { a: 0, b: 1, cost: most / 2 }, Passage { a: 1, b: 2, cost: most }]
+  explore(passages, [Robot { home: 0, range: each(most, most - 2) }], 0)
+}

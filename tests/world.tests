@@ -1,0 +1,88 @@
+// A world with walkers in it, which obey an Explorer and take their turns in a random order. It
+// keeps its own account of where they've been and what they've spent.
+
+import mapwalk { Cost, Exit, Explorer, Order }
+import random
+
+// The exits of passage 7 are named "7a" at node a and "7b" at node b.
+pub data Passage { a: Int, b: Int, cost: Cost }
+
+pub data Robot { home: Int, range: Cost }
+
+// A robot is named for its position in the list.
+pub data Body { robot: Robot, node: Int, charge: Int, order: Order }
+
+pub data World {
+  passages: List<Passage>,
+  explorer: Explorer = Explorer.new(),
+  bodies: List<Body> = [],
+  seen: Set<Int> = Set(),
+  walked: Set<Int> = Set(),
+  moves: Int = 0,
+}
+
+pub fn World.of(passages: [Passage], robots: [Robot]) -> World {
+  var world = World { passages }
+  for i, robot in robots {
+    exits = world.exits(robot.home)
+    order = world.explorer.add_walker("{i}", robot.range, "{robot.home}", exits)
+    world.bodies.push(Body { robot, node: robot.home, charge: robot.range, order })
+    world.seen.add(robot.home)
+  }
+
+  world
+}
+
+pub fn World.exits(self, node: Int) -> List<Exit> {
+  var exits = List<Exit>()
+  for i, passage in @passages {
+    if passage.a == node { exits.push(Exit { name: "{i}a", cost: passage.cost }) }
+    if passage.b == node { exits.push(Exit { name: "{i}b", cost: passage.cost }) }
+  }
+
+  exits
+}
+
+pub fn passage_of(exit: Str) -> Int { exit[..exit.size - 1].to_int() else panic("not an exit") }
+
+// Gives robots turns until the explorer is finished, and calls `check` before each and at the end.
+pub fn World.run<E>(edit self, seed: Int, check: fn(World) fails E) {
+  var rng = random.new(seed), turns = 0
+  loop {
+    check(self)
+    if @explorer.is_finished() { return }
+    turns += 1
+    expect turns < 200_000
+    @take_turn(rng.below(@bodies.size))
+  }
+}
+
+fn World.take_turn(edit self, i: Int) {
+  @bodies[i].order = match copy @bodies[i].order {
+    :go(exit) => @walk(i, exit)
+    :recharge => {
+      expect @bodies[i].node == @bodies[i].robot.home
+      @bodies[i].charge = @bodies[i].robot.range
+      @explorer.recharged("{i}")
+    }
+    :wait | :stranded => @explorer.next("{i}")
+  }
+}
+
+fn World.walk(edit self, i: Int, exit: Str) -> Order {
+  number = passage_of(exit)
+  passage = @passages[number]
+  (from, to, back) = if exit.ends_with("a") {
+    (passage.a, passage.b, "{number}b")
+  } else {
+    (passage.b, passage.a, "{number}a")
+  }
+
+  expect @bodies[i].node == from
+  @bodies[i].node = to
+  @bodies[i].charge -= passage.cost
+  @seen.add(to)
+  @walked.add(number)
+  @moves += 1
+  @explorer.arrive("{i}", "{to}", @exits(to), back)
+}
