@@ -8,10 +8,15 @@ pub module
 
 import ./src/atlas
 import ./src/chart { Chart }
+import ./src/survey
 import ./src/team { Team }
 
 pub type Cost = atlas.Cost
 pub type Exit = atlas.Exit
+pub type Survey = survey.Survey
+pub type MappedExit = survey.MappedExit
+pub type ExitState = survey.ExitState
+pub type Reason = survey.Reason
 
 pub type Order =
   // Take the exit with this name, and then call `arrive`.
@@ -106,6 +111,9 @@ pub fn Explorer.is_complete(self) -> Bool { @chart.atlas.is_complete() }
 
 // Whether no walker has anything left to do, because each is resting at home or stranded.
 pub fn Explorer.is_finished(self) -> Bool { @team.is_finished(@chart) }
+
+// The map so far, with the reason that each remaining exit is unexplored.
+pub fn Explorer.map(self) -> Survey { survey.survey(@chart, @team) }
 
 fn check_exits(exits: [Exit], back: Str?) fails Problem {
   var names = Set<Text>()

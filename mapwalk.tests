@@ -57,3 +57,30 @@ test "a refused call changes nothing" {
   expect explorer.next("cy") fails :unknown_walker("cy")
   expect explorer == before
 }
+
+fn Explorer.state_of(self, node: Str, name: Str) -> ExitState? {
+  @map().exits.first_where(exit => exit.node == node and exit.name == name)?.state
+}
+
+test "the map says where each exit leads, or why it's unexplored" {
+  var explorer = Explorer.new()
+  explorer.add_walker("ada", 10, "dock", dock)
+  explorer.arrive("ada", "hall", hall + [exit("far", 4), exit("near", 3)], back: "south")
+  expect explorer.map() == Survey {
+    nodes: ["dock", "hall"],
+    exits: [
+      MappedExit { node: "dock", name: "north", cost: 2, state: :leads_to("hall") },
+      MappedExit { node: "dock", name: "east", cost: 3, state: :unexplored(:queued) },
+      MappedExit { node: "hall", name: "south", cost: 2, state: :leads_to("dock") },
+      MappedExit { node: "hall", name: "far", cost: 4, state: :unexplored(:out_of_range(12)) },
+      MappedExit { node: "hall", name: "near", cost: 3, state: :unexplored(:assigned("ada")) },
+    ],
+  }
+}
+
+test "a walker with the range that the map asks for is sent to the exit" {
+  var explorer = Explorer.new()
+  explorer.add_walker("ada", 3, "dock", dock)
+  expect explorer.state_of("dock", "north") == :unexplored(:out_of_range(4))
+  expect explorer.add_walker("bo", 4, "dock", dock) == :go("north")
+}

@@ -60,6 +60,34 @@ fn check_ending(world: World, from_homes: [Map<Int, Int>]) {
   expect world.walked == in_range
 }
 
+// The map has every exit that was seen, where it really leads, and a reason if it's unexplored.
+fn check_map(world: World, from_homes: [Map<Int, Int>]) {
+  map = world.explorer.map()
+  expect map.nodes == world.seen.map(node => "{node}")
+  expect map.exits.map(exit => (exit.node, exit.name, exit.cost))
+    == world.seen.keys().flat_map(node => {
+      world.exits(node).map(exit => ("{node}", exit.name, exit.cost))
+    })
+
+  for exit in map.exits {
+    passage = world.passages[passage_of(exit.name)]
+    (from, to) = if exit.name.ends_with("a") {
+      (passage.a, passage.b)
+    } else {
+      (passage.b, passage.a)
+    }
+
+    if world.walked.has(passage_of(exit.name)) {
+      expect exit.state == :leads_to("{to}")
+    } else {
+      // An unexplored shortcut may make the true range less than the known one, but never more.
+      nearest = from_homes.filter_map(costs => costs.get(from)).min() else panic("it was seen")
+      expect exit.state is :unexplored(:out_of_range(needed))
+        and needed >= 2 * (nearest + passage.cost)
+    }
+  }
+}
+
 fn explore(passages: [Passage], robots: [Robot], seed: Int) {
   var world = World.of(passages, robots)
   from_homes = robots.map(robot => distances(world, robot.home))
@@ -70,6 +98,7 @@ fn explore(passages: [Passage], robots: [Robot], seed: Int) {
   })
 
   check_ending(world, from_homes)
+  check_map(world, from_homes)
 }
 
 type Few = Int where 0 <= it < 6
