@@ -84,3 +84,20 @@ test "a walker with the range that the map asks for is sent to the exit" {
   expect explorer.state_of("dock", "north") == :unexplored(:out_of_range(4))
   expect explorer.add_walker("bo", 4, "dock", dock) == :go("north")
 }
+
+test "a walker takes over an exit from one that's farther from it" {
+  var explorer = Explorer.new()
+  fork = [exit("back", 1), exit("left", 1), exit("right", 1)]
+  explorer.add_walker("ada", 99, "dock", [exit("out", 1)])
+  explorer.arrive("ada", "hall", [exit("in", 1), exit("on", 1)], back: "in")
+  explorer.arrive("ada", "fork", fork, back: "back")
+  expect explorer.add_walker("bo", 99, "dock", [exit("out", 1)]) == :go("out")
+  expect explorer.state_of("fork", "right") == :unexplored(:assigned("bo"))
+
+  // From the closet, ada is no nearer than bo, and turns for home. That takes it past the exit.
+  expect explorer.arrive("ada", "closet", [exit("door", 1)], back: "door") == :go("door")
+  expect explorer.state_of("fork", "right") == :unexplored(:assigned("bo"))
+  expect explorer.arrive("ada", "fork", fork, back: "left") == :go("right")
+  expect explorer.state_of("fork", "right") == :unexplored(:assigned("ada"))
+  expect explorer.arrive("bo", "hall", [exit("in", 1), exit("on", 1)], back: "in") == :go("in")
+}

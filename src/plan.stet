@@ -11,6 +11,9 @@ pub data Plan { target: EdgeId, route: List<Leg> }
 
 pub fn Plan.next_edge(self) -> EdgeId { @route.last()?.edge else @target }
 
+// What's left to travel to the target's node.
+pub fn Plan.distance(self) -> Int { @route.last()?.distance else 0 }
+
 // Whether the target is still untried, and the next leg is still known to lead somewhere.
 pub fn Plan.is_open(self, chart: Chart) -> Bool {
   if @route.last() is some(leg) and chart.atlas.edges[leg.edge].end is not :leads_to(_) {
@@ -22,6 +25,14 @@ pub fn Plan.is_open(self, chart: Chart) -> Bool {
 
 pub data Start { node: NodeId, charge: Int, home: NodeId }
 
+// The exits that other walkers hold, and how far each holder still has to go.
+pub type Rivals = Map<EdgeId, Int>
+
+// A walker only takes over an exit if it's strictly nearer, so two can't pass one back and forth.
+pub fn can_win(rivals: Rivals, id: EdgeId, distance: Int) -> Bool {
+  if rivals.get(id) is some(theirs) { distance < theirs } else { true }
+}
+
 type Reached { distance: Int, edge: EdgeId? }
 type Queued { distance: Int, node: NodeId }
 
@@ -29,7 +40,7 @@ type Queued { distance: Int, node: NodeId }
 fn is_nearer(a: Queued, b: Queued) -> Bool { (a.distance, b.node) < (b.distance, a.node) }
 
 // Dijkstra's algorithm, over just the edges that the walker could afford when it got to them.
-pub fn find_plan(chart: Chart, start: Start, taken: Set<EdgeId>) -> Plan? {
+pub fn find_plan(chart: Chart, start: Start, rivals: Rivals) -> Plan? {
   var reached = Map.of_pairs([(start.node, Reached { distance: 0, edge: none })])
   var queue = Heap.of([Queued { distance: 0, node: start.node }], is_nearer)
   while queue.pop(is_nearer) is some(next) {
@@ -45,7 +56,7 @@ pub fn find_plan(chart: Chart, start: Start, taken: Set<EdgeId>) -> Plan? {
         if reached.get(node) is some(known) and known.distance <= distance { continue }
         reached[node] = Reached { distance, edge: id }
         queue.push(Queued { distance, node }, is_nearer)
-      } else if not taken.has(id) {
+      } else if can_win(rivals, id, next.distance) {
         return Plan { target: id, route: route_to(chart, reached, next.node) }
       }
     }

@@ -15,20 +15,24 @@ fn corridor() -> Chart {
   chart
 }
 
-fn from_attic(charge: Int, taken: [EdgeId] = []) -> Plan? {
-  find_plan(corridor(), Start { node: 2, charge, home: 0 }, Set.of(taken))
+fn from_attic(charge: Int, rivals: [(EdgeId, Int)] = []) -> Plan? {
+  find_plan(corridor(), Start { node: 2, charge, home: 0 }, Map.of_pairs(rivals))
 }
 
 test "the nearest exit is chosen if the charge just covers it and the way home" {
   expect from_attic(13) == Plan { target: 4, route: [Leg { edge: 5, distance: 3 }] }
 }
 
-test "an exit that costs too much, or is taken, is passed over" {
+test "an exit that costs too much, or whose holder is as near, is passed over" {
   route = [Leg { edge: 2, distance: 2 }, Leg { edge: 5, distance: 5 }]
   expect from_attic(12) == Plan { target: 1, route }
-  expect from_attic(13, taken: [4]) == Plan { target: 1, route }
+  expect from_attic(13, rivals: [(4, 3)]) == Plan { target: 1, route }
 }
 
 test "there's no plan if the charge covers no exit" {
   expect from_attic(7) is not none and from_attic(6) is none
+}
+
+test "an exit is taken over from a holder that's farther away" {
+  expect from_attic(13, rivals: [(4, 4)]) == from_attic(13)
 }

@@ -1,8 +1,8 @@
 // Shares the untried exits out among the walkers. Only this module can change a walker's task.
 
-import ./atlas { Cost, EdgeId, NodeId }
+import ./atlas { Cost, NodeId }
 import ./chart { Chart }
-import ./plan { Start, find_plan }
+import ./plan { Rivals, Start, can_win, find_plan }
 import ./walker { Task, Walker }
 
 pub type Team { pub readonly walkers: Map<Text, Walker> }
@@ -19,29 +19,61 @@ pub fn Team.stop_at(edit self, name: Str, node: NodeId, charge: Cost) {
 
 // Starts a walker's next move, unless it's already moving, has to recharge or has nothing to do.
 pub fn Team.direct(edit self, chart: Chart, name: Str) {
-  edit walker = @walkers[name]
+  walker = @walkers[name]
   if walker.move is not none { return }
 
   // Recharging may take long, so the walker leaves its exit to the others.
   if walker.needs_recharge() {
-    walker.task = :idle
+    @walkers[name].task = :idle
     return
   }
 
-  if not walker.is_on_course(chart) {
-    walker.task = :idle
+  if not walker.is_on_course(chart) or @is_passing_work(chart, walker) {
+    @walkers[name].task = :idle
     @assign(name, @choose_task(chart, @walkers[name]))
   }
 
   if @walkers[name].is_on_course(chart) { @walkers[name].set_out(chart) }
 }
 
-fn Team.assign(edit self, name: Str, take task: Task) { @walkers[name].task = task }
+// On its way home, a walker only looks at the exits that it passes, since a search at every step
+// would cost far more and seldom find anything.
+fn Team.is_passing_work(self, chart: Chart, walker: Walker) -> Bool {
+  walker.task is :returning and chart.atlas.nodes[walker.node].exits.any((_, id) => {
+    chart.atlas.edges[id].end is :untried
+      and walker.can_take(chart, id)
+      and can_win(@rivals(), id, 0)
+  })
+}
+
+// A walker that loses its exit here chooses a new task when it next reports.
+fn Team.assign(edit self, name: Str, take task: Task) {
+  if task is :approaching(plan) {
+    for _, edit other in @walkers {
+      if other.target() == plan.target { other.task = :idle }
+    }
+  }
+
+  @walkers[name].task = task
+}
+
+// Nobody can be nearer than 0, so a walker that's going through an exit keeps it.
+fn Team.rivals(self) -> Rivals {
+  var rivals = Rivals()
+  for _, walker in @walkers {
+    match walker.task {
+      :approaching(plan) => rivals[plan.target] = plan.distance()
+      :trying(id) => rivals[id] = 0
+      :idle | :returning => {}
+    }
+  }
+
+  rivals
+}
 
 fn Team.choose_task(self, chart: Chart, walker: Walker) -> Task {
-  taken = Set<EdgeId>.of(@walkers.filter_map((_, other) => other.target()))
   start = Start { node: walker.node, charge: walker.charge, home: walker.home }
-  if find_plan(chart, start, taken) is some(plan) { return :approaching(plan) }
+  if find_plan(chart, start, @rivals()) is some(plan) { return :approaching(plan) }
   if walker.node != walker.home and walker.can_get_home(chart) { :returning } else { :idle }
 }
 

@@ -35,7 +35,7 @@ pub fn Walker.can_get_home(self, chart: Chart) -> Bool {
   chart.way_home(@home, @node) is some(way) and way.cost <= @charge
 }
 
-fn Walker.can_take(self, chart: Chart, id: EdgeId) -> Bool {
+pub fn Walker.can_take(self, chart: Chart, id: EdgeId) -> Bool {
   chart.atlas.edges[id].from == @node
     and chart.charge_needed(@home, id) is some(needed)
     and needed <= @charge

@@ -18,7 +18,6 @@ pub data World {
   bodies: List<Body> = [],
   seen: Set<Int> = Set(),
   walked: Set<Int> = Set(),
-  moves: Int = 0,
 }
 
 pub fn World.of(passages: [Passage], robots: [Robot]) -> World {
@@ -57,6 +56,17 @@ pub fn World.run<E>(edit self, seed: Int, check: fn(World) fails E) {
   }
 }
 
+// Gives each robot a turn in every round, and returns how many rounds it took to finish.
+pub fn World.run_in_rounds(edit self) -> Int {
+  var rounds = 0
+  while not @explorer.is_finished() {
+    for i in 0..@bodies.size { @take_turn(i) }
+    rounds += 1
+  }
+
+  rounds
+}
+
 fn World.take_turn(edit self, i: Int) {
   @bodies[i].order = match copy @bodies[i].order {
     :go(exit) => @walk(i, exit)
@@ -83,6 +93,5 @@ fn World.walk(edit self, i: Int, exit: Str) -> Order {
   @bodies[i].charge -= passage.cost
   @seen.add(to)
   @walked.add(number)
-  @moves += 1
   @explorer.arrive("{i}", "{to}", @exits(to), back)
 }
