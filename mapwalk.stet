@@ -19,7 +19,7 @@ pub type ExitState = survey.ExitState
 pub type Reason = survey.Reason
 
 pub type Order =
-  // Take the exit with this name, and then call `arrive`.
+  // Take the exit with this name, and then call `arrive` or `blocked`.
   | go(Text)
   // Recharge here, at home, and then call `recharged`.
   | recharge
@@ -89,7 +89,30 @@ pub fn Explorer.arrive(
   @direct(name)
 }
 
-// Reports that a walker has its full range again.
+// Reports that a walker couldn't get through the exit that it was told to take, and is back where
+// it set out from. The exit counts as tried, and nobody is sent through it until `unblock`.
+pub fn Explorer.blocked(edit self, name: Str) -> ignorable Order fails Problem {
+  walker = @team.walkers.get(name) else fail :unknown_walker(name)
+  move = walker.move else fail :not_moving(name)
+
+  @chart.block(move.edge)
+  @team.stop_at(name, walker.node, walker.charge)
+  @direct(name)
+}
+
+// Has a blocked exit tried again. It does nothing to an exit that isn't blocked.
+pub fn Explorer.unblock(edit self, node: Str, exit: Str) fails Problem {
+  @chart.unblock(@chart.atlas.find_edge(node, exit) else fail :unknown_exit(exit))
+}
+
+// Takes a walker off the team, wherever it is, and leaves its exit to the others.
+pub fn Explorer.remove_walker(edit self, name: Str) fails Problem {
+  home = @team.walkers.get(name)?.home else fail :unknown_walker(name)
+  @team.remove(name)
+  if not @team.walkers.any((_, walker) => walker.home == home) { @chart.remove_home(home) }
+}
+
+// Reports that a walker has its full range again. That may be anywhere, as after a rescue.
 pub fn Explorer.recharged(edit self, name: Str) -> ignorable Order fails Problem {
   walker = @team.walkers.get(name) else fail :unknown_walker(name)
   if walker.move is not none { fail :still_moving(name) }

@@ -55,6 +55,10 @@ test "a refused call changes nothing" {
   expect explorer.recharged("ada") fails :still_moving("ada")
   expect explorer.recharged("cy") fails :unknown_walker("cy")
   expect explorer.next("cy") fails :unknown_walker("cy")
+  expect explorer.blocked("bo") fails :not_moving("bo")
+  expect explorer.blocked("cy") fails :unknown_walker("cy")
+  expect explorer.unblock("dock", "down") fails :unknown_exit("down")
+  expect explorer.remove_walker("cy") fails :unknown_walker("cy")
   expect explorer == before
 }
 
@@ -100,4 +104,62 @@ test "a walker takes over an exit from one that's farther from it" {
   expect explorer.arrive("ada", "fork", fork, back: "left") == :go("right")
   expect explorer.state_of("fork", "right") == :unexplored(:assigned("ada"))
   expect explorer.arrive("bo", "hall", [exit("in", 1), exit("on", 1)], back: "in") == :go("in")
+}
+
+test "a blocked exit counts as tried, until it's unblocked" {
+  var explorer = Explorer.new()
+  explorer.add_walker("ada", 10, "dock", dock)
+  expect explorer.blocked("ada") == :go("east")
+  expect explorer.blocked("ada") == :wait
+  expect explorer.is_complete() and explorer.state_of("dock", "north") == :blocked
+  explorer.unblock("dock", "north")
+  expect not explorer.is_complete() and not explorer.is_finished()
+  expect explorer.next("ada") == :go("north")
+}
+
+test "a walker whose way home is shut is stranded until it opens" {
+  var explorer = Explorer.new()
+  explorer.add_walker("ada", 4, "dock", dock)
+  explorer.arrive("ada", "hall", hall, back: "south")
+  expect explorer.blocked("ada") == :stranded and explorer.is_finished()
+  expect explorer.state_of("dock", "east") == :unexplored(:no_walker)
+  explorer.unblock("hall", "south")
+  expect explorer.next("ada") == :go("south")
+}
+
+test "a door that only opens from one side stays blocked from the other" {
+  var explorer = Explorer.new()
+  explorer.add_walker("ada", 10, "hall", hall)
+  explorer.blocked("ada")
+  explorer.add_walker("bo", 10, "dock", dock)
+  expect explorer.arrive("bo", "hall", hall, back: "south") == :stranded
+  expect explorer.state_of("hall", "south") == :blocked
+}
+
+test "past a one-way edge, a walker looks for another way home" {
+  var explorer = Explorer.new()
+  explorer.add_walker("ada", 10, "top", [exit("slide", 1)])
+  expect explorer.arrive("ada", "pit", [exit("ladder", 8)], back: none) == :go("ladder")
+  expect explorer.arrive("ada", "top", [exit("slide", 1)], back: none) == :recharge
+  expect explorer.is_complete()
+}
+
+test "nobody follows a walker down an edge that has no known way back" {
+  var explorer = Explorer.new()
+  explorer.add_walker("ada", 10, "top", [exit("slide", 1)])
+  expect explorer.arrive("ada", "pit", [exit("ladder", 10)], back: none) == :stranded
+  expect explorer.add_walker("bo", 99, "top", [exit("slide", 1)]) == :wait
+  expect explorer.state_of("pit", "ladder") == :unexplored(:no_route)
+  expect explorer.recharged("ada") == :go("ladder")
+}
+
+test "a removed walker's exit goes to another" {
+  var explorer = Explorer.new()
+  explorer.add_walker("ada", 10, "hall", hall)
+  expect explorer.add_walker("bo", 10, "hall", hall) == :wait
+  explorer.remove_walker("ada")
+  expect explorer.next("bo") == :go("south")
+  explorer.remove_walker("bo")
+  expect explorer.state_of("hall", "south") == :unexplored(:no_walker)
+  expect explorer.is_finished() and not explorer.is_complete()
 }

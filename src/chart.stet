@@ -1,7 +1,7 @@
 // An atlas together with the ways to and from each walker's home. Every change goes through here,
 // so the ways are never out of date.
 
-import ./atlas { Atlas, EdgeId, Exit, News, NodeId }
+import ./atlas { Atlas, EdgeId, End, Exit, News, NodeId }
 import ./ways { Way, Ways }
 
 type Home { inward: Ways, outward: Ways }
@@ -25,6 +25,8 @@ pub fn Chart.add_home(edit self, name: Str, exits: [Exit]) -> NodeId {
   home
 }
 
+pub fn Chart.remove_home(edit self, home: NodeId) { _ = @homes.swap_remove(home) }
+
 // Records that an edge led to a node. `back` names the one of its exits that leads back.
 pub fn Chart.record_move(edit self, id: EdgeId, name: Str, exits: [Exit], back: Str?) -> NodeId {
   var news = News {}
@@ -32,11 +34,28 @@ pub fn Chart.record_move(edit self, id: EdgeId, name: Str, exits: [Exit], back: 
   @atlas.set_end(id, :leads_to(node), edit news)
   if back is some(exit) {
     reverse = @atlas.nodes[node].exits.get(exit) else panic("the way back is one of the exits")
-    @atlas.set_end(reverse, :leads_to(@atlas.edges[id].from), edit news)
+
+    // A door that someone couldn't open from this side stays shut, though it opens from the other.
+    if @atlas.edges[reverse].end is not :blocked {
+      @atlas.set_end(reverse, :leads_to(@atlas.edges[id].from), edit news)
+    }
   }
 
   update_homes(edit @homes, @atlas, news)
   node
+}
+
+// Records that a walker couldn't get through an edge.
+pub fn Chart.block(edit self, id: EdgeId) { @set_end(id, :blocked) }
+
+pub fn Chart.unblock(edit self, id: EdgeId) {
+  if @atlas.edges[id].end is :blocked { @set_end(id, :untried) }
+}
+
+fn Chart.set_end(edit self, id: EdgeId, end: End) {
+  var news = News {}
+  @atlas.set_end(id, end, edit news)
+  update_homes(edit @homes, @atlas, news)
 }
 
 fn update_homes(edit homes: Map<NodeId, Home>, atlas: Atlas, news: News) {

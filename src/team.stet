@@ -13,6 +13,8 @@ pub fn Team.add(edit self, name: Str, range: Cost, home: NodeId) {
   @walkers[name] = Walker { home, range, node: home, charge: range }
 }
 
+pub fn Team.remove(edit self, name: Str) { @walkers.retain((other, _) => other != name) }
+
 pub fn Team.stop_at(edit self, name: Str, node: NodeId, charge: Cost) {
   @walkers[name].stop_at(node, charge)
 }
