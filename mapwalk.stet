@@ -36,6 +36,7 @@ pub type Problem =
   | unknown_exit(Text)
   | not_moving(Text)
   | still_moving(Text)
+  | charge_over_range
 
 Problem is Shown {
   fn text(self) -> Text {
@@ -46,6 +47,7 @@ Problem is Shown {
       :unknown_exit(name) => "the node has no exit named {name}"
       :not_moving(name) => "{name} wasn't told to go anywhere"
       :still_moving(name) => "{name} hasn't reported how its move ended"
+      :charge_over_range => "the charge is more than the walker's range"
     }
   }
 }
@@ -72,31 +74,39 @@ pub fn Explorer.add_walker(
 
 // Reports that a walker took the exit that it was told to, and is now at `node`, which has these
 // exits. `back` names the one that leads back the way it came, or is none if the edge is one-way.
+// `charge` is what the walker has left, if it can tell. Otherwise the exit's cost is believed.
 pub fn Explorer.arrive(
   edit self,
   name: Str,
   node: Str,
   exits: [Exit],
   back: Str?,
+  charge: Cost? = none,
 ) -> ignorable Order fails Problem {
   walker = @team.walkers.get(name) else fail :unknown_walker(name)
   move = walker.move else fail :not_moving(name)
   check_exits(exits, back)
+  check_charge(charge, walker.range)
 
-  charge_left = walker.charge - move.cost
-  id = @chart.record_move(move.edge, node, exits, back)
+  // A walker may gain charge on the way, as by going downhill, but no plan counts on that.
+  spent: Cost? = if charge is some(left) { max(walker.charge - left, 0) } else { none }
+  charge_left = charge else (walker.charge - move.cost)
+  id = @chart.record_move(move.edge, node, exits, back, spent)
   @team.stop_at(name, id, charge_left)
   @direct(name)
 }
 
 // Reports that a walker couldn't get through the exit that it was told to take, and is back where
 // it set out from. The exit counts as tried, and nobody is sent through it until `unblock`.
-pub fn Explorer.blocked(edit self, name: Str) -> ignorable Order fails Problem {
+// Pass the `charge` that it has left, unless the attempt cost nothing.
+pub fn Explorer.blocked(edit self, name: Str, charge: Cost? = none) -> ignorable Order
+    fails Problem {
   walker = @team.walkers.get(name) else fail :unknown_walker(name)
   move = walker.move else fail :not_moving(name)
+  check_charge(charge, walker.range)
 
   @chart.block(move.edge)
-  @team.stop_at(name, walker.node, walker.charge)
+  @team.stop_at(name, walker.node, charge else walker.charge)
   @direct(name)
 }
 
@@ -145,6 +155,10 @@ fn check_exits(exits: [Exit], back: Str?) fails Problem {
   }
 
   if back is some(name) and not names.has(name) { fail :unknown_exit(name) }
+}
+
+fn check_charge(charge: Cost?, range: Cost) fails Problem {
+  if charge is some(left) and left > range { fail :charge_over_range }
 }
 
 // Starts a walker's next move, if it has one to make, and returns its order.

@@ -59,6 +59,8 @@ test "a refused call changes nothing" {
   expect explorer.blocked("cy") fails :unknown_walker("cy")
   expect explorer.unblock("dock", "down") fails :unknown_exit("down")
   expect explorer.remove_walker("cy") fails :unknown_walker("cy")
+  expect explorer.arrive("ada", "hall", hall, "south", charge: 7) fails :charge_over_range
+  expect explorer.blocked("ada", charge: 7) fails :charge_over_range
   expect explorer == before
 }
 
@@ -162,4 +164,27 @@ test "a removed walker's exit goes to another" {
   explorer.remove_walker("bo")
   expect explorer.state_of("hall", "south") == :unexplored(:no_walker)
   expect explorer.is_finished() and not explorer.is_complete()
+}
+
+test "a move that costs more than was listed turns a walker back, and isn't planned on again" {
+  var explorer = Explorer.new()
+  start = [exit("north", 2)]
+  explorer.add_walker("ada", 10, "dock", start)
+  expect explorer.arrive("ada", "hall", hall + [exit("on", 3)], "south", charge: 7) == :go("south")
+  expect explorer.arrive("ada", "dock", start, "north", charge: 5) == :recharge
+  expect explorer.recharged("ada") == :wait
+  expect explorer.state_of("hall", "on") == :unexplored(:out_of_range(11))
+}
+
+test "a walker that can't afford its way home stays put until it's rescued" {
+  var explorer = Explorer.new()
+  explorer.add_walker("ada", 4, "dock", dock)
+  expect explorer.arrive("ada", "hall", hall, "south", charge: 1) == :stranded
+  expect explorer.recharged("ada") == :go("south")
+}
+
+test "what a blocked attempt spent is counted" {
+  var explorer = Explorer.new()
+  explorer.add_walker("ada", 10, "dock", dock)
+  expect explorer.blocked("ada", charge: 8) == :recharge
 }

@@ -14,7 +14,11 @@ pub type EdgeId = Size
 pub type End = untried | leads_to(NodeId) | blocked | gone
 
 // All that's known of one exit. A two-way passage is two edges.
-pub data Edge { from: NodeId, name: Text, cost: Cost, end: End }
+pub data Edge { from: NodeId, name: Text, listed: Cost, measured: Cost = 0, end: End }
+
+// Plans go by the worse of what was listed and what the last measured move spent. Otherwise a
+// walker could set out for the same exit, fall short and turn back, forever.
+pub fn Edge.cost(self) -> Cost { max(@listed, @measured) }
 
 pub data Node { name: Text, exits: Map<Text, EdgeId> = Map(), entrances: List<EdgeId> = [] }
 
@@ -66,23 +70,27 @@ fn Atlas.add_node(edit self, name: Str) -> NodeId {
 fn Atlas.record_exit(edit self, node: NodeId, exit: Exit, edit news: News) {
   if @nodes[node].exits.get(exit.name) is some(id) {
     if @edges[id].end is :gone { @set_end(id, :untried, edit news) }
-    @set_cost(id, exit.cost, edit news)
+    @set_costs(id, exit.cost, @edges[id].measured, edit news)
   } else {
     id = @edges.size
-    @edges.push(Edge { from: node, name: exit.name, cost: exit.cost, end: :untried })
+    @edges.push(Edge { from: node, name: exit.name, listed: exit.cost, end: :untried })
     @nodes[node].exits[exit.name] = id
     @untried.add(id)
   }
 }
 
-fn Atlas.set_cost(edit self, id: EdgeId, cost: Cost, edit news: News) {
-  edit edge = @edges[id]
-  if edge.end is :leads_to(_) {
-    if cost > edge.cost { news.has_setback = true }
-    if cost < edge.cost { news.shortcuts.push(id) }
-  }
+pub fn Atlas.set_measured(edit self, id: EdgeId, spent: Cost, edit news: News) {
+  @set_costs(id, @edges[id].listed, spent, edit news)
+}
 
-  edge.cost = cost
+fn Atlas.set_costs(edit self, id: EdgeId, listed: Cost, measured: Cost, edit news: News) {
+  edit edge = @edges[id]
+  before = edge.cost()
+  (edge.listed, edge.measured) = (listed, measured)
+  if edge.end is :leads_to(_) {
+    if edge.cost() > before { news.has_setback = true }
+    if edge.cost() < before { news.shortcuts.push(id) }
+  }
 }
 
 pub fn Atlas.set_end(edit self, id: EdgeId, end: End, edit news: News) {

@@ -1,7 +1,7 @@
 // An atlas together with the ways to and from each walker's home. Every change goes through here,
 // so the ways are never out of date.
 
-import ./atlas { Atlas, EdgeId, End, Exit, News, NodeId }
+import ./atlas { Atlas, Cost, EdgeId, End, Exit, News, NodeId }
 import ./ways { Way, Ways }
 
 type Home { inward: Ways, outward: Ways }
@@ -27,10 +27,19 @@ pub fn Chart.add_home(edit self, name: Str, exits: [Exit]) -> NodeId {
 
 pub fn Chart.remove_home(edit self, home: NodeId) { _ = @homes.swap_remove(home) }
 
-// Records that an edge led to a node. `back` names the one of its exits that leads back.
-pub fn Chart.record_move(edit self, id: EdgeId, name: Str, exits: [Exit], back: Str?) -> NodeId {
+// Records that an edge led to a node. `back` names the one of its exits that leads back, and
+// `spent` is what the move really cost, if that was measured.
+pub fn Chart.record_move(
+  edit self,
+  id: EdgeId,
+  name: Str,
+  exits: [Exit],
+  back: Str?,
+  spent: Cost? = none,
+) -> NodeId {
   var news = News {}
   node = @atlas.record(name, exits, edit news)
+  if spent is some(cost) { @atlas.set_measured(id, cost, edit news) }
   @atlas.set_end(id, :leads_to(node), edit news)
   if back is some(exit) {
     reverse = @atlas.nodes[node].exits.get(exit) else panic("the way back is one of the exits")
@@ -73,12 +82,12 @@ pub fn Chart.charge_needed(self, home: NodeId, id: EdgeId) -> Int? {
   if edge.end is :blocked | :gone { return none }
 
   // A walker that knows no way home has nothing to save its charge for, and can only look for one.
-  way = @way_home(home, edge.from) else return edge.cost
+  way = @way_home(home, edge.from) else return edge.cost()
   if edge.end is :leads_to(node) {
-    edge.cost + (try @way_home(home, node)).cost
+    edge.cost() + (try @way_home(home, node)).cost
   } else {
     // An untried exit may be a dead end, so the walker has to be able to come back through it.
-    2 * edge.cost + way.cost
+    2 * edge.cost() + way.cost
   }
 }
 
@@ -87,5 +96,5 @@ pub fn Chart.range_needed(self, home: NodeId, id: EdgeId) -> Int? {
   edge = @atlas.edges[id]
   outward = try @homes[home].outward.get(edge.from)
   inward = try @way_home(home, edge.from)
-  outward.cost + 2 * edge.cost + inward.cost
+  outward.cost + 2 * edge.cost() + inward.cost
 }

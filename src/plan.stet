@@ -52,7 +52,7 @@ pub fn find_plan(chart: Chart, start: Start, rivals: Rivals) -> Plan? {
 
       edge = chart.atlas.edges[id]
       if edge.end is :leads_to(node) {
-        distance = next.distance + edge.cost
+        distance = next.distance + edge.cost()
         if reached.get(node) is some(known) and known.distance <= distance { continue }
         reached[node] = Reached { distance, edge: id }
         queue.push(Queued { distance, node }, is_nearer)

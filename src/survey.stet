@@ -7,6 +7,7 @@ import ./team { Team }
 // The nodes and the exits are in the order that they were discovered.
 pub data Survey { nodes: List<Text>, exits: List<MappedExit> }
 
+// The cost is the one that was listed, or the last that was measured if that's more.
 pub data MappedExit { node: Text, name: Text, cost: Cost, state: ExitState }
 
 pub type ExitState = leads_to(Text) | blocked | unexplored(Reason)
@@ -47,7 +48,7 @@ pub fn survey(chart: Chart, team: Team) -> Survey {
       :gone => continue
     }
 
-    exits.push(MappedExit { node: nodes[edge.from], name: edge.name, cost: edge.cost, state })
+    exits.push(MappedExit { node: nodes[edge.from], name: edge.name, cost: edge.cost(), state })
   }
 
   Survey { nodes, exits }

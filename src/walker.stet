@@ -59,7 +59,7 @@ pub fn Walker.set_out(edit self, chart: Chart) {
     chart.way_home(@home, @node)?.edge else panic("a returning walker has a way home")
   }
 
-  @move = Move { edge, cost: chart.atlas.edges[edge].cost }
+  @move = Move { edge, cost: chart.atlas.edges[edge].cost() }
   if edit @task is :approaching(plan) and plan.route.pop() is none { @task = :trying(edge) }
 }
 

@@ -64,7 +64,7 @@ fn Ways.relax(edit self, atlas: Atlas, id: EdgeId, edit queue: Heap<Queued>) {
   :leads_to(to) = edge.end else return
   (near, far) = if @direction is :to_home { (to, edge.from) } else { (edge.from, to) }
   rest = @best[near] else return
-  way = Way { cost: rest.cost + edge.cost, steps: rest.steps + 1, edge: id }
+  way = Way { cost: rest.cost + edge.cost(), steps: rest.steps + 1, edge: id }
   if @best[far] is some(known) and (known.cost, known.steps) <= (way.cost, way.steps) { return }
 
   @best[far] = way

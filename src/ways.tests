@@ -17,7 +17,7 @@ fn plain_costs(atlas: Atlas, direction: Direction) -> List<Int?> {
       :leads_to(to) = edge.end else continue
       (a, b) = if direction is :from_home { (edge.from, to) } else { (to, edge.from) }
       known = costs[a] else continue
-      costs[b] = min(known + edge.cost, costs[b] else Int.max_value())
+      costs[b] = min(known + edge.cost(), costs[b] else Int.max_value())
     }
   }
 
