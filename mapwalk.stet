@@ -80,7 +80,7 @@ pub fn Explorer.arrive(
   name: Str,
   node: Str,
   exits: [Exit],
-  back: Str?,
+  back: Text?,
   charge: Cost? = none,
 ) -> ignorable Order fails Problem {
   walker = @team.walkers.get(name) else fail :unknown_walker(name)

@@ -1,0 +1,139 @@
+// What still holds when edges are one-way or locked, costs are wrong, or reports make no sense.
+
+import mapwalk { Exit, Explorer, Order }
+import random
+
+type Few = Int where 0 <= it < 4
+type Range = Int where 0 <= it <= 20
+
+// What a caller can see of its walkers and the map has to agree, whatever it has reported.
+fn check_map(explorer: Explorer) {
+  map = explorer.map()
+  var holders = Set<Text>()
+  for exit in map.exits {
+    if exit.state is :unexplored(:assigned(walker)) { expect holders.add(walker) }
+    if exit.state is :leads_to(node) { expect map.nodes.has(node) }
+    if explorer.is_finished() { expect exit.state is not :unexplored(:assigned(_) | :queued) }
+  }
+
+  has_unexplored = map.exits.any(exit => exit.state is :unexplored(_))
+  expect explorer.is_complete() == (not has_unexplored and not map.nodes.is_empty())
+}
+
+// A node has an exit for each cost that isn't none, named for its position.
+type Costs = [Few?; 3]
+
+fn exits_of(costs: Costs) -> List<Exit> {
+  var exits = List<Exit>()
+  for i, cost in costs { exits.push(Exit { name: "{i}", cost: cost else continue }) }
+  exits
+}
+
+data Call { walker: Bool, action: Action }
+
+type Action =
+  | add(Range, Few, Costs)
+  | arrive(Few, Costs, Few?, Range?)
+  | blocked(Range?)
+  | unblock(Few, Few)
+  | recharged
+  | next
+  | remove
+
+fn make(edit explorer: Explorer, name: Str, action: Action) -> Order? {
+  match action {
+    :add(range, home, costs) => explorer.add_walker(name, range, "{home}", exits_of(costs))
+    :arrive(node, costs, back, charge) => {
+      explorer.arrive(name, "{node}", exits_of(costs), back.map(exit => "{exit}"), charge)
+    }
+    :blocked(charge) => explorer.blocked(name, charge)
+    :recharged => explorer.recharged(name)
+    :next => explorer.next(name)
+    :unblock(node, exit) => {
+      explorer.unblock("{node}", "{exit}")
+      none
+    }
+    :remove => {
+      explorer.remove_walker(name)
+      none
+    }
+  }
+}
+
+test "any calls at all leave a map that makes sense" (calls: [Call]) {
+  var explorer = Explorer.new()
+  for name in ["true", "false"] { explorer.add_walker(name, 20, "0", exits_of([1, 1, 1])) }
+  for call in calls {
+    before = copy explorer
+    order = make(edit explorer, "{call.walker}", call.action) catch _ {
+      expect explorer.map() == before.map()
+      continue
+    }
+
+    if order is some(given) { expect explorer.next("{call.walker}") == given }
+    check_map(explorer)
+  }
+}
+
+// An exit that leads nowhere is locked. Taking one really costs `extra` more than it says.
+data Arc { to: Int?, cost: Int, extra: Int, back: Int? = none }
+
+fn rough_world(edit rng: random.Rng) -> List<List<Arc>> {
+  var nodes = List.filled(15, List<Arc>())
+  for _ in 0..30 {
+    a = rng.below(15)
+    b = (a + 1 + rng.below(3)) % 15
+    arc = Arc { to: b, cost: rng.below(4), extra: if rng.chance(0.2) { rng.below(4) } else { 0 } }
+    (at_a, at_b) = (nodes[a].size, nodes[b].size)
+    if rng.chance(0.2) {
+      nodes[a].push(arc)
+    } else {
+      nodes[a].push(Arc { ..arc, back: at_b })
+      nodes[b].push(Arc { ..arc, to: if rng.chance(0.1) { none } else { a }, back: at_a })
+    }
+  }
+
+  nodes
+}
+
+fn listed(arcs: [Arc]) -> List<Exit> {
+  List.filled_by(arcs.size, i => Exit { name: "{i}", cost: arcs[i].cost })
+}
+
+test "exploration ends in a world of one-way edges, locked doors and understated costs" {
+  var rng = random.new(each(0..300)), explorer = Explorer.new()
+  nodes = rough_world(edit rng)
+  range = rng.below(40)
+  var places: List<Int> = [0, 0, 7], charges = List.filled(3, range), alive: List<Int> = [0, 1, 2]
+  for i, home in places {
+    explorer.add_walker("{i}", range, "{home}", listed(nodes[home]))
+  }
+
+  for _ in 0..10_000 {
+    check_map(explorer)
+    if explorer.is_finished() { break }
+
+    i = rng.choice(alive) else panic("an explorer with no walkers is finished")
+    order = explorer.next("{i}")
+    if order is :recharge {
+      charges[i] = range
+      explorer.recharged("{i}")
+    }
+
+    :go(exit) = order else continue
+    arc = nodes[places[i]][exit.to_int() else panic("not an exit")]
+    expect arc.cost <= charges[i]
+    charges[i] -= arc.cost + arc.extra
+    if charges[i] < 0 {
+      explorer.remove_walker("{i}")
+      alive.retain(other => other != i)
+    } else if arc.to is some(to) {
+      places[i] = to
+      explorer.arrive("{i}", "{to}", listed(nodes[to]), arc.back.map(back => "{back}"), charges[i])
+    } else {
+      explorer.blocked("{i}", charges[i])
+    }
+  }
+
+  expect explorer.is_finished()
+}
