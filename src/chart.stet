@@ -76,6 +76,8 @@ fn update_homes(edit homes: Map<NodeId, Home>, atlas: Atlas, news: News) {
 
 pub fn Chart.way_home(self, home: NodeId, node: NodeId) -> Way? { @homes[home].inward.get(node) }
 
+pub fn Chart.way_out(self, home: NodeId, node: NodeId) -> Way? { @homes[home].outward.get(node) }
+
 // The least charge with which a walker may take an edge, or none if it mustn't take it at all.
 pub fn Chart.charge_needed(self, home: NodeId, id: EdgeId) -> Int? {
   edge = @atlas.edges[id]
@@ -94,7 +96,7 @@ pub fn Chart.charge_needed(self, home: NodeId, id: EdgeId) -> Int? {
 // The least range with which a walker could leave home, try an exit and return, by known routes.
 pub fn Chart.range_needed(self, home: NodeId, id: EdgeId) -> Int? {
   edge = @atlas.edges[id]
-  outward = try @homes[home].outward.get(edge.from)
+  outward = try @way_out(home, edge.from)
   inward = try @way_home(home, edge.from)
   outward.cost + 2 * edge.cost() + inward.cost
 }

@@ -33,6 +33,14 @@ pub fn can_win(rivals: Rivals, id: EdgeId, distance: Int) -> Bool {
   if rivals.get(id) is some(theirs) { distance < theirs } else { true }
 }
 
+pub fn find_plan(chart: Chart, start: Start, rivals: Rivals) -> Plan? {
+  if start.node == start.home {
+    look_up(chart, start, rivals)
+  } else {
+    search(chart, start, rivals)
+  }
+}
+
 type Reached { distance: Int, edge: EdgeId? }
 type Queued { distance: Int, node: NodeId }
 
@@ -40,7 +48,7 @@ type Queued { distance: Int, node: NodeId }
 fn is_nearer(a: Queued, b: Queued) -> Bool { (a.distance, b.node) < (b.distance, a.node) }
 
 // Dijkstra's algorithm, over just the edges that the walker could afford when it got to them.
-pub fn find_plan(chart: Chart, start: Start, rivals: Rivals) -> Plan? {
+fn search(chart: Chart, start: Start, rivals: Rivals) -> Plan? {
   var reached = Map.of_pairs([(start.node, Reached { distance: 0, edge: none })])
   var queue = Heap.of([Queued { distance: 0, node: start.node }], is_nearer)
   while queue.pop(is_nearer) is some(next) {
@@ -57,7 +65,7 @@ pub fn find_plan(chart: Chart, start: Start, rivals: Rivals) -> Plan? {
         reached[node] = Reached { distance, edge: id }
         queue.push(Queued { distance, node }, is_nearer)
       } else if can_win(rivals, id, next.distance) {
-        return Plan { target: id, route: route_to(chart, reached, next.node) }
+        return Plan { target: id, route: route_to(chart, next.node, node => reached[node]) }
       }
     }
   }
@@ -65,11 +73,43 @@ pub fn find_plan(chart: Chart, start: Start, rivals: Rivals) -> Plan? {
   none
 }
 
-fn route_to(chart: Chart, reached: Map<NodeId, Reached>, goal: NodeId) -> List<Leg> {
+// The chart already has the routes from home, so this only has to look at each untried exit. That
+// keeps it cheap for a waiting walker to ask again and again.
+fn look_up(chart: Chart, start: Start, rivals: Rivals) -> Plan? {
+  var best: (Queued, EdgeId)? = none
+  for id in chart.atlas.untried {
+    needed = chart.range_needed(start.home, id) else continue
+    if needed > start.charge { continue }
+
+    node = chart.atlas.edges[id].from
+    found = Queued { distance: reached_from_home(chart, start.home, node).distance, node }
+    if not can_win(rivals, id, found.distance) { continue }
+    if best is some((other, other_id))
+        and (is_nearer(other, found) or (other == found and other_id < id)) {
+      continue
+    }
+
+    best = (found, id)
+  }
+
+  (goal, target) = try best
+  Plan {
+    target,
+    route: route_to(chart, goal.node, node => reached_from_home(chart, start.home, node)),
+  }
+}
+
+fn reached_from_home(chart: Chart, home: NodeId, node: NodeId) -> Reached {
+  way = chart.way_out(home, node) else panic("the node is on a known route from home")
+  Reached { distance: way.cost, edge: way.edge }
+}
+
+// Follows a route backward from its goal, given how each node along it was reached.
+fn route_to(chart: Chart, goal: NodeId, reached: fn(NodeId) -> Reached) -> List<Leg> {
   var route = List<Leg>(), node = goal
-  while reached[node].edge is some(edge) {
+  while reached(node).edge is some(edge) {
     node = chart.atlas.edges[edge].from
-    route.push(Leg { edge, distance: reached[goal].distance - reached[node].distance })
+    route.push(Leg { edge, distance: reached(goal).distance - reached(node).distance })
   }
 
   route

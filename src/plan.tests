@@ -36,3 +36,9 @@ test "there's no plan if the charge covers no exit" {
 test "an exit is taken over from a holder that's farther away" {
   expect from_attic(13, rivals: [(4, 4)]) == from_attic(13)
 }
+
+test "from home, looking a plan up agrees with searching for it" {
+  start = Start { node: 0, charge: each(0..14), home: 0 }
+  rivals = Map.of_pairs([(EdgeId(1), each(0, 1)), (EdgeId(4), each(2, 3))])
+  expect look_up(corridor(), start, rivals) == search(corridor(), start, rivals)
+}

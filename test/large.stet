@@ -1,0 +1,80 @@
+// Explores worlds of about 100,000 nodes through the built package, and prints how long each took.
+
+import mapwalk { Exit, Explorer, Order }
+import random
+
+// Each node's neighbors. An exit is named for the neighbor that it leads to, and costs 1.
+type World = List<List<Int>>
+
+fn join(edit world: World, a: Int, b: Int) {
+  world[a].push(b)
+  world[b].push(a)
+}
+
+fn floor(side: Int) -> World {
+  var world = List.filled(side * side, List<Int>())
+  for node in 0..world.size {
+    if node % side > 0 { join(edit world, node, node - 1) }
+    if node >= side { join(edit world, node, node - side) }
+  }
+
+  world
+}
+
+fn tree(size: Int, parent_of: fn(Int) -> Int) -> World {
+  var world = List.filled(size, List<Int>())
+  for node in 1..size { join(edit world, node, parent_of(node)) }
+  world
+}
+
+fn exits(world: World, node: Int) -> List<Exit> {
+  world[node].map(neighbor => Exit { name: "{neighbor}", cost: 1 })
+}
+
+fn explore(title: Str, world: World, ranges: [Int]) {
+  started = Clock.monotonic()
+  var explorer = Explorer.new(), places = List.filled(ranges.size, 0), orders = List<Order>()
+  var charges = copy ranges, moves = 0
+  for i, range in ranges {
+    orders.push(explorer.add_walker("{i}", range, "0", exits(world, 0)))
+  }
+
+  while not explorer.is_finished() {
+    for i, edit order in orders {
+      order = match copy order {
+        :go(exit) => {
+          from = replace(edit places[i], exit.to_int() else panic("not an exit"))
+          charges[i] -= 1
+          moves += 1
+          if charges[i] < 0 { panic("a walker ran out of charge") }
+          explorer.arrive("{i}", exit, exits(world, places[i]), back: "{from}")
+        }
+        :recharge => {
+          charges[i] = ranges[i]
+          explorer.recharged("{i}")
+        }
+        :wait => explorer.next("{i}")
+        :stranded => panic("a walker is stranded")
+      }
+    }
+  }
+
+  if not explorer.is_complete() or explorer.map().nodes.size != world.size {
+    panic("not all found")
+  }
+
+  Console.print("{title}: {moves.with_commas()} moves in {(Clock.monotonic() - started).ms()} ms")
+}
+
+fn main() {
+  plenty = 1_000_000_000
+  var rng = random.new(1)
+  menus = tree(100_000, node => rng.below(node))
+  explore("floor, 1 walker", floor(316), [plenty])
+  explore("floor, 8 walkers that recharge", floor(316), List.filled(8, 5_000))
+  explore("floor, 1 walker and 1 of short range", floor(316), [plenty, 100])
+  explore("menus, 30 walkers", menus, List.filled(30, plenty))
+  explore("menus, 4 walkers that recharge", menus, List.filled(4, 200))
+  explore("menus, 1 walker and 1 of short range", menus, [plenty, 14])
+  explore("corridor, 2 walkers", tree(100_000, node => node - 1), [plenty, plenty])
+}
