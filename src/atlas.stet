@@ -28,6 +28,8 @@ pub type Atlas {
   pub readonly untried: Set<EdgeId> = Set(),
   ids: Map<Text, NodeId> = Map(),
 }
+  claim every id in @untried { id < @edges.size }
+  claim every id, edge in @edges { @untried.has(id) == (edge.end is :untried) }
 
 // What some changes to an atlas mean for the routes across it.
 pub data News {
@@ -44,7 +46,12 @@ pub fn Atlas.find_edge(self, node: Str, exit: Str) -> EdgeId? {
 }
 
 // Whether something has been discovered, and all of its exits have been tried.
-pub fn Atlas.is_complete(self) -> Bool { not @nodes.is_empty() and @untried.is_empty() }
+pub fn Atlas.is_complete(self) -> Bool {
+  claim result == (@nodes.size > 0 and every edge in @edges { edge.end is not :untried })
+
+  prove if @untried.size > 0 { @edges[@untried.key_at(0)].end is :untried }
+  not @nodes.is_empty() and @untried.is_empty()
+}
 
 // Records a node with all of its exits, whose names have to differ.
 pub fn Atlas.record(edit self, name: Str, exits: [Exit], edit news: News) -> NodeId {

@@ -6,6 +6,12 @@ import ./plan { Rivals, Start, can_win, find_plan }
 import ./walker { Task, Walker }
 
 pub type Team { pub readonly walkers: Map<Text, Walker> }
+  // Two walkers are never assigned the same exit.
+  claim every name, walker in @walkers {
+    every other_name, other in @walkers {
+      name == other_name or walker.target() is none or walker.target() != other.target()
+    }
+  }
 
 pub fn Team.new() -> Team { Team { walkers: Map() } }
 
@@ -50,6 +56,8 @@ fn Team.is_passing_work(self, chart: Chart, walker: Walker) -> Bool {
 
 // A walker that loses its exit here chooses a new task when it next reports.
 fn Team.assign(edit self, name: Str, take task: Task) {
+  proved require task is not :trying(_)
+
   if task is :approaching(plan) {
     for _, edit other in @walkers {
       if other.target() == plan.target { other.task = :idle }
