@@ -39,6 +39,24 @@ pub data News {
   has_setback: Bool = false,
 }
 
+// Whether these edges, taken in order, are known to lead from one node to another within a charge.
+pub spec fn is_route(edges: [Edge], route: [EdgeId], from: Int, to: Int, charge: Int) -> Bool {
+  first = route.first() else return from == to and charge >= 0
+  first < edges.size
+    and edges[first].from == from
+    and edges[first].end is :leads_to(next)
+    and is_route(edges, route[1..], next, to, charge - edges[first].cost())
+}
+
+// Every edge that led somewhere still does, and costs no more.
+pub spec fn has_only_improved(before: [Edge], after: [Edge]) -> Bool {
+  before.size <= after.size and every id, edge in before {
+    if edge.end is :leads_to(_) {
+      after[id].from == edge.from and after[id].end == edge.end and after[id].cost() <= edge.cost()
+    }
+  }
+}
+
 pub fn Atlas.new() -> Atlas { Atlas {} }
 
 pub fn Atlas.find_edge(self, node: Str, exit: Str) -> EdgeId? {
@@ -55,6 +73,8 @@ pub fn Atlas.is_complete(self) -> Bool {
 
 // Records a node with all of its exits, whose names have to differ.
 pub fn Atlas.record(edit self, name: Str, exits: [Exit], edit news: News) -> NodeId {
+  claim news.has_setback or (not old news.has_setback and has_only_improved(old @edges, @edges))
+
   node = @ids.get(name) else { @add_node(name) }
   for exit in exits { @record_exit(node, exit, edit news) }
   if @nodes[node].exits.size > exits.size {
@@ -75,6 +95,8 @@ fn Atlas.add_node(edit self, name: Str) -> NodeId {
 }
 
 fn Atlas.record_exit(edit self, node: NodeId, exit: Exit, edit news: News) {
+  claim news.has_setback or (not old news.has_setback and has_only_improved(old @edges, @edges))
+
   if @nodes[node].exits.get(exit.name) is some(id) {
     if @edges[id].end is :gone { @set_end(id, :untried, edit news) }
     @set_costs(id, exit.cost, @edges[id].measured, edit news)
@@ -87,6 +109,8 @@ fn Atlas.record_exit(edit self, node: NodeId, exit: Exit, edit news: News) {
 }
 
 pub fn Atlas.set_measured(edit self, id: EdgeId, spent: Cost, edit news: News) {
+  claim news.has_setback or (not old news.has_setback and has_only_improved(old @edges, @edges))
+
   @set_costs(id, @edges[id].listed, spent, edit news)
 }
 
@@ -101,6 +125,8 @@ fn Atlas.set_costs(edit self, id: EdgeId, listed: Cost, measured: Cost, edit new
 }
 
 pub fn Atlas.set_end(edit self, id: EdgeId, end: End, edit news: News) {
+  claim news.has_setback or (not old news.has_setback and has_only_improved(old @edges, @edges))
+
   if @edges[id].end == end { return }
   if @edges[id].end is :leads_to(node) {
     @nodes[node].entrances.retain(entrance => entrance != id)

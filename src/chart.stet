@@ -1,12 +1,21 @@
 // An atlas together with the ways to and from each walker's home. Every change goes through here,
 // so the ways are never out of date.
 
-import ./atlas { Atlas, Cost, EdgeId, End, Exit, News, NodeId }
-import ./ways { Way, Ways }
+import ./atlas { Atlas, Cost, Edge, EdgeId, End, Exit, News, NodeId, is_route }
+import ./ways { Way, Ways, leads_home }
 
 type Home { inward: Ways, outward: Ways }
 
 pub type Chart { pub readonly atlas: Atlas, homes: Map<NodeId, Home> }
+  claim every node, home in @homes { home.is_for(node) and home.is_sound(@atlas.edges) }
+
+spec fn Home.is_for(self, node: NodeId) -> Bool {
+  @inward.home == node and @inward.direction is :to_home
+}
+
+spec fn Home.is_sound(self, edges: [Edge]) -> Bool {
+  @inward.is_sound(edges) and @outward.is_sound(edges)
+}
 
 pub fn Chart.new() -> Chart { Chart { atlas: Atlas.new(), homes: Map() } }
 
@@ -68,6 +77,12 @@ fn Chart.set_end(edit self, id: EdgeId, end: End) {
 }
 
 fn update_homes(edit homes: Map<NodeId, Home>, atlas: Atlas, news: News) {
+  proved require every node, home in homes {
+    home.is_for(node) and (news.has_setback or home.is_sound(atlas.edges))
+  }
+
+  claim every node, home in homes { home.is_for(node) and home.is_sound(atlas.edges) }
+
   for _, edit home in homes {
     home.inward.update(atlas, news)
     home.outward.update(atlas, news)
@@ -79,7 +94,7 @@ pub fn Chart.way_home(self, home: NodeId, node: NodeId) -> Way? { @homes[home].i
 pub fn Chart.way_out(self, home: NodeId, node: NodeId) -> Way? { @homes[home].outward.get(node) }
 
 // The least charge with which a walker may take an edge, or none if it mustn't take it at all.
-pub fn Chart.charge_needed(self, home: NodeId, id: EdgeId) -> Int? {
+fn Chart.charge_needed(self, home: NodeId, id: EdgeId) -> Int? {
   edge = @atlas.edges[id]
   if edge.end is :blocked | :gone { return none }
 
@@ -93,10 +108,49 @@ pub fn Chart.charge_needed(self, home: NodeId, id: EdgeId) -> Int? {
   }
 }
 
+// Whether a walker may take an edge with this charge.
+pub fn Chart.allows(self, home: NodeId, id: EdgeId, charge: Int) -> Bool {
+  claim if result and @way_home(home, @atlas.edges[id].from) is not none {
+    @is_safe(home, id, charge)
+  }
+
+  needed = @charge_needed(home, id) else return false
+  spec edge = @atlas.edges[id]
+  prove if needed <= charge and @way_home(home, edge.from) is not none {
+    @is_safe(home, id, charge)
+  } by {
+    if edge.end is :leads_to(node) {
+      leads_home(@homes[home].inward, @atlas.edges, node, charge - edge.cost())
+    } else {
+      leads_home(@homes[home].inward, @atlas.edges, edge.from, charge - edge.cost() - edge.cost())
+    }
+  }
+
+  needed <= charge
+}
+
 // The least range with which a walker could leave home, try an exit and return, by known routes.
 pub fn Chart.range_needed(self, home: NodeId, id: EdgeId) -> Int? {
   edge = @atlas.edges[id]
   outward = try @way_out(home, edge.from)
   inward = try @way_home(home, edge.from)
   outward.cost + 2 * edge.cost() + inward.cost
+}
+
+// Whether the map has a route from a node to a home that this charge is enough for. It only takes
+// a suggestion from the ways, and checks each edge of it.
+pub spec fn Chart.has_route_home(self, home: NodeId, node: NodeId, charge: Int) -> Bool {
+  @homes.get(home) is some(found)
+    and is_route(@atlas.edges, found.inward.route(@atlas.edges, node), node, home, charge)
+}
+
+// Whether a walker that takes an edge with this charge can then get home: onward from where it
+// leads, or if that's unknown, back through it at the same cost.
+pub spec fn Chart.is_safe(self, home: NodeId, id: EdgeId, charge: Int) -> Bool {
+  edge = @atlas.edges.get(id) else return false
+  match edge.end {
+    :leads_to(node) => @has_route_home(home, node, charge - edge.cost())
+    :untried => @has_route_home(home, edge.from, charge - edge.cost() - edge.cost())
+    :blocked | :gone => false
+  }
 }

@@ -55,8 +55,7 @@ fn search(chart: Chart, start: Start, rivals: Rivals) -> Plan? {
     if next.distance > reached[next.node].distance { continue }
 
     for _, id in chart.atlas.nodes[next.node].exits {
-      needed = chart.charge_needed(start.home, id) else continue
-      if needed > start.charge - next.distance { continue }
+      if not chart.allows(start.home, id, start.charge - next.distance) { continue }
 
       edge = chart.atlas.edges[id]
       if edge.end is :leads_to(node) {

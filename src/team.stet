@@ -27,6 +27,15 @@ pub fn Team.stop_at(edit self, name: Str, node: NodeId, charge: Cost) {
 
 // Starts a walker's next move, unless it's already moving, has to recharge or has nothing to do.
 pub fn Team.direct(edit self, chart: Chart, name: Str) {
+  spec was = (old @walkers)[name]
+
+  // A walker that knows a way home is only sent where it will still have one that it can afford.
+  claim if was.move is none and @walkers[name].move is some(move) {
+    chart.atlas.edges[move.edge].from == was.node
+      and (chart.way_home(was.home, was.node) is none
+        or chart.is_safe(was.home, move.edge, was.charge))
+  }
+
   walker = @walkers[name]
   if walker.move is not none { return }
 
@@ -36,12 +45,12 @@ pub fn Team.direct(edit self, chart: Chart, name: Str) {
     return
   }
 
-  if not walker.is_on_course(chart) or @is_passing_work(chart, walker) {
+  if walker.next_edge(chart) is none or @is_passing_work(chart, walker) {
     @walkers[name].task = :idle
     @assign(name, @choose_task(chart, @walkers[name]))
   }
 
-  if @walkers[name].is_on_course(chart) { @walkers[name].set_out(chart) }
+  @walkers[name].set_out(chart)
 }
 
 // On its way home, a walker only looks at the exits that it passes, since a search at every step

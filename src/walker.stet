@@ -36,29 +36,24 @@ pub fn Walker.can_get_home(self, chart: Chart) -> Bool {
 }
 
 pub fn Walker.can_take(self, chart: Chart, id: EdgeId) -> Bool {
-  chart.atlas.edges[id].from == @node
-    and chart.charge_needed(@home, id) is some(needed)
-    and needed <= @charge
+  chart.atlas.edges[id].from == @node and chart.allows(@home, id, @charge)
 }
 
-// Whether the walker should carry on with its task. A plan is tested again before each step,
-// because the map and the charge may not be what it was made for.
-pub fn Walker.is_on_course(self, chart: Chart) -> Bool {
-  match @task {
-    :approaching(plan) => plan.is_open(chart) and @can_take(chart, plan.next_edge())
-    :returning => @node != @home and @can_get_home(chart)
-    :idle | :trying(_) => false
+// The edge that the walker's task calls for next, or none if it can't carry on. Each step is tested
+// as it comes, because the map and the charge may not be what a plan was made for.
+pub fn Walker.next_edge(self, chart: Chart) -> EdgeId? {
+  id = match @task {
+    :approaching(plan) if plan.is_open(chart) => plan.next_edge()
+    :returning => try chart.way_home(@home, @node)?.edge
+    :approaching(_) | :idle | :trying(_) => return none
   }
+
+  if @can_take(chart, id) { id } else { none }
 }
 
-// Starts the next move of a walker that's on course.
+// Starts the walker's next move, if it has one.
 pub fn Walker.set_out(edit self, chart: Chart) {
-  edge = if @task is :approaching(plan) {
-    plan.next_edge()
-  } else {
-    chart.way_home(@home, @node)?.edge else panic("a returning walker has a way home")
-  }
-
+  edge = @next_edge(chart) else return
   @move = Move { edge, cost: chart.atlas.edges[edge].cost() }
   if edit @task is :approaching(plan) and plan.route.pop() is none { @task = :trying(edge) }
 }

@@ -1,26 +1,57 @@
 // The cheapest known ways between one home and every other node, kept up to date as the atlas
 // grows. A new edge only revisits the nodes that it brings nearer.
 
-import ./atlas { Atlas, EdgeId, News, NodeId }
+import ./atlas { Atlas, Edge, EdgeId, News, NodeId, is_route }
 
 pub type Direction = to_home | from_home
+
+pub type Total = Int where it >= 0
 
 // Of two ways that cost the same, the one with fewer steps is better. So a way's steps fall at each
 // node along it, and edges that cost nothing can't make it go in a circle.
 pub data Way {
-  cost: Int,
-  steps: Int,
+  cost: Total,
+  steps: Total,
   // The edge at the end that's away from home. Home's own way has none.
   edge: EdgeId?,
 }
 
-pub type Ways { home: NodeId, direction: Direction, best: List<Way?> }
+pub type Ways {
+  pub readonly home: NodeId,
+  pub readonly direction: Direction,
+  pub readonly best: List<Way?>,
+}
+
+// Each way begins with a known edge, which joins its node to one whose own way makes up the rest.
+pub spec fn Ways.is_sound(self, edges: [Edge]) -> Bool {
+  every node, best in @best {
+    if best is some(way) {
+      if way.edge is some(id) {
+        id < edges.size and @is_first_step(edges[id], node, way)
+      } else {
+        node == @home
+      }
+    }
+  }
+}
+
+pub spec fn Ways.is_first_step(self, edge: Edge, node: Int, way: Way) -> Bool {
+  :leads_to(to) = edge.end else return false
+  (near, far) = if @direction is :to_home { (to, edge.from) } else { (edge.from, to) }
+  far == node
+    and near < @best.size
+    and @best[near] is some(rest)
+    and (rest.cost + edge.cost() < way.cost
+      or (rest.cost + edge.cost() == way.cost and rest.steps < way.steps))
+}
 
 type Queued { cost: Int, steps: Int, node: NodeId }
 
 fn is_nearer(a: Queued, b: Queued) -> Bool { (a.cost, a.steps) < (b.cost, b.steps) }
 
 pub fn Ways.new(atlas: Atlas, home: NodeId, direction: Direction) -> Ways {
+  claim result.home == home and result.direction == direction and result.is_sound(atlas.edges)
+
   var ways = Ways { home, direction, best: List.filled(atlas.nodes.size, none) }
   ways.best[home] = Way { cost: 0, steps: 0, edge: none }
   var queue = Heap.of([Queued { cost: 0, steps: 0, node: home }], is_nearer)
@@ -33,6 +64,9 @@ pub fn Ways.get(self, node: NodeId) -> Way? { @best[node] }
 
 // Catches up with the changes that the news describes.
 pub fn Ways.update(edit self, atlas: Atlas, news: News) {
+  proved require news.has_setback or @is_sound(atlas.edges)
+  claim @home == old @home and @direction == old @direction and @is_sound(atlas.edges)
+
   if news.has_setback {
     self = Ways.new(atlas, @home, @direction)
     return
@@ -46,6 +80,9 @@ pub fn Ways.update(edit self, atlas: Atlas, news: News) {
 
 // Dijkstra's algorithm, from the nodes whose ways have just improved.
 fn Ways.spread(edit self, atlas: Atlas, edit queue: Heap<Queued>) {
+  proved require @is_sound(atlas.edges)
+  claim @home == old @home and @direction == old @direction and @is_sound(atlas.edges)
+
   while queue.pop(is_nearer) is some(next) {
     is_latest = @best[next.node] is some(way) and (way.cost, way.steps) == (next.cost, next.steps)
     if not is_latest { continue }
@@ -60,6 +97,9 @@ fn Ways.spread(edit self, atlas: Atlas, edit queue: Heap<Queued>) {
 
 // Uses an edge for the node at its far end, if that improves the node's way.
 fn Ways.relax(edit self, atlas: Atlas, id: EdgeId, edit queue: Heap<Queued>) {
+  proved require @is_sound(atlas.edges)
+  claim @home == old @home and @direction == old @direction and @is_sound(atlas.edges)
+
   edge = atlas.edges[id]
   :leads_to(to) = edge.end else return
   (near, far) = if @direction is :to_home { (to, edge.from) } else { (edge.from, to) }
@@ -69,4 +109,37 @@ fn Ways.relax(edit self, atlas: Atlas, id: EdgeId, edit queue: Heap<Queued>) {
 
   @best[far] = way
   queue.push(Queued { cost: way.cost, steps: way.steps, node: far }, is_nearer)
+}
+
+// The edges that a walker takes by following the ways from a node.
+pub spec fn Ways.route(self, edges: [Edge], node: NodeId) -> [EdgeId] {
+  decreases (@rank(node).0, @rank(node).1)
+
+  way = @way_at(node) else return []
+  id = way.edge else return []
+  if id < edges.size and edges[id].end is :leads_to(next) and @rank(next) < @rank(node) {
+    [id] + @route(edges, next)
+  } else {
+    []
+  }
+}
+
+pub spec fn Ways.way_at(self, node: NodeId) -> Way? {
+  if node < @best.size { @best[node] } else { none }
+}
+
+spec fn Ways.rank(self, node: NodeId) -> (Int, Int) {
+  if @way_at(node) is some(way) { (way.cost, way.steps) } else { (0, 0) }
+}
+
+// A sound way home is a real route on the map, which costs no more than the way says.
+pub proof fn leads_home(ways: Ways, edges: [Edge], node: NodeId, charge: Int) {
+  require ways.direction is :to_home, ways.is_sound(edges)
+  require ways.way_at(node) is some(way) and way.cost <= charge
+  claim is_route(edges, ways.route(edges, node), node, ways.home, charge)
+  decreases (ways.rank(node).0, ways.rank(node).1)
+
+  if ways.way_at(node)?.edge is some(id) and edges[id].end is :leads_to(next) {
+    leads_home(ways, edges, next, charge - edges[id].cost())
+  }
 }

@@ -10,8 +10,8 @@ fn record_costs(edit atlas: Atlas, node: Int, costs: [Int], edit news: News) {
 }
 
 // Bellman and Ford's algorithm, from nothing.
-fn plain_costs(atlas: Atlas, direction: Direction) -> List<Int?> {
-  var costs: List<Int?> = [0, none, none, none]
+fn plain_costs(atlas: Atlas, direction: Direction) -> List<Total?> {
+  var costs: List<Total?> = [0, none, none, none]
   for _ in 0..4 {
     for edge in atlas.edges {
       :leads_to(to) = edge.end else continue
