@@ -28,6 +28,12 @@ pub type Atlas {
   pub readonly untried: Set<EdgeId> = Set(),
   ids: Map<Text, NodeId> = Map(),
 }
+  claim every node_id, node in @nodes {
+    every name, id in node.exits {
+      id < @edges.size and @edges[id].from == node_id and @edges[id].name == name
+    }
+  }
+  claim every name, id in @ids { id < @nodes.size and @nodes[id].name == name }
   claim every id in @untried { id < @edges.size }
   claim every id, edge in @edges { @untried.has(id) == (edge.end is :untried) }
 
@@ -57,6 +63,17 @@ pub spec fn has_only_improved(before: [Edge], after: [Edge]) -> Bool {
   }
 }
 
+// No edge has become one that counts as tried.
+spec fn has_tried_nothing(before: [Edge], after: [Edge]) -> Bool {
+  every id, edge in after {
+    edge.end is :untried | :gone or (id < before.size and edge.end == before[id].end)
+  }
+}
+
+pub spec fn Atlas.has_exit(self, node: NodeId, name: Str) -> Bool {
+  node < @nodes.size and @nodes[node].exits.get(name) is some(id) and @edges[id].end is not :gone
+}
+
 pub fn Atlas.new() -> Atlas { Atlas {} }
 
 pub fn Atlas.find_edge(self, node: Str, exit: Str) -> EdgeId? {
@@ -73,18 +90,43 @@ pub fn Atlas.is_complete(self) -> Bool {
 
 // Records a node with all of its exits, whose names have to differ.
 pub fn Atlas.record(edit self, name: Str, exits: [Exit], edit news: News) -> NodeId {
+  // Every reported exit is on the map, and none counts as tried just for being reported.
+  claim @nodes[result].name == name and every exit in exits { @has_exit(result, exit.name) }
+  claim has_tried_nothing(old @edges, @edges)
   claim news.has_setback or (not old news.has_setback and has_only_improved(old @edges, @edges))
 
   node = @ids.get(name) else { @add_node(name) }
-  for exit in exits { @record_exit(node, exit, edit news) }
-  if @nodes[node].exits.size > exits.size {
-    seen = Set.of(exits.map(exit => exit.name))
-    for id in @nodes[node].exits.values() {
-      if not seen.has(@edges[id].name) { @set_end(id, :gone, edit news) }
-    }
+  for at, exit in exits {
+    invariant every done in exits[..at] { @has_exit(node, done.name) }
+    invariant has_tried_nothing(old @edges, @edges)
+
+    @record_exit(node, exit, edit news)
   }
 
+  if @nodes[node].exits.size > exits.size { @drop_other_exits(node, exits, edit news) }
   node
+}
+
+fn Atlas.drop_other_exits(edit self, node: NodeId, exits: [Exit], edit news: News) {
+  claim @nodes.size == old @nodes.size and @nodes[node].name == (old @nodes)[node].name
+  claim every exit in exits {
+    if (old self).has_exit(node, exit.name) { @has_exit(node, exit.name) }
+  }
+
+  claim has_tried_nothing(old @edges, @edges)
+  claim news.has_setback or (not old news.has_setback and has_only_improved(old @edges, @edges))
+
+  seen = Set.of(exits.map(exit => exit.name))
+  prove every exit in exits { seen.has(exit.name) }
+  for id in @nodes[node].exits.values() {
+    invariant every exit in exits {
+      if (old self).has_exit(node, exit.name) { @has_exit(node, exit.name) }
+    }
+
+    invariant has_tried_nothing(old @edges, @edges)
+
+    if not seen.has(@edges[id].name) { @set_end(id, :gone, edit news) }
+  }
 }
 
 fn Atlas.add_node(edit self, name: Str) -> NodeId {
@@ -95,6 +137,12 @@ fn Atlas.add_node(edit self, name: Str) -> NodeId {
 }
 
 fn Atlas.record_exit(edit self, node: NodeId, exit: Exit, edit news: News) {
+  claim @nodes.size == old @nodes.size and @nodes[node].name == (old @nodes)[node].name
+  claim every name: Text {
+    if name == exit.name or (old self).has_exit(node, name) { @has_exit(node, name) }
+  }
+
+  claim has_tried_nothing(old @edges, @edges)
   claim news.has_setback or (not old news.has_setback and has_only_improved(old @edges, @edges))
 
   if @nodes[node].exits.get(exit.name) is some(id) {

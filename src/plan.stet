@@ -2,6 +2,7 @@
 
 import ./atlas { EdgeId, NodeId }
 import ./chart { Chart }
+import ./ways { Total }
 
 // `distance` is the cost from the start of this leg to the end of the route.
 pub data Leg { edge: EdgeId, distance: Int }
@@ -34,6 +35,8 @@ pub fn can_win(rivals: Rivals, id: EdgeId, distance: Int) -> Bool {
 }
 
 pub fn find_plan(chart: Chart, start: Start, rivals: Rivals) -> Plan? {
+  claim if result is some(plan) { rivals.get(plan.target) != 0 }
+
   if start.node == start.home {
     look_up(chart, start, rivals)
   } else {
@@ -42,7 +45,7 @@ pub fn find_plan(chart: Chart, start: Start, rivals: Rivals) -> Plan? {
 }
 
 type Reached { distance: Int, edge: EdgeId? }
-type Queued { distance: Int, node: NodeId }
+type Queued { distance: Total, node: NodeId }
 
 // Ties go to the node that was discovered last, which keeps a walker in the area it was exploring.
 fn is_nearer(a: Queued, b: Queued) -> Bool { (a.distance, b.node) < (b.distance, a.node) }

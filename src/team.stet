@@ -36,6 +36,16 @@ pub fn Team.direct(edit self, chart: Chart, name: Str) {
         or chart.is_safe(was.home, move.edge, was.charge))
   }
 
+  // A walker is only sent through an untried exit that's assigned to it.
+  claim if was.move is none and @walkers[name].move is some(move) {
+    chart.atlas.edges[move.edge].end is not :untried or @walkers[name].task == :trying(move.edge)
+  }
+
+  // Nobody takes an exit from a walker that's going through it.
+  claim every other_name, other in old @walkers {
+    if other.move is not none and other.task is :trying(_) { @walkers.get(other_name) == other }
+  }
+
   walker = @walkers[name]
   if walker.move is not none { return }
 
@@ -78,6 +88,10 @@ fn Team.assign(edit self, name: Str, take task: Task) {
 
 // Nobody can be nearer than 0, so a walker that's going through an exit keeps it.
 fn Team.rivals(self) -> Rivals {
+  claim every _, walker in @walkers {
+    if walker.task is :trying(id) { result.get(id) == 0 }
+  }
+
   var rivals = Rivals()
   for _, walker in @walkers {
     match walker.task {
