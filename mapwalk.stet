@@ -53,6 +53,9 @@ Problem is Shown {
 }
 
 pub type Explorer { chart: Chart, team: Team }
+  claim every pub method {
+    if fails { identical(self, old self) }
+  }
 
 pub fn Explorer.new() -> Explorer { Explorer { chart: Chart.new(), team: Team.new() } }
 
@@ -140,7 +143,13 @@ pub fn Explorer.next(edit self, name: Str) -> Order fails Problem {
 
 // Whether every exit of every discovered node has been tried. Walkers may still be on their way
 // home, so loop until `is_finished`.
-pub fn Explorer.is_complete(self) -> Bool { @chart.atlas.is_complete() }
+pub fn Explorer.is_complete(self) -> Bool {
+  claim if result {
+    every edge in @chart.atlas.edges { edge.end is not :untried }
+  }
+
+  @chart.atlas.is_complete()
+}
 
 // Whether no walker has anything left to do, because each is resting at home or stranded.
 pub fn Explorer.is_finished(self) -> Bool { @team.is_finished(@chart) }
@@ -163,6 +172,11 @@ fn check_charge(charge: Cost?, range: Cost) fails Problem {
 
 // Starts a walker's next move, if it has one to make, and returns its order.
 fn Explorer.direct(edit self, name: Str) -> Order {
+  // The order names the very exit that the team's claims are about.
+  claim if result is :go(exit) {
+    @team.walkers[name].move is some(move) and exit == @chart.atlas.edges[move.edge].name
+  }
+
   @team.direct(@chart, name)
   walker = @team.walkers[name]
   if walker.move is some(move) { return :go(@chart.atlas.edges[move.edge].name) }

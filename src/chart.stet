@@ -46,6 +46,14 @@ pub fn Chart.record_move(
   back: Str?,
   spent: Cost? = none,
 ) -> NodeId {
+  // The only exits that this marks as tried are the one that was taken and the way back.
+  claim every other, edge in @atlas.edges {
+    edge.end is :untried | :gone
+      or other == id
+      or (edge.from == result and back == edge.name)
+      or (other < (old @atlas.edges).size and edge.end == (old @atlas.edges)[other].end)
+  }
+
   var news = News {}
   node = @atlas.record(name, exits, edit news)
   if spent is some(cost) { @atlas.set_measured(id, cost, edit news) }
