@@ -145,7 +145,7 @@ pub fn Explorer.next(edit self, name: Str) -> Order fails Problem {
 // home, so loop until `is_finished`.
 pub fn Explorer.is_complete(self) -> Bool {
   claim if result {
-    every edge in @chart.atlas.edges { edge.end is not :untried }
+    every edge in @chart.atlas.edges { edge.end is not :untried | :missing }
   }
 
   @chart.atlas.is_complete()

@@ -188,3 +188,14 @@ test "what a blocked attempt spent is counted" {
   explorer.add_walker("ada", 10, "dock", dock)
   expect explorer.blocked("ada", charge: 8) == :recharge
 }
+
+test "an untried exit that a report leaves out isn't taken, and keeps the map incomplete" {
+  var explorer = Explorer.new()
+  explorer.add_walker("ada", 10, "dock", dock)
+  explorer.arrive("ada", "hall", hall, back: "south")
+  explorer.arrive("ada", "dock", [exit("north", 2)], back: "north")
+  expect explorer.recharged("ada") == :wait and not explorer.is_complete()
+  expect explorer.state_of("dock", "east") == :unexplored(:missing)
+  expect explorer.add_walker("bo", 10, "dock", [exit("east", 3)]) == :go("east")
+  expect explorer.state_of("dock", "north") == :gone
+}

@@ -10,8 +10,11 @@ pub data Exit { name: Text, cost: Cost }
 pub type NodeId = Size
 pub type EdgeId = Size
 
-// An exit is gone if the latest report of its node left it out.
-pub type End = untried | leads_to(NodeId) | blocked | gone
+// If the latest report of a node leaves an exit out, it's gone if it had been tried, and missing if
+// it hadn't. A missing exit keeps the map incomplete, since a sensor may just have overlooked it.
+pub type End = untried | missing | leads_to(NodeId) | blocked | gone
+
+pub fn End.is_tried(self) -> Bool { self is :leads_to(_) | :blocked | :gone }
 
 // All that's known of one exit. A two-way passage is two edges.
 pub data Edge { from: NodeId, name: Text, listed: Cost, measured: Cost = 0, end: End }
@@ -35,7 +38,7 @@ pub type Atlas {
   }
   claim every name, id in @ids { id < @nodes.size and @nodes[id].name == name }
   claim every id in @untried { id < @edges.size }
-  claim every id, edge in @edges { @untried.has(id) == (edge.end is :untried) }
+  claim every id, edge in @edges { @untried.has(id) == not edge.end.is_tried() }
 
 // What some changes to an atlas mean for the routes across it.
 pub data News {
@@ -66,12 +69,14 @@ pub spec fn has_only_improved(before: [Edge], after: [Edge]) -> Bool {
 // No edge has become one that counts as tried.
 spec fn has_tried_nothing(before: [Edge], after: [Edge]) -> Bool {
   every id, edge in after {
-    edge.end is :untried | :gone or (id < before.size and edge.end == before[id].end)
+    if edge.end.is_tried() { id < before.size and before[id].end.is_tried() }
   }
 }
 
 pub spec fn Atlas.has_exit(self, node: NodeId, name: Str) -> Bool {
-  node < @nodes.size and @nodes[node].exits.get(name) is some(id) and @edges[id].end is not :gone
+  node < @nodes.size
+    and @nodes[node].exits.get(name) is some(id)
+    and @edges[id].end is not :gone | :missing
 }
 
 pub fn Atlas.new() -> Atlas { Atlas {} }
@@ -82,9 +87,9 @@ pub fn Atlas.find_edge(self, node: Str, exit: Str) -> EdgeId? {
 
 // Whether something has been discovered, and all of its exits have been tried.
 pub fn Atlas.is_complete(self) -> Bool {
-  claim result == (@nodes.size > 0 and every edge in @edges { edge.end is not :untried })
+  claim result == (@nodes.size > 0 and every edge in @edges { edge.end.is_tried() })
 
-  prove if @untried.size > 0 { @edges[@untried.key_at(0)].end is :untried }
+  prove if @untried.size > 0 { not @edges[@untried.key_at(0)].end.is_tried() }
   not @nodes.is_empty() and @untried.is_empty()
 }
 
@@ -125,7 +130,8 @@ fn Atlas.drop_other_exits(edit self, node: NodeId, exits: [Exit], edit news: New
 
     invariant has_tried_nothing(old @edges, @edges)
 
-    if not seen.has(@edges[id].name) { @set_end(id, :gone, edit news) }
+    if seen.has(@edges[id].name) { continue }
+    @set_end(id, if @edges[id].end.is_tried() { :gone } else { :missing }, edit news)
   }
 }
 
@@ -146,7 +152,7 @@ fn Atlas.record_exit(edit self, node: NodeId, exit: Exit, edit news: News) {
   claim news.has_setback or (not old news.has_setback and has_only_improved(old @edges, @edges))
 
   if @nodes[node].exits.get(exit.name) is some(id) {
-    if @edges[id].end is :gone { @set_end(id, :untried, edit news) }
+    if @edges[id].end is :gone | :missing { @set_end(id, :untried, edit news) }
     @set_costs(id, exit.cost, @edges[id].measured, edit news)
   } else {
     id = @edges.size
@@ -186,6 +192,6 @@ pub fn Atlas.set_end(edit self, id: EdgeId, end: End, edit news: News) {
     news.shortcuts.push(id)
   }
 
-  if end is :untried { @untried.add(id) } else { @untried.swap_remove(id) }
+  if end.is_tried() { @untried.swap_remove(id) } else { @untried.add(id) }
   @edges[id].end = end
 }

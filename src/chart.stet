@@ -48,10 +48,10 @@ pub fn Chart.record_move(
 ) -> NodeId {
   // The only exits that this marks as tried are the one that was taken and the way back.
   claim every other, edge in @atlas.edges {
-    edge.end is :untried | :gone
+    not edge.end.is_tried()
       or other == id
       or (edge.from == result and back == edge.name)
-      or (other < (old @atlas.edges).size and edge.end == (old @atlas.edges)[other].end)
+      or (other < (old @atlas.edges).size and (old @atlas.edges)[other].end.is_tried())
   }
 
   var news = News {}
@@ -104,7 +104,7 @@ pub fn Chart.way_out(self, home: NodeId, node: NodeId) -> Way? { @homes[home].ou
 // The least charge with which a walker may take an edge, or none if it mustn't take it at all.
 fn Chart.charge_needed(self, home: NodeId, id: EdgeId) -> Int? {
   edge = @atlas.edges[id]
-  if edge.end is :blocked | :gone { return none }
+  if edge.end is :blocked | :gone | :missing { return none }
 
   // A walker that knows no way home has nothing to save its charge for, and can only look for one.
   way = @way_home(home, edge.from) else return edge.cost()
@@ -159,6 +159,6 @@ pub spec fn Chart.is_safe(self, home: NodeId, id: EdgeId, charge: Int) -> Bool {
   match edge.end {
     :leads_to(node) => @has_route_home(home, node, charge - edge.cost())
     :untried => @has_route_home(home, edge.from, charge - edge.cost() - edge.cost())
-    :blocked | :gone => false
+    :blocked | :gone | :missing => false
   }
 }

@@ -80,6 +80,7 @@ fn search(chart: Chart, start: Start, rivals: Rivals) -> Plan? {
 fn look_up(chart: Chart, start: Start, rivals: Rivals) -> Plan? {
   var best: (Queued, EdgeId)? = none
   for id in chart.atlas.untried {
+    if chart.atlas.edges[id].end is :missing { continue }
     needed = chart.range_needed(start.home, id) else continue
     if needed > start.charge { continue }
 

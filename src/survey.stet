@@ -10,7 +10,8 @@ pub data Survey { nodes: List<Text>, exits: List<MappedExit> }
 // The cost is the one that was listed, or the last that was measured if that's more.
 pub data MappedExit { node: Text, name: Text, cost: Cost, state: ExitState }
 
-pub type ExitState = leads_to(Text) | blocked | unexplored(Reason)
+// An exit is gone if it was tried, and the latest report of its node left it out.
+pub type ExitState = leads_to(Text) | blocked | gone | unexplored(Reason)
 
 // Stranded walkers don't count toward any of these but the first.
 pub type Reason =
@@ -24,6 +25,8 @@ pub type Reason =
   | no_route
   // No walker is left that can get home.
   | no_walker
+  // The latest report of its node left it out.
+  | missing
 
 Reason is Shown {
   fn text(self) -> Text {
@@ -32,7 +35,8 @@ Reason is Shown {
       :queued => "waiting for a walker"
       :out_of_range(needed) => "needs a range of {needed}"
       :no_route => "no known route there and back"
-      :no_walker => "no walker is left"
+      :no_walker => "no walker is left that can get home"
+      :missing => "not seen on the last visit"
     }
   }
 }
@@ -43,9 +47,10 @@ pub fn survey(chart: Chart, team: Team) -> Survey {
   for id, edge in chart.atlas.edges {
     state: ExitState = match edge.end {
       :untried => :unexplored(reason(chart, team, id))
+      :missing => :unexplored(:missing)
       :leads_to(node) => :leads_to(nodes[node])
       :blocked => :blocked
-      :gone => continue
+      :gone => :gone
     }
 
     exits.push(MappedExit { node: nodes[edge.from], name: edge.name, cost: edge.cost(), state })
