@@ -100,7 +100,7 @@ pub fn Explorer.arrive(
 }
 
 // Reports that a walker couldn't get through the exit that it was told to take, and is back where
-// it set out from. The exit counts as tried, and nobody is sent through it until `unblock`.
+// it set out from. The exit counts as tried, and nobody is sent through it until `retry`.
 // Pass the `charge` that it has left, unless the attempt cost nothing.
 pub fn Explorer.blocked(edit self, name: Str, charge: Cost? = none) -> ignorable Order
     fails Problem {
@@ -113,9 +113,10 @@ pub fn Explorer.blocked(edit self, name: Str, charge: Cost? = none) -> ignorable
   @direct(name)
 }
 
-// Has a blocked exit tried again. It does nothing to an exit that isn't blocked.
-pub fn Explorer.unblock(edit self, node: Str, exit: Str) fails Problem {
-  @chart.unblock(@chart.atlas.find_edge(node, exit) else fail :unknown_exit(exit))
+// Forgets that an exit was blocked, or cost more than was listed, so that walkers will use it
+// again.
+pub fn Explorer.retry(edit self, node: Str, exit: Str) fails Problem {
+  @chart.retry(@chart.atlas.find_edge(node, exit) else fail :unknown_exit(exit))
 }
 
 // Takes a walker off the team, wherever it is, and leaves its exit to the others.

@@ -57,7 +57,7 @@ test "a refused call changes nothing" {
   expect explorer.next("cy") fails :unknown_walker("cy")
   expect explorer.blocked("bo") fails :not_moving("bo")
   expect explorer.blocked("cy") fails :unknown_walker("cy")
-  expect explorer.unblock("dock", "down") fails :unknown_exit("down")
+  expect explorer.retry("dock", "down") fails :unknown_exit("down")
   expect explorer.remove_walker("cy") fails :unknown_walker("cy")
   expect explorer.arrive("ada", "hall", hall, "south", charge: 7) fails :charge_over_range
   expect explorer.blocked("ada", charge: 7) fails :charge_over_range
@@ -108,13 +108,13 @@ test "a walker takes over an exit from one that's farther from it" {
   expect explorer.arrive("bo", "hall", [exit("in", 1), exit("on", 1)], back: "in") == :go("in")
 }
 
-test "a blocked exit counts as tried, until it's unblocked" {
+test "a blocked exit counts as tried, until it's retried" {
   var explorer = Explorer.new()
   explorer.add_walker("ada", 10, "dock", dock)
   expect explorer.blocked("ada") == :go("east")
   expect explorer.blocked("ada") == :wait
   expect explorer.is_complete() and explorer.state_of("dock", "north") == :blocked
-  explorer.unblock("dock", "north")
+  explorer.retry("dock", "north")
   expect not explorer.is_complete() and not explorer.is_finished()
   expect explorer.next("ada") == :go("north")
 }
@@ -125,7 +125,7 @@ test "a walker whose way home is shut is stranded until it opens" {
   explorer.arrive("ada", "hall", hall, back: "south")
   expect explorer.blocked("ada") == :stranded and explorer.is_finished()
   expect explorer.state_of("dock", "east") == :unexplored(:no_walker)
-  explorer.unblock("hall", "south")
+  explorer.retry("hall", "south")
   expect explorer.next("ada") == :go("south")
 }
 
@@ -166,7 +166,7 @@ test "a removed walker's exit goes to another" {
   expect explorer.is_finished() and not explorer.is_complete()
 }
 
-test "a move that costs more than was listed turns a walker back, and isn't planned on again" {
+test "a move that costs more than was listed turns a walker back, and counts until it's retried" {
   var explorer = Explorer.new()
   start = [exit("north", 2)]
   explorer.add_walker("ada", 10, "dock", start)
@@ -174,6 +174,8 @@ test "a move that costs more than was listed turns a walker back, and isn't plan
   expect explorer.arrive("ada", "dock", start, "north", charge: 5) == :recharge
   expect explorer.recharged("ada") == :wait
   expect explorer.state_of("hall", "on") == :unexplored(:out_of_range(11))
+  explorer.retry("dock", "north")
+  expect explorer.next("ada") == :go("north")
 }
 
 test "a walker that can't afford its way home stays put until it's rescued" {

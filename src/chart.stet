@@ -1,7 +1,7 @@
 // An atlas together with the ways to and from each walker's home. Every change goes through here,
 // so the ways are never out of date.
 
-import ./atlas { Atlas, Cost, Edge, EdgeId, End, Exit, News, NodeId, is_route }
+import ./atlas { Atlas, Cost, Edge, EdgeId, Exit, News, NodeId, is_route }
 import ./ways { Way, Ways, leads_home }
 
 type Home { inward: Ways, outward: Ways }
@@ -72,15 +72,17 @@ pub fn Chart.record_move(
 }
 
 // Records that a walker couldn't get through an edge.
-pub fn Chart.block(edit self, id: EdgeId) { @set_end(id, :blocked) }
-
-pub fn Chart.unblock(edit self, id: EdgeId) {
-  if @atlas.edges[id].end is :blocked { @set_end(id, :untried) }
+pub fn Chart.block(edit self, id: EdgeId) {
+  var news = News {}
+  @atlas.set_end(id, :blocked, edit news)
+  update_homes(edit @homes, @atlas, news)
 }
 
-fn Chart.set_end(edit self, id: EdgeId, end: End) {
+// Forgets that an edge was blocked, or cost more than was listed.
+pub fn Chart.retry(edit self, id: EdgeId) {
   var news = News {}
-  @atlas.set_end(id, end, edit news)
+  if @atlas.edges[id].end is :blocked { @atlas.set_end(id, :untried, edit news) }
+  @atlas.set_measured(id, 0, edit news)
   update_homes(edit @homes, @atlas, news)
 }
 

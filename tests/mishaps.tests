@@ -35,7 +35,7 @@ type Action =
   | add(Range, Few, Costs)
   | arrive(Few, Costs, Few?, Range?)
   | blocked(Range?)
-  | unblock(Few, Few)
+  | retry(Few, Few)
   | recharged
   | next
   | remove
@@ -49,8 +49,8 @@ fn make(edit explorer: Explorer, name: Str, action: Action) -> Order? {
     :blocked(charge) => explorer.blocked(name, charge)
     :recharged => explorer.recharged(name)
     :next => explorer.next(name)
-    :unblock(node, exit) => {
-      explorer.unblock("{node}", "{exit}")
+    :retry(node, exit) => {
+      explorer.retry("{node}", "{exit}")
       none
     }
     :remove => {
