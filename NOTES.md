@@ -5,6 +5,7 @@
 - **Does walking a two-way edge try both of its ends?** We say yes. The exit that an arrival names as the way back counts as tried, and nobody is sent through it just to confirm that.
 - **May an assignment move to another walker?** We read "never the same exit" as "never at the same time". A nearer walker takes an exit over, unless its holder has been told to go through it. Otherwise a team can be slower than one walker.
 - **Is a blocked exit tried?** We say yes, so a map can be complete and have blocked exits, which it lists.
+- **Should a walker try an exit that may be one-way?** It can't be told from a two-way one beforehand, so we say yes. A walker that then knows no way home keeps trying the exits it can reach, since that's its only chance.
 
 ## Rules that must always hold
 1. On two-way edges with truthful costs, no walker is sent farther than it can return from.
@@ -13,3 +14,14 @@
 4. If the world stays the same, exploration ends. On two-way edges with truthful costs, every walker is then home, and every exit within some walker's range has been tried.
 5. The map shows only what was reported, with a true reason for each exit that's unexplored.
 6. A report that's refused changes nothing.
+
+## Other rules
+- A walker takes the nearest exit that it can afford, by the cost of getting to its node. Ties go to the node that was discovered last, and then to the exit that was listed first.
+- A walker only recharges at its own home, and does so whenever it's there and not full. It gives up its exit meanwhile.
+- A walker with nothing that it can do goes all the way home, unless it passes an exit that it can take.
+- A walker whose known way home costs more than its charge is stranded, and stays put. `recharged` is accepted anywhere, for a rescue.
+- A known edge that has no known way back is never taken by a walker that can get home.
+- Where reports differ on an exit's cost or where it leads, the later one wins. But a blocked exit isn't opened by being named as the way back.
+- If a report leaves out an exit, it's `gone` if it had been tried, and otherwise `missing`, which keeps the map incomplete. Either is untried again once it's reported again.
+- If an arrival's `charge` shows that a move cost more than was listed, plans use that cost, in that direction, until it's measured again or retried.
+- An explorer that has no nodes isn't complete, and one that has no walkers is finished.
