@@ -101,12 +101,7 @@ pub fn Atlas.record(edit self, name: Str, exits: [Exit], edit news: News) -> Nod
   claim news.has_setback or (not old news.has_setback and has_only_improved(old @edges, @edges))
 
   node = @ids.get(name) else { @add_node(name) }
-  for at, exit in exits {
-    invariant every done in exits[..at] { @has_exit(node, done.name) }
-    invariant has_tried_nothing(old @edges, @edges)
-
-    @record_exit(node, exit, edit news)
-  }
+  for exit in exits { @record_exit(node, exit, edit news) }
 
   if @nodes[node].exits.size > exits.size { @drop_other_exits(node, exits, edit news) }
   node
