@@ -61,8 +61,8 @@ Nodes and exits are named by any text, compared exactly. An exit's name only has
 - A call that's refused changes nothing.
 
 ## What's only tested
-Generated worlds, with walkers taking turns in a random order, test the rest:
-- On two-way edges with truthful costs, a walker can always really get home, and is never stranded. The proof is about one order at a time, so recording each move's charge and way back, and choosing the routes, rest on these tests.
+Examples, and generated worlds in which walkers take turns in a random order, test the rest:
+- On two-way edges with truthful costs, a walker can always really get home, and is never stranded. The proof is about one order at a time, so keeping count of the charge, finding the ways home and choosing the routes rest on these tests.
 - Exploration ends there with everyone home, and with exactly the exits in someone's range tried. It also ends among one-way edges, locked doors and understated costs, though a walker may be lost.
 - `map()` shows what was reported, and its reasons are right.
 
