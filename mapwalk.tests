@@ -201,3 +201,40 @@ test "an untried exit that a report leaves out isn't taken, and keeps the map in
   expect explorer.add_walker("bo", 10, "dock", [exit("east", 3)]) == :go("east")
   expect explorer.state_of("dock", "north") == :gone
 }
+
+// From the hall, "far" needs a charge of 6 and "near" needs 4.
+const hall_with_doors: List<Exit> = hall + [exit("far", 2), exit("near", 1)]
+
+test "a blocked walker that doesn't report its charge has what it set out with" {
+  var explorer = Explorer.new()
+  explorer.add_walker("ada", 6, "dock", dock)
+  expect explorer.arrive("ada", "hall", [exit("shut", 1)] + hall_with_doors, "south") == :go("shut")
+  expect explorer.blocked("ada") == :go("near")
+}
+
+test "a move costs what it was ordered at, though its exit is repriced meanwhile" {
+  var explorer = Explorer.new()
+  explorer.add_walker("ada", 6, "dock", [exit("north", 2)])
+  explorer.add_walker("bo", 0, "dock", [exit("north", each(0, 3, 7))])
+  expect explorer.arrive("ada", "hall", hall_with_doors, "south") == :go("near")
+}
+
+test "the range that an exit needs is from the best home, whichever walker joined first" {
+  var explorer = Explorer.new()
+  homes = [
+    ("dock", [exit("north", 2), exit("east", 30)]),
+    ("hall", [exit("south", 2), exit("up", 30)]),
+  ]
+  for (home, exits) in homes { explorer.add_walker(home, 4, home, exits) }
+  explorer.arrive("dock", "hall", homes[1].1, "south")
+  expect explorer.state_of("dock", "east") == :unexplored(:out_of_range(60))
+  expect explorer.state_of("hall", "up") == :unexplored(:out_of_range(60))
+}
+
+test "an exit that's exactly in range is queued" {
+  var explorer = Explorer.new()
+  explorer.add_walker("ada", 5, "dock", [exit("west", 3)] + dock)
+  expect explorer.state_of("dock", "east") == :unexplored(:out_of_range(6))
+  expect explorer.add_walker("bo", 6, "dock", [exit("west", 3)] + dock) == :go("west")
+  expect explorer.state_of("dock", "east") == :unexplored(:queued)
+}
