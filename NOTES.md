@@ -1,7 +1,8 @@
 # Notes
 
 ## Open questions
-- **How does a walker know the way back?** SPEC.md's report has only a node and its exits, and nothing in those says which exit leads back. So each arrival also names the exit that the walker came in by, or none for a one-way edge. An edge counts as two-way if that exit is named and costs the same.
+- **How does a walker know the way back?** SPEC.md's report has only a node and its exits, and nothing in those says which exit leads back. So each arrival also names the exit that the walker came in by, or none for a one-way edge.
+- **Must a two-way edge cost the same in both directions?** We say yes, and "two-way" means that everywhere here. A walker can't see what the way back costs until it has gone through, so otherwise rule 1 could only be kept by trying no exit at all. If the way back is dearer, a walker may be stranded.
 - **Does walking a two-way edge try both of its ends?** We say yes. The exit that an arrival names as the way back counts as tried, and nobody is sent through it just to confirm that.
 - **May an assignment move to another walker?** We read "never the same exit" as "never at the same time". A nearer walker takes an exit over, unless its holder has been told to go through it. Otherwise a team can be slower than one walker.
 - **Is a blocked exit tried?** We say yes, so a map can be complete and have blocked exits, which it lists.

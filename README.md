@@ -54,6 +54,8 @@ The first five return the walker's order: `:go(exit)`, `:recharge`, `:wait` or `
 
 Nodes and exits are named by any text, compared exactly. An exit's name only has to be unique at its node, but should always lead to the same place, so don't report a browser's Back button as one. Costs and ranges are whole numbers from 0 to 4,294,967,295. A plan may use a walker's last unit of charge, so if your costs are estimates, round them up.
 
+**An edge is only two-way if it costs the same in both directions.** The way back can't be seen until a walker has gone through, so it's taken to cost what the way out does. A walker of range 10 that takes an exit of cost 1, whose way back costs 10, is stranded. If your two directions differ, as on a slope, list the greater cost at both ends.
+
 ## What's proved
 - A walker that knows a way home is only sent through an exit if its recorded charge covers that exit and then a route home on the map. For an untried exit, that includes coming back through it at the same cost.
 - No two walkers hold the same exit at once. A walker is only sent through an untried exit that it holds, and directing another walker never takes that from it while it's going through.

@@ -238,3 +238,12 @@ test "an exit that's exactly in range is queued" {
   expect explorer.add_walker("bo", 6, "dock", [exit("west", 3)] + dock) == :go("west")
   expect explorer.state_of("dock", "east") == :unexplored(:queued)
 }
+
+test "a way back that costs more than the way out strands a walker that can't afford it" {
+  var explorer = Explorer.new()
+  cost = each(9, 10)
+  expect explorer.add_walker("ada", 10, "top", [exit("down", 1)]) == :go("down")
+  order = explorer.arrive("ada", "valley", [exit("up", cost)], back: "up")
+  expect order == if cost == 9 { :go("up") } else { :stranded }
+  expect explorer.add_walker("bo", 10, "top", [exit("down", 1)]) == :wait
+}
