@@ -2,6 +2,7 @@
 
 import mapwalk { Exit, Explorer, Order }
 import random
+import ./audit { Audited }
 
 type Few = Int where 0 <= it < 4
 type Range = Int where 0 <= it <= 20
@@ -40,7 +41,7 @@ type Action =
   | next
   | remove
 
-fn make(edit explorer: Explorer, name: Str, action: Action) -> Order? {
+fn make(edit explorer: Audited, name: Str, action: Action) -> Order? {
   match action {
     :add(range, home, costs) => explorer.add_walker(name, range, "{home}", exits_of(costs))
     :arrive(node, costs, back, charge) => {
@@ -61,17 +62,17 @@ fn make(edit explorer: Explorer, name: Str, action: Action) -> Order? {
 }
 
 test "any calls at all leave a map that makes sense" (calls: [Call]) {
-  var explorer = Explorer.new()
+  var explorer = Audited {}
   for name in ["true", "false"] { explorer.add_walker(name, 20, "0", exits_of([1, 1, 1])) }
   for call in calls {
-    before = copy explorer
+    before = copy explorer.real
     order = make(edit explorer, "{call.walker}", call.action) catch _ {
-      expect explorer.map() == before.map()
+      expect explorer.real.map() == before.map()
       continue
     }
 
     if order is some(given) { expect explorer.next("{call.walker}") == given }
-    check_map(explorer)
+    check_map(explorer.real)
   }
 }
 
@@ -101,7 +102,7 @@ fn listed(arcs: [Arc]) -> List<Exit> {
 }
 
 test "exploration ends in a world of one-way edges, locked doors and understated costs" {
-  var rng = random.new(each(0..300)), explorer = Explorer.new()
+  var rng = random.new(each(0..300)), explorer = Audited {}
   nodes = rough_world(edit rng)
   range = rng.below(40)
   var places: List<Int> = [0, 0, 7], charges = List.filled(3, range), alive: List<Int> = [0, 1, 2]
@@ -110,8 +111,8 @@ test "exploration ends in a world of one-way edges, locked doors and understated
   }
 
   for _ in 0..10_000 {
-    check_map(explorer)
-    if explorer.is_finished() { break }
+    check_map(explorer.real)
+    if explorer.real.is_finished() { break }
 
     i = rng.choice(alive) else panic("an explorer with no walkers is finished")
     order = explorer.next("{i}")
@@ -135,5 +136,5 @@ test "exploration ends in a world of one-way edges, locked doors and understated
     }
   }
 
-  expect explorer.is_finished()
+  expect explorer.real.is_finished()
 }

@@ -41,7 +41,7 @@ fn check_completeness(world: World) {
     world.exits(node).all(exit => world.walked.has(passage_of(exit.name)))
   })
 
-  expect world.explorer.is_complete() == (is_all_tried and not world.seen.is_empty())
+  expect world.explorer.real.is_complete() == (is_all_tried and not world.seen.is_empty())
 }
 
 // Everyone is home and charged, and a passage was walked just if someone could go to its far end
@@ -62,7 +62,7 @@ fn check_ending(world: World, from_homes: [Map<Int, Int>]) {
 
 // The map has every exit that was seen, where it really leads, and a reason if it's unexplored.
 fn check_map(world: World, from_homes: [Map<Int, Int>]) {
-  map = world.explorer.map()
+  map = world.explorer.real.map()
   expect map.nodes == world.seen.map(node => "{node}")
   expect map.exits.map(exit => (exit.node, exit.name, exit.cost))
     == world.seen.keys().flat_map(node => {

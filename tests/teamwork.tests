@@ -5,7 +5,7 @@ import ./world { Passage, Robot, World }
 fn rounds(passages: [Passage], walkers: Int) -> Int {
   var world = World.of(passages, List.filled(walkers, Robot { home: 0, range: 1_000_000 }))
   count = world.run_in_rounds()
-  expect world.explorer.is_complete()
+  expect world.explorer.real.is_complete()
   count
 }
 

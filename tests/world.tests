@@ -1,8 +1,9 @@
 // A world with walkers in it, which obey an Explorer and take their turns in a random order. It
 // keeps its own account of where they've been and what they've spent.
 
-import mapwalk { Cost, Exit, Explorer, Order }
+import mapwalk { Cost, Exit, Order }
 import random
+import ./audit { Audited }
 
 // The exits of passage 7 are named "7a" at node a and "7b" at node b.
 pub data Passage { a: Int, b: Int, cost: Cost }
@@ -14,7 +15,7 @@ pub data Body { robot: Robot, node: Int, charge: Int, order: Order }
 
 pub data World {
   passages: List<Passage>,
-  explorer: Explorer = Explorer.new(),
+  explorer: Audited = Audited {},
   bodies: List<Body> = [],
   seen: Set<Int> = Set(),
   walked: Set<Int> = Set(),
@@ -49,7 +50,7 @@ pub fn World.run<E>(edit self, seed: Int, check: fn(World) fails E) {
   var rng = random.new(seed), turns = 0
   loop {
     check(self)
-    if @explorer.is_finished() { return }
+    if @explorer.real.is_finished() { return }
     turns += 1
     expect turns < 200_000
     @take_turn(rng.below(@bodies.size))
@@ -59,7 +60,7 @@ pub fn World.run<E>(edit self, seed: Int, check: fn(World) fails E) {
 // Gives each robot a turn in every round, and returns how many rounds it took to finish.
 pub fn World.run_in_rounds(edit self) -> Int {
   var rounds = 0
-  while not @explorer.is_finished() {
+  while not @explorer.real.is_finished() {
     for i in 0..@bodies.size { @take_turn(i) }
     rounds += 1
   }

@@ -1,0 +1,153 @@
+// An Explorer with a plain model beside it. After each call, the order and the whole map have to be
+// right by the model's account.
+
+import mapwalk { Cost, Exit, ExitState, Explorer, Order }
+import ./model { Member, Model, Trip }
+
+pub data Audited { real: Explorer = Explorer.new(), model: Model = Model {} }
+
+pub fn Audited.add_walker(
+  edit self,
+  name: Str,
+  range: Cost,
+  home: Str,
+  exits: [Exit],
+) -> ignorable Order {
+  order = @real.add_walker(name, range, home, exits)
+  @model.add_walker(name, range, home, exits)
+  @obey(name, order)
+}
+
+pub fn Audited.arrive(
+  edit self,
+  name: Str,
+  node: Str,
+  exits: [Exit],
+  back: Text?,
+  charge: Cost? = none,
+) -> ignorable Order {
+  order = @real.arrive(name, node, exits, back, charge)
+  @model.arrive(name, node, exits, back, charge)
+  @obey(name, order)
+}
+
+pub fn Audited.blocked(edit self, name: Str, charge: Cost?) -> ignorable Order {
+  order = @real.blocked(name, charge)
+  @model.blocked(name, charge)
+  @obey(name, order)
+}
+
+pub fn Audited.recharged(edit self, name: Str) -> ignorable Order {
+  order = @real.recharged(name)
+  @model.team[name].charge = @model.team[name].range
+  @obey(name, order)
+}
+
+pub fn Audited.next(edit self, name: Str) -> Order {
+  order = @real.next(name)
+  @obey(name, order)
+}
+
+pub fn Audited.retry(edit self, node: Str, exit: Str) {
+  @real.retry(node, exit)
+  @model.retry(node, exit)
+  _ = @check_map()
+}
+
+pub fn Audited.remove_walker(edit self, name: Str) {
+  @real.remove_walker(name)
+  _ = @model.team.swap_remove(name)
+  _ = @check_map()
+}
+
+// Checks an order, and notes the move that it starts.
+fn Audited.obey(edit self, name: Str, order: Order) -> Order {
+  member = @model.team[name]
+  if member.trip is some(trip) {
+    expect order == :go(@model.doors[trip.door].name)
+  } else {
+    expect (order == :recharge) == (member.node == member.home and member.charge < member.range)
+    if order is :go(exit) { @model.team[name].trip = check_trip(@model, member, exit) }
+  }
+
+  held = @check_map()
+  if order is :wait { check_waiting(@model, member, held) }
+  if order is :stranded { check_stranded(@model, member, held) }
+  order
+}
+
+fn check_trip(model: Model, member: Member, exit: Str) -> Trip {
+  id = model.door(member.node, exit) else panic("the walker is at a node with that exit")
+  door = model.doors[id]
+  left = member.charge - door.cost()
+  expect left >= 0 and door.state is :untried | :leads_to(_)
+
+  to_home = model.costs(:toward, member.home)
+  if to_home[member.node] is some(from_here) {
+    if door.state is :leads_to(node) {
+      expect to_home[node] is some(from_there) and from_there <= left
+    } else {
+      expect door.cost() + from_here <= left
+    }
+  }
+
+  Trip { door: id, cost: door.cost(), was_untried: door.state is :untried }
+}
+
+// A walker only waits at home, and only if others hold all the exits in its range.
+fn check_waiting(model: Model, member: Member, held: Set<Int>) {
+  expect member.node == member.home
+  expect model.round_trips(member.home).all((id, cost) => cost > member.range or held.has(id))
+}
+
+// A walker that knows no way home at all isn't stranded while it can reach a free exit.
+fn check_stranded(model: Model, member: Member, held: Set<Int>) {
+  expect not model.can_get_home(member)
+  if model.costs(:toward, member.home)[member.node] is not none { return }
+
+  costs = model.costs(:away, member.node)
+  for id, door in model.doors {
+    if door.state is :untried and costs[door.node] is some(cost) {
+      expect cost + door.cost() > member.charge or held.has(id)
+    }
+  }
+}
+
+// Returns the doors that are assigned. The model doesn't say who should have which.
+fn Audited.check_map(self) -> Set<Int> {
+  map = @real.map()
+  reasons = @model.reasons()
+  expect map.nodes == @model.nodes and map.exits.size == @model.doors.size
+
+  var holdings = Map<Text, Int>()
+  for id, door in @model.doors {
+    exit = map.exits[id]
+    expect exit.node == @model.nodes[door.node] and exit.name == door.name
+    expect exit.cost == door.cost()
+    if exit.state is :unexplored(:assigned(name)) {
+      expect door.state is :untried and @model.team[name].trip is not none
+      expect not holdings.has(name)
+      holdings[name] = id
+      continue
+    }
+
+    state: ExitState = match door.state {
+      :untried => :unexplored(reasons[id])
+      :missing => :unexplored(:missing)
+      :leads_to(node) => :leads_to(@model.nodes[node])
+      :blocked => :blocked
+      :gone => :gone
+    }
+
+    expect exit.state == state
+  }
+
+  // A walker holds the exit that it was sent to try, so no two are trying the same one.
+  for name, member in @model.team {
+    if member.trip is some(trip) and trip.was_untried and reasons.has(trip.door) {
+      expect holdings.get(name) == trip.door
+    }
+  }
+
+  Set.of(holdings.values())
+}

@@ -1,0 +1,134 @@
+// A slow, plain account of what has been reported, written from NOTES.md. It shares no code with
+// the package, and works every route out from nothing.
+
+import mapwalk { Exit, Reason }
+
+pub type State = untried | missing | leads_to(Int) | blocked | gone
+
+// Nodes and doors are known by their positions in the model's lists.
+pub data Door { node: Int, name: Text, listed: Int, measured: Int = 0, state: State = :untried }
+
+pub fn Door.cost(self) -> Int { max(@listed, @measured) }
+
+pub data Trip { door: Int, cost: Int, was_untried: Bool }
+pub data Member { home: Int, range: Int, node: Int, charge: Int, trip: Trip? = none }
+pub data Model { nodes: List<Text> = [], doors: List<Door> = [], team: Map<Text, Member> = Map() }
+
+pub fn Model.door(self, node: Int, name: Str) -> Int? {
+  @doors.find_where(door => door.node == node and door.name == name)
+}
+
+fn Model.see(edit self, name: Str, exits: [Exit]) -> Int {
+  if not @nodes.has(name) { @nodes.push(name) }
+  node = @nodes.find(name) else panic("it was just added")
+  for edit door in @doors {
+    if door.node != node { continue }
+    if exits.first_where(exit => exit.name == door.name) is some(exit) {
+      door.listed = exit.cost
+      if door.state is :gone | :missing { door.state = :untried }
+    } else {
+      door.state = if door.state is :untried | :missing { :missing } else { :gone }
+    }
+  }
+
+  for exit in exits {
+    if @door(node, exit.name) is none {
+      @doors.push(Door { node, name: exit.name, listed: exit.cost })
+    }
+  }
+
+  node
+}
+
+pub fn Model.add_walker(edit self, name: Str, range: Int, home: Str, exits: [Exit]) {
+  node = @see(home, exits)
+  @team[name] = Member { home: node, range, node, charge: range }
+}
+
+pub fn Model.arrive(edit self, name: Str, place: Str, exits: [Exit], back: Text?, charge: Int?) {
+  was = @team[name]
+  trip = was.trip else panic("the walker was moving")
+  node = @see(place, exits)
+  @doors[trip.door].state = :leads_to(node)
+  if charge is some(left) { @doors[trip.door].measured = was.charge - left }
+  if back is some(exit) and @door(node, exit) is some(id) and @doors[id].state != :blocked {
+    @doors[id].state = :leads_to(was.node)
+  }
+
+  @team[name] = Member { ..was, node, charge: charge else (was.charge - trip.cost), trip: none }
+}
+
+pub fn Model.blocked(edit self, name: Str, charge: Int?) {
+  trip = @team[name].trip.take() else panic("the walker was moving")
+  @doors[trip.door].state = :blocked
+  if charge is some(left) { @team[name].charge = left }
+}
+
+pub fn Model.retry(edit self, node: Str, exit: Str) {
+  for edit door in @doors {
+    if @nodes[door.node] != node or door.name != exit { continue }
+    door.measured = 0
+    if door.state is :blocked { door.state = :untried }
+  }
+}
+
+pub type Heading = away | toward
+
+// The cheapest known cost between one node and each of the others.
+pub fn Model.costs(self, heading: Heading, node: Int) -> List<Int?> {
+  var costs: List<Int?> = List.filled(@nodes.size, none), has_changed = true
+  costs[node] = 0
+  while has_changed {
+    has_changed = false
+    for door in @doors {
+      :leads_to(to) = door.state else continue
+      (near, far) = if heading is :away { (door.node, to) } else { (to, door.node) }
+      cost = (costs[near] else continue) + door.cost()
+      if costs[far] is some(known) and known <= cost { continue }
+      costs[far] = cost
+      has_changed = true
+    }
+  }
+
+  costs
+}
+
+// For each untried door that a walker could go to from this home and return, the range it needs.
+pub fn Model.round_trips(self, home: Int) -> Map<Int, Int> {
+  (away, toward) = (@costs(:away, home), @costs(:toward, home))
+  var trips = Map<Int, Int>()
+  for id, door in @doors {
+    if door.state is :untried
+        and away[door.node] is some(there)
+        and toward[door.node] is some(back) {
+      trips[id] = there + 2 * door.cost() + back
+    }
+  }
+
+  trips
+}
+
+pub fn Model.can_get_home(self, member: Member) -> Bool {
+  @costs(:toward, member.home)[member.node] is some(cost) and cost <= member.charge
+}
+
+// Why each untried door is unexplored, supposing that nobody holds it.
+pub fn Model.reasons(self) -> Map<Int, Reason> {
+  able = @team.values().filter(member => @can_get_home(member))
+  reaches = able.map(member => (member.range, @round_trips(member.home)))
+  var reasons = Map<Int, Reason>()
+  for id, door in @doors {
+    if door.state is not :untried { continue }
+    reasons[id] = if able.is_empty() {
+      :no_walker
+    } else if reaches.any(((range, trips)) => trips.get(id) is some(cost) and cost <= range) {
+      :queued
+    } else if reaches.filter_map(((_, trips)) => trips.get(id)).min() is some(least) {
+      :out_of_range(least)
+    } else {
+      :no_route
+    }
+  }
+
+  reasons
+}
