@@ -247,3 +247,17 @@ test "a way back that costs more than the way out strands a walker that can't af
   expect order == if cost == 9 { :go("up") } else { :stranded }
   expect explorer.add_walker("bo", 10, "top", [exit("down", 1)]) == :wait
 }
+
+test "a walker doesn't follow its route through an exit that another is now trying" {
+  var explorer = Explorer.new()
+  (start, middle) = ([exit("out", 1)], [exit("in", 1), exit("on", 1)])
+  explorer.add_walker("ada", 99, "dock", start)
+  explorer.arrive("ada", "hall", middle, "in")
+  explorer.arrive("ada", "fork", [exit("back", 1), exit("left", 1), exit("right", 1)], "back")
+  expect explorer.add_walker("bo", 99, "dock", start) == :go("out")
+
+  // "on" is the next leg of bo's route. It's overlooked once, which makes it untried again.
+  explorer.add_walker("cy", 0, "hall", [exit("in", 1)])
+  expect explorer.add_walker("di", 99, "hall", middle) == :go("on")
+  expect explorer.arrive("bo", "hall", middle, "in") == :go("in")
+}

@@ -101,16 +101,48 @@ fn listed(arcs: [Arc]) -> List<Exit> {
   List.filled_by(arcs.size, i => Exit { name: "{i}", cost: arcs[i].cost })
 }
 
+// A passer-by overlooks a known exit and then sees it, or finds it cheaper, or the caller retries
+// it.
+fn disturb(edit explorer: Audited, edit nodes: List<List<Arc>>, edit rng: random.Rng) {
+  exit = copy rng.choice(explorer.real.map().exits) else return
+  node = exit.node.to_int() else panic("not a node")
+  match rng.below(3) {
+    0 => explorer.retry(exit.node, exit.name)
+    1 => {
+      // It only gets cheaper, so that a walker can still afford a move that's under way.
+      edit arc = nodes[node][exit.name.to_int() else panic("not an exit")]
+      arc.cost /= 2
+    }
+    else => glance(edit explorer, exit.node, listed(nodes[node]).filter(e => e.name != exit.name))
+  }
+
+  glance(edit explorer, exit.node, listed(nodes[node]))
+}
+
+fn glance(edit explorer: Audited, node: Str, exits: [Exit]) {
+  explorer.add_walker("passer-by", 0, node, exits)
+  explorer.remove_walker("passer-by")
+}
+
 test "exploration ends in a world of one-way edges, locked doors and understated costs" {
-  var rng = random.new(each(0..300)), explorer = Audited {}
-  nodes = rough_world(edit rng)
+  explore_rough_world(each(0..300), unsettled_turns: 0)
+}
+
+test "exploration ends once a world stops changing under the walkers' plans" (seed: Int) {
+  explore_rough_world(seed, unsettled_turns: 100)
+}
+
+fn explore_rough_world(seed: Int, unsettled_turns: Int) {
+  var rng = random.new(seed), explorer = Audited {}
+  var nodes = rough_world(edit rng)
   range = rng.below(40)
   var places: List<Int> = [0, 0, 7], charges = List.filled(3, range), alive: List<Int> = [0, 1, 2]
   for i, home in places {
     explorer.add_walker("{i}", range, "{home}", listed(nodes[home]))
   }
 
-  for _ in 0..10_000 {
+  for turn in 0..10_000 {
+    if turn < unsettled_turns and rng.chance(0.5) { disturb(edit explorer, edit nodes, edit rng) }
     check_map(explorer.real)
     if explorer.real.is_finished() { break }
 
