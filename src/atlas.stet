@@ -37,6 +37,13 @@ pub type Atlas {
     }
   }
   claim every name, id in @ids { id < @nodes.size and @nodes[id].name == name }
+  claim every id, node in @nodes { @ids.get(node.name) == id }
+  claim every id, edge in @edges {
+    edge.from < @nodes.size and @nodes[edge.from].exits.get(edge.name) == id
+  }
+  claim every id, edge in @edges {
+    if edge.end is :leads_to(node) { node < @nodes.size and @nodes[node].entrances.has(id) }
+  }
   claim every id in @untried { id < @edges.size }
   claim every id, edge in @edges { @untried.has(id) == not edge.end.is_tried() }
 
@@ -64,6 +71,20 @@ pub spec fn has_only_improved(before: [Edge], after: [Edge]) -> Bool {
       after[id].from == edge.from and after[id].end == edge.end and after[id].cost() <= edge.cost()
     }
   }
+}
+
+// Unless there's a setback, no known edge is worse, and each that's new or better is a shortcut.
+pub spec fn News.describes(self, before: [Edge], after: [Edge]) -> Bool {
+  @has_setback
+    or (has_only_improved(before, after) and every id, edge in after {
+      if edge.end is :leads_to(_) and not @shortcuts.has(id) {
+        id < before.size and before[id].end == edge.end and before[id].cost() == edge.cost()
+      }
+    })
+}
+
+pub spec fn News.adds_to(self, earlier: News) -> Bool {
+  @has_setback or (not earlier.has_setback and every id in earlier.shortcuts { @shortcuts.has(id) })
 }
 
 // No edge has become one that counts as tried.
@@ -98,7 +119,7 @@ pub fn Atlas.record(edit self, name: Str, exits: [Exit], edit news: News) -> Nod
   // Every reported exit is on the map, and none counts as tried just for being reported.
   claim @nodes[result].name == name and every exit in exits { @has_exit(result, exit.name) }
   claim has_tried_nothing(old @edges, @edges)
-  claim news.has_setback or (not old news.has_setback and has_only_improved(old @edges, @edges))
+  claim news.adds_to(old news) and news.describes(old @edges, @edges)
 
   node = @ids.get(name) else { @add_node(name) }
   for exit in exits { @record_exit(node, exit, edit news) }
@@ -114,7 +135,7 @@ fn Atlas.drop_other_exits(edit self, node: NodeId, exits: [Exit], edit news: New
   }
 
   claim has_tried_nothing(old @edges, @edges)
-  claim news.has_setback or (not old news.has_setback and has_only_improved(old @edges, @edges))
+  claim news.adds_to(old news) and news.describes(old @edges, @edges)
 
   seen = Set.of(exits.map(exit => exit.name))
   prove every exit in exits { seen.has(exit.name) }
@@ -131,6 +152,8 @@ fn Atlas.drop_other_exits(edit self, node: NodeId, exits: [Exit], edit news: New
 }
 
 fn Atlas.add_node(edit self, name: Str) -> NodeId {
+  proved require not @ids.has(name)
+
   node = @nodes.size
   @nodes.push(Node { name })
   @ids[name] = node
@@ -144,7 +167,7 @@ fn Atlas.record_exit(edit self, node: NodeId, exit: Exit, edit news: News) {
   }
 
   claim has_tried_nothing(old @edges, @edges)
-  claim news.has_setback or (not old news.has_setback and has_only_improved(old @edges, @edges))
+  claim news.adds_to(old news) and news.describes(old @edges, @edges)
 
   if @nodes[node].exits.get(exit.name) is some(id) {
     if @edges[id].end is :gone | :missing { @set_end(id, :untried, edit news) }
@@ -158,7 +181,7 @@ fn Atlas.record_exit(edit self, node: NodeId, exit: Exit, edit news: News) {
 }
 
 pub fn Atlas.set_measured(edit self, id: EdgeId, spent: Cost, edit news: News) {
-  claim news.has_setback or (not old news.has_setback and has_only_improved(old @edges, @edges))
+  claim news.adds_to(old news) and news.describes(old @edges, @edges)
 
   @set_costs(id, @edges[id].listed, spent, edit news)
 }
@@ -174,7 +197,7 @@ fn Atlas.set_costs(edit self, id: EdgeId, listed: Cost, measured: Cost, edit new
 }
 
 pub fn Atlas.set_end(edit self, id: EdgeId, end: End, edit news: News) {
-  claim news.has_setback or (not old news.has_setback and has_only_improved(old @edges, @edges))
+  claim news.adds_to(old news) and news.describes(old @edges, @edges)
 
   if @edges[id].end == end { return }
   if @edges[id].end is :leads_to(node) {

@@ -2,12 +2,13 @@
 // so the ways are never out of date.
 
 import ./atlas { Atlas, Cost, Edge, EdgeId, Exit, News, NodeId, is_route }
-import ./ways { Way, Ways, leads_home }
+import ./ways { Way, Ways, finds_route, leads_home }
 
 type Home { inward: Ways, outward: Ways }
 
 pub type Chart { pub readonly atlas: Atlas, homes: Map<NodeId, Home> }
   claim every node, home in @homes { home.is_for(node) and home.is_sound(@atlas.edges) }
+  claim every _, home in @homes { home.is_cheapest(@atlas.edges) }
 
 spec fn Home.is_for(self, node: NodeId) -> Bool {
   @inward.home == node and @inward.direction is :to_home
@@ -15,6 +16,10 @@ spec fn Home.is_for(self, node: NodeId) -> Bool {
 
 spec fn Home.is_sound(self, edges: [Edge]) -> Bool {
   @inward.is_sound(edges) and @outward.is_sound(edges)
+}
+
+spec fn Home.is_cheapest(self, edges: [Edge]) -> Bool {
+  @inward.is_cheapest(edges) and @outward.is_cheapest(edges)
 }
 
 pub fn Chart.new() -> Chart { Chart { atlas: Atlas.new(), homes: Map() } }
@@ -91,7 +96,13 @@ fn update_homes(edit homes: Map<NodeId, Home>, atlas: Atlas, news: News) {
     home.is_for(node) and (news.has_setback or home.is_sound(atlas.edges))
   }
 
+  proved require news.has_setback or every _, home in homes {
+    home.inward.is_cheapest_but_for(atlas.edges, news.shortcuts)
+      and home.outward.is_cheapest_but_for(atlas.edges, news.shortcuts)
+  }
+
   claim every node, home in homes { home.is_for(node) and home.is_sound(atlas.edges) }
+  claim every _, home in homes { home.is_cheapest(atlas.edges) }
 
   for _, edit home in homes {
     home.inward.update(atlas, news)
@@ -99,7 +110,11 @@ fn update_homes(edit homes: Map<NodeId, Home>, atlas: Atlas, news: News) {
   }
 }
 
-pub fn Chart.way_home(self, home: NodeId, node: NodeId) -> Way? { @homes[home].inward.get(node) }
+pub fn Chart.way_home(self, home: NodeId, node: NodeId) -> Way? {
+  claim result?.cost == @cost_home(home, node)
+
+  @homes[home].inward.get(node)
+}
 
 pub fn Chart.way_out(self, home: NodeId, node: NodeId) -> Way? { @homes[home].outward.get(node) }
 
@@ -145,6 +160,40 @@ pub fn Chart.range_needed(self, home: NodeId, id: EdgeId) -> Int? {
   outward = try @way_out(home, edge.from)
   inward = try @way_home(home, edge.from)
   outward.cost + 2 * edge.cost() + inward.cost
+}
+
+pub spec fn Chart.has_home(self, home: NodeId) -> Bool { @homes.has(home) }
+
+pub spec fn Chart.cost_home(self, home: NodeId, node: NodeId) -> Int? {
+  found = @homes.get(home) else return none
+  found.inward.way_at(node)?.cost
+}
+
+// The two lemmas below show that this is true just if the map has a route within the charge.
+pub spec fn Chart.can_get_home(self, home: NodeId, node: NodeId, charge: Int) -> Bool {
+  @cost_home(home, node) is some(cost) and cost <= charge
+}
+
+// No route home is overlooked, and none is cheaper than the way that's found.
+pub proof fn route_is_found(
+  chart: Chart,
+  home: NodeId,
+  node: NodeId,
+  charge: Int,
+  route: [EdgeId],
+) {
+  require chart.has_home(home), is_route(chart.atlas.edges, route, node, home, charge)
+  claim chart.can_get_home(home, node, charge)
+
+  finds_route(chart.homes[home].inward, chart.atlas.edges, route, node, charge)
+}
+
+// No way home is made up, or costs more than it says.
+pub proof fn way_is_real(chart: Chart, home: NodeId, node: NodeId, charge: Int) {
+  require chart.can_get_home(home, node, charge)
+  claim chart.has_route_home(home, node, charge)
+
+  leads_home(chart.homes[home].inward, chart.atlas.edges, node, charge)
 }
 
 // Whether the map has a route from a node to a home that this charge is enough for. It only takes

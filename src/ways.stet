@@ -45,12 +45,42 @@ pub spec fn Ways.is_first_step(self, edge: Edge, node: Int, way: Way) -> Bool {
       or (rest.cost + edge.cost() == way.cost and rest.steps < way.steps))
 }
 
+// No known edge would give a node a cheaper way than it has, or a way where it has none.
+pub spec fn Ways.is_cheapest(self, edges: [Edge]) -> Bool {
+  @starts_at_home() and every edge in edges { @is_settled(edge) }
+}
+
+pub spec fn Ways.is_cheapest_but_for(self, edges: [Edge], shortcuts: [EdgeId]) -> Bool {
+  @starts_at_home() and every id, edge in edges { @is_settled(edge) or shortcuts.has(id) }
+}
+
+pub spec fn Ways.starts_at_home(self) -> Bool { @way_at(@home) is some(way) and way.cost == 0 }
+
+pub spec fn Ways.is_settled(self, edge: Edge) -> Bool {
+  :leads_to(to) = edge.end else return true
+  (near, far) = if @direction is :to_home { (to, edge.from) } else { (edge.from, to) }
+  rest = @way_at(near) else return true
+  @way_at(far) is some(way) and way.cost <= rest.cost + edge.cost()
+}
+
 type Queued { cost: Int, steps: Int, node: NodeId }
+
+// The edge can't improve any way, or else the queue will bring the search to it.
+spec fn Ways.is_settled_or_queued(self, edge: Edge, queue: [Queued]) -> Bool {
+  :leads_to(to) = edge.end else return true
+  near = if @direction is :to_home { to } else { edge.from }
+  @is_settled(edge) or @is_queued(near, queue)
+}
+
+spec fn Ways.is_queued(self, node: NodeId, queue: [Queued]) -> Bool {
+  @way_at(node) is some(way) and queue.has(Queued { cost: way.cost, steps: way.steps, node })
+}
 
 fn is_nearer(a: Queued, b: Queued) -> Bool { (a.cost, a.steps) < (b.cost, b.steps) }
 
 pub fn Ways.new(atlas: Atlas, home: NodeId, direction: Direction) -> Ways {
   claim result.home == home and result.direction == direction and result.is_sound(atlas.edges)
+  claim result.is_cheapest(atlas.edges)
 
   var ways = Ways { home, direction, best: List.filled(atlas.nodes.size, none) }
   ways.best[home] = Way { cost: 0, steps: 0, edge: none }
@@ -65,7 +95,9 @@ pub fn Ways.get(self, node: NodeId) -> Way? { @best[node] }
 // Catches up with the changes that the news describes.
 pub fn Ways.update(edit self, atlas: Atlas, news: News) {
   proved require news.has_setback or @is_sound(atlas.edges)
+  proved require news.has_setback or @is_cheapest_but_for(atlas.edges, news.shortcuts)
   claim @home == old @home and @direction == old @direction and @is_sound(atlas.edges)
+  claim @is_cheapest(atlas.edges)
 
   if news.has_setback {
     self = Ways.new(atlas, @home, @direction)
@@ -74,23 +106,51 @@ pub fn Ways.update(edit self, atlas: Atlas, news: News) {
 
   @best.grow_to(atlas.nodes.size, none)
   var queue = Heap<Queued>()
-  for id in news.shortcuts { @relax(atlas, id, edit queue) }
+  for at, id in news.shortcuts {
+    invariant @starts_at_home()
+    invariant every other, edge in atlas.edges {
+      @is_settled_or_queued(edge, queue.items()) or news.shortcuts[at..].has(other)
+    }
+
+    @relax(atlas, id, edit queue)
+  }
+
   @spread(atlas, edit queue)
 }
 
 // Dijkstra's algorithm, from the nodes whose ways have just improved.
 fn Ways.spread(edit self, atlas: Atlas, edit queue: Heap<Queued>) {
   proved require @is_sound(atlas.edges)
+  proved require @starts_at_home()
+  proved require every edge in atlas.edges { @is_settled_or_queued(edge, queue.items()) }
   claim @home == old @home and @direction == old @direction and @is_sound(atlas.edges)
+  claim @is_cheapest(atlas.edges)
 
   while queue.pop(is_nearer) is some(next) {
+    invariant @starts_at_home()
+    invariant every edge in atlas.edges { @is_settled_or_queued(edge, queue.items()) }
+
     is_latest = @best[next.node] is some(way) and (way.cost, way.steps) == (next.cost, next.steps)
     if not is_latest { continue }
 
     node = atlas.nodes[next.node]
     match @direction {
-      :to_home => for id in node.entrances { @relax(atlas, id, edit queue) }
-      :from_home => for _, id in node.exits { @relax(atlas, id, edit queue) }
+      :to_home => for at, id in node.entrances {
+        invariant @starts_at_home()
+        invariant every other, edge in atlas.edges {
+          @is_settled_or_queued(edge, queue.items()) or node.entrances[at..].has(other)
+        }
+
+        @relax(atlas, id, edit queue)
+      }
+      :from_home => for _, id in node.exits {
+        invariant @starts_at_home()
+        invariant every other, edge in atlas.edges {
+          @is_settled_or_queued(edge, queue.items()) or _rest.get(edge.name) == other
+        }
+
+        @relax(atlas, id, edit queue)
+      }
     }
   }
 }
@@ -99,6 +159,13 @@ fn Ways.spread(edit self, atlas: Atlas, edit queue: Heap<Queued>) {
 fn Ways.relax(edit self, atlas: Atlas, id: EdgeId, edit queue: Heap<Queued>) {
   proved require @is_sound(atlas.edges)
   claim @home == old @home and @direction == old @direction and @is_sound(atlas.edges)
+  claim if (old self).starts_at_home() { @starts_at_home() }
+  claim @is_settled(atlas.edges[id])
+  claim every edge in atlas.edges {
+    if (old self).is_settled_or_queued(edge, (old queue).items()) {
+      @is_settled_or_queued(edge, queue.items())
+    }
+  }
 
   edge = atlas.edges[id]
   :leads_to(to) = edge.end else return
@@ -141,5 +208,17 @@ pub proof fn leads_home(ways: Ways, edges: [Edge], node: NodeId, charge: Int) {
 
   if ways.way_at(node)?.edge is some(id) and edges[id].end is :leads_to(next) {
     leads_home(ways, edges, next, charge - edges[id].cost())
+  }
+}
+
+// If the map has any route home, the ways have one that costs no more.
+pub proof fn finds_route(ways: Ways, edges: [Edge], route: [EdgeId], node: NodeId, charge: Int) {
+  require ways.direction is :to_home, ways.is_cheapest(edges)
+  require is_route(edges, route, node, ways.home, charge)
+  claim ways.way_at(node) is some(way) and way.cost <= charge
+  decreases route.size
+
+  if route.first() is some(id) and edges[id].end is :leads_to(next) {
+    finds_route(ways, edges, route[1..], next, charge - edges[id].cost())
   }
 }
