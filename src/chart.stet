@@ -11,7 +11,10 @@ pub type Chart { pub readonly atlas: Atlas, homes: Map<NodeId, Home> }
   claim every _, home in @homes { home.is_cheapest(@atlas.edges) }
 
 spec fn Home.is_for(self, node: NodeId) -> Bool {
-  @inward.home == node and @inward.direction is :to_home
+  @inward.home == node
+    and @inward.direction is :to_home
+    and @outward.home == node
+    and @outward.direction is :from_home
 }
 
 spec fn Home.is_sound(self, edges: [Edge]) -> Bool {
@@ -135,22 +138,13 @@ fn Chart.charge_needed(self, home: NodeId, id: EdgeId) -> Int? {
 
 // Whether a walker may take an edge with this charge.
 pub fn Chart.allows(self, home: NodeId, id: EdgeId, charge: Int) -> Bool {
+  claim result == @can_afford(home, id, charge)
   claim if result and @way_home(home, @atlas.edges[id].from) is not none {
     @is_safe(home, id, charge)
   }
 
+  proof affordable_is_safe(self, home, id, charge)
   needed = @charge_needed(home, id) else return false
-  spec edge = @atlas.edges[id]
-  prove if needed <= charge and @way_home(home, edge.from) is not none {
-    @is_safe(home, id, charge)
-  } by {
-    if edge.end is :leads_to(node) {
-      leads_home(@homes[home].inward, @atlas.edges, node, charge - edge.cost())
-    } else {
-      leads_home(@homes[home].inward, @atlas.edges, edge.from, charge - edge.cost() - edge.cost())
-    }
-  }
-
   needed <= charge
 }
 
@@ -172,6 +166,13 @@ pub spec fn Chart.cost_home(self, home: NodeId, node: NodeId) -> Int? {
 // The two lemmas below show that this is true just if the map has a route within the charge.
 pub spec fn Chart.can_get_home(self, home: NodeId, node: NodeId, charge: Int) -> Bool {
   @cost_home(home, node) is some(cost) and cost <= charge
+}
+
+// Whether a walker that leaves home with this charge can go to a node and come back.
+pub spec fn Chart.can_visit(self, home: NodeId, node: NodeId, charge: Int) -> Bool {
+  @homes.get(home) is some(found)
+    and found.outward.way_at(node) is some(way)
+    and @can_get_home(home, node, charge - way.cost)
 }
 
 // No route home is overlooked, and none is cheaper than the way that's found.
@@ -211,5 +212,30 @@ pub spec fn Chart.is_safe(self, home: NodeId, id: EdgeId, charge: Int) -> Bool {
     :leads_to(node) => @has_route_home(home, node, charge - edge.cost())
     :untried => @has_route_home(home, edge.from, charge - edge.cost() - edge.cost())
     :blocked | :gone | :missing => false
+  }
+}
+
+// The rule that `allows` follows.
+pub spec fn Chart.can_afford(self, home: NodeId, id: EdgeId, charge: Int) -> Bool {
+  edge = @atlas.edges.get(id) else return false
+  if edge.end is :blocked | :gone | :missing { return false }
+  if @cost_home(home, edge.from) is none { return edge.cost() <= charge }
+  if edge.end is :leads_to(node) { return @can_get_home(home, node, charge - edge.cost()) }
+  @can_get_home(home, edge.from, charge - edge.cost() - edge.cost())
+}
+
+pub proof fn affordable_is_safe(chart: Chart, home: NodeId, id: EdgeId, charge: Int) {
+  claim if chart.can_afford(home, id, charge) {
+    chart.cost_home(home, chart.atlas.edges[id].from) is none or chart.is_safe(home, id, charge)
+  }
+
+  if chart.can_afford(home, id, charge) {
+    edge = chart.atlas.edges[id]
+    if chart.cost_home(home, edge.from) is none { return }
+    if edge.end is :leads_to(node) {
+      way_is_real(chart, home, node, charge - edge.cost())
+    } else {
+      way_is_real(chart, home, edge.from, charge - edge.cost() - edge.cost())
+    }
   }
 }

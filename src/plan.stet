@@ -26,6 +26,17 @@ pub fn Plan.is_open(self, chart: Chart) -> Bool {
 
 pub data Start { node: NodeId, charge: Int, home: NodeId }
 
+// A walker can take the plan's first step, so it won't be left standing with a plan.
+pub spec fn Plan.can_begin(self, chart: Chart, start: Start) -> Bool {
+  chart.atlas.edges.get(@target)?.end == :untried
+    and start.can_take(chart, @next_edge())
+    and (@route.is_empty() or chart.atlas.edges[@next_edge()].end is :leads_to(_))
+}
+
+pub spec fn Start.can_take(self, chart: Chart, id: EdgeId) -> Bool {
+  chart.can_afford(@home, id, @charge) and chart.atlas.edges[id].from == @node
+}
+
 // The exits that other walkers hold, and how far each holder still has to go.
 pub type Rivals = Map<EdgeId, Int>
 
@@ -36,6 +47,7 @@ pub fn can_win(rivals: Rivals, id: EdgeId, distance: Int) -> Bool {
 
 pub fn find_plan(chart: Chart, start: Start, rivals: Rivals) -> Plan? {
   claim if result is some(plan) { rivals.get(plan.target) != 0 }
+  claim if result is some(plan) { plan.can_begin(chart, start) }
 
   if start.node == start.home {
     look_up(chart, start, rivals)
@@ -47,17 +59,30 @@ pub fn find_plan(chart: Chart, start: Start, rivals: Rivals) -> Plan? {
 type Reached { distance: Int, edge: EdgeId? }
 type Queued { distance: Total, node: NodeId }
 
+// The node is the start, or was reached by a known edge that the starting charge allows.
+spec fn Reached.is_usable(self, chart: Chart, start: Start, node: NodeId) -> Bool {
+  id = @edge else return node == start.node
+  chart.can_afford(start.home, id, start.charge) and chart.atlas.edges[id].end is :leads_to(_)
+}
+
 // Ties go to the node that was discovered last, which keeps a walker in the area it was exploring.
 fn is_nearer(a: Queued, b: Queued) -> Bool { (a.distance, b.node) < (b.distance, a.node) }
 
 // Dijkstra's algorithm, over just the edges that the walker could afford when it got to them.
 fn search(chart: Chart, start: Start, rivals: Rivals) -> Plan? {
+  proved require start.node != start.home
+  claim if result is some(plan) { plan.can_begin(chart, start) }
+
   var reached = Map.of_pairs([(start.node, Reached { distance: 0, edge: none })])
   var queue = Heap.of([Queued { distance: 0, node: start.node }], is_nearer)
   while queue.pop(is_nearer) is some(next) {
+    invariant every node, how in reached { how.is_usable(chart, start, node) }
+
     if next.distance > reached[next.node].distance { continue }
 
     for _, id in chart.atlas.nodes[next.node].exits {
+      invariant every node, how in reached { how.is_usable(chart, start, node) }
+
       if not chart.allows(start.home, id, start.charge - next.distance) { continue }
 
       edge = chart.atlas.edges[id]
@@ -67,7 +92,7 @@ fn search(chart: Chart, start: Start, rivals: Rivals) -> Plan? {
         reached[node] = Reached { distance, edge: id }
         queue.push(Queued { distance, node }, is_nearer)
       } else if can_win(rivals, id, next.distance) {
-        return Plan { target: id, route: route_to(chart, next.node, node => reached[node]) }
+        return Plan { target: id, route: route_to(chart, start, next.node, node => reached[node]) }
       }
     }
   }
@@ -78,8 +103,18 @@ fn search(chart: Chart, start: Start, rivals: Rivals) -> Plan? {
 // The chart already has the routes from home, so this only has to look at each untried exit. That
 // keeps it cheap for a waiting walker to ask again and again.
 fn look_up(chart: Chart, start: Start, rivals: Rivals) -> Plan? {
+  proved require start.node == start.home
+  claim if result is some(plan) { plan.can_begin(chart, start) }
+
   var best: (Queued, EdgeId)? = none
   for id in chart.atlas.untried {
+    invariant if best is some((goal, target)) {
+      chart.can_afford(start.home, target, start.charge)
+        and chart.atlas.edges[target].end is :untried
+        and chart.atlas.edges[target].from == goal.node
+        and chart.can_visit(start.home, goal.node, start.charge)
+    }
+
     if chart.atlas.edges[id].end is :missing { continue }
     needed = chart.range_needed(start.home, id) else continue
     if needed > start.charge { continue }
@@ -98,7 +133,7 @@ fn look_up(chart: Chart, start: Start, rivals: Rivals) -> Plan? {
   (goal, target) = try best
   Plan {
     target,
-    route: route_to(chart, goal.node, node => reached_from_home(chart, start.home, node)),
+    route: route_to(chart, start, goal.node, node => reached_from_home(chart, start.home, node)),
   }
 }
 
@@ -107,10 +142,39 @@ fn reached_from_home(chart: Chart, home: NodeId, node: NodeId) -> Reached {
   Reached { distance: way.cost, edge: way.edge }
 }
 
-// Follows a route backward from its goal, given how each node along it was reached.
-fn route_to(chart: Chart, goal: NodeId, reached: fn(NodeId) -> Reached) -> List<Leg> {
+// The ways from home also go to nodes that are out of range, which a search never reaches.
+spec fn Start.may_pass(self, chart: Chart, node: NodeId) -> Bool {
+  @node != @home or chart.can_visit(@home, node, @charge)
+}
+
+// Follows a route backward from its goal, given how each node along it was reached. Only the claims
+// use `start`.
+fn route_to(chart: Chart, start: Start, goal: NodeId, reached: fn(NodeId) -> Reached) -> List<Leg> {
+  proved require start.may_pass(chart, goal)
+  proved require every node: NodeId {
+    if start.may_pass(chart, node) and reached(node) returns how {
+      how.is_usable(chart, start, node)
+        and if how.edge is some(id) { start.may_pass(chart, chart.atlas.edges[id].from) }
+    }
+  }
+
+  claim if result.last() is some(leg) {
+    start.can_take(chart, leg.edge) and chart.atlas.edges[leg.edge].end is :leads_to(_)
+  } else {
+    goal == start.node
+  }
+
   var route = List<Leg>(), node = goal
   while reached(node).edge is some(edge) {
+    invariant start.may_pass(chart, node)
+    invariant if route.last() is some(leg) {
+      chart.can_afford(start.home, leg.edge, start.charge)
+        and chart.atlas.edges[leg.edge].from == node
+        and chart.atlas.edges[leg.edge].end is :leads_to(_)
+    } else {
+      node == goal
+    }
+
     node = chart.atlas.edges[edge].from
     route.push(Leg { edge, distance: reached(goal).distance - reached(node).distance })
   }

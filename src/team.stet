@@ -13,6 +13,14 @@ pub type Team { pub readonly walkers: Map<Text, Walker> }
     }
   }
 
+// Every walker but this one is as it was, though it may have lost its task.
+pub spec fn Team.keeps_others(self, before: Team, name: Str) -> Bool {
+  every other: Text {
+    other == name
+      or @walkers.get(other)?.without_task() == before.walkers.get(other)?.without_task()
+  }
+}
+
 pub fn Team.new() -> Team { Team { walkers: Map() } }
 
 pub fn Team.add(edit self, name: Str, range: Cost, home: NodeId) {
@@ -46,6 +54,22 @@ pub fn Team.direct(edit self, chart: Chart, name: Str) {
     if other.move is not none and other.task is :trying(_) { @walkers.get(other_name) == other }
   }
 
+  // A move is ordered at its exit's present cost, which the walker can afford.
+  claim if was.move is none and @walkers[name].move is some(move) {
+    chart.can_afford(was.home, move.edge, was.charge)
+      and move.cost == chart.atlas.edges[move.edge].cost()
+      and not was.needs_recharge()
+  }
+
+  // A walker that can get home is never left standing anywhere else.
+  claim if was.node != was.home and chart.can_get_home(was.home, was.node, was.charge) {
+    @walkers[name].move is not none
+  }
+
+  // Apart from tasks, all that changes is that this walker may start a move.
+  claim @walkers[name].at_rest() == was.at_rest() and @keeps_others(old self, name)
+  claim if was.move is not none { identical(self, old self) }
+
   walker = @walkers[name]
   if walker.move is not none { return }
 
@@ -76,6 +100,12 @@ fn Team.is_passing_work(self, chart: Chart, walker: Walker) -> Bool {
 // A walker that loses its exit here chooses a new task when it next reports.
 fn Team.assign(edit self, name: Str, take task: Task) {
   proved require task is not :trying(_)
+  claim @walkers[name] == Walker { ..(old @walkers)[name], task } and @keeps_others(old self, name)
+  claim every other_name, other in old @walkers {
+    other_name == name
+      or (task is :approaching(plan) and other.target() == plan.target)
+      or @walkers.get(other_name) == other
+  }
 
   if task is :approaching(plan) {
     for _, edit other in @walkers {
@@ -105,6 +135,18 @@ fn Team.rivals(self) -> Rivals {
 }
 
 fn Team.choose_task(self, chart: Chart, walker: Walker) -> Task {
+  claim match result {
+    :approaching(plan) => {
+      plan.can_begin(chart, Start { node: walker.node, charge: walker.charge, home: walker.home })
+        and every _, other in @walkers { other.task != :trying(plan.target) }
+    }
+    :returning =>
+      walker.node != walker.home and chart.can_get_home(walker.home, walker.node, walker.charge)
+    :idle =>
+      walker.node == walker.home or not chart.can_get_home(walker.home, walker.node, walker.charge)
+    :trying(_) => false
+  }
+
   start = Start { node: walker.node, charge: walker.charge, home: walker.home }
   if find_plan(chart, start, @rivals()) is some(plan) { return :approaching(plan) }
   if walker.node != walker.home and walker.can_get_home(chart) { :returning } else { :idle }

@@ -20,6 +20,11 @@ pub data Walker {
   move: Move? = none,
 }
 
+// All but the task, which is the only part of a walker that another's turn can change.
+pub spec fn Walker.without_task(self) -> Walker { Walker { ..self, task: :idle } }
+
+pub spec fn Walker.at_rest(self) -> Walker { Walker { ..self, task: :idle, move: none } }
+
 // The exit that's assigned to this walker.
 pub fn Walker.target(self) -> EdgeId? {
   match @task {
@@ -42,6 +47,11 @@ pub fn Walker.can_take(self, chart: Chart, id: EdgeId) -> Bool {
 // The edge that the walker's task calls for next, or none if it can't carry on. Each step is tested
 // as it comes, because the map and the charge may not be what a plan was made for.
 pub fn Walker.next_edge(self, chart: Chart) -> EdgeId? {
+  // A walker that can get home can always take the next step there.
+  claim if @task is :returning and @node != @home and chart.can_get_home(@home, @node, @charge) {
+    result is not none
+  }
+
   id = match @task {
     :approaching(plan) if plan.is_open(chart) => plan.next_edge()
     :returning => try chart.way_home(@home, @node)?.edge
