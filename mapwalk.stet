@@ -158,9 +158,26 @@ pub fn Explorer.is_finished(self) -> Bool { @team.is_finished(@chart) }
 // The map so far, with the reason that each remaining exit is unexplored.
 pub fn Explorer.map(self) -> Survey { survey.survey(@chart, @team) }
 
+// No two exits share a name, and the way back is one of them.
+spec fn is_valid_report(exits: [Exit], back: Str?) -> Bool {
+  (back is none or any exit in exits { back == exit.name }) and every i, exit in exits {
+    every earlier in 0..i { exits[earlier].name != exit.name }
+  }
+}
+
 fn check_exits(exits: [Exit], back: Str?) fails Problem {
+  claim succeeds == is_valid_report(exits, back)
+
   var names = Set<Text>()
-  for exit in exits {
+  for at, exit in exits {
+    invariant every name: Text {
+      names.has(name) == any i in 0..at { exits[i].name == name }
+    }
+
+    invariant every i in 0..at {
+      every earlier in 0..i { exits[earlier].name != exits[i].name }
+    }
+
     if not names.add(exit.name) { fail :duplicate_exit(exit.name) }
   }
 

@@ -1,5 +1,7 @@
 // The graph as far as the walkers have reported it. Where two reports differ, the later one wins.
 
+part reports
+
 // What a move costs or a walker can spend, in any unit. The limit keeps a route's total exact.
 pub type Cost = Int where 0 <= it <= 0xffff_ffff
 
@@ -118,17 +120,57 @@ pub fn Atlas.is_complete(self) -> Bool {
 pub fn Atlas.record(edit self, name: Str, exits: [Exit], edit news: News) -> NodeId {
   // Every reported exit is on the map, and none counts as tried just for being reported.
   claim @nodes[result].name == name and every exit in exits { @has_exit(result, exit.name) }
+  claim @lists(result, exits) and @follows_report(old self, result, exits)
   claim has_tried_nothing(old @edges, @edges)
   claim news.adds_to(old news) and news.describes(old @edges, @edges)
 
   node = @ids.get(name) else { @add_node(name) }
-  for exit in exits { @record_exit(node, exit, edit news) }
+  for at, exit in exits {
+    invariant @follows_report(old self, node, exits)
+    invariant every done in exits[..at] {
+      @has_exit(node, done.name) and @has_cost_from(exits, node, done.name)
+    }
+
+    @record_exit(node, exit, edit news)
+  }
 
   if @nodes[node].exits.size > exits.size { @drop_other_exits(node, exits, edit news) }
   node
 }
 
+// Records a node, and that an edge led to it.
+pub fn Atlas.record_move(
+  edit self,
+  id: EdgeId,
+  name: Str,
+  exits: [Exit],
+  back: Str?,
+  spent: Cost?,
+  edit news: News,
+) -> NodeId {
+  proved require back is none or any exit in exits { back == exit.name }
+  claim @nodes[result].name == name and @lists(result, exits)
+  claim @follows_move(old self, id, result, exits, back, spent)
+  claim news.adds_to(old news) and news.describes(old @edges, @edges)
+
+  node = @record(name, exits, edit news)
+  if spent is some(cost) { @set_measured(id, cost, edit news) }
+  @set_end(id, :leads_to(node), edit news)
+  if back is some(exit) {
+    reverse = @nodes[node].exits.get(exit) else panic("the way back is one of the exits")
+
+    // A door that someone couldn't open from this side stays shut, though it opens from the other.
+    if @edges[reverse].end is not :blocked {
+      @set_end(reverse, :leads_to(@edges[id].from), edit news)
+    }
+  }
+
+  node
+}
+
 fn Atlas.drop_other_exits(edit self, node: NodeId, exits: [Exit], edit news: News) {
+  claim @follows_report(old self, node, exits)
+  claim if (old self).lists(node, exits) { @lists(node, exits) }
   claim @nodes.size == old @nodes.size and @nodes[node].name == (old @nodes)[node].name
   claim every exit in exits {
     if (old self).has_exit(node, exit.name) { @has_exit(node, exit.name) }
@@ -145,6 +187,8 @@ fn Atlas.drop_other_exits(edit self, node: NodeId, exits: [Exit], edit news: New
     }
 
     invariant has_tried_nothing(old @edges, @edges)
+    invariant @follows_report(old self, node, exits)
+    invariant if (old self).lists(node, exits) { @lists(node, exits) }
 
     if seen.has(@edges[id].name) { continue }
     @set_end(id, if @edges[id].end.is_tried() { :gone } else { :missing }, edit news)
@@ -161,6 +205,7 @@ fn Atlas.add_node(edit self, name: Str) -> NodeId {
 }
 
 fn Atlas.record_exit(edit self, node: NodeId, exit: Exit, edit news: News) {
+  claim @lists(node, [exit]) and @follows_report(old self, node, [exit])
   claim @nodes.size == old @nodes.size and @nodes[node].name == (old @nodes)[node].name
   claim every name: Text {
     if name == exit.name or (old self).has_exit(node, name) { @has_exit(node, name) }
@@ -181,6 +226,7 @@ fn Atlas.record_exit(edit self, node: NodeId, exit: Exit, edit news: News) {
 }
 
 pub fn Atlas.set_measured(edit self, id: EdgeId, spent: Cost, edit news: News) {
+  claim @changes_only(old self, id, Edge { ..(old @edges)[id], measured: spent })
   claim news.adds_to(old news) and news.describes(old @edges, @edges)
 
   @set_costs(id, @edges[id].listed, spent, edit news)
@@ -197,6 +243,7 @@ fn Atlas.set_costs(edit self, id: EdgeId, listed: Cost, measured: Cost, edit new
 }
 
 pub fn Atlas.set_end(edit self, id: EdgeId, end: End, edit news: News) {
+  claim @changes_only(old self, id, Edge { ..(old @edges)[id], end })
   claim news.adds_to(old news) and news.describes(old @edges, @edges)
 
   if @edges[id].end == end { return }

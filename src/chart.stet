@@ -29,6 +29,10 @@ pub fn Chart.new() -> Chart { Chart { atlas: Atlas.new(), homes: Map() } }
 
 // Records a node where a walker starts.
 pub fn Chart.add_home(edit self, name: Str, exits: [Exit]) -> NodeId {
+  claim @atlas.nodes[result].name == name and @atlas.lists(result, exits)
+  claim @atlas.follows_report(old @atlas, result, exits)
+  claim @has_home(result) and @keeps_homes(old self)
+
   var news = News {}
   home = @atlas.record(name, exits, edit news)
   update_homes(edit @homes, @atlas, news)
@@ -54,6 +58,11 @@ pub fn Chart.record_move(
   back: Str?,
   spent: Cost? = none,
 ) -> NodeId {
+  proved require back is none or any exit in exits { back == exit.name }
+  claim @atlas.nodes[result].name == name and @atlas.lists(result, exits)
+  claim @atlas.follows_move(old @atlas, id, result, exits, back, spent)
+  claim @keeps_homes(old self)
+
   // The only exits that this marks as tried are the one that was taken and the way back.
   claim every other, edge in @atlas.edges {
     not edge.end.is_tried()
@@ -63,18 +72,7 @@ pub fn Chart.record_move(
   }
 
   var news = News {}
-  node = @atlas.record(name, exits, edit news)
-  if spent is some(cost) { @atlas.set_measured(id, cost, edit news) }
-  @atlas.set_end(id, :leads_to(node), edit news)
-  if back is some(exit) {
-    reverse = @atlas.nodes[node].exits.get(exit) else panic("the way back is one of the exits")
-
-    // A door that someone couldn't open from this side stays shut, though it opens from the other.
-    if @atlas.edges[reverse].end is not :blocked {
-      @atlas.set_end(reverse, :leads_to(@atlas.edges[id].from), edit news)
-    }
-  }
-
+  node = @atlas.record_move(id, name, exits, back, spent, edit news)
   update_homes(edit @homes, @atlas, news)
   node
 }
@@ -106,6 +104,7 @@ fn update_homes(edit homes: Map<NodeId, Home>, atlas: Atlas, news: News) {
 
   claim every node, home in homes { home.is_for(node) and home.is_sound(atlas.edges) }
   claim every _, home in homes { home.is_cheapest(atlas.edges) }
+  claim every node: NodeId { homes.has(node) == (old homes).has(node) }
 
   for _, edit home in homes {
     home.inward.update(atlas, news)
@@ -157,6 +156,12 @@ pub fn Chart.range_needed(self, home: NodeId, id: EdgeId) -> Int? {
 }
 
 pub spec fn Chart.has_home(self, home: NodeId) -> Bool { @homes.has(home) }
+
+pub spec fn Chart.keeps_homes(self, before: Chart) -> Bool {
+  every home: NodeId {
+    if before.has_home(home) { @has_home(home) }
+  }
+}
 
 pub spec fn Chart.cost_home(self, home: NodeId, node: NodeId) -> Int? {
   found = @homes.get(home) else return none

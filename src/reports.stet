@@ -1,0 +1,93 @@
+// What a report does to an atlas, in the terms that claims use.
+
+part of atlas
+
+// The node has each of these exits, at a cost that they list for it.
+pub spec fn Atlas.lists(self, node: NodeId, exits: [Exit]) -> Bool {
+  every exit in exits {
+    @has_exit(node, exit.name) and @has_cost_from(exits, node, exit.name)
+  }
+}
+
+pub spec fn Atlas.has_cost_from(self, exits: [Exit], node: NodeId, name: Str) -> Bool {
+  node < @nodes.size
+    and @nodes[node].exits.get(name) is some(id)
+    and @edges[id].is_listed(node, exits)
+}
+
+// Every node keeps its name, and none but this one is new.
+pub spec fn Atlas.adds_only(self, before: Atlas, node: NodeId) -> Bool {
+  node <= before.nodes.size
+    and @nodes.size == max(before.nodes.size, node + 1)
+    and every id, was in before.nodes { @nodes[id].name == was.name }
+}
+
+pub spec fn Edge.is_listed(self, node: NodeId, exits: [Exit]) -> Bool {
+  @from == node and any exit in exits { exit.name == @name and exit.cost == @listed }
+}
+
+// It's the same exit as it was, and is only new or repriced if the report lists it so.
+pub spec fn Edge.listing_follows(self, was: Edge?, node: NodeId, exits: [Exit]) -> Bool {
+  before = was else return @is_listed(node, exits)
+  @from == before.from
+    and @name == before.name
+    and (@listed == before.listed or @is_listed(node, exits))
+}
+
+// A report only changes where an exit leads by leaving it out, or by listing it again after that.
+pub spec fn Edge.end_follows(self, was: Edge?, node: NodeId, exits: [Exit]) -> Bool {
+  before = was else return @end is :untried
+  if @end == before.end { return true }
+  if @from != node { return false }
+  if any exit in exits { exit.name == @name } {
+    before.end is :gone | :missing and @end is :untried
+  } else {
+    @end == if before.end.is_tried() { :gone } else { :missing }
+  }
+}
+
+// Nothing has changed that a report of this node doesn't account for.
+pub spec fn Atlas.follows_report(self, before: Atlas, node: NodeId, exits: [Exit]) -> Bool {
+  @adds_only(before, node) and before.edges.size <= @edges.size and every id, edge in @edges {
+    was = before.edges.get(id)
+    edge.listing_follows(was, node, exits)
+      and edge.end_follows(was, node, exits)
+      and edge.measured == (was?.measured else 0)
+  }
+}
+
+// The same, but the edge that was taken now leads to the node, and the way back leads back.
+pub spec fn Atlas.follows_move(
+  self,
+  before: Atlas,
+  taken: EdgeId,
+  node: NodeId,
+  exits: [Exit],
+  back: Str?,
+  spent: Int?,
+) -> Bool {
+  origin = @edges.get(taken)?.from else return false
+  @adds_only(before, node) and before.edges.size <= @edges.size and every id, edge in @edges {
+    was = before.edges.get(id)
+    measured = if id == taken and spent is some(cost) { cost } else { was?.measured else 0 }
+    has_right_end = if edge.from == node and back == edge.name {
+      edge.end == if id != taken and was?.end == :blocked { :blocked } else { :leads_to(origin) }
+    } else if id == taken {
+      edge.end == :leads_to(node)
+    } else {
+      edge.end_follows(was, node, exits)
+    }
+
+    edge.listing_follows(was, node, exits) and has_right_end and edge.measured == measured
+  }
+}
+
+// This edge has been replaced, and the other edges and the nodes' names and exits are as they were.
+pub spec fn Atlas.changes_only(self, before: Atlas, id: EdgeId, edge: Edge) -> Bool {
+  id < before.edges.size
+    and @edges == before.edges.with_item_at(id, edge)
+    and @nodes.size == before.nodes.size
+    and every at, node in @nodes {
+      node.name == before.nodes[at].name and identical(node.exits, before.nodes[at].exits)
+    }
+}
