@@ -6,10 +6,11 @@
 
 pub module
 
-import ./src/atlas
+import ./src/atlas { Edge }
 import ./src/chart { Chart }
 import ./src/survey
 import ./src/team { Team }
+import ./src/walker { Walker }
 
 pub type Cost = atlas.Cost
 pub type Exit = atlas.Exit
@@ -56,6 +57,7 @@ pub type Explorer { chart: Chart, team: Team }
   claim every pub method {
     if fails { identical(self, old self) }
   }
+  claim every _, walker in @team.walkers { walker.is_on(@chart) }
 
 pub fn Explorer.new() -> Explorer { Explorer { chart: Chart.new(), team: Team.new() } }
 
@@ -68,6 +70,20 @@ pub fn Explorer.add_walker(
   home: Str,
   exits: [Exit],
 ) -> ignorable Order fails Problem {
+  claim succeeds == (not (old @team.walkers).has(name) and is_valid_report(exits, none))
+  claim if succeeds {
+    @is_right_order(name, result) and @team.keeps_others(old @team, name)
+  }
+
+  // The walker starts at its home with a full charge, and the map gains just what was reported.
+  claim if succeeds {
+    node = @team.walkers[name].node
+    @team.walkers[name].at_rest() == Walker { home: node, range, node, charge: range }
+      and @chart.atlas.nodes[node].name == home
+      and @chart.atlas.lists(node, exits)
+      and @chart.atlas.follows_report(old @chart.atlas, node, exits)
+  }
+
   if @team.walkers.has(name) { fail :duplicate_walker(name) }
   check_exits(exits, none)
 
@@ -86,6 +102,23 @@ pub fn Explorer.arrive(
   back: Text?,
   charge: Cost? = none,
 ) -> ignorable Order fails Problem {
+  spec was = (old @team.walkers)[name]
+
+  claim succeeds == ((old self).can_end_move(name, charge) and is_valid_report(exits, back))
+  claim if succeeds {
+    @is_right_order(name, result) and @team.keeps_others(old @team, name)
+  }
+
+  // The walker is at the node, and has paid for its move. The map gains just what was reported.
+  claim if succeeds and was.move is some(ended) {
+    here = @team.walkers[name].node
+    measured: Int? = if charge is some(left) { max(was.charge - left, 0) } else { none }
+    @team.walkers[name].has_stopped(was, here, charge else (was.charge - ended.cost))
+      and @chart.atlas.nodes[here].name == node
+      and @chart.atlas.lists(here, exits)
+      and @chart.atlas.follows_move(old @chart.atlas, ended.edge, here, exits, back, measured)
+  }
+
   walker = @team.walkers.get(name) else fail :unknown_walker(name)
   move = walker.move else fail :not_moving(name)
   check_exits(exits, back)
@@ -104,6 +137,20 @@ pub fn Explorer.arrive(
 // Pass the `charge` that it has left, unless the attempt cost nothing.
 pub fn Explorer.blocked(edit self, name: Str, charge: Cost? = none) -> ignorable Order
     fails Problem {
+  spec was = (old @team.walkers)[name]
+
+  claim succeeds == (old self).can_end_move(name, charge)
+  claim if succeeds {
+    @is_right_order(name, result) and @team.keeps_others(old @team, name)
+  }
+
+  // The walker has what it says, or else what it set out with. No other exit is marked as blocked.
+  claim if succeeds and was.move is some(ended) {
+    shut = Edge { ..(old @chart.atlas.edges)[ended.edge], end: :blocked }
+    @team.walkers[name].has_stopped(was, was.node, charge else was.charge)
+      and @chart.atlas.changes_only(old @chart.atlas, ended.edge, shut)
+  }
+
   walker = @team.walkers.get(name) else fail :unknown_walker(name)
   move = walker.move else fail :not_moving(name)
   check_charge(charge, walker.range)
@@ -116,11 +163,24 @@ pub fn Explorer.blocked(edit self, name: Str, charge: Cost? = none) -> ignorable
 // Forgets that an exit was blocked, or cost more than was listed, so that walkers will use it
 // again.
 pub fn Explorer.retry(edit self, node: Str, exit: Str) fails Problem {
+  spec before = old @chart.atlas
+
+  claim identical(@team, old @team)
+  claim if before.find_edge(node, exit) is some(id) {
+    succeeds and @chart.atlas.changes_only(before, id, before.edges[id].retried())
+  } else {
+    fails
+  }
+
   @chart.retry(@chart.atlas.find_edge(node, exit) else fail :unknown_exit(exit))
 }
 
 // Takes a walker off the team, wherever it is, and leaves its exit to the others.
 pub fn Explorer.remove_walker(edit self, name: Str) fails Problem {
+  claim succeeds == (old @team.walkers).has(name)
+  claim not @team.walkers.has(name) and @team.keeps_others(old @team, name)
+  claim identical(@chart.atlas, old @chart.atlas)
+
   home = @team.walkers.get(name)?.home else fail :unknown_walker(name)
   @team.remove(name)
   if not @team.walkers.any((_, walker) => walker.home == home) { @chart.remove_home(home) }
@@ -128,6 +188,16 @@ pub fn Explorer.remove_walker(edit self, name: Str) fails Problem {
 
 // Reports that a walker has its full range again. That may be anywhere, as after a rescue.
 pub fn Explorer.recharged(edit self, name: Str) -> ignorable Order fails Problem {
+  spec was = (old @team.walkers)[name]
+
+  claim succeeds == ((old @team.walkers).has(name) and was.move is none)
+  claim if succeeds {
+    @is_right_order(name, result) and @team.keeps_others(old @team, name)
+  }
+
+  claim if succeeds { @team.walkers[name].has_stopped(was, was.node, was.range) }
+  claim identical(@chart, old @chart)
+
   walker = @team.walkers.get(name) else fail :unknown_walker(name)
   if walker.move is not none { fail :still_moving(name) }
 
@@ -138,6 +208,9 @@ pub fn Explorer.recharged(edit self, name: Str) -> ignorable Order fails Problem
 // Says what a walker should do now. After `go` or `recharge`, it repeats that order until the
 // walker reports.
 pub fn Explorer.next(edit self, name: Str) -> Order fails Problem {
+  claim succeeds == (old @team.walkers).has(name)
+  claim if succeeds { @has_directed(old self, name, result) }
+
   if not @team.walkers.has(name) { fail :unknown_walker(name) }
   @direct(name)
 }
@@ -145,9 +218,9 @@ pub fn Explorer.next(edit self, name: Str) -> Order fails Problem {
 // Whether every exit of every discovered node has been tried. Walkers may still be on their way
 // home, so loop until `is_finished`.
 pub fn Explorer.is_complete(self) -> Bool {
-  claim if result {
-    every edge in @chart.atlas.edges { edge.end is not :untried | :missing }
-  }
+  claim result
+    == (@chart.atlas.nodes.size > 0
+      and every edge in @chart.atlas.edges { edge.end is not :untried | :missing })
 
   @chart.atlas.is_complete()
 }
@@ -195,9 +268,49 @@ fn Explorer.direct(edit self, name: Str) -> Order {
     @team.walkers[name].move is some(move) and exit == @chart.atlas.edges[move.edge].name
   }
 
+  claim @has_directed(old self, name, result)
+
   @team.direct(@chart, name)
   walker = @team.walkers[name]
   if walker.move is some(move) { return :go(@chart.atlas.edges[move.edge].name) }
   if walker.needs_recharge() { return :recharge }
   if walker.node == walker.home { :wait } else { :stranded }
+}
+
+// What each new order promises about its walker.
+spec fn Explorer.is_right_order(self, name: Str, order: Order) -> Bool {
+  walker = @team.walkers.get(name) else return false
+  is_home = walker.node == walker.home
+  match order {
+    :go(exit) => {
+      walker.move is some(move)
+        and exit == @chart.atlas.edges[move.edge].name
+        and walker.may_start(@chart, move)
+    }
+    :recharge => walker.move is none and is_home and walker.charge < walker.range
+    :wait => walker.move is none and is_home and walker.charge == walker.range
+    :stranded =>
+      walker.move is none and not @chart.can_get_home(walker.home, walker.node, walker.charge)
+  }
+}
+
+// A walker that's moving has its order repeated. Any other gets a new one, from where it stands.
+spec fn Explorer.has_directed(self, before: Explorer, name: Str, order: Order) -> Bool {
+  was = before.team.walkers.get(name) else return false
+  if was.move is some(move) {
+    return identical(self, before)
+      and order is :go(exit)
+      and exit == @chart.atlas.edges[move.edge].name
+  }
+
+  identical(@chart, before.chart)
+    and @is_right_order(name, order)
+    and @team.walkers[name].has_stopped(was, was.node, was.charge)
+    and @team.keeps_others(before.team, name)
+}
+
+spec fn Explorer.can_end_move(self, name: Str, charge: Cost?) -> Bool {
+  @team.walkers.get(name) is some(walker)
+    and walker.move is not none
+    and (charge else 0) <= walker.range
 }

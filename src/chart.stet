@@ -79,6 +79,9 @@ pub fn Chart.record_move(
 
 // Records that a walker couldn't get through an edge.
 pub fn Chart.block(edit self, id: EdgeId) {
+  claim @atlas.changes_only(old @atlas, id, Edge { ..(old @atlas.edges)[id], end: :blocked })
+  claim @keeps_homes(old self)
+
   var news = News {}
   @atlas.set_end(id, :blocked, edit news)
   update_homes(edit @homes, @atlas, news)
@@ -86,6 +89,9 @@ pub fn Chart.block(edit self, id: EdgeId) {
 
 // Forgets that an edge was blocked, or cost more than was listed.
 pub fn Chart.retry(edit self, id: EdgeId) {
+  claim @atlas.changes_only(old @atlas, id, (old @atlas.edges)[id].retried())
+  claim @keeps_homes(old self)
+
   var news = News {}
   if @atlas.edges[id].end is :blocked { @atlas.set_end(id, :untried, edit news) }
   @atlas.set_measured(id, 0, edit news)

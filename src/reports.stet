@@ -91,3 +91,7 @@ pub spec fn Atlas.changes_only(self, before: Atlas, id: EdgeId, edge: Edge) -> B
       node.name == before.nodes[at].name and identical(node.exits, before.nodes[at].exits)
     }
 }
+
+pub spec fn Edge.retried(self) -> Edge {
+  Edge { ..self, measured: 0, end: if @end is :blocked { :untried } else { @end } }
+}

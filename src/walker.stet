@@ -25,6 +25,30 @@ pub spec fn Walker.without_task(self) -> Walker { Walker { ..self, task: :idle }
 
 pub spec fn Walker.at_rest(self) -> Walker { Walker { ..self, task: :idle, move: none } }
 
+// It's the same walker as it was, but at this node and with this charge.
+pub spec fn Walker.has_stopped(self, was: Walker, node: NodeId, charge: Int) -> Bool {
+  @home == was.home and @range == was.range and @node == node and @charge == charge
+}
+
+// The chart has the walker's home and its node, and its move starts there and is within its charge.
+pub spec fn Walker.is_on(self, chart: Chart) -> Bool {
+  chart.has_home(@home)
+    and max(@home, @node) < chart.atlas.nodes.size
+    and @charge <= @range
+    and if @move is some(move) {
+      chart.atlas.edges.get(move.edge)?.from == @node and move.cost <= @charge
+    }
+}
+
+// The move is at its exit's cost and leaves enough to get home, and if the exit is untried, it's
+// this walker's.
+pub spec fn Walker.may_start(self, chart: Chart, move: Move) -> Bool {
+  edge = chart.atlas.edges.get(move.edge) else return false
+  move.cost == edge.cost()
+    and chart.can_afford(@home, move.edge, @charge)
+    and (edge.end is not :untried or @task == :trying(move.edge))
+}
+
 // The exit that's assigned to this walker.
 pub fn Walker.target(self) -> EdgeId? {
   match @task {
