@@ -53,7 +53,7 @@ Problem is Shown {
   }
 }
 
-pub type Explorer { chart: Chart, team: Team }
+pub type Explorer { internal readonly chart: Chart, internal readonly team: Team }
   claim every pub method {
     if fails { identical(self, old self) }
   }
@@ -232,7 +232,7 @@ pub fn Explorer.is_finished(self) -> Bool { @team.is_finished(@chart) }
 pub fn Explorer.map(self) -> Survey { survey.survey(@chart, @team) }
 
 // No two exits share a name, and the way back is one of them.
-spec fn is_valid_report(exits: [Exit], back: Str?) -> Bool {
+internal spec fn is_valid_report(exits: [Exit], back: Str?) -> Bool {
   (back is none or any exit in exits { back == exit.name }) and every i, exit in exits {
     every earlier in 0..i { exits[earlier].name != exit.name }
   }

@@ -211,8 +211,12 @@ pub proof fn way_is_real(chart: Chart, home: NodeId, node: NodeId, charge: Int) 
 // Whether the map has a route from a node to a home that this charge is enough for. It only takes
 // a suggestion from the ways, and checks each edge of it.
 pub spec fn Chart.has_route_home(self, home: NodeId, node: NodeId, charge: Int) -> Bool {
-  @homes.get(home) is some(found)
-    and is_route(@atlas.edges, found.inward.route(@atlas.edges, node), node, home, charge)
+  @has_home(home) and is_route(@atlas.edges, @route_home(home, node), node, home, charge)
+}
+
+pub spec fn Chart.route_home(self, home: NodeId, node: NodeId) -> [EdgeId] {
+  found = @homes.get(home) else return []
+  found.inward.route(@atlas.edges, node)
 }
 
 // Whether a walker that takes an edge with this charge can then get home: onward from where it

@@ -1,0 +1,224 @@
+// Why a Run keeps its claims: the map stays true, so no way home ever gets worse, and each walker's
+// record stays in step with its body.
+
+part of proved
+
+// Each edge is a real passage at its true cost, and is untried or leads where that really does.
+spec fn is_true_map(atlas: Atlas, world: World) -> Bool {
+  every edge in atlas.edges { is_true_edge(atlas, world, edge) }
+}
+
+spec fn is_true_edge(atlas: Atlas, world: World, edge: Edge) -> Bool {
+  from = atlas.nodes.get(edge.from) else return false
+  passage = world.passage(from.name, edge.name) else return false
+  edge.listed == passage.cost
+    and edge.measured <= passage.cost
+    and (edge.end is :untried or (edge.end is :leads_to(to) and is_named(atlas, to, passage.to)))
+}
+
+spec fn is_named(atlas: Atlas, node: NodeId, name: Str) -> Bool {
+  node < atlas.nodes.size and atlas.nodes[node].name == name
+}
+
+spec fn is_in_step(explorer: Explorer, bodies: Map<Text, Body>) -> Bool {
+  every name: Text { is_tracked(explorer, bodies, name) }
+}
+
+spec fn is_tracked(explorer: Explorer, bodies: Map<Text, Body>, name: Str) -> Bool {
+  walker = explorer.team.walkers.get(name) else return not bodies.has(name)
+  bodies.get(name) is some(body) and tracks(explorer.chart, walker, body)
+}
+
+// The record is right, and the map has a way home for the walker, both now and after its move.
+spec fn tracks(chart: Chart, walker: Walker, body: Body) -> Bool {
+  is_named(chart.atlas, walker.home, body.home)
+    and is_named(chart.atlas, walker.node, body.node)
+    and walker.range == body.range
+    and walker.charge == body.charge
+    and chart.can_get_home(walker.home, walker.node, walker.charge)
+    and if walker.move is some(move) {
+      can_finish_move(chart, walker)
+        and body.order is :go(exit)
+        and exit == chart.atlas.edges[move.edge].name
+    } else {
+      body.order is :recharge | :wait
+    }
+}
+
+// The walker can afford to come straight back, or else knows that it can get home from the far end.
+// Either stays true if another walker finds out where the exit leads first.
+spec fn can_finish_move(chart: Chart, walker: Walker) -> Bool {
+  move = walker.move else return false
+  edge = chart.atlas.edges.get(move.edge) else return false
+  left = walker.charge - move.cost
+  move.cost == edge.listed
+    and (chart.can_get_home(walker.home, walker.node, left - move.cost)
+      or (edge.end is :leads_to(to) and chart.can_get_home(walker.home, to, left)))
+}
+
+// No known edge is worse, and each edge is the same exit at the same listed cost.
+spec fn has_only_grown(before: Atlas, after: Atlas) -> Bool {
+  has_only_improved(before.edges, after.edges)
+    and every id, node in before.nodes { is_named(after, id, node.name) }
+    and every id, edge in before.edges {
+      after.edges[id].name == edge.name and after.edges[id].listed == edge.listed
+    }
+}
+
+proof fn true_report(before: Atlas, after: Atlas, world: World, node: NodeId, exits: [Exit]) {
+  require is_true_map(before, world), after.follows_report(before, node, exits)
+  require world.has_just(after.nodes[node].name, exits)
+  claim is_true_map(after, world) and has_only_grown(before, after)
+}
+
+proof fn true_move(
+  before: Atlas,
+  after: Atlas,
+  world: World,
+  taken: EdgeId,
+  node: NodeId,
+  exits: [Exit],
+  passage: Passage,
+  spent: Int?,
+) {
+  require world.is_two_way(), world.has_just(passage.to, exits), is_true_map(before, world)
+  require taken < before.edges.size
+
+  spec out = before.edges[taken]
+
+  require world.passage(before.nodes[out.from].name, out.name) == passage
+  require spent is none or spent == passage.cost
+  require is_named(after, node, passage.to), after.lists(node, exits)
+  require after.follows_move(before, taken, node, exits, passage.back, spent)
+
+  claim is_true_map(after, world) and has_only_grown(before, after)
+  claim after.edges[taken].end == :leads_to(node)
+  claim any back in after.edges { is_step(back, node, out.from, passage.cost) }
+
+  prove after.has_exit(node, passage.back)
+  prove is_true_map(after, world)
+  prove is_step(after.edges[after.nodes[node].exits[passage.back]], node, out.from, passage.cost)
+}
+
+spec fn is_step(edge: Edge, from: NodeId, to: NodeId, cost: Int) -> Bool {
+  edge.from == from and edge.end == :leads_to(to) and edge.cost() == cost
+}
+
+proof fn arrives_in_reach(before: Chart, after: Chart, was: Walker, here: NodeId) {
+  require has_only_improved(before.atlas.edges, after.atlas.edges), after.has_home(was.home)
+  require can_finish_move(before, was)
+
+  spec move = was.move else never
+
+  require after.atlas.edges[move.edge].end == :leads_to(here)
+  require any back in after.atlas.edges { is_step(back, here, was.node, move.cost) }
+
+  claim after.can_get_home(was.home, here, was.charge - move.cost)
+
+  stays_in_reach(before, after, was.home, here, was.charge - move.cost)
+  stays_in_reach(before, after, was.home, was.node, was.charge - move.cost - move.cost)
+}
+
+proof fn others_stay_in_step(
+  before: Explorer,
+  after: Explorer,
+  bodies: Map<Text, Body>,
+  name: Str,
+) {
+  require is_in_step(before, bodies), has_only_grown(before.chart.atlas, after.chart.atlas)
+  require after.team.keeps_others(before.team, name)
+  claim every other: Text {
+    if other != name { is_tracked(after, bodies, other) }
+  } by {
+    if before.team.walkers.get(other) is some(walker) {
+      prove after.team.walkers[other].is_on(after.chart)
+      stays_in_step(before.chart, after.chart, walker, bodies[other])
+    }
+  }
+}
+
+proof fn stays_in_step(before: Chart, after: Chart, walker: Walker, body: Body) {
+  require has_only_grown(before.atlas, after.atlas), after.has_home(walker.home)
+  require tracks(before, walker, body)
+  claim tracks(after, walker, body)
+
+  stays_in_reach(before, after, walker.home, walker.node, walker.charge)
+  if walker.move is some(move) {
+    left = walker.charge - move.cost
+    stays_in_reach(before, after, walker.home, walker.node, left - move.cost)
+    if before.atlas.edges[move.edge].end is :leads_to(to) {
+      stays_in_reach(before, after, walker.home, to, left)
+    }
+  }
+}
+
+// The old way is a real route, which is still on the map, so the new ways find one as cheap.
+proof fn stays_in_reach(before: Chart, after: Chart, home: NodeId, node: NodeId, charge: Int) {
+  require has_only_improved(before.atlas.edges, after.atlas.edges), after.has_home(home)
+  claim if before.can_get_home(home, node, charge) { after.can_get_home(home, node, charge) }
+
+  if before.can_get_home(home, node, charge) {
+    route = before.route_home(home, node)
+    way_is_real(before, home, node, charge)
+    route_survives(before.atlas.edges, after.atlas.edges, route, node, home, charge)
+    route_is_found(after, home, node, charge, route)
+  }
+}
+
+proof fn route_survives(
+  before: [Edge],
+  after: [Edge],
+  route: [EdgeId],
+  from: Int,
+  to: Int,
+  charge: Int,
+) {
+  require has_only_improved(before, after), is_route(before, route, from, to, charge)
+  claim is_route(after, route, from, to, charge)
+  decreases route.size
+
+  if route.first() is some(id) and before[id].end is :leads_to(next) {
+    route_survives(before, after, route[1..], next, to, charge - before[id].cost())
+    more_charge(after, route[1..], next, to, charge - before[id].cost(), charge - after[id].cost())
+  }
+}
+
+proof fn more_charge(edges: [Edge], route: [EdgeId], from: Int, to: Int, less: Int, more: Int) {
+  require less <= more, is_route(edges, route, from, to, less)
+  claim is_route(edges, route, from, to, more)
+  decreases route.size
+
+  if route.first() is some(id) and edges[id].end is :leads_to(next) {
+    more_charge(edges, route[1..], next, to, less - edges[id].cost(), more - edges[id].cost())
+  }
+}
+
+spec fn exit_names(edges: [Edge], route: [EdgeId]) -> [Text] {
+  id = route.first() else return []
+  edge = edges.get(id) else return []
+  [edge.name] + exit_names(edges, route[1..])
+}
+
+// A route on a true map can be walked in the world.
+proof fn route_is_real(
+  atlas: Atlas,
+  world: World,
+  route: [EdgeId],
+  from: NodeId,
+  to: NodeId,
+  charge: Int,
+) {
+  require is_true_map(atlas, world), max(from, to) < atlas.nodes.size
+  require is_route(atlas.edges, route, from, to, charge)
+  claim world.leads(
+    exit_names(atlas.edges, route),
+    atlas.nodes[from].name,
+    atlas.nodes[to].name,
+    charge,
+  )
+  decreases route.size
+
+  if route.first() is some(id) and atlas.edges[id].end is :leads_to(next) {
+    route_is_real(atlas, world, route[1..], next, to, charge - atlas.edges[id].cost())
+  }
+}

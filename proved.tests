@@ -1,0 +1,51 @@
+// The proof would say nothing if no real run met a Run's conditions, so this makes one that does.
+
+fn World.join(edit self, a: Str, b: Str, cost: Cost) {
+  @nodes.get_or_insert(a, Map()).put(b, Passage { to: b, back: a, cost })
+  @nodes.get_or_insert(b, Map()).put(a, Passage { to: a, back: b, cost })
+}
+
+fn World.exits(self, node: Str) -> List<Exit> {
+  @nodes[node].map((name, passage) => Exit { name, cost: passage.cost })
+}
+
+fn house() -> World {
+  var world = World { nodes: Map() }
+  world.join("dock", "hall", 2)
+  world.join("dock", "shed", 3)
+  world.join("hall", "shed", 0)
+  world.join("hall", "roof", 4)
+  world
+}
+
+test "a run that meets the proof's conditions maps its whole world" {
+  world = house()
+  gives_charge = each(true, false)
+  var run = Run.new(world)
+  run.join("ada", 12, "dock", world.exits("dock"))
+  run.join("bo", 6, "shed", world.exits("shed"))
+  while not run.explorer.is_finished() {
+    for name in ["ada", "bo"] {
+      if run.ahead_of(name) is some(passage) {
+        run.walk(name, world.exits(passage.to).reversed(), gives_charge)
+      } else if run.bodies[name].order is :recharge {
+        run.recharge(name)
+      } else {
+        run.ask(name)
+      }
+    }
+  }
+
+  run.retry("dock", "hall")
+  run.leave("bo")
+  expect run.explorer.is_complete() and run.explorer.map().nodes.size == 4
+  expect run.bodies.values()
+    == [Body { home: "dock", range: 12, node: "dock", charge: 12, order: :wait }]
+}
+
+test "the proof doesn't cover a dearer way back, or a report that leaves an exit out" {
+  var world = house()
+  expect not world.has_just("dock", world.exits("dock")[1..])
+  world.nodes["roof"]["hall"].cost = 5
+  expect not world.is_two_way()
+}
