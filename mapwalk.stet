@@ -226,7 +226,15 @@ pub fn Explorer.is_complete(self) -> Bool {
 }
 
 // Whether no walker has anything left to do, because each is resting at home or stranded.
-pub fn Explorer.is_finished(self) -> Bool { @team.is_finished(@chart) }
+pub fn Explorer.is_finished(self) -> Bool {
+  claim if result {
+    every name, _ in @team.walkers {
+      @is_right_order(name, :wait) or @is_right_order(name, :stranded)
+    }
+  }
+
+  @team.is_finished(@chart)
+}
 
 // The map so far, with the reason that each remaining exit is unexplored.
 pub fn Explorer.map(self) -> Survey { survey.survey(@chart, @team) }

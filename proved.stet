@@ -1,5 +1,5 @@
-// Proves that on two-way edges with truthful costs, no walker is ever sent farther than it can
-// return from. Callers don't import this file.
+// Proves SPEC.md's three rules for whole runs on two-way edges with truthful costs, in terms of
+// what really happens to the walkers. Callers don't import this file.
 //
 // A Run is any such world, with walkers that obey a real Explorer and tell it the truth. Its claims
 // hold after any sequence of its methods, so they cover runs of any length, in any order of turns.
@@ -47,11 +47,20 @@ pub spec fn World.leads(self, exits: [Text], from: Str, to: Str, charge: Int) ->
 // Where a walker really is and what it really has left, which the Explorer has no say in.
 pub data Body { home: Text, range: Cost, node: Text, charge: Int, order: Order }
 
-pub type Run { world: World, explorer: Explorer, pub readonly bodies: Map<Text, Body> }
+pub type Run {
+  world: World,
+  explorer: Explorer,
+  bodies: Map<Text, Body> = Map(),
+  // The nodes that a walker has stood at, and the exits that one has left or come in by.
+  seen: Set<Text> = Set(),
+  walked: Set<(Text, Text)> = Set(),
+}
   // No walker runs out of charge, or is told that it's stranded.
   claim every _, body in @bodies { body.charge >= 0 and body.order is not :stranded }
   claim @world.is_two_way() and is_true_map(@explorer.chart.atlas, @world)
   claim is_in_step(@explorer, @bodies)
+  claim has_all_exits(@explorer.chart.atlas, @world, @seen)
+  claim has_tried_only(@explorer.chart.atlas, @walked)
 
 // At every point in a run, each walker can really get home on what it has left.
 pub proof fn can_return(run: Run, name: Str) {
@@ -71,10 +80,32 @@ pub proof fn can_return(run: Run, name: Str) {
   prove run.world.leads(walk.exits, body.node, body.home, body.charge)
 }
 
+// Two walkers are only told to take the same exit if it has been walked already.
+pub proof fn never_share(run: Run, a: Str, b: Str, exit: Text) {
+  require a != b, run.bodies.has(a), run.bodies.has(b), run.bodies[a].node == run.bodies[b].node
+  require run.bodies[a].order == :go(exit), run.bodies[b].order == :go(exit)
+  claim run.walked.has((run.bodies[a].node, exit))
+}
+
+// It's only called complete once each real exit of each node that was seen has been walked.
+pub proof fn misses_nothing(run: Run, node: Text, exit: Text) {
+  require run.seen.has(node), run.world.passage(node, exit) is not none
+  claim if run.explorer.is_complete() { run.walked.has((node, exit)) }
+}
+
+pub fn Run.is_finished(self) -> Bool {
+  // It's only called finished once every walker is really home and charged.
+  claim if result {
+    every _, body in @bodies { body.node == body.home and body.charge == body.range }
+  }
+
+  @explorer.is_finished()
+}
+
 pub fn Run.new(take world: World) -> Run {
   require world.is_two_way()
 
-  Run { world, explorer: Explorer.new(), bodies: Map() }
+  Run { world, explorer: Explorer.new() }
 }
 
 pub fn Run.join(edit self, name: Str, range: Cost, home: Str, exits: [Exit]) {
@@ -84,23 +115,15 @@ pub fn Run.join(edit self, name: Str, range: Cost, home: Str, exits: [Exit]) {
   spec before = @explorer
   order = @explorer.add_walker(name, range, home, exits)
   proof {
-    true_report(
-      before.chart.atlas,
-      @explorer.chart.atlas,
-      @world,
-      @explorer.team.walkers[name].node,
-      exits,
-    )
+    (was, now) = (before.chart.atlas, @explorer.chart.atlas)
+    node = @explorer.team.walkers[name].node
+    true_report(was, now, @world, node, exits)
+    keeps_exits(was, now, @world, @seen, node, exits)
+    route_is_found(@explorer.chart, node, node, range, [])
     others_stay_in_step(before, @explorer, @bodies, name)
-    route_is_found(
-      @explorer.chart,
-      @explorer.team.walkers[name].home,
-      @explorer.team.walkers[name].node,
-      range,
-      [],
-    )
   }
 
+  @seen.add(home)
   @bodies[name] = Body { home, range, node: home, charge: range, order }
 }
 
@@ -111,36 +134,31 @@ pub fn Run.walk(edit self, name: Str, exits: [Exit], gives_charge: Bool) {
 
   passage = @ahead_of(name) else never
   charge = @bodies[name].charge - passage.cost
-  prove 0 <= charge <= @bodies[name].range
+  reported: Cost? = if gives_charge { charge } else { none }
 
   spec before = @explorer
-  order = @explorer.arrive(
-    name,
-    passage.to,
-    exits,
-    copy passage.back,
-    if gives_charge { charge } else { none },
-  )
-  proof {
-    was = before.team.walkers[name]
-    here = @explorer.team.walkers[name].node
+  order = @explorer.arrive(name, passage.to, exits, copy passage.back, reported)
+  proof if before.team.walkers[name].move is some(move) {
+    (was, now) = (before.chart.atlas, @explorer.chart.atlas)
+    node = @explorer.team.walkers[name].node
     spent: Int? = if gives_charge { passage.cost } else { none }
-    if was.move is some(move) {
-      true_move(
-        before.chart.atlas, @explorer.chart.atlas, @world, move.edge, here, exits, passage, spent,
-      )
-      arrives_in_reach(before.chart, @explorer.chart, was, here)
-    }
-
+    true_move(was, now, @world, move.edge, node, exits, passage, spent)
+    keeps_exits(was, now, @world, @seen, node, exits)
+    arrives_in_reach(before.chart, @explorer.chart, before.team.walkers[name], node)
     others_stay_in_step(before, @explorer, @bodies, name)
   }
 
+  :go(exit) = @bodies[name].order else never
+  @walked.add((@bodies[name].node, exit))
+  @walked.add((passage.to, passage.back))
+  @seen.add(passage.to)
   @bodies[name] = Body { ..@bodies[name], node: passage.to, charge, order }
 }
 
 // The passage that a walker has been told to take.
 pub fn Run.ahead_of(self, name: Str) -> Passage? {
-  // An order only names an exit that's really there.
+  // An order only names an exit that's really there, and that the walker can afford.
+  claim if result is some(passage) { passage.cost <= @bodies[name].charge }
   claim (result is not none) == (@bodies.get(name) is some(body) and body.order is :go(_))
 
   body = try @bodies.get(name)
@@ -149,7 +167,9 @@ pub fn Run.ahead_of(self, name: Str) -> Passage? {
 }
 
 pub fn Run.recharge(edit self, name: Str) {
-  claim if (old @bodies).get(name)?.order == :recharge { succeeds }
+  claim if (old @bodies).get(name)?.order == :recharge {
+    succeeds and @bodies[name].order != :recharge
+  }
 
   spec before = @explorer
   order = @explorer.recharged(name)

@@ -24,7 +24,7 @@ test "a run that meets the proof's conditions maps its whole world" {
   var run = Run.new(world)
   run.join("ada", 12, "dock", world.exits("dock"))
   run.join("bo", 6, "shed", world.exits("shed"))
-  while not run.explorer.is_finished() {
+  while not run.is_finished() {
     for name in ["ada", "bo"] {
       if run.ahead_of(name) is some(passage) {
         run.walk(name, world.exits(passage.to).reversed(), gives_charge)

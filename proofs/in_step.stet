@@ -20,6 +20,22 @@ spec fn is_named(atlas: Atlas, node: NodeId, name: Str) -> Bool {
   node < atlas.nodes.size and atlas.nodes[node].name == name
 }
 
+spec fn has_all_exits(atlas: Atlas, world: World, seen: Set<Text>) -> Bool {
+  every node in seen { has_exits_of(atlas, world, node) }
+}
+
+spec fn has_exits_of(atlas: Atlas, world: World, node: Str) -> Bool {
+  id = atlas.node_named(node) else return false
+  exits = world.nodes.get(node) else return false
+  every exit, _ in exits { atlas.nodes[id].exits.has(exit) }
+}
+
+spec fn has_tried_only(atlas: Atlas, walked: Set<(Text, Text)>) -> Bool {
+  every edge in atlas.edges {
+    edge.end is :untried or walked.has((atlas.nodes[edge.from].name, edge.name))
+  }
+}
+
 spec fn is_in_step(explorer: Explorer, bodies: Map<Text, Body>) -> Bool {
   every name: Text { is_tracked(explorer, bodies, name) }
 }
@@ -38,6 +54,7 @@ spec fn tracks(chart: Chart, walker: Walker, body: Body) -> Bool {
     and chart.can_get_home(walker.home, walker.node, walker.charge)
     and if walker.move is some(move) {
       can_finish_move(chart, walker)
+        and (chart.atlas.edges[move.edge].end is :leads_to(_) or walker.task == :trying(move.edge))
         and body.order is :go(exit)
         and exit == chart.atlas.edges[move.edge].name
     } else {
@@ -61,7 +78,8 @@ spec fn has_only_grown(before: Atlas, after: Atlas) -> Bool {
   has_only_improved(before.edges, after.edges)
     and every id, node in before.nodes { is_named(after, id, node.name) }
     and every id, edge in before.edges {
-      after.edges[id].name == edge.name and after.edges[id].listed == edge.listed
+      now = after.edges[id]
+      now.from == edge.from and now.name == edge.name and now.listed == edge.listed
     }
 }
 
@@ -98,6 +116,21 @@ proof fn true_move(
   prove after.has_exit(node, passage.back)
   prove is_true_map(after, world)
   prove is_step(after.edges[after.nodes[node].exits[passage.back]], node, out.from, passage.cost)
+}
+
+proof fn keeps_exits(
+  before: Atlas,
+  after: Atlas,
+  world: World,
+  seen: Set<Text>,
+  node: NodeId,
+  exits: [Exit],
+) {
+  require has_only_grown(before, after), has_all_exits(before, world, seen)
+  require node < after.nodes.size,
+    world.has_just(after.nodes[node].name, exits),
+    after.lists(node, exits)
+  claim has_all_exits(after, world, seen) and has_exits_of(after, world, after.nodes[node].name)
 }
 
 spec fn is_step(edge: Edge, from: NodeId, to: NodeId, cost: Int) -> Bool {

@@ -96,6 +96,8 @@ spec fn has_tried_nothing(before: [Edge], after: [Edge]) -> Bool {
   }
 }
 
+pub spec fn Atlas.node_named(self, name: Str) -> NodeId? { @ids.get(name) }
+
 pub spec fn Atlas.has_exit(self, node: NodeId, name: Str) -> Bool {
   node < @nodes.size
     and @nodes[node].exits.get(name) is some(id)

@@ -13,11 +13,13 @@ pub type Team { pub readonly walkers: Map<Text, Walker> }
     }
   }
 
-// Every walker but this one is as it was, though it may have lost its task.
+// Every walker but this one is as it was. It may have lost its task, but not an exit that it's
+// going through.
 pub spec fn Team.keeps_others(self, before: Team, name: Str) -> Bool {
   every other: Text {
-    other == name
-      or @walkers.get(other)?.without_task() == before.walkers.get(other)?.without_task()
+    (was, now) = (before.walkers.get(other), @walkers.get(other))
+    is_trying = was is some(walker) and walker.move is not none and walker.task is :trying(_)
+    other == name or if is_trying { now == was } else { now?.without_task() == was?.without_task() }
   }
 }
 
@@ -100,6 +102,10 @@ fn Team.is_passing_work(self, chart: Chart, walker: Walker) -> Bool {
 // A walker that loses its exit here chooses a new task when it next reports.
 fn Team.assign(edit self, name: Str, take task: Task) {
   proved require task is not :trying(_)
+  proved require if task is :approaching(plan) {
+    every _, other in @walkers { other.task != :trying(plan.target) }
+  }
+
   claim @walkers[name] == Walker { ..(old @walkers)[name], task } and @keeps_others(old self, name)
   claim every other_name, other in old @walkers {
     other_name == name
