@@ -174,16 +174,20 @@ pub spec fn Chart.cost_home(self, home: NodeId, node: NodeId) -> Int? {
   found.inward.way_at(node)?.cost
 }
 
-// The two lemmas below show that this is true just if the map has a route within the charge.
+pub spec fn Chart.cost_from_home(self, home: NodeId, node: NodeId) -> Int? {
+  found = @homes.get(home) else return none
+  found.outward.way_at(node)?.cost
+}
+
+// `route_is_found` and `way_is_real` show that this is true just if the map has a route within the
+// charge.
 pub spec fn Chart.can_get_home(self, home: NodeId, node: NodeId, charge: Int) -> Bool {
   @cost_home(home, node) is some(cost) and cost <= charge
 }
 
 // Whether a walker that leaves home with this charge can go to a node and come back.
 pub spec fn Chart.can_visit(self, home: NodeId, node: NodeId, charge: Int) -> Bool {
-  @homes.get(home) is some(found)
-    and found.outward.way_at(node) is some(way)
-    and @can_get_home(home, node, charge - way.cost)
+  @cost_from_home(home, node) is some(cost) and @can_get_home(home, node, charge - cost)
 }
 
 // No route home is overlooked, and none is cheaper than the way that's found.

@@ -3,6 +3,7 @@
 import ./atlas { Cost, EdgeId }
 import ./chart { Chart }
 import ./team { Team }
+import ./walker { Walker }
 
 // The nodes and the exits are in the order that they were discovered.
 pub data Survey { nodes: List<Text>, exits: List<MappedExit> }
@@ -42,9 +43,15 @@ Reason is Shown {
 }
 
 pub fn survey(chart: Chart, team: Team) -> Survey {
+  claim result.nodes == chart.atlas.nodes.map(node => node.name)
+  claim result.exits.size == chart.atlas.edges.size
+  claim every id, exit in result.exits { shows(exit, chart, team, id) }
+
   nodes = chart.atlas.nodes.map(node => node.name)
   var exits = List<MappedExit>()
   for id, edge in chart.atlas.edges {
+    invariant exits.size == id and every done, exit in exits { shows(exit, chart, team, done) }
+
     state: ExitState = match edge.end {
       :untried => :unexplored(reason(chart, team, id))
       :missing => :unexplored(:missing)
@@ -60,12 +67,24 @@ pub fn survey(chart: Chart, team: Team) -> Survey {
 }
 
 fn reason(chart: Chart, team: Team, id: EdgeId) -> Reason {
+  claim is_true_reason(result, chart, team, id)
+
   for name, walker in team.walkers {
     if walker.target() == id { return :assigned(name) }
   }
 
   var has_walker = false, least: Int? = none
   for _, walker in team.walkers {
+    invariant has_walker
+      == any name, done in team.walkers { not _rest.has(name) and counts(done, chart) }
+    invariant every name, done in team.walkers {
+      if not _rest.has(name) and need(done, chart, id) is some(needed) {
+        needed > done.range and least is some(lowest) and lowest <= needed
+      }
+    }
+
+    invariant least is none or any _, done in team.walkers { need(done, chart, id) == least }
+
     if not walker.can_get_home(chart) { continue }
     has_walker = true
     needed = chart.range_needed(walker.home, id) else continue
@@ -75,4 +94,55 @@ fn reason(chart: Chart, team: Team, id: EdgeId) -> Reason {
 
   if least is some(needed) { return :out_of_range(needed) }
   if has_walker { :no_route } else { :no_walker }
+}
+
+pub spec fn shows(exit: MappedExit, chart: Chart, team: Team, id: EdgeId) -> Bool {
+  edge = chart.atlas.edges.get(id) else return false
+  has_right_state = match edge.end {
+    :untried => exit.state is :unexplored(why) and is_true_reason(why, chart, team, id)
+    :missing => exit.state is :unexplored(:missing)
+    :leads_to(node) => exit.state is :leads_to(name) and name == chart.atlas.nodes[node].name
+    :blocked => exit.state is :blocked
+    :gone => exit.state is :gone
+  }
+
+  exit.node == chart.atlas.nodes[edge.from].name
+    and exit.name == edge.name
+    and exit.cost == edge.cost()
+    and has_right_state
+}
+
+pub spec fn is_true_reason(why: Reason, chart: Chart, team: Team, id: EdgeId) -> Bool {
+  is_free = every _, walker in team.walkers { walker.target() != id }
+  match why {
+    :assigned(name) => team.walkers.get(name)?.target() == id
+    :queued => is_free and any _, walker in team.walkers {
+      need(walker, chart, id) is some(needed) and needed <= walker.range
+    }
+    :out_of_range(least) => {
+      is_enough = any _, walker in team.walkers { need(walker, chart, id) == least }
+      is_free and is_enough and every _, walker in team.walkers {
+        if need(walker, chart, id) is some(needed) { needed > walker.range and needed >= least }
+      }
+    }
+    :no_route => {
+      has_walker = any _, walker in team.walkers { counts(walker, chart) }
+      is_free and has_walker and every _, walker in team.walkers { need(walker, chart, id) is none }
+    }
+    :no_walker => is_free and every _, walker in team.walkers { not counts(walker, chart) }
+    :missing => false
+  }
+}
+
+pub spec fn counts(walker: Walker, chart: Chart) -> Bool {
+  chart.can_get_home(walker.home, walker.node, walker.charge)
+}
+
+// The range that a walker needs for an exit, if the walker counts and a round trip is known.
+pub spec fn need(walker: Walker, chart: Chart, id: EdgeId) -> Int? {
+  edge = try chart.atlas.edges.get(id)
+  if not counts(walker, chart) { return none }
+  there = try chart.cost_from_home(walker.home, edge.from)
+  back = try chart.cost_home(walker.home, edge.from)
+  there + edge.cost() + edge.cost() + back
 }
