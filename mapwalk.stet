@@ -237,7 +237,13 @@ pub fn Explorer.is_finished(self) -> Bool {
 }
 
 // The map so far, with the reason that each remaining exit is unexplored.
-pub fn Explorer.map(self) -> Survey { survey.survey(@chart, @team) }
+pub fn Explorer.map(self) -> Survey {
+  claim result.nodes == @chart.atlas.nodes.map(node => node.name)
+  claim result.exits.size == @chart.atlas.edges.size
+  claim every id, exit in result.exits { survey.shows(exit, @chart, @team, id) }
+
+  survey.survey(@chart, @team)
+}
 
 // No two exits share a name, and the way back is one of them.
 internal spec fn is_valid_report(exits: [Exit], back: Str?) -> Bool {
