@@ -76,8 +76,6 @@ pub proof fn can_return(run: Run, name: Str) {
   route = chart.route_home(walker.home, walker.node)
   way_is_real(chart, walker.home, walker.node, walker.charge)
   route_is_real(chart.atlas, run.world, route, walker.node, walker.home, walker.charge)
-  walk = Walk { exits: exit_names(chart.atlas.edges, route) }
-  prove run.world.leads(walk.exits, body.node, body.home, body.charge)
 }
 
 // Two walkers are only told to take the same exit if it has been walked already.

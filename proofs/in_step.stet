@@ -149,6 +149,8 @@ proof fn arrives_in_reach(before: Chart, after: Chart, was: Walker, here: NodeId
   claim after.can_get_home(was.home, here, was.charge - move.cost)
 
   stays_in_reach(before, after, was.home, here, was.charge - move.cost)
+
+  // If the exit was untried, the walker's way home is back through it.
   stays_in_reach(before, after, was.home, was.node, was.charge - move.cost - move.cost)
 }
 
@@ -164,7 +166,6 @@ proof fn others_stay_in_step(
     if other != name { is_tracked(after, bodies, other) }
   } by {
     if before.team.walkers.get(other) is some(walker) {
-      prove after.team.walkers[other].is_on(after.chart)
       stays_in_step(before.chart, after.chart, walker, bodies[other])
     }
   }
@@ -176,6 +177,8 @@ proof fn stays_in_step(before: Chart, after: Chart, walker: Walker, body: Body) 
   claim tracks(after, walker, body)
 
   stays_in_reach(before, after, walker.home, walker.node, walker.charge)
+
+  // Whichever way home its move was counting on is still there.
   if walker.move is some(move) {
     left = walker.charge - move.cost
     stays_in_reach(before, after, walker.home, walker.node, left - move.cost)

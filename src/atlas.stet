@@ -182,13 +182,7 @@ fn Atlas.drop_other_exits(edit self, node: NodeId, exits: [Exit], edit news: New
   claim news.adds_to(old news) and news.describes(old @edges, @edges)
 
   seen = Set.of(exits.map(exit => exit.name))
-  prove every exit in exits { seen.has(exit.name) }
   for id in @nodes[node].exits.values() {
-    invariant every exit in exits {
-      if (old self).has_exit(node, exit.name) { @has_exit(node, exit.name) }
-    }
-
-    invariant has_tried_nothing(old @edges, @edges)
     invariant @follows_report(old self, node, exits)
     invariant if (old self).lists(node, exits) { @lists(node, exits) }
 

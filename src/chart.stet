@@ -201,6 +201,7 @@ pub proof fn route_is_found(
   require chart.has_home(home), is_route(chart.atlas.edges, route, node, home, charge)
   claim chart.can_get_home(home, node, charge)
 
+  // No edge of the route improves on the ways, so the whole route doesn't.
   finds_route(chart.homes[home].inward, chart.atlas.edges, route, node, charge)
 }
 
@@ -248,6 +249,7 @@ pub proof fn affordable_is_safe(chart: Chart, home: NodeId, id: EdgeId, charge: 
     chart.cost_home(home, chart.atlas.edges[id].from) is none or chart.is_safe(home, id, charge)
   }
 
+  // The way that it counts on is real, whether that's from the far end or from this one.
   if chart.can_afford(home, id, charge) {
     edge = chart.atlas.edges[id]
     if chart.cost_home(home, edge.from) is none { return }

@@ -76,14 +76,15 @@ fn reason(chart: Chart, team: Team, id: EdgeId) -> Reason {
   var has_walker = false, least: Int? = none
   for _, walker in team.walkers {
     invariant has_walker
-      == any name, done in team.walkers { not _rest.has(name) and counts(done, chart) }
+      == any name, done in team.walkers { not _rest.has(name) and is_available(done, chart) }
     invariant every name, done in team.walkers {
-      if not _rest.has(name) and need(done, chart, id) is some(needed) {
+      if not _rest.has(name) and needed_range(done, chart, id) is some(needed) {
         needed > done.range and least is some(lowest) and lowest <= needed
       }
     }
 
-    invariant least is none or any _, done in team.walkers { need(done, chart, id) == least }
+    invariant least is none
+      or any _, done in team.walkers { needed_range(done, chart, id) == least }
 
     if not walker.can_get_home(chart) { continue }
     has_walker = true
@@ -117,31 +118,35 @@ pub spec fn is_true_reason(why: Reason, chart: Chart, team: Team, id: EdgeId) ->
   match why {
     :assigned(name) => team.walkers.get(name)?.target() == id
     :queued => is_free and any _, walker in team.walkers {
-      need(walker, chart, id) is some(needed) and needed <= walker.range
+      needed_range(walker, chart, id) is some(needed) and needed <= walker.range
     }
     :out_of_range(least) => {
-      is_enough = any _, walker in team.walkers { need(walker, chart, id) == least }
+      is_enough = any _, walker in team.walkers { needed_range(walker, chart, id) == least }
       is_free and is_enough and every _, walker in team.walkers {
-        if need(walker, chart, id) is some(needed) { needed > walker.range and needed >= least }
+        if needed_range(walker, chart, id) is some(needed) {
+          needed > walker.range and needed >= least
+        }
       }
     }
     :no_route => {
-      has_walker = any _, walker in team.walkers { counts(walker, chart) }
-      is_free and has_walker and every _, walker in team.walkers { need(walker, chart, id) is none }
+      has_walker = any _, walker in team.walkers { is_available(walker, chart) }
+      is_free
+        and has_walker
+        and every _, walker in team.walkers { needed_range(walker, chart, id) is none }
     }
-    :no_walker => is_free and every _, walker in team.walkers { not counts(walker, chart) }
+    :no_walker => is_free and every _, walker in team.walkers { not is_available(walker, chart) }
     :missing => false
   }
 }
 
-pub spec fn counts(walker: Walker, chart: Chart) -> Bool {
+pub spec fn is_available(walker: Walker, chart: Chart) -> Bool {
   chart.can_get_home(walker.home, walker.node, walker.charge)
 }
 
-// The range that a walker needs for an exit, if the walker counts and a round trip is known.
-pub spec fn need(walker: Walker, chart: Chart, id: EdgeId) -> Int? {
+// The range that a walker needs for an exit, if it can get home and a round trip is known.
+pub spec fn needed_range(walker: Walker, chart: Chart, id: EdgeId) -> Int? {
   edge = try chart.atlas.edges.get(id)
-  if not counts(walker, chart) { return none }
+  if not is_available(walker, chart) { return none }
   there = try chart.cost_from_home(walker.home, edge.from)
   back = try chart.cost_home(walker.home, edge.from)
   there + edge.cost() + edge.cost() + back

@@ -107,7 +107,6 @@ pub fn Ways.update(edit self, atlas: Atlas, news: News) {
   @best.grow_to(atlas.nodes.size, none)
   var queue = Heap<Queued>()
   for at, id in news.shortcuts {
-    invariant @starts_at_home()
     invariant every other, edge in atlas.edges {
       @is_settled_or_queued(edge, queue.items()) or news.shortcuts[at..].has(other)
     }
@@ -136,7 +135,6 @@ fn Ways.spread(edit self, atlas: Atlas, edit queue: Heap<Queued>) {
     node = atlas.nodes[next.node]
     match @direction {
       :to_home => for at, id in node.entrances {
-        invariant @starts_at_home()
         invariant every other, edge in atlas.edges {
           @is_settled_or_queued(edge, queue.items()) or node.entrances[at..].has(other)
         }
@@ -144,7 +142,6 @@ fn Ways.spread(edit self, atlas: Atlas, edit queue: Heap<Queued>) {
         @relax(atlas, id, edit queue)
       }
       :from_home => for _, id in node.exits {
-        invariant @starts_at_home()
         invariant every other, edge in atlas.edges {
           @is_settled_or_queued(edge, queue.items()) or _rest.get(edge.name) == other
         }
