@@ -261,3 +261,39 @@ test "a walker doesn't follow its route through an exit that another is now tryi
   expect explorer.add_walker("di", 99, "hall", middle) == :go("on")
   expect explorer.arrive("bo", "hall", middle, "in") == :go("in")
 }
+
+test "of two exits that are as near, a walker takes the one at the newer node" {
+  var explorer = Explorer.new()
+  (start, room) = ([exit("left", 1), exit("right", 1)], [exit("back", 1), exit("on", 5)])
+  explorer.add_walker("ada", 2, "dock", start)
+  for side in ["left", "right"] {
+    explorer.arrive("ada", "{side} room", room, "back")
+    explorer.arrive("ada", "dock", start, side)
+    explorer.recharged("ada")
+  }
+
+  expect explorer.add_walker("bo", 99, "dock", start) == :go("right")
+}
+
+test "a walker turns back when another has come in by the exit that it was heading for" {
+  var explorer = Explorer.new()
+  (start, middle) = ([exit("out", 1)], [exit("in", 1), exit("on", 1)])
+  fork = [exit("back", 1), exit("left", 1), exit("right", 1)]
+  explorer.add_walker("ada", 99, "dock", start)
+  explorer.arrive("ada", "hall", middle, "in")
+  explorer.arrive("ada", "fork", fork, "back")
+  expect explorer.add_walker("bo", 99, "dock", start) == :go("out")
+  explorer.add_walker("cy", 99, "yard", [exit("gate", 1)])
+  explorer.arrive("cy", "fork", fork, back: "right")
+  expect explorer.arrive("bo", "hall", middle, "in") == :go("in")
+}
+
+test "it isn't finished once another has found a stranded walker's way home" {
+  var explorer = Explorer.new()
+  explorer.add_walker("ada", 10, "top", [exit("slide", 1)])
+  explorer.add_walker("bo", 10, "pit", [exit("ladder", 1)])
+  expect explorer.arrive("ada", "pit", [exit("ladder", 1)], back: none) == :stranded
+  explorer.arrive("bo", "top", [exit("slide", 1)], back: none)
+  explorer.remove_walker("bo")
+  expect not explorer.is_finished() and explorer.next("ada") == :go("ladder")
+}
