@@ -57,15 +57,27 @@ Nodes and exits are named by any text, compared exactly. An exit's name only has
 **An edge is only two-way if it costs the same in both directions.** The way back can't be seen until a walker has gone through, so it's taken to cost what the way out does. A walker of range 10 that takes an exit of cost 1, whose way back costs 10, is stranded. If your two directions differ, as on a slope, list the greater cost at both ends.
 
 ## What's proved
-- A walker that knows a way home is only sent through an exit if its recorded charge covers that exit and then a route home on the map. For an untried exit, that includes coming back through it at the same cost.
-- No two walkers hold the same exit at once. A walker is only sent through an untried exit that it holds, and directing another walker never takes that from it while it's going through.
-- The map is called complete just when it has a node, and none of its exits is untried. Recording a node puts each of its reported exits on the map, and recording a move marks none as tried but the one that was taken and the way back.
-- A call that's refused changes nothing.
+**For whole runs** (proved.stet). These hold in any unchanging world whose edges are all two-way, at the same cost in both directions, if the walkers obey and report truthfully. They may join, leave and take turns in any order.
+- No walker runs out of charge or is called stranded, and each can always really get home on what it has left.
+- Two walkers are never under orders to take the same exit at once, unless it has been walked already.
+- It's only called complete once every exit of every visited node has been walked, in one direction or the other. It's only called finished once every walker is home and charged.
+
+**For each call,** whatever has been reported (the claims in mapwalk.stet):
+- If the map has any route to a walker's home, it's found, at its least cost. That walker is only sent through an exit if its charge covers the exit and then a route home on the map. For an untried exit, that includes coming back through it at the same cost. A walker is only called stranded if the map has no route home that it can afford.
+- A walker's charge is what it last reported or recharged to, less each later move at the cost that it was ordered at. No call changes another walker's place, charge or move.
+- No two walkers hold the same exit at once. A walker is only sent through an untried exit that it holds, and keeps it while it's going through.
+- `add_walker` and `arrive` put each reported exit on the map at its listed cost. An arrival marks none as tried but the one that was taken and the way back.
+- The map is called complete just when it has a node, and none of its exits is unexplored.
+- `map()` lists what's on the map, and each reason is true of the known routes and the walkers.
+- A call is refused only for the mistakes that `Problem` lists, and then changes nothing.
+
+The proofs are about calls that return. They don't show that a call ends or never panics, and indexes and sums are checked as it runs. Nor do they show progress: an explorer that kept everyone at home would meet them.
 
 ## What's only tested
-Examples, and generated worlds in which walkers take turns in a random order, test the rest:
-- On two-way edges with truthful costs, a walker can always really get home, and is never stranded. The proof is about one order at a time, so keeping count of the charge, finding the ways home and choosing the routes rest on these tests.
-- Exploration ends there with everyone home, and with exactly the exits in someone's range tried. It also ends among one-way edges, locked doors and understated costs, though a walker may be lost.
-- `map()` shows what was reported, and its reasons are right.
+Examples and generated worlds test the rest. In those worlds, each order and the whole map are compared with a plain model after every call (tests/audit.tests).
+- On two-way edges with truthful costs, exploration ends, with exactly the exits in someone's range tried. It also ends among one-way edges, locked doors and understated costs, and once a changing world settles, though a walker may be lost.
+- A walker only waits if others hold all the exits in its range.
+- A known exit that a report leaves out is noticed, and marked as gone or missing.
+- A walker takes the nearest exit, and takes one over from a walker that's farther away. Only examples test these.
 
-Indexes and sums are checked as it runs. test/large.stet explores worlds of 100,000 nodes with up to 30 walkers, each in under 3 seconds on our machine. One call may search the whole map, and one that reports a known edge as dearer or shut works out all the routes again.
+test/large.stet explores worlds of 100,000 nodes with up to 30 walkers, each in a few seconds. One call may search the whole map, and one that reports a known edge as dearer or shut works out all the routes again.
