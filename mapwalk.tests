@@ -138,6 +138,33 @@ test "a door that only opens from one side stays blocked from the other" {
   expect explorer.state_of("hall", "south") == :blocked
 }
 
+test "once a way home has been retried, walkers go on past it" {
+  var explorer = Explorer.new()
+  start = [exit("north", 2)]
+  explorer.add_walker("ada", 4, "dock", start)
+  explorer.arrive("ada", "hall", hall + [exit("on", 3)], back: "south")
+  expect explorer.blocked("ada") == :stranded
+  explorer.remove_walker("ada")
+  explorer.retry("hall", "south")
+  expect explorer.add_walker("bo", 10, "dock", start) == :go("north")
+}
+
+test "a walker that can't afford the long way round goes home once the short one is retried" {
+  var explorer = Explorer.new()
+  doors = [exit("short", 2), exit("long", 9)]
+  inside = doors[..] + [exit("on", 1)]
+  explorer.add_walker("ada", 99, "dock", doors)
+  explorer.arrive("ada", "hall", inside, back: "short")
+  explorer.arrive("ada", "dock", doors, back: "long")
+  explorer.add_walker("bo", 6, "dock", doors)
+  explorer.arrive("bo", "hall", inside, back: "short")
+  explorer.arrive("bo", "closet", [exit("out", 1)], back: "out")
+  expect explorer.arrive("bo", "hall", inside, back: "on") == :go("short")
+  expect explorer.blocked("bo") == :stranded
+  explorer.retry("hall", "short")
+  expect explorer.next("bo") == :go("short")
+}
+
 test "past a one-way edge, a walker looks for another way home" {
   var explorer = Explorer.new()
   explorer.add_walker("ada", 10, "top", [exit("slide", 1)])
