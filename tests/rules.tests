@@ -45,8 +45,8 @@ fn check_completeness(world: World) {
 }
 
 // Everyone is home and charged, and a passage was walked just if someone could go to its far end
-// and come back.
-fn check_ending(world: World, from_homes: [Map<Int, Int>]) {
+// and come back, or it had been walked before they started.
+fn check_ending(world: World, from_homes: [Map<Int, Int>], walked_before: Set<Int>) {
   var in_range = Set<Int>()
   for i, body in world.bodies {
     expect body.node == body.robot.home and body.charge == body.robot.range
@@ -57,7 +57,7 @@ fn check_ending(world: World, from_homes: [Map<Int, Int>]) {
     }
   }
 
-  expect world.walked == in_range
+  expect world.walked == in_range.union(walked_before)
 }
 
 // The map has every exit that was seen, where it really leads, and a reason if it's unexplored.
@@ -89,15 +89,19 @@ fn check_map(world: World, from_homes: [Map<Int, Int>]) {
 }
 
 fn explore(passages: [Passage], robots: [Robot], seed: Int) {
-  var world = World.of(passages, robots)
-  from_homes = robots.map(robot => distances(world, robot.home))
+  finish(World.of(passages, robots), seed)
+}
+
+fn finish(take world: World, seed: Int) {
+  from_homes = world.bodies.map(body => distances(world, body.robot.home))
+  walked_before = world.walked
   world.run(seed, now => {
     check_everyone_can_return(now, from_homes)
     check_no_exit_is_shared(now)
     check_completeness(now)
   })
 
-  check_ending(world, from_homes)
+  check_ending(world, from_homes, walked_before)
   check_map(world, from_homes)
 }
 
@@ -107,6 +111,27 @@ type Range = Int where 0 <= it <= 30
 test "the rules hold in small worlds" (ends: [(Few, Few, Few)], starts: [(Few, Range)], seed: Int) {
   passages = ends.map(((a, b, cost)) => Passage { a, b, cost })
   explore(passages, starts.map(((home, range)) => Robot { home, range }), seed)
+}
+
+test "doors that were shut leave no trace once they're retried" (
+  ends: [(Few, Few, Few)],
+  ranges: (Range, Range),
+  seed: Int,
+) {
+  robots = [Robot { home: 0, range: ranges.0 }, Robot { home: 1, range: ranges.1 }]
+  var world = World.of(ends.map(((a, b, cost)) => Passage { a, b, cost }), robots)
+  var rng = random.new(seed)
+  for _ in 0..rng.below(30) {
+    if rng.chance(0.3) { world.jam(rng.below(2)) } else { world.take_turn(rng.below(2)) }
+  }
+
+  for exit in world.explorer.real.map().exits {
+    if exit.state is :blocked { world.explorer.retry(exit.node, exit.name) }
+  }
+
+  // A shut door may have stranded a robot, so each starts again from home.
+  world.start(robots)
+  finish(world, seed)
 }
 
 test "the rules hold in long, winding worlds" {

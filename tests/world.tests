@@ -23,14 +23,19 @@ pub data World {
 
 pub fn World.of(passages: [Passage], robots: [Robot]) -> World {
   var world = World { passages }
-  for i, robot in robots {
-    exits = world.exits(robot.home)
-    order = world.explorer.add_walker("{i}", robot.range, "{robot.home}", exits)
-    world.bodies.push(Body { robot, node: robot.home, charge: robot.range, order })
-    world.seen.add(robot.home)
-  }
-
+  world.start(robots)
   world
+}
+
+// Puts these robots at their homes, in place of any that were out.
+pub fn World.start(edit self, robots: [Robot]) {
+  for i in 0..@bodies.size { @explorer.remove_walker("{i}") }
+  @bodies.clear()
+  for i, robot in robots {
+    order = @explorer.add_walker("{i}", robot.range, "{robot.home}", @exits(robot.home))
+    @bodies.push(Body { robot, node: robot.home, charge: robot.range, order })
+    @seen.add(robot.home)
+  }
 }
 
 pub fn World.exits(self, node: Int) -> List<Exit> {
@@ -68,7 +73,12 @@ pub fn World.run_in_rounds(edit self) -> Int {
   rounds
 }
 
-fn World.take_turn(edit self, i: Int) {
+// The robot finds the door that it was told to take shut, if it was told to take one.
+pub fn World.jam(edit self, i: Int) {
+  if @bodies[i].order is :go(_) { @bodies[i].order = @explorer.blocked("{i}", none) }
+}
+
+pub fn World.take_turn(edit self, i: Int) {
   @bodies[i].order = match copy @bodies[i].order {
     :go(exit) => @walk(i, exit)
     :recharge => {
