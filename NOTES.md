@@ -6,6 +6,7 @@
 - **Does walking a two-way edge try both of its ends?** We say yes. The exit that an arrival names as the way back counts as tried, and nobody is sent through it just to confirm that.
 - **May an assignment move to another walker?** We read "never the same exit" as "never at the same time". A nearer walker takes an exit over, unless its holder has been told to go through it. Otherwise a team can be slower than one walker.
 - **Is a blocked exit tried?** We say yes, so a map can be complete and have blocked exits, which it lists.
+- **Does `retry` mean that a door is open, or only that it might be?** We say that it's open. One that was known to lead somewhere is a route again at once, and any other is untried. If it had to be tried first, nobody could reach a door that's the only way back from where it stands. But if it's still shut, a walker that counts on it may be stranded.
 - **Should a walker try an exit that may be one-way?** It can't be told from a two-way one beforehand, so we say yes. A walker that then knows no way home keeps trying the exits it can reach, since that's its only chance.
 
 ## Rules that must always hold

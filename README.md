@@ -45,7 +45,7 @@ That prints `hall to roof: needs a range of 22`. demo/main.stet has two robots m
 | `recharged(name)` | Reports that the walker has its full range again. |
 | `next(name)` | Repeats a walker's order, or looks for work for one that's waiting. |
 | `remove_walker(name)` | Drops a walker, and frees its exit. |
-| `retry(node, exit)` | Forgets that an exit was blocked, or cost more than was listed. |
+| `retry(node, exit)` | Forgets that an exit was blocked, or cost more than was listed. If it's known where the exit leads, walkers count on it at once, even to get home, so wait until it's really open. |
 | `is_finished()` | Says whether every walker is resting at home, or stranded. Loop until it's true. |
 | `is_complete()` | Says whether every exit of every discovered node has been tried. |
 | `map()` | Lists the nodes and exits, with where each exit leads or why it's unexplored. |

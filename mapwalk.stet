@@ -146,7 +146,7 @@ pub fn Explorer.blocked(edit self, name: Str, charge: Cost? = none) -> ignorable
 
   // The walker has what it says, or else what it set out with. No other exit is marked as blocked.
   claim if succeeds and was.move is some(ended) {
-    shut = Edge { ..(old @chart.atlas.edges)[ended.edge], end: :blocked }
+    shut = (old @chart.atlas.edges)[ended.edge].shut()
     @team.walkers[name].has_stopped(was, was.node, charge else was.charge)
       and @chart.atlas.changes_only(old @chart.atlas, ended.edge, shut)
   }
@@ -161,7 +161,7 @@ pub fn Explorer.blocked(edit self, name: Str, charge: Cost? = none) -> ignorable
 }
 
 // Forgets that an exit was blocked, or cost more than was listed, so that walkers will use it
-// again.
+// again. If it's known where the exit leads, they count on it at once, even to get home.
 pub fn Explorer.retry(edit self, node: Str, exit: Str) fails Problem {
   spec before = old @chart.atlas
 

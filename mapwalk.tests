@@ -136,6 +136,8 @@ test "a door that only opens from one side stays blocked from the other" {
   explorer.add_walker("bo", 10, "dock", dock)
   expect explorer.arrive("bo", "hall", hall, back: "south") == :stranded
   expect explorer.state_of("hall", "south") == :blocked
+  explorer.retry("hall", "south")
+  expect explorer.state_of("hall", "south") == :leads_to("dock")
 }
 
 test "once a way home has been retried, walkers go on past it" {

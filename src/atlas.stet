@@ -14,9 +14,30 @@ pub type EdgeId = Size
 
 // If the latest report of a node leaves an exit out, it's gone if it had been tried, and missing if
 // it hadn't. A missing exit keeps the map incomplete, since a sensor may just have overlooked it.
-pub type End = untried | missing | leads_to(NodeId) | blocked | gone
+// A blocked exit keeps where it leads, if that's known, for when it's retried.
+pub type End = untried | missing | leads_to(NodeId) | blocked(NodeId?) | gone
 
-pub fn End.is_tried(self) -> Bool { self is :leads_to(_) | :blocked | :gone }
+pub fn End.is_tried(self) -> Bool { self is :leads_to(_) | :blocked(_) | :gone }
+
+pub fn End.shut(self) -> End {
+  claim result is :blocked(_)
+
+  // Shutting an exit and opening it again loses nothing.
+  claim if self is not :missing | :gone { result.reopened() == @reopened() }
+
+  match self {
+    :leads_to(node) => :blocked(node)
+    :blocked(_) => self
+    :untried | :missing | :gone => :blocked(none)
+  }
+}
+
+pub fn End.reopened(self) -> End {
+  claim result is not :blocked(_) and (self is :blocked(_) or result == self)
+
+  :blocked(beyond) = self else return self
+  if beyond is some(node) { :leads_to(node) } else { :untried }
+}
 
 // All that's known of one exit. A two-way passage is two edges.
 pub data Edge { from: NodeId, name: Text, listed: Cost, measured: Cost = 0, end: End }
@@ -162,9 +183,8 @@ pub fn Atlas.record_move(
     reverse = @nodes[node].exits.get(exit) else panic("the way back is one of the exits")
 
     // A door that someone couldn't open from this side stays shut, though it opens from the other.
-    if @edges[reverse].end is not :blocked {
-      @set_end(reverse, :leads_to(@edges[id].from), edit news)
-    }
+    end = End.leads_to(@edges[id].from)
+    @set_end(reverse, if @edges[reverse].end is :blocked(_) { end.shut() } else { end }, edit news)
   }
 
   node

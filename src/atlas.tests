@@ -21,7 +21,7 @@ test "a node that's seen again is the same node, whatever the order of its exits
 test "it's complete only once something is known and nothing is untried" {
   var atlas = hall_and_closet(), news = News {}
   expect not Atlas.new().is_complete() and not atlas.is_complete()
-  atlas.set_end(1, :blocked, edit news)
+  atlas.set_end(1, :blocked(none), edit news)
   expect atlas.is_complete()
   _ = atlas.record("closet", [north], edit news)
   expect not atlas.is_complete()

@@ -79,11 +79,11 @@ pub fn Chart.record_move(
 
 // Records that a walker couldn't get through an edge.
 pub fn Chart.block(edit self, id: EdgeId) {
-  claim @atlas.changes_only(old @atlas, id, Edge { ..(old @atlas.edges)[id], end: :blocked })
+  claim @atlas.changes_only(old @atlas, id, (old @atlas.edges)[id].shut())
   claim @keeps_homes(old self)
 
   var news = News {}
-  @atlas.set_end(id, :blocked, edit news)
+  @atlas.set_end(id, @atlas.edges[id].end.shut(), edit news)
   update_homes(edit @homes, @atlas, news)
 }
 
@@ -93,7 +93,7 @@ pub fn Chart.retry(edit self, id: EdgeId) {
   claim @keeps_homes(old self)
 
   var news = News {}
-  if @atlas.edges[id].end is :blocked { @atlas.set_end(id, :untried, edit news) }
+  @atlas.set_end(id, @atlas.edges[id].end.reopened(), edit news)
   @atlas.set_measured(id, 0, edit news)
   update_homes(edit @homes, @atlas, news)
 }
@@ -129,7 +129,7 @@ pub fn Chart.way_out(self, home: NodeId, node: NodeId) -> Way? { @homes[home].ou
 // The least charge with which a walker may take an edge, or none if it mustn't take it at all.
 fn Chart.charge_needed(self, home: NodeId, id: EdgeId) -> Int? {
   edge = @atlas.edges[id]
-  if edge.end is :blocked | :gone | :missing { return none }
+  if edge.end is :blocked(_) | :gone | :missing { return none }
 
   // A walker that knows no way home has nothing to save its charge for, and can only look for one.
   way = @way_home(home, edge.from) else return edge.cost()
@@ -231,14 +231,14 @@ pub spec fn Chart.is_safe(self, home: NodeId, id: EdgeId, charge: Int) -> Bool {
   match edge.end {
     :leads_to(node) => @has_route_home(home, node, charge - edge.cost())
     :untried => @has_route_home(home, edge.from, charge - edge.cost() - edge.cost())
-    :blocked | :gone | :missing => false
+    :blocked(_) | :gone | :missing => false
   }
 }
 
 // The rule that `allows` follows.
 pub spec fn Chart.can_afford(self, home: NodeId, id: EdgeId, charge: Int) -> Bool {
   edge = @atlas.edges.get(id) else return false
-  if edge.end is :blocked | :gone | :missing { return false }
+  if edge.end is :blocked(_) | :gone | :missing { return false }
   if @cost_home(home, edge.from) is none { return edge.cost() <= charge }
   if edge.end is :leads_to(node) { return @can_get_home(home, node, charge - edge.cost()) }
   @can_get_home(home, edge.from, charge - edge.cost() - edge.cost())

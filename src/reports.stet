@@ -71,7 +71,8 @@ pub spec fn Atlas.follows_move(
     was = before.edges.get(id)
     measured = if id == taken and spent is some(cost) { cost } else { was?.measured else 0 }
     has_right_end = if edge.from == node and back == edge.name {
-      edge.end == if id != taken and was?.end == :blocked { :blocked } else { :leads_to(origin) }
+      is_shut = id != taken and was is some(known) and known.end is :blocked(_)
+      edge.end == if is_shut { :blocked(origin) } else { :leads_to(origin) }
     } else if id == taken {
       edge.end == :leads_to(node)
     } else {
@@ -92,6 +93,6 @@ pub spec fn Atlas.changes_only(self, before: Atlas, id: EdgeId, edge: Edge) -> B
     }
 }
 
-pub spec fn Edge.retried(self) -> Edge {
-  Edge { ..self, measured: 0, end: if @end is :blocked { :untried } else { @end } }
-}
+pub spec fn Edge.shut(self) -> Edge { Edge { ..self, end: @end.shut() } }
+
+pub spec fn Edge.retried(self) -> Edge { Edge { ..self, measured: 0, end: @end.reopened() } }

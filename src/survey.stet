@@ -56,7 +56,7 @@ pub fn survey(chart: Chart, team: Team) -> Survey {
       :untried => :unexplored(reason(chart, team, id))
       :missing => :unexplored(:missing)
       :leads_to(node) => :leads_to(nodes[node])
-      :blocked => :blocked
+      :blocked(_) => :blocked
       :gone => :gone
     }
 
@@ -103,7 +103,7 @@ pub spec fn shows(exit: MappedExit, chart: Chart, team: Team, id: EdgeId) -> Boo
     :untried => exit.state is :unexplored(why) and is_true_reason(why, chart, team, id)
     :missing => exit.state is :unexplored(:missing)
     :leads_to(node) => exit.state is :leads_to(name) and name == chart.atlas.nodes[node].name
-    :blocked => exit.state is :blocked
+    :blocked(_) => exit.state is :blocked
     :gone => exit.state is :gone
   }
 

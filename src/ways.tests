@@ -32,7 +32,7 @@ test "the ways stay the cheapest through any changes" (direction: Direction, cha
     var news = News {}
     match change {
       :link(from, to) => atlas.set_end(4 * from + to, End.leads_to(to), edit news)
-      :block(from, to) => atlas.set_end(4 * from + to, :blocked, edit news)
+      :block(from, to) => atlas.set_end(4 * from + to, :blocked(none), edit news)
       :reprice(from, to, cost) => {
         costs[4 * from + to] = cost
         record_costs(edit atlas, from, costs, edit news)

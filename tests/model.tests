@@ -6,7 +6,15 @@ import mapwalk { Exit, Reason }
 pub type State = untried | missing | leads_to(Int) | blocked | gone
 
 // Nodes and doors are known by their positions in the model's lists.
-pub data Door { node: Int, name: Text, listed: Int, measured: Int = 0, state: State = :untried }
+pub data Door {
+  node: Int,
+  name: Text,
+  listed: Int,
+  measured: Int = 0,
+  state: State = :untried,
+  // Where it was last reported to lead, unless a report has left it out since.
+  beyond: Int? = none,
+}
 
 pub fn Door.cost(self) -> Int { max(@listed, @measured) }
 
@@ -28,6 +36,7 @@ fn Model.see(edit self, name: Str, exits: [Exit]) -> Int {
       if door.state is :gone | :missing { door.state = :untried }
     } else {
       door.state = if door.state is :untried | :missing { :missing } else { :gone }
+      door.beyond = none
     }
   }
 
@@ -50,9 +59,11 @@ pub fn Model.arrive(edit self, name: Str, place: Str, exits: [Exit], back: Text?
   trip = was.trip else panic("the walker was moving")
   node = @see(place, exits)
   @doors[trip.door].state = :leads_to(node)
+  @doors[trip.door].beyond = node
   if charge is some(left) { @doors[trip.door].measured = was.charge - left }
-  if back is some(exit) and @door(node, exit) is some(id) and @doors[id].state != :blocked {
-    @doors[id].state = :leads_to(was.node)
+  if back is some(exit) and @door(node, exit) is some(id) {
+    @doors[id].beyond = was.node
+    if @doors[id].state != :blocked { @doors[id].state = :leads_to(was.node) }
   }
 
   @team[name] = Member { ..was, node, charge: charge else (was.charge - trip.cost), trip: none }
@@ -68,7 +79,9 @@ pub fn Model.retry(edit self, node: Str, exit: Str) {
   for edit door in @doors {
     if @nodes[door.node] != node or door.name != exit { continue }
     door.measured = 0
-    if door.state is :blocked { door.state = :untried }
+    if door.state is :blocked {
+      door.state = if door.beyond is some(to) { :leads_to(to) } else { :untried }
+    }
   }
 }
 
