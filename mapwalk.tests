@@ -207,6 +207,19 @@ test "a move that costs more than was listed turns a walker back, and counts unt
   expect explorer.next("ada") == :go("north")
 }
 
+test "an exit gets cheaper when it's listed so, though a walker reported its charge there" {
+  var explorer = Explorer.new()
+  start = [exit("north", 4)]
+  explorer.add_walker("ada", 10, "dock", start)
+  explorer.arrive("ada", "hall", [exit("south", 4), exit("on", 3)], "south", charge: 6)
+  explorer.arrive("ada", "dock", start, "north", charge: 2)
+  expect explorer.recharged("ada") == :wait
+
+  explorer.add_walker("bo", 0, "dock", [exit("north", 1)])
+  explorer.add_walker("cy", 0, "hall", [exit("south", 1), exit("on", 3)])
+  expect explorer.next("ada") == :go("north")
+}
+
 test "a walker that can't afford its way home stays put until it's rescued" {
   var explorer = Explorer.new()
   explorer.add_walker("ada", 4, "dock", dock)
