@@ -170,3 +170,33 @@ fn explore_rough_world(seed: Int, unsettled_turns: Int) {
 
   expect explorer.real.is_finished()
 }
+
+test "while no move costs more than is listed, an exit costs what it was last listed at" (
+  seed: Int,
+) {
+  var rng = random.new(seed), explorer = Audited {}, place = 0
+  var nodes = rough_world(edit rng), charge = 1_000
+  explorer.add_walker("ada", charge, "0", listed(nodes[0]))
+  for _ in 0..30 {
+    order = explorer.next("ada")
+    if order is :recharge {
+      charge = 1_000
+      explorer.recharged("ada")
+    }
+
+    :go(exit) = order else continue
+    arc = nodes[place][exit.to_int() else panic("not an exit")]
+    place = arc.to else break
+    charge -= rng.between(0, arc.cost)
+    explorer.arrive("ada", "{place}", listed(nodes[place]), arc.back.map(back => "{back}"), charge)
+
+    // Some node's exits are seen to go up or down in price.
+    node = rng.below(nodes.size)
+    for edit repriced in nodes[node] { repriced.cost = rng.below(4) }
+    glance(edit explorer, "{node}", listed(nodes[node]))
+
+    map = explorer.real.map()
+    arcs = map.nodes.flat_map(name => nodes[name.to_int() else panic("not a node")])
+    expect map.exits.map(known => known.cost) == arcs.map(real => real.cost)
+  }
+}
