@@ -39,7 +39,8 @@ pub fn End.reopened(self) -> End {
   if beyond is some(node) { :leads_to(node) } else { :untried }
 }
 
-// All that's known of one exit. A two-way passage is two edges.
+// All that's known of one exit. A two-way passage is two edges. `measured` is what the last
+// measured move spent, if that was more than was listed, and otherwise 0.
 pub data Edge { from: NodeId, name: Text, listed: Cost, measured: Cost = 0, end: End }
 
 // Plans go by the worse of what was listed and what the last measured move spent. Otherwise a
@@ -177,7 +178,12 @@ pub fn Atlas.record_move(
   claim news.adds_to(old news) and news.describes(old @edges, @edges)
 
   node = @record(name, exits, edit news)
-  if spent is some(cost) { @set_measured(id, cost, edit news) }
+
+  // A move that bears the listed cost out mustn't outweigh a lower one that's listed later.
+  if spent is some(cost) {
+    @set_measured(id, if cost > @edges[id].listed { cost } else { 0 }, edit news)
+  }
+
   @set_end(id, :leads_to(node), edit news)
   if back is some(exit) {
     reverse = @nodes[node].exits.get(exit) else panic("the way back is one of the exits")

@@ -69,7 +69,12 @@ pub spec fn Atlas.follows_move(
   origin = @edges.get(taken)?.from else return false
   @adds_only(before, node) and before.edges.size <= @edges.size and every id, edge in @edges {
     was = before.edges.get(id)
-    measured = if id == taken and spent is some(cost) { cost } else { was?.measured else 0 }
+    measured = if id == taken and spent is some(cost) {
+      if cost > edge.listed { cost } else { 0 }
+    } else {
+      was?.measured else 0
+    }
+
     has_right_end = if edge.from == node and back == edge.name {
       is_shut = id != taken and was is some(known) and known.end is :blocked(_)
       edge.end == if is_shut { :blocked(origin) } else { :leads_to(origin) }

@@ -60,7 +60,11 @@ pub fn Model.arrive(edit self, name: Str, place: Str, exits: [Exit], back: Text?
   node = @see(place, exits)
   @doors[trip.door].state = :leads_to(node)
   @doors[trip.door].beyond = node
-  if charge is some(left) { @doors[trip.door].measured = was.charge - left }
+  if charge is some(left) {
+    spent = was.charge - left
+    @doors[trip.door].measured = if spent <= @doors[trip.door].listed { 0 } else { spent }
+  }
+
   if back is some(exit) and @door(node, exit) is some(id) {
     @doors[id].beyond = was.node
     if @doors[id].state != :blocked { @doors[id].state = :leads_to(was.node) }
