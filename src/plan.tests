@@ -42,3 +42,23 @@ test "from home, looking a plan up agrees with searching for it" {
   rivals = Map.of_pairs([(EdgeId(1), each(0, 1)), (EdgeId(4), each(2, 3))])
   expect look_up(corridor(), start, rivals) == search(corridor(), start, rivals)
 }
+
+// A spare walker searches each time that it loses an exit, which may be on every other move.
+test "a search for exits that can't be won doesn't cover the map" {
+  set_time_limit(30s)
+  var chart = Chart.new()
+  _ = chart.add_home("0", [exit("on", 1)])
+  for node in 1..=30_000 {
+    _ = chart.record_move(
+      chart.atlas.edges.size - 1,
+      "{node}",
+      [exit("back", 1), exit("on", 1)],
+      "back",
+    )
+  }
+
+  rivals = Map.of_pairs([(EdgeId(chart.atlas.edges.size - 1), 5)])
+  for node in 1..29_990 {
+    expect find_plan(chart, Start { node, charge: 1_000_000, home: 0 }, rivals) is none
+  }
+}
