@@ -80,6 +80,9 @@ fn search(chart: Chart, start: Start, rivals: Rivals) -> Plan? {
 
     if next.distance > reached[next.node].distance { continue }
 
+    // Once nearer walkers hold every exit, there's nothing to find farther out.
+    if not chart.atlas.untried.any(id => can_win(rivals, id, next.distance)) { return none }
+
     for _, id in chart.atlas.nodes[next.node].exits {
       invariant every node, how in reached { how.is_usable(chart, start, node) }
 
