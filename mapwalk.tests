@@ -339,3 +339,19 @@ test "it isn't finished once another has found a stranded walker's way home" {
   explorer.remove_walker("bo")
   expect not explorer.is_finished() and explorer.next("ada") == :go("ladder")
 }
+
+test "a homebound walker isn't turned aside by passing an exit that's too dear or is held" {
+  var explorer = Explorer.new()
+  middle = [exit("in", 1), exit("side", 1), exit("on", 1), exit("cliff", each(1, 99))]
+  explorer.add_walker("ada", 20, "dock", [exit("out", 1)])
+  explorer.arrive("ada", "hall", middle, "in")
+  explorer.arrive("ada", "room", [exit("back", 1), exit("locked", 1)], "back")
+  explorer.blocked("ada")
+  expect explorer.arrive("ada", "hall", middle, "side") == :go("on")
+  explorer.add_walker("bo", 2, "hall", middle)
+  expect explorer.arrive("ada", "attic", [exit("down", 1)], "down") == :go("down")
+
+  // A search from the hall would now find work in the room.
+  explorer.retry("room", "locked")
+  expect explorer.arrive("ada", "hall", middle, "on") == :go("in")
+}
