@@ -66,7 +66,8 @@ Nodes and exits are named by any text, compared exactly. An exit's name only has
 - If the map has any route to a walker's home, it's found, at its least cost. That walker is only sent through an exit if its charge covers the exit and then a route home on the map. For an untried exit, that includes coming back through it at the same cost. A walker is only called stranded if the map has no route home that it can afford.
 - A walker's charge is what it last reported or recharged to, less each later move at the cost that it was ordered at. No call changes another walker's place, charge or move.
 - No two walkers hold the same exit at once. A walker is only sent through an untried exit that it holds, and keeps it while it's going through.
-- `add_walker` and `arrive` put each reported exit on the map at its listed cost. An arrival marks none as tried but the one that was taken and the way back.
+- `add_walker` and `arrive` put each reported exit on the map at its listed cost, unless its last measured move spent more than was listed. An arrival marks none as tried but the one that was taken and the way back.
+- An exit that's blocked and then retried leads where it did before.
 - The map is called complete just when it has a node, and none of its exits is unexplored.
 - `map()` lists what's on the map, and each reason is true of the known routes and the walkers.
 - A call is refused only for the mistakes that `Problem` lists, and then changes nothing.
@@ -76,8 +77,13 @@ The proofs are about calls that return. They don't show that a call ends or neve
 ## What's only tested
 Examples and generated worlds test the rest. In those worlds, each order and the whole map are compared with a plain model after every call (tests/audit.tests).
 - On two-way edges with truthful costs, exploration ends, with exactly the exits in someone's range tried. It also ends among one-way edges, locked doors and understated costs, and once a changing world settles, though a walker may be lost.
+- Once every shut door has been retried, walkers that start from home explore all that's in their range.
 - A walker only waits if others hold all the exits in its range.
 - A known exit that a report leaves out is noticed, and marked as gone or missing.
 - A walker takes the nearest exit, and takes one over from a walker that's farther away. Only examples test these.
 
-test/large.stet explores worlds of 100,000 nodes with up to 30 walkers, each in a few seconds. One call may search the whole map, and one that reports a known edge as dearer or shut works out all the routes again.
+## Speed
+test/large.stet explores worlds of 100,000 nodes with up to 30 walkers, each in a few seconds. But one call may go over the whole map, so some runs take time that grows with the square of its size:
+- **Moves that often cost more than is listed.** Each report of a known edge as dearer or shut works out all the routes again. A tree of 10,000 nodes took 20 s, and not 0.03 s, when half the moves did. Rounding your costs up avoids that.
+- **Spare walkers in a long, narrow world.** They keep setting out for exits that the leader gets to first. Four walkers took 16 s on a ladder of 40,000 nodes, and one alone took 0.2 s.
+- **Many short trips.** A walker at home looks at every untried exit. Four walkers of range 50 took 9 s on a random graph of 40,000 nodes, and 1 s with no need to recharge.
