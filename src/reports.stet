@@ -98,6 +98,17 @@ pub spec fn Atlas.changes_only(self, before: Atlas, id: EdgeId, edge: Edge) -> B
     }
 }
 
-pub spec fn Edge.shut(self) -> Edge { Edge { ..self, end: @end.shut() } }
+pub spec fn Edge.shut(self) -> Edge {
+  if @end is :blocked(_) { return self }
+  Edge { ..self, end: if @end is :leads_to(node) { :blocked(node) } else { :blocked(none) } }
+}
 
-pub spec fn Edge.retried(self) -> Edge { Edge { ..self, measured: 0, end: @end.reopened() } }
+pub spec fn Edge.retried(self) -> Edge {
+  end: End = match @end {
+    :blocked(some(node)) => :leads_to(node)
+    :blocked(none) => :untried
+    else => @end
+  }
+
+  Edge { ..self, measured: 0, end }
+}
