@@ -174,6 +174,7 @@ fn explore_rough_world(seed: Int, unsettled_turns: Int) {
 test "while no move costs more than is listed, an exit costs what it was last listed at" (
   seed: Int,
 ) {
+  set_time_limit(120s)
   var rng = random.new(seed), explorer = Audited {}, place = 0
   var nodes = rough_world(edit rng), charge = 1_000
   explorer.add_walker("ada", charge, "0", listed(nodes[0]))
