@@ -201,3 +201,42 @@ test "while no move costs more than is listed, an exit costs what it was last li
     expect map.exits.map(known => known.cost) == arcs.map(real => real.cost)
   }
 }
+
+test "exits that were overlooked leave no trace once they're listed again" (seed: Int) {
+  set_time_limit(120s)
+  var rng = random.new(seed), explorer = Audited {}, place = 0
+  nodes = rough_world(edit rng)
+  explorer.add_walker("ada", 1_000, "0", listed(nodes[0]))
+  for _ in 0..20 {
+    order = explorer.next("ada")
+    if order is :recharge { explorer.recharged("ada") }
+    :go(exit) = order else continue
+    arc = nodes[place][exit.to_int() else panic("not an exit")]
+    if arc.to is some(to) and rng.chance(0.8) {
+      place = to
+      explorer.arrive("ada", "{to}", listed(nodes[to]), arc.back.map(back => "{back}"))
+    } else {
+      explorer.blocked("ada", none)
+    }
+  }
+
+  // Only one of the twins overlooks anything. A passer-by can't afford an exit, so it takes none.
+  explorer.remove_walker("ada")
+  for node in explorer.real.map().nodes {
+    all = listed(nodes[node.to_int() else panic("not a node")])
+      .map(exit => { Exit { ..exit, cost: rng.between(1, 4) } })
+
+    var twin = copy explorer
+    for _ in 0..2 {
+      glance(edit explorer, node, all.filter(_ => rng.chance(0.5)))
+      retried = copy rng.choice(all) else continue
+      if rng.chance(0.5) { continue }
+      explorer.retry(node, retried.name)
+      twin.retry(node, retried.name)
+    }
+
+    glance(edit explorer, node, all)
+    glance(edit twin, node, all)
+    expect explorer.real.map() == twin.real.map()
+  }
+}
