@@ -220,7 +220,7 @@ pub fn Explorer.next(edit self, name: Str) -> Order fails Problem {
 pub fn Explorer.is_complete(self) -> Bool {
   claim result
     == (@chart.atlas.nodes.size > 0
-      and every edge in @chart.atlas.edges { edge.end is not :untried | :missing })
+      and every edge in @chart.atlas.edges { edge.end is not :untried })
 
   @chart.atlas.is_complete()
 }

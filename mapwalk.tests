@@ -290,7 +290,7 @@ test "a way back that costs more than the way out strands a walker that can't af
   expect explorer.add_walker("bo", 10, "top", [exit("down", 1)]) == :wait
 }
 
-test "a walker doesn't follow its route through an exit that another is now trying" {
+test "a walker doesn't follow its route through an exit that's been left out since" {
   var explorer = Explorer.new()
   (start, middle) = ([exit("out", 1)], [exit("in", 1), exit("on", 1)])
   explorer.add_walker("ada", 99, "dock", start)
@@ -298,10 +298,26 @@ test "a walker doesn't follow its route through an exit that another is now tryi
   explorer.arrive("ada", "fork", [exit("back", 1), exit("left", 1), exit("right", 1)], "back")
   expect explorer.add_walker("bo", 99, "dock", start) == :go("out")
 
-  // "on" is the next leg of bo's route. It's overlooked once, which makes it untried again.
-  explorer.add_walker("cy", 0, "hall", [exit("in", 1)])
-  expect explorer.add_walker("di", 99, "hall", middle) == :go("on")
-  expect explorer.arrive("bo", "hall", middle, "in") == :go("in")
+  // "on" is the next leg of bo's route.
+  expect explorer.arrive("bo", "hall", [exit("in", 1)], "in") == :go("in")
+}
+
+test "an exit that's left out during a move stays so until it's listed, however the move ends" {
+  var explorer = Explorer.new()
+  start = [exit("north", 2)]
+  explorer.add_walker("ada", 4, "dock", start)
+  explorer.add_walker("bo", 10, "dock", [])
+  gets_through = each(true, false)
+  if gets_through {
+    explorer.arrive("ada", "hall", hall + [exit("on", 1)], "south")
+  } else {
+    explorer.blocked("ada")
+  }
+
+  expect explorer.state_of("dock", "north") == :gone and explorer.next("bo") == :wait
+  explorer.add_walker("cy", 0, "dock", start)
+  expect explorer.state_of("dock", "north")
+    == if gets_through { :leads_to("hall") } else { :blocked }
 }
 
 test "of two exits that are as near, a walker takes the one at the newer node" {

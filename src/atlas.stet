@@ -12,23 +12,21 @@ pub data Exit { name: Text, cost: Cost }
 pub type NodeId = Size
 pub type EdgeId = Size
 
-// If the latest report of a node leaves an exit out, it's gone if it had been tried, and missing if
-// it hadn't. A missing exit keeps the map incomplete, since a sensor may just have overlooked it.
 // A blocked exit keeps where it leads, if that's known, for when it's retried.
-pub type End = untried | missing | leads_to(NodeId) | blocked(NodeId?) | gone
+pub type End = untried | leads_to(NodeId) | blocked(NodeId?)
 
-pub fn End.is_tried(self) -> Bool { self is :leads_to(_) | :blocked(_) | :gone }
+pub fn End.is_tried(self) -> Bool { self is :leads_to(_) | :blocked(_) }
 
 pub fn End.shut(self) -> End {
   claim result is :blocked(_)
 
   // Shutting an exit and opening it again loses nothing.
-  claim if self is not :missing | :gone { result.reopened() == @reopened() }
+  claim result.reopened() == @reopened()
 
   match self {
     :leads_to(node) => :blocked(node)
     :blocked(_) => self
-    :untried | :missing | :gone => :blocked(none)
+    :untried => :blocked(none)
   }
 }
 
@@ -41,7 +39,24 @@ pub fn End.reopened(self) -> End {
 
 // All that's known of one exit. A two-way passage is two edges. `measured` is what the last
 // measured move spent, if that was more than was listed, and otherwise 0.
-pub data Edge { from: NodeId, name: Text, listed: Cost, measured: Cost = 0, end: End }
+pub data Edge {
+  from: NodeId,
+  name: Text,
+  listed: Cost,
+  measured: Cost = 0,
+  end: End,
+  // The latest list of its node's exits doesn't have it. A sensor may just have overlooked it, so
+  // the rest is kept, but nobody may take it.
+  is_left_out: Bool = false,
+}
+
+// Whether a walker may be sent through it.
+pub fn Edge.is_open(self) -> Bool { not @is_left_out and @end is not :blocked(_) }
+
+// The node that a route can reach by it.
+pub fn Edge.beyond(self) -> NodeId? {
+  if @end is :leads_to(node) and @is_open() { node } else { none }
+}
 
 // Plans go by the worse of what was listed and what the last measured move spent. Otherwise a
 // walker could set out for the same exit, fall short and turn back, forever.
@@ -84,15 +99,15 @@ pub spec fn is_route(edges: [Edge], route: [EdgeId], from: Int, to: Int, charge:
   first = route.first() else return from == to and charge >= 0
   first < edges.size
     and edges[first].from == from
-    and edges[first].end is :leads_to(next)
+    and edges[first].beyond() is some(next)
     and is_route(edges, route[1..], next, to, charge - edges[first].cost())
 }
 
 // Every edge that led somewhere still does, and costs no more.
 pub spec fn has_only_improved(before: [Edge], after: [Edge]) -> Bool {
   before.size <= after.size and every id, edge in before {
-    if edge.end is :leads_to(_) {
-      after[id].from == edge.from and after[id].end == edge.end and after[id].cost() <= edge.cost()
+    if edge.beyond() is some(node) {
+      after[id].from == edge.from and after[id].beyond() == node and after[id].cost() <= edge.cost()
     }
   }
 }
@@ -101,8 +116,8 @@ pub spec fn has_only_improved(before: [Edge], after: [Edge]) -> Bool {
 pub spec fn News.describes(self, before: [Edge], after: [Edge]) -> Bool {
   @has_setback
     or (has_only_improved(before, after) and every id, edge in after {
-      if edge.end is :leads_to(_) and not @shortcuts.has(id) {
-        id < before.size and before[id].end == edge.end and before[id].cost() == edge.cost()
+      if edge.beyond() is some(node) and not @shortcuts.has(id) {
+        id < before.size and before[id].beyond() == node and before[id].cost() == edge.cost()
       }
     })
 }
@@ -121,9 +136,7 @@ spec fn has_tried_nothing(before: [Edge], after: [Edge]) -> Bool {
 pub spec fn Atlas.node_named(self, name: Str) -> NodeId? { @ids.get(name) }
 
 pub spec fn Atlas.has_exit(self, node: NodeId, name: Str) -> Bool {
-  node < @nodes.size
-    and @nodes[node].exits.get(name) is some(id)
-    and @edges[id].end is not :gone | :missing
+  node < @nodes.size and @nodes[node].exits.get(name) is some(id) and not @edges[id].is_left_out
 }
 
 pub fn Atlas.new() -> Atlas { Atlas {} }
@@ -158,7 +171,7 @@ pub fn Atlas.record(edit self, name: Str, exits: [Exit], edit news: News) -> Nod
     @record_exit(node, exit, edit news)
   }
 
-  if @nodes[node].exits.size > exits.size { @drop_other_exits(node, exits, edit news) }
+  if @nodes[node].exits.size > exits.size { @leave_out_others(node, exits, edit news) }
   node
 }
 
@@ -196,7 +209,7 @@ pub fn Atlas.record_move(
   node
 }
 
-fn Atlas.drop_other_exits(edit self, node: NodeId, exits: [Exit], edit news: News) {
+fn Atlas.leave_out_others(edit self, node: NodeId, exits: [Exit], edit news: News) {
   claim @follows_report(old self, node, exits)
   claim if (old self).lists(node, exits) { @lists(node, exits) }
   claim @nodes.size == old @nodes.size and @nodes[node].name == (old @nodes)[node].name
@@ -212,8 +225,7 @@ fn Atlas.drop_other_exits(edit self, node: NodeId, exits: [Exit], edit news: New
     invariant @follows_report(old self, node, exits)
     invariant if (old self).lists(node, exits) { @lists(node, exits) }
 
-    if seen.has(@edges[id].name) { continue }
-    @set_end(id, if @edges[id].end.is_tried() { :gone } else { :missing }, edit news)
+    if not seen.has(@edges[id].name) { @set_left_out(id, true, edit news) }
   }
 }
 
@@ -237,7 +249,7 @@ fn Atlas.record_exit(edit self, node: NodeId, exit: Exit, edit news: News) {
   claim news.adds_to(old news) and news.describes(old @edges, @edges)
 
   if @nodes[node].exits.get(exit.name) is some(id) {
-    if @edges[id].end is :gone | :missing { @set_end(id, :untried, edit news) }
+    @set_left_out(id, false, edit news)
     @set_costs(id, exit.cost, @edges[id].measured, edit news)
   } else {
     id = @edges.size
@@ -261,6 +273,18 @@ fn Atlas.set_costs(edit self, id: EdgeId, listed: Cost, measured: Cost, edit new
   if edge.end is :leads_to(_) {
     if edge.cost() > before { news.has_setback = true }
     if edge.cost() < before { news.shortcuts.push(id) }
+  }
+}
+
+fn Atlas.set_left_out(edit self, id: EdgeId, is_left_out: Bool, edit news: News) {
+  claim @changes_only(old self, id, Edge { ..(old @edges)[id], is_left_out })
+  claim news.adds_to(old news) and news.describes(old @edges, @edges)
+
+  edit edge = @edges[id]
+  if edge.is_left_out == is_left_out { return }
+  edge.is_left_out = is_left_out
+  if edge.end is :leads_to(_) {
+    if is_left_out { news.has_setback = true } else { news.shortcuts.push(id) }
   }
 }
 

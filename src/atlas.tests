@@ -35,10 +35,10 @@ test "a known edge that gets cheaper is a shortcut, and one that gets dearer is 
   expect dearer == News { has_setback: true }
 }
 
-test "an exit that's left out is gone, and is untried if it comes back" {
-  var atlas = hall_and_closet(), news = News {}
-  _ = atlas.record("hall", [east], edit news)
-  expect atlas.edges[0].end == :gone and atlas.nodes[1].entrances.is_empty() and news.has_setback
-  _ = atlas.record("hall", [north, east], edit news)
-  expect atlas.untried == Set.of([0, 1])
+test "a known edge that's left out is a setback, and a shortcut when it comes back" {
+  var atlas = hall_and_closet(), left_out = News {}, back = News {}
+  _ = atlas.record("hall", [east], edit left_out)
+  expect atlas.edges[0].beyond() is none and left_out.has_setback
+  _ = atlas.record("hall", [north, east], edit back)
+  expect atlas == hall_and_closet() and back == News { shortcuts: [0] }
 }

@@ -129,7 +129,7 @@ pub fn Chart.way_out(self, home: NodeId, node: NodeId) -> Way? { @homes[home].ou
 // The least charge with which a walker may take an edge, or none if it mustn't take it at all.
 fn Chart.charge_needed(self, home: NodeId, id: EdgeId) -> Int? {
   edge = @atlas.edges[id]
-  if edge.end is :blocked(_) | :gone | :missing { return none }
+  if not edge.is_open() { return none }
 
   // A walker that knows no way home has nothing to save its charge for, and can only look for one.
   way = @way_home(home, edge.from) else return edge.cost()
@@ -228,17 +228,17 @@ pub spec fn Chart.route_home(self, home: NodeId, node: NodeId) -> [EdgeId] {
 // leads, or if that's unknown, back through it at the same cost.
 pub spec fn Chart.is_safe(self, home: NodeId, id: EdgeId, charge: Int) -> Bool {
   edge = @atlas.edges.get(id) else return false
-  match edge.end {
+  edge.is_open() and match edge.end {
     :leads_to(node) => @has_route_home(home, node, charge - edge.cost())
     :untried => @has_route_home(home, edge.from, charge - edge.cost() - edge.cost())
-    :blocked(_) | :gone | :missing => false
+    :blocked(_) => false
   }
 }
 
 // The rule that `allows` follows.
 pub spec fn Chart.can_afford(self, home: NodeId, id: EdgeId, charge: Int) -> Bool {
   edge = @atlas.edges.get(id) else return false
-  if edge.end is :blocked(_) | :gone | :missing { return false }
+  if not edge.is_open() { return false }
   if @cost_home(home, edge.from) is none { return edge.cost() <= charge }
   if edge.end is :leads_to(node) { return @can_get_home(home, node, charge - edge.cost()) }
   @can_get_home(home, edge.from, charge - edge.cost() - edge.cost())

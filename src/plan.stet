@@ -15,20 +15,23 @@ pub fn Plan.next_edge(self) -> EdgeId { @route.last()?.edge else @target }
 // What's left to travel to the target's node.
 pub fn Plan.distance(self) -> Int { @route.last()?.distance else 0 }
 
-// Whether the target is still untried, and the next leg is still known to lead somewhere.
+// Whether the target is still there to be tried, and the next leg is still known to lead somewhere.
 pub fn Plan.is_open(self, chart: Chart) -> Bool {
   if @route.last() is some(leg) and chart.atlas.edges[leg.edge].end is not :leads_to(_) {
     return false
   }
 
-  chart.atlas.edges[@target].end is :untried
+  target = chart.atlas.edges[@target]
+  target.end is :untried and target.is_open()
 }
 
 pub data Start { node: NodeId, charge: Int, home: NodeId }
 
 // A walker can take the plan's first step, so it won't be left standing with a plan.
 pub spec fn Plan.can_begin(self, chart: Chart, start: Start) -> Bool {
-  chart.atlas.edges.get(@target)?.end == :untried
+  chart.atlas.edges.get(@target) is some(target)
+    and target.end is :untried
+    and target.is_open()
     and start.can_take(chart, @next_edge())
     and (@route.is_empty() or chart.atlas.edges[@next_edge()].end is :leads_to(_))
 }
@@ -118,7 +121,7 @@ fn look_up(chart: Chart, start: Start, rivals: Rivals) -> Plan? {
         and chart.can_visit(start.home, goal.node, start.charge)
     }
 
-    if chart.atlas.edges[id].end is :missing { continue }
+    if chart.atlas.edges[id].is_left_out { continue }
     needed = chart.range_needed(start.home, id) else continue
     if needed > start.charge { continue }
 

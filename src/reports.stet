@@ -26,32 +26,26 @@ pub spec fn Edge.is_listed(self, node: NodeId, exits: [Exit]) -> Bool {
   @from == node and any exit in exits { exit.name == @name and exit.cost == @listed }
 }
 
-// It's the same exit as it was, and is only new or repriced if the report lists it so.
+// It's the same exit as it was, and is only new, repriced, left out or put back if the report
+// lists it so.
 pub spec fn Edge.listing_follows(self, was: Edge?, node: NodeId, exits: [Exit]) -> Bool {
-  before = was else return @is_listed(node, exits)
+  before = was else return @is_listed(node, exits) and not @is_left_out
+  is_named = any exit in exits { exit.name == @name }
   @from == before.from
     and @name == before.name
     and (@listed == before.listed or @is_listed(node, exits))
+    and (@is_left_out == before.is_left_out or (@from == node and @is_left_out != is_named))
 }
 
-// A report only changes where an exit leads by leaving it out, or by listing it again after that.
-pub spec fn Edge.end_follows(self, was: Edge?, node: NodeId, exits: [Exit]) -> Bool {
-  before = was else return @end is :untried
-  if @end == before.end { return true }
-  if @from != node { return false }
-  if any exit in exits { exit.name == @name } {
-    before.end is :gone | :missing and @end is :untried
-  } else {
-    @end == if before.end.is_tried() { :gone } else { :missing }
-  }
-}
+// No list of exits changes where one leads, or whether it's blocked or tried.
+pub spec fn Edge.end_follows(self, was: Edge?) -> Bool { @end == (was?.end else :untried) }
 
 // Nothing has changed that a report of this node doesn't account for.
 pub spec fn Atlas.follows_report(self, before: Atlas, node: NodeId, exits: [Exit]) -> Bool {
   @adds_only(before, node) and before.edges.size <= @edges.size and every id, edge in @edges {
     was = before.edges.get(id)
     edge.listing_follows(was, node, exits)
-      and edge.end_follows(was, node, exits)
+      and edge.end_follows(was)
       and edge.measured == (was?.measured else 0)
   }
 }
@@ -81,7 +75,7 @@ pub spec fn Atlas.follows_move(
     } else if id == taken {
       edge.end == :leads_to(node)
     } else {
-      edge.end_follows(was, node, exits)
+      edge.end_follows(was)
     }
 
     edge.listing_follows(was, node, exits) and has_right_end and edge.measured == measured

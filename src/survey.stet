@@ -53,11 +53,11 @@ pub fn survey(chart: Chart, team: Team) -> Survey {
     invariant exits.size == id and every done, exit in exits { shows(exit, chart, team, done) }
 
     state: ExitState = match edge.end {
+      :untried if edge.is_left_out => :unexplored(:missing)
+      _ if edge.is_left_out => :gone
       :untried => :unexplored(reason(chart, team, id))
-      :missing => :unexplored(:missing)
       :leads_to(node) => :leads_to(nodes[node])
       :blocked(_) => :blocked
-      :gone => :gone
     }
 
     exits.push(MappedExit { node: nodes[edge.from], name: edge.name, cost: edge.cost(), state })
@@ -100,11 +100,11 @@ fn reason(chart: Chart, team: Team, id: EdgeId) -> Reason {
 pub spec fn shows(exit: MappedExit, chart: Chart, team: Team, id: EdgeId) -> Bool {
   edge = chart.atlas.edges.get(id) else return false
   has_right_state = match edge.end {
+    :untried if edge.is_left_out => exit.state is :unexplored(:missing)
+    _ if edge.is_left_out => exit.state is :gone
     :untried => exit.state is :unexplored(why) and is_true_reason(why, chart, team, id)
-    :missing => exit.state is :unexplored(:missing)
     :leads_to(node) => exit.state is :leads_to(name) and name == chart.atlas.nodes[node].name
     :blocked(_) => exit.state is :blocked
-    :gone => exit.state is :gone
   }
 
   exit.node == chart.atlas.nodes[edge.from].name

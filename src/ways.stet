@@ -36,7 +36,7 @@ pub spec fn Ways.is_sound(self, edges: [Edge]) -> Bool {
 }
 
 pub spec fn Ways.is_first_step(self, edge: Edge, node: Int, way: Way) -> Bool {
-  :leads_to(to) = edge.end else return false
+  to = edge.beyond() else return false
   (near, far) = if @direction is :to_home { (to, edge.from) } else { (edge.from, to) }
   far == node
     and near < @best.size
@@ -57,7 +57,7 @@ pub spec fn Ways.is_cheapest_but_for(self, edges: [Edge], shortcuts: [EdgeId]) -
 pub spec fn Ways.starts_at_home(self) -> Bool { @way_at(@home) is some(way) and way.cost == 0 }
 
 pub spec fn Ways.is_settled(self, edge: Edge) -> Bool {
-  :leads_to(to) = edge.end else return true
+  to = edge.beyond() else return true
   (near, far) = if @direction is :to_home { (to, edge.from) } else { (edge.from, to) }
   rest = @way_at(near) else return true
   @way_at(far) is some(way) and way.cost <= rest.cost + edge.cost()
@@ -67,7 +67,7 @@ type Queued { cost: Int, steps: Int, node: NodeId }
 
 // The edge can't improve any way, or else the queue will bring the search to it.
 spec fn Ways.is_settled_or_queued(self, edge: Edge, queue: [Queued]) -> Bool {
-  :leads_to(to) = edge.end else return true
+  to = edge.beyond() else return true
   near = if @direction is :to_home { to } else { edge.from }
   @is_settled(edge) or @is_queued(near, queue)
 }
@@ -165,7 +165,7 @@ fn Ways.relax(edit self, atlas: Atlas, id: EdgeId, edit queue: Heap<Queued>) {
   }
 
   edge = atlas.edges[id]
-  :leads_to(to) = edge.end else return
+  to = edge.beyond() else return
   (near, far) = if @direction is :to_home { (to, edge.from) } else { (edge.from, to) }
   rest = @best[near] else return
   way = Way { cost: rest.cost + edge.cost(), steps: rest.steps + 1, edge: id }
@@ -181,7 +181,7 @@ pub spec fn Ways.route(self, edges: [Edge], node: NodeId) -> [EdgeId] {
 
   way = @way_at(node) else return []
   id = way.edge else return []
-  if id < edges.size and edges[id].end is :leads_to(next) and @rank(next) < @rank(node) {
+  if id < edges.size and edges[id].beyond() is some(next) and @rank(next) < @rank(node) {
     [id] + @route(edges, next)
   } else {
     []
@@ -203,7 +203,7 @@ pub proof fn leads_home(ways: Ways, edges: [Edge], node: NodeId, charge: Int) {
   claim is_route(edges, ways.route(edges, node), node, ways.home, charge)
   decreases (ways.rank(node).0, ways.rank(node).1)
 
-  if ways.way_at(node)?.edge is some(id) and edges[id].end is :leads_to(next) {
+  if ways.way_at(node)?.edge is some(id) and edges[id].beyond() is some(next) {
     leads_home(ways, edges, next, charge - edges[id].cost())
   }
 }
@@ -215,7 +215,7 @@ pub proof fn finds_route(ways: Ways, edges: [Edge], route: [EdgeId], node: NodeI
   claim ways.way_at(node) is some(way) and way.cost <= charge
   decreases route.size
 
-  if route.first() is some(id) and edges[id].end is :leads_to(next) {
+  if route.first() is some(id) and edges[id].beyond() is some(next) {
     finds_route(ways, edges, route[1..], next, charge - edges[id].cost())
   }
 }

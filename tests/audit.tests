@@ -80,18 +80,18 @@ fn check_trip(model: Model, member: Member, exit: Str) -> Trip {
   id = model.door(member.node, exit) else panic("the walker is at a node with that exit")
   door = model.doors[id]
   left = member.charge - door.cost()
-  expect left >= 0 and door.state is :untried | :leads_to(_)
+  expect left >= 0 and door.state() is :untried | :leads_to(_)
 
   to_home = model.costs(:toward, member.home)
   if to_home[member.node] is some(from_here) {
-    if door.state is :leads_to(node) {
+    if door.state() is :leads_to(node) {
       expect to_home[node] is some(from_there) and from_there <= left
     } else {
       expect door.cost() + from_here <= left
     }
   }
 
-  Trip { door: id, cost: door.cost(), was_untried: door.state is :untried }
+  Trip { door: id, cost: door.cost(), was_untried: door.state() is :untried }
 }
 
 // A walker only waits at home, and only if others hold all the exits in its range.
@@ -107,7 +107,7 @@ fn check_stranded(model: Model, member: Member, held: Set<Int>) {
 
   costs = model.costs(:away, member.node)
   for id, door in model.doors {
-    if door.state is :untried and costs[door.node] is some(cost) {
+    if door.state() is :untried and costs[door.node] is some(cost) {
       expect cost + door.cost() > member.charge or held.has(id)
     }
   }
@@ -125,13 +125,13 @@ fn Audited.check_map(self) -> Set<Int> {
     expect exit.node == @model.nodes[door.node] and exit.name == door.name
     expect exit.cost == door.cost()
     if exit.state is :unexplored(:assigned(name)) {
-      expect door.state is :untried and @model.team[name].trip is not none
+      expect door.state() is :untried and @model.team[name].trip is not none
       expect not holdings.has(name)
       holdings[name] = id
       continue
     }
 
-    state: ExitState = match door.state {
+    state: ExitState = match door.state() {
       :untried => :unexplored(reasons[id])
       :missing => :unexplored(:missing)
       :leads_to(node) => :leads_to(@model.nodes[node])

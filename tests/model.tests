@@ -11,9 +11,19 @@ pub data Door {
   name: Text,
   listed: Int,
   measured: Int = 0,
-  state: State = :untried,
-  // Where it was last reported to lead, unless a report has left it out since.
+  // Where it was last reported to lead.
   beyond: Int? = none,
+  is_blocked: Bool = false,
+  is_seen: Bool = true,
+}
+
+pub fn Door.state(self) -> State {
+  if not @is_seen {
+    return if @is_blocked or @beyond is not none { :gone } else { :missing }
+  }
+
+  if @is_blocked { return :blocked }
+  if @beyond is some(node) { :leads_to(node) } else { :untried }
 }
 
 pub fn Door.cost(self) -> Int { max(@listed, @measured) }
@@ -31,13 +41,9 @@ fn Model.see(edit self, name: Str, exits: [Exit]) -> Int {
   node = @nodes.find(name) else panic("it was just added")
   for edit door in @doors {
     if door.node != node { continue }
-    if exits.first_where(exit => exit.name == door.name) is some(exit) {
-      door.listed = exit.cost
-      if door.state is :gone | :missing { door.state = :untried }
-    } else {
-      door.state = if door.state is :untried | :missing { :missing } else { :gone }
-      door.beyond = none
-    }
+    listed = exits.first_where(exit => exit.name == door.name)?.cost
+    door.is_seen = listed is not none
+    door.listed = listed else door.listed
   }
 
   for exit in exits {
@@ -58,24 +64,21 @@ pub fn Model.arrive(edit self, name: Str, place: Str, exits: [Exit], back: Text?
   was = @team[name]
   trip = was.trip else panic("the walker was moving")
   node = @see(place, exits)
-  @doors[trip.door].state = :leads_to(node)
+  @doors[trip.door].is_blocked = false
   @doors[trip.door].beyond = node
   if charge is some(left) {
     spent = was.charge - left
     @doors[trip.door].measured = if spent <= @doors[trip.door].listed { 0 } else { spent }
   }
 
-  if back is some(exit) and @door(node, exit) is some(id) {
-    @doors[id].beyond = was.node
-    if @doors[id].state != :blocked { @doors[id].state = :leads_to(was.node) }
-  }
+  if back is some(exit) and @door(node, exit) is some(id) { @doors[id].beyond = was.node }
 
   @team[name] = Member { ..was, node, charge: charge else (was.charge - trip.cost), trip: none }
 }
 
 pub fn Model.blocked(edit self, name: Str, charge: Int?) {
   trip = @team[name].trip.take() else panic("the walker was moving")
-  @doors[trip.door].state = :blocked
+  @doors[trip.door].is_blocked = true
   if charge is some(left) { @team[name].charge = left }
 }
 
@@ -83,9 +86,7 @@ pub fn Model.retry(edit self, node: Str, exit: Str) {
   for edit door in @doors {
     if @nodes[door.node] != node or door.name != exit { continue }
     door.measured = 0
-    if door.state is :blocked {
-      door.state = if door.beyond is some(to) { :leads_to(to) } else { :untried }
-    }
+    door.is_blocked = false
   }
 }
 
@@ -98,7 +99,7 @@ pub fn Model.costs(self, heading: Heading, node: Int) -> List<Int?> {
   while has_changed {
     has_changed = false
     for door in @doors {
-      :leads_to(to) = door.state else continue
+      :leads_to(to) = door.state() else continue
       (near, far) = if heading is :away { (door.node, to) } else { (to, door.node) }
       cost = (costs[near] else continue) + door.cost()
       if costs[far] is some(known) and known <= cost { continue }
@@ -115,7 +116,7 @@ pub fn Model.round_trips(self, home: Int) -> Map<Int, Int> {
   (away, toward) = (@costs(:away, home), @costs(:toward, home))
   var trips = Map<Int, Int>()
   for id, door in @doors {
-    if door.state is :untried
+    if door.state() is :untried
         and away[door.node] is some(there)
         and toward[door.node] is some(back) {
       trips[id] = there + 2 * door.cost() + back
@@ -135,7 +136,7 @@ pub fn Model.reasons(self) -> Map<Int, Reason> {
   reaches = able.map(member => (member.range, @round_trips(member.home)))
   var reasons = Map<Int, Reason>()
   for id, door in @doors {
-    if door.state is not :untried { continue }
+    if door.state() is not :untried { continue }
     reasons[id] = if able.is_empty() {
       :no_walker
     } else if reaches.any(((range, trips)) => trips.get(id) is some(cost) and cost <= range) {
