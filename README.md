@@ -42,6 +42,7 @@ That prints `hall to roof: needs a range of 22`. demo/main.stet has two robots m
 | `add_walker(name, range, home, exits)` | Adds a walker that's at its home, fully charged. Homes and ranges may differ, and walkers may join at any time. |
 | `arrive(name, node, exits, back, charge)` | Reports where a move led. `back` is the exit that leads back, or none if the edge is one-way. `charge` is optional, and is what the walker has left. |
 | `blocked(name, charge)` | Reports that the walker couldn't get through, and is back where it was. `charge` is optional. |
+| `look(name, exits)` | Reports all the exits where a walker that isn't moving stands, as when it may have overlooked one. Its place and charge don't change. |
 | `recharged(name)` | Reports that the walker has its full range again. |
 | `next(name)` | Repeats a walker's order, or looks for work for one that's waiting. |
 | `remove_walker(name)` | Drops a walker, and frees its exit. |
@@ -50,7 +51,7 @@ That prints `hall to roof: needs a range of 22`. demo/main.stet has two robots m
 | `is_complete()` | Says whether every exit of every discovered node has been tried. |
 | `map()` | Lists the nodes and exits, with where each exit leads or why it's unexplored. |
 
-The first five return the walker's order: `:go(exit)`, `:recharge`, `:wait` or `:stranded`. Walkers may report in any order. An unexplored exit's reason is `:assigned(walker)`, `:queued`, `:out_of_range(range_needed)`, `:no_route`, `:no_walker` or `:missing`, which src/survey.stet explains.
+The first six return the walker's order: `:go(exit)`, `:recharge`, `:wait` or `:stranded`. Walkers may report in any order. An unexplored exit's reason is `:assigned(walker)`, `:queued`, `:out_of_range(range_needed)`, `:no_route`, `:no_walker` or `:missing`, which src/survey.stet explains.
 
 Nodes and exits are named by any text, compared exactly. An exit's name only has to be unique at its node, but should always lead to the same place, so don't report a browser's Back button as one. Costs and ranges are whole numbers from 0 to 4,294,967,295. A plan may use a walker's last unit of charge, so if your costs are estimates, round them up.
 

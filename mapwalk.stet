@@ -26,7 +26,7 @@ pub type Order =
   | recharge
   // Stay home. Others may yet find something for this walker, so ask again with `next`.
   | wait
-  // Stay put, since the walker can't get home by any known way.
+  // Stay put, since the walker can't get home by any open way. Ask again with `next` or `look`.
   | stranded
 
 // Why a call was refused. A refused call changes nothing.
@@ -157,6 +157,32 @@ pub fn Explorer.blocked(edit self, name: Str, charge: Cost? = none) -> ignorable
 
   @chart.block(move.edge)
   @team.stop_at(name, walker.node, charge else walker.charge)
+  @direct(name)
+}
+
+// Reports all the exits where a walker that isn't moving stands, as when it looks again for one
+// that it overlooked. They count as an arrival's do.
+pub fn Explorer.look(edit self, name: Str, exits: [Exit]) -> ignorable Order fails Problem {
+  spec was = (old @team.walkers)[name]
+
+  claim succeeds
+    == ((old @team.walkers).has(name) and was.move is none and is_valid_report(exits, none))
+  claim if succeeds {
+    @is_right_order(name, result) and @team.keeps_others(old @team, name)
+  }
+
+  // The walker keeps its place and its charge. The map gains just what was reported.
+  claim if succeeds {
+    @team.walkers[name].has_stopped(was, was.node, was.charge)
+      and @chart.atlas.lists(was.node, exits)
+      and @chart.atlas.follows_report(old @chart.atlas, was.node, exits)
+  }
+
+  walker = @team.walkers.get(name) else fail :unknown_walker(name)
+  if walker.move is not none { fail :still_moving(name) }
+  check_exits(exits, none)
+
+  @chart.record(@chart.atlas.nodes[walker.node].name, exits)
   @direct(name)
 }
 

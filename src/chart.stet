@@ -27,15 +27,25 @@ spec fn Home.is_cheapest(self, edges: [Edge]) -> Bool {
 
 pub fn Chart.new() -> Chart { Chart { atlas: Atlas.new(), homes: Map() } }
 
+// Records a node with all of its exits.
+pub fn Chart.record(edit self, name: Str, exits: [Exit]) -> ignorable NodeId {
+  claim @atlas.nodes[result].name == name and @atlas.lists(result, exits)
+  claim @atlas.follows_report(old @atlas, result, exits)
+  claim @keeps_homes(old self)
+
+  var news = News {}
+  node = @atlas.record(name, exits, edit news)
+  update_homes(edit @homes, @atlas, news)
+  node
+}
+
 // Records a node where a walker starts.
 pub fn Chart.add_home(edit self, name: Str, exits: [Exit]) -> NodeId {
   claim @atlas.nodes[result].name == name and @atlas.lists(result, exits)
   claim @atlas.follows_report(old @atlas, result, exits)
   claim @has_home(result) and @keeps_homes(old self)
 
-  var news = News {}
-  home = @atlas.record(name, exits, edit news)
-  update_homes(edit @homes, @atlas, news)
+  home = @record(name, exits)
   if not @homes.has(home) {
     @homes[home] = Home {
       inward: Ways.new(@atlas, home, :to_home),

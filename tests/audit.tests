@@ -37,6 +37,12 @@ pub fn Audited.blocked(edit self, name: Str, charge: Cost?) -> ignorable Order {
   @obey(name, order)
 }
 
+pub fn Audited.look(edit self, name: Str, exits: [Exit]) -> ignorable Order {
+  order = @real.look(name, exits)
+  @model.look(name, exits)
+  @obey(name, order)
+}
+
 pub fn Audited.recharged(edit self, name: Str) -> ignorable Order {
   order = @real.recharged(name)
   @model.team[name].charge = @model.team[name].range

@@ -36,6 +36,7 @@ type Action =
   | add(Range, Few, Costs)
   | arrive(Few, Costs, Few?, Range?)
   | blocked(Range?)
+  | look(Costs)
   | retry(Few, Few)
   | recharged
   | next
@@ -48,6 +49,7 @@ fn make(edit explorer: Audited, name: Str, action: Action) -> Order? {
       explorer.arrive(name, "{node}", exits_of(costs), back.map(exit => "{exit}"), charge)
     }
     :blocked(charge) => explorer.blocked(name, charge)
+    :look(costs) => explorer.look(name, exits_of(costs))
     :recharged => explorer.recharged(name)
     :next => explorer.next(name)
     :retry(node, exit) => {

@@ -76,6 +76,8 @@ pub fn Model.arrive(edit self, name: Str, place: Str, exits: [Exit], back: Text?
   @team[name] = Member { ..was, node, charge: charge else (was.charge - trip.cost), trip: none }
 }
 
+pub fn Model.look(edit self, name: Str, exits: [Exit]) { _ = @see(@nodes[@team[name].node], exits) }
+
 pub fn Model.blocked(edit self, name: Str, charge: Int?) {
   trip = @team[name].trip.take() else panic("the walker was moving")
   @doors[trip.door].is_blocked = true

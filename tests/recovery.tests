@@ -27,6 +27,16 @@ fn Ada.arrive(
   @order
 }
 
+fn Ada.blocked(edit self) -> ignorable Order {
+  @order = @explorer.blocked("ada", none)
+  @order
+}
+
+fn Ada.look(edit self, listed: [(Str, Cost)]) -> Order {
+  @order = @explorer.look("ada", exits(listed))
+  @order
+}
+
 fn Ada.mapped(self, node: Str, name: Str) -> MappedExit {
   map = @explorer.real.map()
   map.exits.first_where(exit => exit.node == node and exit.name == name) else panic("not mapped")
@@ -41,4 +51,38 @@ test "a way home that was overlooked is taken once it's seen again" {
   expect ada.arrive("hall", [("lab", 1), ("shed", 1), ("loft", 7), ("dock", 2)]) == :go("dock")
   expect ada.mapped("hall", "dock").state == :leads_to("dock")
   expect ada.mapped("hall", "loft").state == :unexplored(:out_of_range(18))
+}
+
+test "a blocked exit is still blocked when it's seen again, unless it was retried meanwhile" {
+  var ada = Ada.new(10, [("hall", 2)])
+  expect ada.order == :go("hall") and ada.blocked() == :wait
+  expect ada.look([]) == :wait and ada.mapped("dock", "hall").state == :gone
+  expect ada.look([("hall", 2)]) == :wait and ada.mapped("dock", "hall").state == :blocked
+  expect ada.look([]) == :wait
+  ada.explorer.retry("dock", "hall")
+  expect ada.mapped("dock", "hall").state == :unexplored(:missing)
+  expect ada.explorer.next("ada") == :wait and not ada.explorer.real.is_complete()
+  expect ada.look([("hall", 2)]) == :go("hall")
+}
+
+test "looking again neither spends charge nor restores it" {
+  var ada = Ada.new(10, [("hall", 2)])
+  expect ada.arrive("hall", [("dock", 9)]) == :stranded
+  expect ada.look([("dock", 9)]) == :stranded
+  expect ada.look([("dock", 8)]) == :go("dock")
+  expect ada.arrive("dock", [("hall", 2)]) == :recharge
+  expect ada.look([("hall", 2), ("shed", 0)]) == :recharge
+}
+
+test "looking again is refused for a moving or unknown walker, or two exits of one name" {
+  var ada = Ada.new(10, [("hall", 2)])
+  moving = copy ada
+  expect ada.look([]) fails :still_moving("ada")
+  expect ada.explorer.look("bob", []) fails :unknown_walker("bob")
+  expect ada == moving and ada.explorer.next("ada") == :go("hall")
+
+  expect ada.blocked() == :wait
+  waiting = copy ada
+  expect ada.look([("hall", 2), ("hall", 3)]) fails :duplicate_exit("hall")
+  expect ada == waiting and ada.explorer.next("ada") == :wait
 }
