@@ -86,3 +86,28 @@ test "looking again is refused for a moving or unknown walker, or two exits of o
   expect ada.look([("hall", 2), ("hall", 3)]) fails :duplicate_exit("hall")
   expect ada == waiting and ada.explorer.next("ada") == :wait
 }
+
+test "a walker that finds the door home shut keeps enough to go through it later" {
+  var ada = Ada.new(10, [("hall", 2)])
+  expect ada.arrive("hall", [("dock", 2), ("loft", 7)]) == :go("dock")
+  expect ada.blocked() == :stranded
+  ada.explorer.retry("hall", "dock")
+  expect ada.explorer.next("ada") == :go("dock")
+}
+
+test "a walker that overlooks its way home goes back to where it was" {
+  var ada = Ada.new(20, [("hall", 2)])
+  ada.arrive("hall", [("lab", 1), ("shed", 1), ("dock", 2)])
+  ada.arrive("lab", [("hall", 1)])
+  ada.arrive("hall", [("lab", 1), ("shed", 1)])
+  ada.arrive("shed", [("hall", 1)])
+  expect ada.arrive("hall", [("lab", 1), ("shed", 1)]) == :stranded
+  expect ada.mapped("hall", "dock").state == :gone
+  expect ada.look([("lab", 1), ("shed", 1), ("dock", 2)]) == :go("dock")
+}
+
+test "a walker that has never known a way home keeps nothing in reserve" {
+  var ada = Ada.new(10, [("pit", 2)])
+  expect ada.order == :go("pit")
+  expect ada.explorer.arrive("ada", "pit", exits([("loft", 7)]), back: none) == :go("loft")
+}
