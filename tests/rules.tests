@@ -134,9 +134,7 @@ test "doors that were shut leave no trace once they're retried" (
   finish(world, seed)
 }
 
-test "the rules hold in long, winding worlds" {
-  seed = each(0..100)
-  var rng = random.new(seed)
+fn winding_world(edit rng: random.Rng) -> World {
   var passages = List.filled_by(40, i => {
     Passage { a: i + 1, b: rng.between(max(0, i - 3), i), cost: rng.below(5) }
   })
@@ -149,7 +147,53 @@ test "the rules hold in long, winding worlds" {
     Robot { home: 20 * rng.below(3), range: rng.below(80) }
   })
 
-  explore(passages, robots, seed)
+  World.of(passages, robots)
+}
+
+test "the rules hold in long, winding worlds" {
+  seed = each(0..100)
+  var rng = random.new(seed)
+  finish(winding_world(edit rng), seed)
+}
+
+// Gives a robot its turn, in which it may meet a shut door or overlook some exits.
+fn take_unlucky_turn(edit world: World, edit rng: random.Rng) {
+  i = rng.below(world.bodies.size)
+  overlooked = List.filled_by(rng.below(8), _ => rng.below(world.passages.size))
+  match rng.below(10) {
+    0 => world.jam(i)
+    1 => world.look(i, overlooked)
+    else => world.take_turn(i, overlooked)
+  }
+}
+
+// Retries every door, and has a passer-by list every exit.
+fn open_everything(edit world: World) {
+  for exit in world.explorer.real.map().exits {
+    if exit.state is :blocked | :gone { world.explorer.retry(exit.node, exit.name) }
+  }
+
+  for node in copy world.seen {
+    world.explorer.add_walker("passer-by", 0, "{node}", world.exits(node))
+    world.explorer.remove_walker("passer-by")
+  }
+}
+
+test "whatever was shut or overlooked, everyone gets home once it's all open again" (seed: Int) {
+  set_time_limit(120s)
+  var rng = random.new(seed)
+  var world = winding_world(edit rng)
+  from_homes = world.bodies.map(body => distances(world, body.robot.home))
+  for _ in 0..rng.below(150) {
+    take_unlucky_turn(edit world, edit rng)
+    for i, body in world.bodies { expect from_homes[i][body.node] <= body.charge }
+  }
+
+  // It ends though nothing opens, and then everyone carries on from where they were left.
+  world.run(seed, _ => {})
+  open_everything(edit world)
+  for i in 0..world.bodies.size { world.look(i) }
+  finish(world, seed)
 }
 
 test "the largest costs and ranges are exact" {

@@ -78,9 +78,17 @@ pub fn World.jam(edit self, i: Int) {
   if @bodies[i].order is :go(_) { @bodies[i].order = @explorer.blocked("{i}", none) }
 }
 
-pub fn World.take_turn(edit self, i: Int) {
+// The robot looks again if it's standing still, and doesn't see the exits of these passages.
+pub fn World.look(edit self, i: Int, overlooked: [Int] = []) {
+  if @bodies[i].order is :go(_) { return }
+  seen = @exits(@bodies[i].node).filter(exit => not overlooked.has(passage_of(exit.name)))
+  @bodies[i].order = @explorer.look("{i}", seen)
+}
+
+// If the robot moves, it doesn't see the exits of these passages, unless it came in by one.
+pub fn World.take_turn(edit self, i: Int, overlooked: [Int] = []) {
   @bodies[i].order = match copy @bodies[i].order {
-    :go(exit) => @walk(i, exit)
+    :go(exit) => @walk(i, exit, overlooked)
     :recharge => {
       expect @bodies[i].node == @bodies[i].robot.home
       @bodies[i].charge = @bodies[i].robot.range
@@ -90,7 +98,7 @@ pub fn World.take_turn(edit self, i: Int) {
   }
 }
 
-fn World.walk(edit self, i: Int, exit: Str) -> Order {
+fn World.walk(edit self, i: Int, exit: Str, overlooked: [Int]) -> Order {
   number = passage_of(exit)
   passage = @passages[number]
   (from, to, back) = if exit.ends_with("a") {
@@ -104,5 +112,6 @@ fn World.walk(edit self, i: Int, exit: Str) -> Order {
   @bodies[i].charge -= passage.cost
   @seen.add(to)
   @walked.add(number)
-  @explorer.arrive("{i}", "{to}", @exits(to), back)
+  seen = @exits(to).filter(other => other.name == back or not overlooked.has(passage_of(other.name)))
+  @explorer.arrive("{i}", "{to}", seen, back)
 }
