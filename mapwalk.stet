@@ -329,8 +329,8 @@ spec fn Explorer.is_right_order(self, name: Str, order: Order) -> Bool {
     }
     :recharge => walker.move is none and is_home and walker.charge < walker.range
     :wait => walker.move is none and is_home and walker.charge == walker.range
-    :stranded =>
-      walker.move is none and not @chart.can_get_home(walker.home, walker.node, walker.charge)
+    :stranded => walker.move is none
+      and not @chart.can_get_home(walker.home, walker.node, walker.charge, :open)
   }
 }
 

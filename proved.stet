@@ -73,8 +73,8 @@ pub proof fn can_return(run: Run, name: Str) {
 
   chart = run.explorer.chart
   walker = run.explorer.team.walkers[name]
-  route = chart.route_home(walker.home, walker.node)
-  way_is_real(chart, walker.home, walker.node, walker.charge)
+  route = chart.route_home(walker.home, walker.node, :open)
+  way_is_real(chart, walker.home, walker.node, walker.charge, :open)
   route_is_real(chart.atlas, run.world, route, walker.node, walker.home, walker.charge)
 }
 
@@ -117,7 +117,7 @@ pub fn Run.join(edit self, name: Str, range: Cost, home: Str, exits: [Exit]) {
     node = @explorer.team.walkers[name].node
     true_report(was, now, @world, node, exits)
     keeps_exits(was, now, @world, @seen, node, exits)
-    route_is_found(@explorer.chart, node, node, range, [])
+    route_is_found(@explorer.chart, node, node, range, :open, [])
     others_stay_in_step(before, @explorer, @bodies, name)
   }
 

@@ -52,7 +52,7 @@ spec fn tracks(chart: Chart, walker: Walker, body: Body) -> Bool {
     and is_named(chart.atlas, walker.node, body.node)
     and walker.range == body.range
     and walker.charge == body.charge
-    and chart.can_get_home(walker.home, walker.node, walker.charge)
+    and chart.can_get_home(walker.home, walker.node, walker.charge, :open)
     and if walker.move is some(move) {
       can_finish_move(chart, walker)
         and (chart.atlas.edges[move.edge].end is :leads_to(_) or walker.task == :trying(move.edge))
@@ -70,13 +70,13 @@ spec fn can_finish_move(chart: Chart, walker: Walker) -> Bool {
   edge = chart.atlas.edges.get(move.edge) else return false
   left = walker.charge - move.cost
   move.cost == edge.listed
-    and (chart.can_get_home(walker.home, walker.node, left - move.cost)
-      or (edge.end is :leads_to(to) and chart.can_get_home(walker.home, to, left)))
+    and (chart.can_get_home(walker.home, walker.node, left - move.cost, :open)
+      or (edge.end is :leads_to(to) and chart.can_get_home(walker.home, to, left, :open)))
 }
 
 // No known edge is worse, and each edge is the same exit at the same listed cost.
 spec fn has_only_grown(before: Atlas, after: Atlas) -> Bool {
-  has_only_improved(before.edges, after.edges)
+  has_only_improved(before.edges, after.edges, :open)
     and every id, node in before.nodes { is_named(after, id, node.name) }
     and every id, edge in before.edges {
       now = after.edges[id]
@@ -139,7 +139,7 @@ spec fn is_step(edge: Edge, from: NodeId, to: NodeId, cost: Int) -> Bool {
 }
 
 proof fn arrives_in_reach(before: Chart, after: Chart, was: Walker, here: NodeId) {
-  require has_only_improved(before.atlas.edges, after.atlas.edges), after.has_home(was.home)
+  require has_only_improved(before.atlas.edges, after.atlas.edges, :open), after.has_home(was.home)
   require can_finish_move(before, was)
 
   spec move = was.move else never
@@ -147,7 +147,7 @@ proof fn arrives_in_reach(before: Chart, after: Chart, was: Walker, here: NodeId
   require after.atlas.edges[move.edge].end == :leads_to(here)
   require any back in after.atlas.edges { is_step(back, here, was.node, move.cost) }
 
-  claim after.can_get_home(was.home, here, was.charge - move.cost)
+  claim after.can_get_home(was.home, here, was.charge - move.cost, :open)
 
   stays_in_reach(before, after, was.home, here, was.charge - move.cost)
 
@@ -191,14 +191,16 @@ proof fn stays_in_step(before: Chart, after: Chart, walker: Walker, body: Body) 
 
 // The old way is a real route, which is still on the map, so the new ways find one as cheap.
 proof fn stays_in_reach(before: Chart, after: Chart, home: NodeId, node: NodeId, charge: Int) {
-  require has_only_improved(before.atlas.edges, after.atlas.edges), after.has_home(home)
-  claim if before.can_get_home(home, node, charge) { after.can_get_home(home, node, charge) }
+  require has_only_improved(before.atlas.edges, after.atlas.edges, :open), after.has_home(home)
+  claim if before.can_get_home(home, node, charge, :open) {
+    after.can_get_home(home, node, charge, :open)
+  }
 
-  if before.can_get_home(home, node, charge) {
-    route = before.route_home(home, node)
-    way_is_real(before, home, node, charge)
+  if before.can_get_home(home, node, charge, :open) {
+    route = before.route_home(home, node, :open)
+    way_is_real(before, home, node, charge, :open)
     route_survives(before.atlas.edges, after.atlas.edges, route, node, home, charge)
-    route_is_found(after, home, node, charge, route)
+    route_is_found(after, home, node, charge, :open, route)
   }
 }
 
@@ -210,8 +212,8 @@ proof fn route_survives(
   to: Int,
   charge: Int,
 ) {
-  require has_only_improved(before, after), is_route(before, route, from, to, charge)
-  claim is_route(after, route, from, to, charge)
+  require has_only_improved(before, after, :open), is_route(before, :open, route, from, to, charge)
+  claim is_route(after, :open, route, from, to, charge)
   decreases route.size
 
   if route.first() is some(id) and before[id].end is :leads_to(next) {
@@ -221,8 +223,8 @@ proof fn route_survives(
 }
 
 proof fn more_charge(edges: [Edge], route: [EdgeId], from: Int, to: Int, less: Int, more: Int) {
-  require less <= more, is_route(edges, route, from, to, less)
-  claim is_route(edges, route, from, to, more)
+  require less <= more, is_route(edges, :open, route, from, to, less)
+  claim is_route(edges, :open, route, from, to, more)
   decreases route.size
 
   if route.first() is some(id) and edges[id].end is :leads_to(next) {
@@ -246,7 +248,7 @@ proof fn route_is_real(
   charge: Int,
 ) {
   require is_true_map(atlas, world), max(from, to) < atlas.nodes.size
-  require is_route(atlas.edges, route, from, to, charge)
+  require is_route(atlas.edges, :open, route, from, to, charge)
   claim world.leads(
     exit_names(atlas.edges, route),
     atlas.nodes[from].name,

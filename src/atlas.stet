@@ -17,6 +17,15 @@ pub type End = untried | leads_to(NodeId) | blocked(NodeId?)
 
 pub fn End.is_tried(self) -> Bool { self is :leads_to(_) | :blocked(_) }
 
+// Where the exit is known to lead, even if it's blocked.
+fn End.node(self) -> NodeId? {
+  match self {
+    :leads_to(node) => node
+    :blocked(beyond) => beyond
+    :untried => none
+  }
+}
+
 pub fn End.shut(self) -> End {
   claim result is :blocked(_)
 
@@ -53,10 +62,15 @@ pub data Edge {
 // Whether a walker may be sent through it.
 pub fn Edge.is_open(self) -> Bool { not @is_left_out and @end is not :blocked(_) }
 
-// The node that a route can reach by it.
-pub fn Edge.beyond(self) -> NodeId? {
-  if @end is :leads_to(node) and @is_open() { node } else { none }
+// Which of the known edges a route may use. An edge is shut if it's blocked or left out.
+pub type Doors = open | open_or_shut
+
+// The node that such a route can reach by it.
+pub fn Edge.beyond(self, doors: Doors) -> NodeId? {
+  if doors is :open_or_shut or @is_open() { @end.node() } else { none }
 }
+
+pub fn Edge.is_shut_way(self) -> Bool { @end.node() is not none and not @is_open() }
 
 // Plans go by the worse of what was listed and what the last measured move spent. Otherwise a
 // walker could set out for the same exit, fall short and turn back, forever.
@@ -68,6 +82,8 @@ pub type Atlas {
   pub readonly nodes: List<Node> = [],
   pub readonly edges: List<Edge> = [],
   pub readonly untried: Set<EdgeId> = Set(),
+  // Whether an edge that's known to lead somewhere has ever been shut.
+  pub readonly has_had_shut_way: Bool = false,
   ids: Map<Text, NodeId> = Map(),
 }
   claim every node_id, node in @nodes {
@@ -81,8 +97,9 @@ pub type Atlas {
     edge.from < @nodes.size and @nodes[edge.from].exits.get(edge.name) == id
   }
   claim every id, edge in @edges {
-    if edge.end is :leads_to(node) { node < @nodes.size and @nodes[node].entrances.has(id) }
+    if edge.end.node() is some(node) { node < @nodes.size and @nodes[node].entrances.has(id) }
   }
+  claim @has_had_shut_way or every edge in @edges { not edge.is_shut_way() }
   claim every id in @untried { id < @edges.size }
   claim every id, edge in @edges { @untried.has(id) == not edge.end.is_tried() }
 
@@ -95,31 +112,62 @@ pub data News {
 }
 
 // Whether these edges, taken in order, are known to lead from one node to another within a charge.
-pub spec fn is_route(edges: [Edge], route: [EdgeId], from: Int, to: Int, charge: Int) -> Bool {
+pub spec fn is_route(
+  edges: [Edge],
+  doors: Doors,
+  route: [EdgeId],
+  from: Int,
+  to: Int,
+  charge: Int,
+) -> Bool {
   first = route.first() else return from == to and charge >= 0
   first < edges.size
     and edges[first].from == from
-    and edges[first].beyond() is some(next)
-    and is_route(edges, route[1..], next, to, charge - edges[first].cost())
+    and edges[first].beyond(doors) is some(next)
+    and is_route(edges, doors, route[1..], next, to, charge - edges[first].cost())
+}
+
+// Until something is shut, it makes no difference which doors a route may use.
+pub proof fn same_route(
+  edges: [Edge],
+  doors: Doors,
+  other_doors: Doors,
+  route: [EdgeId],
+  from: Int,
+  to: Int,
+  charge: Int,
+) {
+  require doors == other_doors or every edge in edges { not edge.is_shut_way() }
+  require is_route(edges, doors, route, from, to, charge)
+  claim is_route(edges, other_doors, route, from, to, charge)
+  decreases route.size
+
+  if route.first() is some(id) and edges[id].beyond(doors) is some(next) {
+    same_route(edges, doors, other_doors, route[1..], next, to, charge - edges[id].cost())
+  }
 }
 
 // Every edge that led somewhere still does, and costs no more.
-pub spec fn has_only_improved(before: [Edge], after: [Edge]) -> Bool {
+pub spec fn has_only_improved(before: [Edge], after: [Edge], doors: Doors) -> Bool {
   before.size <= after.size and every id, edge in before {
-    if edge.beyond() is some(node) {
-      after[id].from == edge.from and after[id].beyond() == node and after[id].cost() <= edge.cost()
+    if edge.beyond(doors) is some(node) {
+      now = after[id]
+      now.from == edge.from and now.beyond(doors) == node and now.cost() <= edge.cost()
     }
   }
 }
 
 // Unless there's a setback, no known edge is worse, and each that's new or better is a shortcut.
 pub spec fn News.describes(self, before: [Edge], after: [Edge]) -> Bool {
-  @has_setback
-    or (has_only_improved(before, after) and every id, edge in after {
-      if edge.beyond() is some(node) and not @shortcuts.has(id) {
-        id < before.size and before[id].beyond() == node and before[id].cost() == edge.cost()
-      }
-    })
+  @has_setback or (@covers(before, after, :open) and @covers(before, after, :open_or_shut))
+}
+
+spec fn News.covers(self, before: [Edge], after: [Edge], doors: Doors) -> Bool {
+  has_only_improved(before, after, doors) and every id, edge in after {
+    if edge.beyond(doors) is some(node) and not @shortcuts.has(id) {
+      id < before.size and before[id].beyond(doors) == node and before[id].cost() == edge.cost()
+    }
+  }
 }
 
 pub spec fn News.adds_to(self, earlier: News) -> Bool {
@@ -270,7 +318,7 @@ fn Atlas.set_costs(edit self, id: EdgeId, listed: Cost, measured: Cost, edit new
   edit edge = @edges[id]
   before = edge.cost()
   (edge.listed, edge.measured) = (listed, measured)
-  if edge.end is :leads_to(_) {
+  if edge.end.node() is not none {
     if edge.cost() > before { news.has_setback = true }
     if edge.cost() < before { news.shortcuts.push(id) }
   }
@@ -283,6 +331,7 @@ fn Atlas.set_left_out(edit self, id: EdgeId, is_left_out: Bool, edit news: News)
   edit edge = @edges[id]
   if edge.is_left_out == is_left_out { return }
   edge.is_left_out = is_left_out
+  if edge.is_shut_way() { @has_had_shut_way = true }
   if edge.end is :leads_to(_) {
     if is_left_out { news.has_setback = true } else { news.shortcuts.push(id) }
   }
@@ -293,16 +342,19 @@ pub fn Atlas.set_end(edit self, id: EdgeId, end: End, edit news: News) {
   claim news.adds_to(old news) and news.describes(old @edges, @edges)
 
   if @edges[id].end == end { return }
-  if @edges[id].end is :leads_to(node) {
+  if @edges[id].end.node() is some(node) {
     @nodes[node].entrances.retain(entrance => entrance != id)
-    news.has_setback = true
+
+    // Only opening it is sure to break no route.
+    if end != :leads_to(node) { news.has_setback = true }
   }
 
-  if end is :leads_to(node) {
+  if end.node() is some(node) {
     @nodes[node].entrances.push(id)
     news.shortcuts.push(id)
   }
 
   if end.is_tried() { @untried.swap_remove(id) } else { @untried.add(id) }
   @edges[id].end = end
+  if @edges[id].is_shut_way() { @has_had_shut_way = true }
 }

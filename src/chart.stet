@@ -1,28 +1,48 @@
 // An atlas together with the ways to and from each walker's home. Every change goes through here,
 // so the ways are never out of date.
 
-import ./atlas { Atlas, Cost, Edge, EdgeId, Exit, News, NodeId, is_route }
+import ./atlas { Atlas, Cost, Doors, Edge, EdgeId, Exit, News, NodeId, is_route, same_route }
 import ./ways { Way, Ways, finds_route, leads_home }
 
-type Home { inward: Ways, outward: Ways }
+// `if_opened` has the ways home through shut exits too. Until there's one of those, they'd be the
+// same as `inward`, so they aren't kept.
+type Home { inward: Ways, outward: Ways, if_opened: Ways? = none }
 
 pub type Chart { pub readonly atlas: Atlas, homes: Map<NodeId, Home> }
   claim every node, home in @homes { home.is_for(node) and home.is_sound(@atlas.edges) }
-  claim every _, home in @homes { home.is_cheapest(@atlas.edges) }
+  claim every _, home in @homes { home.is_cheapest(@atlas.edges) and home.has_all_ways(@atlas) }
 
 spec fn Home.is_for(self, node: NodeId) -> Bool {
-  @inward.home == node
-    and @inward.direction is :to_home
-    and @outward.home == node
-    and @outward.direction is :from_home
+  @inward.is_for(node, :to_home, :open)
+    and @outward.is_for(node, :from_home, :open)
+    and if @if_opened is some(ways) { ways.is_for(node, :to_home, :open_or_shut) }
 }
 
 spec fn Home.is_sound(self, edges: [Edge]) -> Bool {
-  @inward.is_sound(edges) and @outward.is_sound(edges)
+  @inward.is_sound(edges)
+    and @outward.is_sound(edges)
+    and if @if_opened is some(ways) { ways.is_sound(edges) }
 }
 
 spec fn Home.is_cheapest(self, edges: [Edge]) -> Bool {
-  @inward.is_cheapest(edges) and @outward.is_cheapest(edges)
+  @inward.is_cheapest(edges)
+    and @outward.is_cheapest(edges)
+    and if @if_opened is some(ways) { ways.is_cheapest(edges) }
+}
+
+spec fn Home.has_all_ways(self, atlas: Atlas) -> Bool {
+  @if_opened is not none or not atlas.has_had_shut_way
+}
+
+fn Home.add_ways_if_opened(edit self, atlas: Atlas) {
+  if atlas.has_had_shut_way and @if_opened is none {
+    @if_opened = Ways.new(atlas, @inward.home, :to_home, :open_or_shut)
+  }
+}
+
+fn Home.ways_home(self, doors: Doors) -> read Ways {
+  if doors is :open_or_shut and @if_opened is some(ways) { return ways }
+  @inward
 }
 
 pub fn Chart.new() -> Chart { Chart { atlas: Atlas.new(), homes: Map() } }
@@ -47,10 +67,13 @@ pub fn Chart.add_home(edit self, name: Str, exits: [Exit]) -> NodeId {
 
   home = @record(name, exits)
   if not @homes.has(home) {
-    @homes[home] = Home {
-      inward: Ways.new(@atlas, home, :to_home),
-      outward: Ways.new(@atlas, home, :from_home),
+    var added = Home {
+      inward: Ways.new(@atlas, home, :to_home, :open),
+      outward: Ways.new(@atlas, home, :from_home, :open),
     }
+
+    added.add_ways_if_opened(@atlas)
+    @homes[home] = added
   }
 
   home
@@ -116,22 +139,25 @@ fn update_homes(edit homes: Map<NodeId, Home>, atlas: Atlas, news: News) {
   proved require news.has_setback or every _, home in homes {
     home.inward.is_cheapest_but_for(atlas.edges, news.shortcuts)
       and home.outward.is_cheapest_but_for(atlas.edges, news.shortcuts)
+      and if home.if_opened is some(ways) { ways.is_cheapest_but_for(atlas.edges, news.shortcuts) }
   }
 
   claim every node, home in homes { home.is_for(node) and home.is_sound(atlas.edges) }
-  claim every _, home in homes { home.is_cheapest(atlas.edges) }
+  claim every _, home in homes { home.is_cheapest(atlas.edges) and home.has_all_ways(atlas) }
   claim every node: NodeId { homes.has(node) == (old homes).has(node) }
 
   for _, edit home in homes {
     home.inward.update(atlas, news)
     home.outward.update(atlas, news)
+    if edit home.if_opened is some(ways) { ways.update(atlas, news) }
+    home.add_ways_if_opened(atlas)
   }
 }
 
-pub fn Chart.way_home(self, home: NodeId, node: NodeId) -> Way? {
-  claim result?.cost == @cost_home(home, node)
+pub fn Chart.way_home(self, home: NodeId, node: NodeId, doors: Doors = :open) -> Way? {
+  claim result?.cost == @cost_home(home, node, doors)
 
-  @homes[home].inward.get(node)
+  @homes[home].ways_home(doors).get(node)
 }
 
 pub fn Chart.way_out(self, home: NodeId, node: NodeId) -> Way? { @homes[home].outward.get(node) }
@@ -179,9 +205,9 @@ pub spec fn Chart.keeps_homes(self, before: Chart) -> Bool {
   }
 }
 
-pub spec fn Chart.cost_home(self, home: NodeId, node: NodeId) -> Int? {
+pub spec fn Chart.cost_home(self, home: NodeId, node: NodeId, doors: Doors) -> Int? {
   found = @homes.get(home) else return none
-  found.inward.way_at(node)?.cost
+  found.ways_home(doors).way_at(node)?.cost
 }
 
 pub spec fn Chart.cost_from_home(self, home: NodeId, node: NodeId) -> Int? {
@@ -191,13 +217,19 @@ pub spec fn Chart.cost_from_home(self, home: NodeId, node: NodeId) -> Int? {
 
 // `route_is_found` and `way_is_real` show that this is true just if the map has a route within the
 // charge.
-pub spec fn Chart.can_get_home(self, home: NodeId, node: NodeId, charge: Int) -> Bool {
-  @cost_home(home, node) is some(cost) and cost <= charge
+pub spec fn Chart.can_get_home(
+  self,
+  home: NodeId,
+  node: NodeId,
+  charge: Int,
+  doors: Doors,
+) -> Bool {
+  @cost_home(home, node, doors) is some(cost) and cost <= charge
 }
 
 // Whether a walker that leaves home with this charge can go to a node and come back.
 pub spec fn Chart.can_visit(self, home: NodeId, node: NodeId, charge: Int) -> Bool {
-  @cost_from_home(home, node) is some(cost) and @can_get_home(home, node, charge - cost)
+  @cost_from_home(home, node) is some(cost) and @can_get_home(home, node, charge - cost, :open)
 }
 
 // No route home is overlooked, and none is cheaper than the way that's found.
@@ -206,32 +238,45 @@ pub proof fn route_is_found(
   home: NodeId,
   node: NodeId,
   charge: Int,
+  doors: Doors,
   route: [EdgeId],
 ) {
-  require chart.has_home(home), is_route(chart.atlas.edges, route, node, home, charge)
-  claim chart.can_get_home(home, node, charge)
+  require chart.has_home(home), is_route(chart.atlas.edges, doors, route, node, home, charge)
+  claim chart.can_get_home(home, node, charge, doors)
 
   // No edge of the route improves on the ways, so the whole route doesn't.
-  finds_route(chart.homes[home].inward, chart.atlas.edges, route, node, charge)
+  ways = chart.homes[home].ways_home(doors)
+  same_route(chart.atlas.edges, doors, ways.doors, route, node, home, charge)
+  finds_route(ways, chart.atlas.edges, route, node, charge)
 }
 
 // No way home is made up, or costs more than it says.
-pub proof fn way_is_real(chart: Chart, home: NodeId, node: NodeId, charge: Int) {
-  require chart.can_get_home(home, node, charge)
-  claim chart.has_route_home(home, node, charge)
+pub proof fn way_is_real(chart: Chart, home: NodeId, node: NodeId, charge: Int, doors: Doors) {
+  require chart.can_get_home(home, node, charge, doors)
+  claim chart.has_route_home(home, node, charge, doors)
 
-  leads_home(chart.homes[home].inward, chart.atlas.edges, node, charge)
+  ways = chart.homes[home].ways_home(doors)
+  route = chart.route_home(home, node, doors)
+  leads_home(ways, chart.atlas.edges, node, charge)
+  same_route(chart.atlas.edges, ways.doors, doors, route, node, home, charge)
 }
 
 // Whether the map has a route from a node to a home that this charge is enough for. It only takes
 // a suggestion from the ways, and checks each edge of it.
-pub spec fn Chart.has_route_home(self, home: NodeId, node: NodeId, charge: Int) -> Bool {
-  @has_home(home) and is_route(@atlas.edges, @route_home(home, node), node, home, charge)
+pub spec fn Chart.has_route_home(
+  self,
+  home: NodeId,
+  node: NodeId,
+  charge: Int,
+  doors: Doors,
+) -> Bool {
+  @has_home(home)
+    and is_route(@atlas.edges, doors, @route_home(home, node, doors), node, home, charge)
 }
 
-pub spec fn Chart.route_home(self, home: NodeId, node: NodeId) -> [EdgeId] {
+pub spec fn Chart.route_home(self, home: NodeId, node: NodeId, doors: Doors) -> [EdgeId] {
   found = @homes.get(home) else return []
-  found.inward.route(@atlas.edges, node)
+  found.ways_home(doors).route(@atlas.edges, node)
 }
 
 // Whether a walker that takes an edge with this charge can then get home: onward from where it
@@ -239,8 +284,8 @@ pub spec fn Chart.route_home(self, home: NodeId, node: NodeId) -> [EdgeId] {
 pub spec fn Chart.is_safe(self, home: NodeId, id: EdgeId, charge: Int) -> Bool {
   edge = @atlas.edges.get(id) else return false
   edge.is_open() and match edge.end {
-    :leads_to(node) => @has_route_home(home, node, charge - edge.cost())
-    :untried => @has_route_home(home, edge.from, charge - edge.cost() - edge.cost())
+    :leads_to(node) => @has_route_home(home, node, charge - edge.cost(), :open)
+    :untried => @has_route_home(home, edge.from, charge - edge.cost() - edge.cost(), :open)
     :blocked(_) => false
   }
 }
@@ -249,24 +294,28 @@ pub spec fn Chart.is_safe(self, home: NodeId, id: EdgeId, charge: Int) -> Bool {
 pub spec fn Chart.can_afford(self, home: NodeId, id: EdgeId, charge: Int) -> Bool {
   edge = @atlas.edges.get(id) else return false
   if not edge.is_open() { return false }
-  if @cost_home(home, edge.from) is none { return edge.cost() <= charge }
-  if edge.end is :leads_to(node) { return @can_get_home(home, node, charge - edge.cost()) }
-  @can_get_home(home, edge.from, charge - edge.cost() - edge.cost())
+  if @cost_home(home, edge.from, :open) is none { return edge.cost() <= charge }
+  if edge.end is :leads_to(node) {
+    return @can_get_home(home, node, charge - edge.cost(), :open)
+  }
+
+  @can_get_home(home, edge.from, charge - edge.cost() - edge.cost(), :open)
 }
 
 pub proof fn affordable_is_safe(chart: Chart, home: NodeId, id: EdgeId, charge: Int) {
   claim if chart.can_afford(home, id, charge) {
-    chart.cost_home(home, chart.atlas.edges[id].from) is none or chart.is_safe(home, id, charge)
+    chart.cost_home(home, chart.atlas.edges[id].from, :open) is none
+      or chart.is_safe(home, id, charge)
   }
 
   // The way that it counts on is real, whether that's from the far end or from this one.
   if chart.can_afford(home, id, charge) {
     edge = chart.atlas.edges[id]
-    if chart.cost_home(home, edge.from) is none { return }
+    if chart.cost_home(home, edge.from, :open) is none { return }
     if edge.end is :leads_to(node) {
-      way_is_real(chart, home, node, charge - edge.cost())
+      way_is_real(chart, home, node, charge - edge.cost(), :open)
     } else {
-      way_is_real(chart, home, edge.from, charge - edge.cost() - edge.cost())
+      way_is_real(chart, home, edge.from, charge - edge.cost() - edge.cost(), :open)
     }
   }
 }

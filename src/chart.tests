@@ -27,3 +27,15 @@ test "each home has its own ways" {
   _ = chart.record_move(2, "shed", [Exit { name: "west", cost: 5 }], "west")
   expect chart.way_home(shed, 0)?.cost == 8 and chart.way_home(shed, 1)?.cost == 5
 }
+
+test "a way home through a shut exit is known, but only kept once there's such an exit" {
+  var chart = dock_and_hall("down")
+  chart.block(2)
+  expect chart.way_home(0, 1, :open_or_shut)?.cost == 3 and chart.homes[0].if_opened is none
+  if each(true, false) { chart.block(1) } else { chart.record("hall", []) }
+  expect chart.way_home(0, 1) is none and chart.way_home(0, 1, :open_or_shut)?.cost == 3
+
+  chart.remove_home(0)
+  _ = chart.add_home("dock", [Exit { name: "up", cost: 3 }])
+  expect chart.way_home(0, 1, :open_or_shut)?.cost == 3
+}

@@ -140,7 +140,7 @@ pub spec fn is_true_reason(why: Reason, chart: Chart, team: Team, id: EdgeId) ->
 }
 
 pub spec fn is_available(walker: Walker, chart: Chart) -> Bool {
-  chart.can_get_home(walker.home, walker.node, walker.charge)
+  chart.can_get_home(walker.home, walker.node, walker.charge, :open)
 }
 
 // The range that a walker needs for an exit, if it can get home and a round trip is known.
@@ -148,6 +148,6 @@ pub spec fn needed_range(walker: Walker, chart: Chart, id: EdgeId) -> Int? {
   edge = try chart.atlas.edges.get(id)
   if not is_available(walker, chart) { return none }
   there = try chart.cost_from_home(walker.home, edge.from)
-  back = try chart.cost_home(walker.home, edge.from)
+  back = try chart.cost_home(walker.home, edge.from, :open)
   there + edge.cost() + edge.cost() + back
 }

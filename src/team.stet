@@ -64,7 +64,7 @@ pub fn Team.direct(edit self, chart: Chart, name: Str) {
   }
 
   // A walker that can get home is never left standing anywhere else.
-  claim if was.node != was.home and chart.can_get_home(was.home, was.node, was.charge) {
+  claim if was.node != was.home and chart.can_get_home(was.home, was.node, was.charge, :open) {
     @walkers[name].move is not none
   }
 
@@ -146,10 +146,10 @@ fn Team.choose_task(self, chart: Chart, walker: Walker) -> Task {
       plan.can_begin(chart, Start { node: walker.node, charge: walker.charge, home: walker.home })
         and every _, other in @walkers { other.task != :trying(plan.target) }
     }
-    :returning =>
-      walker.node != walker.home and chart.can_get_home(walker.home, walker.node, walker.charge)
-    :idle =>
-      walker.node == walker.home or not chart.can_get_home(walker.home, walker.node, walker.charge)
+    :returning => walker.node != walker.home
+      and chart.can_get_home(walker.home, walker.node, walker.charge, :open)
+    :idle => walker.node == walker.home
+      or not chart.can_get_home(walker.home, walker.node, walker.charge, :open)
     :trying(_) => false
   }
 

@@ -72,7 +72,9 @@ pub fn Walker.can_take(self, chart: Chart, id: EdgeId) -> Bool {
 // as it comes, because the map and the charge may not be what a plan was made for.
 pub fn Walker.next_edge(self, chart: Chart) -> EdgeId? {
   // A walker that can get home can always take the next step there.
-  claim if @task is :returning and @node != @home and chart.can_get_home(@home, @node, @charge) {
+  claim if @task is :returning
+      and @node != @home
+      and chart.can_get_home(@home, @node, @charge, :open) {
     result is not none
   }
 

@@ -1,7 +1,7 @@
 // The cheapest known ways between one home and every other node, kept up to date as the atlas
 // grows. A new edge only revisits the nodes that it brings nearer.
 
-import ./atlas { Atlas, Edge, EdgeId, News, NodeId, is_route }
+import ./atlas { Atlas, Doors, Edge, EdgeId, News, NodeId, is_route }
 
 pub type Direction = to_home | from_home
 
@@ -19,7 +19,12 @@ pub data Way {
 pub type Ways {
   pub readonly home: NodeId,
   pub readonly direction: Direction,
+  pub readonly doors: Doors,
   pub readonly best: List<Way?>,
+}
+
+pub spec fn Ways.is_for(self, home: NodeId, direction: Direction, doors: Doors) -> Bool {
+  @home == home and @direction == direction and @doors == doors
 }
 
 // Each way begins with a known edge, which joins its node to one whose own way makes up the rest.
@@ -36,7 +41,7 @@ pub spec fn Ways.is_sound(self, edges: [Edge]) -> Bool {
 }
 
 pub spec fn Ways.is_first_step(self, edge: Edge, node: Int, way: Way) -> Bool {
-  to = edge.beyond() else return false
+  to = edge.beyond(@doors) else return false
   (near, far) = if @direction is :to_home { (to, edge.from) } else { (edge.from, to) }
   far == node
     and near < @best.size
@@ -57,7 +62,7 @@ pub spec fn Ways.is_cheapest_but_for(self, edges: [Edge], shortcuts: [EdgeId]) -
 pub spec fn Ways.starts_at_home(self) -> Bool { @way_at(@home) is some(way) and way.cost == 0 }
 
 pub spec fn Ways.is_settled(self, edge: Edge) -> Bool {
-  to = edge.beyond() else return true
+  to = edge.beyond(@doors) else return true
   (near, far) = if @direction is :to_home { (to, edge.from) } else { (edge.from, to) }
   rest = @way_at(near) else return true
   @way_at(far) is some(way) and way.cost <= rest.cost + edge.cost()
@@ -67,7 +72,7 @@ type Queued { cost: Int, steps: Int, node: NodeId }
 
 // The edge can't improve any way, or else the queue will bring the search to it.
 spec fn Ways.is_settled_or_queued(self, edge: Edge, queue: [Queued]) -> Bool {
-  to = edge.beyond() else return true
+  to = edge.beyond(@doors) else return true
   near = if @direction is :to_home { to } else { edge.from }
   @is_settled(edge) or @is_queued(near, queue)
 }
@@ -78,11 +83,11 @@ spec fn Ways.is_queued(self, node: NodeId, queue: [Queued]) -> Bool {
 
 fn is_nearer(a: Queued, b: Queued) -> Bool { (a.cost, a.steps) < (b.cost, b.steps) }
 
-pub fn Ways.new(atlas: Atlas, home: NodeId, direction: Direction) -> Ways {
-  claim result.home == home and result.direction == direction and result.is_sound(atlas.edges)
-  claim result.is_cheapest(atlas.edges)
+pub fn Ways.new(atlas: Atlas, home: NodeId, direction: Direction, doors: Doors) -> Ways {
+  claim result.is_for(home, direction, doors)
+  claim result.is_sound(atlas.edges) and result.is_cheapest(atlas.edges)
 
-  var ways = Ways { home, direction, best: List.filled(atlas.nodes.size, none) }
+  var ways = Ways { home, direction, doors, best: List.filled(atlas.nodes.size, none) }
   ways.best[home] = Way { cost: 0, steps: 0, edge: none }
   var queue = Heap.of([Queued { cost: 0, steps: 0, node: home }], is_nearer)
   ways.spread(atlas, edit queue)
@@ -96,11 +101,11 @@ pub fn Ways.get(self, node: NodeId) -> Way? { @best[node] }
 pub fn Ways.update(edit self, atlas: Atlas, news: News) {
   proved require news.has_setback or @is_sound(atlas.edges)
   proved require news.has_setback or @is_cheapest_but_for(atlas.edges, news.shortcuts)
-  claim @home == old @home and @direction == old @direction and @is_sound(atlas.edges)
+  claim @is_for(old @home, old @direction, old @doors) and @is_sound(atlas.edges)
   claim @is_cheapest(atlas.edges)
 
   if news.has_setback {
-    self = Ways.new(atlas, @home, @direction)
+    self = Ways.new(atlas, @home, @direction, @doors)
     return
   }
 
@@ -122,7 +127,7 @@ fn Ways.spread(edit self, atlas: Atlas, edit queue: Heap<Queued>) {
   proved require @is_sound(atlas.edges)
   proved require @starts_at_home()
   proved require every edge in atlas.edges { @is_settled_or_queued(edge, queue.items()) }
-  claim @home == old @home and @direction == old @direction and @is_sound(atlas.edges)
+  claim @is_for(old @home, old @direction, old @doors) and @is_sound(atlas.edges)
   claim @is_cheapest(atlas.edges)
 
   while queue.pop(is_nearer) is some(next) {
@@ -155,7 +160,7 @@ fn Ways.spread(edit self, atlas: Atlas, edit queue: Heap<Queued>) {
 // Uses an edge for the node at its far end, if that improves the node's way.
 fn Ways.relax(edit self, atlas: Atlas, id: EdgeId, edit queue: Heap<Queued>) {
   proved require @is_sound(atlas.edges)
-  claim @home == old @home and @direction == old @direction and @is_sound(atlas.edges)
+  claim @is_for(old @home, old @direction, old @doors) and @is_sound(atlas.edges)
   claim if (old self).starts_at_home() { @starts_at_home() }
   claim @is_settled(atlas.edges[id])
   claim every edge in atlas.edges {
@@ -165,7 +170,7 @@ fn Ways.relax(edit self, atlas: Atlas, id: EdgeId, edit queue: Heap<Queued>) {
   }
 
   edge = atlas.edges[id]
-  to = edge.beyond() else return
+  to = edge.beyond(@doors) else return
   (near, far) = if @direction is :to_home { (to, edge.from) } else { (edge.from, to) }
   rest = @best[near] else return
   way = Way { cost: rest.cost + edge.cost(), steps: rest.steps + 1, edge: id }
@@ -181,7 +186,7 @@ pub spec fn Ways.route(self, edges: [Edge], node: NodeId) -> [EdgeId] {
 
   way = @way_at(node) else return []
   id = way.edge else return []
-  if id < edges.size and edges[id].beyond() is some(next) and @rank(next) < @rank(node) {
+  if id < edges.size and edges[id].beyond(@doors) is some(next) and @rank(next) < @rank(node) {
     [id] + @route(edges, next)
   } else {
     []
@@ -200,10 +205,10 @@ spec fn Ways.rank(self, node: NodeId) -> (Int, Int) {
 pub proof fn leads_home(ways: Ways, edges: [Edge], node: NodeId, charge: Int) {
   require ways.direction is :to_home, ways.is_sound(edges)
   require ways.way_at(node) is some(way) and way.cost <= charge
-  claim is_route(edges, ways.route(edges, node), node, ways.home, charge)
+  claim is_route(edges, ways.doors, ways.route(edges, node), node, ways.home, charge)
   decreases (ways.rank(node).0, ways.rank(node).1)
 
-  if ways.way_at(node)?.edge is some(id) and edges[id].beyond() is some(next) {
+  if ways.way_at(node)?.edge is some(id) and edges[id].beyond(ways.doors) is some(next) {
     leads_home(ways, edges, next, charge - edges[id].cost())
   }
 }
@@ -211,11 +216,11 @@ pub proof fn leads_home(ways: Ways, edges: [Edge], node: NodeId, charge: Int) {
 // If the map has any route home, the ways have one that costs no more.
 pub proof fn finds_route(ways: Ways, edges: [Edge], route: [EdgeId], node: NodeId, charge: Int) {
   require ways.direction is :to_home, ways.is_cheapest(edges)
-  require is_route(edges, route, node, ways.home, charge)
+  require is_route(edges, ways.doors, route, node, ways.home, charge)
   claim ways.way_at(node) is some(way) and way.cost <= charge
   decreases route.size
 
-  if route.first() is some(id) and edges[id].beyond() is some(next) {
+  if route.first() is some(id) and edges[id].beyond(ways.doors) is some(next) {
     finds_route(ways, edges, route[1..], next, charge - edges[id].cost())
   }
 }

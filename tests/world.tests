@@ -112,6 +112,7 @@ fn World.walk(edit self, i: Int, exit: Str, overlooked: [Int]) -> Order {
   @bodies[i].charge -= passage.cost
   @seen.add(to)
   @walked.add(number)
-  seen = @exits(to).filter(other => other.name == back or not overlooked.has(passage_of(other.name)))
+  seen =
+    @exits(to).filter(other => other.name == back or not overlooked.has(passage_of(other.name)))
   @explorer.arrive("{i}", "{to}", seen, back)
 }
