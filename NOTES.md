@@ -8,7 +8,6 @@
 - **Is a blocked exit tried?** We say yes, so a map can be complete and have blocked exits, which it lists.
 - **Does `retry` mean that a door is open, or only that it might be?** We say that it's open. One that was known to lead somewhere is a route again at once, and any other is untried. If it had to be tried first, nobody could reach a door that's the only way back from where it stands. But if it's still shut, a walker that counts on it may be stranded.
 - **Should a walker try an exit that may be one-way?** It can't be told from a two-way one beforehand, so we say yes. A walker that then knows no way home keeps trying the exits it can reach, since that's its only chance.
-- **Should a walker whose only way home is shut or overlooked stay put?** We say no: it's treated like one past a one-way edge, and keeps no charge in reserve. So it may be too far off to return when the door opens. Staying put would be safer for doors that are only shut for a moment.
 - **If a move costs more than was listed, does its way back too?** We say no, since it may have been uphill. So if both ends are listed too low, a walker can run out on its way back, though its `charge` gave warning. The alternative is to assume the worse cost until the way back is measured.
 - **Which move is to blame if `charge` is only given now and then?** We say the last, so one exit gets the overrun of all the moves since the previous reading, and the map shows it as dearer than it is. The alternative is to learn no cost from such a reading.
 - **Are the slow cases under Speed in README.md acceptable?** We say yes, since a call still averages about a millisecond or less, which is little beside a real move. Curing them takes routes that are repaired in place, and spare walkers that wait longer before they set out.
@@ -25,8 +24,10 @@
 - A walker takes the nearest exit that it can afford, by the cost of getting to its node. Ties go to the node that was discovered last, and then to the exit that was listed first. But away from home, a walker doesn't cross an edge of cost 0 just to win a tie.
 - A walker only recharges at its own home, and does so whenever it's there and not full. It gives up its exit meanwhile.
 - A walker with nothing that it can do goes all the way home, unless it passes an exit that it can take.
-- A walker whose known way home costs more than its charge is stranded, and stays put. `recharged` is accepted anywhere, for a rescue.
-- A known edge that has no known way back is never taken by a walker that can get home.
+- A walker is cut off if it can't afford any open way home, but could afford one if every blocked or left-out exit that's known to lead somewhere were open. It keeps enough for such a way, and on those terms takes untried exits by the usual rules. With none to take, it follows the cheapest such way as far as that's open, and is stranded there. A walker that can afford an open way never counts on a shut one.
+- A walker that's on its way home looks for an exit again when it becomes cut off, or stops being so.
+- A walker that couldn't get home even with everything open is stranded where it is, if it knows an open way that's too dear. If it knows none, it keeps nothing in reserve. `recharged` is accepted anywhere, for a rescue.
+- A known edge that has no known way back is never taken by a walker that can get home, or is cut off.
 - Where reports differ on an exit's cost or where it leads, the later one wins. But a blocked exit isn't opened by being named as the way back.
 - If a report leaves out an exit, it's `gone` if it's tried, and otherwise `missing`, which keeps the map incomplete. Once it's listed again it leads where it did, or is blocked or untried as it was, at its newly listed cost.
 - Only a list that has it brings a left-out exit back. A retry meanwhile counts, and so does the end of a move that was already under way, but it stays `gone` or `missing`.

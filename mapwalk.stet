@@ -26,7 +26,7 @@ pub type Order =
   | recharge
   // Stay home. Others may yet find something for this walker, so ask again with `next`.
   | wait
-  // Stay put, since the walker can't get home by any open way. Ask again with `next` or `look`.
+  // Stay put, since the walker can't afford any open way home. Ask again with `next` or `look`.
   | stranded
 
 // Why a call was refused. A refused call changes nothing.

@@ -162,15 +162,26 @@ pub fn Chart.way_home(self, home: NodeId, node: NodeId, doors: Doors = :open) ->
 
 pub fn Chart.way_out(self, home: NodeId, node: NodeId) -> Way? { @homes[home].outward.get(node) }
 
-// The least charge with which a walker may take an edge, or none if it mustn't take it at all.
-fn Chart.charge_needed(self, home: NodeId, id: EdgeId) -> Int? {
+// The doors that a walker counts on to get home from a node. It only counts on shut ones if it's
+// cut off, which means that it can afford no open way, but could afford one through those.
+pub fn Chart.doors_for(self, home: NodeId, node: NodeId, charge: Int) -> Doors {
+  claim result == @counted_on(home, node, charge)
+
+  if @way_home(home, node) is some(way) and way.cost <= charge { return :open }
+  is_cut_off = @way_home(home, node, :open_or_shut) is some(way) and way.cost <= charge
+  if is_cut_off { :open_or_shut } else { :open }
+}
+
+// The least charge with which a walker that counts on these doors may take an edge, or none if it
+// mustn't take it at all.
+fn Chart.charge_needed(self, home: NodeId, id: EdgeId, doors: Doors) -> Int? {
   edge = @atlas.edges[id]
   if not edge.is_open() { return none }
 
   // A walker that knows no way home has nothing to save its charge for, and can only look for one.
-  way = @way_home(home, edge.from) else return edge.cost()
+  way = @way_home(home, edge.from, doors) else return edge.cost()
   if edge.end is :leads_to(node) {
-    edge.cost() + (try @way_home(home, node)).cost
+    edge.cost() + (try @way_home(home, node, doors)).cost
   } else {
     // An untried exit may be a dead end, so the walker has to be able to come back through it.
     2 * edge.cost() + way.cost
@@ -180,12 +191,11 @@ fn Chart.charge_needed(self, home: NodeId, id: EdgeId) -> Int? {
 // Whether a walker may take an edge with this charge.
 pub fn Chart.allows(self, home: NodeId, id: EdgeId, charge: Int) -> Bool {
   claim result == @can_afford(home, id, charge)
-  claim if result and @way_home(home, @atlas.edges[id].from) is not none {
-    @is_safe(home, id, charge)
-  }
+  claim if result { @keeps_way_home(home, id, charge) }
 
   proof affordable_is_safe(self, home, id, charge)
-  needed = @charge_needed(home, id) else return false
+  doors = @doors_for(home, @atlas.edges[id].from, charge)
+  needed = @charge_needed(home, id, doors) else return false
   needed <= charge
 }
 
@@ -225,6 +235,12 @@ pub spec fn Chart.can_get_home(
   doors: Doors,
 ) -> Bool {
   @cost_home(home, node, doors) is some(cost) and cost <= charge
+}
+
+pub spec fn Chart.counted_on(self, home: NodeId, node: NodeId, charge: Int) -> Doors {
+  is_cut_off = @can_get_home(home, node, charge, :open_or_shut)
+    and not @can_get_home(home, node, charge, :open)
+  if is_cut_off { :open_or_shut } else { :open }
 }
 
 // Whether a walker that leaves home with this charge can go to a node and come back.
@@ -281,41 +297,47 @@ pub spec fn Chart.route_home(self, home: NodeId, node: NodeId, doors: Doors) -> 
 
 // Whether a walker that takes an edge with this charge can then get home: onward from where it
 // leads, or if that's unknown, back through it at the same cost.
-pub spec fn Chart.is_safe(self, home: NodeId, id: EdgeId, charge: Int) -> Bool {
+pub spec fn Chart.is_safe(self, home: NodeId, id: EdgeId, charge: Int, doors: Doors) -> Bool {
   edge = @atlas.edges.get(id) else return false
   edge.is_open() and match edge.end {
-    :leads_to(node) => @has_route_home(home, node, charge - edge.cost(), :open)
-    :untried => @has_route_home(home, edge.from, charge - edge.cost() - edge.cost(), :open)
+    :leads_to(node) => @has_route_home(home, node, charge - edge.cost(), doors)
+    :untried => @has_route_home(home, edge.from, charge - edge.cost() - edge.cost(), doors)
     :blocked(_) => false
   }
+}
+
+// If a walker knows a way home by the doors that it counts on, the edge leaves it enough for one.
+pub spec fn Chart.keeps_way_home(self, home: NodeId, id: EdgeId, charge: Int) -> Bool {
+  edge = @atlas.edges.get(id) else return false
+  doors = @counted_on(home, edge.from, charge)
+  @cost_home(home, edge.from, doors) is none or @is_safe(home, id, charge, doors)
 }
 
 // The rule that `allows` follows.
 pub spec fn Chart.can_afford(self, home: NodeId, id: EdgeId, charge: Int) -> Bool {
   edge = @atlas.edges.get(id) else return false
   if not edge.is_open() { return false }
-  if @cost_home(home, edge.from, :open) is none { return edge.cost() <= charge }
+  doors = @counted_on(home, edge.from, charge)
+  if @cost_home(home, edge.from, doors) is none { return edge.cost() <= charge }
   if edge.end is :leads_to(node) {
-    return @can_get_home(home, node, charge - edge.cost(), :open)
+    return @can_get_home(home, node, charge - edge.cost(), doors)
   }
 
-  @can_get_home(home, edge.from, charge - edge.cost() - edge.cost(), :open)
+  @can_get_home(home, edge.from, charge - edge.cost() - edge.cost(), doors)
 }
 
 pub proof fn affordable_is_safe(chart: Chart, home: NodeId, id: EdgeId, charge: Int) {
-  claim if chart.can_afford(home, id, charge) {
-    chart.cost_home(home, chart.atlas.edges[id].from, :open) is none
-      or chart.is_safe(home, id, charge)
-  }
+  claim if chart.can_afford(home, id, charge) { chart.keeps_way_home(home, id, charge) }
 
   // The way that it counts on is real, whether that's from the far end or from this one.
   if chart.can_afford(home, id, charge) {
     edge = chart.atlas.edges[id]
-    if chart.cost_home(home, edge.from, :open) is none { return }
+    doors = chart.counted_on(home, edge.from, charge)
+    if chart.cost_home(home, edge.from, doors) is none { return }
     if edge.end is :leads_to(node) {
-      way_is_real(chart, home, node, charge - edge.cost(), :open)
+      way_is_real(chart, home, node, charge - edge.cost(), doors)
     } else {
-      way_is_real(chart, home, edge.from, charge - edge.cost() - edge.cost(), :open)
+      way_is_real(chart, home, edge.from, charge - edge.cost() - edge.cost(), doors)
     }
   }
 }

@@ -39,11 +39,11 @@ pub fn Team.stop_at(edit self, name: Str, node: NodeId, charge: Cost) {
 pub fn Team.direct(edit self, chart: Chart, name: Str) {
   spec was = (old @walkers)[name]
 
-  // A walker that knows a way home is only sent where it will still have one that it can afford.
+  // A walker that knows an open way home, or is cut off, is only sent where it will still have a
+  // way of that kind that it can afford.
   claim if was.move is none and @walkers[name].move is some(move) {
     chart.atlas.edges[move.edge].from == was.node
-      and (chart.way_home(was.home, was.node) is none
-        or chart.is_safe(was.home, move.edge, was.charge))
+      and chart.keeps_way_home(was.home, move.edge, was.charge)
   }
 
   // A walker is only sent through an untried exit that's assigned to it.
@@ -92,7 +92,7 @@ pub fn Team.direct(edit self, chart: Chart, name: Str) {
 // On its way home, a walker only looks at the exits that it passes, since a search at every step
 // would cost far more and seldom find anything.
 fn Team.is_passing_work(self, chart: Chart, walker: Walker) -> Bool {
-  walker.task is :returning and chart.atlas.nodes[walker.node].exits.any((_, id) => {
+  walker.task is :returning(_) and chart.atlas.nodes[walker.node].exits.any((_, id) => {
     chart.atlas.edges[id].end is :untried
       and walker.can_take(chart, id)
       and can_win(@rivals(), id, 0)
@@ -133,7 +133,7 @@ fn Team.rivals(self) -> Rivals {
     match walker.task {
       :approaching(plan) => rivals[plan.target] = plan.distance()
       :trying(id) => rivals[id] = 0
-      :idle | :returning => {}
+      :idle | :returning(_) => {}
     }
   }
 
@@ -146,8 +146,7 @@ fn Team.choose_task(self, chart: Chart, walker: Walker) -> Task {
       plan.can_begin(chart, Start { node: walker.node, charge: walker.charge, home: walker.home })
         and every _, other in @walkers { other.task != :trying(plan.target) }
     }
-    :returning => walker.node != walker.home
-      and chart.can_get_home(walker.home, walker.node, walker.charge, :open)
+    :returning(doors) => doors == walker.doors(chart) and walker.step_home(chart) is not none
     :idle => walker.node == walker.home
       or not chart.can_get_home(walker.home, walker.node, walker.charge, :open)
     :trying(_) => false
@@ -155,7 +154,8 @@ fn Team.choose_task(self, chart: Chart, walker: Walker) -> Task {
 
   start = Start { node: walker.node, charge: walker.charge, home: walker.home }
   if find_plan(chart, start, @rivals()) is some(plan) { return :approaching(plan) }
-  if walker.node != walker.home and walker.can_get_home(chart) { :returning } else { :idle }
+  if walker.node == walker.home or walker.step_home(chart) is none { return :idle }
+  :returning(walker.doors(chart))
 }
 
 pub fn Team.is_finished(self, chart: Chart) -> Bool {

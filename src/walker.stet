@@ -1,11 +1,12 @@
 // One walker: where it is, what it's doing, and which edge it takes next.
 
-import ./atlas { Cost, EdgeId, NodeId }
+import ./atlas { Cost, Doors, EdgeId, NodeId }
 import ./chart { Chart }
 import ./plan { Plan }
 
 // A walker is `trying` an exit from when it's told to take it until it reports.
-pub type Task = idle | approaching(Plan) | trying(EdgeId) | returning
+// One that's `returning` follows the cheapest way home by the doors that it counts on.
+pub type Task = idle | approaching(Plan) | trying(EdgeId) | returning(Doors)
 
 // The cost is the one that the move was ordered at, since the map may change while it's under way.
 pub data Move { edge: EdgeId, cost: Cost }
@@ -54,7 +55,7 @@ pub fn Walker.target(self) -> EdgeId? {
   match @task {
     :approaching(plan) => plan.target
     :trying(id) => id
-    :idle | :returning => none
+    :idle | :returning(_) => none
   }
 }
 
@@ -68,23 +69,29 @@ pub fn Walker.can_take(self, chart: Chart, id: EdgeId) -> Bool {
   chart.atlas.edges[id].from == @node and chart.allows(@home, id, @charge)
 }
 
-// The edge that the walker's task calls for next, or none if it can't carry on. Each step is tested
-// as it comes, because the map and the charge may not be what a plan was made for.
-pub fn Walker.next_edge(self, chart: Chart) -> EdgeId? {
+pub fn Walker.doors(self, chart: Chart) -> Doors { chart.doors_for(@home, @node, @charge) }
+
+// The first edge of the way home that the walker counts on, or none if it can't take that.
+pub fn Walker.step_home(self, chart: Chart) -> EdgeId? {
   // A walker that can get home can always take the next step there.
-  claim if @task is :returning
-      and @node != @home
-      and chart.can_get_home(@home, @node, @charge, :open) {
+  claim if @node != @home and chart.can_get_home(@home, @node, @charge, :open) {
     result is not none
   }
 
-  id = match @task {
-    :approaching(plan) if plan.is_open(chart) => plan.next_edge()
-    :returning => try chart.way_home(@home, @node)?.edge
-    :approaching(_) | :idle | :trying(_) => return none
-  }
-
+  id = try chart.way_home(@home, @node, @doors(chart))?.edge
   if @can_take(chart, id) { id } else { none }
+}
+
+// The edge that the walker's task calls for next, or none if it can't carry on. Each step is tested
+// as it comes, because the map and the charge may not be what a plan was made for.
+pub fn Walker.next_edge(self, chart: Chart) -> EdgeId? {
+  match @task {
+    :approaching(plan) if plan.is_open(chart) and @can_take(chart, plan.next_edge()) =>
+      plan.next_edge()
+    // Being cut off, or no longer so, changes which exits it can afford, so it has to choose again.
+    :returning(doors) if doors == @doors(chart) => @step_home(chart)
+    :approaching(_) | :returning(_) | :idle | :trying(_) => none
+  }
 }
 
 // Starts the walker's next move, if it has one.

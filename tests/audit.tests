@@ -78,6 +78,7 @@ fn Audited.obey(edit self, name: Str, order: Order) -> Order {
 
   held = @check_map()
   if order is :wait { check_waiting(@model, member, held) }
+  if order is :go(_) and member.trip is none { check_heading(@model, name, held) }
   if order is :stranded { check_stranded(@model, member, held) }
   order
 }
@@ -88,7 +89,7 @@ fn check_trip(model: Model, member: Member, exit: Str) -> Trip {
   left = member.charge - door.cost()
   expect left >= 0 and door.state() is :untried | :leads_to(_)
 
-  to_home = model.costs(:toward, member.home)
+  to_home = model.reserves(member)
   if to_home[member.node] is some(from_here) {
     if door.state() is :leads_to(node) {
       expect to_home[node] is some(from_there) and from_there <= left
@@ -100,27 +101,46 @@ fn check_trip(model: Model, member: Member, exit: Str) -> Trip {
   Trip { door: id, cost: door.cost(), was_untried: door.state() is :untried }
 }
 
-// A walker only waits at home, and only if others hold all the exits in its range.
-fn check_waiting(model: Model, member: Member, held: Set<Int>) {
-  expect member.node == member.home
-  expect model.round_trips(member.home).all((id, cost) => cost > member.range or held.has(id))
+fn is_held(held: Map<Text, Int>, door: Int) -> Bool { held.any((_, id) => id == door) }
+
+// A walker that isn't making for an exit takes one of its cheapest ways home.
+fn check_heading(model: Model, name: Str, held: Map<Text, Int>) {
+  member = model.team[name]
+  trip = member.trip else panic("the walker was just sent off")
+  expect held.has(name) or model.doors[trip.door].is_on_way(model.reserves(member))
 }
 
-// A walker that knows no way home at all isn't stranded while it can reach a free exit.
-fn check_stranded(model: Model, member: Member, held: Set<Int>) {
+// A walker only waits at home, and only if others hold all the exits in its range.
+fn check_waiting(model: Model, member: Member, held: Map<Text, Int>) {
+  expect member.node == member.home
+  expect model.round_trips(member.home).all((id, cost) => cost > member.range or is_held(held, id))
+}
+
+// A walker that's cut off is only stranded at a shut door on one of its cheapest ways. Neither it
+// nor one that knows no open way home at all is stranded while it can afford a free exit.
+fn check_stranded(model: Model, member: Member, held: Map<Text, Int>) {
   expect not model.can_get_home(member)
-  if model.costs(:toward, member.home)[member.node] is not none { return }
+  is_cut_off = model.is_cut_off(member)
+  to_home = model.reserves(member)
+  if is_cut_off {
+    expect model.doors.any(door => {
+      door.node == member.node and door.state() is :blocked | :gone and door.is_on_way(to_home)
+    })
+  } else if to_home[member.node] is not none {
+    return
+  }
 
   costs = model.costs(:away, member.node)
   for id, door in model.doors {
     if door.state() is :untried and costs[door.node] is some(cost) {
-      expect cost + door.cost() > member.charge or held.has(id)
+      reserve = if is_cut_off { door.cost() + (to_home[door.node] else continue) } else { 0 }
+      expect cost + door.cost() + reserve > member.charge or is_held(held, id)
     }
   }
 }
 
-// Returns the doors that are assigned. The model doesn't say who should have which.
-fn Audited.check_map(self) -> Set<Int> {
+// Returns the door that each walker holds. The model doesn't say who should have which.
+fn Audited.check_map(self) -> Map<Text, Int> {
   map = @real.map()
   reasons = @model.reasons()
   expect map.nodes == @model.nodes and map.exits.size == @model.doors.size
@@ -155,5 +175,5 @@ fn Audited.check_map(self) -> Set<Int> {
     }
   }
 
-  Set.of(holdings.values())
+  holdings
 }

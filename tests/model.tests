@@ -94,6 +94,11 @@ pub fn Model.retry(edit self, node: Str, exit: Str) {
 
 pub type Heading = away | toward
 
+// The same map, as it would be if every blocked or left-out door were open.
+pub fn Model.opened(self) -> Model {
+  Model { ..self, doors: @doors.map(door => Door { ..door, is_blocked: false, is_seen: true }) }
+}
+
 // The cheapest known cost between one node and each of the others.
 pub fn Model.costs(self, heading: Heading, node: Int) -> List<Int?> {
   var costs: List<Int?> = List.filled(@nodes.size, none), has_changed = true
@@ -130,6 +135,21 @@ pub fn Model.round_trips(self, home: Int) -> Map<Int, Int> {
 
 pub fn Model.can_get_home(self, member: Member) -> Bool {
   @costs(:toward, member.home)[member.node] is some(cost) and cost <= member.charge
+}
+
+pub fn Model.is_cut_off(self, member: Member) -> Bool {
+  not @can_get_home(member) and @opened().can_get_home(member)
+}
+
+// What it costs to get home from each node, by the ways that this member has to keep enough for.
+pub fn Model.reserves(self, member: Member) -> List<Int?> {
+  if @is_cut_off(member) { return @opened().costs(:toward, member.home) }
+  @costs(:toward, member.home)
+}
+
+// Whether a door begins one of the cheapest ways home, given what those cost from each node.
+pub fn Door.is_on_way(self, to_home: [Int?]) -> Bool {
+  @beyond is some(node) and to_home[node] is some(rest) and to_home[@node] == @cost() + rest
 }
 
 // Why each untried door is unexplored, supposing that nobody holds it.

@@ -111,3 +111,47 @@ test "a walker that has never known a way home keeps nothing in reserve" {
   expect ada.order == :go("pit")
   expect ada.explorer.arrive("ada", "pit", exits([("loft", 7)]), back: none) == :go("loft")
 }
+
+test "a walker that's cut off tries an exit just if it could still use the shut door afterward" {
+  range = each(9, 10)
+  var ada = Ada.new(range, [("hall", 2)])
+  ada.arrive("hall", [("dock", 2)])
+  expect ada.blocked() == :stranded
+  expect ada.look([("dock", 2), ("yard", 3)]) == if range == 10 { :go("yard") } else { :stranded }
+}
+
+test "a walker counts on a shut door only if it can't afford the long way round" {
+  long_way = each(7, 8)
+  var ada = Ada.new(20, [("hall", 2)])
+  ada.arrive("hall", [("yard", 1), ("dock", 2)])
+  ada.arrive("yard", [("dock", 5), ("hall", 1)])
+  ada.arrive("dock", [("hall", 2), ("yard", 5)])
+  ada.explorer.remove_walker("ada")
+  ada.explorer.add_walker("bo", 0, "hall", exits([("yard", 1), ("dock", 2), ("lab", 1)]))
+  ada.explorer.add_walker("cy", 0, "yard", exits([("dock", long_way), ("hall", 1)]))
+
+  // She gets to the hall with 8, and doesn't see the dock. The lab would cost her 2 of that.
+  expect ada.explorer.add_walker("ada", 10, "dock", exits([("hall", 2), ("yard", 5)]))
+    == :go("hall")
+  order = ada.explorer.arrive("ada", "hall", exits([("yard", 1), ("lab", 1)]), back: none)
+  expect order == if long_way == 7 { :go("yard") } else { :go("lab") }
+}
+
+test "a walker that couldn't get home even through the shut door keeps nothing in reserve" {
+  var ada = Ada.new(10, [("hall", 2)])
+  expect ada.arrive("hall", [("dock", 2), ("loft", 7)]) == :go("dock")
+  expect ada.explorer.blocked("ada", 1) == :stranded
+  expect ada.look([("dock", 2), ("loft", 1)]) == :go("loft")
+}
+
+test "a homebound walker looks for an exit again when it's cut off" {
+  var ada = Ada.new(20, [("hall", 1)])
+  ada.arrive("hall", [("lab", 1), ("dock", 1)])
+  ada.arrive("lab", [("shed", 1), ("hall", 1)])
+  ada.arrive("shed", [("lab", 1)])
+
+  // The door home goes, and the shed turns out to have another exit.
+  ada.explorer.add_walker("bo", 0, "hall", exits([("lab", 1)]))
+  ada.explorer.add_walker("cy", 0, "shed", exits([("lab", 1), ("yard", 1)]))
+  expect ada.arrive("lab", [("shed", 1), ("hall", 1)]) == :go("shed")
+}

@@ -64,10 +64,14 @@ fn check_ending(world: World, from_homes: [Map<Int, Int>], walked_before: Set<In
 fn check_map(world: World, from_homes: [Map<Int, Int>]) {
   map = world.explorer.real.map()
   expect map.nodes == world.seen.map(node => "{node}")
-  expect map.exits.map(exit => (exit.node, exit.name, exit.cost))
-    == world.seen.keys().flat_map(node => {
-      world.exits(node).map(exit => ("{node}", exit.name, exit.cost))
-    })
+
+  // An exit that was overlooked at first is mapped late. The audit checks their order.
+  expect map.exits.map(exit => (exit.node, exit.name, exit.cost)).sorted()
+    == world.seen.keys()
+      .flat_map(node => {
+        world.exits(node).map(exit => ("{node}", exit.name, exit.cost))
+      })
+      .sorted()
 
   for exit in map.exits {
     passage = world.passages[passage_of(exit.name)]
