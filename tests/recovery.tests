@@ -32,6 +32,11 @@ fn Ada.blocked(edit self) -> ignorable Order {
   @order
 }
 
+fn Ada.recharged(edit self) -> Order {
+  @order = @explorer.recharged("ada")
+  @order
+}
+
 fn Ada.look(edit self, listed: [(Str, Cost)]) -> Order {
   @order = @explorer.look("ada", exits(listed))
   @order
@@ -154,4 +159,27 @@ test "a homebound walker looks for an exit again when it's cut off" {
   ada.explorer.add_walker("bo", 0, "hall", exits([("lab", 1)]))
   ada.explorer.add_walker("cy", 0, "shed", exits([("lab", 1), ("yard", 1)]))
   expect ada.arrive("lab", [("shed", 1), ("hall", 1)]) == :go("shed")
+}
+
+// She has paid 4 to get to the hall, which was listed at 2.
+fn ada_after_overrun() -> Ada {
+  var ada = Ada.new(12, [("hall", 2)])
+  expect ada.arrive("hall", [("dock", 2), ("lab", 3)], charge: 8) == :go("dock")
+  expect ada.mapped("dock", "hall").cost == 4 and ada.mapped("hall", "dock").cost == 4
+  ada
+}
+
+test "a move's overrun is expected on its way back too" {
+  var ada = ada_after_overrun()
+  expect ada.arrive("dock", [("hall", 2)], charge: 4) == :recharge and ada.recharged() == :wait
+  expect ada.mapped("hall", "lab").state == :unexplored(:out_of_range(14))
+}
+
+test "a way back that's been measured goes by its own cost" {
+  var ada = ada_after_overrun()
+  expect ada.arrive("dock", [("hall", 2)], charge: 6) == :recharge
+  expect ada.mapped("dock", "hall").cost == 4 and ada.mapped("hall", "dock").cost == 2
+  expect ada.recharged() == :go("hall")
+  expect ada.arrive("hall", [("dock", 2), ("lab", 3)], charge: 8) == :go("lab")
+  expect ada.mapped("hall", "dock").cost == 2
 }
