@@ -1,4 +1,4 @@
-// The rules in NOTES.md, checked from outside on generated worlds with two-way, truthful edges.
+// The rules in NOTES.md, checked from outside on generated worlds with two-way edges.
 
 import random
 import ./world { Passage, Robot, World, passage_of }
@@ -10,7 +10,7 @@ fn distances(world: World, start: Int) -> Map<Int, Int> {
     has_changed = false
     for passage in world.passages {
       for (from, to) in [(passage.a, passage.b), (passage.b, passage.a)] {
-        cost = passage.cost + (costs.get(from) else continue)
+        cost = passage.cost + passage.extra + (costs.get(from) else continue)
         if costs.get(to) is some(known) and known <= cost { continue }
         costs[to] = cost
         has_changed = true
@@ -198,6 +198,39 @@ test "whatever was shut or overlooked, everyone gets home once it's all open aga
   open_everything(edit world)
   for i in 0..world.bodies.size { world.look(i) }
   finish(world, seed)
+}
+
+// Nothing warns of what an untried passage will overrun by, so a robot can fall short by that much
+// each way. Any other move has to leave it enough.
+test "a robot that reports its charge only falls short by trying a passage" (seed: Int) {
+  set_time_limit(120s)
+  var rng = random.new(seed)
+  var world = World { ..winding_world(edit rng), gives_charge: true }
+  for edit passage in world.passages { passage.extra = rng.below(min(passage.cost, 2) + 1) }
+  from_homes = world.bodies.map(body => distances(world, body.robot.home))
+  var shortfalls = List.filled(world.bodies.size, 0)
+  var is_trying = world.bodies.map(body => body.order is :go(_))
+  for _ in 0..10_000 {
+    if world.explorer.real.is_finished() { break }
+
+    i = rng.below(world.bodies.size)
+    if is_trying[i] and world.bodies[i].order is :go(exit) {
+      shortfalls[i] = 2 * world.passages[passage_of(exit)].extra
+    } else if world.bodies[i].order is :go(_) {
+      shortfalls[i] = 0
+    }
+
+    world.take_turn(i)
+    body = world.bodies[i]
+    expect from_homes[i][body.node] <= body.charge + shortfalls[i]
+    is_trying[i] = body.order is :go(exit) and not world.walked.has(passage_of(exit))
+  }
+
+  expect world.explorer.real.is_finished()
+  for exit in world.explorer.real.map().exits {
+    passage = world.passages[passage_of(exit.name)]
+    if exit.state is :leads_to(_) { expect exit.cost == passage.cost + passage.extra }
+  }
 }
 
 test "the largest costs and ranges are exact" {

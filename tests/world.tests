@@ -5,8 +5,9 @@ import mapwalk { Cost, Exit, Order }
 import random
 import ./audit { Audited }
 
-// The exits of passage 7 are named "7a" at node a and "7b" at node b.
-pub data Passage { a: Int, b: Int, cost: Cost }
+// The exits of passage 7 are named "7a" at node a and "7b" at node b. Either way, it really
+// costs `extra` more than is listed.
+pub data Passage { a: Int, b: Int, cost: Cost, extra: Cost = 0 }
 
 pub data Robot { home: Int, range: Cost }
 
@@ -19,6 +20,7 @@ pub data World {
   bodies: List<Body> = [],
   seen: Set<Int> = Set(),
   walked: Set<Int> = Set(),
+  gives_charge: Bool = false,
 }
 
 pub fn World.of(passages: [Passage], robots: [Robot]) -> World {
@@ -109,10 +111,11 @@ fn World.walk(edit self, i: Int, exit: Str, overlooked: [Int]) -> Order {
 
   expect @bodies[i].node == from
   @bodies[i].node = to
-  @bodies[i].charge -= passage.cost
+  @bodies[i].charge -= passage.cost + passage.extra
   @seen.add(to)
   @walked.add(number)
   seen =
     @exits(to).filter(other => other.name == back or not overlooked.has(passage_of(other.name)))
-  @explorer.arrive("{i}", "{to}", seen, back)
+  charge: Cost? = if @gives_charge { @bodies[i].charge } else { none }
+  @explorer.arrive("{i}", "{to}", seen, back, charge)
 }
