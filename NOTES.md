@@ -8,7 +8,6 @@
 - **Is a blocked exit tried?** We say yes, so a map can be complete and have blocked exits, which it lists.
 - **Does `retry` mean that a door is open, or only that it might be?** We say that it's open. One that was known to lead somewhere is a route again at once, and any other is untried. If it had to be tried first, nobody could reach a door that's the only way back from where it stands. But if it's still shut, a walker that counts on it may be stranded.
 - **Should a walker try an exit that may be one-way?** It can't be told from a two-way one beforehand, so we say yes. A walker that then knows no way home keeps trying the exits it can reach, since that's its only chance.
-- **If a move costs more than was listed, does its way back too?** We say no, since it may have been uphill. So if both ends are listed too low, a walker can run out on its way back, though its `charge` gave warning. The alternative is to assume the worse cost until the way back is measured.
 - **Which move is to blame if `charge` is only given now and then?** We say the last, so one exit gets the overrun of all the moves since the previous reading, and the map shows it as dearer than it is. The alternative is to learn no cost from such a reading.
 - **Are the slow cases under Speed in README.md acceptable?** We say yes, since a call still averages about a millisecond or less, which is little beside a real move. Curing them takes routes that are repaired in place, and spare walkers that wait longer before they set out.
 
@@ -32,4 +31,5 @@
 - If a report leaves out an exit, it's `gone` if it's tried, and otherwise `missing`, which keeps the map incomplete. Once it's listed again it leads where it did, or is blocked or untried as it was, at its newly listed cost.
 - Only a list that has it brings a left-out exit back. A retry meanwhile counts, and so does the end of a move that was already under way, but it stays `gone` or `missing`.
 - If an arrival's `charge` shows that a move cost more than was listed, plans use that cost, in that direction, until it's measured again or retried. Any other `charge` leaves the exit at whatever is last listed.
+- The exit that such an arrival names as its way back is taken to cost that much too, unless it's listed higher, or has been measured itself since any retry. That lasts until the way back is measured or retried, or a later overrun replaces it. A later one that's below the way back's listed cost puts it back to that.
 - An explorer that has no nodes isn't complete, and one that has no walkers is finished.

@@ -93,7 +93,8 @@ pub fn Explorer.add_walker(
 
 // Reports that a walker took the exit that it was told to, and is now at `node`, which has these
 // exits. `back` names the one that leads back the way it came, or is none if the edge is one-way.
-// `charge` is what the walker has left, if it can tell. Otherwise the exit's cost is believed.
+// `charge` is what the walker has left, if it can tell. Otherwise the exit's cost is believed. If
+// the move cost more than was listed, the way back is taken to cost as much until it's measured.
 pub fn Explorer.arrive(
   edit self,
   name: Str,

@@ -12,7 +12,7 @@ spec fn is_true_edge(atlas: Atlas, world: World, edge: Edge) -> Bool {
   from = atlas.nodes.get(edge.from) else return false
   passage = world.passage(from.name, edge.name) else return false
   edge.listed == passage.cost
-    and edge.measured <= passage.cost
+    and edge.learned <= passage.cost
     and not edge.is_left_out
     and (edge.end is :untried or (edge.end is :leads_to(to) and is_named(atlas, to, passage.to)))
 }

@@ -46,13 +46,15 @@ pub fn End.reopened(self) -> End {
   if beyond is some(node) { :leads_to(node) } else { :untried }
 }
 
-// All that's known of one exit. A two-way passage is two edges. `measured` is what the last
-// measured move spent, if that was more than was listed, and otherwise 0.
+// All that's known of one exit. A two-way passage is two edges.
 pub data Edge {
   from: NodeId,
   name: Text,
   listed: Cost,
-  measured: Cost = 0,
+  // What a move spent that overran its listed cost, or else 0. That's its own last measured move if
+  // it `is_measured`, and otherwise the last overrun that named it as the way back.
+  learned: Cost = 0,
+  is_measured: Bool = false,
   end: End,
   // The latest list of its node's exits doesn't have it. A sensor may just have overlooked it, so
   // the rest is kept, but nobody may take it.
@@ -72,9 +74,9 @@ pub fn Edge.beyond(self, doors: Doors) -> NodeId? {
 
 pub fn Edge.is_shut_way(self) -> Bool { @end.node() is not none and not @is_open() }
 
-// Plans go by the worse of what was listed and what the last measured move spent. Otherwise a
-// walker could set out for the same exit, fall short and turn back, forever.
-pub fn Edge.cost(self) -> Cost { max(@listed, @measured) }
+// Plans go by the worse of what was listed and what was learned. Otherwise a walker could set out
+// for the same exit, fall short and turn back, forever.
+pub fn Edge.cost(self) -> Cost { max(@listed, @learned) }
 
 pub data Node { name: Text, exits: Map<Text, EdgeId> = Map(), entrances: List<EdgeId> = [] }
 
@@ -241,13 +243,20 @@ pub fn Atlas.record_move(
   node = @record(name, exits, edit news)
 
   // A move that bears the listed cost out mustn't outweigh a lower one that's listed later.
-  if spent is some(cost) {
-    @set_measured(id, if cost > @edges[id].listed { cost } else { 0 }, edit news)
+  overrun: Cost? = if spent is some(cost) and cost > @edges[id].listed { cost } else { none }
+  if spent is not none {
+    @set_learned(id, overrun else 0, is_measured: true, edit news)
   }
 
   @set_end(id, :leads_to(node), edit news)
   if back is some(exit) {
     reverse = @nodes[node].exits.get(exit) else panic("the way back is one of the exits")
+
+    // Until the way back is measured, it's taken to be as dear.
+    if overrun is some(cost) and not @edges[reverse].is_measured {
+      learned = if @edges[reverse].listed > cost { 0 } else { cost }
+      @set_learned(reverse, learned, is_measured: false, edit news)
+    }
 
     // A door that someone couldn't open from this side stays shut, though it opens from the other.
     end = End.leads_to(@edges[id].from)
@@ -298,7 +307,7 @@ fn Atlas.record_exit(edit self, node: NodeId, exit: Exit, edit news: News) {
 
   if @nodes[node].exits.get(exit.name) is some(id) {
     @set_left_out(id, false, edit news)
-    @set_costs(id, exit.cost, @edges[id].measured, edit news)
+    @set_costs(id, exit.cost, @edges[id].learned, edit news)
   } else {
     id = @edges.size
     @edges.push(Edge { from: node, name: exit.name, listed: exit.cost, end: :untried })
@@ -307,17 +316,18 @@ fn Atlas.record_exit(edit self, node: NodeId, exit: Exit, edit news: News) {
   }
 }
 
-pub fn Atlas.set_measured(edit self, id: EdgeId, spent: Cost, edit news: News) {
-  claim @changes_only(old self, id, Edge { ..(old @edges)[id], measured: spent })
+pub fn Atlas.set_learned(edit self, id: EdgeId, learned: Cost, is_measured: Bool, edit news: News) {
+  claim @changes_only(old self, id, Edge { ..(old @edges)[id], learned, is_measured })
   claim news.adds_to(old news) and news.describes(old @edges, @edges)
 
-  @set_costs(id, @edges[id].listed, spent, edit news)
+  @edges[id].is_measured = is_measured
+  @set_costs(id, @edges[id].listed, learned, edit news)
 }
 
-fn Atlas.set_costs(edit self, id: EdgeId, listed: Cost, measured: Cost, edit news: News) {
+fn Atlas.set_costs(edit self, id: EdgeId, listed: Cost, learned: Cost, edit news: News) {
   edit edge = @edges[id]
   before = edge.cost()
-  (edge.listed, edge.measured) = (listed, measured)
+  (edge.listed, edge.learned) = (listed, learned)
   if edge.end.node() is not none {
     if edge.cost() > before { news.has_setback = true }
     if edge.cost() < before { news.shortcuts.push(id) }

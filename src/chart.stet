@@ -127,7 +127,7 @@ pub fn Chart.retry(edit self, id: EdgeId) {
 
   var news = News {}
   @atlas.set_end(id, @atlas.edges[id].end.reopened(), edit news)
-  @atlas.set_measured(id, 0, edit news)
+  @atlas.set_learned(id, 0, is_measured: false, edit news)
   update_homes(edit @homes, @atlas, news)
 }
 

@@ -40,17 +40,20 @@ pub spec fn Edge.listing_follows(self, was: Edge?, node: NodeId, exits: [Exit]) 
 // No list of exits changes where one leads, or whether it's blocked or tried.
 pub spec fn Edge.end_follows(self, was: Edge?) -> Bool { @end == (was?.end else :untried) }
 
+pub spec fn Edge.learning_follows(self, was: Edge?) -> Bool {
+  @learned == (was?.learned else 0) and @is_measured == (was?.is_measured else false)
+}
+
 // Nothing has changed that a report of this node doesn't account for.
 pub spec fn Atlas.follows_report(self, before: Atlas, node: NodeId, exits: [Exit]) -> Bool {
   @adds_only(before, node) and before.edges.size <= @edges.size and every id, edge in @edges {
     was = before.edges.get(id)
-    edge.listing_follows(was, node, exits)
-      and edge.end_follows(was)
-      and edge.measured == (was?.measured else 0)
+    edge.listing_follows(was, node, exits) and edge.end_follows(was) and edge.learning_follows(was)
   }
 }
 
-// The same, but the edge that was taken now leads to the node, and the way back leads back.
+// The same, but the edge that was taken now leads to the node, and the way back leads back. If the
+// move overran, a way back that hasn't been measured costs as much, unless it's listed higher.
 pub spec fn Atlas.follows_move(
   self,
   before: Atlas,
@@ -60,25 +63,29 @@ pub spec fn Atlas.follows_move(
   back: Str?,
   spent: Int?,
 ) -> Bool {
-  origin = @edges.get(taken)?.from else return false
+  out = @edges.get(taken) else return false
   @adds_only(before, node) and before.edges.size <= @edges.size and every id, edge in @edges {
     was = before.edges.get(id)
-    measured = if id == taken and spent is some(cost) {
-      if cost > edge.listed { cost } else { 0 }
+    is_back = edge.from == node and back == edge.name
+    was_measured = was?.is_measured else false
+    has_right_cost = if id == taken and spent is some(cost) {
+      edge.is_measured and edge.learned == if cost > edge.listed { cost } else { 0 }
+    } else if is_back and not was_measured and spent is some(cost) and cost > out.listed {
+      not edge.is_measured and edge.learned == if edge.listed > cost { 0 } else { cost }
     } else {
-      was?.measured else 0
+      edge.learning_follows(was)
     }
 
-    has_right_end = if edge.from == node and back == edge.name {
+    has_right_end = if is_back {
       is_shut = id != taken and was is some(known) and known.end is :blocked(_)
-      edge.end == if is_shut { :blocked(origin) } else { :leads_to(origin) }
+      edge.end == if is_shut { :blocked(out.from) } else { :leads_to(out.from) }
     } else if id == taken {
       edge.end == :leads_to(node)
     } else {
       edge.end_follows(was)
     }
 
-    edge.listing_follows(was, node, exits) and has_right_end and edge.measured == measured
+    edge.listing_follows(was, node, exits) and has_right_end and has_right_cost
   }
 }
 
@@ -104,5 +111,5 @@ pub spec fn Edge.retried(self) -> Edge {
     else => @end
   }
 
-  Edge { ..self, measured: 0, end }
+  Edge { ..self, learned: 0, is_measured: false, end }
 }

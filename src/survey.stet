@@ -8,7 +8,7 @@ import ./walker { Walker }
 // The nodes and the exits are in the order that they were discovered.
 pub data Survey { nodes: List<Text>, exits: List<MappedExit> }
 
-// The cost is the last that was listed, unless the last measured move showed that to be too low.
+// The cost is the last that was listed, unless a walker's charge showed that to be too low.
 pub data MappedExit { node: Text, name: Text, cost: Cost, state: ExitState }
 
 // An exit is gone if it was tried, and the latest report of its node left it out.

@@ -10,7 +10,10 @@ pub data Door {
   node: Int,
   name: Text,
   listed: Int,
-  measured: Int = 0,
+  // What its own last measured move spent, or 0 if that was no more than was listed.
+  measured: Int? = none,
+  // What the last overrun that named it as the way back spent, or 0 if it was listed higher.
+  assumed: Int = 0,
   // Where it was last reported to lead.
   beyond: Int? = none,
   is_blocked: Bool = false,
@@ -26,7 +29,7 @@ pub fn Door.state(self) -> State {
   if @beyond is some(node) { :leads_to(node) } else { :untried }
 }
 
-pub fn Door.cost(self) -> Int { max(@listed, @measured) }
+pub fn Door.cost(self) -> Int { max(@listed, @measured else @assumed) }
 
 pub data Trip { door: Int, cost: Int, was_untried: Bool }
 pub data Member { home: Int, range: Int, node: Int, charge: Int, trip: Trip? = none }
@@ -66,12 +69,18 @@ pub fn Model.arrive(edit self, name: Str, place: Str, exits: [Exit], back: Text?
   node = @see(place, exits)
   @doors[trip.door].is_blocked = false
   @doors[trip.door].beyond = node
-  if charge is some(left) {
-    spent = was.charge - left
-    @doors[trip.door].measured = if spent <= @doors[trip.door].listed { 0 } else { spent }
+  spent = was.charge - (charge else was.charge)
+  is_overrun = spent > @doors[trip.door].listed
+  if charge is not none {
+    @doors[trip.door].measured = if is_overrun { spent } else { 0 }
   }
 
-  if back is some(exit) and @door(node, exit) is some(id) { @doors[id].beyond = was.node }
+  if back is some(exit) and @door(node, exit) is some(id) {
+    @doors[id].beyond = was.node
+    if is_overrun {
+      @doors[id].assumed = if @doors[id].listed > spent { 0 } else { spent }
+    }
+  }
 
   @team[name] = Member { ..was, node, charge: charge else (was.charge - trip.cost), trip: none }
 }
@@ -87,7 +96,7 @@ pub fn Model.blocked(edit self, name: Str, charge: Int?) {
 pub fn Model.retry(edit self, node: Str, exit: Str) {
   for edit door in @doors {
     if @nodes[door.node] != node or door.name != exit { continue }
-    door.measured = 0
+    (door.measured, door.assumed) = (none, 0)
     door.is_blocked = false
   }
 }

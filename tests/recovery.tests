@@ -183,3 +183,43 @@ test "a way back that's been measured goes by its own cost" {
   expect ada.arrive("hall", [("dock", 2), ("lab", 3)], charge: 8) == :go("lab")
   expect ada.mapped("hall", "dock").cost == 2
 }
+
+test "an overrun lasts on the way back until that's retried, and counts again after a retry" {
+  var ada = ada_after_overrun()
+  ada.explorer.retry("dock", "hall")
+  expect ada.mapped("dock", "hall").cost == 2 and ada.mapped("hall", "dock").cost == 4
+  ada.explorer.retry("hall", "dock")
+  expect ada.mapped("hall", "dock").cost == 2
+
+  ada.arrive("dock", [("hall", 2)], charge: 6)
+  ada.explorer.retry("hall", "dock")
+  expect ada.recharged() == :go("hall")
+  ada.arrive("hall", [("dock", 2), ("lab", 3)], charge: 7)
+  expect ada.mapped("hall", "dock").cost == 5
+}
+
+test "only a later overrun replaces the one that a way back was taken to share" {
+  var ada = Ada.new(20, [("hall", 2)])
+  ada.arrive("hall", [("dock", 2), ("lab", 4)], charge: 12)
+  ada.arrive("dock", [("hall", 2)])
+  ada.explorer.retry("dock", "hall")
+  expect ada.recharged() == :go("hall")
+  (spent, listed, cost) = each((2, 2, 8), (3, 2, 3), (9, 2, 9), (3, 5, 5))
+  ada.arrive("hall", [("dock", listed), ("lab", 4)], charge: 20 - spent)
+  expect ada.mapped("hall", "dock").cost == cost
+}
+
+test "a way back that's listed higher than an overrun isn't held to it" {
+  var ada = Ada.new(6, [("hall", 2)])
+  listed = each(4, 5)
+  expect ada.arrive("hall", [("dock", listed)], charge: 2) == :stranded
+  expect ada.mapped("hall", "dock").cost == listed
+  expect ada.look([("dock", 1)]) == if listed == 5 { :go("dock") } else { :stranded }
+}
+
+test "a charge that's only given now and then blames the last move" {
+  var ada = Ada.new(99, [("hall", 10)])
+  ada.arrive("hall", [("dock", 10), ("lab", 10)])
+  ada.arrive("lab", [("hall", 10)], charge: 99 - 11 - 11)
+  expect ada.explorer.real.map().exits.map(exit => exit.cost) == [10, 10, 12, 12]
+}
