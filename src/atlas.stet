@@ -249,6 +249,7 @@ pub fn Atlas.record_move(
   }
 
   @set_end(id, :leads_to(node), edit news)
+  prove news.describes(old @edges, @edges)
   if back is some(exit) {
     reverse = @nodes[node].exits.get(exit) else panic("the way back is one of the exits")
 
@@ -257,6 +258,8 @@ pub fn Atlas.record_move(
       learned = if @edges[reverse].listed > cost { 0 } else { cost }
       @set_learned(reverse, learned, is_measured: false, edit news)
     }
+
+    prove news.describes(old @edges, @edges)
 
     // A door that someone couldn't open from this side stays shut, though it opens from the other.
     end = End.leads_to(@edges[id].from)

@@ -30,8 +30,29 @@ spec fn Home.is_cheapest(self, edges: [Edge]) -> Bool {
     and if @if_opened is some(ways) { ways.is_cheapest(edges) }
 }
 
+spec fn Home.is_cheapest_but_for(self, edges: [Edge], shortcuts: [EdgeId]) -> Bool {
+  @inward.is_cheapest_but_for(edges, shortcuts)
+    and @outward.is_cheapest_but_for(edges, shortcuts)
+    and if @if_opened is some(ways) { ways.is_cheapest_but_for(edges, shortcuts) }
+}
+
 spec fn Home.has_all_ways(self, atlas: Atlas) -> Bool {
   @if_opened is not none or not atlas.has_had_shut_way
+}
+
+fn Home.update(edit self, atlas: Atlas, news: News) {
+  spec node = old @inward.home
+
+  proved require @is_for(@inward.home)
+  proved require news.has_setback
+    or (@is_sound(atlas.edges) and @is_cheapest_but_for(atlas.edges, news.shortcuts))
+  claim @is_for(node) and @is_sound(atlas.edges) and @is_cheapest(atlas.edges)
+  claim @has_all_ways(atlas)
+
+  @inward.update(atlas, news)
+  @outward.update(atlas, news)
+  if edit @if_opened is some(ways) { ways.update(atlas, news) }
+  @add_ways_if_opened(atlas)
 }
 
 fn Home.add_ways_if_opened(edit self, atlas: Atlas) {
@@ -136,22 +157,14 @@ fn update_homes(edit homes: Map<NodeId, Home>, atlas: Atlas, news: News) {
     home.is_for(node) and (news.has_setback or home.is_sound(atlas.edges))
   }
 
-  proved require news.has_setback or every _, home in homes {
-    home.inward.is_cheapest_but_for(atlas.edges, news.shortcuts)
-      and home.outward.is_cheapest_but_for(atlas.edges, news.shortcuts)
-      and if home.if_opened is some(ways) { ways.is_cheapest_but_for(atlas.edges, news.shortcuts) }
-  }
+  proved require news.has_setback
+    or every _, home in homes { home.is_cheapest_but_for(atlas.edges, news.shortcuts) }
 
   claim every node, home in homes { home.is_for(node) and home.is_sound(atlas.edges) }
   claim every _, home in homes { home.is_cheapest(atlas.edges) and home.has_all_ways(atlas) }
   claim every node: NodeId { homes.has(node) == (old homes).has(node) }
 
-  for _, edit home in homes {
-    home.inward.update(atlas, news)
-    home.outward.update(atlas, news)
-    if edit home.if_opened is some(ways) { ways.update(atlas, news) }
-    home.add_ways_if_opened(atlas)
-  }
+  for _, edit home in homes { home.update(atlas, news) }
 }
 
 pub fn Chart.way_home(self, home: NodeId, node: NodeId, doors: Doors = :open) -> Way? {

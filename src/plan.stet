@@ -62,10 +62,16 @@ pub fn find_plan(chart: Chart, start: Start, rivals: Rivals) -> Plan? {
 type Reached { distance: Int, edge: EdgeId? }
 type Queued { distance: Total, node: NodeId }
 
-// The node is the start, or was reached by a known edge that the starting charge allows.
+// The node is the start, or was reached by a known edge, which the walker can take if it's the
+// first.
 spec fn Reached.is_usable(self, chart: Chart, start: Start, node: NodeId) -> Bool {
   id = @edge else return node == start.node
-  chart.can_afford(start.home, id, start.charge) and chart.atlas.edges[id].end is :leads_to(_)
+  start.may_use(chart, id)
+}
+
+spec fn Start.may_use(self, chart: Chart, id: EdgeId) -> Bool {
+  edge = chart.atlas.edges.get(id) else return false
+  edge.end is :leads_to(_) and (edge.from != @node or @can_take(chart, id))
 }
 
 // Ties go to the node that was discovered last, which keeps a walker in the area it was exploring.
@@ -80,6 +86,7 @@ fn search(chart: Chart, start: Start, rivals: Rivals) -> Plan? {
   var queue = Heap.of([Queued { distance: 0, node: start.node }], is_nearer)
   while queue.pop(is_nearer) is some(next) {
     invariant every node, how in reached { how.is_usable(chart, start, node) }
+    invariant reached.get(start.node)?.distance == 0
 
     if next.distance > reached[next.node].distance { continue }
 
@@ -88,6 +95,7 @@ fn search(chart: Chart, start: Start, rivals: Rivals) -> Plan? {
 
     for _, id in chart.atlas.nodes[next.node].exits {
       invariant every node, how in reached { how.is_usable(chart, start, node) }
+      invariant reached.get(start.node)?.distance == 0
 
       if not chart.allows(start.home, id, start.charge - next.distance) { continue }
 
@@ -174,9 +182,7 @@ fn route_to(chart: Chart, start: Start, goal: NodeId, reached: fn(NodeId) -> Rea
   while reached(node).edge is some(edge) {
     invariant start.may_pass(chart, node)
     invariant if route.last() is some(leg) {
-      chart.can_afford(start.home, leg.edge, start.charge)
-        and chart.atlas.edges[leg.edge].from == node
-        and chart.atlas.edges[leg.edge].end is :leads_to(_)
+      start.may_use(chart, leg.edge) and chart.atlas.edges[leg.edge].from == node
     } else {
       node == goal
     }
