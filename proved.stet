@@ -1,13 +1,16 @@
 // Proves SPEC.md's three rules for whole runs on two-way edges with truthful costs, in terms of
 // what really happens to the walkers. Callers don't import this file.
 //
-// A Run is any such world, with walkers that obey a real Explorer and tell it the truth. Its claims
-// hold after any sequence of its methods, so they cover runs of any length, in any order of turns.
+// A Run is any such world, with walkers that obey a real Explorer and tell it the truth, though
+// they may find a door shut or overlook an exit. Its claims hold after any sequence of its methods,
+// so they cover runs of any length, in any order of turns.
 
 part proofs/in_step
 
 import ./mapwalk { Cost, Exit, Explorer, Order, is_valid_report }
-import ./src/atlas { Atlas, Edge, EdgeId, NodeId, has_only_improved, is_route }
+import ./src/atlas {
+  Atlas, Doors, Edge, EdgeId, NodeId, has_only_improved, is_all_open, is_route, same_route,
+}
 import ./src/chart { Chart, route_is_found, way_is_real }
 import ./src/walker { Walker }
 
@@ -28,11 +31,15 @@ pub fn World.is_two_way(self) -> Bool {
   }
 }
 
-// These are all of the node's exits, in any order, at their true costs.
-pub fn World.has_just(self, node: Str, exits: [Exit]) -> Bool {
+// These are some of the node's exits, in any order, at their true costs.
+pub fn World.has_each(self, node: Str, exits: [Exit]) -> Bool {
   real = @nodes.get(node) else return false
   exits.all(exit => real.get(exit.name)?.cost == exit.cost)
-    and real.all((name, _) => exits.any(exit => exit.name == name))
+}
+
+// They're all of them.
+pub fn World.has_just(self, node: Str, exits: [Exit]) -> Bool {
+  @has_each(node, exits) and @nodes[node].all((name, _) => exits.any(exit => exit.name == name))
 }
 
 pub spec data Walk { exits: List<Text> }
@@ -54,15 +61,21 @@ pub type Run {
   // The nodes that a walker has stood at, and the exits that one has left or come in by.
   seen: Set<Text> = Set(),
   walked: Set<(Text, Text)> = Set(),
+  // Whether a walker has ever found a door shut, or overlooked an exit.
+  has_had_mishap: Bool = false,
 }
-  // No walker runs out of charge, or is told that it's stranded.
-  claim every _, body in @bodies { body.charge >= 0 and body.order is not :stranded }
+  // No walker runs out of charge, and it takes a mishap for one to be told that it's stranded.
+  claim every _, body in @bodies {
+    body.charge >= 0 and (@has_had_mishap or body.order is not :stranded)
+  }
   claim @world.is_two_way() and is_true_map(@explorer.chart.atlas, @world)
   claim is_in_step(@explorer, @bodies)
-  claim has_all_exits(@explorer.chart.atlas, @world, @seen)
+  claim @has_had_mishap
+    or (is_clear(@explorer.chart.atlas) and has_all_exits(@explorer.chart.atlas, @world, @seen))
   claim has_tried_only(@explorer.chart.atlas, @walked)
 
-// At every point in a run, each walker can really get home on what it has left.
+// At every point in a run, each walker can really get home on what it has left, once doors are
+// open.
 pub proof fn can_return(run: Run, name: Str) {
   require run.bodies.has(name)
 
@@ -73,8 +86,8 @@ pub proof fn can_return(run: Run, name: Str) {
 
   chart = run.explorer.chart
   walker = run.explorer.team.walkers[name]
-  route = chart.route_home(walker.home, walker.node, :open)
-  way_is_real(chart, walker.home, walker.node, walker.charge, :open)
+  route = chart.route_home(walker.home, walker.node, :open_or_shut)
+  way_is_real(chart, walker.home, walker.node, walker.charge, :open_or_shut)
   route_is_real(chart.atlas, run.world, route, walker.node, walker.home, walker.charge)
 }
 
@@ -85,16 +98,24 @@ pub proof fn never_share(run: Run, a: Str, b: Str, exit: Text) {
   claim run.walked.has((run.bodies[a].node, exit))
 }
 
-// It's only called complete once each real exit of each node that was seen has been walked.
+// Without mishaps, it's only called complete once each real exit of each node that was seen has
+// been walked.
 pub proof fn misses_nothing(run: Run, node: Text, exit: Text) {
-  require run.seen.has(node), run.world.passage(node, exit) is not none
+  require not run.has_had_mishap, run.seen.has(node), run.world.passage(node, exit) is not none
   claim if run.explorer.is_complete() { run.walked.has((node, exit)) }
 }
 
 pub fn Run.is_finished(self) -> Bool {
-  // It's only called finished once every walker is really home and charged.
-  claim if result {
+  // Unless something is still shut, it's only called finished once every walker is really home and
+  // charged.
+  claim if result and (not @has_had_mishap or is_all_open(@explorer.chart.atlas.edges)) {
     every _, body in @bodies { body.node == body.home and body.charge == body.range }
+  }
+
+  prove every _, walker in @explorer.team.walkers {
+    walker.can_get_home(@explorer.chart) or not is_all_open(@explorer.chart.atlas.edges)
+  } by {
+    compare_ways(@explorer.chart, walker.home, walker.node, walker.charge)
   }
 
   @explorer.is_finished()
@@ -107,7 +128,7 @@ pub fn Run.new(take world: World) -> Run {
 }
 
 pub fn Run.join(edit self, name: Str, range: Cost, home: Str, exits: [Exit]) {
-  require @world.has_just(home, exits)
+  require @world.has_each(home, exits)
   claim succeeds == (not (old @bodies).has(name) and is_valid_report(exits, none))
 
   spec before = @explorer
@@ -117,17 +138,22 @@ pub fn Run.join(edit self, name: Str, range: Cost, home: Str, exits: [Exit]) {
     node = @explorer.team.walkers[name].node
     true_report(was, now, @world, node, exits)
     keeps_exits(was, now, @world, @seen, node, exits)
-    route_is_found(@explorer.chart, node, node, range, :open, [])
+    route_is_found(@explorer.chart, node, node, range, :open_or_shut, [])
+    sets_out_safely(@explorer, @world, name)
     others_stay_in_step(before, @explorer, @bodies, name)
   }
 
+  if not @world.has_just(home, exits) { @has_had_mishap = true }
   @seen.add(home)
   @bodies[name] = Body { home, range, node: home, charge: range, order }
 }
 
-// The walker takes the exit that it was told to, and reports. It may or may not give its charge.
+// The walker takes the exit that it was told to, and reports. It may or may not give its charge,
+// and may overlook any exit but the one that it came in by.
 pub fn Run.walk(edit self, name: Str, exits: [Exit], gives_charge: Bool) {
-  require @ahead_of(name) is some(ahead) and @world.has_just(ahead.to, exits)
+  require @ahead_of(name) is some(ahead)
+    and @world.has_each(ahead.to, exits)
+    and exits.any(exit => exit.name == ahead.back)
   claim succeeds == is_valid_report(exits, none)
 
   passage = @ahead_of(name) else never
@@ -143,14 +169,58 @@ pub fn Run.walk(edit self, name: Str, exits: [Exit], gives_charge: Bool) {
     true_move(was, now, @world, move.edge, node, exits, passage, spent)
     keeps_exits(was, now, @world, @seen, node, exits)
     arrives_in_reach(before.chart, @explorer.chart, before.team.walkers[name], node)
+    sets_out_safely(@explorer, @world, name)
     others_stay_in_step(before, @explorer, @bodies, name)
   }
 
+  if not @world.has_just(passage.to, exits) { @has_had_mishap = true }
   :go(exit) = @bodies[name].order else never
   @walked.add((@bodies[name].node, exit))
   @walked.add((passage.to, passage.back))
   @seen.add(passage.to)
   @bodies[name] = Body { ..@bodies[name], node: passage.to, charge, order }
+}
+
+// The walker finds the door shut, which costs it nothing.
+pub fn Run.jam(edit self, name: Str, gives_charge: Bool) {
+  require @ahead_of(name) is not none
+  claim succeeds
+
+  reported: Cost? = if gives_charge { @bodies[name].charge } else { none }
+
+  spec before = @explorer
+  order = @explorer.blocked(name, reported)
+  proof {
+    walker = before.team.walkers[name]
+    prove is_true_map(@explorer.chart.atlas, @world)
+    prove has_only_grown(before.chart.atlas, @explorer.chart.atlas)
+    stays_in_reach(before.chart, @explorer.chart, walker.home, walker.node, walker.charge)
+    sets_out_safely(@explorer, @world, name)
+    others_stay_in_step(before, @explorer, @bodies, name)
+  }
+
+  @has_had_mishap = true
+  @bodies[name].order = order
+}
+
+pub fn Run.look(edit self, name: Str, exits: [Exit]) {
+  require @bodies.get(name) is some(body) and @world.has_each(body.node, exits)
+  claim succeeds == ((old @bodies)[name].order is not :go(_) and is_valid_report(exits, none))
+
+  spec before = @explorer
+  order = @explorer.look(name, exits)
+  proof {
+    (was, now) = (before.chart.atlas, @explorer.chart.atlas)
+    walker = before.team.walkers[name]
+    true_report(was, now, @world, walker.node, exits)
+    keeps_exits(was, now, @world, @seen, walker.node, exits)
+    stays_in_reach(before.chart, @explorer.chart, walker.home, walker.node, walker.charge)
+    sets_out_safely(@explorer, @world, name)
+    others_stay_in_step(before, @explorer, @bodies, name)
+  }
+
+  if not @world.has_just(@bodies[name].node, exits) { @has_had_mishap = true }
+  @bodies[name].order = order
 }
 
 // The passage that a walker has been told to take.
@@ -171,13 +241,20 @@ pub fn Run.recharge(edit self, name: Str) {
 
   spec before = @explorer
   order = @explorer.recharged(name)
+  proof sets_out_safely(@explorer, @world, name)
   proof others_stay_in_step(before, @explorer, @bodies, name)
   @bodies[name] = Body { ..@bodies[name], charge: @bodies[name].range, order }
 }
 
 pub fn Run.ask(edit self, name: Str) {
+  // Once everything that was shut is open again, no walker stays stranded.
+  claim if succeeds and is_all_open(@explorer.chart.atlas.edges) {
+    @bodies[name].order is not :stranded
+  }
+
   spec before = @explorer
   order = @explorer.next(name)
+  proof sets_out_safely(@explorer, @world, name)
   proof others_stay_in_step(before, @explorer, @bodies, name)
   @bodies[name].order = order
 }

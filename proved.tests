@@ -36,6 +36,7 @@ test "a run that meets the proof's conditions maps its whole world" {
     }
   }
 
+  expect not run.has_had_mishap
   run.retry("dock", "hall")
   run.leave("bo")
   expect run.explorer.is_complete() and run.explorer.map().nodes.size == 4
@@ -43,7 +44,20 @@ test "a run that meets the proof's conditions maps its whole world" {
     == [Body { home: "dock", range: 12, node: "dock", charge: 12, order: :wait }]
 }
 
-test "the proof doesn't cover a dearer way back, or a report that leaves an exit out" {
+test "a run with a shut door and an overlooked exit meets them too" {
+  world = house()
+  var run = Run.new(world)
+  run.join("ada", 4, "dock", world.exits("dock"))
+  run.walk("ada", world.exits("hall")[..1], false)
+  run.jam("ada", each(true, false))
+  run.look("ada", [])
+  run.retry("hall", "dock")
+  expect run.bodies["ada"].order == :stranded and run.is_finished()
+  run.look("ada", world.exits("hall")[..1])
+  expect run.bodies["ada"].order == :go("dock")
+}
+
+test "the proof doesn't cover a dearer way back, and counts an exit that's left out as a mishap" {
   var world = house()
   expect not world.has_just("dock", world.exits("dock")[1..])
   world.nodes["roof"]["hall"].cost = 5

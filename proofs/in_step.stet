@@ -1,9 +1,9 @@
-// Why a Run keeps its claims: the map stays true, so no way home ever gets worse, and each walker's
-// record stays in step with its body.
+// Why a Run keeps its claims: the map stays true, so no way home ever gets worse if shut exits
+// count, and each walker's record stays in step with its body.
 
 part of proved
 
-// Each edge is a real passage at its true cost, and is untried or leads where that really does.
+// Each edge is a real passage at its true cost, and any place that it's known to lead is true.
 spec fn is_true_map(atlas: Atlas, world: World) -> Bool {
   every edge in atlas.edges { is_true_edge(atlas, world, edge) }
 }
@@ -13,12 +13,15 @@ spec fn is_true_edge(atlas: Atlas, world: World, edge: Edge) -> Bool {
   passage = world.passage(from.name, edge.name) else return false
   edge.listed == passage.cost
     and edge.learned <= passage.cost
-    and not edge.is_left_out
-    and (edge.end is :untried or (edge.end is :leads_to(to) and is_named(atlas, to, passage.to)))
+    and if edge.beyond(:open_or_shut) is some(to) { is_named(atlas, to, passage.to) }
 }
 
 spec fn is_named(atlas: Atlas, node: NodeId, name: Str) -> Bool {
   node < atlas.nodes.size and atlas.nodes[node].name == name
+}
+
+spec fn is_clear(atlas: Atlas) -> Bool {
+  every edge in atlas.edges { edge.is_open() }
 }
 
 spec fn has_all_exits(atlas: Atlas, world: World, seen: Set<Text>) -> Bool {
@@ -33,7 +36,7 @@ spec fn has_exits_of(atlas: Atlas, world: World, node: Str) -> Bool {
 
 spec fn has_tried_only(atlas: Atlas, walked: Set<(Text, Text)>) -> Bool {
   every edge in atlas.edges {
-    edge.end is :untried or walked.has((atlas.nodes[edge.from].name, edge.name))
+    edge.beyond(:open_or_shut) is none or walked.has((atlas.nodes[edge.from].name, edge.name))
   }
 }
 
@@ -52,14 +55,15 @@ spec fn tracks(chart: Chart, walker: Walker, body: Body) -> Bool {
     and is_named(chart.atlas, walker.node, body.node)
     and walker.range == body.range
     and walker.charge == body.charge
-    and chart.can_get_home(walker.home, walker.node, walker.charge, :open)
+    and chart.can_get_home(walker.home, walker.node, walker.charge, :open_or_shut)
     and if walker.move is some(move) {
       can_finish_move(chart, walker)
-        and (chart.atlas.edges[move.edge].end is :leads_to(_) or walker.task == :trying(move.edge))
+        and (chart.atlas.edges[move.edge].beyond(:open_or_shut) is not none
+          or walker.task == :trying(move.edge))
         and body.order is :go(exit)
         and exit == chart.atlas.edges[move.edge].name
     } else {
-      body.order is :recharge | :wait
+      body.order is not :go(_)
     }
 }
 
@@ -70,13 +74,14 @@ spec fn can_finish_move(chart: Chart, walker: Walker) -> Bool {
   edge = chart.atlas.edges.get(move.edge) else return false
   left = walker.charge - move.cost
   move.cost == edge.listed
-    and (chart.can_get_home(walker.home, walker.node, left - move.cost, :open)
-      or (edge.end is :leads_to(to) and chart.can_get_home(walker.home, to, left, :open)))
+    and (chart.can_get_home(walker.home, walker.node, left - move.cost, :open_or_shut)
+      or (edge.beyond(:open_or_shut) is some(to)
+        and chart.can_get_home(walker.home, to, left, :open_or_shut)))
 }
 
 // No known edge is worse, and each edge is the same exit at the same listed cost.
 spec fn has_only_grown(before: Atlas, after: Atlas) -> Bool {
-  has_only_improved(before.edges, after.edges, :open)
+  has_only_improved(before.edges, after.edges, :open_or_shut)
     and every id, node in before.nodes { is_named(after, id, node.name) }
     and every id, edge in before.edges {
       now = after.edges[id]
@@ -86,8 +91,9 @@ spec fn has_only_grown(before: Atlas, after: Atlas) -> Bool {
 
 proof fn true_report(before: Atlas, after: Atlas, world: World, node: NodeId, exits: [Exit]) {
   require is_true_map(before, world), after.follows_report(before, node, exits)
-  require world.has_just(after.nodes[node].name, exits)
+  require world.has_each(after.nodes[node].name, exits)
   claim is_true_map(after, world) and has_only_grown(before, after)
+  claim if world.has_just(after.nodes[node].name, exits) and is_clear(before) { is_clear(after) }
 }
 
 proof fn true_move(
@@ -100,7 +106,8 @@ proof fn true_move(
   passage: Passage,
   spent: Int?,
 ) {
-  require world.is_two_way(), world.has_just(passage.to, exits), is_true_map(before, world)
+  require world.is_two_way(), world.has_each(passage.to, exits), is_true_map(before, world)
+  require any exit in exits { exit.name == passage.back }
   require taken < before.edges.size
 
   spec out = before.edges[taken]
@@ -111,7 +118,8 @@ proof fn true_move(
   require after.follows_move(before, taken, node, exits, passage.back, spent)
 
   claim is_true_map(after, world) and has_only_grown(before, after)
-  claim after.edges[taken].end == :leads_to(node)
+  claim if world.has_just(passage.to, exits) and is_clear(before) { is_clear(after) }
+  claim after.edges[taken].beyond(:open_or_shut) == node
   claim any back in after.edges { is_step(back, node, out.from, passage.cost) }
 
   prove after.has_exit(node, passage.back)
@@ -127,32 +135,96 @@ proof fn keeps_exits(
   node: NodeId,
   exits: [Exit],
 ) {
-  require has_only_grown(before, after), has_all_exits(before, world, seen)
-  require node < after.nodes.size,
-    world.has_just(after.nodes[node].name, exits),
-    after.lists(node, exits)
-  claim has_all_exits(after, world, seen) and has_exits_of(after, world, after.nodes[node].name)
+  require has_only_grown(before, after), node < after.nodes.size, after.lists(node, exits)
+  claim every name in seen {
+    if has_exits_of(before, world, name) { has_exits_of(after, world, name) }
+  }
+
+  claim if world.has_just(after.nodes[node].name, exits) {
+    has_exits_of(after, world, after.nodes[node].name)
+  }
 }
 
 spec fn is_step(edge: Edge, from: NodeId, to: NodeId, cost: Int) -> Bool {
-  edge.from == from and edge.end == :leads_to(to) and edge.cost() == cost
+  edge.from == from and edge.beyond(:open_or_shut) == to and edge.cost() == cost
 }
 
 proof fn arrives_in_reach(before: Chart, after: Chart, was: Walker, here: NodeId) {
-  require has_only_improved(before.atlas.edges, after.atlas.edges, :open), after.has_home(was.home)
+  require has_only_improved(before.atlas.edges, after.atlas.edges, :open_or_shut),
+    after.has_home(was.home)
   require can_finish_move(before, was)
 
   spec move = was.move else never
 
-  require after.atlas.edges[move.edge].end == :leads_to(here)
+  require after.atlas.edges[move.edge].beyond(:open_or_shut) == here
   require any back in after.atlas.edges { is_step(back, here, was.node, move.cost) }
 
-  claim after.can_get_home(was.home, here, was.charge - move.cost, :open)
+  claim after.can_get_home(was.home, here, was.charge - move.cost, :open_or_shut)
 
   stays_in_reach(before, after, was.home, here, was.charge - move.cost)
 
   // If the exit was untried, the walker's way home is back through it.
   stays_in_reach(before, after, was.home, was.node, was.charge - move.cost - move.cost)
+}
+
+// An open way is still a way if shut exits count, and while none is shut, every way is open.
+proof fn compare_ways(chart: Chart, home: NodeId, node: NodeId, charge: Int) {
+  spec has_open = chart.can_get_home(home, node, charge, :open)
+  spec has_any = chart.can_get_home(home, node, charge, :open_or_shut)
+
+  claim if has_open { has_any }
+  claim if has_any and is_all_open(chart.atlas.edges) { has_open }
+
+  if has_open {
+    convert_way(chart, home, node, charge, :open, :open_or_shut)
+  } else if has_any and is_all_open(chart.atlas.edges) {
+    convert_way(chart, home, node, charge, :open_or_shut, :open)
+  }
+}
+
+proof fn convert_way(
+  chart: Chart,
+  home: NodeId,
+  node: NodeId,
+  charge: Int,
+  from: Doors,
+  to: Doors,
+) {
+  require chart.can_get_home(home, node, charge, from),
+    from is :open or is_all_open(chart.atlas.edges)
+  claim chart.can_get_home(home, node, charge, to)
+
+  route = chart.route_home(home, node, from)
+  way_is_real(chart, home, node, charge, from)
+  same_route(chart.atlas.edges, from, to, route, node, home, charge)
+  route_is_found(chart, home, node, charge, to, route)
+}
+
+// A walker with a way home keeps one through its new move, whichever doors it counted on.
+proof fn sets_out_safely(explorer: Explorer, world: World, name: Str) {
+  require explorer.team.walkers.has(name), is_true_map(explorer.chart.atlas, world)
+
+  spec chart = explorer.chart
+  spec walker = explorer.team.walkers[name]
+
+  require chart.can_get_home(walker.home, walker.node, walker.charge, :open_or_shut)
+
+  claim if walker.move is some(move) and walker.may_start(chart, move) {
+    can_finish_move(chart, walker)
+  }
+
+  claim if is_all_open(chart.atlas.edges) {
+    chart.can_get_home(walker.home, walker.node, walker.charge, :open)
+  }
+
+  compare_ways(chart, walker.home, walker.node, walker.charge)
+  if walker.move is some(move) {
+    left = walker.charge - move.cost
+    compare_ways(chart, walker.home, walker.node, left - move.cost)
+    if chart.atlas.edges[move.edge].end is :leads_to(to) {
+      compare_ways(chart, walker.home, to, left)
+    }
+  }
 }
 
 proof fn others_stay_in_step(
@@ -183,7 +255,7 @@ proof fn stays_in_step(before: Chart, after: Chart, walker: Walker, body: Body) 
   if walker.move is some(move) {
     left = walker.charge - move.cost
     stays_in_reach(before, after, walker.home, walker.node, left - move.cost)
-    if before.atlas.edges[move.edge].end is :leads_to(to) {
+    if before.atlas.edges[move.edge].beyond(:open_or_shut) is some(to) {
       stays_in_reach(before, after, walker.home, to, left)
     }
   }
@@ -191,16 +263,17 @@ proof fn stays_in_step(before: Chart, after: Chart, walker: Walker, body: Body) 
 
 // The old way is a real route, which is still on the map, so the new ways find one as cheap.
 proof fn stays_in_reach(before: Chart, after: Chart, home: NodeId, node: NodeId, charge: Int) {
-  require has_only_improved(before.atlas.edges, after.atlas.edges, :open), after.has_home(home)
-  claim if before.can_get_home(home, node, charge, :open) {
-    after.can_get_home(home, node, charge, :open)
+  require has_only_improved(before.atlas.edges, after.atlas.edges, :open_or_shut),
+    after.has_home(home)
+  claim if before.can_get_home(home, node, charge, :open_or_shut) {
+    after.can_get_home(home, node, charge, :open_or_shut)
   }
 
-  if before.can_get_home(home, node, charge, :open) {
-    route = before.route_home(home, node, :open)
-    way_is_real(before, home, node, charge, :open)
+  if before.can_get_home(home, node, charge, :open_or_shut) {
+    route = before.route_home(home, node, :open_or_shut)
+    way_is_real(before, home, node, charge, :open_or_shut)
     route_survives(before.atlas.edges, after.atlas.edges, route, node, home, charge)
-    route_is_found(after, home, node, charge, :open, route)
+    route_is_found(after, home, node, charge, :open_or_shut, route)
   }
 }
 
@@ -212,22 +285,23 @@ proof fn route_survives(
   to: Int,
   charge: Int,
 ) {
-  require has_only_improved(before, after, :open), is_route(before, :open, route, from, to, charge)
-  claim is_route(after, :open, route, from, to, charge)
+  require has_only_improved(before, after, :open_or_shut),
+    is_route(before, :open_or_shut, route, from, to, charge)
+  claim is_route(after, :open_or_shut, route, from, to, charge)
   decreases route.size
 
-  if route.first() is some(id) and before[id].end is :leads_to(next) {
+  if route.first() is some(id) and before[id].beyond(:open_or_shut) is some(next) {
     route_survives(before, after, route[1..], next, to, charge - before[id].cost())
     more_charge(after, route[1..], next, to, charge - before[id].cost(), charge - after[id].cost())
   }
 }
 
 proof fn more_charge(edges: [Edge], route: [EdgeId], from: Int, to: Int, less: Int, more: Int) {
-  require less <= more, is_route(edges, :open, route, from, to, less)
-  claim is_route(edges, :open, route, from, to, more)
+  require less <= more, is_route(edges, :open_or_shut, route, from, to, less)
+  claim is_route(edges, :open_or_shut, route, from, to, more)
   decreases route.size
 
-  if route.first() is some(id) and edges[id].end is :leads_to(next) {
+  if route.first() is some(id) and edges[id].beyond(:open_or_shut) is some(next) {
     more_charge(edges, route[1..], next, to, less - edges[id].cost(), more - edges[id].cost())
   }
 }
@@ -248,7 +322,7 @@ proof fn route_is_real(
   charge: Int,
 ) {
   require is_true_map(atlas, world), max(from, to) < atlas.nodes.size
-  require is_route(atlas.edges, :open, route, from, to, charge)
+  require is_route(atlas.edges, :open_or_shut, route, from, to, charge)
   claim world.leads(
     exit_names(atlas.edges, route),
     atlas.nodes[from].name,
@@ -257,7 +331,7 @@ proof fn route_is_real(
   )
   decreases route.size
 
-  if route.first() is some(id) and atlas.edges[id].end is :leads_to(next) {
+  if route.first() is some(id) and atlas.edges[id].beyond(:open_or_shut) is some(next) {
     route_is_real(atlas, world, route[1..], next, to, charge - atlas.edges[id].cost())
   }
 }

@@ -101,7 +101,7 @@ pub type Atlas {
   claim every id, edge in @edges {
     if edge.end.node() is some(node) { node < @nodes.size and @nodes[node].entrances.has(id) }
   }
-  claim @has_had_shut_way or every edge in @edges { not edge.is_shut_way() }
+  claim @has_had_shut_way or is_all_open(@edges)
   claim every id in @untried { id < @edges.size }
   claim every id, edge in @edges { @untried.has(id) == not edge.end.is_tried() }
 
@@ -129,7 +129,11 @@ pub spec fn is_route(
     and is_route(edges, doors, route[1..], next, to, charge - edges[first].cost())
 }
 
-// Until something is shut, it makes no difference which doors a route may use.
+pub spec fn is_all_open(edges: [Edge]) -> Bool {
+  every edge in edges { not edge.is_shut_way() }
+}
+
+// Letting a route use shut doors never breaks it, and makes no difference while none is shut.
 pub proof fn same_route(
   edges: [Edge],
   doors: Doors,
@@ -139,7 +143,7 @@ pub proof fn same_route(
   to: Int,
   charge: Int,
 ) {
-  require doors == other_doors or every edge in edges { not edge.is_shut_way() }
+  require doors is :open or other_doors is :open_or_shut or is_all_open(edges)
   require is_route(edges, doors, route, from, to, charge)
   claim is_route(edges, other_doors, route, from, to, charge)
   decreases route.size
