@@ -6,7 +6,7 @@
 
 pub module
 
-import ./src/atlas { Edge }
+import ./src/atlas { Edge, has_distinct_names }
 import ./src/chart { Chart }
 import ./src/survey
 import ./src/team { Team }
@@ -81,6 +81,7 @@ pub fn Explorer.add_walker(
     @team.walkers[name].at_rest() == Walker { home: node, range, node, charge: range }
       and @chart.atlas.nodes[node].name == home
       and @chart.atlas.lists(node, exits)
+      and @chart.atlas.leaves_out_others(node, exits)
       and @chart.atlas.follows_report(old @chart.atlas, node, exits)
   }
 
@@ -117,6 +118,7 @@ pub fn Explorer.arrive(
     @team.walkers[name].has_stopped(was, here, charge else (was.charge - ended.cost))
       and @chart.atlas.nodes[here].name == node
       and @chart.atlas.lists(here, exits)
+      and @chart.atlas.leaves_out_others(here, exits)
       and @chart.atlas.follows_move(old @chart.atlas, ended.edge, here, exits, back, measured)
   }
 
@@ -176,6 +178,7 @@ pub fn Explorer.look(edit self, name: Str, exits: [Exit]) -> ignorable Order fai
   claim if succeeds {
     @team.walkers[name].has_stopped(was, was.node, was.charge)
       and @chart.atlas.lists(was.node, exits)
+      and @chart.atlas.leaves_out_others(was.node, exits)
       and @chart.atlas.follows_report(old @chart.atlas, was.node, exits)
   }
 
@@ -274,9 +277,7 @@ pub fn Explorer.map(self) -> Survey {
 
 // No two exits share a name, and the way back is one of them.
 internal spec fn is_valid_report(exits: [Exit], back: Str?) -> Bool {
-  (back is none or any exit in exits { back == exit.name }) and every i, exit in exits {
-    every earlier in 0..i { exits[earlier].name != exit.name }
-  }
+  (back is none or any exit in exits { back == exit.name }) and has_distinct_names(exits)
 }
 
 fn check_exits(exits: [Exit], back: Str?) fails Problem {
@@ -330,8 +331,7 @@ spec fn Explorer.is_right_order(self, name: Str, order: Order) -> Bool {
     }
     :recharge => walker.move is none and is_home and walker.charge < walker.range
     :wait => walker.move is none and is_home and walker.charge == walker.range
-    :stranded => walker.move is none
-      and not @chart.can_get_home(walker.home, walker.node, walker.charge, :open)
+    :stranded => walker.move is none and not is_home and walker.is_held_up(@chart)
   }
 }
 

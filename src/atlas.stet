@@ -69,6 +69,13 @@ pub type Doors = open | open_or_shut
 
 // The node that such a route can reach by it.
 pub fn Edge.beyond(self, doors: Doors) -> NodeId? {
+  // No open route goes through an exit that's blocked or left out, and no other kind forgets one.
+  claim match @end {
+    :leads_to(node) if doors is :open_or_shut or not @is_left_out => result == node
+    :blocked(node) if doors is :open_or_shut => result == node
+    else => result is none
+  }
+
   if doors is :open_or_shut or @is_open() { @end.node() } else { none }
 }
 
@@ -209,9 +216,12 @@ pub fn Atlas.is_complete(self) -> Bool {
 
 // Records a node with all of its exits, whose names have to differ.
 pub fn Atlas.record(edit self, name: Str, exits: [Exit], edit news: News) -> NodeId {
+  proved require has_distinct_names(exits)
+
   // Every reported exit is on the map, and none counts as tried just for being reported.
   claim @nodes[result].name == name and every exit in exits { @has_exit(result, exit.name) }
   claim @lists(result, exits) and @follows_report(old self, result, exits)
+  claim @leaves_out_others(result, exits)
   claim has_tried_nothing(old @edges, @edges)
   claim news.adds_to(old news) and news.describes(old @edges, @edges)
 
@@ -225,6 +235,8 @@ pub fn Atlas.record(edit self, name: Str, exits: [Exit], edit news: News) -> Nod
     @record_exit(node, exit, edit news)
   }
 
+  // If the node has no more exits than were listed, it has no others.
+  proof pigeonhole(exits, exit => exit.name, @nodes[node].exits.keys())
   if @nodes[node].exits.size > exits.size { @leave_out_others(node, exits, edit news) }
   node
 }
@@ -240,7 +252,8 @@ pub fn Atlas.record_move(
   edit news: News,
 ) -> NodeId {
   proved require back is none or any exit in exits { back == exit.name }
-  claim @nodes[result].name == name and @lists(result, exits)
+  proved require has_distinct_names(exits)
+  claim @nodes[result].name == name and @lists(result, exits) and @leaves_out_others(result, exits)
   claim @follows_move(old self, id, result, exits, back, spent)
   claim news.adds_to(old news) and news.describes(old @edges, @edges)
 
@@ -274,7 +287,7 @@ pub fn Atlas.record_move(
 }
 
 fn Atlas.leave_out_others(edit self, node: NodeId, exits: [Exit], edit news: News) {
-  claim @follows_report(old self, node, exits)
+  claim @follows_report(old self, node, exits) and @leaves_out_others(node, exits)
   claim if (old self).lists(node, exits) { @lists(node, exits) }
   claim @nodes.size == old @nodes.size and @nodes[node].name == (old @nodes)[node].name
   claim every exit in exits {
@@ -285,7 +298,12 @@ fn Atlas.leave_out_others(edit self, node: NodeId, exits: [Exit], edit news: New
   claim news.adds_to(old news) and news.describes(old @edges, @edges)
 
   seen = Set.of(exits.map(exit => exit.name))
-  for id in @nodes[node].exits.values() {
+  ids = @nodes[node].exits.values()
+  for at, id in ids {
+    invariant every other, edge in @edges {
+      edge.from != node or edge.is_left_out or seen.has(edge.name) or ids[at..].has(other)
+    }
+
     invariant @follows_report(old self, node, exits)
     invariant if (old self).lists(node, exits) { @lists(node, exits) }
 

@@ -1,7 +1,9 @@
 // An atlas together with the ways to and from each walker's home. Every change goes through here,
 // so the ways are never out of date.
 
-import ./atlas { Atlas, Cost, Doors, Edge, EdgeId, Exit, News, NodeId, is_route, same_route }
+import ./atlas {
+  Atlas, Cost, Doors, Edge, EdgeId, Exit, News, NodeId, has_distinct_names, is_route, same_route,
+}
 import ./ways { Way, Ways, finds_route, leads_home }
 
 // `if_opened` has the ways home through shut exits too. Until there's one of those, they'd be the
@@ -70,7 +72,9 @@ pub fn Chart.new() -> Chart { Chart { atlas: Atlas.new(), homes: Map() } }
 
 // Records a node with all of its exits.
 pub fn Chart.record(edit self, name: Str, exits: [Exit]) -> ignorable NodeId {
+  proved require has_distinct_names(exits)
   claim @atlas.nodes[result].name == name and @atlas.lists(result, exits)
+  claim @atlas.leaves_out_others(result, exits)
   claim @atlas.follows_report(old @atlas, result, exits)
   claim @keeps_homes(old self)
 
@@ -82,7 +86,9 @@ pub fn Chart.record(edit self, name: Str, exits: [Exit]) -> ignorable NodeId {
 
 // Records a node where a walker starts.
 pub fn Chart.add_home(edit self, name: Str, exits: [Exit]) -> NodeId {
+  proved require has_distinct_names(exits)
   claim @atlas.nodes[result].name == name and @atlas.lists(result, exits)
+  claim @atlas.leaves_out_others(result, exits)
   claim @atlas.follows_report(old @atlas, result, exits)
   claim @has_home(result) and @keeps_homes(old self)
 
@@ -113,7 +119,9 @@ pub fn Chart.record_move(
   spent: Cost? = none,
 ) -> NodeId {
   proved require back is none or any exit in exits { back == exit.name }
+  proved require has_distinct_names(exits)
   claim @atlas.nodes[result].name == name and @atlas.lists(result, exits)
+  claim @atlas.leaves_out_others(result, exits)
   claim @atlas.follows_move(old @atlas, id, result, exits, back, spent)
   claim @keeps_homes(old self)
 
@@ -169,6 +177,7 @@ fn update_homes(edit homes: Map<NodeId, Home>, atlas: Atlas, news: News) {
 
 pub fn Chart.way_home(self, home: NodeId, node: NodeId, doors: Doors = :open) -> Way? {
   claim result?.cost == @cost_home(home, node, doors)
+  claim result?.edge == @first_step(home, node, doors)
 
   @homes[home].ways_home(doors).get(node)
 }
@@ -231,6 +240,12 @@ pub spec fn Chart.keeps_homes(self, before: Chart) -> Bool {
 pub spec fn Chart.cost_home(self, home: NodeId, node: NodeId, doors: Doors) -> Int? {
   found = @homes.get(home) else return none
   found.ways_home(doors).way_at(node)?.cost
+}
+
+// The edge that the cheapest way home begins with.
+pub spec fn Chart.first_step(self, home: NodeId, node: NodeId, doors: Doors) -> EdgeId? {
+  found = @homes.get(home) else return none
+  found.ways_home(doors).way_at(node)?.edge
 }
 
 pub spec fn Chart.cost_from_home(self, home: NodeId, node: NodeId) -> Int? {

@@ -9,6 +9,19 @@ pub spec fn Atlas.lists(self, node: NodeId, exits: [Exit]) -> Bool {
   }
 }
 
+// Each of the node's exits that isn't among these is left out.
+pub spec fn Atlas.leaves_out_others(self, node: NodeId, exits: [Exit]) -> Bool {
+  every edge in @edges {
+    edge.from != node or edge.is_left_out or any exit in exits { exit.name == edge.name }
+  }
+}
+
+pub spec fn has_distinct_names(exits: [Exit]) -> Bool {
+  every i, exit in exits {
+    every earlier in 0..i { exits[earlier].name != exit.name }
+  }
+}
+
 pub spec fn Atlas.has_cost_from(self, exits: [Exit], node: NodeId, name: Str) -> Bool {
   node < @nodes.size
     and @nodes[node].exits.get(name) is some(id)

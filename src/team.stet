@@ -63,10 +63,8 @@ pub fn Team.direct(edit self, chart: Chart, name: Str) {
       and not was.needs_recharge()
   }
 
-  // A walker that can get home is never left standing anywhere else.
-  claim if was.node != was.home and chart.can_get_home(was.home, was.node, was.charge, :open) {
-    @walkers[name].move is not none
-  }
+  // A walker is never left standing away from home while it can go on along a way there.
+  claim @walkers[name].move is not none or was.node == was.home or was.is_held_up(chart)
 
   // Apart from tasks, all that changes is that this walker may start a move.
   claim @walkers[name].at_rest() == was.at_rest() and @keeps_others(old self, name)
@@ -146,9 +144,11 @@ fn Team.choose_task(self, chart: Chart, walker: Walker) -> Task {
       plan.can_begin(chart, Start { node: walker.node, charge: walker.charge, home: walker.home })
         and every _, other in @walkers { other.task != :trying(plan.target) }
     }
-    :returning(doors) => doors == walker.doors(chart) and walker.step_home(chart) is not none
-    :idle => walker.node == walker.home
-      or not chart.can_get_home(walker.home, walker.node, walker.charge, :open)
+    :returning(doors) => doors == chart.counted_on(walker.home, walker.node, walker.charge)
+      and chart.first_step(walker.home, walker.node, doors) is some(id)
+      and chart.atlas.edges.get(id)?.from == walker.node
+      and chart.can_afford(walker.home, id, walker.charge)
+    :idle => walker.node == walker.home or walker.is_held_up(chart)
     :trying(_) => false
   }
 

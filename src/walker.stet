@@ -41,11 +41,24 @@ pub spec fn Walker.is_on(self, chart: Chart) -> Bool {
     }
 }
 
-// The move is at its exit's cost and leaves enough to get home, and if the exit is untried, it's
-// this walker's.
+// It can't afford an open way home. If it can afford a shut one, it stands at a shut exit of the
+// cheapest.
+pub spec fn Walker.is_held_up(self, chart: Chart) -> Bool {
+  if chart.can_get_home(@home, @node, @charge, :open) { return false }
+  if not chart.can_get_home(@home, @node, @charge, :open_or_shut) { return true }
+  chart.first_step(@home, @node, :open_or_shut) is some(id)
+    and chart.atlas.edges.get(id) is some(edge)
+    and edge.from == @node
+    and edge.is_shut_way()
+}
+
+// The exit is neither blocked nor left out. The move is at its cost and leaves enough to get home,
+// and if the exit is untried, it's this walker's.
 pub spec fn Walker.may_start(self, chart: Chart, move: Move) -> Bool {
   edge = chart.atlas.edges.get(move.edge) else return false
-  move.cost == edge.cost()
+  not edge.is_left_out
+    and edge.end is not :blocked(_)
+    and move.cost == edge.cost()
     and chart.can_afford(@home, move.edge, @charge)
     and (edge.end is not :untried or @task == :trying(move.edge))
 }
@@ -73,10 +86,7 @@ pub fn Walker.doors(self, chart: Chart) -> Doors { chart.doors_for(@home, @node,
 
 // The first edge of the way home that the walker counts on, or none if it can't take that.
 pub fn Walker.step_home(self, chart: Chart) -> EdgeId? {
-  // A walker that can get home can always take the next step there.
-  claim if @node != @home and chart.can_get_home(@home, @node, @charge, :open) {
-    result is not none
-  }
+  claim result is not none or @node == @home or @is_held_up(chart)
 
   id = try chart.way_home(@home, @node, @doors(chart))?.edge
   if @can_take(chart, id) { id } else { none }
