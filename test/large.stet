@@ -1,6 +1,6 @@
 // Explores worlds of about 100,000 nodes through the built package, and prints how long each took.
 
-import mapwalk { Exit, Explorer, Order }
+import mapwalk { Cost, Exit, Explorer, Order }
 import random
 
 // Each node's neighbors. An exit is named for the neighbor that it leads to, and costs 1.
@@ -31,7 +31,16 @@ fn exits(world: World, node: Int) -> List<Exit> {
   world[node].map(neighbor => Exit { name: "{neighbor}", cost: 1 })
 }
 
-fn explore(title: Str, world: World, ranges: [Int]) {
+fn overlook_home(edit explorer: Explorer, world: World, node: Int) {
+  explorer.add_walker("passer-by", 0, "{node}", exits(world, node).filter(exit => exit.name != "0"))
+  explorer.remove_walker("passer-by")
+}
+
+// A walker that's cut off has its way home overlooked as soon as it has left. With overruns, every
+// move costs 2, and the charge is reported.
+type Mishap = cut_off | overruns
+
+fn explore(title: Str, world: World, ranges: [Int], mishap: Mishap? = none) {
   started = Clock.monotonic()
   var explorer = Explorer.new(), places = List.filled(ranges.size, 0), orders = List<Order>()
   var charges = copy ranges, moves = 0
@@ -44,10 +53,12 @@ fn explore(title: Str, world: World, ranges: [Int]) {
       order = match copy order {
         :go(exit) => {
           from = replace(edit places[i], exit.to_int() else panic("not an exit"))
-          charges[i] -= 1
+          charges[i] -= if mishap == :overruns { 2 } else { 1 }
           moves += 1
           if charges[i] < 0 { panic("a walker ran out of charge") }
-          explorer.arrive("{i}", exit, exits(world, places[i]), back: "{from}")
+          if mishap == :cut_off and moves == 2 { overlook_home(edit explorer, world, from) }
+          charge: Cost? = if mishap == :overruns { charges[i] } else { none }
+          explorer.arrive("{i}", exit, exits(world, places[i]), back: "{from}", charge)
         }
         :recharge => {
           charges[i] = ranges[i]
@@ -77,4 +88,6 @@ fn main() {
   explore("menus, 4 walkers that recharge", menus, List.filled(4, 200))
   explore("menus, 1 walker and 1 of short range", menus, [plenty, 14])
   explore("corridor, 2 walkers", tree(100_000, node => node - 1), [plenty, plenty])
+  explore("corridor, 1 walker that's cut off", tree(100_000, node => node - 1), [plenty], :cut_off)
+  explore("menus, 4 walkers that overrun", menus, List.filled(4, plenty), :overruns)
 }
