@@ -8,10 +8,8 @@
 part proofs/in_step
 
 import ./mapwalk { Cost, Exit, Explorer, Order, is_valid_report }
-import ./src/atlas {
-  Atlas, Doors, Edge, EdgeId, NodeId, has_only_improved, is_all_open, is_route, same_route,
-}
-import ./src/chart { Chart, route_is_found, way_is_real }
+import ./src/atlas { Atlas, Edge, EdgeId, NodeId, has_only_improved, is_all_open, is_route }
+import ./src/chart { Chart, compare_ways, route_is_found, way_is_real }
 import ./src/walker { Walker }
 
 // Where an exit really leads, and the name of the exit there that leads back.

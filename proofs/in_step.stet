@@ -167,39 +167,6 @@ proof fn arrives_in_reach(before: Chart, after: Chart, was: Walker, here: NodeId
   stays_in_reach(before, after, was.home, was.node, was.charge - move.cost - move.cost)
 }
 
-// An open way is still a way if shut exits count, and while none is shut, every way is open.
-proof fn compare_ways(chart: Chart, home: NodeId, node: NodeId, charge: Int) {
-  spec has_open = chart.can_get_home(home, node, charge, :open)
-  spec has_any = chart.can_get_home(home, node, charge, :open_or_shut)
-
-  claim if has_open { has_any }
-  claim if has_any and is_all_open(chart.atlas.edges) { has_open }
-
-  if has_open {
-    convert_way(chart, home, node, charge, :open, :open_or_shut)
-  } else if has_any and is_all_open(chart.atlas.edges) {
-    convert_way(chart, home, node, charge, :open_or_shut, :open)
-  }
-}
-
-proof fn convert_way(
-  chart: Chart,
-  home: NodeId,
-  node: NodeId,
-  charge: Int,
-  from: Doors,
-  to: Doors,
-) {
-  require chart.can_get_home(home, node, charge, from),
-    from is :open or is_all_open(chart.atlas.edges)
-  claim chart.can_get_home(home, node, charge, to)
-
-  route = chart.route_home(home, node, from)
-  way_is_real(chart, home, node, charge, from)
-  same_route(chart.atlas.edges, from, to, route, node, home, charge)
-  route_is_found(chart, home, node, charge, to, route)
-}
-
 // A walker with a way home keeps one through its new move, whichever doors it counted on.
 proof fn sets_out_safely(explorer: Explorer, world: World, name: Str) {
   require explorer.team.walkers.has(name), is_true_map(explorer.chart.atlas, world)

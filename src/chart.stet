@@ -2,7 +2,8 @@
 // so the ways are never out of date.
 
 import ./atlas {
-  Atlas, Cost, Doors, Edge, EdgeId, Exit, News, NodeId, has_distinct_names, is_route, same_route,
+  Atlas, Cost, Doors, Edge, EdgeId, Exit, News, NodeId, has_distinct_names, is_all_open, is_route,
+  same_route,
 }
 import ./ways { Way, Ways, finds_route, leads_home }
 
@@ -189,6 +190,10 @@ pub fn Chart.way_out(self, home: NodeId, node: NodeId) -> Way? { @homes[home].ou
 pub fn Chart.doors_for(self, home: NodeId, node: NodeId, charge: Int) -> Doors {
   claim result == @counted_on(home, node, charge)
 
+  // A search asks this at every edge, so it's worth a short cut.
+  proof compare_ways(self, home, node, charge)
+  if not @atlas.has_had_shut_way { return :open }
+
   if @way_home(home, node) is some(way) and way.cost <= charge { return :open }
   is_cut_off = @way_home(home, node, :open_or_shut) is some(way) and way.cost <= charge
   if is_cut_off { :open_or_shut } else { :open }
@@ -303,6 +308,39 @@ pub proof fn way_is_real(chart: Chart, home: NodeId, node: NodeId, charge: Int, 
   route = chart.route_home(home, node, doors)
   leads_home(ways, chart.atlas.edges, node, charge)
   same_route(chart.atlas.edges, ways.doors, doors, route, node, home, charge)
+}
+
+// An open way is still a way if shut exits count, and while none is shut, every way is open.
+pub proof fn compare_ways(chart: Chart, home: NodeId, node: NodeId, charge: Int) {
+  spec has_open = chart.can_get_home(home, node, charge, :open)
+  spec has_any = chart.can_get_home(home, node, charge, :open_or_shut)
+
+  claim if has_open { has_any }
+  claim if has_any and is_all_open(chart.atlas.edges) { has_open }
+
+  if has_open {
+    convert_way(chart, home, node, charge, :open, :open_or_shut)
+  } else if has_any and is_all_open(chart.atlas.edges) {
+    convert_way(chart, home, node, charge, :open_or_shut, :open)
+  }
+}
+
+proof fn convert_way(
+  chart: Chart,
+  home: NodeId,
+  node: NodeId,
+  charge: Int,
+  from: Doors,
+  to: Doors,
+) {
+  require chart.can_get_home(home, node, charge, from),
+    from is :open or is_all_open(chart.atlas.edges)
+  claim chart.can_get_home(home, node, charge, to)
+
+  route = chart.route_home(home, node, from)
+  way_is_real(chart, home, node, charge, from)
+  same_route(chart.atlas.edges, from, to, route, node, home, charge)
+  route_is_found(chart, home, node, charge, to, route)
 }
 
 // Whether the map has a route from a node to a home that this charge is enough for. It only takes
