@@ -1,25 +1,27 @@
 # Notes
 
 ## Open questions
-- **How does a walker know the way back?** SPEC.md's report has only a node and its exits, and nothing in those says which exit leads back. So each arrival also names the exit that the walker came in by, or none for a one-way edge.
-- **Must a two-way edge cost the same in both directions?** We say yes, and "two-way" means that everywhere here. A walker can't see what the way back costs until it has gone through, so otherwise rule 1 could only be kept by trying no exit at all. If the way back is dearer, a walker may be stranded.
-- **Does walking a two-way edge try both of its ends?** We say yes. The exit that an arrival names as the way back counts as tried, and nobody is sent through it just to confirm that.
-- **May an assignment move to another walker?** We read "never the same exit" as "never at the same time". A nearer walker takes an exit over, unless its holder has been told to go through it. Otherwise a team can be slower than one walker.
-- **Is a blocked exit tried?** We say yes, so a map can be complete and have blocked exits, which it lists.
-- **Does `retry` mean that a door is open, or only that it might be?** We say that it's open. One that was known to lead somewhere is a route again at once, and any other is untried. If it had to be tried first, nobody could reach a door that's the only way back from where it stands. But if it's still shut, a walker that counts on it may be stranded.
-- **Should a walker try an exit that may be one-way?** It can't be told from a two-way one beforehand, so we say yes. A walker that then knows no way home keeps trying the exits it can reach, since that's its only chance.
-- **Which move is to blame if `charge` is only given now and then?** We say the last, so one exit gets the overrun of all the moves since the previous reading, and the map shows it as dearer than it is. The alternative is to learn no cost from such a reading.
-- **Are the slow cases under Speed in README.md acceptable?** We say yes, since a call still averages about a millisecond or less, which is little beside a real move. Curing them takes routes that are repaired in place, and spare walkers that wait longer before they set out.
+- **Should an untried exit be expected to overrun, once others have?** We say no: the ticket only carries an overrun to its own way back. So a walker with just enough for an untried exit, there and back, is still stranded if that exit overruns. The alternative is a margin that the caller sets. Meanwhile, rounding costs up avoids it.
+- **What if a walker overlooks the very exit that it came in by, at a new node?** It can't name that as its way back, so the edge looks one-way, and it keeps no reserve. Looking again lists the exit as untried. The alternative is to let `look` name a way back.
 
 ## Rules that must always hold
 1. On two-way edges with truthful costs, no walker is sent farther than it can return from.
 2. Two walkers are never assigned the same unexplored exit.
 3. Exploration is called complete only when every exit of every discovered node has been tried.
-4. If the world stays the same, exploration ends. On two-way edges with truthful costs, every walker is then home, and every exit within some walker's range has been tried.
+4. If the world stays the same, exploration ends. On two-way edges with truthful costs, and with no exit blocked or left out, every walker is then home, and every exit within some walker's range has been tried.
 5. The map shows only what was reported, with a true reason for each exit that's unexplored.
 6. A report that's refused changes nothing.
+7. On two-way edges with truthful costs, where each arrival names its way back and a blocked attempt costs nothing, every walker always has enough to get home once all blocked and left-out exits are open again.
+8. Nobody is ordered through an exit while it's blocked or left out.
 
 ## Other rules
+- Two-way means the same cost in both directions. Each arrival names the exit that the walker came in by, or none for a one-way edge.
+- Walking a two-way edge tries both of its ends, so nobody is sent through the way back just to confirm it.
+- A walker tries an exit though it may be one-way. If it then knows no way home, it keeps trying the exits that it can reach.
+- A nearer walker takes an exit over, unless its holder has been told to go through it. So rule 2 means "never at the same time".
+- A blocked exit counts as tried, so a map can be complete and have blocked exits.
+- A retry means that the door is open. One that was known to lead somewhere is a route again at once, and any other is untried.
+- An order isn't taken back once it's given. `next` repeats it until the walker reports, even if another has since found its exit blocked or left it out.
 - A walker takes the nearest exit that it can afford, by the cost of getting to its node. Ties go to the node that was discovered last, and then to the exit that was listed first. But away from home, a walker doesn't cross an edge of cost 0 just to win a tie.
 - A walker only recharges at its own home, and does so whenever it's there and not full. It gives up its exit meanwhile.
 - A walker with nothing that it can do goes all the way home, unless it passes an exit that it can take.
@@ -29,7 +31,9 @@
 - A known edge that has no known way back is never taken by a walker that can get home, or is cut off.
 - Where reports differ on an exit's cost or where it leads, the later one wins. But a blocked exit isn't opened by being named as the way back.
 - If a report leaves out an exit, it's `gone` if it's tried, and otherwise `missing`, which keeps the map incomplete. Once it's listed again it leads where it did, or is blocked or untried as it was, at its newly listed cost.
-- Only a list that has it brings a left-out exit back. A retry meanwhile counts, and so does the end of a move that was already under way, but it stays `gone` or `missing`.
+- Only a list that has it brings a left-out exit back. A retry meanwhile counts, and so does the end of a move that was already under way, but it stays `gone` or `missing`. One that was blocked before anyone got through it goes from `gone` to `missing` when it's retried.
 - If an arrival's `charge` shows that a move cost more than was listed, plans use that cost, in that direction, until it's measured again or retried. Any other `charge` leaves the exit at whatever is last listed.
 - The exit that such an arrival names as its way back is taken to cost that much too, unless it's listed higher, or has been measured itself since any retry. That lasts until the way back is measured or retried, or a later overrun replaces it. A later one that's below the way back's listed cost puts it back to that.
+- A `charge` that's only given now and then blames the last move for all the overrun since the one before.
+- The slow cases under Speed in README.md are acceptable.
 - An explorer that has no nodes isn't complete, and one that has no walkers is finished.

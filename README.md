@@ -46,7 +46,7 @@ That prints `hall to roof: needs a range of 22`. demo/main.stet has two robots m
 | `recharged(name)` | Reports that the walker has its full range again. |
 | `next(name)` | Repeats a walker's order, or looks for work for one that's waiting. |
 | `remove_walker(name)` | Drops a walker, and frees its exit. |
-| `retry(node, exit)` | Forgets that an exit was blocked, or cost more than was listed. If it's known where the exit leads, walkers count on it at once, even to get home, so wait until it's really open. |
+| `retry(node, exit)` | Forgets that an exit was blocked, and what it was measured or taken to cost. If it's known where the exit leads, walkers count on it at once unless it's left out, even to get home, so wait until it's really open. |
 | `is_finished()` | Says whether every walker is resting at home, or stranded. Loop until it's true. |
 | `is_complete()` | Says whether every exit of every discovered node has been tried. |
 | `map()` | Lists the nodes and exits, with where each exit leads or why it's unexplored. |
@@ -57,17 +57,29 @@ Nodes and exits are named by any text, compared exactly. An exit's name only has
 
 **An edge is only two-way if it costs the same in both directions.** The way back can't be seen until a walker has gone through, so it's taken to cost what the way out does. A walker of range 10 that takes an exit of cost 1, whose way back costs 10, is stranded. If your two directions differ, as on a slope, list the greater cost at both ends.
 
+## When things go wrong
+**An exit is overlooked.** While the latest list of its node leaves it out, nobody is sent through it. Once it's listed again, it's as it was before.
+
+**The way home is shut.** A walker is *cut off* if it can't afford any open way home, but could afford one through exits that are blocked or left out. It keeps enough for that way, and tries what exits it can with the rest. Then it goes as far along the way as is open, and is `:stranded` there. Have it `look` again, or `retry` the door once that's open and ask with `next`. A stranded walker counts as finished, so do that before you stop on `is_finished()`.
+
+**A move costs more than was listed.** If you give the `charge`, that exit is taken to cost what it did. So is its way back, unless that's listed higher or has been measured itself. Nothing warns that an untried exit will overrun, so that can still strand a walker. If you only give the `charge` now and then, the last move is blamed for all the overrun since the reading before, so exits can look dearer than they are.
+
 ## What's proved
-**For whole runs** (proved.stet). These hold in any unchanging world whose edges are all two-way, at the same cost in both directions, if the walkers obey and report truthfully. They may join, leave and take turns in any order.
-- No walker runs out of charge or is called stranded, and each can always really get home on what it has left.
+**For whole runs** (proved.stet). These hold in any unchanging world whose edges are all two-way, at the same cost in both directions, if the walkers obey and report truthfully. They may join, leave and take turns in any order. They may also find any door shut, at no cost, and overlook any exit but the one that they've just come in by.
+- No walker runs out of charge, and each always has enough to really get home once the doors are open.
 - Two walkers are never under orders to take the same exit at once, unless it has been walked already.
-- It's only called complete once every exit of every visited node has been walked, in one direction or the other. It's only called finished once every walker is home and charged.
+- While no exit that's known to lead somewhere is blocked or left out, `next` calls no walker stranded, and it's only called finished once every walker is home and charged.
+- If nothing has ever been shut or overlooked, no walker is called stranded, and it's only called complete once every exit of every visited node has been walked, in one direction or the other.
 
 **For each call,** whatever has been reported (the claims in mapwalk.stet):
-- If the map has any route to a walker's home, it's found, at its least cost. That walker is only sent through an exit if its charge covers the exit and then a route home on the map. For an untried exit, that includes coming back through it at the same cost. A walker is only called stranded if the map has no route home that it can afford.
+- If the map has any route to a walker's home, it's found, at its least cost, both by open exits alone and by shut ones too.
+- A walker that can afford an open route home is only sent through an exit if its charge covers the exit and then an open route. One that's cut off has to keep enough for a route that may be shut. For an untried exit, that includes coming back through it at the same cost.
+- A walker is only called stranded if it can afford no open route home. If it's cut off, it's then at a shut exit of its cheapest route.
+- No new order is for an exit that's blocked or left out.
 - A walker's charge is what it last reported or recharged to, less each later move at the cost that it was ordered at. No call changes another walker's place, charge or move.
 - No two walkers hold the same exit at once. A walker is only sent through an untried exit that it holds, and keeps it while it's going through.
-- `add_walker` and `arrive` put each reported exit on the map at its listed cost, unless its last measured move spent more than was listed. An arrival marks none as tried but the one that was taken and the way back.
+- `add_walker`, `arrive` and `look` put each reported exit on the map at its listed cost, unless an overrun counts against it, and mark the node's other exits as left out. No list changes where an exit leads, or whether it's blocked. An arrival marks none as tried but the one that was taken and the way back.
+- An overrun counts against its own exit, and against the way back unless that's listed higher or has been measured since any retry. Only a later measurement, overrun or retry changes that.
 - An exit that's blocked and then retried leads where it did before.
 - The map is called complete just when it has a node, and none of its exits is unexplored.
 - `map()` lists what's on the map, and each reason is true of the known routes and the walkers.
@@ -77,14 +89,15 @@ The proofs are about calls that return. They don't show that a call ends or neve
 
 ## What's only tested
 Examples and generated worlds test the rest. In those worlds, each order and the whole map are compared with a plain model after every call (tests/audit.tests).
-- On two-way edges with truthful costs, exploration ends, with exactly the exits in someone's range tried. It also ends among one-way edges, locked doors and understated costs, and once a changing world settles, though a walker may be lost.
-- Once every shut door has been retried, walkers that start from home explore all that's in their range.
+- On two-way edges with truthful costs, exploration ends, with exactly the exits in someone's range tried. It also ends among one-way edges, locked doors, left-out exits and understated costs, and once a changing world settles, though a walker may be lost.
+- Once every shut door has been retried and every overlooked exit listed, walkers get home from where they were left, and explore all that's in their range.
 - A walker only waits if others hold all the exits in its range.
-- A known exit that a report leaves out is noticed, and marked as gone or missing.
+- A walker that's cut off is only stranded if others hold all the exits that it can afford, and one that's homebound follows a cheapest way.
+- If both directions overrun alike and every charge is given, a walker only falls short by the overrun of an exit that it has just tried.
 - A walker takes the nearest exit, and takes one over from a walker that's farther away. Only examples test these.
 
 ## Speed
 test/large.stet explores worlds of 100,000 nodes with up to 30 walkers, each in a few seconds. But one call may go over the whole map, so some runs take time that grows with the square of its size:
-- **Moves that often cost more than is listed.** Each report of a known edge as dearer or shut works out all the routes again. A tree of 10,000 nodes took 20 s, and not 0.03 s, when half the moves did. Rounding your costs up avoids that.
+- **Frequent mishaps.** Each report of a known edge as dearer, blocked or left out works out all the routes again. A tree of 10,000 nodes took 3 s, and not 0.03 s, when half the moves overran. Rounding your costs up avoids that.
 - **Spare walkers in a long, narrow world.** They keep setting out for exits that the leader gets to first. Four walkers took 16 s on a ladder of 40,000 nodes, and one alone took 0.2 s.
 - **Many short trips.** A walker at home looks at every untried exit. Four walkers of range 50 took 9 s on a random graph of 40,000 nodes, and 1 s with no need to recharge.

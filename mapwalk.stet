@@ -191,7 +191,8 @@ pub fn Explorer.look(edit self, name: Str, exits: [Exit]) -> ignorable Order fai
 }
 
 // Forgets that an exit was blocked, or cost more than was listed, so that walkers will use it
-// again. If it's known where the exit leads, they count on it at once, even to get home.
+// again. If it's known where the exit leads, they count on it at once, even to get home. One that's
+// left out has to be listed again first.
 pub fn Explorer.retry(edit self, node: Str, exit: Str) fails Problem {
   spec before = old @chart.atlas
 
