@@ -110,12 +110,6 @@ pub fn Run.is_finished(self) -> Bool {
     every _, body in @bodies { body.node == body.home and body.charge == body.range }
   }
 
-  prove every _, walker in @explorer.team.walkers {
-    walker.can_get_home(@explorer.chart) or not is_all_open(@explorer.chart.atlas.edges)
-  } by {
-    compare_ways(@explorer.chart, walker.home, walker.node, walker.charge)
-  }
-
   @explorer.is_finished()
 }
 

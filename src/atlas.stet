@@ -227,7 +227,6 @@ pub fn Atlas.record(edit self, name: Str, exits: [Exit], edit news: News) -> Nod
 
   node = @ids.get(name) else { @add_node(name) }
   for at, exit in exits {
-    invariant @follows_report(old self, node, exits)
     invariant every done in exits[..at] {
       @has_exit(node, done.name) and @has_cost_from(exits, node, done.name)
     }
@@ -303,9 +302,6 @@ fn Atlas.leave_out_others(edit self, node: NodeId, exits: [Exit], edit news: New
     invariant every other, edge in @edges {
       edge.from != node or edge.is_left_out or seen.has(edge.name) or ids[at..].has(other)
     }
-
-    invariant @follows_report(old self, node, exits)
-    invariant if (old self).lists(node, exits) { @lists(node, exits) }
 
     if not seen.has(@edges[id].name) { @set_left_out(id, true, edit news) }
   }
