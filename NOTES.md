@@ -1,18 +1,18 @@
 # Notes
 
 ## Open questions
-- **Should an untried exit be expected to overrun, once others have?** We say no: the ticket only carries an overrun to its own way back. So a walker with just enough for an untried exit, there and back, is still stranded if that exit overruns. The alternative is a margin that the caller sets. Meanwhile, rounding costs up avoids it.
-- **What if a walker overlooks the very exit that it came in by, at a new node?** It can't name that as its way back, so the edge looks one-way, and it keeps no reserve. Looking again lists the exit as untried. The alternative is to let `look` name a way back.
+- **Should a walker that's heading for a stop turn round once others have taken the exits there?** We say no: like one on its way home, it only chooses again at the next stop, or when it passes an exit that it can take. The alternative is a search at every step.
 
 ## Rules that must always hold
 1. On two-way edges with truthful costs, no walker is sent farther than it can return from.
 2. Two walkers are never assigned the same unexplored exit.
 3. Exploration is called complete only when every exit of every discovered node has been tried.
-4. If the world stays the same, exploration ends. On two-way edges with truthful costs, and with no exit blocked or left out, every walker is then home, and every exit within some walker's range has been tried.
+4. If the world stays the same, exploration ends. On two-way edges with truthful costs, unless an exit that's known to lead somewhere is shut, everyone is then home, and every listed exit in anyone's range, counting chargers, has been tried.
 5. The map shows only what was reported, with a true reason for each exit that's unexplored.
 6. A report that's refused changes nothing.
-7. On two-way edges with truthful costs, where each arrival names its way back and a blocked attempt costs nothing, every walker always has enough to get home once all blocked and left-out exits are open again.
-8. Nobody is ordered through an exit while it's blocked or left out.
+7. On two-way edges with truthful costs, where each arrival names its way back and a blocked attempt costs nothing, no walker runs out between stops, and each can always get home, recharging on the way, once all shut exits are open again.
+8. Nobody is ordered through an exit while it's shut, which means blocked or left out.
+9. Runs with no charger keep the orders, the map and the speed that they had before there were chargers.
 
 ## Other rules
 - Two-way means the same cost in both directions. Each arrival names the exit that the walker came in by, or none for a one-way edge.
@@ -23,17 +23,26 @@
 - A retry means that the door is open. One that was known to lead somewhere is a route again at once, and any other is untried.
 - An order isn't taken back once it's given. `next` repeats it until the walker reports, even if another has since found its exit blocked or left it out.
 - A walker takes the nearest exit that it can afford, by the cost of getting to its node. Ties go to the node that was discovered last, and then to the exit that was listed first. But away from home, a walker doesn't cross an edge of cost 0 just to win a tie.
-- A walker only recharges at its own home, and does so whenever it's there and not full. It gives up its exit meanwhile.
-- A walker with nothing that it can do goes all the way home, unless it passes an exit that it can take.
-- A walker is cut off if it can't afford any open way home, but could afford one if every blocked or left-out exit that's known to lead somewhere were open. It keeps enough for such a way, and on those terms takes untried exits by the usual rules. With none to take, it follows the cheapest such way as far as that's open, and is stranded there. A walker that can afford an open way never counts on a shut one.
-- A walker that's on its way home looks for an exit again when it becomes cut off, or stops being so.
-- A walker that couldn't get home even with everything open is stranded where it is, if it knows an open way that's too dear. If it knows none, it keeps nothing in reserve. `recharged` is accepted anywhere, for a rescue.
+- A charger counts from when it's reported, for every walker, and a later report that doesn't mention it changes nothing. Any number may use it together. One walker's home isn't a charger for others unless it's reported so.
+- A walker's stops are its home and the chargers. At any stop, one that isn't full recharges, gives up its exit meanwhile, and then chooses afresh. It only waits at home.
+- A walker can afford a way if its charge covers the stretch to the first stop, and its range covers each stretch from one stop to the next. A charger only counts for a walker that could get home from there, and none counts on finding a new one.
+- A walker does the first of these that it can:
+  1. It takes an exit, if its present charge covers getting there, going through and back, and then reaching a stop that counts.
+  2. It heads for the nearest stop that counts where, once full, it could afford an exit that nobody holds. It goes by the cheapest open way that it can afford, and nearest means by that way's whole cost. Ties go to the stop that was discovered last.
+  3. It goes home by the cheapest way that it can afford, which may be a detour to a charger.
+- On its way to a stop or home, a walker holds no exit. It carries on until it has to recharge or gets there, unless it passes an exit that it can take.
+- A walker is cut off if it can't afford any open way home, but could afford one if every blocked or left-out exit that's known to lead somewhere were open. It keeps enough for such a way, and on those terms takes untried exits and heads for stops by the usual rules. So a charger counts if it could get home from there with everything open. With nothing else to do, it follows the cheapest such way as far as that's open, and is stranded there. A walker that can afford an open way never counts on a shut one.
+- A walker that's on its way to a stop or home looks for an exit again when it becomes cut off, or stops being so.
+- A walker that couldn't get home even with everything open is stranded where it is, if it knows an open way that's too dear. If it knows none, it keeps nothing in reserve. It recharges at any charger that it reaches, but never heads for one. `recharged` is accepted anywhere, for a rescue.
 - A known edge that has no known way back is never taken by a walker that can get home, or is cut off.
 - Where reports differ on an exit's cost or where it leads, the later one wins. But a blocked exit isn't opened by being named as the way back.
 - If a report leaves out an exit, it's `gone` if it's tried, and otherwise `missing`, which keeps the map incomplete. Once it's listed again it leads where it did, or is blocked or untried as it was, at its newly listed cost.
 - Only a list that has it brings a left-out exit back. A retry meanwhile counts, and so does the end of a move that was already under way, but it stays `gone` or `missing`. One that was blocked before anyone got through it goes from `gone` to `missing` when it's retried.
 - If an arrival's `charge` shows that a move cost more than was listed, plans use that cost, in that direction, until it's measured again or retried. Any other `charge` leaves the exit at whatever is last listed.
 - The exit that such an arrival names as its way back is taken to cost that much too, unless it's listed higher, or has been measured itself since any retry. That lasts until the way back is measured or retried, or a later overrun replaces it. A later one that's below the way back's listed cost puts it back to that.
+- An untried exit is never expected to overrun, though others have. So a walker with just enough for one, there and back, is stranded if it does.
+- A walker that overlooks the exit that it came in by, at a new node, can't name its way back. So the edge looks one-way, and it keeps no reserve. Looking again lists the exit as untried.
 - A `charge` that's only given now and then blames the last move for all the overrun since the one before.
+- The range that an exit needs is the least with which a walker could leave its home, try the exit and get home, by known open ways and chargers. That decides whether it's out of range.
 - The slow cases under Speed in README.md are acceptable.
 - An explorer that has no nodes isn't complete, and one that has no walkers is finished.
