@@ -22,7 +22,7 @@ pub type Reason = survey.Reason
 pub type Order =
   // Take the exit with this name, and then call `arrive` or `blocked`.
   | go(Text)
-  // Recharge here, at home, and then call `recharged`.
+  // Recharge here, at home or at a charger, and then call `recharged`.
   | recharge
   // Stay home. Others may yet find something for this walker, so ask again with `next`.
   | wait
@@ -62,13 +62,15 @@ pub type Explorer { internal readonly chart: Chart, internal readonly team: Team
 pub fn Explorer.new() -> Explorer { Explorer { chart: Chart.new(), team: Team.new() } }
 
 // Adds a walker that's standing at its home, fully charged. `range` is what it can spend between
-// charges, and `exits` are all of its home's exits.
+// charges, and `exits` are all of its home's exits. Other walkers can only recharge there if it
+// `has_charger`.
 pub fn Explorer.add_walker(
   edit self,
   name: Str,
   range: Cost,
   home: Str,
   exits: [Exit],
+  has_charger: Bool = false,
 ) -> ignorable Order fails Problem {
   claim succeeds == (not (old @team.walkers).has(name) and is_valid_report(exits, none))
   claim if succeeds {
@@ -83,12 +85,15 @@ pub fn Explorer.add_walker(
       and @chart.atlas.lists(node, exits)
       and @chart.atlas.leaves_out_others(node, exits)
       and @chart.atlas.follows_report(old @chart.atlas, node, exits)
+      and @chart.has_chargers_of(old @chart, node, has_charger)
   }
 
   if @team.walkers.has(name) { fail :duplicate_walker(name) }
   check_exits(exits, none)
 
-  @team.add(name, range, @chart.add_home(home, exits))
+  id = @chart.add_home(home, exits)
+  if has_charger { @chart.add_charger(id) }
+  @team.add(name, range, id)
   @direct(name)
 }
 
@@ -96,6 +101,7 @@ pub fn Explorer.add_walker(
 // exits. `back` names the one that leads back the way it came, or is none if the edge is one-way.
 // `charge` is what the walker has left, if it can tell. Otherwise the exit's cost is believed. If
 // the move cost more than was listed, the way back is taken to cost as much until it's measured.
+// Once any report says that a node `has_charger`, every walker may recharge there.
 pub fn Explorer.arrive(
   edit self,
   name: Str,
@@ -103,6 +109,7 @@ pub fn Explorer.arrive(
   exits: [Exit],
   back: Text?,
   charge: Cost? = none,
+  has_charger: Bool = false,
 ) -> ignorable Order fails Problem {
   spec was = (old @team.walkers)[name]
 
@@ -120,6 +127,7 @@ pub fn Explorer.arrive(
       and @chart.atlas.lists(here, exits)
       and @chart.atlas.leaves_out_others(here, exits)
       and @chart.atlas.follows_move(old @chart.atlas, ended.edge, here, exits, back, measured)
+      and @chart.has_chargers_of(old @chart, here, has_charger)
   }
 
   walker = @team.walkers.get(name) else fail :unknown_walker(name)
@@ -131,6 +139,7 @@ pub fn Explorer.arrive(
   spent: Cost? = if charge is some(left) { max(walker.charge - left, 0) } else { none }
   charge_left = charge else (walker.charge - move.cost)
   id = @chart.record_move(move.edge, node, exits, back, spent)
+  if has_charger { @chart.add_charger(id) }
   @team.stop_at(name, id, charge_left)
   @direct(name)
 }
@@ -154,6 +163,8 @@ pub fn Explorer.blocked(edit self, name: Str, charge: Cost? = none) -> ignorable
       and @chart.atlas.changes_only(old @chart.atlas, ended.edge, shut)
   }
 
+  claim identical(@chart.chargers, old @chart.chargers)
+
   walker = @team.walkers.get(name) else fail :unknown_walker(name)
   move = walker.move else fail :not_moving(name)
   check_charge(charge, walker.range)
@@ -164,8 +175,13 @@ pub fn Explorer.blocked(edit self, name: Str, charge: Cost? = none) -> ignorable
 }
 
 // Reports all the exits where a walker that isn't moving stands, as when it looks again for one
-// that it overlooked. They count as an arrival's do.
-pub fn Explorer.look(edit self, name: Str, exits: [Exit]) -> ignorable Order fails Problem {
+// that it overlooked. They count as an arrival's do, and so does `has_charger`.
+pub fn Explorer.look(
+  edit self,
+  name: Str,
+  exits: [Exit],
+  has_charger: Bool = false,
+) -> ignorable Order fails Problem {
   spec was = (old @team.walkers)[name]
 
   claim succeeds
@@ -180,6 +196,7 @@ pub fn Explorer.look(edit self, name: Str, exits: [Exit]) -> ignorable Order fai
       and @chart.atlas.lists(was.node, exits)
       and @chart.atlas.leaves_out_others(was.node, exits)
       and @chart.atlas.follows_report(old @chart.atlas, was.node, exits)
+      and @chart.has_chargers_of(old @chart, was.node, has_charger)
   }
 
   walker = @team.walkers.get(name) else fail :unknown_walker(name)
@@ -187,6 +204,7 @@ pub fn Explorer.look(edit self, name: Str, exits: [Exit]) -> ignorable Order fai
   check_exits(exits, none)
 
   @chart.record(@chart.atlas.nodes[walker.node].name, exits)
+  if has_charger { @chart.add_charger(walker.node) }
   @direct(name)
 }
 
@@ -196,7 +214,7 @@ pub fn Explorer.look(edit self, name: Str, exits: [Exit]) -> ignorable Order fai
 pub fn Explorer.retry(edit self, node: Str, exit: Str) fails Problem {
   spec before = old @chart.atlas
 
-  claim identical(@team, old @team)
+  claim identical(@team, old @team) and identical(@chart.chargers, old @chart.chargers)
   claim if before.find_edge(node, exit) is some(id) {
     succeeds and @chart.atlas.changes_only(before, id, before.edges[id].retried())
   } else {
@@ -211,6 +229,7 @@ pub fn Explorer.remove_walker(edit self, name: Str) fails Problem {
   claim succeeds == (old @team.walkers).has(name)
   claim not @team.walkers.has(name) and @team.keeps_others(old @team, name)
   claim identical(@chart.atlas, old @chart.atlas)
+    and identical(@chart.chargers, old @chart.chargers)
 
   home = @team.walkers.get(name)?.home else fail :unknown_walker(name)
   @team.remove(name)
@@ -270,6 +289,7 @@ pub fn Explorer.is_finished(self) -> Bool {
 // The map so far, with the reason that each remaining exit is unexplored.
 pub fn Explorer.map(self) -> Survey {
   claim result.nodes == @chart.atlas.nodes.map(node => node.name)
+  claim result.chargers == @chart.chargers.keys().sorted().map(id => result.nodes[id])
   claim result.exits.size == @chart.atlas.edges.size
   claim every id, exit in result.exits { survey.shows(exit, @chart, @team, id) }
 
@@ -316,7 +336,7 @@ fn Explorer.direct(edit self, name: Str) -> Order {
   @team.direct(@chart, name)
   walker = @team.walkers[name]
   if walker.move is some(move) { return :go(@chart.atlas.edges[move.edge].name) }
-  if walker.needs_recharge() { return :recharge }
+  if walker.needs_recharge(@chart) { return :recharge }
   if walker.node == walker.home { :wait } else { :stranded }
 }
 
@@ -324,15 +344,17 @@ fn Explorer.direct(edit self, name: Str) -> Order {
 spec fn Explorer.is_right_order(self, name: Str, order: Order) -> Bool {
   walker = @team.walkers.get(name) else return false
   is_home = walker.node == walker.home
+  is_due = (is_home or @chart.chargers.has(walker.node)) and walker.charge < walker.range
   match order {
     :go(exit) => {
       walker.move is some(move)
         and exit == @chart.atlas.edges[move.edge].name
         and walker.may_start(@chart, move)
+        and not is_due
     }
-    :recharge => walker.move is none and is_home and walker.charge < walker.range
+    :recharge => walker.move is none and is_due and walker.target() is none
     :wait => walker.move is none and is_home and walker.charge == walker.range
-    :stranded => walker.move is none and not is_home and walker.is_held_up(@chart)
+    :stranded => walker.move is none and not is_home and not is_due and walker.is_held_up(@chart)
   }
 }
 

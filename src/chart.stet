@@ -11,7 +11,11 @@ import ./ways { Way, Ways, finds_route, leads_home }
 // same as `inward`, so they aren't kept.
 type Home { inward: Ways, outward: Ways, if_opened: Ways? = none }
 
-pub type Chart { pub readonly atlas: Atlas, homes: Map<NodeId, Home> }
+pub type Chart {
+  pub readonly atlas: Atlas,
+  pub readonly chargers: Set<NodeId> = Set(),
+  homes: Map<NodeId, Home>,
+}
   claim every node, home in @homes { home.is_for(node) and home.is_sound(@atlas.edges) }
   claim every _, home in @homes { home.is_cheapest(@atlas.edges) and home.has_all_ways(@atlas) }
 
@@ -108,6 +112,14 @@ pub fn Chart.add_home(edit self, name: Str, exits: [Exit]) -> NodeId {
 }
 
 pub fn Chart.remove_home(edit self, home: NodeId) { _ = @homes.swap_remove(home) }
+
+// Records that a node has a charger. Nothing ever takes that back.
+pub fn Chart.add_charger(edit self, node: NodeId) {
+  claim @has_chargers_of(old self, node, true) and identical(@atlas, old @atlas)
+  claim @keeps_homes(old self)
+
+  @chargers.add(node)
+}
 
 // Records that an edge led to a node. `back` names the one of its exits that leads back, and
 // `spent` is what the move really cost, if that was measured.
@@ -239,6 +251,13 @@ pub spec fn Chart.has_home(self, home: NodeId) -> Bool { @homes.has(home) }
 pub spec fn Chart.keeps_homes(self, before: Chart) -> Bool {
   every home: NodeId {
     if before.has_home(home) { @has_home(home) }
+  }
+}
+
+// The chargers are those that there were, and this node too if it's reported to have one.
+pub spec fn Chart.has_chargers_of(self, before: Chart, node: NodeId, has_charger: Bool) -> Bool {
+  every other: NodeId {
+    @chargers.has(other) == (before.chargers.has(other) or (has_charger and other == node))
   }
 }
 

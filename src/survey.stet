@@ -5,8 +5,8 @@ import ./chart { Chart }
 import ./team { Team }
 import ./walker { Walker }
 
-// The nodes and the exits are in the order that they were discovered.
-pub data Survey { nodes: List<Text>, exits: List<MappedExit> }
+// The nodes, the exits and the nodes that have chargers are in the order that they were discovered.
+pub data Survey { nodes: List<Text>, exits: List<MappedExit>, chargers: List<Text> = [] }
 
 // The cost is the last that was listed, unless a walker's charge showed that to be too low.
 pub data MappedExit { node: Text, name: Text, cost: Cost, state: ExitState }
@@ -44,6 +44,7 @@ Reason is Shown {
 
 pub fn survey(chart: Chart, team: Team) -> Survey {
   claim result.nodes == chart.atlas.nodes.map(node => node.name)
+  claim result.chargers == chart.chargers.keys().sorted().map(id => result.nodes[id])
   claim result.exits.size == chart.atlas.edges.size
   claim every id, exit in result.exits { shows(exit, chart, team, id) }
 
@@ -63,7 +64,8 @@ pub fn survey(chart: Chart, team: Team) -> Survey {
     exits.push(MappedExit { node: nodes[edge.from], name: edge.name, cost: edge.cost(), state })
   }
 
-  Survey { nodes, exits }
+  chargers = chart.chargers.keys().sorted().map(id => nodes[id])
+  Survey { nodes, exits, chargers }
 }
 
 fn reason(chart: Chart, team: Team, id: EdgeId) -> Reason {

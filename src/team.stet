@@ -60,11 +60,14 @@ pub fn Team.direct(edit self, chart: Chart, name: Str) {
   claim if was.move is none and @walkers[name].move is some(move) {
     chart.can_afford(was.home, move.edge, was.charge)
       and move.cost == chart.atlas.edges[move.edge].cost()
-      and not was.needs_recharge()
+      and not was.needs_recharge(chart)
   }
 
   // A walker is never left standing away from home while it can go on along a way there.
-  claim @walkers[name].move is not none or was.node == was.home or was.is_held_up(chart)
+  claim @walkers[name].move is not none
+    or was.node == was.home
+    or was.needs_recharge(chart)
+    or was.is_held_up(chart)
 
   // Apart from tasks, all that changes is that this walker may start a move.
   claim @walkers[name].at_rest() == was.at_rest() and @keeps_others(old self, name)
@@ -74,7 +77,7 @@ pub fn Team.direct(edit self, chart: Chart, name: Str) {
   if walker.move is not none { return }
 
   // Recharging may take long, so the walker leaves its exit to the others.
-  if walker.needs_recharge() {
+  if walker.needs_recharge(chart) {
     @walkers[name].task = :idle
     return
   }
@@ -159,6 +162,6 @@ fn Team.choose_task(self, chart: Chart, walker: Walker) -> Task {
 }
 
 pub fn Team.is_finished(self, chart: Chart) -> Bool {
-  @walkers.all((_, walker) => walker.move is none and not walker.needs_recharge())
+  @walkers.all((_, walker) => walker.move is none and not walker.needs_recharge(chart))
     and @walkers.all((_, walker) => @choose_task(chart, walker) is :idle)
 }

@@ -72,7 +72,9 @@ pub fn Walker.target(self) -> EdgeId? {
   }
 }
 
-pub fn Walker.needs_recharge(self) -> Bool { @node == @home and @charge < @range }
+pub fn Walker.needs_recharge(self, chart: Chart) -> Bool {
+  (@node == @home or chart.chargers.has(@node)) and @charge < @range
+}
 
 pub fn Walker.can_get_home(self, chart: Chart) -> Bool {
   chart.way_home(@home, @node) is some(way) and way.cost <= @charge

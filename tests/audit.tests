@@ -12,10 +12,11 @@ pub fn Audited.add_walker(
   range: Cost,
   home: Str,
   exits: [Exit],
+  has_charger: Bool = false,
 ) -> ignorable Order {
-  order = @real.add_walker(name, range, home, exits)
+  order = @real.add_walker(name, range, home, exits, has_charger)
   @model.add_walker(name, range, home, exits)
-  @obey(name, order)
+  @obey(name, order, has_charger)
 }
 
 pub fn Audited.arrive(
@@ -25,10 +26,11 @@ pub fn Audited.arrive(
   exits: [Exit],
   back: Text?,
   charge: Cost? = none,
+  has_charger: Bool = false,
 ) -> ignorable Order {
-  order = @real.arrive(name, node, exits, back, charge)
+  order = @real.arrive(name, node, exits, back, charge, has_charger)
   @model.arrive(name, node, exits, back, charge)
-  @obey(name, order)
+  @obey(name, order, has_charger)
 }
 
 pub fn Audited.blocked(edit self, name: Str, charge: Cost?) -> ignorable Order {
@@ -37,10 +39,15 @@ pub fn Audited.blocked(edit self, name: Str, charge: Cost?) -> ignorable Order {
   @obey(name, order)
 }
 
-pub fn Audited.look(edit self, name: Str, exits: [Exit]) -> ignorable Order {
-  order = @real.look(name, exits)
+pub fn Audited.look(
+  edit self,
+  name: Str,
+  exits: [Exit],
+  has_charger: Bool = false,
+) -> ignorable Order {
+  order = @real.look(name, exits, has_charger)
   @model.look(name, exits)
-  @obey(name, order)
+  @obey(name, order, has_charger)
 }
 
 pub fn Audited.recharged(edit self, name: Str) -> ignorable Order {
@@ -66,13 +73,15 @@ pub fn Audited.remove_walker(edit self, name: Str) {
   _ = @check_map()
 }
 
-// Checks an order, and notes the move that it starts.
-fn Audited.obey(edit self, name: Str, order: Order) -> Order {
+// Notes any charger that the walker reported, checks its order, and notes the move that it starts.
+fn Audited.obey(edit self, name: Str, order: Order, has_charger: Bool = false) -> Order {
   member = @model.team[name]
+  if has_charger { @model.chargers.add(member.node) }
   if member.trip is some(trip) {
     expect order == :go(@model.doors[trip.door].name)
   } else {
-    expect (order == :recharge) == (member.node == member.home and member.charge < member.range)
+    expect (order == :recharge)
+      == (@model.is_stop(member, member.node) and member.charge < member.range)
     if order is :go(exit) { @model.team[name].trip = check_trip(@model, member, exit) }
   }
 
@@ -144,6 +153,7 @@ fn Audited.check_map(self) -> Map<Text, Int> {
   map = @real.map()
   reasons = @model.reasons()
   expect map.nodes == @model.nodes and map.exits.size == @model.doors.size
+  expect map.chargers == map.nodes.filter(node => @model.chargers.any(id => map.nodes[id] == node))
 
   var holdings = Map<Text, Int>()
   for id, door in @model.doors {

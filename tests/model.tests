@@ -33,7 +33,13 @@ pub fn Door.cost(self) -> Int { max(@listed, @measured else @assumed) }
 
 pub data Trip { door: Int, cost: Int, was_untried: Bool }
 pub data Member { home: Int, range: Int, node: Int, charge: Int, trip: Trip? = none }
-pub data Model { nodes: List<Text> = [], doors: List<Door> = [], team: Map<Text, Member> = Map() }
+
+pub data Model {
+  nodes: List<Text> = [],
+  doors: List<Door> = [],
+  team: Map<Text, Member> = Map(),
+  chargers: Set<Int> = Set(),
+}
 
 pub fn Model.door(self, node: Int, name: Str) -> Int? {
   @doors.find_where(door => door.node == node and door.name == name)
@@ -86,6 +92,10 @@ pub fn Model.arrive(edit self, name: Str, place: Str, exits: [Exit], back: Text?
 }
 
 pub fn Model.look(edit self, name: Str, exits: [Exit]) { _ = @see(@nodes[@team[name].node], exits) }
+
+pub fn Model.is_stop(self, member: Member, node: Int) -> Bool {
+  node == member.home or @chargers.has(node)
+}
 
 pub fn Model.blocked(edit self, name: Str, charge: Int?) {
   trip = @team[name].trip.take() else panic("the walker was moving")

@@ -1,0 +1,94 @@
+// How walkers use the chargers that they find.
+
+import mapwalk { Cost, Exit, ExitState, Order }
+import ./audit { Audited }
+
+// Each exit is named for the node that it leads to, and a node always lists the same exits.
+data House {
+  rooms: Map<Text, List<Exit>>,
+  explorer: Audited = Audited {},
+  places: Map<Text, Text> = Map(),
+}
+
+fn House.new() -> House { House { rooms: Map() } }
+
+fn House.room(edit self, name: Str, exits: [(Str, Cost)]) {
+  @rooms[name] = exits.map(((to, cost)) => Exit { name: to, cost })
+}
+
+fn House.join(
+  edit self,
+  name: Str,
+  range: Cost,
+  home: Str = "dock",
+  has_charger: Bool = false,
+) -> ignorable Order {
+  @places[name] = home
+  @explorer.add_walker(name, range, home, @rooms[home], has_charger)
+}
+
+// The walker has to have been sent to this node. Its way back is the exit to where it came from.
+fn House.arrive(edit self, name: Str, node: Str, has_charger: Bool = false) -> ignorable Order {
+  expect @explorer.next(name) == :go(node)
+  back = replace(edit @places[name], node)
+  @explorer.arrive(name, node, @rooms[node], back, has_charger: has_charger)
+}
+
+// The walker has to have been told to recharge.
+fn House.recharge(edit self, name: Str) -> ignorable Order {
+  expect @explorer.next(name) == :recharge
+  @explorer.recharged(name)
+}
+
+fn House.state(self, node: Str, name: Str) -> ExitState? {
+  @explorer.real.map().exits.first_where(exit => exit.node == node and exit.name == name)?.state
+}
+
+fn House.chargers(self) -> List<Text> { @explorer.real.map().chargers }
+
+test "the map lists each charger once, in the order that their nodes were discovered" {
+  var house = House.new()
+  for name in ["dock", "hall", "bay", "lab"] {
+    house.room(name, [])
+    house.join(name, 0, home: name, has_charger: name == "lab")
+  }
+
+  for name in ["bay", "dock", "bay"] { house.explorer.look(name, [], has_charger: true) }
+  house.explorer.look("lab", [])
+  house.explorer.remove_walker("bay")
+  expect house.chargers() == ["dock", "bay", "lab"]
+}
+
+test "walkers recharge together at a charger, and hold no exit meanwhile" {
+  var house = House.new()
+  house.room("dock", [("bay", 2)])
+  house.room("bay", [("dock", 2), ("lab", 1)])
+  house.join("ada", 10)
+  expect house.arrive("ada", "bay", has_charger: true) == :recharge
+  expect house.join("bob", 10) == :go("bay")
+  expect house.state("bay", "lab") == :unexplored(:assigned("bob"))
+  expect house.arrive("bob", "bay") == :recharge
+  expect house.state("bay", "lab") == :unexplored(:queued) and not house.explorer.real.is_finished()
+  expect house.recharge("bob") == :go("lab") and house.recharge("ada") == :go("dock")
+}
+
+test "a walker that's full neither recharges nor waits at a charger" {
+  var house = House.new()
+  house.room("dock", [("bay", 0)])
+  house.room("bay", [("dock", 0)])
+  house.join("ada", 10)
+  expect house.arrive("ada", "bay", has_charger: true) == :go("dock")
+  expect house.arrive("ada", "dock") == :wait
+}
+
+test "case 6: a charger that has no way home is used, but doesn't count" {
+  var house = House.new()
+  house.room("dock", [("hall", 4)])
+  house.room("hall", [("dock", 4), ("pit", 1), ("lab", 2)])
+  house.join("ada", 20)
+  expect house.arrive("ada", "hall") == :go("pit")
+  expect house.explorer.arrive("ada", "pit", [], back: none, has_charger: true) == :recharge
+  expect house.recharge("ada") == :stranded
+  expect house.join("bob", 10) == :wait
+  expect house.state("hall", "lab") == :unexplored(:out_of_range(12))
+}
