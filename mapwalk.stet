@@ -91,7 +91,7 @@ pub fn Explorer.add_walker(
   if @team.walkers.has(name) { fail :duplicate_walker(name) }
   check_exits(exits, none)
 
-  id = @chart.add_home(home, exits)
+  id = @chart.add_home(home, exits, range)
   if has_charger { @chart.add_charger(id) }
   @team.add(name, range, id)
   @direct(name)
@@ -231,9 +231,9 @@ pub fn Explorer.remove_walker(edit self, name: Str) fails Problem {
   claim identical(@chart.atlas, old @chart.atlas)
     and identical(@chart.chargers, old @chart.chargers)
 
-  home = @team.walkers.get(name)?.home else fail :unknown_walker(name)
+  base = @team.walkers.get(name)?.base() else fail :unknown_walker(name)
   @team.remove(name)
-  if not @team.walkers.any((_, walker) => walker.home == home) { @chart.remove_home(home) }
+  if not @team.walkers.any((_, walker) => walker.base() == base) { @chart.remove_base(base) }
 }
 
 // Reports that a walker has its full range again. That may be anywhere, as after a rescue.

@@ -10,6 +10,7 @@ part proofs/in_step
 import ./mapwalk { Cost, Exit, Explorer, Order, is_valid_report }
 import ./src/atlas { Atlas, Edge, EdgeId, NodeId, has_only_improved, is_all_open, is_route }
 import ./src/chart { Chart, compare_ways, route_is_found, way_is_real }
+import ./src/journeys { Base }
 import ./src/walker { Walker }
 
 // Where an exit really leads, and the name of the exit there that leads back.
@@ -84,8 +85,8 @@ pub proof fn can_return(run: Run, name: Str) {
 
   chart = run.explorer.chart
   walker = run.explorer.team.walkers[name]
-  route = chart.route_home(walker.home, walker.node, :open_or_shut)
-  way_is_real(chart, walker.home, walker.node, walker.charge, :open_or_shut)
+  route = chart.route_home(walker.base(), walker.node, :open_or_shut)
+  way_is_real(chart, walker.base(), walker.node, walker.charge, :open_or_shut)
   route_is_real(chart.atlas, run.world, route, walker.node, walker.home, walker.charge)
 }
 
@@ -130,7 +131,7 @@ pub fn Run.join(edit self, name: Str, range: Cost, home: Str, exits: [Exit]) {
     node = @explorer.team.walkers[name].node
     true_report(was, now, @world, node, exits)
     keeps_exits(was, now, @world, @seen, node, exits)
-    route_is_found(@explorer.chart, node, node, range, :open_or_shut, [])
+    route_is_found(@explorer.chart, Base { home: node, range }, node, range, :open_or_shut, [])
     sets_out_safely(@explorer, @world, name)
     others_stay_in_step(before, @explorer, @bodies, name)
   }
@@ -186,7 +187,7 @@ pub fn Run.jam(edit self, name: Str, gives_charge: Bool) {
     walker = before.team.walkers[name]
     prove is_true_map(@explorer.chart.atlas, @world)
     prove has_only_grown(before.chart.atlas, @explorer.chart.atlas)
-    stays_in_reach(before.chart, @explorer.chart, walker.home, walker.node, walker.charge)
+    stays_in_reach(before.chart, @explorer.chart, walker.base(), walker.node, walker.charge)
     sets_out_safely(@explorer, @world, name)
     others_stay_in_step(before, @explorer, @bodies, name)
   }
@@ -206,7 +207,7 @@ pub fn Run.look(edit self, name: Str, exits: [Exit]) {
     walker = before.team.walkers[name]
     true_report(was, now, @world, walker.node, exits)
     keeps_exits(was, now, @world, @seen, walker.node, exits)
-    stays_in_reach(before.chart, @explorer.chart, walker.home, walker.node, walker.charge)
+    stays_in_reach(before.chart, @explorer.chart, walker.base(), walker.node, walker.charge)
     sets_out_safely(@explorer, @world, name)
     others_stay_in_step(before, @explorer, @bodies, name)
   }

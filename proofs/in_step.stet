@@ -55,7 +55,7 @@ spec fn tracks(chart: Chart, walker: Walker, body: Body) -> Bool {
     and is_named(chart.atlas, walker.node, body.node)
     and walker.range == body.range
     and walker.charge == body.charge
-    and chart.can_get_home(walker.home, walker.node, walker.charge, :open_or_shut)
+    and chart.can_get_home(walker.base(), walker.node, walker.charge, :open_or_shut)
     and if walker.move is some(move) {
       can_finish_move(chart, walker)
         and (chart.atlas.edges[move.edge].beyond(:open_or_shut) is not none
@@ -74,9 +74,9 @@ spec fn can_finish_move(chart: Chart, walker: Walker) -> Bool {
   edge = chart.atlas.edges.get(move.edge) else return false
   left = walker.charge - move.cost
   move.cost == edge.listed
-    and (chart.can_get_home(walker.home, walker.node, left - move.cost, :open_or_shut)
+    and (chart.can_get_home(walker.base(), walker.node, left - move.cost, :open_or_shut)
       or (edge.beyond(:open_or_shut) is some(to)
-        and chart.can_get_home(walker.home, to, left, :open_or_shut)))
+        and chart.can_get_home(walker.base(), to, left, :open_or_shut)))
 }
 
 // No known edge is worse, and each edge is the same exit at the same listed cost.
@@ -151,7 +151,7 @@ spec fn is_step(edge: Edge, from: NodeId, to: NodeId, cost: Int) -> Bool {
 
 proof fn arrives_in_reach(before: Chart, after: Chart, was: Walker, here: NodeId) {
   require has_only_improved(before.atlas.edges, after.atlas.edges, :open_or_shut),
-    after.has_home(was.home)
+    after.has_base(was.base())
   require can_finish_move(before, was)
 
   spec move = was.move else never
@@ -159,12 +159,12 @@ proof fn arrives_in_reach(before: Chart, after: Chart, was: Walker, here: NodeId
   require after.atlas.edges[move.edge].beyond(:open_or_shut) == here
   require any back in after.atlas.edges { is_step(back, here, was.node, move.cost) }
 
-  claim after.can_get_home(was.home, here, was.charge - move.cost, :open_or_shut)
+  claim after.can_get_home(was.base(), here, was.charge - move.cost, :open_or_shut)
 
-  stays_in_reach(before, after, was.home, here, was.charge - move.cost)
+  stays_in_reach(before, after, was.base(), here, was.charge - move.cost)
 
   // If the exit was untried, the walker's way home is back through it.
-  stays_in_reach(before, after, was.home, was.node, was.charge - move.cost - move.cost)
+  stays_in_reach(before, after, was.base(), was.node, was.charge - move.cost - move.cost)
 }
 
 // A walker with a way home keeps one through its new move, whichever doors it counted on.
@@ -174,22 +174,22 @@ proof fn sets_out_safely(explorer: Explorer, world: World, name: Str) {
   spec chart = explorer.chart
   spec walker = explorer.team.walkers[name]
 
-  require chart.can_get_home(walker.home, walker.node, walker.charge, :open_or_shut)
+  require chart.can_get_home(walker.base(), walker.node, walker.charge, :open_or_shut)
 
   claim if walker.move is some(move) and walker.may_start(chart, move) {
     can_finish_move(chart, walker)
   }
 
   claim if is_all_open(chart.atlas.edges) {
-    chart.can_get_home(walker.home, walker.node, walker.charge, :open)
+    chart.can_get_home(walker.base(), walker.node, walker.charge, :open)
   }
 
-  compare_ways(chart, walker.home, walker.node, walker.charge)
+  compare_ways(chart, walker.base(), walker.node, walker.charge)
   if walker.move is some(move) {
     left = walker.charge - move.cost
-    compare_ways(chart, walker.home, walker.node, left - move.cost)
+    compare_ways(chart, walker.base(), walker.node, left - move.cost)
     if chart.atlas.edges[move.edge].end is :leads_to(to) {
-      compare_ways(chart, walker.home, to, left)
+      compare_ways(chart, walker.base(), to, left)
     }
   }
 }
@@ -212,35 +212,35 @@ proof fn others_stay_in_step(
 }
 
 proof fn stays_in_step(before: Chart, after: Chart, walker: Walker, body: Body) {
-  require has_only_grown(before.atlas, after.atlas), after.has_home(walker.home)
+  require has_only_grown(before.atlas, after.atlas), after.has_base(walker.base())
   require tracks(before, walker, body)
   claim tracks(after, walker, body)
 
-  stays_in_reach(before, after, walker.home, walker.node, walker.charge)
+  stays_in_reach(before, after, walker.base(), walker.node, walker.charge)
 
   // Whichever way home its move was counting on is still there.
   if walker.move is some(move) {
     left = walker.charge - move.cost
-    stays_in_reach(before, after, walker.home, walker.node, left - move.cost)
+    stays_in_reach(before, after, walker.base(), walker.node, left - move.cost)
     if before.atlas.edges[move.edge].beyond(:open_or_shut) is some(to) {
-      stays_in_reach(before, after, walker.home, to, left)
+      stays_in_reach(before, after, walker.base(), to, left)
     }
   }
 }
 
 // The old way is a real route, which is still on the map, so the new ways find one as cheap.
-proof fn stays_in_reach(before: Chart, after: Chart, home: NodeId, node: NodeId, charge: Int) {
+proof fn stays_in_reach(before: Chart, after: Chart, base: Base, node: NodeId, charge: Int) {
   require has_only_improved(before.atlas.edges, after.atlas.edges, :open_or_shut),
-    after.has_home(home)
-  claim if before.can_get_home(home, node, charge, :open_or_shut) {
-    after.can_get_home(home, node, charge, :open_or_shut)
+    after.has_base(base)
+  claim if before.can_get_home(base, node, charge, :open_or_shut) {
+    after.can_get_home(base, node, charge, :open_or_shut)
   }
 
-  if before.can_get_home(home, node, charge, :open_or_shut) {
-    route = before.route_home(home, node, :open_or_shut)
-    way_is_real(before, home, node, charge, :open_or_shut)
-    route_survives(before.atlas.edges, after.atlas.edges, route, node, home, charge)
-    route_is_found(after, home, node, charge, :open_or_shut, route)
+  if before.can_get_home(base, node, charge, :open_or_shut) {
+    route = before.route_home(base, node, :open_or_shut)
+    way_is_real(before, base, node, charge, :open_or_shut)
+    route_survives(before.atlas.edges, after.atlas.edges, route, node, base.home, charge)
+    route_is_found(after, base, node, charge, :open_or_shut, route)
   }
 }
 

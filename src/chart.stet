@@ -5,6 +5,8 @@ import ./atlas {
   Atlas, Cost, Doors, Edge, EdgeId, Exit, News, NodeId, has_distinct_names, is_all_open, is_route,
   same_route,
 }
+import ./journeys { Base }
+import ./reach { Reach }
 import ./ways { Way, Ways, finds_route, leads_home }
 
 // `if_opened` has the ways home through shut exits too. Until there's one of those, they'd be the
@@ -15,6 +17,8 @@ pub type Chart {
   pub readonly atlas: Atlas,
   pub readonly chargers: Set<NodeId> = Set(),
   homes: Map<NodeId, Home>,
+  // Until there's a charger, a walker's range makes no difference to its ways, so these are none.
+  reaches: Map<Base, Reach?> = Map(),
 }
   claim every node, home in @homes { home.is_for(node) and home.is_sound(@atlas.edges) }
   claim every _, home in @homes { home.is_cheapest(@atlas.edges) and home.has_all_ways(@atlas) }
@@ -81,21 +85,22 @@ pub fn Chart.record(edit self, name: Str, exits: [Exit]) -> ignorable NodeId {
   claim @atlas.nodes[result].name == name and @atlas.lists(result, exits)
   claim @atlas.leaves_out_others(result, exits)
   claim @atlas.follows_report(old @atlas, result, exits)
-  claim @keeps_homes(old self)
+  claim @keeps_bases(old self)
 
   var news = News {}
   node = @atlas.record(name, exits, edit news)
   update_homes(edit @homes, @atlas, news)
+  update_reaches(edit @reaches, @atlas, @chargers, news)
   node
 }
 
-// Records a node where a walker starts.
-pub fn Chart.add_home(edit self, name: Str, exits: [Exit]) -> NodeId {
+// Records a node where a walker of this range starts.
+pub fn Chart.add_home(edit self, name: Str, exits: [Exit], range: Cost) -> NodeId {
   proved require has_distinct_names(exits)
   claim @atlas.nodes[result].name == name and @atlas.lists(result, exits)
   claim @atlas.leaves_out_others(result, exits)
   claim @atlas.follows_report(old @atlas, result, exits)
-  claim @has_home(result) and @keeps_homes(old self)
+  claim @has_base(Base { home: result, range }) and @keeps_bases(old self)
 
   home = @record(name, exits)
   if not @homes.has(home) {
@@ -108,17 +113,29 @@ pub fn Chart.add_home(edit self, name: Str, exits: [Exit]) -> NodeId {
     @homes[home] = added
   }
 
+  base = Base { home, range }
+  if not @reaches.has(base) {
+    @reaches[base] = if @chargers.is_empty() { none } else { Reach.new(@atlas, @chargers, base) }
+  }
+
   home
 }
 
-pub fn Chart.remove_home(edit self, home: NodeId) { _ = @homes.swap_remove(home) }
+pub fn Chart.remove_base(edit self, base: Base) {
+  _ = @reaches.swap_remove(base)
+  if not @reaches.any((other, _) => other.home == base.home) { _ = @homes.swap_remove(base.home) }
+}
 
 // Records that a node has a charger. Nothing ever takes that back.
 pub fn Chart.add_charger(edit self, node: NodeId) {
   claim @has_chargers_of(old self, node, true) and identical(@atlas, old @atlas)
-  claim @keeps_homes(old self)
+  claim @keeps_bases(old self)
 
-  @chargers.add(node)
+  if not @chargers.add(node) { return }
+
+  // Any way that comes to the node may now go farther.
+  shortcuts = @atlas.nodes[node].exits.values() + @atlas.nodes[node].entrances
+  update_reaches(edit @reaches, @atlas, @chargers, News { shortcuts })
 }
 
 // Records that an edge led to a node. `back` names the one of its exits that leads back, and
@@ -136,7 +153,7 @@ pub fn Chart.record_move(
   claim @atlas.nodes[result].name == name and @atlas.lists(result, exits)
   claim @atlas.leaves_out_others(result, exits)
   claim @atlas.follows_move(old @atlas, id, result, exits, back, spent)
-  claim @keeps_homes(old self)
+  claim @keeps_bases(old self)
 
   // The only exits that this marks as tried are the one that was taken and the way back.
   claim every other, edge in @atlas.edges {
@@ -149,28 +166,31 @@ pub fn Chart.record_move(
   var news = News {}
   node = @atlas.record_move(id, name, exits, back, spent, edit news)
   update_homes(edit @homes, @atlas, news)
+  update_reaches(edit @reaches, @atlas, @chargers, news)
   node
 }
 
 // Records that a walker couldn't get through an edge.
 pub fn Chart.block(edit self, id: EdgeId) {
   claim @atlas.changes_only(old @atlas, id, (old @atlas.edges)[id].shut())
-  claim @keeps_homes(old self)
+  claim @keeps_bases(old self)
 
   var news = News {}
   @atlas.set_end(id, @atlas.edges[id].end.shut(), edit news)
   update_homes(edit @homes, @atlas, news)
+  update_reaches(edit @reaches, @atlas, @chargers, news)
 }
 
 // Forgets that an edge was blocked, or cost more than was listed.
 pub fn Chart.retry(edit self, id: EdgeId) {
   claim @atlas.changes_only(old @atlas, id, (old @atlas.edges)[id].retried())
-  claim @keeps_homes(old self)
+  claim @keeps_bases(old self)
 
   var news = News {}
   @atlas.set_end(id, @atlas.edges[id].end.reopened(), edit news)
   @atlas.set_learned(id, 0, is_measured: false, edit news)
   update_homes(edit @homes, @atlas, news)
+  update_reaches(edit @reaches, @atlas, @chargers, news)
 }
 
 fn update_homes(edit homes: Map<NodeId, Home>, atlas: Atlas, news: News) {
@@ -188,53 +208,94 @@ fn update_homes(edit homes: Map<NodeId, Home>, atlas: Atlas, news: News) {
   for _, edit home in homes { home.update(atlas, news) }
 }
 
+fn update_reaches(
+  edit reaches: Map<Base, Reach?>,
+  atlas: Atlas,
+  chargers: Set<NodeId>,
+  news: News,
+) {
+  if chargers.is_empty() { return }
+  for base, edit kept in reaches {
+    if edit kept is some(reach) {
+      reach.update(atlas, chargers, news)
+    } else {
+      kept = Reach.new(atlas, chargers, base)
+    }
+  }
+}
+
+fn Chart.reach(self, base: Base) -> read Reach { @reaches[base] else panic("there's a charger") }
+
+// The cheapest way home, whether or not a walker could afford it.
 pub fn Chart.way_home(self, home: NodeId, node: NodeId, doors: Doors = :open) -> Way? {
   claim result?.cost == @cost_home(home, node, doors)
-  claim result?.edge == @first_step(home, node, doors)
 
   @homes[home].ways_home(doors).get(node)
 }
 
 pub fn Chart.way_out(self, home: NodeId, node: NodeId) -> Way? { @homes[home].outward.get(node) }
 
+// The charge that a walker needs at a node to get home, which is what it takes to reach a stop that
+// counts. It's none or more than the range if no charge would do.
+pub fn Chart.reserve(self, base: Base, node: NodeId, doors: Doors = :open) -> Int? {
+  if @chargers.is_empty() { return @way_home(base.home, node, doors)?.cost }
+  @reach(base).journeys_home(doors).least_stretch(node)
+}
+
+pub fn Chart.is_enough(self, base: Base, node: NodeId, charge: Int, doors: Doors = :open) -> Bool {
+  claim result == @can_get_home(base, node, charge, doors)
+
+  @reserve(base, node, doors) is some(needed) and needed <= charge
+}
+
+// The first edge of the cheapest way home that a walker can afford.
+pub fn Chart.first_step(self, base: Base, node: NodeId, charge: Int, doors: Doors) -> EdgeId? {
+  if @chargers.is_empty() {
+    way = try @way_home(base.home, node, doors)
+    return if way.cost <= charge { way.edge } else { none }
+  }
+
+  @reach(base).journeys_home(doors).cheapest(node, charge)?.edge
+}
+
 // The doors that a walker counts on to get home from a node. It only counts on shut ones if it's
 // cut off, which means that it can afford no open way, but could afford one through those.
-pub fn Chart.doors_for(self, home: NodeId, node: NodeId, charge: Int) -> Doors {
-  claim result == @counted_on(home, node, charge)
+pub fn Chart.doors_for(self, base: Base, node: NodeId, charge: Int) -> Doors {
+  claim result == @counted_on(base, node, charge)
 
   // A search asks this at every edge, so it's worth a short cut.
-  proof compare_ways(self, home, node, charge)
+  proof compare_ways(self, base, node, charge)
   if not @atlas.has_had_shut_way { return :open }
 
-  if @way_home(home, node) is some(way) and way.cost <= charge { return :open }
-  is_cut_off = @way_home(home, node, :open_or_shut) is some(way) and way.cost <= charge
-  if is_cut_off { :open_or_shut } else { :open }
+  if @is_enough(base, node, charge) { return :open }
+  if @is_enough(base, node, charge, :open_or_shut) { :open_or_shut } else { :open }
 }
 
 // The least charge with which a walker that counts on these doors may take an edge, or none if it
 // mustn't take it at all.
-fn Chart.charge_needed(self, home: NodeId, id: EdgeId, doors: Doors) -> Int? {
+fn Chart.charge_needed(self, base: Base, id: EdgeId, doors: Doors) -> Int? {
   edge = @atlas.edges[id]
   if not edge.is_open() { return none }
 
   // A walker that knows no way home has nothing to save its charge for, and can only look for one.
-  way = @way_home(home, edge.from, doors) else return edge.cost()
+  from_here = @reserve(base, edge.from, doors)
+  if from_here is none and @way_home(base.home, edge.from, doors) is none { return edge.cost() }
   if edge.end is :leads_to(node) {
-    edge.cost() + (try @way_home(home, node, doors)).cost
+    edge.cost() + try @reserve(base, node, doors)
   } else {
     // An untried exit may be a dead end, so the walker has to be able to come back through it.
-    2 * edge.cost() + way.cost
+    2 * edge.cost() + try from_here
   }
 }
 
 // Whether a walker may take an edge with this charge.
-pub fn Chart.allows(self, home: NodeId, id: EdgeId, charge: Int) -> Bool {
-  claim result == @can_afford(home, id, charge)
-  claim if result { @keeps_way_home(home, id, charge) }
+pub fn Chart.allows(self, base: Base, id: EdgeId, charge: Int) -> Bool {
+  claim result == @can_afford(base, id, charge)
+  claim if result { @keeps_way_home(base, id, charge) }
 
-  proof affordable_is_safe(self, home, id, charge)
-  doors = @doors_for(home, @atlas.edges[id].from, charge)
-  needed = @charge_needed(home, id, doors) else return false
+  proof affordable_is_safe(self, base, id, charge)
+  doors = @doors_for(base, @atlas.edges[id].from, charge)
+  needed = @charge_needed(base, id, doors) else return false
   needed <= charge
 }
 
@@ -246,11 +307,13 @@ pub fn Chart.range_needed(self, home: NodeId, id: EdgeId) -> Int? {
   outward.cost + 2 * edge.cost() + inward.cost
 }
 
-pub spec fn Chart.has_home(self, home: NodeId) -> Bool { @homes.has(home) }
+pub spec fn Chart.has_base(self, base: Base) -> Bool {
+  @homes.has(base.home) and @reaches.has(base)
+}
 
-pub spec fn Chart.keeps_homes(self, before: Chart) -> Bool {
-  every home: NodeId {
-    if before.has_home(home) { @has_home(home) }
+pub spec fn Chart.keeps_bases(self, before: Chart) -> Bool {
+  every base: Base {
+    if before.has_base(base) { @has_base(base) }
   }
 }
 
@@ -266,12 +329,6 @@ pub spec fn Chart.cost_home(self, home: NodeId, node: NodeId, doors: Doors) -> I
   found.ways_home(doors).way_at(node)?.cost
 }
 
-// The edge that the cheapest way home begins with.
-pub spec fn Chart.first_step(self, home: NodeId, node: NodeId, doors: Doors) -> EdgeId? {
-  found = @homes.get(home) else return none
-  found.ways_home(doors).way_at(node)?.edge
-}
-
 pub spec fn Chart.cost_from_home(self, home: NodeId, node: NodeId) -> Int? {
   found = @homes.get(home) else return none
   found.outward.way_at(node)?.cost
@@ -279,150 +336,142 @@ pub spec fn Chart.cost_from_home(self, home: NodeId, node: NodeId) -> Int? {
 
 // `route_is_found` and `way_is_real` show that this is true just if the map has a route within the
 // charge.
-pub spec fn Chart.can_get_home(
-  self,
-  home: NodeId,
-  node: NodeId,
-  charge: Int,
-  doors: Doors,
-) -> Bool {
-  @cost_home(home, node, doors) is some(cost) and cost <= charge
+pub spec fn Chart.can_get_home(self, base: Base, node: NodeId, charge: Int, doors: Doors) -> Bool {
+  if @chargers.is_empty() {
+    return @cost_home(base.home, node, doors) is some(cost) and cost <= charge
+  }
+
+  @reaches.get(base) is some(some(reach))
+    and any journey in reach.journeys_home(doors).at(node) { journey.stretch <= charge }
 }
 
-pub spec fn Chart.counted_on(self, home: NodeId, node: NodeId, charge: Int) -> Doors {
-  is_cut_off = @can_get_home(home, node, charge, :open_or_shut)
-    and not @can_get_home(home, node, charge, :open)
+pub spec fn Chart.counted_on(self, base: Base, node: NodeId, charge: Int) -> Doors {
+  is_cut_off = @can_get_home(base, node, charge, :open_or_shut)
+    and not @can_get_home(base, node, charge, :open)
   if is_cut_off { :open_or_shut } else { :open }
 }
 
 // Whether a walker that leaves home with this charge can go to a node and come back.
-pub spec fn Chart.can_visit(self, home: NodeId, node: NodeId, charge: Int) -> Bool {
-  @cost_from_home(home, node) is some(cost) and @can_get_home(home, node, charge - cost, :open)
+pub spec fn Chart.can_visit(self, base: Base, node: NodeId, charge: Int) -> Bool {
+  @cost_from_home(base.home, node) is some(cost) and @can_get_home(base, node, charge - cost, :open)
 }
 
 // No route home is overlooked, and none is cheaper than the way that's found.
 pub proof fn route_is_found(
   chart: Chart,
-  home: NodeId,
+  base: Base,
   node: NodeId,
   charge: Int,
   doors: Doors,
   route: [EdgeId],
 ) {
-  require chart.has_home(home), is_route(chart.atlas.edges, doors, route, node, home, charge)
-  claim chart.can_get_home(home, node, charge, doors)
+  require chart.has_base(base), is_route(chart.atlas.edges, doors, route, node, base.home, charge)
+  claim chart.can_get_home(base, node, charge, doors)
 
   // No edge of the route improves on the ways, so the whole route doesn't.
-  ways = chart.homes[home].ways_home(doors)
-  same_route(chart.atlas.edges, doors, ways.doors, route, node, home, charge)
+  ways = chart.homes[base.home].ways_home(doors)
+  same_route(chart.atlas.edges, doors, ways.doors, route, node, base.home, charge)
   finds_route(ways, chart.atlas.edges, route, node, charge)
 }
 
 // No way home is made up, or costs more than it says.
-pub proof fn way_is_real(chart: Chart, home: NodeId, node: NodeId, charge: Int, doors: Doors) {
-  require chart.can_get_home(home, node, charge, doors)
-  claim chart.has_route_home(home, node, charge, doors)
+pub proof fn way_is_real(chart: Chart, base: Base, node: NodeId, charge: Int, doors: Doors) {
+  require chart.can_get_home(base, node, charge, doors)
+  claim chart.has_route_home(base, node, charge, doors)
 
-  ways = chart.homes[home].ways_home(doors)
-  route = chart.route_home(home, node, doors)
+  ways = chart.homes[base.home].ways_home(doors)
+  route = chart.route_home(base, node, doors)
   leads_home(ways, chart.atlas.edges, node, charge)
-  same_route(chart.atlas.edges, ways.doors, doors, route, node, home, charge)
+  same_route(chart.atlas.edges, ways.doors, doors, route, node, base.home, charge)
 }
 
 // An open way is still a way if shut exits count, and while none is shut, every way is open.
-pub proof fn compare_ways(chart: Chart, home: NodeId, node: NodeId, charge: Int) {
-  spec has_open = chart.can_get_home(home, node, charge, :open)
-  spec has_any = chart.can_get_home(home, node, charge, :open_or_shut)
+pub proof fn compare_ways(chart: Chart, base: Base, node: NodeId, charge: Int) {
+  spec has_open = chart.can_get_home(base, node, charge, :open)
+  spec has_any = chart.can_get_home(base, node, charge, :open_or_shut)
 
   claim if has_open { has_any }
   claim if has_any and is_all_open(chart.atlas.edges) { has_open }
 
   if has_open {
-    convert_way(chart, home, node, charge, :open, :open_or_shut)
+    convert_way(chart, base, node, charge, :open, :open_or_shut)
   } else if has_any and is_all_open(chart.atlas.edges) {
-    convert_way(chart, home, node, charge, :open_or_shut, :open)
+    convert_way(chart, base, node, charge, :open_or_shut, :open)
   }
 }
 
-proof fn convert_way(
-  chart: Chart,
-  home: NodeId,
-  node: NodeId,
-  charge: Int,
-  from: Doors,
-  to: Doors,
-) {
-  require chart.can_get_home(home, node, charge, from),
+proof fn convert_way(chart: Chart, base: Base, node: NodeId, charge: Int, from: Doors, to: Doors) {
+  require chart.can_get_home(base, node, charge, from),
     from is :open or is_all_open(chart.atlas.edges)
-  claim chart.can_get_home(home, node, charge, to)
+  claim chart.can_get_home(base, node, charge, to)
 
-  route = chart.route_home(home, node, from)
-  way_is_real(chart, home, node, charge, from)
-  same_route(chart.atlas.edges, from, to, route, node, home, charge)
-  route_is_found(chart, home, node, charge, to, route)
+  route = chart.route_home(base, node, from)
+  way_is_real(chart, base, node, charge, from)
+  same_route(chart.atlas.edges, from, to, route, node, base.home, charge)
+  route_is_found(chart, base, node, charge, to, route)
 }
 
 // Whether the map has a route from a node to a home that this charge is enough for. It only takes
 // a suggestion from the ways, and checks each edge of it.
 pub spec fn Chart.has_route_home(
   self,
-  home: NodeId,
+  base: Base,
   node: NodeId,
   charge: Int,
   doors: Doors,
 ) -> Bool {
-  @has_home(home)
-    and is_route(@atlas.edges, doors, @route_home(home, node, doors), node, home, charge)
+  @has_base(base)
+    and is_route(@atlas.edges, doors, @route_home(base, node, doors), node, base.home, charge)
 }
 
-pub spec fn Chart.route_home(self, home: NodeId, node: NodeId, doors: Doors) -> [EdgeId] {
-  found = @homes.get(home) else return []
+pub spec fn Chart.route_home(self, base: Base, node: NodeId, doors: Doors) -> [EdgeId] {
+  found = @homes.get(base.home) else return []
   found.ways_home(doors).route(@atlas.edges, node)
 }
 
 // Whether a walker that takes an edge with this charge can then get home: onward from where it
 // leads, or if that's unknown, back through it at the same cost.
-pub spec fn Chart.is_safe(self, home: NodeId, id: EdgeId, charge: Int, doors: Doors) -> Bool {
+pub spec fn Chart.is_safe(self, base: Base, id: EdgeId, charge: Int, doors: Doors) -> Bool {
   edge = @atlas.edges.get(id) else return false
   edge.is_open() and match edge.end {
-    :leads_to(node) => @has_route_home(home, node, charge - edge.cost(), doors)
-    :untried => @has_route_home(home, edge.from, charge - edge.cost() - edge.cost(), doors)
+    :leads_to(node) => @has_route_home(base, node, charge - edge.cost(), doors)
+    :untried => @has_route_home(base, edge.from, charge - edge.cost() - edge.cost(), doors)
     :blocked(_) => false
   }
 }
 
 // If a walker knows a way home by the doors that it counts on, the edge leaves it enough for one.
-pub spec fn Chart.keeps_way_home(self, home: NodeId, id: EdgeId, charge: Int) -> Bool {
+pub spec fn Chart.keeps_way_home(self, base: Base, id: EdgeId, charge: Int) -> Bool {
   edge = @atlas.edges.get(id) else return false
-  doors = @counted_on(home, edge.from, charge)
-  @cost_home(home, edge.from, doors) is none or @is_safe(home, id, charge, doors)
+  doors = @counted_on(base, edge.from, charge)
+  @cost_home(base.home, edge.from, doors) is none or @is_safe(base, id, charge, doors)
 }
 
 // The rule that `allows` follows.
-pub spec fn Chart.can_afford(self, home: NodeId, id: EdgeId, charge: Int) -> Bool {
+pub spec fn Chart.can_afford(self, base: Base, id: EdgeId, charge: Int) -> Bool {
   edge = @atlas.edges.get(id) else return false
   if not edge.is_open() { return false }
-  doors = @counted_on(home, edge.from, charge)
-  if @cost_home(home, edge.from, doors) is none { return edge.cost() <= charge }
+  doors = @counted_on(base, edge.from, charge)
+  if @cost_home(base.home, edge.from, doors) is none { return edge.cost() <= charge }
   if edge.end is :leads_to(node) {
-    return @can_get_home(home, node, charge - edge.cost(), doors)
+    return @can_get_home(base, node, charge - edge.cost(), doors)
   }
 
-  @can_get_home(home, edge.from, charge - edge.cost() - edge.cost(), doors)
+  @can_get_home(base, edge.from, charge - edge.cost() - edge.cost(), doors)
 }
 
-pub proof fn affordable_is_safe(chart: Chart, home: NodeId, id: EdgeId, charge: Int) {
-  claim if chart.can_afford(home, id, charge) { chart.keeps_way_home(home, id, charge) }
+pub proof fn affordable_is_safe(chart: Chart, base: Base, id: EdgeId, charge: Int) {
+  claim if chart.can_afford(base, id, charge) { chart.keeps_way_home(base, id, charge) }
 
   // The way that it counts on is real, whether that's from the far end or from this one.
-  if chart.can_afford(home, id, charge) {
+  if chart.can_afford(base, id, charge) {
     edge = chart.atlas.edges[id]
-    doors = chart.counted_on(home, edge.from, charge)
-    if chart.cost_home(home, edge.from, doors) is none { return }
+    doors = chart.counted_on(base, edge.from, charge)
+    if chart.cost_home(base.home, edge.from, doors) is none { return }
     if edge.end is :leads_to(node) {
-      way_is_real(chart, home, node, charge - edge.cost(), doors)
+      way_is_real(chart, base, node, charge - edge.cost(), doors)
     } else {
-      way_is_real(chart, home, edge.from, charge - edge.cost() - edge.cost(), doors)
+      way_is_real(chart, base, edge.from, charge - edge.cost() - edge.cost(), doors)
     }
   }
 }

@@ -1,8 +1,10 @@
+const dock = Base { home: 0, range: 20 }
+
 // From the dock, edge 0 leads up to the hall, and edge 1 is the hall's way down. The hall's east
 // exit, edge 2, is untried.
 fn dock_and_hall(back: Str?) -> Chart {
   var chart = Chart.new()
-  _ = chart.add_home("dock", [Exit { name: "up", cost: 3 }])
+  _ = chart.add_home("dock", [Exit { name: "up", cost: 3 }], dock.range)
   exits = [Exit { name: "down", cost: 3 }, Exit { name: "east", cost: 5 }]
   _ = chart.record_move(0, "hall", exits, back)
   chart
@@ -10,19 +12,19 @@ fn dock_and_hall(back: Str?) -> Chart {
 
 test "an edge needs enough charge to get home afterward" {
   chart = dock_and_hall("down")
-  expect chart.charge_needed(0, 0, :open) == 6 and chart.charge_needed(0, 1, :open) == 3
-  expect chart.charge_needed(0, 2, :open) == 13 and chart.range_needed(0, 2) == 16
+  expect chart.charge_needed(dock, 0, :open) == 6 and chart.charge_needed(dock, 1, :open) == 3
+  expect chart.charge_needed(dock, 2, :open) == 13 and chart.range_needed(0, 2) == 16
 }
 
 test "a known edge with no way back can't be taken, but a walker beyond it may go on" {
   chart = dock_and_hall(none)
-  expect chart.charge_needed(0, 0, :open) is none
-  expect chart.charge_needed(0, 2, :open) == 5 and chart.range_needed(0, 2) is none
+  expect chart.charge_needed(dock, 0, :open) is none
+  expect chart.charge_needed(dock, 2, :open) == 5 and chart.range_needed(0, 2) is none
 }
 
 test "each home has its own ways" {
   var chart = dock_and_hall("down")
-  shed = chart.add_home("shed", [Exit { name: "west", cost: 5 }])
+  shed = chart.add_home("shed", [Exit { name: "west", cost: 5 }], 20)
   expect chart.way_home(shed, 0) is none
   _ = chart.record_move(2, "shed", [Exit { name: "west", cost: 5 }], "west")
   expect chart.way_home(shed, 0)?.cost == 8 and chart.way_home(shed, 1)?.cost == 5
@@ -35,7 +37,21 @@ test "a way home through a shut exit is known, but only kept once there's such a
   if each(true, false) { chart.block(1) } else { chart.record("hall", []) }
   expect chart.way_home(0, 1) is none and chart.way_home(0, 1, :open_or_shut)?.cost == 3
 
-  chart.remove_home(0)
-  _ = chart.add_home("dock", [Exit { name: "up", cost: 3 }])
+  chart.remove_base(dock)
+  _ = chart.add_home("dock", [Exit { name: "up", cost: 3 }], dock.range)
   expect chart.way_home(0, 1, :open_or_shut)?.cost == 3
+}
+
+test "each range has its own journeys, but they're only kept once there's a charger" {
+  var chart = dock_and_hall("down")
+  short = Base { home: 0, range: 2 }
+  _ = chart.add_home("dock", [Exit { name: "up", cost: 3 }], short.range)
+  expect chart.reserve(dock, 1) == 3 and chart.reaches.all((_, reach) => reach is none)
+  chart.add_charger(1)
+  expect chart.reserve(dock, 1) == 0 and chart.reserve(short, 1) is none
+
+  chart.remove_base(dock)
+  expect chart.reserve(short, 0) == 0 and chart.way_home(0, 1)?.cost == 3
+  chart.remove_base(short)
+  expect chart.homes.is_empty() and chart.reaches.is_empty()
 }

@@ -127,3 +127,8 @@ fn Journeys.relax(
   @best[far].push(journey)
   queue.push(Queued { journey, node: far }, is_nearer)
 }
+
+// A node's journeys, as claims see them.
+pub spec fn Journeys.at(self, node: NodeId) -> [Journey] {
+  if node < @best.size { @best[node] } else { [] }
+}

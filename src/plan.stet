@@ -2,6 +2,7 @@
 
 import ./atlas { EdgeId, NodeId }
 import ./chart { Chart }
+import ./journeys { Base }
 import ./ways { Total }
 
 // `distance` is the cost from the start of this leg to the end of the route.
@@ -25,7 +26,7 @@ pub fn Plan.is_open(self, chart: Chart) -> Bool {
   target.end is :untried and target.is_open()
 }
 
-pub data Start { node: NodeId, charge: Int, home: NodeId }
+pub data Start { node: NodeId, charge: Int, base: Base }
 
 // A walker can take the plan's first step, so it won't be left standing with a plan.
 pub spec fn Plan.can_begin(self, chart: Chart, start: Start) -> Bool {
@@ -37,7 +38,7 @@ pub spec fn Plan.can_begin(self, chart: Chart, start: Start) -> Bool {
 }
 
 pub spec fn Start.can_take(self, chart: Chart, id: EdgeId) -> Bool {
-  chart.can_afford(@home, id, @charge) and chart.atlas.edges[id].from == @node
+  chart.can_afford(@base, id, @charge) and chart.atlas.edges[id].from == @node
 }
 
 // The exits that other walkers hold, and how far each holder still has to go.
@@ -52,7 +53,7 @@ pub fn find_plan(chart: Chart, start: Start, rivals: Rivals) -> Plan? {
   claim if result is some(plan) { rivals.get(plan.target) != 0 }
   claim if result is some(plan) { plan.can_begin(chart, start) }
 
-  if start.node == start.home {
+  if start.node == start.base.home {
     look_up(chart, start, rivals)
   } else {
     search(chart, start, rivals)
@@ -79,7 +80,7 @@ fn is_nearer(a: Queued, b: Queued) -> Bool { (a.distance, b.node) < (b.distance,
 
 // Dijkstra's algorithm, over just the edges that the walker could afford when it got to them.
 fn search(chart: Chart, start: Start, rivals: Rivals) -> Plan? {
-  proved require start.node != start.home
+  proved require start.node != start.base.home
   claim if result is some(plan) { plan.can_begin(chart, start) }
 
   var reached = Map.of_pairs([(start.node, Reached { distance: 0, edge: none })])
@@ -97,7 +98,7 @@ fn search(chart: Chart, start: Start, rivals: Rivals) -> Plan? {
       invariant every node, how in reached { how.is_usable(chart, start, node) }
       invariant reached.get(start.node)?.distance == 0
 
-      if not chart.allows(start.home, id, start.charge - next.distance) { continue }
+      if not chart.allows(start.base, id, start.charge - next.distance) { continue }
 
       edge = chart.atlas.edges[id]
       if edge.end is :leads_to(node) {
@@ -117,24 +118,25 @@ fn search(chart: Chart, start: Start, rivals: Rivals) -> Plan? {
 // The chart already has the routes from home, so this only has to look at each untried exit. That
 // keeps it cheap for a waiting walker to ask again and again.
 fn look_up(chart: Chart, start: Start, rivals: Rivals) -> Plan? {
-  proved require start.node == start.home
+  proved require start.node == start.base.home
   claim if result is some(plan) { plan.can_begin(chart, start) }
 
   var best: (Queued, EdgeId)? = none
   for id in chart.atlas.untried {
     invariant if best is some((goal, target)) {
-      chart.can_afford(start.home, target, start.charge)
+      chart.can_afford(start.base, target, start.charge)
         and chart.atlas.edges[target].end is :untried
         and chart.atlas.edges[target].from == goal.node
-        and chart.can_visit(start.home, goal.node, start.charge)
+        and chart.can_visit(start.base, goal.node, start.charge)
     }
 
-    if chart.atlas.edges[id].is_left_out { continue }
-    needed = chart.range_needed(start.home, id) else continue
-    if needed > start.charge { continue }
+    edge = chart.atlas.edges[id]
+    if edge.is_left_out { continue }
+    way = chart.way_out(start.base.home, edge.from) else continue
+    left = start.charge - way.cost - 2 * edge.cost()
+    if not chart.is_enough(start.base, edge.from, left) { continue }
 
-    node = chart.atlas.edges[id].from
-    found = Queued { distance: reached_from_home(chart, start.home, node).distance, node }
+    found = Queued { distance: way.cost, node: edge.from }
     if not can_win(rivals, id, found.distance) { continue }
     if best is some((other, other_id))
         and (is_nearer(other, found) or (other == found and other_id < id)) {
@@ -147,7 +149,12 @@ fn look_up(chart: Chart, start: Start, rivals: Rivals) -> Plan? {
   (goal, target) = try best
   Plan {
     target,
-    route: route_to(chart, start, goal.node, node => reached_from_home(chart, start.home, node)),
+    route: route_to(
+      chart,
+      start,
+      goal.node,
+      node => reached_from_home(chart, start.base.home, node),
+    ),
   }
 }
 
@@ -158,7 +165,7 @@ fn reached_from_home(chart: Chart, home: NodeId, node: NodeId) -> Reached {
 
 // The ways from home also go to nodes that are out of range, which a search never reaches.
 spec fn Start.may_pass(self, chart: Chart, node: NodeId) -> Bool {
-  @node != @home or chart.can_visit(@home, node, @charge)
+  @node != @base.home or chart.can_visit(@base, node, @charge)
 }
 
 // Follows a route backward from its goal, given how each node along it was reached. Only the claims

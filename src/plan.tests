@@ -1,5 +1,7 @@
 import ./atlas { Exit }
 
+const base = Base { home: 0, range: 1_000_000 }
+
 fn exit(name: Str, cost: Int) -> Exit { Exit { name, cost } }
 
 // A corridor of three nodes, with the walker at the far end and its home at the other.
@@ -9,14 +11,14 @@ fn exit(name: Str, cost: Int) -> Exit { Exit { name, cost } }
 //   edge 1     edge 4
 fn corridor() -> Chart {
   var chart = Chart.new()
-  _ = chart.add_home("dock", [exit("up", 2), exit("hatch", 1)])
+  _ = chart.add_home("dock", [exit("up", 2), exit("hatch", 1)], base.range)
   _ = chart.record_move(0, "hall", [exit("down", 2), exit("up", 3), exit("door", 4)], "down")
   _ = chart.record_move(3, "attic", [exit("down", 3)], "down")
   chart
 }
 
 fn from_attic(charge: Int, rivals: [(EdgeId, Int)] = []) -> Plan? {
-  find_plan(corridor(), Start { node: 2, charge, home: 0 }, Map.of_pairs(rivals))
+  find_plan(corridor(), Start { node: 2, charge, base }, Map.of_pairs(rivals))
 }
 
 test "the nearest exit is chosen if the charge just covers it and the way home" {
@@ -38,7 +40,7 @@ test "an exit is taken over from a holder that's farther away" {
 }
 
 test "from home, looking a plan up agrees with searching for it" {
-  start = Start { node: 0, charge: each(0..14), home: 0 }
+  start = Start { node: 0, charge: each(0..14), base }
   rivals = Map.of_pairs([(EdgeId(1), each(0, 1)), (EdgeId(4), each(2, 3))])
   expect look_up(corridor(), start, rivals) == search(corridor(), start, rivals)
 }
@@ -47,7 +49,7 @@ test "from home, looking a plan up agrees with searching for it" {
 test "a search for exits that can't be won doesn't cover the map" {
   set_time_limit(30s)
   var chart = Chart.new()
-  _ = chart.add_home("0", [exit("on", 1)])
+  _ = chart.add_home("0", [exit("on", 1)], base.range)
   for node in 1..=30_000 {
     _ = chart.record_move(
       chart.atlas.edges.size - 1,
@@ -59,6 +61,6 @@ test "a search for exits that can't be won doesn't cover the map" {
 
   rivals = Map.of_pairs([(EdgeId(chart.atlas.edges.size - 1), 5)])
   for node in 1..29_990 {
-    expect find_plan(chart, Start { node, charge: 1_000_000, home: 0 }, rivals) is none
+    expect find_plan(chart, Start { node, charge: 1_000_000, base }, rivals) is none
   }
 }

@@ -142,7 +142,7 @@ pub spec fn is_true_reason(why: Reason, chart: Chart, team: Team, id: EdgeId) ->
 }
 
 pub spec fn is_available(walker: Walker, chart: Chart) -> Bool {
-  chart.can_get_home(walker.home, walker.node, walker.charge, :open)
+  chart.can_get_home(walker.base(), walker.node, walker.charge, :open)
 }
 
 // The range that a walker needs for an exit, if it can get home and a round trip is known.

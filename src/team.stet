@@ -43,7 +43,7 @@ pub fn Team.direct(edit self, chart: Chart, name: Str) {
   // way of that kind that it can afford.
   claim if was.move is none and @walkers[name].move is some(move) {
     chart.atlas.edges[move.edge].from == was.node
-      and chart.keeps_way_home(was.home, move.edge, was.charge)
+      and chart.keeps_way_home(was.base(), move.edge, was.charge)
   }
 
   // A walker is only sent through an untried exit that's assigned to it.
@@ -58,7 +58,7 @@ pub fn Team.direct(edit self, chart: Chart, name: Str) {
 
   // A move is ordered at its exit's present cost, which the walker can afford.
   claim if was.move is none and @walkers[name].move is some(move) {
-    chart.can_afford(was.home, move.edge, was.charge)
+    chart.can_afford(was.base(), move.edge, was.charge)
       and move.cost == chart.atlas.edges[move.edge].cost()
       and not was.needs_recharge(chart)
   }
@@ -144,18 +144,18 @@ fn Team.rivals(self) -> Rivals {
 fn Team.choose_task(self, chart: Chart, walker: Walker) -> Task {
   claim match result {
     :approaching(plan) => {
-      plan.can_begin(chart, Start { node: walker.node, charge: walker.charge, home: walker.home })
+      plan.can_begin(chart, Start { node: walker.node, charge: walker.charge, base: walker.base() })
         and every _, other in @walkers { other.task != :trying(plan.target) }
     }
-    :returning(doors) => doors == chart.counted_on(walker.home, walker.node, walker.charge)
-      and chart.first_step(walker.home, walker.node, doors) is some(id)
+    :returning(doors) => doors == chart.counted_on(walker.base(), walker.node, walker.charge)
+      and chart.first_step(walker.base(), walker.node, walker.charge, doors) is some(id)
       and chart.atlas.edges.get(id)?.from == walker.node
-      and chart.can_afford(walker.home, id, walker.charge)
+      and chart.can_afford(walker.base(), id, walker.charge)
     :idle => walker.node == walker.home or walker.is_held_up(chart)
     :trying(_) => false
   }
 
-  start = Start { node: walker.node, charge: walker.charge, home: walker.home }
+  start = Start { node: walker.node, charge: walker.charge, base: walker.base() }
   if find_plan(chart, start, @rivals()) is some(plan) { return :approaching(plan) }
   if walker.node == walker.home or walker.step_home(chart) is none { return :idle }
   :returning(walker.doors(chart))

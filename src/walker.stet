@@ -2,10 +2,12 @@
 
 import ./atlas { Cost, Doors, EdgeId, NodeId }
 import ./chart { Chart }
+import ./journeys { Base }
 import ./plan { Plan }
 
 // A walker is `trying` an exit from when it's told to take it until it reports.
-// One that's `returning` follows the cheapest way home by the doors that it counts on.
+// One that's `returning` follows the cheapest way home that it can afford, by the doors that it
+// counts on.
 pub type Task = idle | approaching(Plan) | trying(EdgeId) | returning(Doors)
 
 // The cost is the one that the move was ordered at, since the map may change while it's under way.
@@ -21,6 +23,8 @@ pub data Walker {
   move: Move? = none,
 }
 
+pub fn Walker.base(self) -> Base { Base { home: @home, range: @range } }
+
 // All but the task, which is the only part of a walker that another's turn can change.
 pub spec fn Walker.without_task(self) -> Walker { Walker { ..self, task: :idle } }
 
@@ -33,7 +37,7 @@ pub spec fn Walker.has_stopped(self, was: Walker, node: NodeId, charge: Int) -> 
 
 // The chart has the walker's home and its node, and its move starts there and is within its charge.
 pub spec fn Walker.is_on(self, chart: Chart) -> Bool {
-  chart.has_home(@home)
+  chart.has_base(@base())
     and max(@home, @node) < chart.atlas.nodes.size
     and @charge <= @range
     and if @move is some(move) {
@@ -44,9 +48,9 @@ pub spec fn Walker.is_on(self, chart: Chart) -> Bool {
 // It can't afford an open way home. If it can afford a shut one, it stands at a shut exit of the
 // cheapest.
 pub spec fn Walker.is_held_up(self, chart: Chart) -> Bool {
-  if chart.can_get_home(@home, @node, @charge, :open) { return false }
-  if not chart.can_get_home(@home, @node, @charge, :open_or_shut) { return true }
-  chart.first_step(@home, @node, :open_or_shut) is some(id)
+  if chart.can_get_home(@base(), @node, @charge, :open) { return false }
+  if not chart.can_get_home(@base(), @node, @charge, :open_or_shut) { return true }
+  chart.first_step(@base(), @node, @charge, :open_or_shut) is some(id)
     and chart.atlas.edges.get(id) is some(edge)
     and edge.from == @node
     and edge.is_shut_way()
@@ -59,7 +63,7 @@ pub spec fn Walker.may_start(self, chart: Chart, move: Move) -> Bool {
   not edge.is_left_out
     and edge.end is not :blocked(_)
     and move.cost == edge.cost()
-    and chart.can_afford(@home, move.edge, @charge)
+    and chart.can_afford(@base(), move.edge, @charge)
     and (edge.end is not :untried or @task == :trying(move.edge))
 }
 
@@ -76,21 +80,19 @@ pub fn Walker.needs_recharge(self, chart: Chart) -> Bool {
   (@node == @home or chart.chargers.has(@node)) and @charge < @range
 }
 
-pub fn Walker.can_get_home(self, chart: Chart) -> Bool {
-  chart.way_home(@home, @node) is some(way) and way.cost <= @charge
-}
+pub fn Walker.can_get_home(self, chart: Chart) -> Bool { chart.is_enough(@base(), @node, @charge) }
 
 pub fn Walker.can_take(self, chart: Chart, id: EdgeId) -> Bool {
-  chart.atlas.edges[id].from == @node and chart.allows(@home, id, @charge)
+  chart.atlas.edges[id].from == @node and chart.allows(@base(), id, @charge)
 }
 
-pub fn Walker.doors(self, chart: Chart) -> Doors { chart.doors_for(@home, @node, @charge) }
+pub fn Walker.doors(self, chart: Chart) -> Doors { chart.doors_for(@base(), @node, @charge) }
 
 // The first edge of the way home that the walker counts on, or none if it can't take that.
 pub fn Walker.step_home(self, chart: Chart) -> EdgeId? {
   claim result is not none or @node == @home or @is_held_up(chart)
 
-  id = try chart.way_home(@home, @node, @doors(chart))?.edge
+  id = try chart.first_step(@base(), @node, @charge, @doors(chart))
   if @can_take(chart, id) { id } else { none }
 }
 

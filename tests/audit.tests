@@ -98,10 +98,10 @@ fn check_trip(model: Model, member: Member, exit: Str) -> Trip {
   left = member.charge - door.cost()
   expect left >= 0 and door.state() is :untried | :leads_to(_)
 
-  to_home = model.reserves(member)
-  if to_home[member.node] is some(from_here) {
+  reserves = model.counted_on(member).reserves(member)
+  if reserves[member.node] is some(from_here) {
     if door.state() is :leads_to(node) {
-      expect to_home[node] is some(from_there) and from_there <= left
+      expect reserves[node] is some(from_there) and from_there <= left
     } else {
       expect door.cost() + from_here <= left
     }
@@ -112,11 +112,12 @@ fn check_trip(model: Model, member: Member, exit: Str) -> Trip {
 
 fn is_held(held: Map<Text, Int>, door: Int) -> Bool { held.any((_, id) => id == door) }
 
-// A walker that isn't making for an exit takes one of its cheapest ways home.
+// A walker that isn't making for an exit takes one of the cheapest ways home that it can afford.
 fn check_heading(model: Model, name: Str, held: Map<Text, Int>) {
   member = model.team[name]
   trip = member.trip else panic("the walker was just sent off")
-  expect held.has(name) or model.doors[trip.door].is_on_way(model.reserves(member))
+  if held.has(name) { return }
+  expect model.counted_on(member).is_on_way(member, model.doors[trip.door], member.home)
 }
 
 // A walker only waits at home, and only if others hold all the exits in its range.
@@ -130,19 +131,19 @@ fn check_waiting(model: Model, member: Member, held: Map<Text, Int>) {
 fn check_stranded(model: Model, member: Member, held: Map<Text, Int>) {
   expect not model.can_get_home(member)
   is_cut_off = model.is_cut_off(member)
-  to_home = model.reserves(member)
+  reserves = model.counted_on(member).reserves(member)
   if is_cut_off {
     expect model.doors.any(door => {
-      door.node == member.node and door.state() is :blocked | :gone and door.is_on_way(to_home)
+      door.state() is :blocked | :gone and model.opened().is_on_way(member, door, member.home)
     })
-  } else if to_home[member.node] is not none {
+  } else if reserves[member.node] is not none {
     return
   }
 
   costs = model.costs(:away, member.node)
   for id, door in model.doors {
     if door.state() is :untried and costs[door.node] is some(cost) {
-      reserve = if is_cut_off { door.cost() + (to_home[door.node] else continue) } else { 0 }
+      reserve = if is_cut_off { door.cost() + (reserves[door.node] else continue) } else { 0 }
       expect cost + door.cost() + reserve > member.charge or is_held(held, id)
     }
   }

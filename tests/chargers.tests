@@ -81,6 +81,63 @@ test "a walker that's full neither recharges nor waits at a charger" {
   expect house.arrive("ada", "dock") == :wait
 }
 
+// Ada is at the hall with 1 left, having been to the lab.
+fn house_after_lab() -> House {
+  var house = House.new()
+  house.room("dock", [("hall", 2)])
+  house.room("hall", [("dock", 2), ("bay", 1), ("lab", 4)])
+  house.room("bay", [("hall", 1)])
+  house.room("lab", [("hall", 4)])
+  house.join("ada", 10)
+  house.arrive("ada", "hall")
+  house.arrive("ada", "bay", has_charger: true)
+  house.recharge("ada")
+  house.arrive("ada", "hall")
+  house.arrive("ada", "lab")
+  expect house.arrive("ada", "hall") == :go("bay")
+  house
+}
+
+test "case 2: a walker only keeps enough to reach a charger, and goes home by way of it" {
+  var house = house_after_lab()
+  house.arrive("ada", "bay")
+  expect house.recharge("ada") == :go("hall")
+  expect house.arrive("ada", "hall") == :go("dock")
+}
+
+test "case 3: a walker whose way to its charger is shut is stranded until it opens" {
+  var house = house_after_lab()
+  expect house.explorer.blocked("ada", none) == :stranded
+  house.explorer.retry("hall", "bay")
+  expect house.explorer.next("ada") == :go("bay")
+}
+
+test "a walker that has enough to get home makes no detour to a charger" {
+  var house = House.new()
+  house.room("dock", [("hall", 2)])
+  house.room("hall", [("dock", 2), ("bay", 1), ("lab", 3)])
+  house.room("bay", [("hall", 1)])
+  house.room("lab", [("hall", 3)])
+  range = each(8, 9)
+  house.join("ada", range)
+  house.arrive("ada", "hall")
+  house.arrive("ada", "bay", has_charger: true)
+  house.recharge("ada")
+  house.arrive("ada", "hall")
+  house.arrive("ada", "lab")
+  expect house.arrive("ada", "hall") == if range == 9 { :go("dock") } else { :go("bay") }
+}
+
+test "a charger that another walker reports frees one that's stranded" {
+  var house = House.new()
+  house.room("dock", [("hall", 2)])
+  house.room("hall", [("dock", 2)])
+  house.join("ada", 4)
+  expect house.explorer.arrive("ada", "hall", house.rooms["hall"], "dock", charge: 1) == :stranded
+  house.join("bob", 0, home: "hall", has_charger: true)
+  expect not house.explorer.real.is_finished() and house.recharge("ada") == :go("dock")
+}
+
 test "case 6: a charger that has no way home is used, but doesn't count" {
   var house = House.new()
   house.room("dock", [("hall", 4)])

@@ -152,23 +152,68 @@ pub fn Model.round_trips(self, home: Int) -> Map<Int, Int> {
   trips
 }
 
+// The least of the costs between any of these nodes and each of the others.
+fn Model.least_costs(self, heading: Heading, nodes: [Int]) -> List<Int?> {
+  all = nodes.map(node => @costs(heading, node))
+  List.filled_by(@nodes.size, node => all.filter_map(costs => costs[node]).min())
+}
+
+// Home, and the chargers that this member could get home from.
+pub fn Model.counted_stops(self, member: Member) -> List<Int> {
+  var stops: List<Int> = [member.home]
+  while @chargers.any(charger => not stops.has(charger)) {
+    costs = @least_costs(:toward, stops)
+    more = @chargers.filter(node => not stops.has(node) and is_within(costs[node], member.range))
+    if more.is_empty() { break }
+    for charger in more { stops.push(charger) }
+  }
+
+  stops
+}
+
+pub fn is_within(cost: Int?, charge: Int) -> Bool { cost is some(known) and known <= charge }
+
+// What it costs to get from each node to a stop that counts.
+pub fn Model.reserves(self, member: Member) -> List<Int?> {
+  @least_costs(:toward, @counted_stops(member))
+}
+
 pub fn Model.can_get_home(self, member: Member) -> Bool {
-  @costs(:toward, member.home)[member.node] is some(cost) and cost <= member.charge
+  is_within(@reserves(member)[member.node], member.charge)
 }
 
 pub fn Model.is_cut_off(self, member: Member) -> Bool {
   not @can_get_home(member) and @opened().can_get_home(member)
 }
 
-// What it costs to get home from each node, by the ways that this member has to keep enough for.
-pub fn Model.reserves(self, member: Member) -> List<Int?> {
-  if @is_cut_off(member) { return @opened().costs(:toward, member.home) }
-  @costs(:toward, member.home)
+// The map with the doors that this member counts on to get home.
+pub fn Model.counted_on(self, member: Member) -> Model {
+  if @is_cut_off(member) { @opened() } else { self }
 }
 
-// Whether a door begins one of the cheapest ways home, given what those cost from each node.
-pub fn Door.is_on_way(self, to_home: [Int?]) -> Bool {
-  @beyond is some(node) and to_home[node] is some(rest) and to_home[@node] == @cost() + rest
+// The whole cost of the cheapest way that a member can afford to each stop that it can get to.
+pub fn Model.ways_to_stops(self, member: Member) -> Map<Int, Int> {
+  var totals = Map<Int, Int>(), starts: List<(Int, Int, Int)> = [(member.node, member.charge, 0)]
+  while starts.pop() is some((start, charge, so_far)) {
+    for node, stretch in @costs(:away, start) {
+      if not @is_stop(member, node) or not is_within(stretch, charge) { continue }
+      total = so_far + (stretch else continue)
+      if is_within(totals.get(node), total) { continue }
+      totals[node] = total
+      starts.push((node, member.range, total))
+    }
+  }
+
+  totals
+}
+
+// Whether a door begins one of the cheapest ways to a stop that a member can afford.
+pub fn Model.is_on_way(self, member: Member, door: Door, stop: Int) -> Bool {
+  node = door.beyond else return false
+  after = Member { ..member, node, charge: member.charge - door.cost() }
+  door.node == member.node
+    and @ways_to_stops(after).get(stop) is some(rest)
+    and @ways_to_stops(member).get(stop) == door.cost() + rest
 }
 
 // Why each untried door is unexplored, supposing that nobody holds it.
