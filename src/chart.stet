@@ -299,8 +299,22 @@ pub fn Chart.allows(self, base: Base, id: EdgeId, charge: Int) -> Bool {
   needed <= charge
 }
 
-// The least range with which a walker could leave home, try an exit and return, by known routes.
-pub fn Chart.range_needed(self, home: NodeId, id: EdgeId) -> Int? {
+// The least that a walker from home can have spent since its last stop when it gets to a node. It's
+// none or more than the range if it can't get there.
+pub fn Chart.least_spent(self, base: Base, node: NodeId) -> Int? {
+  if @chargers.is_empty() { return @way_out(base.home, node)?.cost }
+  @reach(base).outward.least_stretch(node)
+}
+
+// Whether a walker could leave home, try an exit and return, by known open ways and chargers.
+pub fn Chart.is_in_range(self, base: Base, id: EdgeId) -> Bool {
+  edge = @atlas.edges[id]
+  spent = @least_spent(base, edge.from) else return false
+  @is_enough(base, edge.from, base.range - spent - 2 * edge.cost())
+}
+
+// The least range with which it could do so without recharging.
+pub fn Chart.round_trip(self, home: NodeId, id: EdgeId) -> Int? {
   edge = @atlas.edges[id]
   outward = try @way_out(home, edge.from)
   inward = try @way_home(home, edge.from)

@@ -13,13 +13,13 @@ fn dock_and_hall(back: Str?) -> Chart {
 test "an edge needs enough charge to get home afterward" {
   chart = dock_and_hall("down")
   expect chart.charge_needed(dock, 0, :open) == 6 and chart.charge_needed(dock, 1, :open) == 3
-  expect chart.charge_needed(dock, 2, :open) == 13 and chart.range_needed(0, 2) == 16
+  expect chart.charge_needed(dock, 2, :open) == 13 and chart.round_trip(0, 2) == 16
 }
 
 test "a known edge with no way back can't be taken, but a walker beyond it may go on" {
   chart = dock_and_hall(none)
   expect chart.charge_needed(dock, 0, :open) is none
-  expect chart.charge_needed(dock, 2, :open) == 5 and chart.range_needed(0, 2) is none
+  expect chart.charge_needed(dock, 2, :open) == 5 and chart.round_trip(0, 2) is none
 }
 
 test "each home has its own ways" {

@@ -4,16 +4,21 @@ import ./atlas { Atlas, Doors, News, NodeId }
 import ./journeys { Base, Journeys }
 
 // As with a home's ways, `if_opened` isn't kept until something has been shut.
-pub data Reach { inward: Journeys, if_opened: Journeys? = none }
+pub data Reach { inward: Journeys, outward: Journeys, if_opened: Journeys? = none }
 
 pub fn Reach.new(atlas: Atlas, chargers: Set<NodeId>, base: Base) -> Reach {
-  var reach = Reach { inward: Journeys.new(atlas, chargers, base, :to_home, :open) }
+  var reach = Reach {
+    inward: Journeys.new(atlas, chargers, base, :to_home, :open),
+    outward: Journeys.new(atlas, chargers, base, :from_home, :open),
+  }
+
   reach.add_if_opened(atlas, chargers)
   reach
 }
 
 pub fn Reach.update(edit self, atlas: Atlas, chargers: Set<NodeId>, news: News) {
   @inward.update(atlas, chargers, news)
+  @outward.update(atlas, chargers, news)
   if edit @if_opened is some(journeys) { journeys.update(atlas, chargers, news) }
   @add_if_opened(atlas, chargers)
 }

@@ -1,7 +1,8 @@
 // The map so far, in the caller's own names, with the reason that each exit is unexplored.
 
-import ./atlas { Cost, EdgeId }
+import ./atlas { Cost, EdgeId, NodeId }
 import ./chart { Chart }
+import ./ranges { Ranges }
 import ./team { Team }
 import ./walker { Walker }
 
@@ -18,7 +19,7 @@ pub type ExitState = leads_to(Text) | blocked | gone | unexplored(Reason)
 pub type Reason =
   // This walker is on its way to the exit, or going through it.
   | assigned(Text)
-  // It's within a walker's range, and its turn hasn't come yet.
+  // It's within a walker's range, counting chargers, and its turn hasn't come yet.
   | queued
   // It's within no walker's range. This is the least range that would do, from any of their homes.
   | out_of_range(Int)
@@ -49,14 +50,14 @@ pub fn survey(chart: Chart, team: Team) -> Survey {
   claim every id, exit in result.exits { shows(exit, chart, team, id) }
 
   nodes = chart.atlas.nodes.map(node => node.name)
-  var exits = List<MappedExit>()
+  var exits = List<MappedExit>(), ranges = Map<NodeId, Ranges>()
   for id, edge in chart.atlas.edges {
     invariant exits.size == id and every done, exit in exits { shows(exit, chart, team, done) }
 
     state: ExitState = match edge.end {
       :untried if edge.is_left_out => :unexplored(:missing)
       _ if edge.is_left_out => :gone
-      :untried => :unexplored(reason(chart, team, id))
+      :untried => :unexplored(reason(chart, team, id, edit ranges))
       :leads_to(node) => :leads_to(nodes[node])
       :blocked(_) => :blocked
     }
@@ -68,7 +69,7 @@ pub fn survey(chart: Chart, team: Team) -> Survey {
   Survey { nodes, exits, chargers }
 }
 
-fn reason(chart: Chart, team: Team, id: EdgeId) -> Reason {
+fn reason(chart: Chart, team: Team, id: EdgeId, edit ranges: Map<NodeId, Ranges>) -> Reason {
   claim is_true_reason(result, chart, team, id)
 
   for name, walker in team.walkers {
@@ -90,13 +91,19 @@ fn reason(chart: Chart, team: Team, id: EdgeId) -> Reason {
 
     if not walker.can_get_home(chart) { continue }
     has_walker = true
-    needed = chart.range_needed(walker.home, id) else continue
-    if needed <= walker.range { return :queued }
+    if chart.is_in_range(walker.base(), id) { return :queued }
+    needed = range_needed(chart, walker.home, id, edit ranges) else continue
     least = min(needed, least else needed)
   }
 
   if least is some(needed) { return :out_of_range(needed) }
   if has_walker { :no_route } else { :no_walker }
+}
+
+// A home's ranges take a pass over the whole map, so they're kept for its other exits.
+fn range_needed(chart: Chart, home: NodeId, id: EdgeId, edit ranges: Map<NodeId, Ranges>) -> Int? {
+  if chart.chargers.is_empty() { return chart.round_trip(home, id) }
+  ranges.get_or_insert_by(home, () => Ranges.new(chart, home)).needed(chart, id)
 }
 
 pub spec fn shows(exit: MappedExit, chart: Chart, team: Team, id: EdgeId) -> Bool {

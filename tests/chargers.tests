@@ -81,6 +81,25 @@ test "a walker that's full neither recharges nor waits at a charger" {
   expect house.arrive("ada", "dock") == :wait
 }
 
+test "case 1: a charger takes a walker farther, and lowers the range that an exit needs" {
+  var house = House.new()
+  house.room("dock", [("hall", 3)])
+  house.room("hall", [("dock", 3), ("bay", 2)])
+  house.room("bay", [("hall", 2), ("lab", 4)])
+  house.room("lab", [("bay", 4), ("loft", 2)])
+  house.join("ada", 10)
+  house.arrive("ada", "hall")
+  house.arrive("ada", "bay", has_charger: true)
+  house.recharge("ada")
+  house.arrive("ada", "lab")
+  house.arrive("ada", "bay")
+  house.recharge("ada")
+  house.arrive("ada", "hall")
+  house.arrive("ada", "dock")
+  expect house.recharge("ada") == :wait and house.chargers() == ["bay"]
+  expect house.state("lab", "loft") == :unexplored(:out_of_range(12))
+}
+
 // Ada is at the hall with 1 left, having been to the lab.
 fn house_after_lab() -> House {
   var house = House.new()
@@ -136,6 +155,39 @@ test "a charger that another walker reports frees one that's stranded" {
   expect house.explorer.arrive("ada", "hall", house.rooms["hall"], "dock", charge: 1) == :stranded
   house.join("bob", 0, home: "hall", has_charger: true)
   expect not house.explorer.real.is_finished() and house.recharge("ada") == :go("dock")
+}
+
+// Ada has found the bay's charger, and been removed.
+fn house_with_far_bay() -> House {
+  var house = House.new()
+  house.room("dock", [("bay", 10)])
+  house.room("bay", [("dock", 10), ("lab", 3)])
+  house.join("ada", 20)
+  expect house.arrive("ada", "bay", has_charger: true) == :recharge
+  house.explorer.remove_walker("ada")
+  house
+}
+
+test "case 4: an exit needs enough range to get to its charger" {
+  var house = house_with_far_bay()
+  expect house.join("cy", 9) == :wait
+    and house.state("bay", "lab") == :unexplored(:out_of_range(10))
+}
+
+test "an exit needs enough range to get home from its charger, by an open way" {
+  var house = house_with_far_bay()
+  house.join("cy", 9)
+  house.explorer.add_walker(
+    "di",
+    0,
+    "bay",
+    [Exit { name: "dock", cost: 11 }] + house.rooms["bay"][1..],
+  )
+  house.explorer.remove_walker("di")
+  expect house.state("bay", "lab") == :unexplored(:out_of_range(11))
+  house.explorer.add_walker("di", 0, "bay", house.rooms["bay"][1..])
+  house.explorer.remove_walker("di")
+  expect house.state("bay", "lab") == :unexplored(:no_route)
 }
 
 test "case 6: a charger that has no way home is used, but doesn't count" {

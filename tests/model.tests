@@ -137,15 +137,37 @@ pub fn Model.costs(self, heading: Heading, node: Int) -> List<Int?> {
   costs
 }
 
+// For each stop that's joined to a home, the least range that would get a walker between the two,
+// and what it costs between that stop and each node.
+fn Model.hops(self, heading: Heading, home: Int) -> List<(Int, List<Int?>)> {
+  costs = Map.of(@chargers.keys() + [home], stop => (stop, @costs(heading, stop)))
+  var ranges = Map.of_pairs([(home, 0)]), changed: List<Int> = [home]
+  while changed.pop() is some(stop) {
+    for charger in @chargers {
+      range = max(ranges[stop], costs[stop][charger] else continue)
+      if is_within(ranges.get(charger), range) { continue }
+      ranges[charger] = range
+      changed.push(charger)
+    }
+  }
+
+  ranges.map((stop, range) => (range, costs[stop]))
+}
+
 // For each untried door that a walker could go to from this home and return, the range it needs.
 pub fn Model.round_trips(self, home: Int) -> Map<Int, Int> {
-  (away, toward) = (@costs(:away, home), @costs(:toward, home))
   var trips = Map<Int, Int>()
-  for id, door in @doors {
-    if door.state() is :untried
-        and away[door.node] is some(there)
-        and toward[door.node] is some(back) {
-      trips[id] = there + 2 * door.cost() + back
+  hops_back = @hops(:toward, home)
+  for (range_there, away) in @hops(:away, home) {
+    for (range_back, toward) in hops_back {
+      for id, door in @doors {
+        if door.state() is :untried
+            and away[door.node] is some(there)
+            and toward[door.node] is some(back) {
+          needed = max(max(range_there, range_back), there + 2 * door.cost() + back)
+          trips[id] = min(needed, trips.get(id) else needed)
+        }
+      }
     }
   }
 
