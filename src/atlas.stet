@@ -120,6 +120,8 @@ pub data News {
   has_setback: Bool = false,
 }
 
+pub fn News.is_empty(self) -> Bool { @shortcuts.is_empty() and not @has_setback }
+
 // Whether these edges, taken in order, are known to lead from one node to another within a charge.
 pub spec fn is_route(
   edges: [Edge],

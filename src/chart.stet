@@ -16,6 +16,8 @@ type Home { inward: Ways, outward: Ways, if_opened: Ways? = none }
 pub type Chart {
   pub readonly atlas: Atlas,
   pub readonly chargers: Set<NodeId> = Set(),
+  // Goes up with each change that could break a way to a stop, or give a cheaper one.
+  pub readonly revision: Int = 0,
   homes: Map<NodeId, Home>,
   // Until there's a charger, a walker's range makes no difference to its ways, so these are none.
   reaches: Map<Base, Reach?> = Map(),
@@ -91,6 +93,7 @@ pub fn Chart.record(edit self, name: Str, exits: [Exit]) -> ignorable NodeId {
   node = @atlas.record(name, exits, edit news)
   update_homes(edit @homes, @atlas, news)
   update_reaches(edit @reaches, @atlas, @chargers, news)
+  if not news.is_empty() { @revision += 1 }
   node
 }
 
@@ -136,6 +139,7 @@ pub fn Chart.add_charger(edit self, node: NodeId) {
   // Any way that comes to the node may now go farther.
   shortcuts = @atlas.nodes[node].exits.values() + @atlas.nodes[node].entrances
   update_reaches(edit @reaches, @atlas, @chargers, News { shortcuts })
+  @revision += 1
 }
 
 // Records that an edge led to a node. `back` names the one of its exits that leads back, and
@@ -167,6 +171,7 @@ pub fn Chart.record_move(
   node = @atlas.record_move(id, name, exits, back, spent, edit news)
   update_homes(edit @homes, @atlas, news)
   update_reaches(edit @reaches, @atlas, @chargers, news)
+  if not news.is_empty() { @revision += 1 }
   node
 }
 
@@ -179,6 +184,7 @@ pub fn Chart.block(edit self, id: EdgeId) {
   @atlas.set_end(id, @atlas.edges[id].end.shut(), edit news)
   update_homes(edit @homes, @atlas, news)
   update_reaches(edit @reaches, @atlas, @chargers, news)
+  if not news.is_empty() { @revision += 1 }
 }
 
 // Forgets that an edge was blocked, or cost more than was listed.
@@ -191,6 +197,7 @@ pub fn Chart.retry(edit self, id: EdgeId) {
   @atlas.set_learned(id, 0, is_measured: false, edit news)
   update_homes(edit @homes, @atlas, news)
   update_reaches(edit @reaches, @atlas, @chargers, news)
+  if not news.is_empty() { @revision += 1 }
 }
 
 fn update_homes(edit homes: Map<NodeId, Home>, atlas: Atlas, news: News) {
@@ -225,6 +232,10 @@ fn update_reaches(
 }
 
 fn Chart.reach(self, base: Base) -> read Reach { @reaches[base] else panic("there's a charger") }
+
+pub fn Chart.is_stop(self, base: Base, node: NodeId) -> Bool {
+  node == base.home or @chargers.has(node)
+}
 
 // The cheapest way home, whether or not a walker could afford it.
 pub fn Chart.way_home(self, home: NodeId, node: NodeId, doors: Doors = :open) -> Way? {

@@ -2,7 +2,8 @@
 
 import ./atlas { Cost, NodeId }
 import ./chart { Chart }
-import ./plan { Rivals, Start, can_win, find_plan }
+import ./errand { find_errand }
+import ./plan { Rivals, can_win, find_plan }
 import ./walker { Task, Walker }
 
 pub type Team { pub readonly walkers: Map<Text, Walker> }
@@ -73,15 +74,16 @@ pub fn Team.direct(edit self, chart: Chart, name: Str) {
   claim @walkers[name].at_rest() == was.at_rest() and @keeps_others(old self, name)
   claim if was.move is not none { identical(self, old self) }
 
-  walker = @walkers[name]
-  if walker.move is not none { return }
+  if @walkers[name].move is not none { return }
 
   // Recharging may take long, so the walker leaves its exit to the others.
-  if walker.needs_recharge(chart) {
+  if @walkers[name].needs_recharge(chart) {
     @walkers[name].task = :idle
     return
   }
 
+  @walkers[name].reroute(chart)
+  walker = @walkers[name]
   if walker.next_edge(chart) is none or @is_passing_work(chart, walker) {
     @walkers[name].task = :idle
     @assign(name, @choose_task(chart, @walkers[name]))
@@ -90,14 +92,15 @@ pub fn Team.direct(edit self, chart: Chart, name: Str) {
   @walkers[name].set_out(chart)
 }
 
-// On its way home, a walker only looks at the exits that it passes, since a search at every step
-// would cost far more and seldom find anything.
+// On its way to a stop or home, a walker only looks at the exits that it passes, since a search at
+// every step would cost far more and seldom find anything.
 fn Team.is_passing_work(self, chart: Chart, walker: Walker) -> Bool {
-  walker.task is :returning(_) and chart.atlas.nodes[walker.node].exits.any((_, id) => {
-    chart.atlas.edges[id].end is :untried
-      and walker.can_take(chart, id)
-      and can_win(@rivals(), id, 0)
-  })
+  walker.task is :heading(_) | :returning(_)
+    and chart.atlas.nodes[walker.node].exits.any((_, id) => {
+      chart.atlas.edges[id].end is :untried
+        and walker.can_take(chart, id)
+        and can_win(@rivals(), id, 0)
+    })
 }
 
 // A walker that loses its exit here chooses a new task when it next reports.
@@ -134,7 +137,7 @@ fn Team.rivals(self) -> Rivals {
     match walker.task {
       :approaching(plan) => rivals[plan.target] = plan.distance()
       :trying(id) => rivals[id] = 0
-      :idle | :returning(_) => {}
+      :idle | :heading(_) | :returning(_) => {}
     }
   }
 
@@ -144,9 +147,10 @@ fn Team.rivals(self) -> Rivals {
 fn Team.choose_task(self, chart: Chart, walker: Walker) -> Task {
   claim match result {
     :approaching(plan) => {
-      plan.can_begin(chart, Start { node: walker.node, charge: walker.charge, base: walker.base() })
+      plan.can_begin(chart, walker.start())
         and every _, other in @walkers { other.task != :trying(plan.target) }
     }
+    :heading(errand) => errand.doors == chart.counted_on(walker.base(), walker.node, walker.charge)
     :returning(doors) => doors == chart.counted_on(walker.base(), walker.node, walker.charge)
       and chart.first_step(walker.base(), walker.node, walker.charge, doors) is some(id)
       and chart.atlas.edges.get(id)?.from == walker.node
@@ -155,8 +159,14 @@ fn Team.choose_task(self, chart: Chart, walker: Walker) -> Task {
     :trying(_) => false
   }
 
-  start = Start { node: walker.node, charge: walker.charge, base: walker.base() }
-  if find_plan(chart, start, @rivals()) is some(plan) { return :approaching(plan) }
+  (start, rivals) = (walker.start(), @rivals())
+  if find_plan(chart, start, rivals) is some(plan) { return :approaching(plan) }
+
+  // If that stop is home, the way to it is the way home.
+  if find_errand(chart, start, rivals) is some(errand) and errand.stop != walker.home {
+    return :heading(errand)
+  }
+
   if walker.node == walker.home or walker.step_home(chart) is none { return :idle }
   :returning(walker.doors(chart))
 }

@@ -2,13 +2,15 @@
 
 import ./atlas { Cost, Doors, EdgeId, NodeId }
 import ./chart { Chart }
+import ./errand { Errand, route_to_stop }
 import ./journeys { Base }
-import ./plan { Plan }
+import ./plan { Plan, Start }
 
 // A walker is `trying` an exit from when it's told to take it until it reports.
 // One that's `returning` follows the cheapest way home that it can afford, by the doors that it
 // counts on.
-pub type Task = idle | approaching(Plan) | trying(EdgeId) | returning(Doors)
+// One that's `heading` for a charger holds no exit, but could afford one from there.
+pub type Task = idle | approaching(Plan) | trying(EdgeId) | heading(Errand) | returning(Doors)
 
 // The cost is the one that the move was ordered at, since the map may change while it's under way.
 pub data Move { edge: EdgeId, cost: Cost }
@@ -24,6 +26,8 @@ pub data Walker {
 }
 
 pub fn Walker.base(self) -> Base { Base { home: @home, range: @range } }
+
+pub fn Walker.start(self) -> Start { Start { node: @node, charge: @charge, base: @base() } }
 
 // All but the task, which is the only part of a walker that another's turn can change.
 pub spec fn Walker.without_task(self) -> Walker { Walker { ..self, task: :idle } }
@@ -72,12 +76,12 @@ pub fn Walker.target(self) -> EdgeId? {
   match @task {
     :approaching(plan) => plan.target
     :trying(id) => id
-    :idle | :returning(_) => none
+    :idle | :heading(_) | :returning(_) => none
   }
 }
 
 pub fn Walker.needs_recharge(self, chart: Chart) -> Bool {
-  (@node == @home or chart.chargers.has(@node)) and @charge < @range
+  chart.is_stop(@base(), @node) and @charge < @range
 }
 
 pub fn Walker.can_get_home(self, chart: Chart) -> Bool { chart.is_enough(@base(), @node, @charge) }
@@ -104,7 +108,25 @@ pub fn Walker.next_edge(self, chart: Chart) -> EdgeId? {
       plan.next_edge()
     // Being cut off, or no longer so, changes which exits it can afford, so it has to choose again.
     :returning(doors) if doors == @doors(chart) => @step_home(chart)
-    :approaching(_) | :returning(_) | :idle | :trying(_) => none
+    :heading(errand) if errand.doors == @doors(chart) => {
+      id = try errand.route.last()
+      if chart.atlas.edges[id].end is :leads_to(_) and @can_take(chart, id) { id } else { none }
+    }
+    :approaching(_) | :heading(_) | :returning(_) | :idle | :trying(_) => none
+  }
+}
+
+// Keeps a walker that's heading for a stop on the cheapest way there, as the map changes.
+pub fn Walker.reroute(edit self, chart: Chart) {
+  :heading(errand) = @task else return
+  if errand.revision == chart.revision or errand.route.is_empty() or errand.doors != @doors(chart) {
+    return
+  }
+
+  @task = if route_to_stop(chart, @start(), errand.stop) is some(found) {
+    :heading(found)
+  } else {
+    :idle
   }
 }
 
@@ -113,6 +135,7 @@ pub fn Walker.set_out(edit self, chart: Chart) {
   edge = @next_edge(chart) else return
   @move = Move { edge, cost: chart.atlas.edges[edge].cost() }
   if edit @task is :approaching(plan) and plan.route.pop() is none { @task = :trying(edge) }
+  if edit @task is :heading(errand) { _ = errand.route.pop() }
 }
 
 // Ends the move that's under way.

@@ -87,7 +87,16 @@ fn Audited.obey(edit self, name: Str, order: Order, has_charger: Bool = false) -
 
   held = @check_map()
   if order is :wait { check_waiting(@model, member, held) }
-  if order is :go(_) and member.trip is none { check_heading(@model, name, held) }
+  if member.trip is none {
+    @model.team[name].goals = if held.has(name) {
+      []
+    } else {
+      check_heading(@model, name, order, held)
+    }
+
+    @model.team[name].was_cut_off = @model.is_cut_off(member)
+  }
+
   if order is :stranded { check_stranded(@model, member, held) }
   order
 }
@@ -112,12 +121,48 @@ fn check_trip(model: Model, member: Member, exit: Str) -> Trip {
 
 fn is_held(held: Map<Text, Int>, door: Int) -> Bool { held.any((_, id) => id == door) }
 
-// A walker that isn't making for an exit takes one of the cheapest ways home that it can afford.
-fn check_heading(model: Model, name: Str, held: Map<Text, Int>) {
+// A walker that isn't making for an exit passes none that it could take. It's on one of the
+// cheapest ways that it can afford, to the nearest stop with work or else home. Returns which that
+// could be.
+fn check_heading(model: Model, name: Str, order: Order, held: Map<Text, Int>) -> List<Int> {
+  if order is not :go(_) { return [] }
   member = model.team[name]
-  trip = member.trip else panic("the walker was just sent off")
-  if held.has(name) { return }
-  expect model.counted_on(member).is_on_way(member, model.doors[trip.door], member.home)
+  door = model.doors[member.trip?.door else panic("the walker was just sent off")]
+  terms = model.counted_on(member)
+  reserves = terms.reserves(member)
+  free = model.affordable(member, reserves).filter(id => not is_held(held, id))
+  expect free.all(id => model.doors[id].node != member.node)
+
+  // It keeps to its goal until it gets there, or becomes cut off or stops being so, or can't go on.
+  var goals = member.goals.filter(goal => {
+    goal != member.node
+      and model.is_cut_off(member) == member.was_cut_off
+      and reserves[goal] == 0
+      and (goal == member.home or model.ways_to_stops(member).has(goal))
+  })
+
+  may_choose = member.goals.is_empty() or goals != member.goals or is_at_shut_door(model, member)
+  if may_choose and free.is_empty() {
+    goals.push_unique(model.stop_with_work(member, held.values()) else member.home)
+  }
+
+  goals.retain(goal => if goal == member.home {
+    terms.is_on_way(member, door, goal)
+  } else {
+    model.is_on_way(member, door, goal)
+  })
+
+  expect not goals.is_empty()
+  goals
+}
+
+// It's cut off, and one of the cheapest ways home that it can afford begins with a shut door.
+fn is_at_shut_door(model: Model, member: Member) -> Bool {
+  model.is_cut_off(member) and model.doors.any(door => {
+    door.node == member.node
+      and door.state() is :blocked | :gone
+      and model.opened().is_on_way(member, door, member.home)
+  })
 }
 
 // A walker only waits at home, and only if others hold all the exits in its range.
@@ -133,9 +178,7 @@ fn check_stranded(model: Model, member: Member, held: Map<Text, Int>) {
   is_cut_off = model.is_cut_off(member)
   reserves = model.counted_on(member).reserves(member)
   if is_cut_off {
-    expect model.doors.any(door => {
-      door.state() is :blocked | :gone and model.opened().is_on_way(member, door, member.home)
-    })
+    expect is_at_shut_door(model, member) and model.stop_with_work(member, held.values()) is none
   } else if reserves[member.node] is not none {
     return
   }

@@ -168,10 +168,13 @@ fn house_with_far_bay() -> House {
   house
 }
 
-test "case 4: an exit needs enough range to get to its charger" {
+test "case 4: a walker that has the range heads for a charger, and holds no exit meanwhile" {
   var house = house_with_far_bay()
   expect house.join("cy", 9) == :wait
     and house.state("bay", "lab") == :unexplored(:out_of_range(10))
+  expect house.join("bob", 10) == :go("bay") and house.state("bay", "lab") == :unexplored(:queued)
+  house.arrive("bob", "bay")
+  expect house.recharge("bob") == :go("lab")
 }
 
 test "an exit needs enough range to get home from its charger, by an open way" {
@@ -190,6 +193,21 @@ test "an exit needs enough range to get home from its charger, by an open way" {
   expect house.state("bay", "lab") == :unexplored(:no_route)
 }
 
+test "case 5: a walker heads for a stop that has work, though home is nearer" {
+  var house = House.new()
+  house.room("dock", [("hall", 2)])
+  house.room("hall", [("dock", 2), ("bay", 3), ("shed", 1)])
+  house.room("bay", [("hall", 3), ("lab", 4)])
+  house.room("shed", [("hall", 1)])
+  house.join("bob", 20)
+  house.arrive("bob", "hall")
+  expect house.arrive("bob", "bay", has_charger: true) == :recharge
+  house.explorer.remove_walker("bob")
+  house.join("ada", 10)
+  for node in ["hall", "shed", "hall", "bay"] { house.arrive("ada", node) }
+  expect house.recharge("ada") == :go("lab")
+}
+
 test "case 6: a charger that has no way home is used, but doesn't count" {
   var house = House.new()
   house.room("dock", [("hall", 4)])
@@ -200,4 +218,22 @@ test "case 6: a charger that has no way home is used, but doesn't count" {
   expect house.recharge("ada") == :stranded
   expect house.join("bob", 10) == :wait
   expect house.state("hall", "lab") == :unexplored(:out_of_range(12))
+}
+
+test "case 7: another's home is only a charger once a report that's accepted says so" {
+  var house = House.new()
+  house.room("hall", [("dock", 2), ("lab", 4)])
+  house.room("dock", [("hall", 2)])
+  expect house.join("bob", 0, home: "hall") == :wait
+  house.join("ada", 10)
+  expect house.arrive("ada", "hall") == :go("dock")
+
+  twice = [Exit { name: "dock", cost: 2 }, Exit { name: "dock", cost: 3 }]
+  expect house.explorer.look("bob", twice, has_charger: true) fails :duplicate_exit("dock")
+  expect house.chargers() == []
+  expect house.explorer.look("bob", house.rooms["hall"], has_charger: true) == :wait
+  house.arrive("ada", "dock")
+  house.recharge("ada")
+  house.arrive("ada", "hall")
+  expect house.recharge("ada") == :go("lab")
 }

@@ -32,7 +32,17 @@ pub fn Door.state(self) -> State {
 pub fn Door.cost(self) -> Int { max(@listed, @measured else @assumed) }
 
 pub data Trip { door: Int, cost: Int, was_untried: Bool }
-pub data Member { home: Int, range: Int, node: Int, charge: Int, trip: Trip? = none }
+
+pub data Member {
+  home: Int,
+  range: Int,
+  node: Int,
+  charge: Int,
+  trip: Trip? = none,
+  // If it's on its way to a stop or home, the ones that its orders so far could be for.
+  goals: List<Int> = [],
+  was_cut_off: Bool = false,
+}
 
 pub data Model {
   nodes: List<Text> = [],
@@ -236,6 +246,33 @@ pub fn Model.is_on_way(self, member: Member, door: Door, stop: Int) -> Bool {
   door.node == member.node
     and @ways_to_stops(after).get(stop) is some(rest)
     and @ways_to_stops(member).get(stop) == door.cost() + rest
+}
+
+// The untried doors that a member's present charge covers: getting there, going through and back,
+// and reaching a stop that counts, given what that costs from each node.
+pub fn Model.affordable(self, member: Member, reserves: [Int?]) -> List<Int> {
+  var ids = List<Int>()
+  costs = @costs(:away, member.node)
+  for id, door in @doors {
+    if door.state() is :untried
+        and costs[door.node] is some(there)
+        and is_within(reserves[door.node], member.charge - there - 2 * door.cost()) {
+      ids.push(id)
+    }
+  }
+
+  ids
+}
+
+// The nearest stop that counts where, once full, a member could afford a door that isn't held.
+pub fn Model.stop_with_work(self, member: Member, held: [Int]) -> Int? {
+  reserves = @counted_on(member).reserves(member)
+  stops = @ways_to_stops(member).map((node, cost) => (node, cost)).filter(((node, _)) => {
+    full = Member { ..member, node, charge: member.range }
+    reserves[node] == 0 and @affordable(full, reserves).any(id => not held.has(id))
+  })
+
+  stops.min_by(((node, cost)) => (cost, -node))?.0
 }
 
 // Why each untried door is unexplored, supposing that nobody holds it.

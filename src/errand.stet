@@ -1,0 +1,96 @@
+// Finds the nearest stop from which a walker could take an exit, and the way to it.
+
+import ./atlas { Doors, EdgeId, NodeId }
+import ./chart { Chart }
+import ./plan { Rivals, Start, find_plan }
+
+pub data Errand {
+  stop: NodeId,
+  // Its next edge is the last in the list.
+  route: List<EdgeId>,
+  // The doors that the walker counted on to get home, and the chart that the route was found on.
+  doors: Doors,
+  revision: Int,
+}
+
+// The nearest stop that counts where, once full, the walker could afford an exit that nobody holds.
+pub fn find_errand(chart: Chart, start: Start, rivals: Rivals) -> Errand? {
+  if chart.chargers.is_empty() or not may_find_work(chart, start, rivals) { return none }
+
+  // Nobody can be nearer than 0, so none of these is taken over.
+  held: Rivals = Map.of(rivals.keys(), id => (id, 0))
+  search(chart, start, stop => {
+    find_plan(chart, Start { ..start, node: stop, charge: start.base.range }, held) is not none
+  })
+}
+
+// The cheapest open way to a stop that the walker can afford, if that stop counts.
+pub fn route_to_stop(chart: Chart, start: Start, stop: NodeId) -> Errand? {
+  search(chart, start, node => node == stop)
+}
+
+// Rules most hopeless searches out, which keeps it cheap for a waiting walker to ask again and
+// again.
+fn may_find_work(chart: Chart, start: Start, rivals: Rivals) -> Bool {
+  // A walker that could have come here from home with as much can get no farther than from there.
+  is_tethered = chart.is_enough(start.base, start.node, start.charge)
+    and chart.least_spent(start.base, start.node) is some(spent)
+    and start.charge <= start.base.range - spent
+  chart.atlas.untried.any(id => {
+    chart.atlas.edges[id].is_open()
+      and not rivals.has(id)
+      and (not is_tethered or chart.is_in_range(start.base, id))
+  })
+}
+
+// The edge that a visit came by, and the position of the visit that it set out from.
+data Step { edge: EdgeId, from: Size }
+
+// A walker can get to the node at this cost, and leave it with this charge.
+data Visit { node: NodeId, cost: Int, charge: Int, step: Step? }
+
+fn is_nearer(a: Visit, b: Visit) -> Bool { (a.cost, b.charge) < (b.cost, a.charge) }
+
+// Dijkstra's algorithm, but a node is visited again if a dearer way leaves more charge. It only
+// takes edges that leave a way home, so each stop that it comes to counts.
+fn search(chart: Chart, start: Start, is_goal: fn(NodeId) -> Bool) -> Errand? {
+  doors = chart.doors_for(start.base, start.node, start.charge)
+  if not chart.is_enough(start.base, start.node, start.charge, doors) { return none }
+
+  var visits = List<Visit>(), most = Map<NodeId, Int>(), goal: Visit? = none
+  var queue =
+    Heap.of([Visit { node: start.node, cost: 0, charge: start.charge, step: none }], is_nearer)
+  while queue.pop(is_nearer) is some(next) {
+    if goal is some(found) and found.cost < next.cost { break }
+    if most.get(next.node) is some(known) and known >= next.charge { continue }
+    most[next.node] = next.charge
+    visits.push(next)
+
+    // Ties go to the stop that was discovered last.
+    is_better = next.step is not none and (goal?.node else 0) <= next.node
+    if is_better and chart.is_stop(start.base, next.node) and is_goal(next.node) { goal = next }
+
+    for _, edge in chart.atlas.nodes[next.node].exits {
+      :leads_to(node) = chart.atlas.edges[edge].end else continue
+      cost = chart.atlas.edges[edge].cost()
+      charge = if chart.is_stop(start.base, node) { start.base.range } else { next.charge - cost }
+      if most.get(node) is some(known) and known >= charge { continue }
+      if not chart.allows(start.base, edge, next.charge) { continue }
+      step = Step { edge, from: visits.size - 1 }
+      queue.push(Visit { node, cost: next.cost + cost, charge, step }, is_nearer)
+    }
+  }
+
+  last = try goal
+  Errand { stop: last.node, route: route_to(visits, last), doors, revision: chart.revision }
+}
+
+fn route_to(visits: [Visit], last: Visit) -> List<EdgeId> {
+  var route = List<EdgeId>(), visit = last
+  while visit.step is some(step) {
+    route.push(step.edge)
+    visit = visits[step.from]
+  }
+
+  route
+}
