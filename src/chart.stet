@@ -248,12 +248,18 @@ pub fn Chart.way_out(self, home: NodeId, node: NodeId) -> Way? { @homes[home].ou
 
 // The charge that a walker needs at a node to get home, which is what it takes to reach a stop that
 // counts. It's none or more than the range if no charge would do.
-pub fn Chart.reserve(self, base: Base, node: NodeId, doors: Doors = :open) -> Int? {
+pub inline fn Chart.reserve(self, base: Base, node: NodeId, doors: Doors = :open) -> Int? {
   if @chargers.is_empty() { return @way_home(base.home, node, doors)?.cost }
   @reach(base).journeys_home(doors).least_stretch(node)
 }
 
-pub fn Chart.is_enough(self, base: Base, node: NodeId, charge: Int, doors: Doors = :open) -> Bool {
+pub inline fn Chart.is_enough(
+  self,
+  base: Base,
+  node: NodeId,
+  charge: Int,
+  doors: Doors = :open,
+) -> Bool {
   claim result == @can_get_home(base, node, charge, doors)
 
   @reserve(base, node, doors) is some(needed) and needed <= charge

@@ -1,4 +1,4 @@
-// Explores worlds of about 100,000 nodes through the built package, and prints how long each took.
+// Explores worlds of up to 100,000 nodes through the built package, and prints how long each took.
 
 import mapwalk { Cost, Exit, Explorer, Order }
 import random
@@ -21,6 +21,17 @@ fn floor(side: Int) -> World {
   world
 }
 
+// The squares of a floor whose two coordinates both end in 5.
+fn floor_chargers(side: Int) -> Set<Int> {
+  Set.of(
+    List
+      .filled_by(side * side, node => node)
+      .filter(node => node % side % 10 == 5 and node / side % 10 == 5)
+  )
+}
+
+fn every_nth(size: Int, gap: Int) -> Set<Int> { Set.of(List.filled_by(size / gap, i => i * gap)) }
+
 fn tree(size: Int, parent_of: fn(Int) -> Int) -> World {
   var world = List.filled(size, List<Int>())
   for node in 1..size { join(edit world, node, parent_of(node)) }
@@ -40,12 +51,18 @@ fn overlook_home(edit explorer: Explorer, world: World, node: Int) {
 // move costs 2, and the charge is reported.
 type Mishap = cut_off | overruns
 
-fn explore(title: Str, world: World, ranges: [Int], mishap: Mishap? = none) {
+fn explore(
+  title: Str,
+  world: World,
+  ranges: [Int],
+  mishap: Mishap? = none,
+  chargers: Set<Int> = Set(),
+) {
   started = Clock.monotonic()
   var explorer = Explorer.new(), places = List.filled(ranges.size, 0), orders = List<Order>()
   var charges = copy ranges, moves = 0
   for i, range in ranges {
-    orders.push(explorer.add_walker("{i}", range, "0", exits(world, 0)))
+    orders.push(explorer.add_walker("{i}", range, "0", exits(world, 0), chargers.has(0)))
   }
 
   while not explorer.is_finished() {
@@ -58,9 +75,17 @@ fn explore(title: Str, world: World, ranges: [Int], mishap: Mishap? = none) {
           if charges[i] < 0 { panic("a walker ran out of charge") }
           if mishap == :cut_off and moves == 2 { overlook_home(edit explorer, world, from) }
           charge: Cost? = if mishap == :overruns { charges[i] } else { none }
-          explorer.arrive("{i}", exit, exits(world, places[i]), back: "{from}", charge)
+          explorer.arrive(
+            "{i}",
+            exit,
+            exits(world, places[i]),
+            back: "{from}",
+            charge,
+            chargers.has(places[i]),
+          )
         }
         :recharge => {
+          if places[i] != 0 and not chargers.has(places[i]) { panic("there's no charger here") }
           charges[i] = ranges[i]
           explorer.recharged("{i}")
         }
@@ -90,4 +115,30 @@ fn main() {
   explore("corridor, 2 walkers", tree(100_000, node => node - 1), [plenty, plenty])
   explore("corridor, 1 walker that's cut off", tree(100_000, node => node - 1), [plenty], :cut_off)
   explore("menus, 4 walkers that overrun", menus, List.filled(4, plenty), :overruns)
+  explore_with_chargers()
+}
+
+fn explore_with_chargers() {
+  // Steps cost 1 here, so this is a floor whose steps cost 10, for walkers of range 300.
+  started = Clock.monotonic()
+  four = List.filled(4, 30)
+  explore("small floor with chargers, 4 walkers", floor(100), four, chargers: floor_chargers(100))
+  if Clock.monotonic() - started >= 10s { panic("that has to take under 10 seconds") }
+
+  explore(
+    "small floor with chargers, 1 walker and 1 that can't reach them",
+    floor(100),
+    [30, 8],
+    chargers: floor_chargers(100),
+  )
+  explore(
+    "floor with chargers, 4 walkers of long range",
+    floor(316),
+    List.filled(4, 5_000),
+    chargers: floor_chargers(316),
+  )
+  explore("floor of chargers, 4 walkers", floor(316), four, chargers: every_nth(316 * 316, 1))
+  (corridor, chargers) = (tree(100_000, node => node - 1), every_nth(100_000, 10))
+  explore("corridor with chargers, 1 walker", corridor, [30], chargers: chargers)
+  explore("corridor with chargers, 1 walker that overruns", corridor, [60], :overruns, chargers)
 }
