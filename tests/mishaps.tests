@@ -30,7 +30,7 @@ fn exits_of(costs: Costs) -> List<Exit> {
   exits
 }
 
-data Call { walker: Bool, action: Action }
+data Call { walker: Bool, action: Action, has_charger: Bool }
 
 type Action =
   | add(Range, Few, Costs)
@@ -42,14 +42,22 @@ type Action =
   | next
   | remove
 
-fn make(edit explorer: Audited, name: Str, action: Action) -> Order? {
+fn make(edit explorer: Audited, name: Str, action: Action, has_charger: Bool) -> Order? {
   match action {
-    :add(range, home, costs) => explorer.add_walker(name, range, "{home}", exits_of(costs))
+    :add(range, home, costs) =>
+      explorer.add_walker(name, range, "{home}", exits_of(costs), has_charger)
     :arrive(node, costs, back, charge) => {
-      explorer.arrive(name, "{node}", exits_of(costs), back.map(exit => "{exit}"), charge)
+      explorer.arrive(
+        name,
+        "{node}",
+        exits_of(costs),
+        back.map(exit => "{exit}"),
+        charge,
+        has_charger,
+      )
     }
     :blocked(charge) => explorer.blocked(name, charge)
-    :look(costs) => explorer.look(name, exits_of(costs))
+    :look(costs) => explorer.look(name, exits_of(costs), has_charger)
     :recharged => explorer.recharged(name)
     :next => explorer.next(name)
     :retry(node, exit) => {
@@ -63,12 +71,13 @@ fn make(edit explorer: Audited, name: Str, action: Action) -> Order? {
   }
 }
 
-test "any calls at all leave a map that makes sense" (calls: [Call]) {
+test "any calls at all leave a map that makes sense" (calls: [Call], may_have_chargers: Bool) {
   var explorer = Audited {}
   for name in ["true", "false"] { explorer.add_walker(name, 20, "0", exits_of([1, 1, 1])) }
   for call in calls {
     before = copy explorer.real
-    order = make(edit explorer, "{call.walker}", call.action) catch _ {
+    has_charger = may_have_chargers and call.has_charger
+    order = make(edit explorer, "{call.walker}", call.action, has_charger) catch _ {
       expect explorer.real.map() == before.map()
       continue
     }
@@ -134,10 +143,15 @@ test "exploration ends once a world stops changing under the walkers' plans" (se
   explore_rough_world(seed, unsettled_turns: 100)
 }
 
-fn explore_rough_world(seed: Int, unsettled_turns: Int) {
+test "exploration ends in such worlds with chargers too" (seed: Int, is_unsettled: Bool) {
+  set_time_limit(120s)
+  explore_rough_world(seed, if is_unsettled { 100 } else { 0 }, chargers: [1, 4, 5, 7, 11])
+}
+
+fn explore_rough_world(seed: Int, unsettled_turns: Int, chargers: [Int] = []) {
   var rng = random.new(seed), explorer = Audited {}
   var nodes = rough_world(edit rng)
-  range = rng.below(40)
+  range = rng.below(if chargers.is_empty() { 40 } else { 16 })
   var places: List<Int> = [0, 0, 7], charges = List.filled(3, range), alive: List<Int> = [0, 1, 2]
   for i, home in places {
     explorer.add_walker("{i}", range, "{home}", listed(nodes[home]))
@@ -164,7 +178,8 @@ fn explore_rough_world(seed: Int, unsettled_turns: Int) {
       alive.retain(other => other != i)
     } else if arc.to is some(to) {
       places[i] = to
-      explorer.arrive("{i}", "{to}", listed(nodes[to]), arc.back.map(back => "{back}"), charges[i])
+      back = arc.back.map(number => "{number}")
+      explorer.arrive("{i}", "{to}", listed(nodes[to]), back, charges[i], chargers.has(to))
     } else {
       explorer.blocked("{i}", charges[i])
     }

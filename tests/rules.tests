@@ -3,12 +3,12 @@
 import random
 import ./world { Passage, Robot, World, passage_of }
 
-// The true cost from a node to each one that it's connected to.
-fn distances(world: World, start: Int) -> Map<Int, Int> {
-  var costs = Map.of_pairs([(start, 0)]), has_changed = true
+// The true cost from the nearest of some nodes to each one that they're connected to.
+fn distances(passages: [Passage], starts: [Int]) -> Map<Int, Int> {
+  var costs = Map.of(starts, start => (start, 0)), has_changed = true
   while has_changed {
     has_changed = false
-    for passage in world.passages {
+    for passage in passages {
       for (from, to) in [(passage.a, passage.b), (passage.b, passage.a)] {
         cost = passage.cost + passage.extra + (costs.get(from) else continue)
         if costs.get(to) is some(known) and known <= cost { continue }
@@ -21,9 +21,25 @@ fn distances(world: World, start: Int) -> Map<Int, Int> {
   costs
 }
 
-fn check_everyone_can_return(world: World, from_homes: [Map<Int, Int>]) {
+// The true cost from each node to the nearest stop that a robot could get home from by these links.
+fn to_stops(world: World, robot: Robot, links: [Passage]) -> Map<Int, Int> {
+  var stops: List<Int> = [robot.home]
+  for _ in world.chargers {
+    for node, cost in distances(links, stops) {
+      if world.chargers.has(node) and cost <= robot.range { stops.push_unique(node) }
+    }
+  }
+
+  distances(world.passages, stops)
+}
+
+fn true_reserves(world: World) -> List<Map<Int, Int>> {
+  world.bodies.map(body => to_stops(world, body.robot, world.passages))
+}
+
+fn check_everyone_can_return(world: World, reserves: [Map<Int, Int>]) {
   for i, body in world.bodies {
-    expect from_homes[i][body.node] <= body.charge and body.order != :stranded
+    expect reserves[i][body.node] <= body.charge and body.order != :stranded
   }
 }
 
@@ -45,14 +61,15 @@ fn check_completeness(world: World) {
 }
 
 // Everyone is home and charged, and a passage was walked just if someone could go to its far end
-// and come back, or it had been walked before they started.
-fn check_ending(world: World, from_homes: [Map<Int, Int>], walked_before: Set<Int>) {
+// and come back, from home or a charger that it knows a way to, or it had been walked before.
+fn check_ending(world: World, walked_before: Set<Int>) {
   var in_range = Set<Int>()
-  for i, body in world.bodies {
+  for body in world.bodies {
+    from_stops = to_stops(world, body.robot, world.walked.map(number => world.passages[number]))
     expect body.node == body.robot.home and body.charge == body.robot.range
     for number, passage in world.passages {
-      distance = from_homes[i].get(passage.a) else continue
-      nearer_end = min(distance, from_homes[i][passage.b])
+      distance = from_stops.get(passage.a) else continue
+      nearer_end = min(distance, from_stops[passage.b])
       if 2 * (nearer_end + passage.cost) <= body.robot.range { in_range.add(number) }
     }
   }
@@ -61,9 +78,13 @@ fn check_ending(world: World, from_homes: [Map<Int, Int>], walked_before: Set<In
 }
 
 // The map has every exit that was seen, where it really leads, and a reason if it's unexplored.
-fn check_map(world: World, from_homes: [Map<Int, Int>]) {
+fn check_map(world: World) {
+  from_stops =
+    distances(world.passages, world.bodies.map(body => body.robot.home) + world.chargers.keys())
   map = world.explorer.real.map()
   expect map.nodes == world.seen.map(node => "{node}")
+  expect map.chargers
+    == world.seen.keys().filter(node => world.chargers.has(node)).map(node => "{node}")
 
   // An exit that was overlooked at first is mapped late. The audit checks their order.
   expect map.exits.map(exit => (exit.node, exit.name, exit.cost)).sorted()
@@ -85,9 +106,8 @@ fn check_map(world: World, from_homes: [Map<Int, Int>]) {
       expect exit.state == :leads_to("{to}")
     } else {
       // An unexplored shortcut may make the true range less than the known one, but never more.
-      nearest = from_homes.filter_map(costs => costs.get(from)).min() else panic("it was seen")
       expect exit.state is :unexplored(:out_of_range(needed))
-        and needed >= 2 * (nearest + passage.cost)
+        and needed >= 2 * (from_stops[from] + passage.cost)
     }
   }
 }
@@ -97,16 +117,16 @@ fn explore(passages: [Passage], robots: [Robot], seed: Int) {
 }
 
 fn finish(take world: World, seed: Int) {
-  from_homes = world.bodies.map(body => distances(world, body.robot.home))
+  reserves = true_reserves(world)
   walked_before = world.walked
   world.run(seed, now => {
-    check_everyone_can_return(now, from_homes)
+    check_everyone_can_return(now, reserves)
     check_no_exit_is_shared(now)
     check_completeness(now)
   })
 
-  check_ending(world, from_homes, walked_before)
-  check_map(world, from_homes)
+  check_ending(world, walked_before)
+  check_map(world)
 }
 
 type Few = Int where 0 <= it < 6
@@ -115,6 +135,18 @@ type Range = Int where 0 <= it <= 30
 test "the rules hold in small worlds" (ends: [(Few, Few, Few)], starts: [(Few, Range)], seed: Int) {
   passages = ends.map(((a, b, cost)) => Passage { a, b, cost })
   explore(passages, starts.map(((home, range)) => Robot { home, range }), seed)
+}
+
+test "the rules hold in small worlds with chargers" (
+  ends: [(Few, Few, Few)],
+  starts: [(Few, Few, Few)],
+  chargers: (Few, Few, Few),
+  seed: Int,
+) {
+  set_time_limit(120s)
+  passages = ends.map(((a, b, cost)) => Passage { a, b, cost })
+  robots = starts.first_items(4).map(((home, a, b)) => Robot { home, range: a + b })
+  finish(World.of(passages, robots, [chargers.0, chargers.1, chargers.2]), seed)
 }
 
 test "doors that were shut leave no trace once they're retried" (
@@ -138,7 +170,8 @@ test "doors that were shut leave no trace once they're retried" (
   finish(world, seed)
 }
 
-fn winding_world(edit rng: random.Rng) -> World {
+// With chargers, the ranges are shorter, so that they matter.
+fn winding_world(edit rng: random.Rng, has_chargers: Bool = false) -> World {
   var passages = List.filled_by(40, i => {
     Passage { a: i + 1, b: rng.between(max(0, i - 3), i), cost: rng.below(5) }
   })
@@ -148,16 +181,24 @@ fn winding_world(edit rng: random.Rng) -> World {
   }
 
   robots = List.filled_by(1 + rng.below(4), _ => {
-    Robot { home: 20 * rng.below(3), range: rng.below(80) }
+    Robot { home: 20 * rng.below(3), range: rng.below(if has_chargers { 25 } else { 80 }) }
   })
 
-  World.of(passages, robots)
+  chargers = List.filled_by(if has_chargers { 1 + rng.below(10) } else { 0 }, _ => rng.below(41))
+  World.of(passages, robots, chargers)
 }
 
 test "the rules hold in long, winding worlds" {
   seed = each(0..100)
   var rng = random.new(seed)
   finish(winding_world(edit rng), seed)
+}
+
+test "the rules hold in long, winding worlds with chargers" {
+  set_time_limit(120s)
+  seed = each(0..100)
+  var rng = random.new(seed)
+  finish(winding_world(edit rng, has_chargers: true), seed)
 }
 
 // Gives a robot its turn, in which it may meet a shut door or overlook some exits.
@@ -185,12 +226,21 @@ fn open_everything(edit world: World) {
 
 test "whatever was shut or overlooked, everyone gets home once it's all open again" (seed: Int) {
   set_time_limit(120s)
+  recover_from_mishaps(seed, has_chargers: false)
+}
+
+test "everyone gets home once it's all open again, recharging on the way" (seed: Int) {
+  set_time_limit(120s)
+  recover_from_mishaps(seed, has_chargers: true)
+}
+
+fn recover_from_mishaps(seed: Int, has_chargers: Bool) {
   var rng = random.new(seed)
-  var world = winding_world(edit rng)
-  from_homes = world.bodies.map(body => distances(world, body.robot.home))
+  var world = winding_world(edit rng, has_chargers)
+  reserves = true_reserves(world)
   for _ in 0..rng.below(150) {
     take_unlucky_turn(edit world, edit rng)
-    for i, body in world.bodies { expect from_homes[i][body.node] <= body.charge }
+    for i, body in world.bodies { expect reserves[i][body.node] <= body.charge }
   }
 
   // It ends though nothing opens, and then everyone carries on from where they were left.
@@ -207,7 +257,7 @@ test "a robot that reports its charge only falls short by trying a passage" (see
   var rng = random.new(seed)
   var world = World { ..winding_world(edit rng), gives_charge: true }
   for edit passage in world.passages { passage.extra = rng.below(min(passage.cost, 2) + 1) }
-  from_homes = world.bodies.map(body => distances(world, body.robot.home))
+  reserves = true_reserves(world)
   var shortfalls = List.filled(world.bodies.size, 0)
   var is_trying = world.bodies.map(body => body.order is :go(_))
   for _ in 0..10_000 {
@@ -222,7 +272,7 @@ test "a robot that reports its charge only falls short by trying a passage" (see
 
     world.take_turn(i)
     body = world.bodies[i]
-    expect from_homes[i][body.node] <= body.charge + shortfalls[i]
+    expect reserves[i][body.node] <= body.charge + shortfalls[i]
     is_trying[i] = body.order is :go(exit) and not world.walked.has(passage_of(exit))
   }
 

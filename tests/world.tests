@@ -16,6 +16,8 @@ pub data Body { robot: Robot, node: Int, charge: Int, order: Order }
 
 pub data World {
   passages: List<Passage>,
+  // A robot only mentions a charger if it's the first to stand there.
+  chargers: Set<Int> = Set(),
   explorer: Audited = Audited {},
   bodies: List<Body> = [],
   seen: Set<Int> = Set(),
@@ -23,8 +25,8 @@ pub data World {
   gives_charge: Bool = false,
 }
 
-pub fn World.of(passages: [Passage], robots: [Robot]) -> World {
-  var world = World { passages }
+pub fn World.of(passages: [Passage], robots: [Robot], chargers: [Int] = []) -> World {
+  var world = World { passages, chargers: Set.of(chargers) }
   world.start(robots)
   world
 }
@@ -34,9 +36,10 @@ pub fn World.start(edit self, robots: [Robot]) {
   for i in 0..@bodies.size { @explorer.remove_walker("{i}") }
   @bodies.clear()
   for i, robot in robots {
-    order = @explorer.add_walker("{i}", robot.range, "{robot.home}", @exits(robot.home))
+    has_charger = @seen.add(robot.home) and @chargers.has(robot.home)
+    order =
+      @explorer.add_walker("{i}", robot.range, "{robot.home}", @exits(robot.home), has_charger)
     @bodies.push(Body { robot, node: robot.home, charge: robot.range, order })
-    @seen.add(robot.home)
   }
 }
 
@@ -92,7 +95,7 @@ pub fn World.take_turn(edit self, i: Int, overlooked: [Int] = []) {
   @bodies[i].order = match copy @bodies[i].order {
     :go(exit) => @walk(i, exit, overlooked)
     :recharge => {
-      expect @bodies[i].node == @bodies[i].robot.home
+      expect @bodies[i].node == @bodies[i].robot.home or @chargers.has(@bodies[i].node)
       @bodies[i].charge = @bodies[i].robot.range
       @explorer.recharged("{i}")
     }
@@ -112,10 +115,10 @@ fn World.walk(edit self, i: Int, exit: Str, overlooked: [Int]) -> Order {
   expect @bodies[i].node == from
   @bodies[i].node = to
   @bodies[i].charge -= passage.cost + passage.extra
-  @seen.add(to)
+  has_charger = @seen.add(to) and @chargers.has(to)
   @walked.add(number)
   seen =
     @exits(to).filter(other => other.name == back or not overlooked.has(passage_of(other.name)))
   charge: Cost? = if @gives_charge { @bodies[i].charge } else { none }
-  @explorer.arrive("{i}", "{to}", seen, back, charge)
+  @explorer.arrive("{i}", "{to}", seen, back, charge, has_charger)
 }
