@@ -238,6 +238,157 @@ test "case 7: another's home is only a charger once a report that's accepted say
   expect house.recharge("ada") == :go("lab")
 }
 
+// Each pair of rooms is joined both ways. A scout walks all of those passages, and is removed.
+fn House.scouted(passages: [(Str, Str, Int)], chargers: [Str]) -> House {
+  var house = House.new()
+  for (a, b, cost) in passages {
+    house.rooms.get_or_insert(a, []).push(Exit { name: b, cost })
+    house.rooms.get_or_insert(b, []).push(Exit { name: a, cost })
+  }
+
+  house.join("scout", 1_000)
+  while not house.explorer.real.is_finished() {
+    if house.explorer.next("scout") is :go(node) {
+      house.arrive("scout", node, chargers.has(node))
+    } else {
+      house.recharge("scout")
+    }
+  }
+
+  house.explorer.remove_walker("scout")
+  house
+}
+
+// A passer-by reports the room's exits as they now are.
+fn House.glance(edit self, room: Str, has_charger: Bool = false) {
+  @join("passer-by", 0, room, has_charger)
+  @explorer.remove_walker("passer-by")
+}
+
+fn House.add_exit(edit self, room: Str, name: Str, cost: Cost) {
+  @rooms[room].push(Exit { name, cost })
+  @glance(room)
+}
+
+fn House.overlook(edit self, room: Str, name: Str) {
+  @rooms[room].retain(exit => exit.name != name)
+  @glance(room)
+}
+
+test "a walker heads for the nearest stop with work, and on a tie for the one discovered last" {
+  to_west = each(5, 6, 7)
+  var house = House.scouted([("dock", "west", to_west), ("dock", "east", 6)], ["west", "east"])
+  for room in ["east", "west"] { house.add_exit(room, "lab", 4) }
+  expect house.join("ada", 10) == if to_west == 5 { :go("west") } else { :go("east") }
+}
+
+test "the nearest stop goes by the whole cost of a way that the walker can afford" {
+  passages = [
+    ("dock", "hall", 8),
+    ("hall", "bay", 2),
+    ("hall", "west", 4),
+    ("dock", "yard", 7),
+    ("yard", "east", 7),
+  ]
+  var house = House.scouted(passages, ["bay", "west", "yard", "east"])
+  for room in ["east", "west"] { house.add_exit(room, "lab", 5) }
+
+  // With a range of 11, the way west is by the bay, and costs 16 and not 12.
+  range = each(11, 12)
+  expect house.join("ada", range) == if range == 12 { :go("hall") } else { :go("yard") }
+}
+
+test "a walker doesn't head for a stop to take an exit over, however far off its holder is" {
+  var house =
+    House.scouted([("dock", "bay", 6), ("dock", "hall", 1), ("hall", "yard", 50)], ["bay"])
+  house.add_exit("bay", "lab", 4)
+  expect house.join("bob", 999, home: "yard") == :go("hall")
+  expect house.join("ada", 10) == :wait
+  house.explorer.remove_walker("bob")
+  expect house.explorer.next("ada") == :go("bay")
+}
+
+// Ada is on her way from the dock to the hall, heading for the bay by way of the yard. The way by
+// the shed costs 1 more.
+fn house_with_errand() -> House {
+  passages = [
+    ("dock", "hall", 2),
+    ("hall", "yard", 2),
+    ("yard", "bay", 2),
+    ("hall", "shed", 2),
+    ("shed", "bay", 3),
+  ]
+  var house = House.scouted(passages, ["bay"])
+  house.add_exit("bay", "lab", 4)
+  expect house.join("ada", 10) == :go("hall")
+  house
+}
+
+test "a walker that's heading for a stop takes an exit that it passes, but looks for no other" {
+  var house = house_with_errand()
+  room = each("hall", "shed")
+  house.add_exit(room, "closet", 1)
+  expect house.arrive("ada", "hall") == if room == "hall" { :go("closet") } else { :go("yard") }
+}
+
+test "a walker that's heading for a stop changes its way as soon as another is the cheapest" {
+  var house = house_with_errand()
+  if each(true, false) {
+    house.overlook("yard", "bay")
+  } else {
+    house.rooms["shed"] = [Exit { name: "hall", cost: 2 }, Exit { name: "bay", cost: 1 }]
+    house.glance("shed")
+  }
+
+  expect house.arrive("ada", "hall") == :go("shed")
+}
+
+test "a walker that can no longer get to its stop, or home from there, chooses afresh" {
+  var house = house_with_errand()
+  is_way_there = each(true, false)
+  for room in ["yard", "shed"] {
+    if is_way_there { house.overlook(room, "bay") } else { house.overlook("bay", room) }
+  }
+
+  expect house.arrive("ada", "hall") == :go("dock")
+}
+
+test "a walker carries on to its stop though another has taken the exit there" {
+  var house = house_with_errand()
+  expect house.join("bob", 8, home: "bay") == :go("lab")
+  for node in ["hall", "yard", "bay"] { house.arrive("ada", node) }
+  expect house.recharge("ada") == :go("yard")
+}
+
+test "a walker that's cut off heads for a charger that has work, and then for the shut door" {
+  var house = House.scouted([("dock", "hall", 2), ("hall", "bay", 6)], ["bay"])
+  house.add_exit("bay", "lab", 4)
+  house.room("lab", [("bay", 4)])
+  house.join("ada", 10)
+  house.overlook("hall", "dock")
+  expect house.explorer.arrive("ada", "hall", house.rooms["hall"], back: none) == :go("bay")
+  house.places["ada"] = "hall"
+  for node in ["bay", "lab", "bay"] {
+    if house.arrive("ada", node) == :recharge { house.recharge("ada") }
+  }
+
+  expect house.arrive("ada", "hall") == :stranded
+}
+
+test "a walker that couldn't get home doesn't head for a charger, but recharges at one it reaches" {
+  var house = House.new()
+  house.room("dock", [("pit", 1)])
+  house.room("pit", [("bay", 3)])
+  house.room("bay", [("pit", 3), ("lab", 8)])
+  house.room("lab", [("bay", 1), ("loft", 3)])
+  house.join("ada", 10)
+  expect house.explorer.arrive("ada", "pit", house.rooms["pit"], back: none) == :go("bay")
+  house.places["ada"] = "pit"
+  house.arrive("ada", "bay", has_charger: true)
+  expect house.recharge("ada") == :go("lab")
+  expect house.arrive("ada", "lab") == :stranded
+}
+
 // The squares are numbered row by row, and each exit is named for the square that it leads to.
 fn floor_exits(square: Int) -> List<Exit> {
   (x, y) = (square % 100, square / 100)
