@@ -1,4 +1,5 @@
-// Two robots map a floor one square at a time, on batteries that are too small for all of it.
+// Two robots map a floor one square at a time, on batteries that are too small for all of it. They
+// start at the H, and find a charger at the C, which takes them farther.
 
 import mapwalk { Exit, Explorer, Order, Survey }
 
@@ -6,13 +7,13 @@ const floor: List<Text> = [
   "#######################",
   "#H....#.....#.........#",
   "#.###.#.###.#.#######.#",
-  "#...#...#~~.....#.....#",
+  "#...#...#~~..C..#.....#",
   "###.#####~#####.#.#####",
   "#.......~~....#.#.....#",
   "#######################",
 ]
 
-const range = 56
+const range = 36
 
 table Heading | dx: Int | dy: Int | opposite: Str {
   north       | 0       | -1      | "south"
@@ -46,9 +47,19 @@ fn Robot.obey(edit self, edit explorer: Explorer) {
     :go(exit) => {
       heading = Heading.from_name(exit) else panic("every exit is named for a heading")
       @square = @square.toward(heading)
-      explorer.arrive(@name, @square.name(), @square.exits(), back: heading.opposite)
+      has_charger = @square.ground() == 'C'
+      explorer.arrive(
+        @name,
+        @square.name(),
+        @square.exits(),
+        back: heading.opposite,
+        has_charger: has_charger,
+      )
     }
-    :recharge => explorer.recharged(@name)
+    :recharge => {
+      if @square.ground() == 'C' { Console.print("{@name} recharges at {@square.name()}") }
+      explorer.recharged(@name)
+    }
     :wait | :stranded => explorer.next(@name)
   }
 }
