@@ -19,6 +19,7 @@
 - Walking a two-way edge tries both of its ends, so nobody is sent through the way back just to confirm it.
 - A walker tries an exit though it may be one-way. If it then knows no way home, it keeps trying the exits that it can reach.
 - A nearer walker takes an exit over, unless its holder has been told to go through it. So rule 2 means "never at the same time".
+- A holder's distance is from where its move will end, and it keeps its exit in a tie. But once there's a charger, a full walker wins a tie with a holder that will have to recharge before it gets any nearer. Without that, rule 4 fails: walkers can take turns to lose an exit while they recharge, forever.
 - A blocked exit counts as tried, so a map can be complete and have blocked exits.
 - A retry means that the door is open. One that was known to lead somewhere is a route again at once, and any other is untried.
 - An order isn't taken back once it's given. `next` repeats it until the walker reports, even if another has since found its exit blocked or left it out.

@@ -16,6 +16,16 @@ pub fn Plan.next_edge(self) -> EdgeId { @route.last()?.edge else @target }
 // What's left to travel to the target's node.
 pub fn Plan.distance(self) -> Int { @route.last()?.distance else 0 }
 
+// Whether what's left of the route is at a stop before it gets any nearer to the target.
+pub fn Plan.begins_at_stop(self, chart: Chart, base: Base) -> Bool {
+  for leg in reverse @route {
+    if leg.distance < @distance() { return false }
+    if chart.is_stop(base, chart.atlas.edges[leg.edge].from) { return true }
+  }
+
+  @distance() == 0 and chart.is_stop(base, chart.atlas.edges[@target].from)
+}
+
 // Whether the target is still there to be tried, and the next leg is still known to lead somewhere.
 pub fn Plan.is_open(self, chart: Chart) -> Bool {
   if @route.last() is some(leg) and chart.atlas.edges[leg.edge].end is not :leads_to(_) {

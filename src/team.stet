@@ -99,7 +99,7 @@ fn Team.is_passing_work(self, chart: Chart, walker: Walker) -> Bool {
     and chart.atlas.nodes[walker.node].exits.any((_, id) => {
       chart.atlas.edges[id].end is :untried
         and walker.can_take(chart, id)
-        and can_win(@rivals(), id, 0)
+        and can_win(@rivals(chart, walker), id, 0)
     })
 }
 
@@ -127,15 +127,21 @@ fn Team.assign(edit self, name: Str, take task: Task) {
 }
 
 // Nobody can be nearer than 0, so a walker that's going through an exit keeps it.
-fn Team.rivals(self) -> Rivals {
+fn Team.rivals(self, chart: Chart, chooser: Walker) -> Rivals {
   claim every _, walker in @walkers {
     if walker.task is :trying(id) { result.get(id) == 0 }
   }
 
+  // A full walker wins a tie with one that's about to recharge. Otherwise walkers could take turns
+  // to reach a charger, lose the exit to the next while they recharged, and go home, forever.
+  wins_ties = chooser.charge == chooser.range and not chart.chargers.is_empty()
   var rivals = Rivals()
   for _, walker in @walkers {
     match walker.task {
-      :approaching(plan) => rivals[plan.target] = plan.distance()
+      :approaching(plan) => {
+        handicap = if wins_ties and walker.will_give_up(chart) { 1 } else { 0 }
+        rivals[plan.target] = plan.distance() + handicap
+      }
       :trying(id) => rivals[id] = 0
       :idle | :heading(_) | :returning(_) => {}
     }
@@ -159,7 +165,7 @@ fn Team.choose_task(self, chart: Chart, walker: Walker) -> Task {
     :trying(_) => false
   }
 
-  (start, rivals) = (walker.start(), @rivals())
+  (start, rivals) = (walker.start(), @rivals(chart, walker))
   if find_plan(chart, start, rivals) is some(plan) { return :approaching(plan) }
 
   // If that stop is home, the way to it is the way home.

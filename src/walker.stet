@@ -84,6 +84,15 @@ pub fn Walker.needs_recharge(self, chart: Chart) -> Bool {
   chart.is_stop(@base(), @node) and @charge < @range
 }
 
+// Whether it will have to recharge, and so give its exit up, before it gets any nearer to that than
+// its move takes it.
+pub fn Walker.will_give_up(self, chart: Chart) -> Bool {
+  @task is :approaching(plan)
+    and @move is some(move)
+    and @charge - move.cost < @range
+    and plan.begins_at_stop(chart, @base())
+}
+
 pub fn Walker.can_get_home(self, chart: Chart) -> Bool { chart.is_enough(@base(), @node, @charge) }
 
 pub fn Walker.can_take(self, chart: Chart, id: EdgeId) -> Bool {

@@ -308,6 +308,34 @@ test "a walker doesn't head for a stop to take an exit over, however far off its
   expect house.explorer.next("ada") == :go("bay")
 }
 
+// Otherwise she'd go home, and could do the same to him while he recharged, and so on forever.
+test "a walker that has recharged takes its exit back from one that has yet to recharge there" {
+  var house = House.scouted([("dock", "hall", 2), ("hall", "bay", 0)], ["bay"])
+  house.add_exit("bay", "lab", 1)
+  house.join("ada", 10)
+  house.arrive("ada", "hall")
+  expect house.arrive("ada", "bay") == :recharge and house.join("bob", 10) == :go("hall")
+  if each(true, false) { house.arrive("bob", "hall") }
+  expect house.state("bay", "lab") == :unexplored(:assigned("bob"))
+  expect house.recharge("ada") == :go("lab")
+}
+
+test "but not from one that's as near and needn't stop, or that's nearer" {
+  passages = [
+    ("dock", "bay", 2),
+    ("bay", "hall", 1),
+    ("yard", "hall", 1),
+    ("shed", "hall", 0),
+    ("loft", "shed", 1),
+  ]
+  var house = House.scouted(passages + [("cellar", "yard", 1)], ["bay", "shed"])
+  house.add_exit("hall", "lab", 1)
+  house.join("ada", 10)
+  expect house.arrive("ada", "bay") == :recharge
+  house.join("bob", 10, home: each("cellar", "loft"))
+  expect house.recharge("ada") == :go("dock")
+}
+
 // Ada is on her way from the dock to the hall, heading for the bay by way of the yard. The way by
 // the shed costs 1 more.
 fn house_with_errand() -> House {

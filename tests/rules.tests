@@ -149,6 +149,34 @@ test "the rules hold in small worlds with chargers" (
   finish(World.of(passages, robots, [chargers.0, chargers.1, chargers.2]), seed)
 }
 
+// Random turns would soon break any cycle of walkers that take an exit from each other.
+test "exploration ends when robots take turns in step, however long they take to recharge" (
+  seed: Int,
+) {
+  set_time_limit(120s)
+  var rng = random.new(seed)
+  passages = List.filled_by(5, i => Passage { a: i + 1, b: rng.below(i + 1), cost: rng.below(3) })
+  robots = List.filled_by(2 + rng.below(4), _ => Robot { home: 0, range: 12 })
+  var world = World.of(passages, robots, List.filled_by(3, _ => rng.below(6)))
+  var waited = List.filled(robots.size, 0)
+  delay = rng.below(4)
+  for _ in 0..200 {
+    if world.explorer.real.is_finished() { break }
+    for i in 0..robots.size {
+      waited[i] = if world.bodies[i].order is :recharge and waited[i] < delay {
+        waited[i] + 1
+      } else {
+        0
+      }
+
+      if waited[i] == 0 { world.take_turn(i) }
+    }
+  }
+
+  expect world.explorer.real.is_finished()
+  check_ending(world, Set())
+}
+
 test "doors that were shut leave no trace once they're retried" (
   ends: [(Few, Few, Few)],
   ranges: (Range, Range),
