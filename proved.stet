@@ -2,22 +2,22 @@
 // what really happens to the walkers. Callers don't import this file.
 //
 // A Run is any such world, with walkers that obey a real Explorer and tell it the truth, though
-// they may find a door shut or overlook an exit. Its claims hold after any sequence of its methods,
-// so they cover runs of any length, in any order of turns.
+// they may find a door shut or overlook an exit or a charger. Its claims hold after any sequence of
+// its methods, so they cover runs of any length, in any order of turns.
 
 part proofs/in_step
 
 import ./mapwalk { Cost, Exit, Explorer, Order, is_valid_report }
 import ./src/atlas { Atlas, Edge, EdgeId, NodeId, has_only_improved, is_all_open, is_route }
-import ./src/chart { Chart, compare_ways, route_is_found, way_is_real }
+import ./src/chart { Chart, compare_ways, route_is_found, step_back, way_is_real }
 import ./src/journeys { Base }
 import ./src/walker { Walker }
 
 // Where an exit really leads, and the name of the exit there that leads back.
 pub data Passage { to: Text, back: Text, cost: Cost }
 
-// Each node's exits, by name.
-pub data World { nodes: Map<Text, Map<Text, Passage>> }
+// Each node's exits, by name, and the nodes that have chargers.
+pub data World { nodes: Map<Text, Map<Text, Passage>>, chargers: Set<Text> = Set() }
 
 fn World.passage(self, node: Str, exit: Str) -> read Passage? { (try @nodes.get(node)).get(exit) }
 
@@ -43,11 +43,14 @@ pub fn World.has_just(self, node: Str, exits: [Exit]) -> Bool {
 
 pub spec data Walk { exits: List<Text> }
 
-// Whether taking these exits really leads from one node to another, within a charge.
-pub spec fn World.leads(self, exits: [Text], from: Str, to: Str, charge: Int) -> Bool {
-  first = exits.first() else return from == to and charge >= 0
+// Whether taking these exits really leads from one node to another, and a walker that starts with
+// this charge, and recharges at each charger, never runs out.
+pub spec fn World.leads(self, exits: [Text], from: Str, to: Str, charge: Int, range: Int) -> Bool {
+  if charge < 0 { return false }
+  first = exits.first() else return from == to
   here = @nodes.get(from) else return false
-  here.get(first) is some(next) and @leads(exits[1..], next.to, to, charge - next.cost)
+  full = if @chargers.has(from) { range } else { charge }
+  here.get(first) is some(next) and @leads(exits[1..], next.to, to, full - next.cost, range)
 }
 
 // Where a walker really is and what it really has left, which the Explorer has no say in.
@@ -68,26 +71,35 @@ pub type Run {
     body.charge >= 0 and (@has_had_mishap or body.order is not :stranded)
   }
   claim @world.is_two_way() and is_true_map(@explorer.chart.atlas, @world)
+  claim has_true_chargers(@explorer.chart, @world)
   claim is_in_step(@explorer, @bodies)
   claim @has_had_mishap
     or (is_clear(@explorer.chart.atlas) and has_all_exits(@explorer.chart.atlas, @world, @seen))
   claim has_tried_only(@explorer.chart.atlas, @walked)
 
-// At every point in a run, each walker can really get home on what it has left, once doors are
-// open.
+// At every point in a run, each walker can really get home on what it has left, recharging on
+// the way, once doors are open.
 pub proof fn can_return(run: Run, name: Str) {
   require run.bodies.has(name)
 
   spec body = run.bodies[name]
   claim any walk: Walk {
-    run.world.leads(walk.exits, body.node, body.home, body.charge)
+    run.world.leads(walk.exits, body.node, body.home, body.charge, body.range)
   }
 
   chart = run.explorer.chart
   walker = run.explorer.team.walkers[name]
-  route = chart.route_home(walker.base(), walker.node, :open_or_shut)
+  route = chart.route_home(walker.base(), walker.node, walker.charge, :open_or_shut)
   way_is_real(chart, walker.base(), walker.node, walker.charge, :open_or_shut)
-  route_is_real(chart.atlas, run.world, route, walker.node, walker.home, walker.charge)
+  route_is_real(chart, run.world, walker.base(), route, walker.node, walker.charge, walker.charge)
+}
+
+// A walker is only told to recharge where it really can.
+pub proof fn recharges_at_stops(run: Run, name: Str) {
+  require run.bodies.has(name), run.bodies[name].order is :recharge
+
+  spec body = run.bodies[name]
+  claim body.node == body.home or run.world.chargers.has(body.node)
 }
 
 // Two walkers are only told to take the same exit if it has been walked already.
@@ -120,12 +132,19 @@ pub fn Run.new(take world: World) -> Run {
   Run { world, explorer: Explorer.new() }
 }
 
-pub fn Run.join(edit self, name: Str, range: Cost, home: Str, exits: [Exit]) {
-  require @world.has_each(home, exits)
+pub fn Run.join(
+  edit self,
+  name: Str,
+  range: Cost,
+  home: Str,
+  exits: [Exit],
+  has_charger: Bool = false,
+) {
+  require @world.has_each(home, exits), not has_charger or @world.chargers.has(home)
   claim succeeds == (not (old @bodies).has(name) and is_valid_report(exits, none))
 
   spec before = @explorer
-  order = @explorer.add_walker(name, range, home, exits)
+  order = @explorer.add_walker(name, range, home, exits, has_charger)
   proof {
     (was, now) = (before.chart.atlas, @explorer.chart.atlas)
     node = @explorer.team.walkers[name].node
@@ -143,10 +162,17 @@ pub fn Run.join(edit self, name: Str, range: Cost, home: Str, exits: [Exit]) {
 
 // The walker takes the exit that it was told to, and reports. It may or may not give its charge,
 // and may overlook any exit but the one that it came in by.
-pub fn Run.walk(edit self, name: Str, exits: [Exit], gives_charge: Bool) {
+pub fn Run.walk(
+  edit self,
+  name: Str,
+  exits: [Exit],
+  gives_charge: Bool,
+  has_charger: Bool = false,
+) {
   require @ahead_of(name) is some(ahead)
     and @world.has_each(ahead.to, exits)
     and exits.any(exit => exit.name == ahead.back)
+    and (not has_charger or @world.chargers.has(ahead.to))
   claim succeeds == is_valid_report(exits, none)
 
   passage = @ahead_of(name) else never
@@ -154,13 +180,14 @@ pub fn Run.walk(edit self, name: Str, exits: [Exit], gives_charge: Bool) {
   reported: Cost? = if gives_charge { charge } else { none }
 
   spec before = @explorer
-  order = @explorer.arrive(name, passage.to, exits, copy passage.back, reported)
+  order = @explorer.arrive(name, passage.to, exits, copy passage.back, reported, has_charger)
   proof if before.team.walkers[name].move is some(move) {
     (was, now) = (before.chart.atlas, @explorer.chart.atlas)
     node = @explorer.team.walkers[name].node
     spent: Int? = if gives_charge { passage.cost } else { none }
     true_move(was, now, @world, move.edge, node, exits, passage, spent)
     keeps_exits(was, now, @world, @seen, node, exits)
+    true_chargers(before.chart, @explorer.chart, @world, node, has_charger)
     arrives_in_reach(before.chart, @explorer.chart, before.team.walkers[name], node)
     sets_out_safely(@explorer, @world, name)
     others_stay_in_step(before, @explorer, @bodies, name)
@@ -196,12 +223,14 @@ pub fn Run.jam(edit self, name: Str, gives_charge: Bool) {
   @bodies[name].order = order
 }
 
-pub fn Run.look(edit self, name: Str, exits: [Exit]) {
-  require @bodies.get(name) is some(body) and @world.has_each(body.node, exits)
+pub fn Run.look(edit self, name: Str, exits: [Exit], has_charger: Bool = false) {
+  require @bodies.get(name) is some(body)
+    and @world.has_each(body.node, exits)
+    and (not has_charger or @world.chargers.has(body.node))
   claim succeeds == ((old @bodies)[name].order is not :go(_) and is_valid_report(exits, none))
 
   spec before = @explorer
-  order = @explorer.look(name, exits)
+  order = @explorer.look(name, exits, has_charger)
   proof {
     (was, now) = (before.chart.atlas, @explorer.chart.atlas)
     walker = before.team.walkers[name]

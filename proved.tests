@@ -57,6 +57,22 @@ test "a run with a shut door and an overlooked exit meets them too" {
   expect run.bodies["ada"].order == :go("dock")
 }
 
+test "so does a run that goes home by way of a charger" {
+  world = World { ..house(), chargers: Set.of(["hall"]) }
+  gives_charge = each(true, false)
+  var run = Run.new(world)
+  run.join("ada", 8, "dock", world.exits("dock"))
+  while not run.is_finished() {
+    if run.ahead_of("ada") is some(passage) {
+      run.walk("ada", world.exits(passage.to), gives_charge, world.chargers.has(passage.to))
+    } else {
+      run.recharge("ada")
+    }
+  }
+
+  expect run.explorer.is_complete() and run.explorer.map().chargers == ["hall"]
+}
+
 test "the proof doesn't cover a dearer way back, and counts an exit that's left out as a mishap" {
   var world = house()
   expect not world.has_just("dock", world.exits("dock")[1..])

@@ -16,6 +16,12 @@ spec fn is_true_edge(atlas: Atlas, world: World, edge: Edge) -> Bool {
     and if edge.beyond(:open_or_shut) is some(to) { is_named(atlas, to, passage.to) }
 }
 
+spec fn has_true_chargers(chart: Chart, world: World) -> Bool {
+  every node in chart.chargers {
+    node < chart.atlas.nodes.size and world.chargers.has(chart.atlas.nodes[node].name)
+  }
+}
+
 spec fn is_named(atlas: Atlas, node: NodeId, name: Str) -> Bool {
   node < atlas.nodes.size and atlas.nodes[node].name == name
 }
@@ -64,6 +70,7 @@ spec fn tracks(chart: Chart, walker: Walker, body: Body) -> Bool {
         and exit == chart.atlas.edges[move.edge].name
     } else {
       body.order is not :go(_)
+        and (body.order is not :recharge or chart.is_stop(walker.base(), walker.node))
     }
 }
 
@@ -127,6 +134,13 @@ proof fn true_move(
   prove is_step(after.edges[after.nodes[node].exits[passage.back]], node, out.from, passage.cost)
 }
 
+proof fn true_chargers(before: Chart, after: Chart, world: World, node: NodeId, has_charger: Bool) {
+  require has_true_chargers(before, world), has_only_grown(before.atlas, after.atlas)
+  require after.has_chargers_of(before, node, has_charger), node < after.atlas.nodes.size
+  require not has_charger or world.chargers.has(after.atlas.nodes[node].name)
+  claim has_true_chargers(after, world) and keeps_chargers(before.chargers, after.chargers)
+}
+
 proof fn keeps_exits(
   before: Atlas,
   after: Atlas,
@@ -152,6 +166,7 @@ spec fn is_step(edge: Edge, from: NodeId, to: NodeId, cost: Int) -> Bool {
 proof fn arrives_in_reach(before: Chart, after: Chart, was: Walker, here: NodeId) {
   require has_only_improved(before.atlas.edges, after.atlas.edges, :open_or_shut),
     after.has_base(was.base())
+  require keeps_chargers(before.chargers, after.chargers), was.charge <= was.range
   require can_finish_move(before, was)
 
   spec move = was.move else never
@@ -165,6 +180,9 @@ proof fn arrives_in_reach(before: Chart, after: Chart, was: Walker, here: NodeId
 
   // If the exit was untried, the walker's way home is back through it.
   stays_in_reach(before, after, was.base(), was.node, was.charge - move.cost - move.cost)
+  if after.atlas.edges.first_where(edge => is_step(edge, here, was.node, move.cost)) is some(back) {
+    step_back(after, was.base(), back, was.charge - move.cost, :open_or_shut)
+  }
 }
 
 // A walker with a way home keeps one through its new move, whichever doors it counted on.
@@ -202,6 +220,7 @@ proof fn others_stay_in_step(
 ) {
   require is_in_step(before, bodies), has_only_grown(before.chart.atlas, after.chart.atlas)
   require after.team.keeps_others(before.team, name)
+  require keeps_chargers(before.chart.chargers, after.chart.chargers)
   claim every other: Text {
     if other != name { is_tracked(after, bodies, other) }
   } by {
@@ -213,6 +232,7 @@ proof fn others_stay_in_step(
 
 proof fn stays_in_step(before: Chart, after: Chart, walker: Walker, body: Body) {
   require has_only_grown(before.atlas, after.atlas), after.has_base(walker.base())
+  require keeps_chargers(before.chargers, after.chargers), walker.charge <= walker.range
   require tracks(before, walker, body)
   claim tracks(after, walker, body)
 
@@ -228,48 +248,52 @@ proof fn stays_in_step(before: Chart, after: Chart, walker: Walker, body: Body) 
   }
 }
 
-// The old way is a real route, which is still on the map, so the new ways find one as cheap.
+spec fn keeps_chargers(before: Set<NodeId>, after: Set<NodeId>) -> Bool {
+  every node in before { after.has(node) }
+}
+
+// The old way is a real route, which is still on the map, so the new ways find one too.
 proof fn stays_in_reach(before: Chart, after: Chart, base: Base, node: NodeId, charge: Int) {
-  require has_only_improved(before.atlas.edges, after.atlas.edges, :open_or_shut),
-    after.has_base(base)
+  require has_only_improved(before.atlas.edges, after.atlas.edges, :open_or_shut)
+  require keeps_chargers(before.chargers, after.chargers),
+    after.has_base(base),
+    charge <= base.range
   claim if before.can_get_home(base, node, charge, :open_or_shut) {
     after.can_get_home(base, node, charge, :open_or_shut)
   }
 
   if before.can_get_home(base, node, charge, :open_or_shut) {
-    route = before.route_home(base, node, :open_or_shut)
+    route = before.route_home(base, node, charge, :open_or_shut)
     way_is_real(before, base, node, charge, :open_or_shut)
-    route_survives(before.atlas.edges, after.atlas.edges, route, node, base.home, charge)
+    route_survives(before, after, base, route, node, charge, charge)
     route_is_found(after, base, node, charge, :open_or_shut, route)
   }
 }
 
 proof fn route_survives(
-  before: [Edge],
-  after: [Edge],
+  before: Chart,
+  after: Chart,
+  base: Base,
   route: [EdgeId],
-  from: Int,
-  to: Int,
-  charge: Int,
+  from: NodeId,
+  less: Int,
+  more: Int,
 ) {
-  require has_only_improved(before, after, :open_or_shut),
-    is_route(before, :open_or_shut, route, from, to, charge)
-  claim is_route(after, :open_or_shut, route, from, to, charge)
+  spec was = before.terms(base, :open_or_shut)
+  spec now = after.terms(base, :open_or_shut)
+
+  require has_only_improved(before.atlas.edges, after.atlas.edges, :open_or_shut)
+  require keeps_chargers(before.chargers, after.chargers), less <= more <= base.range
+  require is_route(before.atlas.edges, was, route, from, base.home, less)
+
+  claim is_route(after.atlas.edges, now, route, from, base.home, more)
+
   decreases route.size
 
-  if route.first() is some(id) and before[id].beyond(:open_or_shut) is some(next) {
-    route_survives(before, after, route[1..], next, to, charge - before[id].cost())
-    more_charge(after, route[1..], next, to, charge - before[id].cost(), charge - after[id].cost())
-  }
-}
-
-proof fn more_charge(edges: [Edge], route: [EdgeId], from: Int, to: Int, less: Int, more: Int) {
-  require less <= more, is_route(edges, :open_or_shut, route, from, to, less)
-  claim is_route(edges, :open_or_shut, route, from, to, more)
-  decreases route.size
-
-  if route.first() is some(id) and edges[id].beyond(:open_or_shut) is some(next) {
-    more_charge(edges, route[1..], next, to, less - edges[id].cost(), more - edges[id].cost())
+  if route.first() is some(id) and before.atlas.edges[id].beyond(:open_or_shut) is some(next) {
+    had = was.charge_at(from, less) - before.atlas.edges[id].cost()
+    has = now.charge_at(from, more) - after.atlas.edges[id].cost()
+    route_survives(before, after, base, route[1..], next, had, has)
   }
 }
 
@@ -279,26 +303,44 @@ spec fn exit_names(edges: [Edge], route: [EdgeId]) -> [Text] {
   [edge.name] + exit_names(edges, route[1..])
 }
 
-// A route on a true map can be walked in the world.
+// A route on a true map can be walked in the world, where any other charger only helps.
 proof fn route_is_real(
-  atlas: Atlas,
+  chart: Chart,
   world: World,
+  base: Base,
   route: [EdgeId],
   from: NodeId,
-  to: NodeId,
   charge: Int,
+  real_charge: Int,
 ) {
-  require is_true_map(atlas, world), max(from, to) < atlas.nodes.size
-  require is_route(atlas.edges, :open_or_shut, route, from, to, charge)
+  spec atlas = chart.atlas
+  spec terms = chart.terms(base, :open_or_shut)
+
+  require is_true_map(atlas, world), has_true_chargers(chart, world)
+  require max(from, base.home) < atlas.nodes.size, charge <= real_charge <= base.range
+  require is_route(atlas.edges, terms, route, from, base.home, charge)
+
   claim world.leads(
     exit_names(atlas.edges, route),
     atlas.nodes[from].name,
-    atlas.nodes[to].name,
-    charge,
+    atlas.nodes[base.home].name,
+    real_charge,
+    base.range,
   )
+
   decreases route.size
 
   if route.first() is some(id) and atlas.edges[id].beyond(:open_or_shut) is some(next) {
-    route_is_real(atlas, world, route[1..], next, to, charge - atlas.edges[id].cost())
+    cost = atlas.edges[id].cost()
+    full = if world.chargers.has(atlas.nodes[from].name) { base.range } else { real_charge }
+    route_is_real(
+      chart,
+      world,
+      base,
+      route[1..],
+      next,
+      terms.charge_at(from, charge) - cost,
+      full - cost,
+    )
   }
 }

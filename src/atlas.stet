@@ -108,6 +108,9 @@ pub type Atlas {
   claim every id, edge in @edges {
     if edge.end.node() is some(node) { node < @nodes.size and @nodes[node].entrances.has(id) }
   }
+  claim every node_id, node in @nodes {
+    every id in node.entrances { id < @edges.size and @edges[id].end.node() == node_id }
+  }
   claim @has_had_shut_way or is_all_open(@edges)
   claim every id in @untried { id < @edges.size }
   claim every id, edge in @edges { @untried.has(id) == not edge.end.is_tried() }
@@ -122,20 +125,43 @@ pub data News {
 
 pub fn News.is_empty(self) -> Bool { @shortcuts.is_empty() and not @has_setback }
 
-// Whether these edges, taken in order, are known to lead from one node to another within a charge.
+// The edges that a route may use, where it recharges, and what that gives it.
+pub data Terms { doors: Doors, chargers: Set<NodeId>, range: Cost }
+
+// What a walker leaves a node with, if it gets there with this charge.
+pub spec fn Terms.charge_at(self, node: NodeId, charge: Int) -> Int {
+  if @chargers.has(node) { @range } else { charge }
+}
+
+// Whether these edges, taken in order, are known to lead from one node to another, and a walker
+// that starts with this charge never runs out.
 pub spec fn is_route(
   edges: [Edge],
-  doors: Doors,
+  terms: Terms,
   route: [EdgeId],
-  from: Int,
-  to: Int,
+  from: NodeId,
+  to: NodeId,
   charge: Int,
 ) -> Bool {
-  first = route.first() else return from == to and charge >= 0
+  if charge < 0 { return false }
+  first = route.first() else return from == to
   first < edges.size
     and edges[first].from == from
-    and edges[first].beyond(doors) is some(next)
-    and is_route(edges, doors, route[1..], next, to, charge - edges[first].cost())
+    and edges[first].beyond(terms.doors) is some(next)
+    and is_route(
+      edges,
+      terms,
+      route[1..],
+      next,
+      to,
+      terms.charge_at(from, charge) - edges[first].cost(),
+    )
+}
+
+pub spec fn route_cost(edges: [Edge], route: [EdgeId]) -> Int {
+  first = route.first() else return 0
+  edge = edges.get(first) else return 0
+  edge.cost() + route_cost(edges, route[1..])
 }
 
 pub spec fn is_all_open(edges: [Edge]) -> Bool {
@@ -145,20 +171,28 @@ pub spec fn is_all_open(edges: [Edge]) -> Bool {
 // Letting a route use shut doors never breaks it, and makes no difference while none is shut.
 pub proof fn same_route(
   edges: [Edge],
+  terms: Terms,
   doors: Doors,
-  other_doors: Doors,
   route: [EdgeId],
-  from: Int,
-  to: Int,
+  from: NodeId,
+  to: NodeId,
   charge: Int,
 ) {
-  require doors is :open or other_doors is :open_or_shut or is_all_open(edges)
-  require is_route(edges, doors, route, from, to, charge)
-  claim is_route(edges, other_doors, route, from, to, charge)
+  require terms.doors is :open or doors is :open_or_shut or is_all_open(edges)
+  require is_route(edges, terms, route, from, to, charge)
+  claim is_route(edges, Terms { ..terms, doors }, route, from, to, charge)
   decreases route.size
 
-  if route.first() is some(id) and edges[id].beyond(doors) is some(next) {
-    same_route(edges, doors, other_doors, route[1..], next, to, charge - edges[id].cost())
+  if route.first() is some(id) and edges[id].beyond(terms.doors) is some(next) {
+    same_route(
+      edges,
+      terms,
+      doors,
+      route[1..],
+      next,
+      to,
+      terms.charge_at(from, charge) - edges[id].cost(),
+    )
   }
 }
 

@@ -2,11 +2,11 @@
 // so the ways are never out of date.
 
 import ./atlas {
-  Atlas, Cost, Doors, Edge, EdgeId, Exit, News, NodeId, has_distinct_names, is_all_open, is_route,
-  same_route,
+  Atlas, Cost, Doors, Edge, EdgeId, Exit, News, NodeId, Terms, has_distinct_names, is_all_open,
+  is_route, route_cost, same_route,
 }
-import ./journeys { Base }
-import ./reach { Reach }
+import ./journeys { Base, Journeys, journey_is_found, journey_is_real }
+import ./reach { Reach, reach_gains_charger, reach_survives }
 import ./ways { Way, Ways, finds_route, leads_home }
 
 // `if_opened` has the ways home through shut exits too. Until there's one of those, they'd be the
@@ -24,6 +24,17 @@ pub type Chart {
 }
   claim every node, home in @homes { home.is_for(node) and home.is_sound(@atlas.edges) }
   claim every _, home in @homes { home.is_cheapest(@atlas.edges) and home.has_all_ways(@atlas) }
+  claim are_right(@reaches, @atlas, @chargers)
+
+spec fn are_right(reaches: Map<Base, Reach?>, atlas: Atlas, chargers: Set<NodeId>) -> Bool {
+  every base, kept in reaches {
+    if kept is some(reach) {
+      not chargers.is_empty() and reach.is_right(base, atlas, chargers)
+    } else {
+      chargers.is_empty()
+    }
+  }
+}
 
 spec fn Home.is_for(self, node: NodeId) -> Bool {
   @inward.is_for(node, :to_home, :open)
@@ -92,6 +103,7 @@ pub fn Chart.record(edit self, name: Str, exits: [Exit]) -> ignorable NodeId {
   var news = News {}
   node = @atlas.record(name, exits, edit news)
   update_homes(edit @homes, @atlas, news)
+  proof reaches_survive(old self, @atlas, news)
   update_reaches(edit @reaches, @atlas, @chargers, news)
   if not news.is_empty() { @revision += 1 }
   node
@@ -125,6 +137,10 @@ pub fn Chart.add_home(edit self, name: Str, exits: [Exit], range: Cost) -> NodeI
 }
 
 pub fn Chart.remove_base(edit self, base: Base) {
+  claim every other: Base {
+    if other != base and (old self).has_base(other) { @has_base(other) }
+  }
+
   _ = @reaches.swap_remove(base)
   if not @reaches.any((other, _) => other.home == base.home) { _ = @homes.swap_remove(base.home) }
 }
@@ -137,8 +153,9 @@ pub fn Chart.add_charger(edit self, node: NodeId) {
   if not @chargers.add(node) { return }
 
   // Any way that comes to the node may now go farther.
-  shortcuts = @atlas.nodes[node].exits.values() + @atlas.nodes[node].entrances
-  update_reaches(edit @reaches, @atlas, @chargers, News { shortcuts })
+  news = News { shortcuts: @atlas.nodes[node].exits.values() + @atlas.nodes[node].entrances }
+  proof reaches_gain_charger(old self, @chargers, node, news)
+  update_reaches(edit @reaches, @atlas, @chargers, news)
   @revision += 1
 }
 
@@ -170,6 +187,7 @@ pub fn Chart.record_move(
   var news = News {}
   node = @atlas.record_move(id, name, exits, back, spent, edit news)
   update_homes(edit @homes, @atlas, news)
+  proof reaches_survive(old self, @atlas, news)
   update_reaches(edit @reaches, @atlas, @chargers, news)
   if not news.is_empty() { @revision += 1 }
   node
@@ -183,6 +201,7 @@ pub fn Chart.block(edit self, id: EdgeId) {
   var news = News {}
   @atlas.set_end(id, @atlas.edges[id].end.shut(), edit news)
   update_homes(edit @homes, @atlas, news)
+  proof reaches_survive(old self, @atlas, news)
   update_reaches(edit @reaches, @atlas, @chargers, news)
   if not news.is_empty() { @revision += 1 }
 }
@@ -196,6 +215,7 @@ pub fn Chart.retry(edit self, id: EdgeId) {
   @atlas.set_end(id, @atlas.edges[id].end.reopened(), edit news)
   @atlas.set_learned(id, 0, is_measured: false, edit news)
   update_homes(edit @homes, @atlas, news)
+  proof reaches_survive(old self, @atlas, news)
   update_reaches(edit @reaches, @atlas, @chargers, news)
   if not news.is_empty() { @revision += 1 }
 }
@@ -221,12 +241,68 @@ fn update_reaches(
   chargers: Set<NodeId>,
   news: News,
 ) {
+  proved require can_catch_up(reaches, atlas, chargers, news)
+  claim are_right(reaches, atlas, chargers)
+  claim every base: Base { reaches.has(base) == (old reaches).has(base) }
+
   if chargers.is_empty() { return }
-  for base, edit kept in reaches {
-    if edit kept is some(reach) {
-      reach.update(atlas, chargers, news)
-    } else {
-      kept = Reach.new(atlas, chargers, base)
+  for base, edit kept in reaches { update_reach(edit kept, base, atlas, chargers, news) }
+}
+
+fn update_reach(edit kept: Reach?, base: Base, atlas: Atlas, chargers: Set<NodeId>, news: News) {
+  proved require if kept is some(reach) { reach.can_catch_up(base, atlas.edges, chargers, news) }
+  claim kept is some(reach) and reach.is_right(base, atlas, chargers)
+
+  if edit kept is some(reach) {
+    reach.update(atlas, chargers, news)
+  } else {
+    kept = Reach.new(atlas, chargers, base)
+  }
+}
+
+spec fn can_catch_up(
+  reaches: Map<Base, Reach?>,
+  atlas: Atlas,
+  chargers: Set<NodeId>,
+  news: News,
+) -> Bool {
+  every base, kept in reaches {
+    if kept is some(reach) {
+      not chargers.is_empty() and reach.can_catch_up(base, atlas.edges, chargers, news)
+    }
+  }
+}
+
+proof fn reaches_survive(chart: Chart, after: Atlas, news: News) {
+  require news.describes(chart.atlas.edges, after.edges)
+  claim can_catch_up(chart.reaches, after, chart.chargers, news)
+
+  prove every base, kept in chart.reaches {
+    if kept is some(reach) { reach.can_catch_up(base, after.edges, chart.chargers, news) }
+  } by {
+    if kept is some(reach) {
+      reach_survives(reach, base, chart.atlas, after, chart.chargers, news)
+    }
+  }
+}
+
+proof fn reaches_gain_charger(chart: Chart, after: Set<NodeId>, node: NodeId, news: News) {
+  require every other: NodeId {
+    after.has(other) == (chart.chargers.has(other) or other == node)
+  }
+
+  require every id, edge in chart.atlas.edges {
+    (edge.from != node and edge.beyond(:open_or_shut) != node) or news.shortcuts.has(id)
+  }
+
+  claim can_catch_up(chart.reaches, chart.atlas, after, news)
+
+  prove after.has(node)
+  prove every base, kept in chart.reaches {
+    if kept is some(reach) { reach.can_catch_up(base, chart.atlas.edges, after, news) }
+  } by {
+    if kept is some(reach) {
+      reach_gains_charger(reach, base, chart.atlas, chart.chargers, after, node, news)
     }
   }
 }
@@ -267,6 +343,8 @@ pub inline fn Chart.is_enough(
 
 // The first edge of the cheapest way home that a walker can afford.
 pub fn Chart.first_step(self, base: Base, node: NodeId, charge: Int, doors: Doors) -> EdgeId? {
+  claim result == @step_home(base, node, charge, doors)
+
   if @chargers.is_empty() {
     way = try @way_home(base.home, node, doors)
     return if way.cost <= charge { way.edge } else { none }
@@ -325,6 +403,8 @@ pub fn Chart.least_spent(self, base: Base, node: NodeId) -> Int? {
 
 // Whether a walker could leave home, try an exit and return, by known open ways and chargers.
 pub fn Chart.is_in_range(self, base: Base, id: EdgeId) -> Bool {
+  claim result == @can_try(base, id)
+
   edge = @atlas.edges[id]
   spent = @least_spent(base, edge.from) else return false
   @is_enough(base, edge.from, base.range - spent - 2 * edge.cost())
@@ -338,9 +418,11 @@ pub fn Chart.round_trip(self, home: NodeId, id: EdgeId) -> Int? {
   outward.cost + 2 * edge.cost() + inward.cost
 }
 
-pub spec fn Chart.has_base(self, base: Base) -> Bool {
-  @homes.has(base.home) and @reaches.has(base)
-}
+pub spec fn Chart.has_base(self, base: Base) -> Bool { @has_home(base.home) and @has_reach(base) }
+
+pub spec fn Chart.has_home(self, home: NodeId) -> Bool { @homes.has(home) }
+
+pub spec fn Chart.has_reach(self, base: Base) -> Bool { @reaches.has(base) }
 
 pub spec fn Chart.keeps_bases(self, before: Chart) -> Bool {
   every base: Base {
@@ -365,15 +447,50 @@ pub spec fn Chart.cost_from_home(self, home: NodeId, node: NodeId) -> Int? {
   found.outward.way_at(node)?.cost
 }
 
-// `route_is_found` and `way_is_real` show that this is true just if the map has a route within the
-// charge.
+pub spec fn Chart.terms(self, base: Base, doors: Doors) -> Terms {
+  Terms { doors, chargers: @chargers, range: base.range }
+}
+
+// These are none until there's a charger.
+spec fn Chart.journeys_home(self, base: Base, doors: Doors) -> Journeys? {
+  reach = try try @reaches.get(base)
+  reach.journeys_home(doors)
+}
+
+// `route_is_found` and `way_is_real` show that this is true just if the map has a route that the
+// walker can afford.
 pub spec fn Chart.can_get_home(self, base: Base, node: NodeId, charge: Int, doors: Doors) -> Bool {
   if @chargers.is_empty() {
     return @cost_home(base.home, node, doors) is some(cost) and cost <= charge
   }
 
-  @reaches.get(base) is some(some(reach))
-    and any journey in reach.journeys_home(doors).at(node) { journey.stretch <= charge }
+  @journeys_home(base, doors) is some(journeys)
+    and any journey in journeys.at(node) { journey.stretch <= charge }
+}
+
+// It knows a way, though that may be too dear.
+pub spec fn Chart.knows_way_home(self, base: Base, node: NodeId, doors: Doors) -> Bool {
+  @cost_home(base.home, node, doors) is not none or @can_get_home(base, node, base.range, doors)
+}
+
+// The edge that the cheapest way home that a walker can afford begins with.
+pub spec fn Chart.step_home(self, base: Base, node: NodeId, charge: Int, doors: Doors) -> EdgeId? {
+  if @chargers.is_empty() {
+    way = try (try @homes.get(base.home)).ways_home(doors).way_at(node)
+    return if way.cost <= charge { way.edge } else { none }
+  }
+
+  (try @journeys_home(base, doors)).cheapest_at(node, charge)?.edge
+}
+
+// Whether a walker can leave home, go through an exit and back, and get home.
+pub spec fn Chart.can_try(self, base: Base, id: EdgeId) -> Bool {
+  edge = @atlas.edges.get(id) else return false
+  left = base.range - edge.cost() - edge.cost()
+  if @chargers.is_empty() { return @can_visit(base, edge.from, left) }
+  @reaches.get(base) is some(some(reach)) and any journey in reach.outward.at(edge.from) {
+    @can_get_home(base, edge.from, left - journey.stretch, :open)
+  }
 }
 
 pub spec fn Chart.counted_on(self, base: Base, node: NodeId, charge: Int) -> Doors {
@@ -396,24 +513,113 @@ pub proof fn route_is_found(
   doors: Doors,
   route: [EdgeId],
 ) {
-  require chart.has_base(base), is_route(chart.atlas.edges, doors, route, node, base.home, charge)
+  spec edges = chart.atlas.edges
+  spec terms = chart.terms(base, doors)
+
+  require is_route(edges, terms, route, node, base.home, charge)
+  require if chart.chargers.is_empty() {
+    chart.has_home(base.home)
+  } else {
+    chart.has_reach(base) and charge <= base.range
+  }
+
   claim chart.can_get_home(base, node, charge, doors)
 
+  // With chargers, what a way costs isn't the charge that it takes, so that needs saying too.
+  claim chart.chargers.is_empty()
+    or route_cost(edges, chart.route_home(base, node, charge, doors)) <= route_cost(edges, route)
+
   // No edge of the route improves on the ways, so the whole route doesn't.
-  ways = chart.homes[base.home].ways_home(doors)
-  same_route(chart.atlas.edges, doors, ways.doors, route, node, base.home, charge)
-  finds_route(ways, chart.atlas.edges, route, node, charge)
+  if chart.chargers.is_empty() {
+    ways = chart.homes[base.home].ways_home(doors)
+    same_route(edges, terms, ways.doors, route, node, base.home, charge)
+    finds_route(ways, edges, chart.terms(base, ways.doors), route, node, charge)
+  } else if chart.journeys_home(base, doors) is some(journeys) {
+    kept = chart.terms(base, journeys.doors)
+    same_route(edges, terms, journeys.doors, route, node, base.home, charge)
+    journey_is_found(journeys, edges, kept, route, node, charge)
+    if journeys.cheapest_at(node, charge) is some(journey) {
+      journey_is_real(journeys, edges, kept, node, journey, charge)
+    }
+  }
 }
 
-// No way home is made up, or costs more than it says.
+// No way home is made up, or takes more charge than it says, and its first step is the one taken.
 pub proof fn way_is_real(chart: Chart, base: Base, node: NodeId, charge: Int, doors: Doors) {
-  require chart.can_get_home(base, node, charge, doors)
-  claim chart.has_route_home(base, node, charge, doors)
+  spec edges = chart.atlas.edges
+  spec route = chart.route_home(base, node, charge, doors)
 
-  ways = chart.homes[base.home].ways_home(doors)
-  route = chart.route_home(base, node, doors)
-  leads_home(ways, chart.atlas.edges, node, charge)
-  same_route(chart.atlas.edges, ways.doors, doors, route, node, base.home, charge)
+  require chart.can_get_home(base, node, charge, doors)
+
+  claim chart.has_route_home(base, node, charge, doors)
+  claim chart.step_home(base, node, charge, doors) == route.first()
+
+  if chart.chargers.is_empty() {
+    ways = chart.homes[base.home].ways_home(doors)
+    leads_home(ways, edges, chart.terms(base, ways.doors), node, charge)
+    same_route(edges, chart.terms(base, ways.doors), doors, route, node, base.home, charge)
+  } else if chart.journeys_home(base, doors) is some(journeys)
+      and journeys.cheapest_at(node, charge) is some(journey) {
+    journey_is_real(journeys, edges, chart.terms(base, journeys.doors), node, journey, charge)
+    same_route(edges, chart.terms(base, journeys.doors), doors, route, node, base.home, charge)
+  }
+}
+
+// The first step of a way home leaves enough for the rest, once the walker has recharged if it can.
+pub proof fn step_leaves_enough(chart: Chart, base: Base, node: NodeId, charge: Int, doors: Doors) {
+  spec full = chart.terms(base, doors).charge_at(node, charge)
+
+  require charge <= base.range
+
+  claim if chart.can_get_home(base, node, charge, doors) and node != base.home {
+    chart.step_home(base, node, charge, doors) is not none
+  }
+
+  claim if chart.step_home(base, node, charge, doors) is some(id) {
+    chart.atlas.edges.get(id) is some(edge)
+      and edge.from == node
+      and edge.cost() <= full
+      and edge.beyond(doors) is some(next)
+      and chart.can_get_home(base, next, full - edge.cost(), doors)
+  }
+
+  if not chart.can_get_home(base, node, charge, doors) { return }
+  route = chart.route_home(base, node, charge, doors)
+  way_is_real(chart, base, node, charge, doors)
+  if route.first() is some(id) and chart.atlas.edges[id].beyond(doors) is some(next) {
+    route_is_found(chart, base, next, full - chart.atlas.edges[id].cost(), doors, route[1..])
+  }
+}
+
+// A walker that can get home from where an edge leads can do so from its start, with that much
+// more.
+pub proof fn step_back(chart: Chart, base: Base, edge: Edge, charge: Int, doors: Doors) {
+  require chart.atlas.edges.has(edge), charge <= base.range
+  claim if edge.beyond(doors) is some(next)
+      and chart.can_get_home(base, next, charge - edge.cost(), doors) {
+    chart.can_get_home(base, edge.from, charge, doors)
+  }
+
+  if not chart.chargers.is_empty() and chart.reaches.get(base) is some(some(reach)) {
+    prove reach.is_right(base, chart.atlas, chart.chargers)
+    prove reach.journeys_home(doors).is_settled(edge, chart.chargers, [])
+  }
+}
+
+// A walker that can visit a node can also visit each node on its way there.
+pub proof fn can_visit_on_the_way(chart: Chart, base: Base, charge: Int) {
+  require charge <= base.range
+  claim every edge in chart.atlas.edges {
+    if edge.beyond(:open) is some(next)
+        and chart.cost_from_home(base.home, edge.from) is some(cost)
+        and chart.can_get_home(base, next, charge - cost - edge.cost(), :open) {
+      chart.can_visit(base, edge.from, charge)
+    }
+  } by {
+    if chart.cost_from_home(base.home, edge.from) is some(cost) {
+      step_back(chart, base, edge, charge - cost, :open)
+    }
+  }
 }
 
 // An open way is still a way if shut exits count, and while none is shut, every way is open.
@@ -436,10 +642,12 @@ proof fn convert_way(chart: Chart, base: Base, node: NodeId, charge: Int, from: 
     from is :open or is_all_open(chart.atlas.edges)
   claim chart.can_get_home(base, node, charge, to)
 
-  route = chart.route_home(base, node, from)
-  way_is_real(chart, base, node, charge, from)
-  same_route(chart.atlas.edges, from, to, route, node, base.home, charge)
-  route_is_found(chart, base, node, charge, to, route)
+  // No journey takes more than the range.
+  enough = if chart.chargers.is_empty() { charge } else { min(charge, base.range) }
+  route = chart.route_home(base, node, enough, from)
+  way_is_real(chart, base, node, enough, from)
+  same_route(chart.atlas.edges, chart.terms(base, from), to, route, node, base.home, enough)
+  route_is_found(chart, base, node, enough, to, route)
 }
 
 // Whether the map has a route from a node to a home that this charge is enough for. It only takes
@@ -451,13 +659,25 @@ pub spec fn Chart.has_route_home(
   charge: Int,
   doors: Doors,
 ) -> Bool {
-  @has_base(base)
-    and is_route(@atlas.edges, doors, @route_home(base, node, doors), node, base.home, charge)
+  route = @route_home(base, node, charge, doors)
+  is_route(@atlas.edges, @terms(base, doors), route, node, base.home, charge)
 }
 
-pub spec fn Chart.route_home(self, base: Base, node: NodeId, doors: Doors) -> [EdgeId] {
-  found = @homes.get(base.home) else return []
-  found.ways_home(doors).route(@atlas.edges, node)
+pub spec fn Chart.route_home(
+  self,
+  base: Base,
+  node: NodeId,
+  charge: Int,
+  doors: Doors,
+) -> [EdgeId] {
+  if @chargers.is_empty() {
+    found = @homes.get(base.home) else return []
+    return found.ways_home(doors).route(@atlas.edges, node)
+  }
+
+  journeys = @journeys_home(base, doors) else return []
+  journey = journeys.cheapest_at(node, charge) else return []
+  journeys.route(@atlas.edges, @chargers, journey)
 }
 
 // Whether a walker that takes an edge with this charge can then get home: onward from where it
@@ -475,7 +695,7 @@ pub spec fn Chart.is_safe(self, base: Base, id: EdgeId, charge: Int, doors: Door
 pub spec fn Chart.keeps_way_home(self, base: Base, id: EdgeId, charge: Int) -> Bool {
   edge = @atlas.edges.get(id) else return false
   doors = @counted_on(base, edge.from, charge)
-  @cost_home(base.home, edge.from, doors) is none or @is_safe(base, id, charge, doors)
+  not @knows_way_home(base, edge.from, doors) or @is_safe(base, id, charge, doors)
 }
 
 // The rule that `allows` follows.
@@ -483,7 +703,7 @@ pub spec fn Chart.can_afford(self, base: Base, id: EdgeId, charge: Int) -> Bool 
   edge = @atlas.edges.get(id) else return false
   if not edge.is_open() { return false }
   doors = @counted_on(base, edge.from, charge)
-  if @cost_home(base.home, edge.from, doors) is none { return edge.cost() <= charge }
+  if not @knows_way_home(base, edge.from, doors) { return edge.cost() <= charge }
   if edge.end is :leads_to(node) {
     return @can_get_home(base, node, charge - edge.cost(), doors)
   }
@@ -498,7 +718,7 @@ pub proof fn affordable_is_safe(chart: Chart, base: Base, id: EdgeId, charge: In
   if chart.can_afford(base, id, charge) {
     edge = chart.atlas.edges[id]
     doors = chart.counted_on(base, edge.from, charge)
-    if chart.cost_home(base.home, edge.from, doors) is none { return }
+    if not chart.knows_way_home(base, edge.from, doors) { return }
     if edge.end is :leads_to(node) {
       way_is_real(chart, base, node, charge - edge.cost(), doors)
     } else {

@@ -13,8 +13,21 @@ pub data Errand {
   revision: Int,
 }
 
+// A walker can take the errand's first step, so it won't be left standing with one.
+pub spec fn Errand.can_begin(self, chart: Chart, start: Start) -> Bool {
+  @doors == chart.counted_on(start.base, start.node, start.charge)
+    and @route.last() is some(id)
+    and can_begin_with(chart, start, id)
+}
+
+spec fn can_begin_with(chart: Chart, start: Start, id: EdgeId) -> Bool {
+  chart.atlas.edges.get(id)?.end is some(:leads_to(_)) and start.can_take(chart, id)
+}
+
 // The nearest stop that counts where, once full, the walker could afford an exit that nobody holds.
 pub fn find_errand(chart: Chart, start: Start, rivals: Rivals) -> Errand? {
+  claim if result is some(errand) { errand.can_begin(chart, start) }
+
   if chart.chargers.is_empty() or not may_find_work(chart, start, rivals) { return none }
 
   // Nobody can be nearer than 0, so none of these is taken over.
@@ -26,6 +39,8 @@ pub fn find_errand(chart: Chart, start: Start, rivals: Rivals) -> Errand? {
 
 // The cheapest open way to a stop that the walker can afford, if that stop counts.
 pub fn route_to_stop(chart: Chart, start: Start, stop: NodeId) -> Errand? {
+  claim if result is some(errand) { errand.can_begin(chart, start) }
+
   search(chart, start, node => node == stop)
 }
 
@@ -49,11 +64,21 @@ data Step { edge: EdgeId, from: Size }
 // A walker can get to the node at this cost, and leave it with this charge.
 data Visit { node: NodeId, cost: Int, charge: Int, step: Step? }
 
+// A visit is the start unless it has a step, and the walker can take any edge that sets out from
+// that.
+spec fn Visit.follows(self, visits: [Visit], chart: Chart, start: Start) -> Bool {
+  step = @step else return @node == start.node and @charge == start.charge
+  step.from < visits.size
+    and (visits[step.from].step is not none or can_begin_with(chart, start, step.edge))
+}
+
 fn is_nearer(a: Visit, b: Visit) -> Bool { (a.cost, b.charge) < (b.cost, a.charge) }
 
 // Dijkstra's algorithm, but a node is visited again if a dearer way leaves more charge. It only
 // takes edges that leave a way home, so each stop that it comes to counts.
 fn search(chart: Chart, start: Start, is_goal: fn(NodeId) -> Bool) -> Errand? {
+  claim if result is some(errand) { errand.can_begin(chart, start) }
+
   doors = chart.doors_for(start.base, start.node, start.charge)
   if not chart.is_enough(start.base, start.node, start.charge, doors) { return none }
 
@@ -61,6 +86,12 @@ fn search(chart: Chart, start: Start, is_goal: fn(NodeId) -> Bool) -> Errand? {
   var queue =
     Heap.of([Visit { node: start.node, cost: 0, charge: start.charge, step: none }], is_nearer)
   while queue.pop(is_nearer) is some(next) {
+    invariant every visit in visits { visit.follows(visits, chart, start) }
+    invariant every visit in queue.items() { visit.follows(visits, chart, start) }
+    invariant if goal is some(visit) {
+      visit.step is not none and visit.follows(visits, chart, start)
+    }
+
     if goal is some(found) and found.cost < next.cost { break }
     if most.get(next.node) is some(known) and known >= next.charge { continue }
     most[next.node] = next.charge
@@ -71,6 +102,8 @@ fn search(chart: Chart, start: Start, is_goal: fn(NodeId) -> Bool) -> Errand? {
     if is_better and chart.is_stop(start.base, next.node) and is_goal(next.node) { goal = next }
 
     for _, edge in chart.atlas.nodes[next.node].exits {
+      invariant every visit in queue.items() { visit.follows(visits, chart, start) }
+
       :leads_to(node) = chart.atlas.edges[edge].end else continue
       cost = chart.atlas.edges[edge].cost()
       charge = if chart.is_stop(start.base, node) { start.base.range } else { next.charge - cost }
@@ -82,12 +115,26 @@ fn search(chart: Chart, start: Start, is_goal: fn(NodeId) -> Bool) -> Errand? {
   }
 
   last = try goal
-  Errand { stop: last.node, route: route_to(visits, last), doors, revision: chart.revision }
+  Errand {
+    stop: last.node,
+    route: route_to(chart, start, visits, last),
+    doors,
+    revision: chart.revision,
+  }
 }
 
-fn route_to(visits: [Visit], last: Visit) -> List<EdgeId> {
+// Follows the steps backward from a visit. Only the claims use `chart` and `start`.
+fn route_to(chart: Chart, start: Start, visits: [Visit], last: Visit) -> List<EdgeId> {
+  proved require last.step is not none and last.follows(visits, chart, start)
+  proved require every visit in visits { visit.follows(visits, chart, start) }
+  claim result.last() is some(id) and can_begin_with(chart, start, id)
+
   var route = List<EdgeId>(), visit = last
   while visit.step is some(step) {
+    invariant visit.follows(visits, chart, start)
+    invariant visit.step is not none
+      or (route.last() is some(id) and can_begin_with(chart, start, id))
+
     route.push(step.edge)
     visit = visits[step.from]
   }

@@ -2,7 +2,11 @@
 // charger that they pass. A dearer way may take less charge to reach a stop, so unlike Ways, this
 // keeps each one that's the cheapest for some charge.
 
-import ./atlas { Atlas, Cost, Doors, Edge, EdgeId, News, NodeId }
+part journey_rules
+
+import ./atlas {
+  Atlas, Cost, Doors, Edge, EdgeId, News, NodeId, Terms, has_only_improved, is_route, route_cost,
+}
 import ./ways { Direction, Total }
 
 // All that decides which ways a walker can afford, apart from its present charge.
@@ -30,7 +34,7 @@ pub type Journeys {
   best: List<List<Journey>>,
 }
 
-type Queued { journey: Journey, node: NodeId }
+pub type Queued { journey: Journey, node: NodeId }
 
 fn is_nearer(a: Queued, b: Queued) -> Bool {
   (a.journey.cost, a.journey.steps) < (b.journey.cost, b.journey.steps)
@@ -43,6 +47,9 @@ pub fn Journeys.new(
   direction: Direction,
   doors: Doors,
 ) -> Journeys {
+  claim result.is_for(base, direction, doors)
+  claim result.is_sound(atlas.edges, chargers) and result.is_cheapest(atlas.edges, chargers)
+
   var journeys = Journeys { base, direction, doors, best: List.filled(atlas.nodes.size, []) }
   journey = Journey { stretch: 0, cost: 0, steps: 0, edge: none }
   journeys.best[base.home].push(journey)
@@ -53,11 +60,16 @@ pub fn Journeys.new(
 
 // The least that any of a node's journeys takes between it and a stop, or none if it has none.
 pub fn Journeys.least_stretch(self, node: NodeId) -> Int? {
+  claim every journey in @at(node) { result is some(least) and least <= journey.stretch }
+  claim result is none or any journey in @at(node) { result == journey.stretch }
+
   @best[node].min_by(journey => journey.stretch)?.stretch
 }
 
 // The cheapest of a node's journeys whose first stretch is within a charge.
 pub fn Journeys.cheapest(self, node: NodeId, charge: Int) -> Journey? {
+  claim result == @cheapest_at(node, charge)
+
   @best[node]
     .filter(journey => journey.stretch <= charge)
     .min_by(journey => (journey.cost, journey.steps))
@@ -65,6 +77,11 @@ pub fn Journeys.cheapest(self, node: NodeId, charge: Int) -> Journey? {
 
 // Catches up with the changes that the news describes. A new charger's edges count as shortcuts.
 pub fn Journeys.update(edit self, atlas: Atlas, chargers: Set<NodeId>, news: News) {
+  proved require news.has_setback or @is_sound(atlas.edges, chargers)
+  proved require news.has_setback or @is_cheapest_but_for(atlas.edges, chargers, news.shortcuts)
+  claim @is_for(old @base, old @direction, old @doors) and @is_sound(atlas.edges, chargers)
+  claim @is_cheapest(atlas.edges, chargers)
+
   if news.has_setback {
     self = Journeys.new(atlas, chargers, @base, @direction, @doors)
     return
@@ -72,9 +89,13 @@ pub fn Journeys.update(edit self, atlas: Atlas, chargers: Set<NodeId>, news: New
 
   @best.grow_to(atlas.nodes.size, [])
   var queue = Heap<Queued>()
-  for id in news.shortcuts {
-    (near, _) = @ends(atlas.edges[id]) else continue
-    for rest in copy @best[near] { @relax(atlas, chargers, id, rest, edit queue) }
+  for at, id in news.shortcuts {
+    invariant @is_sound(atlas.edges, chargers) and @starts_at_home()
+    invariant every other, edge in atlas.edges {
+      @is_settled(edge, chargers, queue.items()) or news.shortcuts[at..].has(other)
+    }
+
+    @relax_all(atlas, chargers, id, edit queue)
   }
 
   @spread(atlas, chargers, edit queue)
@@ -86,18 +107,93 @@ fn Journeys.ends(self, edge: Edge) -> (NodeId, NodeId)? {
   if @direction is :to_home { (to, edge.from) } else { (edge.from, to) }
 }
 
+// The edges that may have this node as their near end.
+fn Journeys.onward_edges(self, atlas: Atlas, node: NodeId) -> List<EdgeId> {
+  claim every id, edge in atlas.edges { @ends(edge)?.0 != node or result.has(id) }
+  claim every id in result {
+    if atlas.edges.get(id) is some(edge) and @ends(edge) is some((near, _)) { near == node }
+  }
+
+  if @direction is :to_home {
+    atlas.nodes[node].entrances
+  } else {
+    atlas.nodes[node].exits.values()
+  }
+}
+
 // Dijkstra's algorithm, from the journeys that have just been added.
 fn Journeys.spread(edit self, atlas: Atlas, chargers: Set<NodeId>, edit queue: Heap<Queued>) {
+  proved require @is_sound(atlas.edges, chargers) and @starts_at_home()
+  proved require every edge in atlas.edges { @is_settled(edge, chargers, queue.items()) }
+  claim @is_for(old @base, old @direction, old @doors) and @is_sound(atlas.edges, chargers)
+  claim @is_cheapest(atlas.edges, chargers)
+
   while queue.pop(is_nearer) is some(next) {
+    invariant @is_sound(atlas.edges, chargers) and @starts_at_home()
+    invariant every edge in atlas.edges { @is_settled(edge, chargers, queue.items()) }
+
     if not @best[next.node].has(next.journey) { continue }
 
-    node = atlas.nodes[next.node]
-    match @direction {
-      :to_home => for id in node.entrances { @relax(atlas, chargers, id, next.journey, edit queue) }
-      :from_home => for _, id in node.exits {
-        @relax(atlas, chargers, id, next.journey, edit queue)
+    ids = @onward_edges(atlas, next.node)
+    prove every edge in atlas.edges { @is_settled_but_for(edge, chargers, queue.items(), next) }
+    for at, id in ids {
+      invariant @is_sound(atlas.edges, chargers) and @starts_at_home()
+      invariant @has_as_good(next.node, next.journey)
+      invariant every other, edge in atlas.edges {
+        @is_settled_but_for(
+          edge,
+          chargers,
+          queue.items(),
+          if ids[at..].has(other) { next } else { none },
+        )
+      }
+
+      spec before = self
+      spec was_queued = queue.items()
+      @relax(atlas, chargers, id, next.journey, edit queue)
+      prove every other, edge in atlas.edges {
+        @is_settled_but_for(
+          edge,
+          chargers,
+          queue.items(),
+          if ids[at..].has(other) { next } else { none },
+        )
+      } by {
+        stays_settled(
+          before,
+          self,
+          edge,
+          chargers,
+          was_queued,
+          queue.items(),
+          if ids[at..].has(other) { next } else { none },
+        )
       }
     }
+  }
+}
+
+// Extends each journey of an edge's near end.
+fn Journeys.relax_all(
+  edit self,
+  atlas: Atlas,
+  chargers: Set<NodeId>,
+  id: EdgeId,
+  edit queue: Heap<Queued>,
+) {
+  proved require @is_sound(atlas.edges, chargers)
+  claim @is_for(old @base, old @direction, old @doors) and @is_sound(atlas.edges, chargers)
+  claim @improves_on(old self, queue.items(), (old queue).items())
+  claim @is_settled(atlas.edges[id], chargers, queue.items())
+
+  (near, _) = @ends(atlas.edges[id]) else return
+  rests = copy @best[near]
+  for at, rest in rests {
+    invariant @is_sound(atlas.edges, chargers)
+    invariant @improves_on(old self, queue.items(), (old queue).items())
+    invariant every done in rests[..at] { @extends(done, atlas.edges[id], chargers) }
+
+    @relax(atlas, chargers, id, rest, edit queue)
   }
 }
 
@@ -110,6 +206,15 @@ fn Journeys.relax(
   rest: Journey,
   edit queue: Heap<Queued>,
 ) {
+  proved require @is_sound(atlas.edges, chargers)
+  proved require if atlas.edges.get(id) is some(edge) and @ends(edge) is some((near, _)) {
+    @has_as_good(near, rest)
+  }
+
+  claim @is_for(old @base, old @direction, old @doors) and @is_sound(atlas.edges, chargers)
+  claim @improves_on(old self, queue.items(), (old queue).items())
+  claim @extends(rest, atlas.edges[id], chargers)
+
   edge = atlas.edges[id]
   (_, far) = @ends(edge) else return
   stretch = rest.stretch + edge.cost()
@@ -126,9 +231,4 @@ fn Journeys.relax(
   @best[far].retain(known => not journey.is_as_good_as(known))
   @best[far].push(journey)
   queue.push(Queued { journey, node: far }, is_nearer)
-}
-
-// A node's journeys, as claims see them.
-pub spec fn Journeys.at(self, node: NodeId) -> [Journey] {
-  if node < @best.size { @best[node] } else { [] }
 }

@@ -1,7 +1,7 @@
 // Finds the nearest untried exit that a walker can afford, and the route to it.
 
 import ./atlas { EdgeId, NodeId }
-import ./chart { Chart }
+import ./chart { Chart, can_visit_on_the_way }
 import ./journeys { Base }
 import ./ways { Total }
 
@@ -60,6 +60,7 @@ pub fn can_win(rivals: Rivals, id: EdgeId, distance: Int) -> Bool {
 }
 
 pub fn find_plan(chart: Chart, start: Start, rivals: Rivals) -> Plan? {
+  require start.charge <= start.base.range
   claim if result is some(plan) { rivals.get(plan.target) != 0 }
   claim if result is some(plan) { plan.can_begin(chart, start) }
 
@@ -128,7 +129,7 @@ fn search(chart: Chart, start: Start, rivals: Rivals) -> Plan? {
 // The chart already has the routes from home, so this only has to look at each untried exit. That
 // keeps it cheap for a waiting walker to ask again and again.
 fn look_up(chart: Chart, start: Start, rivals: Rivals) -> Plan? {
-  proved require start.node == start.base.home
+  proved require start.node == start.base.home and start.charge <= start.base.range
   claim if result is some(plan) { plan.can_begin(chart, start) }
 
   var best: (Queued, EdgeId)? = none
@@ -157,6 +158,7 @@ fn look_up(chart: Chart, start: Start, rivals: Rivals) -> Plan? {
   }
 
   (goal, target) = try best
+  proof can_visit_on_the_way(chart, start.base, start.charge)
   Plan {
     target,
     route: route_to(

@@ -81,13 +81,19 @@ fn reason(chart: Chart, team: Team, id: EdgeId, edit ranges: Map<NodeId, Ranges>
     invariant has_walker
       == any name, done in team.walkers { not _rest.has(name) and is_available(done, chart) }
     invariant every name, done in team.walkers {
+      _rest.has(name) or not is_in_range(done, chart, id)
+    }
+
+    invariant every name, done in team.walkers {
       if not _rest.has(name) and needed_range(done, chart, id) is some(needed) {
-        needed > done.range and least is some(lowest) and lowest <= needed
+        least is some(lowest) and (lowest <= needed or not chart.chargers.is_empty())
       }
     }
 
-    invariant least is none
-      or any _, done in team.walkers { needed_range(done, chart, id) == least }
+    invariant least is none or any _, done in team.walkers {
+      needed_range(done, chart, id) is some(needed)
+        and (needed == least or not chart.chargers.is_empty())
+    }
 
     if not walker.can_get_home(chart) { continue }
     has_walker = true
@@ -102,8 +108,10 @@ fn reason(chart: Chart, team: Team, id: EdgeId, edit ranges: Map<NodeId, Ranges>
 
 // A home's ranges take a pass over the whole map, so they're kept for its other exits.
 fn range_needed(chart: Chart, home: NodeId, id: EdgeId, edit ranges: Map<NodeId, Ranges>) -> Int? {
-  if chart.chargers.is_empty() { return chart.round_trip(home, id) }
-  ranges.get_or_insert_by(home, () => Ranges.new(chart, home)).needed(chart, id)
+  round_trip = try chart.round_trip(home, id)
+  if chart.chargers.is_empty() { return round_trip }
+  kept = ranges.get_or_insert_by(home, () => Ranges.new(chart, home))
+  kept.needed(chart, id) else panic("a route there and back is known")
 }
 
 pub spec fn shows(exit: MappedExit, chart: Chart, team: Team, id: EdgeId) -> Bool {
@@ -124,15 +132,19 @@ pub spec fn shows(exit: MappedExit, chart: Chart, team: Team, id: EdgeId) -> Boo
 
 pub spec fn is_true_reason(why: Reason, chart: Chart, team: Team, id: EdgeId) -> Bool {
   is_free = every _, walker in team.walkers { walker.target() != id }
+  is_beyond_all = every _, walker in team.walkers { not is_in_range(walker, chart, id) }
   match why {
     :assigned(name) => team.walkers.get(name)?.target() == id
-    :queued => is_free and any _, walker in team.walkers {
-      needed_range(walker, chart, id) is some(needed) and needed <= walker.range
-    }
+    :queued => is_free and not is_beyond_all
+    // With chargers, this doesn't say what the least range is.
     :out_of_range(least) => {
-      is_enough = any _, walker in team.walkers { needed_range(walker, chart, id) == least }
-      is_free and is_enough and every _, walker in team.walkers {
-        if needed_range(walker, chart, id) is some(needed) {
+      is_enough = any _, walker in team.walkers {
+        needed_range(walker, chart, id) is some(needed)
+          and (needed == least or not chart.chargers.is_empty())
+      }
+
+      is_free and is_beyond_all and is_enough and every _, walker in team.walkers {
+        if chart.chargers.is_empty() and needed_range(walker, chart, id) is some(needed) {
           needed > walker.range and needed >= least
         }
       }
@@ -152,7 +164,12 @@ pub spec fn is_available(walker: Walker, chart: Chart) -> Bool {
   chart.can_get_home(walker.base(), walker.node, walker.charge, :open)
 }
 
-// The range that a walker needs for an exit, if it can get home and a round trip is known.
+pub spec fn is_in_range(walker: Walker, chart: Chart, id: EdgeId) -> Bool {
+  is_available(walker, chart) and chart.can_try(walker.base(), id)
+}
+
+// The range that a walker needs for an exit without chargers, if it can get home and a round trip
+// is known.
 pub spec fn needed_range(walker: Walker, chart: Chart, id: EdgeId) -> Int? {
   edge = try chart.atlas.edges.get(id)
   if not is_available(walker, chart) { return none }

@@ -156,12 +156,12 @@ fn Team.choose_task(self, chart: Chart, walker: Walker) -> Task {
       plan.can_begin(chart, walker.start())
         and every _, other in @walkers { other.task != :trying(plan.target) }
     }
-    :heading(errand) => errand.doors == chart.counted_on(walker.base(), walker.node, walker.charge)
+    :heading(errand) => errand.can_begin(chart, walker.start())
     :returning(doors) => doors == chart.counted_on(walker.base(), walker.node, walker.charge)
-      and chart.first_step(walker.base(), walker.node, walker.charge, doors) is some(id)
+      and chart.step_home(walker.base(), walker.node, walker.charge, doors) is some(id)
       and chart.atlas.edges.get(id)?.from == walker.node
       and chart.can_afford(walker.base(), id, walker.charge)
-    :idle => walker.node == walker.home or walker.is_held_up(chart)
+    :idle => walker.node == walker.home or walker.needs_recharge(chart) or walker.is_held_up(chart)
     :trying(_) => false
   }
 

@@ -1,7 +1,7 @@
 // One walker: where it is, what it's doing, and which edge it takes next.
 
 import ./atlas { Cost, Doors, EdgeId, NodeId }
-import ./chart { Chart }
+import ./chart { Chart, step_leaves_enough }
 import ./errand { Errand, route_to_stop }
 import ./journeys { Base }
 import ./plan { Plan, Start }
@@ -54,7 +54,7 @@ pub spec fn Walker.is_on(self, chart: Chart) -> Bool {
 pub spec fn Walker.is_held_up(self, chart: Chart) -> Bool {
   if chart.can_get_home(@base(), @node, @charge, :open) { return false }
   if not chart.can_get_home(@base(), @node, @charge, :open_or_shut) { return true }
-  chart.first_step(@base(), @node, @charge, :open_or_shut) is some(id)
+  chart.step_home(@base(), @node, @charge, :open_or_shut) is some(id)
     and chart.atlas.edges.get(id) is some(edge)
     and edge.from == @node
     and edge.is_shut_way()
@@ -103,8 +103,10 @@ pub fn Walker.doors(self, chart: Chart) -> Doors { chart.doors_for(@base(), @nod
 
 // The first edge of the way home that the walker counts on, or none if it can't take that.
 pub fn Walker.step_home(self, chart: Chart) -> EdgeId? {
-  claim result is not none or @node == @home or @is_held_up(chart)
+  require @charge <= @range
+  claim result is not none or @node == @home or @needs_recharge(chart) or @is_held_up(chart)
 
+  proof step_leaves_enough(chart, @base(), @node, @charge, @doors(chart))
   id = try chart.first_step(@base(), @node, @charge, @doors(chart))
   if @can_take(chart, id) { id } else { none }
 }
@@ -112,6 +114,18 @@ pub fn Walker.step_home(self, chart: Chart) -> EdgeId? {
 // The edge that the walker's task calls for next, or none if it can't carry on. Each step is tested
 // as it comes, because the map and the charge may not be what a plan was made for.
 pub fn Walker.next_edge(self, chart: Chart) -> EdgeId? {
+  claim if result is some(id) {
+    chart.atlas.edges[id].from == @node and chart.can_afford(@base(), id, @charge)
+  }
+
+  claim if result is some(id) and chart.atlas.edges[id].end is :untried {
+    @task is :approaching(plan) and plan.route.is_empty() and plan.target == id
+  }
+
+  proof if @task is :returning(doors) and @charge <= @range {
+    step_leaves_enough(chart, @base(), @node, @charge, doors)
+  }
+
   match @task {
     :approaching(plan) if plan.is_open(chart) and @can_take(chart, plan.next_edge()) =>
       plan.next_edge()
@@ -127,6 +141,9 @@ pub fn Walker.next_edge(self, chart: Chart) -> EdgeId? {
 
 // Keeps a walker that's heading for a stop on the cheapest way there, as the map changes.
 pub fn Walker.reroute(edit self, chart: Chart) {
+  claim @without_task() == (old self).without_task()
+  claim @task == old @task or (old @task is :heading(_) and @task is :heading(_) | :idle)
+
   :heading(errand) = @task else return
   if errand.revision == chart.revision or errand.route.is_empty() or errand.doors != @doors(chart) {
     return

@@ -1,7 +1,7 @@
 // The cheapest known ways between one home and every other node, kept up to date as the atlas
 // grows. A new edge only revisits the nodes that it brings nearer.
 
-import ./atlas { Atlas, Doors, Edge, EdgeId, News, NodeId, is_route }
+import ./atlas { Atlas, Doors, Edge, EdgeId, News, NodeId, Terms, is_route }
 
 pub type Direction = to_home | from_home
 
@@ -202,25 +202,34 @@ spec fn Ways.rank(self, node: NodeId) -> (Int, Int) {
 }
 
 // A sound way home is a real route on the map, which costs no more than the way says.
-pub proof fn leads_home(ways: Ways, edges: [Edge], node: NodeId, charge: Int) {
+pub proof fn leads_home(ways: Ways, edges: [Edge], terms: Terms, node: NodeId, charge: Int) {
+  require terms.doors == ways.doors, terms.chargers.is_empty()
   require ways.direction is :to_home, ways.is_sound(edges)
   require ways.way_at(node) is some(way) and way.cost <= charge
-  claim is_route(edges, ways.doors, ways.route(edges, node), node, ways.home, charge)
+  claim is_route(edges, terms, ways.route(edges, node), node, ways.home, charge)
   decreases (ways.rank(node).0, ways.rank(node).1)
 
   if ways.way_at(node)?.edge is some(id) and edges[id].beyond(ways.doors) is some(next) {
-    leads_home(ways, edges, next, charge - edges[id].cost())
+    leads_home(ways, edges, terms, next, charge - edges[id].cost())
   }
 }
 
 // If the map has any route home, the ways have one that costs no more.
-pub proof fn finds_route(ways: Ways, edges: [Edge], route: [EdgeId], node: NodeId, charge: Int) {
+pub proof fn finds_route(
+  ways: Ways,
+  edges: [Edge],
+  terms: Terms,
+  route: [EdgeId],
+  node: NodeId,
+  charge: Int,
+) {
+  require terms.doors == ways.doors, terms.chargers.is_empty()
   require ways.direction is :to_home, ways.is_cheapest(edges)
-  require is_route(edges, ways.doors, route, node, ways.home, charge)
+  require is_route(edges, terms, route, node, ways.home, charge)
   claim ways.way_at(node) is some(way) and way.cost <= charge
   decreases route.size
 
   if route.first() is some(id) and edges[id].beyond(ways.doors) is some(next) {
-    finds_route(ways, edges, route[1..], next, charge - edges[id].cost())
+    finds_route(ways, edges, terms, route[1..], next, charge - edges[id].cost())
   }
 }
