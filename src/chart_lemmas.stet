@@ -26,7 +26,6 @@ proof fn reaches_gain_charger(chart: Chart, after: Set<NodeId>, node: NodeId, ne
 
   claim can_catch_up(chart.reaches, chart.atlas, after, news)
 
-  prove after.has(node)
   prove every base, kept in chart.reaches {
     if kept is some(reach) { reach.can_catch_up(base, chart.atlas.edges, after, news) }
   } by {

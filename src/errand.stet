@@ -132,8 +132,6 @@ fn route_to(chart: Chart, start: Start, visits: [Visit], last: Visit) -> List<Ed
   var route = List<EdgeId>(), visit = last
   while visit.step is some(step) {
     invariant visit.follows(visits, chart, start)
-    invariant visit.step is not none
-      or (route.last() is some(id) and can_begin_with(chart, start, id))
 
     route.push(step.edge)
     visit = visits[step.from]

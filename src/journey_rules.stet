@@ -149,8 +149,6 @@ pub proof fn journeys_survive(
   require journeys.is_sound(before, chargers), journeys.is_cheapest_but_for(before, chargers, [])
   claim journeys.is_sound(after, chargers)
   claim journeys.is_cheapest_but_for(after, chargers, news.shortcuts)
-
-  prove has_only_improved(before, after, journeys.doors)
 }
 
 // A new charger breaks no journey, and only its own edges can improve on any.
@@ -263,6 +261,5 @@ pub proof fn journey_is_found(
       next,
       terms.charge_at(node, charge) - edges[id].cost(),
     )
-    prove journeys.is_settled(edges[id], terms.chargers, [])
   }
 }

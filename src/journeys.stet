@@ -90,7 +90,6 @@ pub fn Journeys.update(edit self, atlas: Atlas, chargers: Set<NodeId>, news: New
   @best.grow_to(atlas.nodes.size, [])
   var queue = Heap<Queued>()
   for at, id in news.shortcuts {
-    invariant @is_sound(atlas.edges, chargers) and @starts_at_home()
     invariant every other, edge in atlas.edges {
       @is_settled(edge, chargers, queue.items()) or news.shortcuts[at..].has(other)
     }
@@ -189,7 +188,6 @@ fn Journeys.relax_all(
   (near, _) = @ends(atlas.edges[id]) else return
   rests = copy @best[near]
   for at, rest in rests {
-    invariant @is_sound(atlas.edges, chargers)
     invariant @improves_on(old self, queue.items(), (old queue).items())
     invariant every done in rests[..at] { @extends(done, atlas.edges[id], chargers) }
 

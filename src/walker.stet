@@ -122,10 +122,6 @@ pub fn Walker.next_edge(self, chart: Chart) -> EdgeId? {
     @task is :approaching(plan) and plan.route.is_empty() and plan.target == id
   }
 
-  proof if @task is :returning(doors) and @charge <= @range {
-    step_leaves_enough(chart, @base(), @node, @charge, doors)
-  }
-
   match @task {
     :approaching(plan) if plan.is_open(chart) and @can_take(chart, plan.next_edge()) =>
       plan.next_edge()
