@@ -278,6 +278,40 @@ fn recover_from_mishaps(seed: Int, has_chargers: Bool) {
   finish(world, seed)
 }
 
+test "locked or overlooked exits that nobody has been through don't keep anyone from the rest" (
+  seed: Int,
+) {
+  set_time_limit(120s)
+  var rng = random.new(seed)
+  var world = winding_world(edit rng, has_chargers: rng.chance(0.8))
+  (locked, overlooked) =
+    (List.filled_by(6, _ => rng.below(40)), List.filled_by(3, _ => rng.below(40)))
+  for i in 0..world.bodies.size { world.look(i, overlooked) }
+  for _ in 0..10_000 {
+    if world.explorer.real.is_finished() { break }
+
+    i = rng.below(world.bodies.size)
+    if world.bodies[i].order is :go(exit) and (locked + overlooked).has(passage_of(exit)) {
+      world.jam(i)
+    } else {
+      world.take_turn(i, overlooked)
+    }
+  }
+
+  expect world.explorer.real.is_finished()
+  links = world.walked.map(number => world.passages[number])
+  for body in world.bodies {
+    expect body.node == body.robot.home
+    from_stops = to_stops(World { ..world, passages: links }, body.robot, links)
+    for exit in world.explorer.real.map().exits {
+      distance = from_stops.get(exit.node.to_int() else panic("not a node")) else continue
+      if 2 * (distance + exit.cost) <= body.robot.range {
+        expect exit.state is not :unexplored(_) or exit.state is :unexplored(:missing)
+      }
+    }
+  }
+}
+
 // Nothing warns of what an untried passage will overrun by, so a robot can fall short by that much
 // each way. Any other move has to leave it enough.
 test "a robot that reports its charge only falls short by trying a passage" (seed: Int) {
