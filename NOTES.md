@@ -1,6 +1,7 @@
 # Notes
 
 ## Open questions
+- **Should a walker that has just recharged win a tie for its exit?** We say yes, against a holder that has yet to recharge, though the ticket says to take exits by the usual rules. By those, walkers can take turns to lose an exit at a charger, and exploration never ends. The alternative is to keep an exit while recharging.
 - **Should a walker that's heading for a stop turn round once others have taken the exits there?** We say no: like one on its way home, it only chooses again at the next stop, or when it passes an exit that it can take. The alternative is a search at every step.
 
 ## Rules that must always hold
@@ -12,7 +13,6 @@
 6. A report that's refused changes nothing.
 7. On two-way edges with truthful costs, where each arrival names its way back and a blocked attempt costs nothing, no walker runs out between stops, and each can always get home, recharging on the way, once all shut exits are open again.
 8. Nobody is ordered through an exit while it's shut, which means blocked or left out.
-9. Runs with no charger keep the orders, the map and the speed that they had before there were chargers.
 
 ## Other rules
 - Two-way means the same cost in both directions. Each arrival names the exit that the walker came in by, or none for a one-way edge.
@@ -31,7 +31,7 @@
   1. It takes an exit, if its present charge covers getting there, going through and back, and then reaching a stop that counts.
   2. It heads for the nearest stop that counts where, once full, it could afford an exit that nobody holds. It goes by the cheapest open way that it can afford, and nearest means by that way's whole cost. Ties go to the stop that was discovered last.
   3. It goes home by the cheapest way that it can afford, which may be a detour to a charger.
-- On its way to a stop or home, a walker holds no exit. It carries on until it has to recharge or gets there, unless it passes an exit that it can take.
+- On its way to a stop or home, a walker holds no exit. It carries on until it has to recharge or gets there, unless it passes an exit that it can take. If the map changes, it takes whichever way there is then the cheapest, and it chooses afresh if it can afford none or the stop no longer counts.
 - A walker is cut off if it can't afford any open way home, but could afford one if every blocked or left-out exit that's known to lead somewhere were open. It keeps enough for such a way, and on those terms takes untried exits and heads for stops by the usual rules. So a charger counts if it could get home from there with everything open. With nothing else to do, it follows the cheapest such way as far as that's open, and is stranded there. A walker that can afford an open way never counts on a shut one.
 - A walker that's on its way to a stop or home looks for an exit again when it becomes cut off, or stops being so.
 - A walker that couldn't get home even with everything open is stranded where it is, if it knows an open way that's too dear. If it knows none, it keeps nothing in reserve. It recharges at any charger that it reaches, but never heads for one. `recharged` is accepted anywhere, for a rescue.

@@ -1,5 +1,5 @@
 # mapwalk
-Directs one or more walkers, such as robots or menu crawlers, through a graph that they can only see one node of at a time. You report each arrival, and it says where that walker goes next. It builds the map, gives each walker a different unexplored exit, and brings it home to recharge before its range runs out.
+Directs one or more walkers, such as robots or menu crawlers, through a graph that they can only see one node of at a time. You report each arrival, and it says where that walker goes next. It builds the map, gives each walker a different unexplored exit, and has it recharge, at home or at a charger that's been found, before its range runs out.
 
 Add it to a Stet project with `stet add PATH/TO/THIS/FOLDER robots/mapwalk`, and then:
 
@@ -35,21 +35,21 @@ fn main() {
 }
 ```
 
-That prints `hall to roof: needs a range of 22`. demo/main.stet has two robots map a floor, and `stet run demo/main.stet` runs it.
+That prints `hall to roof: needs a range of 22`. demo/main.stet has two robots map a floor with a charger, and `stet run demo/main.stet` runs it.
 
 | Call | What it does |
 |-|-|
-| `add_walker(name, range, home, exits)` | Adds a walker that's at its home, fully charged. Homes and ranges may differ, and walkers may join at any time. |
-| `arrive(name, node, exits, back, charge)` | Reports where a move led. `back` is the exit that leads back, or none if the edge is one-way. `charge` is optional, and is what the walker has left. |
+| `add_walker(name, range, home, exits, has_charger)` | Adds a walker that's at its home, fully charged. Homes and ranges may differ, and walkers may join at any time. |
+| `arrive(name, node, exits, back, charge, has_charger)` | Reports where a move led. `back` is the exit that leads back, or none if the edge is one-way. `charge` is optional, and is what the walker has left. |
 | `blocked(name, charge)` | Reports that the walker couldn't get through, and is back where it was. `charge` is optional. |
-| `look(name, exits)` | Reports all the exits where a walker that isn't moving stands, as when it may have overlooked one. Its place and charge don't change. |
+| `look(name, exits, has_charger)` | Reports all the exits where a walker that isn't moving stands, as when it may have overlooked one. Its place and charge don't change. |
 | `recharged(name)` | Reports that the walker has its full range again. |
 | `next(name)` | Repeats a walker's order, or looks for work for one that's waiting. |
 | `remove_walker(name)` | Drops a walker, and frees its exit. |
 | `retry(node, exit)` | Forgets that an exit was blocked, and what it was measured or taken to cost. If it's known where the exit leads, walkers count on it at once unless it's left out, even to get home, so wait until it's really open. |
 | `is_finished()` | Says whether every walker is resting at home, or stranded. Loop until it's true. |
 | `is_complete()` | Says whether every exit of every discovered node has been tried. |
-| `map()` | Lists the nodes and exits, with where each exit leads or why it's unexplored. |
+| `map()` | Lists the nodes and exits, with where each exit leads or why it's unexplored, and the nodes that have chargers. |
 
 The first six return the walker's order: `:go(exit)`, `:recharge`, `:wait` or `:stranded`. Walkers may report in any order. An unexplored exit's reason is `:assigned(walker)`, `:queued`, `:out_of_range(range_needed)`, `:no_route`, `:no_walker` or `:missing`, which src/survey.stet explains.
 
@@ -57,24 +57,37 @@ Nodes and exits are named by any text, compared exactly. An exit's name only has
 
 **An edge is only two-way if it costs the same in both directions.** The way back can't be seen until a walker has gone through, so it's taken to cost what the way out does. A walker of range 10 that takes an exit of cost 1, whose way back costs 10, is stranded. If your two directions differ, as on a slope, list the greater cost at both ends.
 
+## Chargers
+Pass `has_charger: true` when a walker joins, arrives or looks at a node that has one. It counts at once for every walker, and needn't be mentioned again. One walker's home isn't a charger for the others unless it's reported so.
+
+A walker's *stops* are its home and the chargers. At any stop, one that isn't full is told to `:recharge`, and gives up its exit meanwhile. It can *afford* a way if its charge covers the stretch to the first stop, and its range covers each stretch after that. So it only keeps enough to reach a stop, but a charger only *counts* if it could get home from there. It does the first of these that it can:
+1. Take the nearest exit that its present charge covers: getting there, going through and back, and reaching a stop that counts.
+2. Head for the nearest stop that counts where, once full, it could afford an exit that nobody holds.
+3. Go home by the cheapest way that it can afford, which may be a detour to a charger. It only waits at home.
+
+The range that an exit needs is the least with which a walker could leave its home, try the exit and get home, by known open ways and chargers.
+
 ## When things go wrong
 **An exit is overlooked.** While the latest list of its node leaves it out, nobody is sent through it. Once it's listed again, it's as it was before.
 
-**The way home is shut.** A walker is *cut off* if it can't afford any open way home, but could afford one through exits that are blocked or left out. It keeps enough for that way, and tries what exits it can with the rest. Then it goes as far along the way as is open, and is `:stranded` there. Have it `look` again, or `retry` the door once that's open and ask with `next`. A stranded walker counts as finished, so do that before you stop on `is_finished()`.
+**The way home is shut.** A walker is *cut off* if it can't afford any open way home, but could afford one through exits that are blocked or left out. It keeps enough for that way, and tries what exits it can with the rest, or from the chargers that it can reach. Then it goes as far along the way as is open, and is `:stranded` there. Have it `look` again, or `retry` the door once that's open and ask with `next`. A stranded walker counts as finished, so do that before you stop on `is_finished()`.
 
 **A move costs more than was listed.** If you give the `charge`, that exit is taken to cost what it did. So is its way back, unless that's listed higher or has been measured itself. Nothing warns that an untried exit will overrun, so that can still strand a walker. If you only give the `charge` now and then, the last move is blamed for all the overrun since the reading before, so exits can look dearer than they are.
 
 ## What's proved
-**For whole runs** (proved.stet). These hold in any unchanging world whose edges are all two-way, at the same cost in both directions, if the walkers obey and report truthfully. They may join, leave and take turns in any order. They may also find any door shut, at no cost, and overlook any exit but the one that they've just come in by.
-- No walker runs out of charge, and each always has enough to really get home once the doors are open.
+**For whole runs** (proved.stet). These hold in any unchanging world whose edges are all two-way, at the same cost in both directions, if the walkers obey and report truthfully. They may join, leave and take turns in any order. They may also find any door shut, at no cost, and overlook any charger, or any exit but the one that they've just come in by.
+- No walker runs out of charge, and each can always really get home, recharging on the way, once the doors are open.
+- A walker is only told to recharge at its home, or where there really is a charger.
 - Two walkers are never under orders to take the same exit at once, unless it has been walked already.
 - While no exit that's known to lead somewhere is blocked or left out, `next` calls no walker stranded, and it's only called finished once every walker is home and charged.
-- If nothing has ever been shut or overlooked, no walker is called stranded, and it's only called complete once every exit of every visited node has been walked, in one direction or the other.
+- If no exit has ever been shut or overlooked, no walker is called stranded, and it's only called complete once every exit of every visited node has been walked, in one direction or the other.
 
 **For each call,** whatever has been reported (the claims in mapwalk.stet):
-- If the map has any route to a walker's home, it's found, at its least cost, both by open exits alone and by shut ones too.
-- A walker that can afford an open route home is only sent through an exit if its charge covers the exit and then an open route. One that's cut off has to keep enough for a route that may be shut. For an untried exit, that includes coming back through it at the same cost.
-- A walker is only called stranded if it can afford no open route home. If it's cut off, it's then at a shut exit of its cheapest route.
+- If the map has any route home that a walker can afford, the cheapest such route is found, both by open exits alone and by shut ones too.
+- A walker that can afford an open route home is only sent through an exit if it can still afford one afterward. One that's cut off has to keep enough for a route that may be shut. For an untried exit, that includes coming back through it at the same cost.
+- A walker is only called stranded if it can afford no open route home. If it's cut off, it's then at a shut exit of the cheapest route that it can afford.
+- A walker that isn't moving is told to recharge just when it's at a stop and not full, and it then holds no exit. It only waits at home.
+- A node has a charger just if a report that was accepted has said so.
 - No new order is for an exit that's blocked or left out.
 - A walker's charge is what it last reported or recharged to, less each later move at the cost that it was ordered at. No call changes another walker's place, charge or move.
 - No two walkers hold the same exit at once. A walker is only sent through an untried exit that it holds, and keeps it while it's going through.
@@ -82,22 +95,26 @@ Nodes and exits are named by any text, compared exactly. An exit's name only has
 - An overrun counts against its own exit, and against the way back unless that's listed higher or has been measured since any retry. Only a later measurement, overrun or retry changes that.
 - An exit that's blocked and then retried leads where it did before.
 - The map is called complete just when it has a node, and none of its exits is unexplored.
-- `map()` lists what's on the map, and each reason is true of the known routes and the walkers.
+- `map()` lists what's on the map, and each reason is true of the known routes and the walkers. But once there's a charger, the number in `:out_of_range` is only tested.
 - A call is refused only for the mistakes that `Problem` lists, and then changes nothing.
 
 The proofs are about calls that return. They don't show that a call ends or never panics, and indexes and sums are checked as it runs. Nor do they show progress: an explorer that kept everyone at home would meet them.
 
 ## What's only tested
 Examples and generated worlds test the rest. In those worlds, each order and the whole map are compared with a plain model after every call (tests/audit.tests).
-- On two-way edges with truthful costs, exploration ends, with exactly the exits in someone's range tried. It also ends among one-way edges, locked doors, left-out exits and understated costs, and once a changing world settles, though a walker may be lost.
+- On two-way edges with truthful costs, exploration ends, with exactly the exits in someone's range tried, counting chargers. That includes walkers that take turns in step and are slow to recharge. It also ends among one-way edges, locked doors, left-out exits and understated costs, and once a changing world settles, though a walker may be lost.
 - Once every shut door has been retried and every overlooked exit listed, walkers get home from where they were left, and explore all that's in their range.
+- Locked or overlooked exits that nobody has been through keep no walker from home, or from the other exits in its range.
 - A walker only waits if others hold all the exits in its range.
-- A walker that's cut off is only stranded if others hold all the exits that it can afford, and one that's homebound follows a cheapest way.
-- If both directions overrun alike and every charge is given, a walker only falls short by the overrun of an exit that it has just tried.
+- A walker that's cut off is only stranded if others hold all the exits that it can afford, here or from a stop that counts.
+- A walker that has no exit to take heads for the right stop or else home, by a cheapest way that it can afford, and passes no free exit that it could take.
+- Without chargers, if both directions overrun alike and every charge is given, a walker only falls short by the overrun of an exit that it has just tried.
 - A walker takes the nearest exit, and takes one over from a walker that's farther away. Only examples test these.
 
 ## Speed
-test/large.stet explores worlds of 100,000 nodes with up to 30 walkers, each in a few seconds. But one call may go over the whole map, so some runs take time that grows with the square of its size:
+test/large.stet explores worlds of 100,000 nodes with up to 30 walkers, each in a few seconds. Four walkers of range 30 map a floor of 10,000 squares with 100 chargers in about half a second. But one call may go over the whole map, so some runs take time that grows with the square of its size:
 - **Frequent mishaps.** Each report of a known edge as dearer, blocked or left out works out all the routes again. A tree of 10,000 nodes took 3 s, and not 0.03 s, when half the moves overran. Rounding your costs up avoids that.
 - **Spare walkers in a long, narrow world.** They keep setting out for exits that the leader gets to first. Four walkers took 16 s on a ladder of 40,000 nodes, and one alone took 0.2 s.
 - **Many short trips.** A walker at home looks at every untried exit. Four walkers of range 50 took 9 s on a random graph of 40,000 nodes, and 1 s with no need to recharge.
+- **Far trips between chargers.** A walker with nothing near searches for a stop at each charger that it passes, and for its way there whenever the map changes. That floor took 30 s at 100,000 squares, and two minutes with one walker of range 10 chasing one that never had to stop.
+- **Many ranges.** Once there's a charger, routes are kept for each range as well as each home. Ten walkers of different ranges took 3 s on a floor of 10,000 squares.
