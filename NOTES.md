@@ -1,18 +1,18 @@
 # Notes
 
 ## Open questions
-- **Should a walker that has just recharged win a tie for its exit?** We say yes, against a holder that has yet to recharge, though the ticket says to take exits by the usual rules. By those, walkers can take turns to lose an exit at a charger, and exploration never ends. The alternative is to keep an exit while recharging.
-- **Should a walker that's heading for a stop turn round once others have taken the exits there?** We say no: like one on its way home, it only chooses again at the next stop, or when it passes an exit that it can take. The alternative is a search at every step.
+- **Should a walker spend its margin to get round a shut door?** We say yes, though the ticket only names overruns. If the open way takes some of its margin, it goes that way and doesn't count on the door, since otherwise a margin would strand a walker that could get home. The alternative is to treat it as cut off, with its margin kept, until the caller lowers that.
 
 ## Rules that must always hold
 1. On two-way edges with truthful costs, no walker is sent farther than it can return from.
 2. Two walkers are never assigned the same unexplored exit.
 3. Exploration is called complete only when every exit of every discovered node has been tried.
-4. If the world stays the same, exploration ends. On two-way edges with truthful costs, unless an exit that's known to lead somewhere is shut, everyone is then home, and every listed exit in anyone's range, counting chargers, has been tried.
+4. If the world stays the same, exploration ends. On two-way edges with truthful costs, unless an exit that's known to lead somewhere is shut, everyone is then home, and every listed exit in anyone's range, counting chargers and margins, has been tried.
 5. The map shows only what was reported, with a true reason for each exit that's unexplored.
 6. A report that's refused changes nothing.
 7. On two-way edges with truthful costs, where each arrival names its way back and a blocked attempt costs nothing, no walker runs out between stops, and each can always get home, recharging on the way, once all shut exits are open again.
 8. Nobody is ordered through an exit while it's shut, which means blocked or left out.
+9. No walker gets a new order to go through an untried exit unless it expects to keep its margin.
 
 ## Other rules
 - Two-way means the same cost in both directions. Each arrival names the exit that the walker came in by, or none for a one-way edge.
@@ -31,10 +31,16 @@
   1. It takes an exit, if its present charge covers getting there, going through and back, and then reaching a stop that counts.
   2. It heads for the nearest stop that counts where, once full, it could afford an exit that nobody holds. It goes by the cheapest open way that it can afford, and nearest means by that way's whole cost. Ties go to the stop that was discovered last.
   3. It goes home by the cheapest way that it can afford, which may be a detour to a charger.
-- On its way to a stop or home, a walker holds no exit. It carries on until it has to recharge or gets there, unless it passes an exit that it can take. If the map changes, it takes whichever way there is then the cheapest, and it chooses afresh if it can afford none or the stop no longer counts.
+- On its way to a stop or home, a walker holds no exit. It carries on until it has to recharge or gets there, unless it passes an exit that it can take. It doesn't turn round because others have taken the exits there. If the map changes, it takes whichever way there is then the cheapest, and it chooses afresh if it can afford none or the stop no longer counts.
 - A walker is cut off if it can't afford any open way home, but could afford one if every blocked or left-out exit that's known to lead somewhere were open. It keeps enough for such a way, and on those terms takes untried exits and heads for stops by the usual rules. So a charger counts if it could get home from there with everything open. With nothing else to do, it follows the cheapest such way as far as that's open, and is stranded there. A walker that can afford an open way never counts on a shut one.
 - A walker that's on its way to a stop or home looks for an exit again when it becomes cut off, or stops being so.
 - A walker that couldn't get home even with everything open is stranded where it is, if it knows an open way that's too dear. If it knows none, it keeps nothing in reserve. It recharges at any charger that it reaches, but never heads for one. `recharged` is accepted anywhere, for a rescue.
+- A walker's margin is 0 unless it's given, and is never above its range. A walker chooses exits, stops and ways as it would if its range and its charge were both that much less, and a charger counts on those terms. It still recharges to its full range, and reports give its real charge.
+- A change of margin leaves a move that's under way as it is, and the walker holds its exit until that ends. Then it chooses afresh.
+- A walker is short if it can only get home by spending some of its margin, whether that's from an overrun, a higher margin, a dearer listing or a shut door. Whether it's cut off goes by its real charge and range, so it spends its margin before it counts on a shut exit.
+- A walker that's short retreats. It gives up its exit, and takes the cheapest open way that it can really afford to the nearest stop that counts, with ties to the one discovered last. If the map changes, it makes for whichever is then the nearest. It takes no exit until it's at a stop, even if it could keep its margin again, unless its margin is changed or it can't go on.
+- A retreat may go by chargers that only get the walker home on its full range. Otherwise a higher margin could strand it at one, against rule 4. One that's cut off, and can reach no stop that counts, follows its way home as far as that's open.
+- A walker that keeps nothing in reserve for a way home still keeps its margin: it only takes an exit that leaves it that much at the far end.
 - A known edge that has no known way back is never taken by a walker that can get home, or is cut off.
 - Where reports differ on an exit's cost or where it leads, the later one wins. But a blocked exit isn't opened by being named as the way back.
 - If a report leaves out an exit, it's `gone` if it's tried, and otherwise `missing`, which keeps the map incomplete. Once it's listed again it leads where it did, or is blocked or untried as it was, at its newly listed cost.
@@ -44,6 +50,6 @@
 - An untried exit is never expected to overrun, though others have. So a walker with just enough for one, there and back, is stranded if it does.
 - A walker that overlooks the exit that it came in by, at a new node, can't name its way back. So the edge looks one-way, and it keeps no reserve. Looking again lists the exit as untried.
 - A `charge` that's only given now and then blames the last move for all the overrun since the one before.
-- The range that an exit needs is the least with which a walker could leave its home, try the exit and get home, by known open ways and chargers. That decides whether it's out of range.
+- The range that an exit needs is the least with which a walker could leave its home, try the exit and get home, by known open ways and chargers, plus that walker's margin. That decides whether it's in the walker's range, and the map gives the least for any walker that can get home, even by spending its margin.
 - The slow cases under Speed in README.md are acceptable.
 - An explorer that has no nodes isn't complete, and one that has no walkers is finished.
