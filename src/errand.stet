@@ -2,7 +2,8 @@
 
 import ./atlas { Doors, EdgeId, NodeId }
 import ./chart { Chart }
-import ./plan { Rivals, Start, find_plan }
+import ./plan { Rivals, find_plan }
+import ./start { Start }
 
 pub data Errand {
   stop: NodeId,
@@ -22,6 +23,13 @@ pub spec fn Errand.can_begin(self, chart: Chart, start: Start) -> Bool {
 
 spec fn can_begin_with(chart: Chart, start: Start, id: EdgeId) -> Bool {
   chart.atlas.edges.get(id)?.end is some(:leads_to(_)) and start.can_take(chart, id)
+}
+
+// The errand's next edge, or none if the walker can't carry on.
+pub fn Errand.next_edge(self, chart: Chart, start: Start) -> EdgeId? {
+  if @doors != start.doors(chart) { return none }
+  id = try @route.last()
+  if chart.atlas.edges[id].end is :leads_to(_) and start.allows(chart, id) { id } else { none }
 }
 
 // The nearest stop that counts where, once full, the walker could afford an exit that nobody holds.

@@ -3,6 +3,7 @@
 import ./atlas { EdgeId, NodeId }
 import ./chart { Chart, can_visit_on_the_way }
 import ./journeys { Base }
+import ./start { Start }
 import ./ways { Total }
 
 // `distance` is the cost from the start of this leg to the end of the route.
@@ -36,8 +37,6 @@ pub fn Plan.is_open(self, chart: Chart) -> Bool {
   target.end is :untried and target.is_open()
 }
 
-pub data Start { node: NodeId, charge: Int, base: Base }
-
 // A walker can take the plan's first step, so it won't be left standing with a plan.
 pub spec fn Plan.can_begin(self, chart: Chart, start: Start) -> Bool {
   chart.atlas.edges.get(@target) is some(target)
@@ -45,10 +44,6 @@ pub spec fn Plan.can_begin(self, chart: Chart, start: Start) -> Bool {
     and target.is_open()
     and start.can_take(chart, @next_edge())
     and (@route.is_empty() or chart.atlas.edges[@next_edge()].end is :leads_to(_))
-}
-
-pub spec fn Start.can_take(self, chart: Chart, id: EdgeId) -> Bool {
-  chart.can_afford(@base, id, @charge) and chart.atlas.edges[id].from == @node
 }
 
 // The exits that other walkers hold, and how far each holder still has to go.
@@ -78,12 +73,12 @@ type Queued { distance: Total, node: NodeId }
 // first.
 spec fn Reached.is_usable(self, chart: Chart, start: Start, node: NodeId) -> Bool {
   id = @edge else return node == start.node
-  start.may_use(chart, id)
+  may_use(chart, start, id)
 }
 
-spec fn Start.may_use(self, chart: Chart, id: EdgeId) -> Bool {
+spec fn may_use(chart: Chart, start: Start, id: EdgeId) -> Bool {
   edge = chart.atlas.edges.get(id) else return false
-  edge.end is :leads_to(_) and (edge.from != @node or @can_take(chart, id))
+  edge.end is :leads_to(_) and (edge.from != start.node or start.can_take(chart, id))
 }
 
 // Ties go to the node that was discovered last, which keeps a walker in the area it was exploring.
@@ -176,18 +171,18 @@ fn reached_from_home(chart: Chart, home: NodeId, node: NodeId) -> Reached {
 }
 
 // The ways from home also go to nodes that are out of range, which a search never reaches.
-spec fn Start.may_pass(self, chart: Chart, node: NodeId) -> Bool {
-  @node != @base.home or chart.can_visit(@base, node, @charge)
+spec fn may_pass(chart: Chart, start: Start, node: NodeId) -> Bool {
+  start.node != start.base.home or chart.can_visit(start.base, node, start.charge)
 }
 
 // Follows a route backward from its goal, given how each node along it was reached. Only the claims
 // use `start`.
 fn route_to(chart: Chart, start: Start, goal: NodeId, reached: fn(NodeId) -> Reached) -> List<Leg> {
-  proved require start.may_pass(chart, goal)
+  proved require may_pass(chart, start, goal)
   proved require every node: NodeId {
-    if start.may_pass(chart, node) and reached(node) returns how {
+    if may_pass(chart, start, node) and reached(node) returns how {
       how.is_usable(chart, start, node)
-        and if how.edge is some(id) { start.may_pass(chart, chart.atlas.edges[id].from) }
+        and if how.edge is some(id) { may_pass(chart, start, chart.atlas.edges[id].from) }
     }
   }
 
@@ -199,9 +194,9 @@ fn route_to(chart: Chart, start: Start, goal: NodeId, reached: fn(NodeId) -> Rea
 
   var route = List<Leg>(), node = goal
   while reached(node).edge is some(edge) {
-    invariant start.may_pass(chart, node)
+    invariant may_pass(chart, start, node)
     invariant if route.last() is some(leg) {
-      start.may_use(chart, leg.edge) and chart.atlas.edges[leg.edge].from == node
+      may_use(chart, start, leg.edge) and chart.atlas.edges[leg.edge].from == node
     } else {
       node == goal
     }

@@ -68,7 +68,7 @@ pub fn Team.direct(edit self, chart: Chart, name: Str) {
   claim @walkers[name].move is not none
     or was.node == was.home
     or was.needs_recharge(chart)
-    or was.is_held_up(chart)
+    or was.start().is_held_up(chart)
 
   // Apart from tasks, all that changes is that this walker may start a move.
   claim @walkers[name].at_rest() == was.at_rest() and @keeps_others(old self, name)
@@ -98,7 +98,7 @@ fn Team.is_passing_work(self, chart: Chart, walker: Walker) -> Bool {
   walker.task is :heading(_) | :returning(_)
     and chart.atlas.nodes[walker.node].exits.any((_, id) => {
       chart.atlas.edges[id].end is :untried
-        and walker.can_take(chart, id)
+        and walker.start().allows(chart, id)
         and can_win(@rivals(chart, walker), id, 0)
     })
 }
@@ -161,7 +161,8 @@ fn Team.choose_task(self, chart: Chart, walker: Walker) -> Task {
       and chart.step_home(walker.base(), walker.node, walker.charge, doors) is some(id)
       and chart.atlas.edges.get(id)?.from == walker.node
       and chart.can_afford(walker.base(), id, walker.charge)
-    :idle => walker.node == walker.home or walker.needs_recharge(chart) or walker.is_held_up(chart)
+    :idle =>
+      walker.node == walker.home or walker.needs_recharge(chart) or walker.start().is_held_up(chart)
     :trying(_) => false
   }
 
@@ -173,8 +174,8 @@ fn Team.choose_task(self, chart: Chart, walker: Walker) -> Task {
     return :heading(errand)
   }
 
-  if walker.node == walker.home or walker.step_home(chart) is none { return :idle }
-  :returning(walker.doors(chart))
+  if walker.node == walker.home or start.step_home(chart) is none { return :idle }
+  :returning(start.doors(chart))
 }
 
 pub fn Team.is_finished(self, chart: Chart) -> Bool {

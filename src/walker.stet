@@ -1,10 +1,11 @@
 // One walker: where it is, what it's doing, and which edge it takes next.
 
 import ./atlas { Cost, Doors, EdgeId, NodeId }
-import ./chart { Chart, step_leaves_enough }
+import ./chart { Chart }
 import ./errand { Errand, route_to_stop }
 import ./journeys { Base }
-import ./plan { Plan, Start }
+import ./plan { Plan }
+import ./start { Start }
 
 // A walker is `trying` an exit from when it's told to take it until it reports.
 // One that's `returning` follows the cheapest way home that it can afford, by the doors that it
@@ -49,17 +50,6 @@ pub spec fn Walker.is_on(self, chart: Chart) -> Bool {
     }
 }
 
-// It can't afford an open way home. If it can afford a shut one, it stands at a shut exit of the
-// cheapest.
-pub spec fn Walker.is_held_up(self, chart: Chart) -> Bool {
-  if chart.can_get_home(@base(), @node, @charge, :open) { return false }
-  if not chart.can_get_home(@base(), @node, @charge, :open_or_shut) { return true }
-  chart.step_home(@base(), @node, @charge, :open_or_shut) is some(id)
-    and chart.atlas.edges.get(id) is some(edge)
-    and edge.from == @node
-    and edge.is_shut_way()
-}
-
 // The exit is neither blocked nor left out. The move is at its cost and leaves enough to get home,
 // and if the exit is untried, it's this walker's.
 pub spec fn Walker.may_start(self, chart: Chart, move: Move) -> Bool {
@@ -95,22 +85,6 @@ pub fn Walker.will_give_up(self, chart: Chart) -> Bool {
 
 pub fn Walker.can_get_home(self, chart: Chart) -> Bool { chart.is_enough(@base(), @node, @charge) }
 
-pub fn Walker.can_take(self, chart: Chart, id: EdgeId) -> Bool {
-  chart.atlas.edges[id].from == @node and chart.allows(@base(), id, @charge)
-}
-
-pub fn Walker.doors(self, chart: Chart) -> Doors { chart.doors_for(@base(), @node, @charge) }
-
-// The first edge of the way home that the walker counts on, or none if it can't take that.
-pub fn Walker.step_home(self, chart: Chart) -> EdgeId? {
-  require @charge <= @range
-  claim result is not none or @node == @home or @needs_recharge(chart) or @is_held_up(chart)
-
-  proof step_leaves_enough(chart, @base(), @node, @charge, @doors(chart))
-  id = try chart.first_step(@base(), @node, @charge, @doors(chart))
-  if @can_take(chart, id) { id } else { none }
-}
-
 // The edge that the walker's task calls for next, or none if it can't carry on. Each step is tested
 // as it comes, because the map and the charge may not be what a plan was made for.
 pub fn Walker.next_edge(self, chart: Chart) -> EdgeId? {
@@ -122,16 +96,14 @@ pub fn Walker.next_edge(self, chart: Chart) -> EdgeId? {
     @task is :approaching(plan) and plan.route.is_empty() and plan.target == id
   }
 
+  start = @start()
   match @task {
-    :approaching(plan) if plan.is_open(chart) and @can_take(chart, plan.next_edge()) =>
+    :approaching(plan) if plan.is_open(chart) and start.allows(chart, plan.next_edge()) =>
       plan.next_edge()
     // Being cut off, or no longer so, changes which exits it can afford, so it has to choose again.
-    :returning(doors) if doors == @doors(chart) => @step_home(chart)
-    :heading(errand) if errand.doors == @doors(chart) => {
-      id = try errand.route.last()
-      if chart.atlas.edges[id].end is :leads_to(_) and @can_take(chart, id) { id } else { none }
-    }
-    :approaching(_) | :heading(_) | :returning(_) | :idle | :trying(_) => none
+    :returning(doors) if doors == start.doors(chart) => start.step_home(chart)
+    :heading(errand) => errand.next_edge(chart, start)
+    :approaching(_) | :returning(_) | :idle | :trying(_) => none
   }
 }
 
@@ -141,7 +113,9 @@ pub fn Walker.reroute(edit self, chart: Chart) {
   claim @task == old @task or (old @task is :heading(_) and @task is :heading(_) | :idle)
 
   :heading(errand) = @task else return
-  if errand.revision == chart.revision or errand.route.is_empty() or errand.doors != @doors(chart) {
+  if errand.revision == chart.revision
+      or errand.route.is_empty()
+      or errand.doors != @start().doors(chart) {
     return
   }
 

@@ -1,0 +1,41 @@
+// Where a walker stands and what it may spend, and the steps that those allow it.
+
+import ./atlas { Doors, EdgeId, NodeId }
+import ./chart { Chart, step_leaves_enough }
+import ./journeys { Base }
+
+pub data Start { node: NodeId, charge: Int, base: Base }
+
+pub spec fn Start.can_take(self, chart: Chart, id: EdgeId) -> Bool {
+  chart.can_afford(@base, id, @charge) and chart.atlas.edges[id].from == @node
+}
+
+pub fn Start.allows(self, chart: Chart, id: EdgeId) -> Bool {
+  chart.atlas.edges[id].from == @node and chart.allows(@base, id, @charge)
+}
+
+pub fn Start.doors(self, chart: Chart) -> Doors { chart.doors_for(@base, @node, @charge) }
+
+// The first edge of the way home that the walker counts on, or none if it can't take that.
+pub fn Start.step_home(self, chart: Chart) -> EdgeId? {
+  require @charge <= @base.range
+  claim result is not none
+    or @node == @base.home
+    or (chart.chargers.has(@node) and @charge < @base.range)
+    or @is_held_up(chart)
+
+  proof step_leaves_enough(chart, @base, @node, @charge, @doors(chart))
+  id = try chart.first_step(@base, @node, @charge, @doors(chart))
+  if @allows(chart, id) { id } else { none }
+}
+
+// It can't afford an open way home. If it can afford a shut one, it stands at a shut exit of the
+// cheapest.
+pub spec fn Start.is_held_up(self, chart: Chart) -> Bool {
+  if chart.can_get_home(@base, @node, @charge, :open) { return false }
+  if not chart.can_get_home(@base, @node, @charge, :open_or_shut) { return true }
+  chart.step_home(@base, @node, @charge, :open_or_shut) is some(id)
+    and chart.atlas.edges.get(id) is some(edge)
+    and edge.from == @node
+    and edge.is_shut_way()
+}
