@@ -8,6 +8,7 @@ pub module
 
 import ./src/atlas { Edge, has_distinct_names }
 import ./src/chart { Chart }
+import ./src/journeys { Base }
 import ./src/survey
 import ./src/team { Team }
 import ./src/walker { Walker }
@@ -38,6 +39,7 @@ pub type Problem =
   | not_moving(Text)
   | still_moving(Text)
   | charge_over_range
+  | margin_over_range
 
 Problem is Shown {
   fn text(self) -> Text {
@@ -49,6 +51,7 @@ Problem is Shown {
       :not_moving(name) => "{name} wasn't told to go anywhere"
       :still_moving(name) => "{name} hasn't reported how its move ended"
       :charge_over_range => "the charge is more than the walker's range"
+      :margin_over_range => "the margin is more than the walker's range"
     }
   }
 }
@@ -63,7 +66,7 @@ pub fn Explorer.new() -> Explorer { Explorer { chart: Chart.new(), team: Team.ne
 
 // Adds a walker that's standing at its home, fully charged. `range` is what it can spend between
 // charges, and `exits` are all of its home's exits. Other walkers can only recharge there if it
-// `has_charger`.
+// `has_charger`. It plans to reach every stop with at least its `margin` left.
 pub fn Explorer.add_walker(
   edit self,
   name: Str,
@@ -71,8 +74,10 @@ pub fn Explorer.add_walker(
   home: Str,
   exits: [Exit],
   has_charger: Bool = false,
+  margin: Cost = 0,
 ) -> ignorable Order fails Problem {
-  claim succeeds == (not (old @team.walkers).has(name) and is_valid_report(exits, none))
+  claim succeeds
+    == (not (old @team.walkers).has(name) and is_valid_report(exits, none) and margin <= range)
   claim if succeeds {
     @is_right_order(name, result) and @team.keeps_others(old @team, name)
   }
@@ -80,7 +85,7 @@ pub fn Explorer.add_walker(
   // The walker starts at its home with a full charge, and the map gains just what was reported.
   claim if succeeds {
     node = @team.walkers[name].node
-    @team.walkers[name].at_rest() == Walker { home: node, range, node, charge: range }
+    @team.walkers[name].at_rest() == Walker { home: node, range, margin, node, charge: range }
       and @chart.atlas.nodes[node].name == home
       and @chart.atlas.lists(node, exits)
       and @chart.atlas.leaves_out_others(node, exits)
@@ -90,10 +95,12 @@ pub fn Explorer.add_walker(
 
   if @team.walkers.has(name) { fail :duplicate_walker(name) }
   check_exits(exits, none)
+  if margin > range { fail :margin_over_range }
 
   id = @chart.add_home(home, exits, range)
+  @chart.add_base(Base { home: id, range: range - margin })
   if has_charger { @chart.add_charger(id) }
-  @team.add(name, range, id)
+  @team.add(name, range, margin, id)
   @direct(name)
 }
 
@@ -231,9 +238,11 @@ pub fn Explorer.remove_walker(edit self, name: Str) fails Problem {
   claim identical(@chart.atlas, old @chart.atlas)
     and identical(@chart.chargers, old @chart.chargers)
 
-  base = @team.walkers.get(name)?.base() else fail :unknown_walker(name)
+  walker = @team.walkers.get(name) else fail :unknown_walker(name)
+  (base, planning_base) = (walker.base(), walker.planning_base())
   @team.remove(name)
-  if not @team.walkers.any((_, walker) => walker.base() == base) { @chart.remove_base(base) }
+  @release(base)
+  @release(planning_base)
 }
 
 // Reports that a walker has its full range again. That may be anywhere, as after a rescue.
@@ -322,6 +331,11 @@ fn check_exits(exits: [Exit], back: Str?) fails Problem {
 
 fn check_charge(charge: Cost?, range: Cost) fails Problem {
   if charge is some(left) and left > range { fail :charge_over_range }
+}
+
+// Stops keeping a base's ways up to date, unless a walker still goes by them.
+fn Explorer.release(edit self, base: Base) {
+  if not @team.walkers.any((_, walker) => walker.uses(base)) { @chart.remove_base(base) }
 }
 
 // Starts a walker's next move, if it has one to make, and returns its order.

@@ -130,12 +130,18 @@ pub fn Chart.add_home(edit self, name: Str, exits: [Exit], range: Cost) -> NodeI
     @homes[home] = added
   }
 
-  base = Base { home, range }
+  @add_base(Base { home, range })
+  home
+}
+
+// Keeps the ways for another range, from a home that's been added.
+pub fn Chart.add_base(edit self, base: Base) {
+  proved require @has_home(base.home)
+  claim @has_base(base) and @keeps_bases(old self)
+
   if not @reaches.has(base) {
     @reaches[base] = if @chargers.is_empty() { none } else { Reach.new(@atlas, @chargers, base) }
   }
-
-  home
 }
 
 pub fn Chart.remove_base(edit self, base: Base) {

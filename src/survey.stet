@@ -19,9 +19,10 @@ pub type ExitState = leads_to(Text) | blocked | gone | unexplored(Reason)
 pub type Reason =
   // This walker is on its way to the exit, or going through it.
   | assigned(Text)
-  // It's within a walker's range, counting chargers, and its turn hasn't come yet.
+  // It's within a walker's range, counting chargers and its margin, and its turn hasn't come yet.
   | queued
-  // It's within no walker's range. This is the least range that would do, from any of their homes.
+  // It's within no walker's range. This is the least range that would do for any of them, from its
+  // home and with its margin.
   | out_of_range(Int)
   // No route is known from a walker's home to the exit and back.
   | no_route
@@ -97,8 +98,8 @@ fn reason(chart: Chart, team: Team, id: EdgeId, edit ranges: Map<NodeId, Ranges>
 
     if not walker.can_get_home(chart) { continue }
     has_walker = true
-    if chart.is_in_range(walker.base(), id) { return :queued }
-    needed = range_needed(chart, walker.home, id, edit ranges) else continue
+    if chart.is_in_range(walker.planning_base(), id) { return :queued }
+    needed = walker.margin + (range_needed(chart, walker.home, id, edit ranges) else continue)
     least = min(needed, least else needed)
   }
 
@@ -165,7 +166,7 @@ pub spec fn is_available(walker: Walker, chart: Chart) -> Bool {
 }
 
 pub spec fn is_in_range(walker: Walker, chart: Chart, id: EdgeId) -> Bool {
-  is_available(walker, chart) and chart.can_try(walker.base(), id)
+  is_available(walker, chart) and chart.can_try(walker.planning_base(), id)
 }
 
 // The range that a walker needs for an exit without chargers, if it can get home and a round trip
@@ -175,5 +176,5 @@ pub spec fn needed_range(walker: Walker, chart: Chart, id: EdgeId) -> Int? {
   if not is_available(walker, chart) { return none }
   there = try chart.cost_from_home(walker.home, edge.from)
   back = try chart.cost_home(walker.home, edge.from, :open)
-  there + edge.cost() + edge.cost() + back
+  there + edge.cost() + edge.cost() + back + walker.margin
 }

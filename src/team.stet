@@ -26,8 +26,8 @@ pub spec fn Team.keeps_others(self, before: Team, name: Str) -> Bool {
 
 pub fn Team.new() -> Team { Team { walkers: Map() } }
 
-pub fn Team.add(edit self, name: Str, range: Cost, home: NodeId) {
-  @walkers[name] = Walker { home, range, node: home, charge: range }
+pub fn Team.add(edit self, name: Str, range: Cost, margin: Cost, home: NodeId) {
+  @walkers[name] = Walker { home, range, margin, node: home, charge: range }
 }
 
 pub fn Team.remove(edit self, name: Str) { @walkers.retain((other, _) => other != name) }

@@ -20,15 +20,24 @@ pub data Move { edge: EdgeId, cost: Cost }
 pub data Walker {
   home: NodeId,
   range: Cost,
+  // What it plans to have left at each stop.
+  margin: Cost,
   node: NodeId,
   charge: Cost,
   task: Task = :idle,
   move: Move? = none,
-}
+} where margin <= range
 
 pub fn Walker.base(self) -> Base { Base { home: @home, range: @range } }
 
-pub fn Walker.start(self) -> Start { Start { node: @node, charge: @charge, base: @base() } }
+// A walker plans as if its range and its charge were both less by its margin.
+pub fn Walker.planning_base(self) -> Base { Base { home: @home, range: @range - @margin } }
+
+pub fn Walker.start(self) -> Start {
+  Start { node: @node, charge: @charge - @margin, base: @planning_base() }
+}
+
+pub fn Walker.uses(self, base: Base) -> Bool { base == @base() or base == @planning_base() }
 
 // All but the task, which is the only part of a walker that another's turn can change.
 pub spec fn Walker.without_task(self) -> Walker { Walker { ..self, task: :idle } }
@@ -37,12 +46,17 @@ pub spec fn Walker.at_rest(self) -> Walker { Walker { ..self, task: :idle, move:
 
 // It's the same walker as it was, but at this node and with this charge.
 pub spec fn Walker.has_stopped(self, was: Walker, node: NodeId, charge: Int) -> Bool {
-  @home == was.home and @range == was.range and @node == node and @charge == charge
+  @home == was.home
+    and @range == was.range
+    and @margin == was.margin
+    and @node == node
+    and @charge == charge
 }
 
 // The chart has the walker's home and its node, and its move starts there and is within its charge.
 pub spec fn Walker.is_on(self, chart: Chart) -> Bool {
   chart.has_base(@base())
+    and chart.has_base(@planning_base())
     and max(@home, @node) < chart.atlas.nodes.size
     and @charge <= @range
     and if @move is some(move) {
@@ -50,14 +64,15 @@ pub spec fn Walker.is_on(self, chart: Chart) -> Bool {
     }
 }
 
-// The exit is neither blocked nor left out. The move is at its cost and leaves enough to get home,
-// and if the exit is untried, it's this walker's.
+// The exit is neither blocked nor left out. The move is at its cost and leaves enough to get home
+// with the margin, and if the exit is untried, it's this walker's.
 pub spec fn Walker.may_start(self, chart: Chart, move: Move) -> Bool {
   edge = chart.atlas.edges.get(move.edge) else return false
   not edge.is_left_out
     and edge.end is not :blocked(_)
     and move.cost == edge.cost()
     and chart.can_afford(@base(), move.edge, @charge)
+    and @start().can_take(chart, move.edge)
     and (edge.end is not :untried or @task == :trying(move.edge))
 }
 

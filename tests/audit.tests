@@ -13,9 +13,10 @@ pub fn Audited.add_walker(
   home: Str,
   exits: [Exit],
   has_charger: Bool = false,
+  margin: Cost = 0,
 ) -> ignorable Order {
-  order = @real.add_walker(name, range, home, exits, has_charger)
-  @model.add_walker(name, range, home, exits)
+  order = @real.add_walker(name, range, home, exits, has_charger, margin)
+  @model.add_walker(name, range, margin, home, exits)
   @obey(name, order, has_charger)
 }
 
@@ -75,7 +76,7 @@ pub fn Audited.remove_walker(edit self, name: Str) {
 
 // Notes any charger that the walker reported, checks its order, and notes the move that it starts.
 fn Audited.obey(edit self, name: Str, order: Order, has_charger: Bool = false) -> Order {
-  member = @model.team[name]
+  member = @model.team[name].less_margin()
   if has_charger { @model.chargers.add(member.node) }
   if member.trip is some(trip) {
     expect order == :go(@model.doors[trip.door].name)
@@ -126,7 +127,7 @@ fn is_held(held: Map<Text, Int>, door: Int) -> Bool { held.any((_, id) => id == 
 // could be.
 fn check_heading(model: Model, name: Str, order: Order, held: Map<Text, Int>) -> List<Int> {
   if order is not :go(_) { return [] }
-  member = model.team[name]
+  member = model.team[name].less_margin()
   door = model.doors[member.trip?.door else panic("the walker was just sent off")]
   terms = model.counted_on(member)
   reserves = terms.reserves(member)

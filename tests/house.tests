@@ -22,9 +22,10 @@ pub fn House.join(
   range: Cost,
   home: Str = "dock",
   has_charger: Bool = false,
+  margin: Cost = 0,
 ) -> ignorable Order {
   @places[name] = home
-  @explorer.add_walker(name, range, home, @rooms[home], has_charger)
+  @explorer.add_walker(name, range, home, @rooms[home], has_charger, margin)
 }
 
 // The walker has to have been sent to this node. Its way back is the exit to where it came from.

@@ -36,12 +36,18 @@ pub data Trip { door: Int, cost: Int, was_untried: Bool }
 pub data Member {
   home: Int,
   range: Int,
+  margin: Int,
   node: Int,
   charge: Int,
   trip: Trip? = none,
   // If it's on its way to a stop or home, the ones that its orders so far could be for.
   goals: List<Int> = [],
   was_cut_off: Bool = false,
+}
+
+// A member that has no margin, but whose range and charge are both that much less.
+pub fn Member.less_margin(self) -> Member {
+  Member { ..self, range: @range - @margin, margin: 0, charge: @charge - @margin }
 }
 
 pub data Model {
@@ -74,9 +80,9 @@ fn Model.see(edit self, name: Str, exits: [Exit]) -> Int {
   node
 }
 
-pub fn Model.add_walker(edit self, name: Str, range: Int, home: Str, exits: [Exit]) {
+pub fn Model.add_walker(edit self, name: Str, range: Int, margin: Int, home: Str, exits: [Exit]) {
   node = @see(home, exits)
-  @team[name] = Member { home: node, range, node, charge: range }
+  @team[name] = Member { home: node, range, margin, node, charge: range }
 }
 
 pub fn Model.arrive(edit self, name: Str, place: Str, exits: [Exit], back: Text?, charge: Int?) {
@@ -278,7 +284,13 @@ pub fn Model.stop_with_work(self, member: Member, held: [Int]) -> Int? {
 // Why each untried door is unexplored, supposing that nobody holds it.
 pub fn Model.reasons(self) -> Map<Int, Reason> {
   able = @team.values().filter(member => @can_get_home(member))
-  reaches = able.map(member => (member.range, @round_trips(member.home)))
+  reaches = able.map(member => {
+    (
+      member.range,
+      Map.of_pairs(@round_trips(member.home).map((id, range) => (id, range + member.margin))),
+    )
+  })
+
   var reasons = Map<Int, Reason>()
   for id, door in @doors {
     if door.state() is not :untried { continue }

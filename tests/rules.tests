@@ -229,6 +229,30 @@ test "the rules hold in long, winding worlds with chargers" {
   finish(winding_world(edit rng, has_chargers: true), seed)
 }
 
+fn add_margins(edit world: World, edit rng: random.Rng) {
+  world.start(world.bodies.map(body => {
+    margin = rng.below(6)
+    Robot { ..body.robot, range: body.robot.range + margin, margin }
+  }))
+}
+
+test "a robot with a margin does just what one with that much less range does" (seed: Int) {
+  set_time_limit(120s)
+  var rng = random.new(seed)
+  var twin = winding_world(edit rng, has_chargers: rng.chance(0.7))
+  var world = copy twin
+  add_margins(edit world, edit rng)
+  while not twin.explorer.real.is_finished() {
+    i = rng.below(world.bodies.size)
+    twin.take_turn(i)
+    world.take_turn(i)
+    expect world.bodies[i].order == twin.bodies[i].order
+    expect world.bodies[i].charge >= world.bodies[i].robot.margin
+  }
+
+  expect world.explorer.real.is_finished()
+}
+
 // Gives a robot its turn, in which it may meet a shut door or overlook some exits.
 fn take_unlucky_turn(edit world: World, edit rng: random.Rng) {
   i = rng.below(world.bodies.size)

@@ -9,7 +9,7 @@ import ./audit { Audited }
 // costs `extra` more than is listed.
 pub data Passage { a: Int, b: Int, cost: Cost, extra: Cost = 0 }
 
-pub data Robot { home: Int, range: Cost }
+pub data Robot { home: Int, range: Cost, margin: Cost = 0 }
 
 // A robot is named for its position in the list.
 pub data Body { robot: Robot, node: Int, charge: Int, order: Order }
@@ -37,8 +37,14 @@ pub fn World.start(edit self, robots: [Robot]) {
   @bodies.clear()
   for i, robot in robots {
     has_charger = @seen.add(robot.home) and @chargers.has(robot.home)
-    order =
-      @explorer.add_walker("{i}", robot.range, "{robot.home}", @exits(robot.home), has_charger)
+    order = @explorer.add_walker(
+      "{i}",
+      robot.range,
+      "{robot.home}",
+      @exits(robot.home),
+      has_charger,
+      robot.margin,
+    )
     @bodies.push(Body { robot, node: robot.home, charge: robot.range, order })
   }
 }
