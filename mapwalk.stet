@@ -368,8 +368,7 @@ spec fn Explorer.is_right_order(self, name: Str, order: Order) -> Bool {
     }
     :recharge => walker.move is none and is_due and walker.target() is none
     :wait => walker.move is none and is_home and walker.charge == walker.range
-    :stranded =>
-      walker.move is none and not is_home and not is_due and walker.start().is_held_up(@chart)
+    :stranded => walker.move is none and not is_home and not is_due and walker.is_held_up(@chart)
   }
 }
 

@@ -1,7 +1,9 @@
-// Finds the nearest stop from which a walker could take an exit, and the way to it.
+// Finds the nearest stop from which a walker could take an exit, or that it can retreat to, and the
+// way there.
 
 import ./atlas { Doors, EdgeId, NodeId }
 import ./chart { Chart }
+import ./journeys { Base }
 import ./plan { Rivals, find_plan }
 import ./start { Start }
 
@@ -50,6 +52,18 @@ pub fn route_to_stop(chart: Chart, start: Start, stop: NodeId) -> Errand? {
   claim if result is some(errand) { errand.can_begin(chart, start) }
 
   search(chart, start, node => node == stop)
+}
+
+// The nearest stop that counts for `base`, by a way that may take all of the walker's range. If
+// that is home, or it's cut off from them all, it should follow its way home and not the errand's
+// route.
+pub fn find_refuge(chart: Chart, start: Start, base: Base) -> Errand {
+  claim result.stop == start.base.home or result.can_begin(chart, start)
+
+  doors = start.doors(chart)
+  home = Errand { stop: start.base.home, route: [], doors, revision: chart.revision }
+  if chart.chargers.is_empty() { return home }
+  search(chart, start, stop => chart.is_enough(base, stop, base.range, doors)) else home
 }
 
 // Rules most hopeless searches out, which keeps it cheap for a waiting walker to ask again and

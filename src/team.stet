@@ -68,7 +68,7 @@ pub fn Team.direct(edit self, chart: Chart, name: Str) {
   claim @walkers[name].move is not none
     or was.node == was.home
     or was.needs_recharge(chart)
-    or was.start().is_held_up(chart)
+    or was.is_held_up(chart)
 
   // Apart from tasks, all that changes is that this walker may start a move.
   claim @walkers[name].at_rest() == was.at_rest() and @keeps_others(old self, name)
@@ -143,7 +143,7 @@ fn Team.rivals(self, chart: Chart, chooser: Walker) -> Rivals {
         rivals[plan.target] = plan.distance() + handicap
       }
       :trying(id) => rivals[id] = 0
-      :idle | :heading(_) | :returning(_) => {}
+      :idle | :heading(_) | :returning(_) | :retreating(_) => {}
     }
   }
 
@@ -161,9 +161,14 @@ fn Team.choose_task(self, chart: Chart, walker: Walker) -> Task {
       and chart.step_home(walker.base(), walker.node, walker.charge, doors) is some(id)
       and chart.atlas.edges.get(id)?.from == walker.node
       and chart.can_afford(walker.base(), id, walker.charge)
-    :idle =>
-      walker.node == walker.home or walker.needs_recharge(chart) or walker.start().is_held_up(chart)
+    :idle => walker.node == walker.home or walker.needs_recharge(chart) or walker.is_held_up(chart)
+    :retreating(_) => walker.is_short(chart)
     :trying(_) => false
+  }
+
+  if walker.is_short(chart) {
+    retreating = Walker { ..walker, task: walker.retreat(chart) }
+    return if retreating.next_edge(chart) is none { :idle } else { retreating.task }
   }
 
   (start, rivals) = (walker.start(), @rivals(chart, walker))

@@ -2,7 +2,7 @@
 
 import ./atlas { Cost, Doors, EdgeId, NodeId }
 import ./chart { Chart }
-import ./errand { Errand, route_to_stop }
+import ./errand { Errand, find_refuge, route_to_stop }
 import ./journeys { Base }
 import ./plan { Plan }
 import ./start { Start }
@@ -11,7 +11,14 @@ import ./start { Start }
 // One that's `returning` follows the cheapest way home that it can afford, by the doors that it
 // counts on.
 // One that's `heading` for a charger holds no exit, but could afford one from there.
-pub type Task = idle | approaching(Plan) | trying(EdgeId) | heading(Errand) | returning(Doors)
+// One that's `retreating` to a stop takes no exit, and is the only kind that may spend its margin.
+pub type Task =
+  | idle
+  | approaching(Plan)
+  | trying(EdgeId)
+  | heading(Errand)
+  | returning(Doors)
+  | retreating(Errand)
 
 // The cost is the one that the move was ordered at, since the map may change while it's under way.
 pub data Move { edge: EdgeId, cost: Cost }
@@ -36,6 +43,8 @@ pub fn Walker.planning_base(self) -> Base { Base { home: @home, range: @range - 
 pub fn Walker.start(self) -> Start {
   Start { node: @node, charge: @charge - @margin, base: @planning_base() }
 }
+
+pub fn Walker.real_start(self) -> Start { Start { node: @node, charge: @charge, base: @base() } }
 
 pub fn Walker.uses(self, base: Base) -> Bool { base == @base() or base == @planning_base() }
 
@@ -64,15 +73,23 @@ pub spec fn Walker.is_on(self, chart: Chart) -> Bool {
     }
 }
 
+// It can't really afford an open way home. If it can afford a shut one, it stands at a shut exit of
+// the cheapest that keeps its margin, or of the cheapest of all if none does.
+pub spec fn Walker.is_held_up(self, chart: Chart) -> Bool {
+  keeps_margin = chart.can_get_home(@planning_base(), @node, @charge - @margin, :open_or_shut)
+  not chart.can_get_home(@base(), @node, @charge, :open)
+    and (if keeps_margin { @start() } else { @real_start() }).is_held_up(chart)
+}
+
 // The exit is neither blocked nor left out. The move is at its cost and leaves enough to get home
-// with the margin, and if the exit is untried, it's this walker's.
+// with the margin unless it's a retreat. If the exit is untried, it's this walker's.
 pub spec fn Walker.may_start(self, chart: Chart, move: Move) -> Bool {
   edge = chart.atlas.edges.get(move.edge) else return false
   not edge.is_left_out
     and edge.end is not :blocked(_)
     and move.cost == edge.cost()
     and chart.can_afford(@base(), move.edge, @charge)
-    and @start().can_take(chart, move.edge)
+    and (@task is :retreating(_) or @start().can_take(chart, move.edge))
     and (edge.end is not :untried or @task == :trying(move.edge))
 }
 
@@ -81,7 +98,7 @@ pub fn Walker.target(self) -> EdgeId? {
   match @task {
     :approaching(plan) => plan.target
     :trying(id) => id
-    :idle | :heading(_) | :returning(_) => none
+    :idle | :heading(_) | :returning(_) | :retreating(_) => none
   }
 }
 
@@ -100,6 +117,26 @@ pub fn Walker.will_give_up(self, chart: Chart) -> Bool {
 
 pub fn Walker.can_get_home(self, chart: Chart) -> Bool { chart.is_enough(@base(), @node, @charge) }
 
+// Whether it can only get home, by the doors that it really counts on, if it spends some margin.
+pub fn Walker.is_short(self, chart: Chart) -> Bool {
+  if @margin == 0 { return false }
+  doors = @real_start().doors(chart)
+  chart.is_enough(@base(), @node, @charge, doors)
+    and not chart.is_enough(@planning_base(), @node, @charge - @margin, doors)
+}
+
+pub fn Walker.retreat(self, chart: Chart) -> Task {
+  :retreating(find_refuge(chart, @real_start(), @planning_base()))
+}
+
+// A walker that's no longer short still carries on to its stop, but not to a shut door.
+fn Walker.step_of_retreat(self, chart: Chart, errand: Errand) -> EdgeId? {
+  has_no_stop = errand.stop == @home and errand.doors is :open_or_shut
+  if (has_no_stop or chart.is_stop(@base(), @node)) and not @is_short(chart) { return none }
+  start = @real_start()
+  if errand.stop == @home { start.step_home(chart) } else { errand.next_edge(chart, start) }
+}
+
 // The edge that the walker's task calls for next, or none if it can't carry on. Each step is tested
 // as it comes, because the map and the charge may not be what a plan was made for.
 pub fn Walker.next_edge(self, chart: Chart) -> EdgeId? {
@@ -113,6 +150,8 @@ pub fn Walker.next_edge(self, chart: Chart) -> EdgeId? {
 
   start = @start()
   match @task {
+    :retreating(errand) => @step_of_retreat(chart, errand)
+    _ if @is_short(chart) => none
     :approaching(plan) if plan.is_open(chart) and start.allows(chart, plan.next_edge()) =>
       plan.next_edge()
     // Being cut off, or no longer so, changes which exits it can afford, so it has to choose again.
@@ -122,10 +161,18 @@ pub fn Walker.next_edge(self, chart: Chart) -> EdgeId? {
   }
 }
 
-// Keeps a walker that's heading for a stop on the cheapest way there, as the map changes.
+// Keeps a walker that's heading for a stop on the cheapest way there, as the map changes, and one
+// that's retreating on the way to the nearest.
 pub fn Walker.reroute(edit self, chart: Chart) {
   claim @without_task() == (old self).without_task()
-  claim @task == old @task or (old @task is :heading(_) and @task is :heading(_) | :idle)
+  claim @task == old @task
+    or (old @task is :heading(_) and @task is :heading(_) | :idle)
+    or (old @task is :retreating(_) and @task is :retreating(_))
+
+  if @task is :retreating(errand)
+      and (errand.revision != chart.revision or errand.doors != @real_start().doors(chart)) {
+    @task = @retreat(chart)
+  }
 
   :heading(errand) = @task else return
   if errand.revision == chart.revision
@@ -146,7 +193,7 @@ pub fn Walker.set_out(edit self, chart: Chart) {
   edge = @next_edge(chart) else return
   @move = Move { edge, cost: chart.atlas.edges[edge].cost() }
   if edit @task is :approaching(plan) and plan.route.pop() is none { @task = :trying(edge) }
-  if edit @task is :heading(errand) { _ = errand.route.pop() }
+  if edit @task is :heading(errand) | :retreating(errand) { _ = errand.route.pop() }
 }
 
 // Ends the move that's under way.

@@ -76,8 +76,17 @@ pub fn Audited.remove_walker(edit self, name: Str) {
 
 // Notes any charger that the walker reported, checks its order, and notes the move that it starts.
 fn Audited.obey(edit self, name: Str, order: Order, has_charger: Bool = false) -> Order {
-  member = @model.team[name].less_margin()
-  if has_charger { @model.chargers.add(member.node) }
+  if has_charger { @model.chargers.add(@model.team[name].node) }
+  if @model.team[name].trip is none {
+    @model.team[name].is_retreating = @model.must_retreat(@model.team[name])
+  }
+
+  member = if @model.team[name].is_retreating {
+    @model.team[name]
+  } else {
+    @model.team[name].less_margin()
+  }
+
   if member.trip is some(trip) {
     expect order == :go(@model.doors[trip.door].name)
   } else {
@@ -87,6 +96,13 @@ fn Audited.obey(edit self, name: Str, order: Order, has_charger: Bool = false) -
   }
 
   held = @check_map()
+  if member.is_retreating {
+    expect not held.has(name)
+    if member.trip is none { check_retreat(@model, @model.team[name], order) }
+    @model.team[name].goals = []
+    return order
+  }
+
   if order is :wait { check_waiting(@model, member, held) }
   if member.trip is none {
     @model.team[name].goals = if held.has(name) {
@@ -155,6 +171,24 @@ fn check_heading(model: Model, name: Str, order: Order, held: Map<Text, Int>) ->
 
   expect not goals.is_empty()
   goals
+}
+
+// A walker that's retreating is on one of the cheapest open ways to the nearest stop that counts.
+// If it's cut off from them all, it follows its way home as far as that's open.
+fn check_retreat(model: Model, member: Member, order: Order) {
+  if order is :recharge { return }
+  trip = member.trip else {
+    expect order == :stranded and model.refuge(member) is none and is_at_shut_door(model, member)
+    return
+  }
+
+  door = model.doors[trip.door]
+  expect door.state() is :leads_to(_)
+  if model.refuge(member) is some(stop) {
+    expect model.is_on_way(member, door, stop)
+  } else {
+    expect model.opened().is_on_way(member, door, member.home)
+  }
 }
 
 // It's cut off, and one of the cheapest ways home that it can afford begins with a shut door.

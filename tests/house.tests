@@ -29,10 +29,16 @@ pub fn House.join(
 }
 
 // The walker has to have been sent to this node. Its way back is the exit to where it came from.
-pub fn House.arrive(edit self, name: Str, node: Str, has_charger: Bool = false) -> ignorable Order {
+pub fn House.arrive(
+  edit self,
+  name: Str,
+  node: Str,
+  has_charger: Bool = false,
+  charge: Cost? = none,
+) -> ignorable Order {
   expect @explorer.next(name) == :go(node)
   back = replace(edit @places[name], node)
-  @explorer.arrive(name, node, @rooms[node], back, has_charger: has_charger)
+  @explorer.arrive(name, node, @rooms[node], back, charge, has_charger)
 }
 
 // The walker has to have been told to recharge.

@@ -1,5 +1,6 @@
 // How walkers keep their safety margins.
 
+import mapwalk { Exit }
 import ./house { House }
 
 fn small_house() -> House {
@@ -85,4 +86,89 @@ test "a walker that knows no way home only takes an exit that leaves it its marg
   house.room("pit", [("lab", 8), ("bay", 7)])
   house.join("ada", 10, margin: 2)
   expect house.explorer.arrive("ada", "pit", house.rooms["pit"], back: none) == :go("bay")
+}
+
+test "case 5: a walker that an overrun leaves short takes no exit, and spends its margin" {
+  var house = House.new()
+  house.room("dock", [("hall", 4)])
+  house.room("hall", [("dock", 4), ("bay", 0)])
+  house.join("ada", 10, margin: 2)
+  expect house.arrive("ada", "hall", charge: 5) == :go("dock")
+  expect house.state("hall", "bay") == :unexplored(:out_of_range(12))
+  house.arrive("ada", "dock", charge: 0)
+  expect house.recharge("ada") == :wait
+  expect house.state("hall", "bay") == :unexplored(:out_of_range(12))
+}
+
+test "case 7: it spends its margin on the nearest stop, though it could just get home" {
+  var house = leaving_lab()
+  house.arrive("ada", "hall", charge: 2)
+  house.arrive("ada", "bay", charge: 1)
+  house.recharge("ada")
+  expect house.arrive("ada", "hall") == :go("dock")
+}
+
+test "a walker that overruns by more than its margin is stranded" {
+  var house = leaving_lab()
+  expect house.arrive("ada", "hall", charge: 0) == :stranded and house.explorer.real.is_finished()
+}
+
+// Ada holds the hall's exit to the lab, and is on her way to the hall.
+fn bound_for_lab(passages: [(Str, Str, Int)], chargers: [Str] = []) -> House {
+  var house = House.scouted(passages, chargers)
+  house.add_exit("hall", "lab", 1)
+  house.join("ada", 20, margin: 5)
+  expect house.state("hall", "lab") == :unexplored(:assigned("ada"))
+  house
+}
+
+test "a walker that's short gives up its exit, and a tie goes to the stop discovered last" {
+  to_west = each(2, 3)
+  passages = [("dock", "hall", 3), ("hall", "west", to_west), ("hall", "east", 3)]
+  var house = bound_for_lab(passages + [("west", "dock", 9), ("east", "dock", 9)], ["west", "east"])
+  expect house.arrive("ada", "hall", charge: 6)
+    == if to_west == 2 { :go("west") } else { :go("east") }
+  expect house.state("hall", "lab") is not some(:unexplored(:assigned(_)))
+}
+
+const round_the_yard: [(Str, Str, Int)] = [
+  ("dock", "hall", 1),
+  ("hall", "yard", 2),
+  ("yard", "dock", 2),
+]
+
+test "a retreat goes on to its stop, though the walker could keep its margin again" {
+  var house = bound_for_lab(round_the_yard)
+  house.add_exit("yard", "closet", 0)
+  expect house.arrive("ada", "hall", charge: 8) == :go("yard")
+  expect house.arrive("ada", "yard", charge: 8) == :go("dock")
+  house.arrive("ada", "dock")
+  expect house.recharge("ada") == :go("yard")
+}
+
+test "a retreat turns to a nearer charger as soon as that's reported" {
+  var house = bound_for_lab(round_the_yard + [("yard", "bay", 1)])
+  house.arrive("ada", "hall", charge: 8)
+  house.glance("bay", has_charger: true)
+  expect house.arrive("ada", "yard") == :go("bay")
+}
+
+test "a walker spends its margin to get round a shut door" {
+  var house = House.scouted([("dock", "hall", 1), ("hall", "yard", 3), ("yard", "dock", 3)], [])
+  house.add_exit("hall", "lab", 1)
+  house.join("ada", 8, margin: 3)
+  house.overlook("hall", "dock")
+  expect house.explorer.arrive("ada", "hall", house.rooms["hall"], back: none) == :go("yard")
+}
+
+test "a walker that's short and cut off takes no exit, and keeps enough for the shut door" {
+  var house = bound_for_lab([("dock", "yard", 1), ("yard", "hall", 2)])
+  house.arrive("ada", "yard")
+  house.overlook("yard", "dock")
+  house.arrive("ada", "hall")
+  house.room("lab", [("hall", 1), ("loft", 0)])
+  house.arrive("ada", "lab", charge: 10)
+  for node in ["hall", "yard"] { house.arrive("ada", node) }
+  expect house.explorer.next("ada") == :stranded
+  expect house.explorer.look("ada", [Exit { name: "dock", cost: 1 }]) == :go("dock")
 }

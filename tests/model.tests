@@ -43,6 +43,7 @@ pub data Member {
   // If it's on its way to a stop or home, the ones that its orders so far could be for.
   goals: List<Int> = [],
   was_cut_off: Bool = false,
+  is_retreating: Bool = false,
 }
 
 // A member that has no margin, but whose range and charge are both that much less.
@@ -279,6 +280,24 @@ pub fn Model.stop_with_work(self, member: Member, held: [Int]) -> Int? {
   })
 
   stops.min_by(((node, cost)) => (cost, -node))?.0
+}
+
+pub fn Model.is_short(self, member: Member) -> Bool {
+  terms = @counted_on(member)
+  terms.can_get_home(member) and not terms.can_get_home(member.less_margin())
+}
+
+// The nearest stop that counts, of those that a member can get to by spending its margin.
+pub fn Model.refuge(self, member: Member) -> Int? {
+  counted = @counted_on(member).counted_stops(member.less_margin())
+  stops = @ways_to_stops(member).map((node, cost) => (node, cost))
+  stops.filter(((node, _)) => counted.has(node)).min_by(((node, cost)) => (cost, -node))?.0
+}
+
+pub fn Model.must_retreat(self, member: Member) -> Bool {
+  if member.margin == 0 { return false }
+  @is_short(member)
+    or (member.is_retreating and not @is_stop(member, member.node) and @refuge(member) is not none)
 }
 
 // Why each untried door is unexplored, supposing that nobody holds it.
