@@ -264,6 +264,37 @@ pub fn Explorer.recharged(edit self, name: Str) -> ignorable Order fails Problem
   @direct(name)
 }
 
+// Changes what a walker plans to have left at each stop, and returns its order as `next` does. A
+// move that's under way stands, and the walker chooses afresh once that ends.
+pub fn Explorer.set_margin(edit self, name: Str, margin: Cost) -> ignorable Order fails Problem {
+  spec was = (old @team.walkers)[name]
+
+  claim succeeds == ((old @team.walkers).has(name) and margin <= was.range)
+  claim if succeeds { @team.keeps_others(old @team, name) }
+  claim if succeeds and was.move is some(move) {
+    @team.walkers[name] == Walker { ..was, margin }
+      and result is :go(exit)
+      and exit == @chart.atlas.edges[move.edge].name
+  }
+
+  claim if succeeds and was.move is none {
+    @is_right_order(name, result)
+      and @team.walkers[name].has_stopped(Walker { ..was, margin }, was.node, was.charge)
+  }
+
+  claim identical(@chart.atlas, old @chart.atlas)
+    and identical(@chart.chargers, old @chart.chargers)
+
+  walker = @team.walkers.get(name) else fail :unknown_walker(name)
+  if margin > walker.range { fail :margin_over_range }
+
+  before = walker.planning_base()
+  @chart.add_base(Base { home: walker.home, range: walker.range - margin })
+  @team.set_margin(name, margin)
+  @release(before)
+  @direct(name)
+}
+
 // Says what a walker should do now. After `go` or `recharge`, it repeats that order until the
 // walker reports.
 pub fn Explorer.next(edit self, name: Str) -> Order fails Problem {

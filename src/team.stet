@@ -32,6 +32,8 @@ pub fn Team.add(edit self, name: Str, range: Cost, margin: Cost, home: NodeId) {
 
 pub fn Team.remove(edit self, name: Str) { @walkers.retain((other, _) => other != name) }
 
+pub fn Team.set_margin(edit self, name: Str, margin: Cost) { @walkers[name].margin = margin }
+
 pub fn Team.stop_at(edit self, name: Str, node: NodeId, charge: Cost) {
   @walkers[name].stop_at(node, charge)
 }

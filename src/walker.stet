@@ -20,8 +20,9 @@ pub type Task =
   | returning(Doors)
   | retreating(Errand)
 
-// The cost is the one that the move was ordered at, since the map may change while it's under way.
-pub data Move { edge: EdgeId, cost: Cost }
+// The cost and the margin are those that the move was ordered at, since either may change while
+// it's under way.
+pub data Move { edge: EdgeId, cost: Cost, margin: Cost }
 
 // During a move, `node` and `charge` are still those that the walker set out with.
 pub data Walker {
@@ -191,7 +192,7 @@ pub fn Walker.reroute(edit self, chart: Chart) {
 // Starts the walker's next move, if it has one.
 pub fn Walker.set_out(edit self, chart: Chart) {
   edge = @next_edge(chart) else return
-  @move = Move { edge, cost: chart.atlas.edges[edge].cost() }
+  @move = Move { edge, cost: chart.atlas.edges[edge].cost(), margin: @margin }
   if edit @task is :approaching(plan) and plan.route.pop() is none { @task = :trying(edge) }
   if edit @task is :heading(errand) | :retreating(errand) { _ = errand.route.pop() }
 }
@@ -200,6 +201,8 @@ pub fn Walker.set_out(edit self, chart: Chart) {
 pub fn Walker.stop_at(edit self, node: NodeId, charge: Cost) {
   @node = node
   @charge = charge
+
+  // A task that was chosen for another margin may be out of reach, or no longer the best.
+  if @task is :trying(_) or (@move is some(move) and move.margin != @margin) { @task = :idle }
   @move = none
-  if @task is :trying(_) { @task = :idle }
 }

@@ -57,6 +57,12 @@ pub fn Audited.recharged(edit self, name: Str) -> ignorable Order {
   @obey(name, order)
 }
 
+pub fn Audited.set_margin(edit self, name: Str, margin: Cost) -> ignorable Order {
+  order = @real.set_margin(name, margin)
+  @model.team[name].margin = margin
+  @obey(name, order)
+}
+
 pub fn Audited.next(edit self, name: Str) -> Order {
   order = @real.next(name)
   @obey(name, order)
@@ -92,7 +98,9 @@ fn Audited.obey(edit self, name: Str, order: Order, has_charger: Bool = false) -
   } else {
     expect (order == :recharge)
       == (@model.is_stop(member, member.node) and member.charge < member.range)
-    if order is :go(exit) { @model.team[name].trip = check_trip(@model, member, exit) }
+    if order is :go(exit) {
+      @model.team[name].trip = check_trip(@model, member, exit, @model.team[name].margin)
+    }
   }
 
   held = @check_map()
@@ -118,7 +126,7 @@ fn Audited.obey(edit self, name: Str, order: Order, has_charger: Bool = false) -
   order
 }
 
-fn check_trip(model: Model, member: Member, exit: Str) -> Trip {
+fn check_trip(model: Model, member: Member, exit: Str, margin: Int) -> Trip {
   id = model.door(member.node, exit) else panic("the walker is at a node with that exit")
   door = model.doors[id]
   left = member.charge - door.cost()
@@ -133,7 +141,7 @@ fn check_trip(model: Model, member: Member, exit: Str) -> Trip {
     }
   }
 
-  Trip { door: id, cost: door.cost(), was_untried: door.state() is :untried }
+  Trip { door: id, cost: door.cost(), margin, was_untried: door.state() is :untried }
 }
 
 fn is_held(held: Map<Text, Int>, door: Int) -> Bool { held.any((_, id) => id == door) }

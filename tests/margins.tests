@@ -25,12 +25,34 @@ test "case 1: a walker leaves an exit that would take its margin" {
   expect house.state("hall", "lab") == :unexplored(:out_of_range(12))
 }
 
+test "case 2: a margin can be changed, but not to more than the range" {
+  var house = after_case_1()
+  before = copy house.explorer.real
+  expect house.explorer.set_margin("ada", 11) fails :margin_over_range
+  expect house.explorer.set_margin("zed", 1) fails :unknown_walker("zed")
+  expect house.join("bob", 5, margin: 6) fails :margin_over_range
+  expect house.explorer.real == before
+  expect house.state("hall", "lab") == :unexplored(:out_of_range(12))
+  expect house.explorer.set_margin("ada", 10) == :wait
+  expect house.state("hall", "lab") == :unexplored(:out_of_range(20))
+  expect house.explorer.set_margin("ada", 0) == :go("hall")
+  expect house.arrive("ada", "hall") == :go("lab")
+}
+
 test "case 3: each walker needs its own margin, and the map gives the least range" {
   var house = after_case_1()
   expect house.join("bob", 10, margin: 1) == :wait
   expect house.state("hall", "lab") == :unexplored(:out_of_range(11))
   expect house.join("cy", 11, margin: 1) == :go("hall")
   expect house.state("hall", "lab") == :unexplored(:assigned("cy"))
+}
+
+test "case 4: a move that's under way stands, and the next goes by the new margin" {
+  var house = small_house()
+  expect house.join("ada", 10, margin: 2) == :go("hall")
+  margin = each(0, 10)
+  expect house.explorer.set_margin("ada", margin) == :go("hall")
+  expect house.arrive("ada", "hall") == if margin == 0 { :go("lab") } else { :go("dock") }
 }
 
 test "a walker may join with all of its range as its margin, but no more" {
@@ -171,4 +193,37 @@ test "a walker that's short and cut off takes no exit, and keeps enough for the 
   for node in ["hall", "yard"] { house.arrive("ada", node) }
   expect house.explorer.next("ada") == :stranded
   expect house.explorer.look("ada", [Exit { name: "dock", cost: 1 }]) == :go("dock")
+}
+
+test "a walker holds its exit until its move ends, and then leaves it if it's now too dear" {
+  var house = bound_for_lab([("dock", "yard", 1), ("yard", "hall", 2)])
+  expect house.explorer.set_margin("ada", 13) == :go("yard")
+  expect house.state("hall", "lab") == :unexplored(:assigned("ada"))
+  expect house.arrive("ada", "yard") == :go("dock")
+}
+
+test "a walker that's retreating looks for an exit again once its margin is lowered" {
+  var house = bound_for_lab(round_the_yard)
+  house.add_exit("yard", "closet", 1)
+  house.arrive("ada", "hall", charge: 8)
+  margin = each(5, 2)
+  expect house.explorer.set_margin("ada", margin) == :go("yard")
+  expect house.arrive("ada", "yard") == if margin == 2 { :go("closet") } else { :go("dock") }
+}
+
+test "a walker whose chargers no longer count for its margin still gets home by them" {
+  var house = House.scouted([("dock", "bay", 9), ("bay", "yard", 9)], ["bay", "yard"])
+  house.add_exit("yard", "lab", 1)
+  house.join("ada", 10, margin: 1)
+  house.arrive("ada", "bay")
+  house.recharge("ada")
+  house.arrive("ada", "yard")
+  expect house.explorer.set_margin("ada", 2) == :recharge
+  for node in ["bay", "dock"] {
+    house.recharge("ada")
+    house.arrive("ada", node)
+  }
+
+  expect house.recharge("ada") == :wait
+  expect house.state("yard", "lab") == :unexplored(:out_of_range(11))
 }

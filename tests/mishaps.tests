@@ -38,6 +38,7 @@ type Action =
   | blocked(Range?)
   | look(Costs)
   | retry(Few, Few)
+  | set_margin(Range)
   | recharged
   | next
   | remove
@@ -58,6 +59,7 @@ fn make(edit explorer: Audited, name: Str, action: Action, has_charger: Bool) ->
     }
     :blocked(charge) => explorer.blocked(name, charge)
     :look(costs) => explorer.look(name, exits_of(costs), has_charger)
+    :set_margin(margin) => explorer.set_margin(name, margin)
     :recharged => explorer.recharged(name)
     :next => explorer.next(name)
     :retry(node, exit) => {

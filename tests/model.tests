@@ -31,7 +31,7 @@ pub fn Door.state(self) -> State {
 
 pub fn Door.cost(self) -> Int { max(@listed, @measured else @assumed) }
 
-pub data Trip { door: Int, cost: Int, was_untried: Bool }
+pub data Trip { door: Int, cost: Int, margin: Int, was_untried: Bool }
 
 pub data Member {
   home: Int,
@@ -105,7 +105,15 @@ pub fn Model.arrive(edit self, name: Str, place: Str, exits: [Exit], back: Text?
     }
   }
 
-  @team[name] = Member { ..was, node, charge: charge else (was.charge - trip.cost), trip: none }
+  @team[name] = Member { ..was, node, charge: charge else (was.charge - trip.cost) }
+  @team[name].end_trip()
+}
+
+// It chooses afresh if its margin has changed on the way.
+fn Member.end_trip(edit self) {
+  if @trip.take()?.margin == @margin { return }
+  @goals = []
+  @is_retreating = false
 }
 
 pub fn Model.look(edit self, name: Str, exits: [Exit]) { _ = @see(@nodes[@team[name].node], exits) }
@@ -115,7 +123,8 @@ pub fn Model.is_stop(self, member: Member, node: Int) -> Bool {
 }
 
 pub fn Model.blocked(edit self, name: Str, charge: Int?) {
-  trip = @team[name].trip.take() else panic("the walker was moving")
+  trip = @team[name].trip else panic("the walker was moving")
+  @team[name].end_trip()
   @doors[trip.door].is_blocked = true
   if charge is some(left) { @team[name].charge = left }
 }
