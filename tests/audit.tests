@@ -108,6 +108,9 @@ fn Audited.obey(edit self, name: Str, order: Order, has_charger: Bool = false) -
     expect not held.has(name)
     if member.trip is none { check_retreat(@model, @model.team[name], order) }
     @model.team[name].goals = []
+
+    // One that can't go on, or has to recharge, chooses afresh.
+    @model.team[name].is_retreating = order is :go(_)
     return order
   }
 

@@ -150,13 +150,29 @@ test "exploration ends in such worlds with chargers too" (seed: Int, is_unsettle
   explore_rough_world(seed, if is_unsettled { 100 } else { 0 }, chargers: [1, 4, 5, 7, 11])
 }
 
-fn explore_rough_world(seed: Int, unsettled_turns: Int, chargers: [Int] = []) {
+test "exploration ends in such worlds with margins too" (
+  seed: Int,
+  is_unsettled: Bool,
+  has_chargers: Bool,
+) {
+  set_time_limit(120s)
+  chargers: List<Int> = if has_chargers { [1, 4, 5, 7, 11] } else { [] }
+  explore_rough_world(seed, if is_unsettled { 100 } else { 0 }, chargers, has_margins: true)
+}
+
+fn explore_rough_world(
+  seed: Int,
+  unsettled_turns: Int,
+  chargers: [Int] = [],
+  has_margins: Bool = false,
+) {
   var rng = random.new(seed), explorer = Audited {}
   var nodes = rough_world(edit rng)
   range = rng.below(if chargers.is_empty() { 40 } else { 16 })
   var places: List<Int> = [0, 0, 7], charges = List.filled(3, range), alive: List<Int> = [0, 1, 2]
   for i, home in places {
-    explorer.add_walker("{i}", range, "{home}", listed(nodes[home]))
+    margin = if has_margins { rng.between(0, range / 3) } else { 0 }
+    explorer.add_walker("{i}", range, "{home}", listed(nodes[home]), margin: margin)
   }
 
   for turn in 0..10_000 {
@@ -165,6 +181,10 @@ fn explore_rough_world(seed: Int, unsettled_turns: Int, chargers: [Int] = []) {
     if explorer.real.is_finished() { break }
 
     i = rng.choice(alive) else panic("an explorer with no walkers is finished")
+    if has_margins and turn < unsettled_turns and rng.chance(0.1) {
+      explorer.set_margin("{i}", rng.between(0, range))
+    }
+
     order = explorer.next("{i}")
     if order is :recharge {
       charges[i] = range

@@ -65,12 +65,13 @@ fn check_completeness(world: World) {
 fn check_ending(world: World, walked_before: Set<Int>) {
   var in_range = Set<Int>()
   for body in world.bodies {
-    from_stops = to_stops(world, body.robot, world.walked.map(number => world.passages[number]))
+    robot = Robot { home: body.robot.home, range: body.robot.range - body.robot.margin }
+    from_stops = to_stops(world, robot, world.walked.map(number => world.passages[number]))
     expect body.node == body.robot.home and body.charge == body.robot.range
     for number, passage in world.passages {
       distance = from_stops.get(passage.a) else continue
       nearer_end = min(distance, from_stops[passage.b])
-      if 2 * (nearer_end + passage.cost) <= body.robot.range { in_range.add(number) }
+      if 2 * (nearer_end + passage.cost) <= robot.range { in_range.add(number) }
     }
   }
 
@@ -286,11 +287,43 @@ test "everyone gets home once it's all open again, recharging on the way" (seed:
   recover_from_mishaps(seed, has_chargers: true)
 }
 
-fn recover_from_mishaps(seed: Int, has_chargers: Bool) {
+test "everyone gets home once it's all open again, however their margins were changed" (
+  seed: Int,
+  has_chargers: Bool,
+) {
+  set_time_limit(120s)
+  recover_from_mishaps(seed, has_chargers, has_margins: true)
+}
+
+fn change_a_margin(edit world: World, edit rng: random.Rng) {
+  i = rng.below(world.bodies.size)
+  world.set_margin(i, rng.between(0, world.bodies[i].robot.range / rng.between(1, 5)))
+}
+
+test "no change of margin strands a robot, or keeps it from the exits then in its range" (
+  seed: Int,
+) {
+  set_time_limit(120s)
+  var rng = random.new(seed)
+  var world = winding_world(edit rng, has_chargers: rng.chance(0.7))
+  reserves = true_reserves(world)
+  for _ in 0..rng.below(150) {
+    if rng.chance(0.1) { change_a_margin(edit world, edit rng) }
+    world.take_turn(rng.below(world.bodies.size))
+    check_everyone_can_return(world, reserves)
+  }
+
+  // A move that's under way may be one that the new margin wouldn't allow.
+  for i in 0..world.bodies.size { world.take_turn(i) }
+  finish(world, seed)
+}
+
+fn recover_from_mishaps(seed: Int, has_chargers: Bool, has_margins: Bool = false) {
   var rng = random.new(seed)
   var world = winding_world(edit rng, has_chargers)
   reserves = true_reserves(world)
   for _ in 0..rng.below(150) {
+    if has_margins and rng.chance(0.1) { change_a_margin(edit world, edit rng) }
     take_unlucky_turn(edit world, edit rng)
     for i, body in world.bodies { expect reserves[i][body.node] <= body.charge }
   }

@@ -89,6 +89,11 @@ pub fn World.jam(edit self, i: Int) {
   if @bodies[i].order is :go(_) { @bodies[i].order = @explorer.blocked("{i}", none) }
 }
 
+pub fn World.set_margin(edit self, i: Int, margin: Cost) {
+  @bodies[i].robot.margin = margin
+  @bodies[i].order = @explorer.set_margin("{i}", margin)
+}
+
 // The robot looks again if it's standing still, and doesn't see the exits of these passages.
 pub fn World.look(edit self, i: Int, overlooked: [Int] = []) {
   if @bodies[i].order is :go(_) { return }
