@@ -48,8 +48,9 @@ fn overlook_home(edit explorer: Explorer, world: World, node: Int) {
 }
 
 // A walker that's cut off has its way home overlooked as soon as it has left. With overruns, every
-// move costs 2, and the charge is reported.
-type Mishap = cut_off | overruns
+// move costs 2, and the charge is reported. In a cold snap, once the map is complete, each walker's
+// margin goes up to its whole range.
+type Mishap = cut_off | overruns | cold_snap
 
 fn explore(
   title: Str,
@@ -57,16 +58,21 @@ fn explore(
   ranges: [Int],
   mishap: Mishap? = none,
   chargers: Set<Int> = Set(),
+  margin: Cost = 0,
 ) {
   started = Clock.monotonic()
   var explorer = Explorer.new(), places = List.filled(ranges.size, 0), orders = List<Order>()
   var charges = copy ranges, moves = 0
   for i, range in ranges {
-    orders.push(explorer.add_walker("{i}", range, "0", exits(world, 0), chargers.has(0)))
+    orders.push(explorer.add_walker("{i}", range, "0", exits(world, 0), chargers.has(0), margin))
   }
 
   while not explorer.is_finished() {
     for i, edit order in orders {
+      if mishap == :cold_snap and explorer.is_complete() {
+        order = explorer.set_margin("{i}", ranges[i])
+      }
+
       order = match copy order {
         :go(exit) => {
           from = replace(edit places[i], exit.to_int() else panic("not an exit"))
@@ -116,6 +122,7 @@ fn main() {
   explore("corridor, 1 walker that's cut off", tree(100_000, node => node - 1), [plenty], :cut_off)
   explore("menus, 4 walkers that overrun", menus, List.filled(4, plenty), :overruns)
   explore_with_chargers()
+  explore_with_margins()
 }
 
 fn explore_with_chargers() {
@@ -141,4 +148,26 @@ fn explore_with_chargers() {
   (corridor, chargers) = (tree(100_000, node => node - 1), every_nth(100_000, 10))
   explore("corridor with chargers, 1 walker", corridor, [30], chargers: chargers)
   explore("corridor with chargers, 1 walker that overruns", corridor, [60], :overruns, chargers)
+}
+
+fn explore_with_margins() {
+  (four, chargers) = (List.filled(4, 34), floor_chargers(100))
+  explore("small floor with chargers, 4 walkers with margins", floor(100), four, none, chargers, 4)
+  explore(
+    "small floor with chargers, 4 walkers in a cold snap",
+    floor(100),
+    four,
+    :cold_snap,
+    chargers,
+  )
+  corridor = tree(100_000, node => node - 1)
+  explore("corridor, 1 walker in a cold snap", corridor, [300_000], :cold_snap)
+  explore(
+    "corridor with chargers, 1 walker in a cold snap",
+    corridor,
+    [30_000],
+    :cold_snap,
+    every_nth(100_000, 10_000),
+    4,
+  )
 }
