@@ -371,6 +371,8 @@ fn Explorer.release(edit self, base: Base) {
 
 // Starts a walker's next move, if it has one to make, and returns its order.
 fn Explorer.direct(edit self, name: Str) -> Order {
+  proved require @team.walkers.has(name)
+
   // The order names the very exit that the team's claims are about.
   claim if result is :go(exit) {
     @team.walkers[name].move is some(move) and exit == @chart.atlas.edges[move.edge].name

@@ -2,8 +2,9 @@
 // what really happens to the walkers. Callers don't import this file.
 //
 // A Run is any such world, with walkers that obey a real Explorer and tell it the truth, though
-// they may find a door shut or overlook an exit or a charger. Its claims hold after any sequence of
-// its methods, so they cover runs of any length, in any order of turns.
+// they may find a door shut or overlook an exit or a charger, and their margins may change. Its
+// claims hold after any sequence of its methods, so they cover runs of any length, in any order of
+// turns.
 
 part proofs/in_step
 
@@ -139,12 +140,14 @@ pub fn Run.join(
   home: Str,
   exits: [Exit],
   has_charger: Bool = false,
+  margin: Cost = 0,
 ) {
   require @world.has_each(home, exits), not has_charger or @world.chargers.has(home)
-  claim succeeds == (not (old @bodies).has(name) and is_valid_report(exits, none))
+  claim succeeds
+    == (not (old @bodies).has(name) and is_valid_report(exits, none) and margin <= range)
 
   spec before = @explorer
-  order = @explorer.add_walker(name, range, home, exits, has_charger)
+  order = @explorer.add_walker(name, range, home, exits, has_charger, margin)
   proof {
     (was, now) = (before.chart.atlas, @explorer.chart.atlas)
     node = @explorer.team.walkers[name].node
@@ -278,6 +281,21 @@ pub fn Run.ask(edit self, name: Str) {
   order = @explorer.next(name)
   proof sets_out_safely(@explorer, @world, name)
   proof others_stay_in_step(before, @explorer, @bodies, name)
+  @bodies[name].order = order
+}
+
+pub fn Run.set_margin(edit self, name: Str, margin: Cost) {
+  claim succeeds == ((old @bodies).get(name) is some(body) and margin <= body.range)
+
+  spec before = @explorer
+  order = @explorer.set_margin(name, margin)
+  proof {
+    walker = before.team.walkers[name]
+    stays_in_step(before.chart, @explorer.chart, walker, @bodies[name])
+    sets_out_safely(@explorer, @world, name)
+    others_stay_in_step(before, @explorer, @bodies, name)
+  }
+
   @bodies[name].order = order
 }
 

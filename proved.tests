@@ -73,6 +73,15 @@ test "so does a run that goes home by way of a charger" {
   expect run.explorer.is_complete() and run.explorer.map().chargers == ["hall"]
 }
 
+test "so does a run whose walker has to spend a margin that was raised" {
+  world = house()
+  var run = Run.new(world)
+  run.join("ada", 12, "dock", world.exits("dock"), margin: 1)
+  run.set_margin("ada", 11)
+  run.walk("ada", world.exits("hall"), each(true, false))
+  expect run.bodies["ada"].order == :go("dock")
+}
+
 test "the proof doesn't cover a dearer way back, and counts an exit that's left out as a mishap" {
   var world = house()
   expect not world.has_just("dock", world.exits("dock")[1..])

@@ -196,6 +196,32 @@ pub proof fn same_route(
   }
 }
 
+// More range and more charge never break a route.
+pub proof fn route_allows_more(
+  edges: [Edge],
+  terms: Terms,
+  range: Cost,
+  route: [EdgeId],
+  from: NodeId,
+  to: NodeId,
+  less: Int,
+  more: Int,
+) {
+  spec wider = Terms { ..terms, range }
+
+  require is_route(edges, terms, route, from, to, less), terms.range <= range, less <= more
+
+  claim is_route(edges, wider, route, from, to, more)
+
+  decreases route.size
+
+  if route.first() is some(id) and edges[id].beyond(terms.doors) is some(next) {
+    had = terms.charge_at(from, less) - edges[id].cost()
+    has = wider.charge_at(from, more) - edges[id].cost()
+    route_allows_more(edges, terms, range, route[1..], next, to, had, has)
+  }
+}
+
 // Every edge that led somewhere still does, and costs no more.
 pub spec fn has_only_improved(before: [Edge], after: [Edge], doors: Doors) -> Bool {
   before.size <= after.size and every id, edge in before {

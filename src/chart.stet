@@ -5,7 +5,7 @@ part chart_lemmas
 
 import ./atlas {
   Atlas, Cost, Doors, Edge, EdgeId, Exit, News, NodeId, Terms, has_distinct_names, is_all_open,
-  is_route, route_cost, same_route,
+  is_route, route_allows_more, route_cost, same_route,
 }
 import ./journeys { Base, Journeys, journey_is_found, journey_is_real }
 import ./reach { Reach, reach_gains_charger, reach_survives }

@@ -137,6 +137,54 @@ pub proof fn step_back(chart: Chart, base: Base, edge: Edge, charge: Int, doors:
   }
 }
 
+// A walker that has more range, and that much more charge, can get home wherever another can.
+pub proof fn more_range_helps(
+  chart: Chart,
+  base: Base,
+  wider: Base,
+  node: NodeId,
+  charge: Int,
+  doors: Doors,
+) {
+  spec more = charge + wider.range - base.range
+
+  require wider.home == base.home, charge <= base.range <= wider.range, chart.has_base(wider)
+
+  claim if chart.can_get_home(base, node, charge, doors) {
+    chart.can_get_home(wider, node, more, doors)
+  }
+
+  if not chart.can_get_home(base, node, charge, doors) { return }
+  route = chart.route_home(base, node, charge, doors)
+  way_is_real(chart, base, node, charge, doors)
+  route_allows_more(
+    chart.atlas.edges,
+    chart.terms(base, doors),
+    wider.range,
+    route,
+    node,
+    base.home,
+    charge,
+    more,
+  )
+  route_is_found(chart, wider, node, more, doors, route)
+}
+
+// A journey home is also a way home, though that may be too dear without chargers.
+pub proof fn way_is_known(chart: Chart, base: Base, node: NodeId, charge: Int, doors: Doors) {
+  require chart.has_home(base.home)
+  claim if chart.can_get_home(base, node, charge, doors) {
+    chart.cost_home(base.home, node, doors) is not none
+  }
+
+  if not chart.can_get_home(base, node, charge, doors) { return }
+  (edges, ways) = (chart.atlas.edges, chart.homes[base.home].ways_home(doors))
+  route = chart.route_home(base, node, charge, doors)
+  way_is_real(chart, base, node, charge, doors)
+  same_route(edges, chart.terms(base, doors), ways.doors, route, node, base.home, charge)
+  finds_route(ways, edges, chart.terms(base, ways.doors), route, node, charge)
+}
+
 // A walker that can visit a node can also visit each node on its way there.
 pub proof fn can_visit_on_the_way(chart: Chart, base: Base, charge: Int) {
   require charge <= base.range

@@ -29,6 +29,8 @@ spec fn can_begin_with(chart: Chart, start: Start, id: EdgeId) -> Bool {
 
 // The errand's next edge, or none if the walker can't carry on.
 pub fn Errand.next_edge(self, chart: Chart, start: Start) -> EdgeId? {
+  claim result == if @can_begin(chart, start) { @route.last() } else { none }
+
   if @doors != start.doors(chart) { return none }
   id = try @route.last()
   if chart.atlas.edges[id].end is :leads_to(_) and start.allows(chart, id) { id } else { none }

@@ -10,6 +10,18 @@ pub spec fn Start.can_take(self, chart: Chart, id: EdgeId) -> Bool {
   chart.can_afford(@base, id, @charge) and chart.atlas.edges[id].from == @node
 }
 
+pub spec fn Start.counted_on(self, chart: Chart) -> Doors {
+  chart.counted_on(@base, @node, @charge)
+}
+
+pub spec fn Start.can_get_home(self, chart: Chart, doors: Doors) -> Bool {
+  chart.can_get_home(@base, @node, @charge, doors)
+}
+
+pub spec fn Start.can_step_home(self, chart: Chart) -> Bool {
+  chart.step_home(@base, @node, @charge, @counted_on(chart)) is some(id) and @can_take(chart, id)
+}
+
 pub fn Start.allows(self, chart: Chart, id: EdgeId) -> Bool {
   chart.atlas.edges[id].from == @node and chart.allows(@base, id, @charge)
 }
@@ -19,6 +31,11 @@ pub fn Start.doors(self, chart: Chart) -> Doors { chart.doors_for(@base, @node, 
 // The first edge of the way home that the walker counts on, or none if it can't take that.
 pub fn Start.step_home(self, chart: Chart) -> EdgeId? {
   require @charge <= @base.range
+  claim (result is not none) == @can_step_home(chart)
+  claim if result is some(id) {
+    @can_take(chart, id) and chart.atlas.edges[id].end is :leads_to(_)
+  }
+
   claim result is not none
     or @node == @base.home
     or (chart.chargers.has(@node) and @charge < @base.range)
@@ -32,8 +49,8 @@ pub fn Start.step_home(self, chart: Chart) -> EdgeId? {
 // It can't afford an open way home. If it can afford a shut one, it stands at a shut exit of the
 // cheapest.
 pub spec fn Start.is_held_up(self, chart: Chart) -> Bool {
-  if chart.can_get_home(@base, @node, @charge, :open) { return false }
-  if not chart.can_get_home(@base, @node, @charge, :open_or_shut) { return true }
+  if @can_get_home(chart, :open) { return false }
+  if not @can_get_home(chart, :open_or_shut) { return true }
   chart.step_home(@base, @node, @charge, :open_or_shut) is some(id)
     and chart.atlas.edges.get(id) is some(edge)
     and edge.from == @node

@@ -4,7 +4,7 @@ import ./atlas { Cost, NodeId }
 import ./chart { Chart }
 import ./errand { find_errand }
 import ./plan { Rivals, can_win, find_plan }
-import ./walker { Task, Walker }
+import ./walker { Task, Walker, margin_only_adds }
 
 pub type Team { pub readonly walkers: Map<Text, Walker> }
   // Two walkers are never assigned the same exit.
@@ -42,6 +42,8 @@ pub fn Team.stop_at(edit self, name: Str, node: NodeId, charge: Cost) {
 pub fn Team.direct(edit self, chart: Chart, name: Str) {
   spec was = (old @walkers)[name]
 
+  proved require @walkers.get(name) is some(walker) and walker.is_on(chart)
+
   // A walker that knows an open way home, or is cut off, is only sent where it will still have a
   // way of that kind that it can afford.
   claim if was.move is none and @walkers[name].move is some(move) {
@@ -64,6 +66,15 @@ pub fn Team.direct(edit self, chart: Chart, name: Str) {
     chart.can_afford(was.base(), move.edge, was.charge)
       and move.cost == chart.atlas.edges[move.edge].cost()
       and not was.needs_recharge(chart)
+  }
+
+  // A walker only spends its margin in a retreat, which only begins if it can't keep that.
+  claim if was.move is none and @walkers[name].move is some(move) {
+    if @walkers[name].task is :retreating(_) {
+      was.needs_margin(chart) or was.task is :retreating(_)
+    } else {
+      was.keeps_margin(chart, move.edge)
+    }
   }
 
   // A walker is never left standing away from home while it can go on along a way there.
@@ -153,26 +164,24 @@ fn Team.rivals(self, chart: Chart, chooser: Walker) -> Rivals {
 }
 
 fn Team.choose_task(self, chart: Chart, walker: Walker) -> Task {
+  proved require walker.is_on(chart)
+  claim result is :idle | :retreating(_) or not walker.needs_margin(chart)
   claim match result {
     :approaching(plan) => {
       plan.can_begin(chart, walker.start())
         and every _, other in @walkers { other.task != :trying(plan.target) }
     }
     :heading(errand) => errand.can_begin(chart, walker.start())
-    :returning(doors) => doors == chart.counted_on(walker.base(), walker.node, walker.charge)
-      and chart.step_home(walker.base(), walker.node, walker.charge, doors) is some(id)
-      and chart.atlas.edges.get(id)?.from == walker.node
-      and chart.can_afford(walker.base(), id, walker.charge)
+    :returning(doors) =>
+      doors == walker.start().counted_on(chart) and walker.start().can_step_home(chart)
     :idle => walker.node == walker.home or walker.needs_recharge(chart) or walker.is_held_up(chart)
-    :retreating(_) => walker.is_short(chart)
+    :retreating(errand) => walker.needs_margin(chart) and walker.can_retreat(chart, errand)
     :trying(_) => false
   }
 
-  if walker.is_short(chart) {
-    retreating = Walker { ..walker, task: walker.retreat(chart) }
-    return if retreating.next_edge(chart) is none { :idle } else { retreating.task }
-  }
+  if walker.is_short(chart) { return walker.retreat(chart) }
 
+  proof margin_only_adds(chart, walker)
   (start, rivals) = (walker.start(), @rivals(chart, walker))
   if find_plan(chart, start, rivals) is some(plan) { return :approaching(plan) }
 
@@ -186,6 +195,8 @@ fn Team.choose_task(self, chart: Chart, walker: Walker) -> Task {
 }
 
 pub fn Team.is_finished(self, chart: Chart) -> Bool {
+  proved require every _, walker in @walkers { walker.is_on(chart) }
+
   @walkers.all((_, walker) => walker.move is none and not walker.needs_recharge(chart))
     and @walkers.all((_, walker) => @choose_task(chart, walker) is :idle)
 }

@@ -1,7 +1,7 @@
 // One walker: where it is, what it's doing, and which edge it takes next.
 
 import ./atlas { Cost, Doors, EdgeId, NodeId }
-import ./chart { Chart }
+import ./chart { Chart, affordable_is_safe, more_range_helps, way_is_known }
 import ./errand { Errand, find_refuge, route_to_stop }
 import ./journeys { Base }
 import ./plan { Plan }
@@ -77,9 +77,28 @@ pub spec fn Walker.is_on(self, chart: Chart) -> Bool {
 // It can't really afford an open way home. If it can afford a shut one, it stands at a shut exit of
 // the cheapest that keeps its margin, or of the cheapest of all if none does.
 pub spec fn Walker.is_held_up(self, chart: Chart) -> Bool {
-  keeps_margin = chart.can_get_home(@planning_base(), @node, @charge - @margin, :open_or_shut)
-  not chart.can_get_home(@base(), @node, @charge, :open)
-    and (if keeps_margin { @start() } else { @real_start() }).is_held_up(chart)
+  start = if @needs_margin(chart) { @real_start() } else { @start() }
+  not @real_start().can_get_home(chart, :open) and start.is_held_up(chart)
+}
+
+// It can only get home, by the doors that it really counts on, if it spends some of its margin.
+pub spec fn Walker.needs_margin(self, chart: Chart) -> Bool {
+  doors = @real_start().counted_on(chart)
+  @real_start().can_get_home(chart, doors) and not @start().can_get_home(chart, doors)
+}
+
+// It could take the edge if its range and its charge were both less by its margin. So it has its
+// margin left at the far end, and at each stop of some route home, if it knows any.
+pub spec fn Walker.keeps_margin(self, chart: Chart, id: EdgeId) -> Bool {
+  not @needs_margin(chart)
+    and @start().can_take(chart, id)
+    and chart.atlas.edges[id].cost() + @margin <= @charge
+    and chart.keeps_way_home(@planning_base(), id, @charge - @margin)
+}
+
+pub spec fn Walker.can_retreat(self, chart: Chart, errand: Errand) -> Bool {
+  start = @real_start()
+  if errand.stop == @home { start.can_step_home(chart) } else { errand.can_begin(chart, start) }
 }
 
 // The exit is neither blocked nor left out. The move is at its cost and leaves enough to get home
@@ -90,7 +109,7 @@ pub spec fn Walker.may_start(self, chart: Chart, move: Move) -> Bool {
     and edge.end is not :blocked(_)
     and move.cost == edge.cost()
     and chart.can_afford(@base(), move.edge, @charge)
-    and (@task is :retreating(_) or @start().can_take(chart, move.edge))
+    and (@task is :retreating(_) or @keeps_margin(chart, move.edge))
     and (edge.end is not :untried or @task == :trying(move.edge))
 }
 
@@ -118,20 +137,36 @@ pub fn Walker.will_give_up(self, chart: Chart) -> Bool {
 
 pub fn Walker.can_get_home(self, chart: Chart) -> Bool { chart.is_enough(@base(), @node, @charge) }
 
-// Whether it can only get home, by the doors that it really counts on, if it spends some margin.
 pub fn Walker.is_short(self, chart: Chart) -> Bool {
+  claim result == @needs_margin(chart)
+
   if @margin == 0 { return false }
   doors = @real_start().doors(chart)
   chart.is_enough(@base(), @node, @charge, doors)
     and not chart.is_enough(@planning_base(), @node, @charge - @margin, doors)
 }
 
+// The retreat that a walker should make from here, or :idle if it can't take a step of one.
 pub fn Walker.retreat(self, chart: Chart) -> Task {
-  :retreating(find_refuge(chart, @real_start(), @planning_base()))
+  claim match result {
+    :retreating(errand) => @can_retreat(chart, errand)
+    :idle => @node == @home or @needs_recharge(chart) or @real_start().is_held_up(chart)
+    else => false
+  }
+
+  start = @real_start()
+  errand = find_refuge(chart, start, @planning_base())
+  if errand.stop == @home and start.step_home(chart) is none { :idle } else { :retreating(errand) }
 }
 
 // A walker that's no longer short still carries on to its stop, but not to a shut door.
 fn Walker.step_of_retreat(self, chart: Chart, errand: Errand) -> EdgeId? {
+  claim if result is some(id) {
+    @real_start().can_take(chart, id) and chart.atlas.edges[id].end is :leads_to(_)
+  }
+
+  claim if @needs_margin(chart) and @can_retreat(chart, errand) { result is not none }
+
   has_no_stop = errand.stop == @home and errand.doors is :open_or_shut
   if (has_no_stop or chart.is_stop(@base(), @node)) and not @is_short(chart) { return none }
   start = @real_start()
@@ -142,7 +177,11 @@ fn Walker.step_of_retreat(self, chart: Chart, errand: Errand) -> EdgeId? {
 // as it comes, because the map and the charge may not be what a plan was made for.
 pub fn Walker.next_edge(self, chart: Chart) -> EdgeId? {
   claim if result is some(id) {
-    chart.atlas.edges[id].from == @node and chart.can_afford(@base(), id, @charge)
+    if @task is :retreating(_) {
+      @real_start().can_take(chart, id)
+    } else {
+      not @needs_margin(chart) and @start().can_take(chart, id)
+    }
   }
 
   claim if result is some(id) and chart.atlas.edges[id].end is :untried {
@@ -168,7 +207,7 @@ pub fn Walker.reroute(edit self, chart: Chart) {
   claim @without_task() == (old self).without_task()
   claim @task == old @task
     or (old @task is :heading(_) and @task is :heading(_) | :idle)
-    or (old @task is :retreating(_) and @task is :retreating(_))
+    or (old @task is :retreating(_) and @task is :retreating(_) | :idle)
 
   if @task is :retreating(errand)
       and (errand.revision != chart.revision or errand.doors != @real_start().doors(chart)) {
@@ -191,7 +230,15 @@ pub fn Walker.reroute(edit self, chart: Chart) {
 
 // Starts the walker's next move, if it has one.
 pub fn Walker.set_out(edit self, chart: Chart) {
+  proved require @is_on(chart) and @move is none
+  claim if @move is some(move) {
+    @may_start(chart, move)
+      and chart.atlas.edges[move.edge].from == @node
+      and chart.keeps_way_home(@base(), move.edge, @charge)
+  }
+
   edge = @next_edge(chart) else return
+  proof step_is_safe(chart, self, edge)
   @move = Move { edge, cost: chart.atlas.edges[edge].cost(), margin: @margin }
   if edit @task is :approaching(plan) and plan.route.pop() is none { @task = :trying(edge) }
   if edit @task is :heading(errand) | :retreating(errand) { _ = errand.route.pop() }
@@ -205,4 +252,48 @@ pub fn Walker.stop_at(edit self, node: NodeId, charge: Cost) {
   // A task that was chosen for another margin may be out of reach, or no longer the best.
   if @task is :trying(_) or (@move is some(move) and move.margin != @margin) { @task = :idle }
   @move = none
+}
+
+// Unless it needs its margin to get home, a walker counts on the same doors with it as without.
+pub proof fn margin_only_adds(chart: Chart, walker: Walker) {
+  spec real = walker.real_start()
+
+  require walker.is_on(chart), not walker.needs_margin(chart)
+
+  claim walker.start().counted_on(chart) == real.counted_on(chart)
+  claim walker.start().can_get_home(chart, :open) == real.can_get_home(chart, :open)
+
+  start = walker.start()
+  more_range_helps(chart, start.base, real.base, start.node, start.charge, :open)
+  more_range_helps(chart, start.base, real.base, start.node, start.charge, :open_or_shut)
+}
+
+// Any step that a walker could take without its margin, it can take with it.
+proof fn step_is_safe(chart: Chart, walker: Walker, id: EdgeId) {
+  spec start = walker.start()
+
+  require walker.is_on(chart)
+
+  claim if not walker.needs_margin(chart) and start.can_take(chart, id) {
+    walker.keeps_margin(chart, id) and walker.real_start().can_take(chart, id)
+  }
+
+  claim if walker.real_start().can_take(chart, id) {
+    chart.keeps_way_home(walker.base(), id, walker.charge)
+  }
+
+  affordable_is_safe(chart, walker.base(), id, walker.charge)
+  if walker.needs_margin(chart) or not start.can_take(chart, id) { return }
+  affordable_is_safe(chart, start.base, id, start.charge)
+  margin_only_adds(chart, walker)
+
+  (edge, doors) = (chart.atlas.edges[id], start.counted_on(chart))
+  way_is_known(chart, walker.base(), walker.node, walker.range, doors)
+  way_is_known(chart, start.base, walker.node, start.base.range, doors)
+  left = start.charge - edge.cost()
+  if edge.end is :leads_to(node) {
+    more_range_helps(chart, start.base, walker.base(), node, left, doors)
+  } else {
+    more_range_helps(chart, start.base, walker.base(), edge.from, left - edge.cost(), doors)
+  }
 }

@@ -214,7 +214,7 @@ pub proof fn leads_home(ways: Ways, edges: [Edge], terms: Terms, node: NodeId, c
   }
 }
 
-// If the map has any route home, the ways have one that costs no more.
+// If the map has any route home, the ways have one too. Without chargers, it's within the charge.
 pub proof fn finds_route(
   ways: Ways,
   edges: [Edge],
@@ -223,13 +223,19 @@ pub proof fn finds_route(
   node: NodeId,
   charge: Int,
 ) {
-  require terms.doors == ways.doors, terms.chargers.is_empty()
-  require ways.direction is :to_home, ways.is_cheapest(edges)
+  require terms.doors == ways.doors, ways.direction is :to_home, ways.is_cheapest(edges)
   require is_route(edges, terms, route, node, ways.home, charge)
-  claim ways.way_at(node) is some(way) and way.cost <= charge
+  claim ways.way_at(node) is some(way) and (way.cost <= charge or not terms.chargers.is_empty())
   decreases route.size
 
   if route.first() is some(id) and edges[id].beyond(ways.doors) is some(next) {
-    finds_route(ways, edges, terms, route[1..], next, charge - edges[id].cost())
+    finds_route(
+      ways,
+      edges,
+      terms,
+      route[1..],
+      next,
+      terms.charge_at(node, charge) - edges[id].cost(),
+    )
   }
 }
