@@ -126,7 +126,7 @@ pub data News {
 pub fn News.is_empty(self) -> Bool { @shortcuts.is_empty() and not @has_setback }
 
 // The edges that a route may use, where it recharges, and what that gives it.
-pub data Terms { doors: Doors, chargers: Set<NodeId>, range: Cost }
+pub spec data Terms { doors: Doors, chargers: Set<NodeId>, range: Int }
 
 // What a walker leaves a node with, if it gets there with this charge.
 pub spec fn Terms.charge_at(self, node: NodeId, charge: Int) -> Int {

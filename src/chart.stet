@@ -7,9 +7,12 @@ import ./atlas {
   Atlas, Cost, Doors, Edge, EdgeId, Exit, News, NodeId, Terms, has_distinct_names, is_all_open,
   is_route, route_allows_more, route_cost, same_route,
 }
-import ./journeys { Base, Journeys, journey_is_found, journey_is_real }
+import ./journeys {
+  Base, Journeys, journey_is_found, journey_is_link, journey_is_real, link_has_journey,
+}
 import ./reach { Reach, reach_gains_charger, reach_survives }
-import ./ways { Way, Ways, finds_route, leads_home }
+import ./trips { Trip, has_trip, join_links, split_trip, way_back, way_there }
+import ./ways { Way, Ways, finds_route, leads_home, link_has_way, way_is_link }
 
 // `if_opened` has the ways home through shut exits too. Until there's one of those, they'd be the
 // same as `inward`, so they aren't kept.
@@ -386,6 +389,18 @@ pub fn Chart.is_in_range(self, base: Base, id: EdgeId) -> Bool {
 
 // The least range with which it could do so without recharging.
 pub fn Chart.round_trip(self, home: NodeId, id: EdgeId) -> Int? {
+  claim every range: Int {
+    if @has_trip(home, range, id) {
+      result is some(least) and (least <= range or not @chargers.is_empty())
+    }
+  } by {
+    round_trip_is_least(self, home, range, id)
+  }
+
+  claim if result is some(least) and @chargers.is_empty() { @has_trip(home, least, id) } by {
+    round_trip_is_least(self, home, result else never, id)
+  }
+
   edge = @atlas.edges[id]
   outward = try @way_out(home, edge.from)
   inward = try @way_home(home, edge.from)
@@ -457,7 +472,17 @@ pub spec fn Chart.step_home(self, base: Base, node: NodeId, charge: Int, doors: 
   (try @journeys_home(base, doors)).cheapest_at(node, charge)?.edge
 }
 
-// Whether a walker can leave home, go through an exit and back, and get home.
+// Whether the map has any open routes by which a walker of this range could leave home, go through
+// an exit and back, and get home, recharging on the way.
+pub spec fn Chart.has_trip(self, home: NodeId, range: Int, id: EdgeId) -> Bool {
+  @atlas.edges.get(id) is some(exit) and has_trip(@atlas.edges, @open_terms(range), home, exit)
+}
+
+pub spec fn Chart.open_terms(self, range: Int) -> Terms {
+  Terms { doors: :open, chargers: @chargers, range }
+}
+
+// The same, by the ways that are kept. `tries_are_trips` shows that the two agree.
 pub spec fn Chart.can_try(self, base: Base, id: EdgeId) -> Bool {
   edge = @atlas.edges.get(id) else return false
   left = base.range - edge.cost() - edge.cost()

@@ -244,3 +244,89 @@ pub proof fn affordable_is_safe(chart: Chart, base: Base, id: EdgeId, charge: In
     }
   }
 }
+
+// Any trip has a cheapest way there and a cheapest way back. Without chargers, a range is enough
+// just if it covers those and the exit.
+proof fn round_trip_is_least(chart: Chart, home: NodeId, range: Int, id: EdgeId) {
+  require chart.has_home(home), id < chart.atlas.edges.size
+
+  spec exit = chart.atlas.edges[id]
+  spec there = chart.cost_from_home(home, exit.from)
+  spec back = chart.cost_home(home, exit.from, :open)
+
+  claim if chart.has_trip(home, range, id) { there is not none and back is not none }
+  claim if chart.chargers.is_empty() and there is some(before) and back is some(after) {
+    chart.has_trip(home, range, id) == (before + exit.cost() + exit.cost() + after <= range)
+  }
+
+  (edges, terms, kept) = (chart.atlas.edges, chart.open_terms(range), chart.homes[home])
+  prove every trip: Trip {
+    if trip.tries(edges, terms, home, exit) {
+      there is some(before)
+        and back is some(after)
+        and (before + exit.cost() + exit.cost() + after <= range or not chart.chargers.is_empty())
+    }
+  } by {
+    spent = trip.spent(edges, terms, home, exit)
+    split_trip(trip, edges, terms, home, exit)
+    link_has_way(kept.outward, edges, way_there(terms, home), trip.there, exit.from, spent)
+    link_has_way(
+      kept.inward,
+      edges,
+      way_back(terms, home),
+      trip.back,
+      exit.from,
+      range - spent - exit.cost() - exit.cost(),
+    )
+  }
+
+  if chart.chargers.is_empty()
+      and there is some(before)
+      and back is some(after)
+      and before + exit.cost() + exit.cost() + after <= range {
+    way_is_link(kept.outward, edges, way_there(terms, home), exit.from, before)
+    way_is_link(kept.inward, edges, way_back(terms, home), exit.from, after)
+    join_links(edges, terms, home, exit, before, after)
+  }
+}
+
+// An exit is called in range just if the map has a trip to it.
+pub proof fn tries_are_trips(chart: Chart, base: Base, id: EdgeId) {
+  require chart.has_base(base), id < chart.atlas.edges.size
+  claim chart.can_try(base, id) == chart.has_trip(base.home, base.range, id)
+
+  round_trip_is_least(chart, base.home, base.range, id)
+  if chart.chargers.is_empty() { return }
+
+  reach = chart.reaches[base] else never
+  (edges, terms, exit) = (chart.atlas.edges, chart.open_terms(base.range), chart.atlas.edges[id])
+  (out, back) = (way_there(terms, base.home), way_back(terms, base.home))
+  prove reach.is_right(base, chart.atlas, chart.chargers)
+  prove every trip: Trip {
+    if trip.tries(edges, terms, base.home, exit) { chart.can_try(base, id) }
+  } by {
+    spent = trip.spent(edges, terms, base.home, exit)
+    split_trip(trip, edges, terms, base.home, exit)
+    link_has_journey(reach.outward, edges, out, trip.there, exit.from, spent)
+    link_has_journey(
+      reach.inward,
+      edges,
+      back,
+      trip.back,
+      exit.from,
+      base.range - spent - exit.cost() - exit.cost(),
+    )
+  }
+
+  prove every there in reach.outward.at(exit.from) {
+    every onward in reach.inward.at(exit.from) {
+      if there.stretch + exit.cost() + exit.cost() + onward.stretch <= base.range {
+        chart.has_trip(base.home, base.range, id)
+      }
+    }
+  } by {
+    journey_is_link(reach.outward, edges, out, exit.from, there)
+    journey_is_link(reach.inward, edges, back, exit.from, onward)
+    join_links(edges, terms, base.home, exit, there.stretch, onward.stretch)
+  }
+}

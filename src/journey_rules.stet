@@ -263,3 +263,64 @@ pub proof fn journey_is_found(
     )
   }
 }
+
+pub spec fn Journeys.is_of(self, half: Half) -> Bool {
+  @base.home == half.home
+    and @base.range == half.terms.range
+    and @direction == half.direction
+    and @doors == half.terms.doors
+}
+
+// A sound journey in either direction is a link, whose first stretch is no longer than it says.
+pub proof fn journey_is_link(
+  journeys: Journeys,
+  edges: [Edge],
+  half: Half,
+  node: NodeId,
+  journey: Journey,
+) {
+  require journeys.is_of(half),
+    journeys.is_sound(edges, half.terms.chargers),
+    journeys.at(node).has(journey)
+  claim half.has_link(edges, node, journey.stretch)
+  decreases (journey.cost, journey.steps)
+
+  prove journeys.is_real(edges, half.terms.chargers, node, journey)
+
+  limit = half.terms.charge_at(node, journey.stretch)
+  if journey.edge is some(id)
+      and half.ends(edges[id]) is some((near, _))
+      and journeys.at(near).first_where(rest => rest.completes(journey, edges[id], limit))
+        is some(rest) {
+    journey_is_link(journeys, edges, half, near, rest)
+    extend_link(half, edges, id, near, node, rest.stretch, journey.stretch)
+  } else {
+    link_at_home(half, edges, journey.stretch)
+  }
+}
+
+// For any link, there's a journey whose first stretch is no longer.
+pub proof fn link_has_journey(
+  journeys: Journeys,
+  edges: [Edge],
+  half: Half,
+  route: [EdgeId],
+  node: NodeId,
+  stretch: Int,
+) {
+  require journeys.is_of(half), journeys.is_cheapest(edges, half.terms.chargers)
+  require half.is_link(edges, route, node, stretch), stretch <= half.terms.range
+  claim any journey in journeys.at(node) { journey.stretch <= stretch }
+  decreases route.size
+
+  if route.first() is some(id) and half.ends(edges[id]) is some((near, _)) {
+    link_has_journey(
+      journeys,
+      edges,
+      half,
+      route[1..],
+      near,
+      half.terms.charge_at(node, stretch) - edges[id].cost(),
+    )
+  }
+}

@@ -7,6 +7,7 @@ part journey_rules
 import ./atlas {
   Atlas, Cost, Doors, Edge, EdgeId, News, NodeId, Terms, has_only_improved, is_route, route_cost,
 }
+import ./trips { Half, extend_link, link_at_home }
 import ./ways { Direction, Total }
 
 // All that decides which ways a walker can afford, apart from its present charge.

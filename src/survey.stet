@@ -1,7 +1,7 @@
 // The map so far, in the caller's own names, with the reason that each exit is unexplored.
 
 import ./atlas { Cost, EdgeId, NodeId }
-import ./chart { Chart }
+import ./chart { Chart, tries_are_trips }
 import ./ranges { Ranges }
 import ./team { Team }
 import ./walker { Walker }
@@ -45,6 +45,7 @@ Reason is Shown {
 }
 
 pub fn survey(chart: Chart, team: Team) -> Survey {
+  proved require every _, walker in team.walkers { walker.is_on(chart) }
   claim result.nodes == chart.atlas.nodes.map(node => node.name)
   claim result.chargers == chart.chargers.keys().sorted().map(id => result.nodes[id])
   claim result.exits.size == chart.atlas.edges.size
@@ -71,6 +72,8 @@ pub fn survey(chart: Chart, team: Team) -> Survey {
 }
 
 fn reason(chart: Chart, team: Team, id: EdgeId, edit ranges: Map<NodeId, Ranges>) -> Reason {
+  proved require id < chart.atlas.edges.size
+    and every _, walker in team.walkers { walker.is_on(chart) }
   claim is_true_reason(result, chart, team, id)
 
   for name, walker in team.walkers {
@@ -98,6 +101,7 @@ fn reason(chart: Chart, team: Team, id: EdgeId, edit ranges: Map<NodeId, Ranges>
 
     if not walker.can_get_home(chart) { continue }
     has_walker = true
+    proof tries_are_trips(chart, walker.planning_base(), id)
     if chart.is_in_range(walker.planning_base(), id) { return :queued }
     needed = walker.margin + (range_needed(chart, walker.home, id, edit ranges) else continue)
     least = min(needed, least else needed)
@@ -166,7 +170,7 @@ pub spec fn is_available(walker: Walker, chart: Chart) -> Bool {
 }
 
 pub spec fn is_in_range(walker: Walker, chart: Chart, id: EdgeId) -> Bool {
-  is_available(walker, chart) and chart.can_try(walker.planning_base(), id)
+  is_available(walker, chart) and chart.has_trip(walker.home, walker.range - walker.margin, id)
 }
 
 // The range that a walker needs for an exit without chargers, if it can get home and a round trip

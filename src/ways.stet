@@ -2,6 +2,7 @@
 // grows. A new edge only revisits the nodes that it brings nearer.
 
 import ./atlas { Atlas, Doors, Edge, EdgeId, News, NodeId, Terms, is_route }
+import ./trips { Half, extend_link, link_at_home }
 
 pub type Direction = to_home | from_home
 
@@ -236,6 +237,48 @@ pub proof fn finds_route(
       route[1..],
       next,
       terms.charge_at(node, charge) - edges[id].cost(),
+    )
+  }
+}
+
+// Without chargers, a sound way in either direction is a link that costs no more than it says.
+pub proof fn way_is_link(ways: Ways, edges: [Edge], half: Half, node: NodeId, stretch: Int) {
+  require ways.is_for(half.home, half.direction, half.terms.doors), ways.is_sound(edges)
+  require half.terms.chargers.is_empty(), ways.way_at(node) is some(way) and way.cost <= stretch
+  claim half.has_link(edges, node, stretch)
+  decreases (ways.rank(node).0, ways.rank(node).1)
+
+  if ways.way_at(node)?.edge is some(id) and half.ends(edges[id]) is some((near, _)) {
+    way_is_link(ways, edges, half, near, stretch - edges[id].cost())
+    extend_link(half, edges, id, near, node, stretch - edges[id].cost(), stretch)
+  } else {
+    link_at_home(half, edges, stretch)
+  }
+}
+
+// A node that has any link has a way. Without chargers, that costs no more.
+pub proof fn link_has_way(
+  ways: Ways,
+  edges: [Edge],
+  half: Half,
+  route: [EdgeId],
+  node: NodeId,
+  stretch: Int,
+) {
+  require ways.is_for(half.home, half.direction, half.terms.doors), ways.is_cheapest(edges)
+  require half.is_link(edges, route, node, stretch)
+  claim ways.way_at(node) is some(way)
+    and (way.cost <= stretch or not half.terms.chargers.is_empty())
+  decreases route.size
+
+  if route.first() is some(id) and half.ends(edges[id]) is some((near, _)) {
+    link_has_way(
+      ways,
+      edges,
+      half,
+      route[1..],
+      near,
+      half.terms.charge_at(node, stretch) - edges[id].cost(),
     )
   }
 }
