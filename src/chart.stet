@@ -478,11 +478,18 @@ pub spec fn Chart.has_trip(self, home: NodeId, range: Int, id: EdgeId) -> Bool {
   @atlas.edges.get(id) is some(exit) and has_trip(@atlas.edges, @open_terms(range), home, exit)
 }
 
+// There's a trip for this range and none for any less, or if it's none, there's no trip at all.
+pub spec fn Chart.is_least_range(self, home: NodeId, id: EdgeId, needed: Int?) -> Bool {
+  (if needed is some(least) { @has_trip(home, least, id) }) and every range: Int {
+    if @has_trip(home, range, id) { needed is some(least) and least <= range }
+  }
+}
+
 pub spec fn Chart.open_terms(self, range: Int) -> Terms {
   Terms { doors: :open, chargers: @chargers, range }
 }
 
-// The same, by the ways that are kept. `tries_are_trips` shows that the two agree.
+// What `has_trip` says, but by the ways that are kept. `tries_are_trips` shows that the two agree.
 pub spec fn Chart.can_try(self, base: Base, id: EdgeId) -> Bool {
   edge = @atlas.edges.get(id) else return false
   left = base.range - edge.cost() - edge.cost()

@@ -2,7 +2,7 @@
 
 import ./atlas { Cost, EdgeId, NodeId }
 import ./chart { Chart, tries_are_trips }
-import ./ranges { Ranges }
+import ./ranges { Ranges, spans_give_least_range }
 import ./team { Team }
 import ./walker { Walker }
 
@@ -55,6 +55,7 @@ pub fn survey(chart: Chart, team: Team) -> Survey {
   var exits = List<MappedExit>(), ranges = Map<NodeId, Ranges>()
   for id, edge in chart.atlas.edges {
     invariant exits.size == id and every done, exit in exits { shows(exit, chart, team, done) }
+    invariant are_right(ranges, chart)
 
     state: ExitState = match edge.end {
       :untried if edge.is_left_out => :unexplored(:missing)
@@ -74,7 +75,8 @@ pub fn survey(chart: Chart, team: Team) -> Survey {
 fn reason(chart: Chart, team: Team, id: EdgeId, edit ranges: Map<NodeId, Ranges>) -> Reason {
   proved require id < chart.atlas.edges.size
     and every _, walker in team.walkers { walker.is_on(chart) }
-  claim is_true_reason(result, chart, team, id)
+  proved require are_right(ranges, chart)
+  claim is_true_reason(result, chart, team, id) and are_right(ranges, chart)
 
   for name, walker in team.walkers {
     if walker.target() == id { return :assigned(name) }
@@ -89,15 +91,14 @@ fn reason(chart: Chart, team: Team, id: EdgeId, edit ranges: Map<NodeId, Ranges>
     }
 
     invariant every name, done in team.walkers {
-      if not _rest.has(name) and needed_range(done, chart, id) is some(needed) {
-        least is some(lowest) and (lowest <= needed or not chart.chargers.is_empty())
-      }
+      _rest.has(name) or needs_at_least(done, chart, id, least)
     }
 
-    invariant least is none or any _, done in team.walkers {
-      needed_range(done, chart, id) is some(needed)
-        and (needed == least or not chart.chargers.is_empty())
+    invariant if least is some(lowest) {
+      any _, done in team.walkers { could_try(done, chart, id, lowest) }
     }
+
+    invariant are_right(ranges, chart)
 
     if not walker.can_get_home(chart) { continue }
     has_walker = true
@@ -113,10 +114,19 @@ fn reason(chart: Chart, team: Team, id: EdgeId, edit ranges: Map<NodeId, Ranges>
 
 // A home's ranges take a pass over the whole map, so they're kept for its other exits.
 fn range_needed(chart: Chart, home: NodeId, id: EdgeId, edit ranges: Map<NodeId, Ranges>) -> Int? {
+  proved require are_right(ranges, chart)
+  claim chart.is_least_range(home, id, result) and are_right(ranges, chart)
+
   round_trip = try chart.round_trip(home, id)
   if chart.chargers.is_empty() { return round_trip }
   kept = ranges.get_or_insert_by(home, () => Ranges.new(chart, home))
-  kept.needed(chart, id) else panic("a route there and back is known")
+  needed = kept.needed(chart, id)
+  proof spans_give_least_range(kept, chart, home, id, needed)
+  needed
+}
+
+spec fn are_right(ranges: Map<NodeId, Ranges>, chart: Chart) -> Bool {
+  every home, kept in ranges { kept.is_right(chart, home) }
 }
 
 pub spec fn shows(exit: MappedExit, chart: Chart, team: Team, id: EdgeId) -> Bool {
@@ -141,24 +151,16 @@ pub spec fn is_true_reason(why: Reason, chart: Chart, team: Team, id: EdgeId) ->
   match why {
     :assigned(name) => team.walkers.get(name)?.target() == id
     :queued => is_free and not is_beyond_all
-    // With chargers, this doesn't say what the least range is.
     :out_of_range(least) => {
-      is_enough = any _, walker in team.walkers {
-        needed_range(walker, chart, id) is some(needed)
-          and (needed == least or not chart.chargers.is_empty())
-      }
-
-      is_free and is_beyond_all and is_enough and every _, walker in team.walkers {
-        if chart.chargers.is_empty() and needed_range(walker, chart, id) is some(needed) {
-          needed > walker.range and needed >= least
-        }
-      }
+      is_enough = any _, walker in team.walkers { could_try(walker, chart, id, least) }
+      is_least = every _, walker in team.walkers { needs_at_least(walker, chart, id, least) }
+      is_free and is_beyond_all and is_enough and is_least
     }
     :no_route => {
       has_walker = any _, walker in team.walkers { is_available(walker, chart) }
       is_free
         and has_walker
-        and every _, walker in team.walkers { needed_range(walker, chart, id) is none }
+        and every _, walker in team.walkers { needs_at_least(walker, chart, id, none) }
     }
     :no_walker => is_free and every _, walker in team.walkers { not is_available(walker, chart) }
     :missing => false
@@ -169,16 +171,20 @@ pub spec fn is_available(walker: Walker, chart: Chart) -> Bool {
   chart.can_get_home(walker.base(), walker.node, walker.charge, :open)
 }
 
-pub spec fn is_in_range(walker: Walker, chart: Chart, id: EdgeId) -> Bool {
-  is_available(walker, chart) and chart.has_trip(walker.home, walker.range - walker.margin, id)
+// It can get home, and if it had this range, it could try the exit from there and keep its margin.
+pub spec fn could_try(walker: Walker, chart: Chart, id: EdgeId, range: Int) -> Bool {
+  is_available(walker, chart) and chart.has_trip(walker.home, range - walker.margin, id)
 }
 
-// The range that a walker needs for an exit without chargers, if it can get home and a round trip
-// is known.
-pub spec fn needed_range(walker: Walker, chart: Chart, id: EdgeId) -> Int? {
-  edge = try chart.atlas.edges.get(id)
-  if not is_available(walker, chart) { return none }
-  there = try chart.cost_from_home(walker.home, edge.from)
-  back = try chart.cost_home(walker.home, edge.from, :open)
-  there + edge.cost() + edge.cost() + back + walker.margin
+pub spec fn is_in_range(walker: Walker, chart: Chart, id: EdgeId) -> Bool {
+  could_try(walker, chart, id, walker.range)
+}
+
+// No smaller range would let it try the exit. If `least` is none, no range would.
+pub spec fn needs_at_least(walker: Walker, chart: Chart, id: EdgeId, least: Int?) -> Bool {
+  not is_available(walker, chart) or every range: Int {
+    if chart.has_trip(walker.home, range, id) {
+      least is some(lowest) and lowest <= range + walker.margin
+    }
+  }
 }
