@@ -284,6 +284,7 @@ proof fn round_trip_is_least(chart: Chart, home: NodeId, range: Int, id: EdgeId)
       and there is some(before)
       and back is some(after)
       and before + exit.cost() + exit.cost() + after <= range {
+    // The two ways make the trip.
     way_is_link(kept.outward, edges, way_there(terms, home), exit.from, before)
     way_is_link(kept.inward, edges, way_back(terms, home), exit.from, after)
     join_links(edges, terms, home, exit, before, after)

@@ -285,8 +285,6 @@ pub proof fn journey_is_link(
   claim half.has_link(edges, node, journey.stretch)
   decreases (journey.cost, journey.steps)
 
-  prove journeys.is_real(edges, half.terms.chargers, node, journey)
-
   limit = half.terms.charge_at(node, journey.stretch)
   if journey.edge is some(id)
       and half.ends(edges[id]) is some((near, _))

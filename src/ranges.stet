@@ -36,15 +36,7 @@ pub fn Ranges.needed(self, chart: Chart, id: EdgeId) -> Int? {
       any b in inward { least == joined(a, edge.cost(), b) }
     }
 
-    invariant every a in outward[..at] {
-      every b in inward { least is some(low) and low <= joined(a, edge.cost(), b) }
-    }
-
     for done, back in inward {
-      invariant least is none or any a in outward {
-        any b in inward { least == joined(a, edge.cost(), b) }
-      }
-
       invariant every a in outward[..at] {
         every b in inward { least is some(low) and low <= joined(a, edge.cost(), b) }
       }

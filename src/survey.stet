@@ -55,7 +55,6 @@ pub fn survey(chart: Chart, team: Team) -> Survey {
   var exits = List<MappedExit>(), ranges = Map<NodeId, Ranges>()
   for id, edge in chart.atlas.edges {
     invariant exits.size == id and every done, exit in exits { shows(exit, chart, team, done) }
-    invariant are_right(ranges, chart)
 
     state: ExitState = match edge.end {
       :untried if edge.is_left_out => :unexplored(:missing)

@@ -4,7 +4,7 @@ import ./atlas { Cost, NodeId }
 import ./chart { Chart }
 import ./errand { find_errand }
 import ./plan { Rivals, can_win, find_plan }
-import ./walker { Task, Walker, margin_only_adds }
+import ./walker { Task, Walker }
 
 pub type Team { pub readonly walkers: Map<Text, Walker> }
   // Two walkers are never assigned the same exit.
@@ -181,7 +181,6 @@ fn Team.choose_task(self, chart: Chart, walker: Walker) -> Task {
 
   if walker.is_short(chart) { return walker.retreat(chart) }
 
-  proof margin_only_adds(chart, walker)
   (start, rivals) = (walker.start(), @rivals(chart, walker))
   if find_plan(chart, start, rivals) is some(plan) { return :approaching(plan) }
 

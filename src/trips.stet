@@ -170,7 +170,6 @@ pub proof fn widen_link(half: Half, edges: [Edge], node: NodeId, less: Int, rang
     }
   } by {
     link_allows_more(half, edges, route.edges, node, less, range, more)
-    is_a_link(half.with_range(range), edges, route, node, more)
   }
 }
 

@@ -254,8 +254,8 @@ pub fn Walker.stop_at(edit self, node: NodeId, charge: Cost) {
   @move = none
 }
 
-// Unless it needs its margin to get home, a walker counts on the same doors with it as without.
-pub proof fn margin_only_adds(chart: Chart, walker: Walker) {
+// Unless it needs its margin to get home, a walker counts on the same doors on either terms.
+proof fn margin_only_adds(chart: Chart, walker: Walker) {
   spec real = walker.real_start()
 
   require walker.is_on(chart), not walker.needs_margin(chart)
@@ -268,7 +268,7 @@ pub proof fn margin_only_adds(chart: Chart, walker: Walker) {
   more_range_helps(chart, start.base, real.base, start.node, start.charge, :open_or_shut)
 }
 
-// Any step that a walker could take without its margin, it can take with it.
+// A step that's safe on a walker's planning terms is safe on its real range and charge too.
 proof fn step_is_safe(chart: Chart, walker: Walker, id: EdgeId) {
   spec start = walker.start()
 
@@ -284,12 +284,10 @@ proof fn step_is_safe(chart: Chart, walker: Walker, id: EdgeId) {
 
   affordable_is_safe(chart, walker.base(), id, walker.charge)
   if walker.needs_margin(chart) or not start.can_take(chart, id) { return }
-  affordable_is_safe(chart, start.base, id, start.charge)
   margin_only_adds(chart, walker)
 
   (edge, doors) = (chart.atlas.edges[id], start.counted_on(chart))
   way_is_known(chart, walker.base(), walker.node, walker.range, doors)
-  way_is_known(chart, start.base, walker.node, start.base.range, doors)
   left = start.charge - edge.cost()
   if edge.end is :leads_to(node) {
     more_range_helps(chart, start.base, walker.base(), node, left, doors)
