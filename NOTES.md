@@ -38,7 +38,7 @@
 - A walker's margin is 0 unless it's given, and is never above its range. A walker chooses exits, stops and ways as it would if its range and its charge were both that much less, and a charger counts on those terms. It still recharges to its full range, and reports give its real charge.
 - A change of margin leaves a move that's under way as it is, and the walker holds its exit until that ends. Then it chooses afresh.
 - A walker is short if it can only get home by spending some of its margin, whether that's from an overrun, a higher margin, a dearer listing or a shut door. Whether it's cut off goes by its real charge and range, so it spends its margin before it counts on a shut exit.
-- A walker that's short retreats. It gives up its exit, and takes the cheapest open way that it can really afford to the nearest stop that counts, with ties to the one discovered last. If the map changes, it makes for whichever is then the nearest. It takes no exit until it's at a stop, even if it could keep its margin again, unless its margin is changed or it can't go on.
+- A walker that's short retreats. It gives up its exit, and takes the cheapest open way that it can really afford to the nearest stop that counts, with ties to the one discovered last. If the map changes, it makes for whichever is then the nearest. It takes no exit until it's at a stop, even if it could keep its margin again, unless its margin is changed or it can no longer get to one.
 - A retreat may go by chargers that only get the walker home on its full range. Otherwise a higher margin could strand it at one, against rule 4. One that's cut off, and can reach no stop that counts, follows its way home as far as that's open.
 - A walker that keeps nothing in reserve for a way home still keeps its margin: it only takes an exit that leaves it that much at the far end.
 - A known edge that has no known way back is never taken by a walker that can get home, or is cut off.

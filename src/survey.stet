@@ -15,7 +15,8 @@ pub data MappedExit { node: Text, name: Text, cost: Cost, state: ExitState }
 // An exit is gone if it was tried, and the latest report of its node left it out.
 pub type ExitState = leads_to(Text) | blocked | gone | unexplored(Reason)
 
-// Walkers that can't afford an open way home don't count toward any of these but the first.
+// Walkers that can't afford an open way home, even by spending their margins, don't count toward
+// any of these but the first.
 pub type Reason =
   // This walker is on its way to the exit, or going through it.
   | assigned(Text)
