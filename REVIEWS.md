@@ -1,0 +1,33 @@
+# Reviews
+
+## 2027-01-08, at 676522d
+I read the code, and ran callers of my own through about 15 million generated worlds of up to 21 nodes. They had one to four walkers, in step or in random turns, with chargers, changing margins, slow recharges, free edges, one-way edges, slopes, locked doors, overruns, charges given now and then, and doors and costs that changed. I also tried odd names, the largest costs, the gaps below, and floors of 100,000 squares with uneven costs and several homes. Nothing panicked. With truthful two-way costs, nobody ran out or was stranded, and with nothing shut, nobody spent a fixed margin. Every run ended if each arrival's way back was true and each edge always cost everyone the same.
+
+Below, each exit is named for the node that it leads to and followed by its cost, and each arrival names its way back. Walkers take turns in a fixed order. On its turn, one moves and reports, or recharges, or else asks with `next`, as in README.md's loop.
+
+### Bugs
+**1. Exploration can go on forever if an edge only overruns for some walkers, or on some moves.**
+- Input: the dock has (hall 2), the hall (dock 2, lab 3, bay 2), the lab (hall 3, loft 1), the bay (hall 2) and the loft (lab 1). Ada joins at the dock with range 12 and margin 4, and then Bob with range 16 and margin 4. Each of Ada's moves really costs 1 more than is listed, as for a heavier robot, and Bob's cost what's listed. Every arrival gives the true charge.
+- Right answer: it finishes, since nothing in this world changes (rule 4 in NOTES.md). Bob alone maps all five nodes in 12 rounds.
+- What it did: `is_finished()` was still false after 1,000,000 rounds, with the bay and the loft "waiting for a walker". Ada goes to the hall and back, and Bob to the lab and back, again and again. The same happens with no margins, and ranges of 8 and 12.
+- One walker is enough, with overruns like those of the ticket's case 8. The dock has (hall 3), the hall (dock 3, bay 1, lab 2), the bay (hall 1) and a charger, the lab (hall 2, loft 1) and the loft (lab 1). Ada has range 10 and margin 2, and gives every charge. Every eighth move, starting with her third, costs 1 more. She went hall, bay, hall, lab, hall, bay, hall, dock for 1,000,000 rounds, and the loft was neither tried nor called out of range.
+
+**2. One stranded walker makes the rest of a run take minutes.**
+- Input: a floor of 300 by 300 squares, whose steps cost 1. The first exit of its corner square is a one-way drop, of cost 1, to the corner of a cellar of 100 by 100. Two walkers of range 1,000,000 have their home at that square. The first takes the drop, maps the cellar and is stranded, and the other maps the floor.
+- Right answer: seconds, as when a walker waits at home. README.md's loop calls `next` for a stranded walker, and this isn't among the slow cases that it lists.
+- What it did: it took 387 s. If the stranded walker is never asked, the same number of moves takes 0.3 s. It's as slow if the drop is a two-way door that's blocked from below: I stopped that after 280 s, with three quarters mapped.
+
+**3. Walkers with different homes take minutes on a floor that takes a second from one home.**
+- Input: a floor of 316 by 316 squares, with a charger on each square whose coordinates both end in 5. Each passage has a random cost from 8 to 12, the same both ways and truthful. Four walkers of range 50,000 have their homes at the four corners. Nothing goes wrong.
+- Right answer: seconds. README.md says that homes may differ, and this isn't among its slow cases.
+- What it did: it took 157 s for 211,000 moves, against 0.7 s for 210,000 when all four share a corner. With every step at 10 it took 30 s against 0.3 s, and 16 s without the chargers.
+
+### Gaps for the owner to decide
+README.md or NOTES.md names each of these, so they aren't counted as bugs. I saw each one.
+- **A charger can't be taken back.** After one is reported, `look(has_charger: false)` and `next` still say `:recharge`. So a walker at a broken charger is stuck, and the run never finishes unless the walker is removed.
+- **A one-off overrun can strand a walker that could get home.** Range 10 and margin 2, and the dock has (hall 4). Arriving with 4 gives `:stranded`, though the way back may really cost 4. `retry` on the way back frees it.
+- **A blocked attempt that costs anything isn't allowed for.** Range 10, and the dock has (hall 3) and the hall (dock 3, lab 2). `blocked(charge: 2)` at the lab's door gives `:stranded`.
+- **A dearer way back strands a walker, on truthful costs.** Range 10, out for 1 and back for 10.
+- **A walker that knows no way home is stranded within reach of a charger.** Range 10, and a one-way drop to a pit that has (bay 1, lab 4, stairs 2), where the bay has a charger. It's stranded at the lab with 5, which would get it to the charger, and from there to the stairs.
+- **Overlooking the way in at a new node can lose a walker.** Range 10, and the dock has (hall 2). The hall is reported with only (lab 8): go lab, where it's stranded with nothing left.
+- **A charge given now and then blames the wrong exit.** After an unreported overrun of 1 on the move before, a passage of 7 is shown at 8 in both directions.
