@@ -90,28 +90,28 @@ An overrun is only noticed if you give the `charge`. An untried exit that overru
 - While no exit that's known to lead somewhere is blocked or left out, `next` calls no walker stranded, and it's only called finished once every walker is home and charged.
 - If no exit has ever been shut or overlooked, no walker is called stranded, and it's only called complete once every exit of every visited node has been walked, in one direction or the other.
 
-**For each call,** whatever has been reported (the claims in mapwalk.stet):
+**For each call,** whatever has been reported (mapwalk.stet and src/). These go by the map, and take an untried exit to have a way back at the same cost. So a one-way edge, a dearer way back, an overrun or a blocked attempt that costs charge can still strand a walker.
 - If the map has any route home that a walker can afford, the cheapest such route is found, both by open exits alone and by shut ones too.
-- A walker that can afford an open route home is only sent through an exit if it can still afford one afterward. One that's cut off has to keep enough for a route that may be shut. For an untried exit, that includes coming back through it at the same cost.
-- A walker only gets a new order to go through an untried exit if it would keep its margin: through the exit and back, and at each stop of a route home. One that knows no way home only has to have its margin left at the far end.
-- A new order for a known exit leaves it its margin too, at the far end and on a route home from there, unless it's retreating. A walker that's short only moves in a retreat, and holds no exit then.
-- A walker is only called stranded if it can afford no open route home, even by spending its margin. If it's cut off, it's then at a shut exit of the cheapest route that it can afford, with its margin kept unless it's short.
+- A walker that can afford an open route home is only sent through an exit if it can still afford one afterward. One that's cut off has to keep enough for a route that may be shut. For an untried exit, that includes coming back through it.
+- A walker only gets a new order to go through an untried exit if it would keep its margin: through the exit and back, and at each stop of a route home. But one that knows no open way home, and can't afford a shut one, only has to have its margin left at the far end.
+- A new order for a known exit leaves a walker its margin in the same way, unless it's retreating. A walker that's short is only given a new move as part of a retreat, and holds no exit then. Where a retreat goes, and that it ends, are only tested.
+- A walker is only called stranded if it can afford no open route home, even by spending its margin. If it's cut off, it's then at a shut exit of the cheapest route home that keeps its margin. If none does, it's at one on the cheapest that it can afford.
 - A walker that isn't moving is told to recharge just when it's at a stop and not full, and it then holds no exit. It only waits at home.
 - A node has a charger just if a report that was accepted has said so.
 - No new order is for an exit that's blocked or left out.
 - A walker's charge is what it last reported or recharged to, less each later move at the cost that it was ordered at. No call changes another walker's place, charge, margin or move, and a change of margin leaves the walker's own move as it is.
 - No two walkers hold the same exit at once. A walker is only sent through an untried exit that it holds, and keeps it while it's going through.
-- `add_walker`, `arrive` and `look` put each reported exit on the map at its listed cost, unless an overrun counts against it, and mark the node's other exits as left out. No list changes where an exit leads, or whether it's blocked. An arrival marks none as tried but the one that was taken and the way back.
-- An overrun counts against its own exit, and against the way back unless that's listed higher or has been measured since any retry. Only a later measurement, overrun or retry changes that.
+- `add_walker`, `arrive` and `look` put each reported exit on the map at its listed cost, unless an overrun has raised that, and mark the node's other exits as left out. No list changes where an exit leads, or whether it's blocked. An arrival marks none as tried but the one that was taken and the way back.
+- An exit that overran is taken to cost what it did. So is its way back, unless that's listed higher or has been measured since it was last retried. Only a later measurement, overrun or retry undoes that.
 - An exit that's blocked and then retried leads where it did before.
-- The map is called complete just when it has a node, and none of its exits is unexplored.
+- The map is called complete just when it has a node, and none of its exits is unexplored. A blocked exit counts as tried, and one that nobody has reported isn't counted.
 - `map()` lists what's on the map, and each reason is true of the known routes and the walkers. With or without chargers, the number in `:out_of_range` is exact: with that range, some walker that can get home could try the exit from its home and keep its margin, and with any less, none could.
 - A call is refused only for the mistakes that `Problem` lists, and then changes nothing.
 
 The proofs are about calls that return. They don't show that a call ends or never panics, and indexes and sums are checked as it runs. Nor do they show progress: an explorer that kept everyone at home would meet them.
 
 ## What's only tested
-Examples and generated worlds test the rest. In those worlds, each order and the whole map are compared with a plain model after every call (tests/audit.tests).
+Examples and generated worlds test the rest. In those worlds, each order and the whole map are compared with a plain model after every call (tests/audit.tests). Once those worlds have settled, an edge costs every walker the same each time. If it overruns only for some walkers or on some moves, exploration may never end (bug 1 in REVIEWS.md).
 - On two-way edges with truthful costs, exploration ends, with exactly the exits in someone's range tried, counting chargers. That includes walkers that take turns in step and are slow to recharge. It also ends among one-way edges, locked doors, left-out exits and understated costs, and once a changing world settles, though a walker may be lost.
 - Once every shut door has been retried and every overlooked exit listed, walkers get home from where they were left, and explore all that's in their range.
 - Locked or overlooked exits that nobody has been through keep no walker from home, or from the other exits in its range.
