@@ -1,7 +1,7 @@
 # Reviews
 
 ## 2027-01-08, at 676522d
-I read the code, and ran callers of my own through about 15 million generated worlds of up to 21 nodes. They had one to four walkers, in step or in random turns, with chargers, changing margins, slow recharges, free edges, one-way edges, slopes, locked doors, overruns, charges given now and then, and doors and costs that changed. I also tried odd names, the largest costs, the gaps below, and floors of 100,000 squares with uneven costs and several homes. Nothing panicked. With truthful two-way costs, nobody ran out or was stranded, and with nothing shut, nobody spent a fixed margin. Every run ended if each arrival's way back was true and each edge always cost everyone the same.
+I read the code, and ran callers of my own through about 18 million generated worlds of up to 21 nodes. They had one to four walkers, in step or in random turns, with chargers, changing margins, slow recharges, free edges, one-way edges, slopes, locked doors, overruns, charges given now and then, and doors and costs that changed. I also tried odd names, the largest costs, the gaps below, and floors of 100,000 squares with uneven costs and several homes. Nothing panicked. With truthful two-way costs, nobody ran out or was stranded, and with nothing shut, nobody spent a fixed margin. Every run ended if each arrival's way back was true and each edge always cost everyone the same.
 
 Below, each exit is named for the node that it leads to and followed by its cost, and each arrival names its way back. Walkers take turns in a fixed order. On its turn, one moves and reports, or recharges, or else asks with `next`, as in README.md's loop.
 
@@ -31,3 +31,4 @@ README.md or NOTES.md names each of these, so they aren't counted as bugs. I saw
 - **A walker that knows no way home is stranded within reach of a charger.** Range 10, and a one-way drop to a pit that has (bay 1, lab 4, stairs 2), where the bay has a charger. It's stranded at the lab with 5, which would get it to the charger, and from there to the stairs.
 - **Overlooking the way in at a new node can lose a walker.** Range 10, and the dock has (hall 2). The hall is reported with only (lab 8): go lab, where it's stranded with nothing left.
 - **A charge given now and then blames the wrong exit.** After an unreported overrun of 1 on the move before, a passage of 7 is shown at 8 in both directions.
+- **A wrong way back can keep a run from ending, with no warning.** In generated worlds where an arrival's `back` could name an exit that really led elsewhere, as a browser's Back button may, about 40 runs in 150,000 hadn't ended after 20,000 rounds. All ended once `back` was true.
