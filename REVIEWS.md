@@ -32,3 +32,37 @@ README.md or NOTES.md names each of these, so they aren't counted as bugs. I saw
 - **Overlooking the way in at a new node can lose a walker.** Range 10, and the dock has (hall 2). The hall is reported with only (lab 8): go lab, where it's stranded with nothing left.
 - **A charge given now and then blames the wrong exit.** After an unreported overrun of 1 on the move before, a passage of 7 is shown at 8 in both directions.
 - **A wrong way back can keep a run from ending, with no warning.** In generated worlds where an arrival's `back` could name an exit that really led elsewhere, as a browser's Back button may, about 40 runs in 150,000 hadn't ended after 20,000 rounds. All ended once `back` was true.
+
+## 2027-01-08, second review, at aeb4925
+I read the code, and tried what the review above didn't, from a project that imports the package. The code is the same, so that review's bugs stand. These found nothing:
+- README.md's example prints what it says.
+- In 500,000 truthful two-way worlds, moves and recharges took real time, and walkers had different speeds, and joined and left in mid-run. There were loops and parallel passages too. Nobody spent a margin, and each run ended with everyone home and every exit in range tried, by a plain model of my own.
+- In 5 million worlds with fixed overruns, the charge came only on every second to fourth move, only at stops, or only from some walkers. Each run ended, or I stopped it when an overrun emptied a battery.
+- 25 million random calls of every kind, with false reports and the largest costs, gave no panic. After each, `is_finished()` agreed with the walkers' orders and the map.
+- One-way streets, floors with gaps, rings and random graphs of 100,000 nodes each took under 10 s.
+
+Exits are written, and turns taken, as in the review above.
+
+### Bugs
+**4. Exploration can go on forever if a node's list depends on who looks, or from where.** Unlike bug 1, nothing overruns.
+- Input: the dock has (hall 1, lab 1), the hall (dock 1, bay 1, lab 1), the bay (hall 1) and the lab (dock 1, hall 1). Ada joins at the dock and then Bob at the hall, each with range 100. Ada always overlooks the hall's exit to the lab, and Bob the dock's.
+- Right answer: it finishes, since nothing in this world changes (rule 4 in NOTES.md). README.md says that it ends among left-out exits. Ada alone maps all four rooms in 9 rounds, and Bob alone in 10, at ranges of 7 and 4.
+- What it did: `is_finished()` was still false after 1,000,000 rounds, and nobody had been to the lab. Ada goes to the hall and back, and Bob to the dock and back, again and again. Ranges of 7 and 10 do the same.
+- Costs can do it too, with one walker. The dock has (hall 3), the hall (lab 1, bay 1, dock 3), the lab (loft 2, hall 1, bay 3), the bay (hall 1, lab 3) and the loft (lab 2). Ada has range 16, and has to turn round to leave by the exit that she last came in by, so she lists that one at 1 more. Each move costs just what she listed, and she gives every charge. She went hall, lab, hall, dock, hall, bay, hall, dock for 1,000,000 rounds, and never tried the passage between the lab and the bay.
+
+**5. A menu crawler takes minutes if screens have a link to the main menu.**
+- Input: 100,000 screens, numbered from 0, where screen n has the submenus 10n + 1 to 10n + 10. Each lists its parent, and then its submenus. Each above 10 also lists a one-way link to screen 0, the main menu. One walker of range 1,000,000 has its home at a login screen, which is the parent of screen 0. Every exit costs 1, and nothing goes wrong.
+- Right answer: seconds. SPEC.md names menu crawlers, and this isn't among README.md's slow cases. The walker only gets home and recharges once, at the end.
+- What it did: it took 301 s for 588,000 moves, against 0.3 s for 200,000 without the links. It took 10 s at 20,000 screens, and 78 s at 50,000.
+
+**6. Exits that cost 0 can make a run take minutes.**
+- Input: a list of 20,000 pages, so 200,000 nodes. Each page lists the page before, the next page and then nine items, and each item only leads back to its page. Every exit costs 0, as for a crawler that has no battery. One walker has its home at the first page.
+- Right answer: under a second, as when every exit costs 1. README.md allows a cost of 0, and this isn't among its slow cases.
+- What it did: it took 159 s, against 0.4 s for as many moves at a cost of 1. Half as many pages took 43 s.
+
+### Gaps for the owner to decide
+The first three follow from rules in README.md or NOTES.md, so they aren't counted as bugs. I saw each one.
+- **A door that's found shut from one side is still counted on from the other.** The dock has (hall 1, lab 6), the hall (dock 1, lab 1) and the lab (dock 6, hall 1, loft 1), and all but the loft is mapped. The door between the hall and the lab is then locked. Ada, of range 11, reports it blocked from the hall. She's sent the long way to the lab and the loft, with only enough to come back by that same door, and is stranded at it with 3. No call says that a door is shut both ways.
+- **Walkers that list their own costs overwrite each other's.** The dock has (hall 2), the hall (dock 2, lab 2) and the lab (hall 2, loft 1). Ada is heavier, and lists and spends 1 more for each exit. She and Bob have range 13. It finishes with the loft needing "a range of 16", though Bob could try it with 10.
+- **A margin that goes by where a walker is can keep a run from ending.** Range 10, and the dock has (hall 1), the hall (dock 1, freezer 2) and the freezer (hall 2, shelf 1). The margin is set to 3 just before each arrival at the freezer, and to 0 before any other. Ada was still going to the freezer and back after 1,000,000 rounds.
+- **A thousand walkers are slow.** README.md only speaks of 30. From one corner of a floor of 100,000 squares, 100 walkers took 2 s and 300 took 15 s. I stopped 1,000 after 400 s, with just over half of it mapped.
