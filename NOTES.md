@@ -1,7 +1,7 @@
 # Notes
 
 ## Open questions
-- **Should a walker spend its margin to get round a shut door?** We say yes, though the ticket only names overruns. If the open way takes some of its margin, it goes that way and doesn't count on the door, since otherwise a margin would strand a walker that could get home. The alternative is to treat it as cut off, with its margin kept, until the caller lowers that.
+None.
 
 ## Rules that must always hold
 1. On two-way edges with truthful costs, no walker is sent farther than it can return from.
@@ -37,7 +37,8 @@
 - A walker that couldn't get home even with everything open is stranded where it is, if it knows an open way that's too dear. If it knows none, it keeps nothing in reserve. It recharges at any charger that it reaches, but never heads for one. `recharged` is accepted anywhere, for a rescue.
 - A walker's margin is 0 unless it's given, and is never above its range. A walker chooses exits, stops and ways as it would if its range and its charge were both that much less, and a charger counts on those terms. It still recharges to its full range, and reports give its real charge.
 - A change of margin leaves a move that's under way as it is, and the walker holds its exit until that ends. Then it chooses afresh.
-- A walker is short if it can only get home by spending some of its margin, whether that's from an overrun, a higher margin, a dearer listing or a shut door. Whether it's cut off goes by its real charge and range, so it spends its margin before it counts on a shut exit.
+- A walker is short if it can only get home by spending some of its margin, whether that's from an overrun, a higher margin, a dearer listing or a shut door.
+- A walker spends its margin to get round a shut door, and doesn't count on that door, since otherwise a margin would strand a walker that could get home. So whether it's cut off goes by its real charge and range.
 - A walker that's short retreats. It gives up its exit, and takes the cheapest open way that it can really afford to the nearest stop that counts, with ties to the one discovered last. If the map changes, it makes for whichever is then the nearest. It takes no exit until it's at a stop, even if it could keep its margin again, unless its margin is changed or it can no longer get to one.
 - A retreat may go by chargers that only get the walker home on its full range. Otherwise a higher margin could strand it at one, against rule 4. One that's cut off, and can reach no stop that counts, follows its way home as far as that's open.
 - A walker that keeps nothing in reserve for a way home still keeps its margin: it only takes an exit that leaves it that much at the far end.
