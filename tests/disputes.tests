@@ -1,6 +1,7 @@
 // How a run ends when reports keep disagreeing.
 
 import mapwalk { Cost, Exit }
+import random
 import ./crew { Crew, Quirks, Robot }
 
 type Habit = ada_is_heavy | slips_every_eighth_move | each_overlooks_a_door | pays_to_turn_round
@@ -83,4 +84,73 @@ test "case 4: it ends though a robot lists a cost for turning round" {
   habit = Habit.pays_to_turn_round
   crew.join(habit, "ada", 16)
   expect crew.finishes(habit, rounds: 1_000) and crew.at_home() == ["ada"]
+}
+
+type Fault = overruns | lists_dearer | overlooks | is_blocked
+type Cause = who | from_where | which_move
+
+// Each robot has these faults at some exits, and which those are depends on these causes.
+data Fickle { seed: Int, faults: List<Fault>, causes: List<Cause>, period: Int }
+
+fn Fickle.has(self, fault: Fault, robot: Robot, exit: Exit) -> Bool {
+  if not @faults.has(fault) { return false }
+  facts = @causes.map(cause => match cause {
+    :who => robot.name
+    :from_where => robot.came_from else ""
+    :which_move => "{robot.moves % @period}"
+  })
+
+  var key = @seed
+  for byte in "{fault} {robot.node} {exit.name} {facts}".bytes { key = key *% 31 +% Int(byte) }
+  var rng = random.new(key)
+  rng.chance(if fault is :is_blocked { 0.1 } else { 0.35 })
+}
+
+Fickle is Quirks {
+  fn listed(self, robot: Robot, exit: Exit) -> Cost? {
+    if @has(:overlooks, robot, exit) { return none }
+    if @has(:lists_dearer, robot, exit) { exit.cost + 1 } else { exit.cost }
+  }
+
+  fn spent(self, robot: Robot, exit: Exit) -> Cost? {
+    if @has(:is_blocked, robot, exit) { return none }
+    if @has(:overruns, robot, exit) { exit.cost + 1 } else { exit.cost }
+  }
+}
+
+fn fickle_crew(edit rng: random.Rng, fickle: Fickle) -> Crew {
+  size = rng.between(4, 7)
+  var crew = Crew { rooms: Map.of(List.filled_by(size, room => room), room => ("{room}", [])) }
+  for i in 1..size + rng.below(4) {
+    (a, b) = if i < size { (i, rng.below(i)) } else { (rng.below(size), rng.below(size)) }
+    if a == b or crew.rooms["{a}"].any(exit => exit.name == "{b}") { continue }
+    cost = rng.below(4)
+    crew.rooms["{a}"].push(Exit { name: "{b}", cost })
+    crew.rooms["{b}"].push(Exit { name: "{a}", cost })
+  }
+
+  for _ in 0..rng.below(3) { crew.chargers.add("{rng.below(size)}") }
+  crew.keeps_looking = rng.chance(0.3)
+  for i in 0..rng.between(1, 4) {
+    margin = rng.below(5)
+    crew.join(fickle, "{i}", margin + rng.between(6, 16), margin, home: "{rng.below(2)}")
+  }
+
+  crew
+}
+
+// Only a few of these worlds in a thousand can send robots round in circles, so it takes many.
+test "exploration ends, whatever charges and lists depend on" {
+  set_time_limit(120s)
+  (fault, seed) = (each(Fault.all), each(0..1_500))
+  var rng = random.new(seed)
+  fickle = Fickle {
+    seed,
+    faults: [fault] + Fault.all.filter(_ => rng.chance(0.2)),
+    causes: rng.sample(Cause.all, rng.between(1, 3)),
+    period: rng.between(2, 9),
+  }
+
+  var crew = fickle_crew(edit rng, fickle)
+  expect crew.finishes(fickle, rounds: 1_000)
 }
