@@ -215,9 +215,9 @@ pub fn Explorer.look(
   @direct(name)
 }
 
-// Forgets that an exit was blocked, or cost more than was listed, so that walkers will use it
-// again. If it's known where the exit leads, they count on it at once, even to get home. One that's
-// left out has to be listed again first.
+// Forgets that an exit was blocked or disputed, or cost more than was listed, so that walkers will
+// use it again. If it's known where the exit leads, they count on it at once, even to get home. One
+// that's left out has to be listed again first.
 pub fn Explorer.retry(edit self, node: Str, exit: Str) fails Problem {
   spec before = old @chart.atlas
 

@@ -1,6 +1,9 @@
-// The graph as far as the walkers have reported it. Where two reports differ, the later one wins.
+// The graph as far as the walkers have reported it. Where two reports differ, the later one wins,
+// unless they keep disagreeing.
 
 part reports
+
+import ./strikes { Strikes }
 
 // What a move costs or a walker can spend, in any unit. The limit keeps a route's total exact.
 pub type Cost = Int where 0 <= it <= 0xffff_ffff
@@ -59,7 +62,12 @@ pub data Edge {
   // The latest list of its node's exits doesn't have it. A sensor may just have overlooked it, so
   // the rest is kept, but nobody may take it.
   is_left_out: Bool = false,
+  // The cost that it rose to in its last strike that stuck, or else 0.
+  floor: Cost = 0,
 }
+
+// Whether a strike against it has stuck, so that later reports may be overridden.
+pub fn Edge.is_disputed(self) -> Bool { @floor > 0 }
 
 // Whether a walker may be sent through it.
 pub fn Edge.is_open(self) -> Bool { not @is_left_out and @end is not :blocked(_) }
@@ -83,7 +91,7 @@ pub fn Edge.is_shut_way(self) -> Bool { @end.node() is not none and not @is_open
 
 // Plans go by the worse of what was listed and what was learned. Otherwise a walker could set out
 // for the same exit, fall short and turn back, forever.
-pub fn Edge.cost(self) -> Cost { max(@listed, @learned) }
+pub fn Edge.cost(self) -> Cost { max(max(@listed, @learned), @floor) }
 
 pub data Node { name: Text, exits: Map<Text, EdgeId> = Map(), entrances: List<EdgeId> = [] }
 
@@ -94,6 +102,7 @@ pub type Atlas {
   // Whether an edge that's known to lead somewhere has ever been shut.
   pub readonly has_had_shut_way: Bool = false,
   ids: Map<Text, NodeId> = Map(),
+  strikes: Strikes = Strikes.new(),
 }
   claim every node_id, node in @nodes {
     every name, id in node.exits {
@@ -318,6 +327,7 @@ pub fn Atlas.record_move(
   claim @follows_move(old self, id, result, exits, back, spent)
   claim news.adds_to(old news) and news.describes(old @edges, @edges)
 
+  @note_attempt(id)
   node = @record(name, exits, edit news)
 
   // A move that bears the listed cost out mustn't outweigh a lower one that's listed later.
@@ -345,6 +355,35 @@ pub fn Atlas.record_move(
   }
 
   node
+}
+
+// Records that a walker couldn't get through an edge.
+pub fn Atlas.block(edit self, id: EdgeId, edit news: News) {
+  claim @changes_only(old self, id, (old @edges)[id].shut())
+  claim news.adds_to(old news) and news.describes(old @edges, @edges)
+
+  @note_attempt(id)
+  @set_end(id, @edges[id].end.shut(), edit news)
+}
+
+// Forgets that an edge was blocked, overran or had strikes against it.
+pub fn Atlas.retry(edit self, id: EdgeId, edit news: News) {
+  claim @changes_only(old self, id, (old @edges)[id].retried())
+  claim news.adds_to(old news) and news.describes(old @edges, @edges)
+
+  @strikes.forget(id)
+  if @edges[id].is_disputed() {
+    @edges[id].floor = 0
+    news.shortcuts.push(id)
+  }
+
+  @set_end(id, @edges[id].end.reopened(), edit news)
+  @set_learned(id, 0, is_measured: false, edit news)
+}
+
+// While untried exits are being tried, nobody is going round in circles.
+fn Atlas.note_attempt(edit self, id: EdgeId) {
+  if @edges[id].end is :untried { @strikes = Strikes.new() }
 }
 
 fn Atlas.leave_out_others(edit self, node: NodeId, exits: [Exit], edit news: News) {
@@ -399,8 +438,14 @@ fn Atlas.record_exit(edit self, node: NodeId, exit: Exit, edit news: News) {
   }
 }
 
-pub fn Atlas.set_learned(edit self, id: EdgeId, learned: Cost, is_measured: Bool, edit news: News) {
-  claim @changes_only(old self, id, Edge { ..(old @edges)[id], learned, is_measured })
+fn Atlas.set_learned(edit self, id: EdgeId, learned: Cost, is_measured: Bool, edit news: News) {
+  claim @changes_only(old self, id, Edge {
+    ..(old @edges)[id],
+    learned,
+    is_measured,
+    floor: @edges[id].floor,
+  })
+
   claim news.adds_to(old news) and news.describes(old @edges, @edges)
 
   @edges[id].is_measured = is_measured
@@ -411,6 +456,7 @@ fn Atlas.set_costs(edit self, id: EdgeId, listed: Cost, learned: Cost, edit news
   edit edge = @edges[id]
   before = edge.cost()
   (edge.listed, edge.learned) = (listed, learned)
+  if edge.cost() > before and not @strikes.forgive(id) { edge.floor = edge.cost() }
   if edge.end.node() is not none {
     if edge.cost() > before { news.has_setback = true }
     if edge.cost() < before { news.shortcuts.push(id) }

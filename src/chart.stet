@@ -210,21 +210,20 @@ pub fn Chart.block(edit self, id: EdgeId) {
   claim @keeps_bases(old self)
 
   var news = News {}
-  @atlas.set_end(id, @atlas.edges[id].end.shut(), edit news)
+  @atlas.block(id, edit news)
   update_homes(edit @homes, @atlas, news)
   proof reaches_survive(old self, @atlas, news)
   update_reaches(edit @reaches, @atlas, @chargers, news)
   if not news.is_empty() { @revision += 1 }
 }
 
-// Forgets that an edge was blocked, or cost more than was listed.
+// Forgets that an edge was blocked or disputed, or cost more than was listed.
 pub fn Chart.retry(edit self, id: EdgeId) {
   claim @atlas.changes_only(old @atlas, id, (old @atlas.edges)[id].retried())
   claim @keeps_bases(old self)
 
   var news = News {}
-  @atlas.set_end(id, @atlas.edges[id].end.reopened(), edit news)
-  @atlas.set_learned(id, 0, is_measured: false, edit news)
+  @atlas.retry(id, edit news)
   update_homes(edit @homes, @atlas, news)
   proof reaches_survive(old self, @atlas, news)
   update_reaches(edit @reaches, @atlas, @chargers, news)

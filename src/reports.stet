@@ -124,5 +124,5 @@ pub spec fn Edge.retried(self) -> Edge {
     else => @end
   }
 
-  Edge { ..self, learned: 0, is_measured: false, end }
+  Edge { ..self, learned: 0, is_measured: false, end, floor: 0 }
 }

@@ -9,8 +9,15 @@ import ./walker { Walker }
 // The nodes, the exits and the nodes that have chargers are in the order that they were discovered.
 pub data Survey { nodes: List<Text>, exits: List<MappedExit>, chargers: List<Text> = [] }
 
-// The cost is the last that was listed, unless a walker's charge showed that to be too low.
-pub data MappedExit { node: Text, name: Text, cost: Cost, state: ExitState }
+// The cost is the last that was listed, unless a walker's charge showed that to be too low. But if
+// the exit `is_disputed`, its reports kept disagreeing, and the worst of them stands until a retry.
+pub data MappedExit {
+  node: Text,
+  name: Text,
+  cost: Cost,
+  state: ExitState,
+  is_disputed: Bool = false,
+}
 
 // An exit is gone if it was tried, and the latest report of its node left it out.
 pub type ExitState = leads_to(Text) | blocked | gone | unexplored(Reason)
@@ -65,7 +72,13 @@ pub fn survey(chart: Chart, team: Team) -> Survey {
       :blocked(_) => :blocked
     }
 
-    exits.push(MappedExit { node: nodes[edge.from], name: edge.name, cost: edge.cost(), state })
+    exits.push(MappedExit {
+      node: nodes[edge.from],
+      name: edge.name,
+      cost: edge.cost(),
+      state,
+      is_disputed: edge.is_disputed(),
+    })
   }
 
   chargers = chart.chargers.keys().sorted().map(id => nodes[id])
@@ -142,6 +155,7 @@ pub spec fn shows(exit: MappedExit, chart: Chart, team: Team, id: EdgeId) -> Boo
   exit.node == chart.atlas.nodes[edge.from].name
     and exit.name == edge.name
     and exit.cost == edge.cost()
+    and exit.is_disputed == edge.is_disputed()
     and has_right_state
 }
 

@@ -249,7 +249,7 @@ fn Audited.check_map(self) -> Map<Text, Int> {
   for id, door in @model.doors {
     exit = map.exits[id]
     expect exit.node == @model.nodes[door.node] and exit.name == door.name
-    expect exit.cost == door.cost()
+    expect exit.cost == door.cost() and exit.is_disputed == door.is_disputed()
     if exit.state is :unexplored(:assigned(name)) {
       expect door.state() is :untried and @model.team[name].trip is not none
       expect not holdings.has(name)

@@ -21,7 +21,8 @@ pub trait Quirks {
   // What it lists an exit of its node at, or none if it overlooks it.
   listed(self, robot: Robot, exit: Exit) -> Cost?
 
-  // What its next move spends, through an exit as it last listed it, or none if it can't get through.
+  // What its next move spends, through an exit as it last listed it, or none if it can't get
+  // through.
   spent(self, robot: Robot, exit: Exit) -> Cost?
 }
 

@@ -3,6 +3,7 @@
 import mapwalk { Cost, Exit }
 import random
 import ./crew { Crew, Quirks, Robot }
+import ./house { House }
 
 type Habit = ada_is_heavy | slips_every_eighth_move | each_overlooks_a_door | pays_to_turn_round
 
@@ -84,6 +85,44 @@ test "case 4: it ends though a robot lists a cost for turning round" {
   habit = Habit.pays_to_turn_round
   crew.join(habit, "ada", 16)
   expect crew.finishes(habit, rounds: 1_000) and crew.at_home() == ["ada"]
+}
+
+// The dock's exit to the hall is listed at 5, and then at 2 again, this many times.
+fn House.haggle(edit self, times: Int) {
+  for _ in 0..times {
+    for cost in [5, 2] {
+      @rooms["dock"][0].cost = cost
+      @glance("dock")
+    }
+  }
+}
+
+test "ten rises in an exit's cost are forgiven, and the next sticks until it's retried" {
+  var house = House.scouted([("dock", "hall", 2)], [])
+  house.add_exit("hall", "lab", 1)
+  house.haggle(10)
+  expect house.mapped("dock", "hall") is some(exit) and exit.cost == 2 and not exit.is_disputed
+  house.haggle(1)
+  expect house.mapped("dock", "hall") is some(exit) and exit.cost == 5 and exit.is_disputed
+  expect house.join("ada", 8) == :wait
+  expect house.state("hall", "lab") == :unexplored(:out_of_range(9))
+
+  house.explorer.retry("dock", "hall")
+  house.haggle(10)
+  expect house.mapped("dock", "hall") is some(exit) and exit.cost == 2 and not exit.is_disputed
+  expect house.explorer.next("ada") == :go("hall")
+}
+
+test "any number are forgiven while untried exits are being tried" {
+  var house = House.scouted([("dock", "hall", 2)], [])
+  for door in 0..5 { house.add_exit("dock", "{door}", 1) }
+  house.join("ada", 9)
+  for _ in 0..5 {
+    house.haggle(10)
+    house.explorer.blocked("ada", none)
+  }
+
+  expect house.mapped("dock", "hall") is some(exit) and exit.cost == 2 and not exit.is_disputed
 }
 
 type Fault = overruns | lists_dearer | overlooks | is_blocked

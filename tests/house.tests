@@ -1,6 +1,6 @@
 // A few named rooms, for examples that are walked one step at a time.
 
-import mapwalk { Cost, Exit, ExitState, Order }
+import mapwalk { Cost, Exit, ExitState, MappedExit, Order }
 import ./audit { Audited }
 
 // Each exit is named for the node that it leads to, and a node always lists the same exits.
@@ -47,9 +47,11 @@ pub fn House.recharge(edit self, name: Str) -> ignorable Order {
   @explorer.recharged(name)
 }
 
-pub fn House.state(self, node: Str, name: Str) -> ExitState? {
-  @explorer.real.map().exits.first_where(exit => exit.node == node and exit.name == name)?.state
+pub fn House.mapped(self, node: Str, name: Str) -> MappedExit? {
+  @explorer.real.map().exits.first_where(exit => exit.node == node and exit.name == name)
 }
+
+pub fn House.state(self, node: Str, name: Str) -> ExitState? { @mapped(node, name)?.state }
 
 pub fn House.chargers(self) -> List<Text> { @explorer.real.map().chargers }
 

@@ -18,6 +18,10 @@ pub data Door {
   beyond: Int? = none,
   is_blocked: Bool = false,
   is_seen: Bool = true,
+  // How often it has been made worse since an untried door was last tried, and the most that it has
+  // been made to cost after the tenth time.
+  strikes: Int = 0,
+  stuck_cost: Int? = none,
 }
 
 pub fn Door.state(self) -> State {
@@ -29,7 +33,21 @@ pub fn Door.state(self) -> State {
   if @beyond is some(node) { :leads_to(node) } else { :untried }
 }
 
-pub fn Door.cost(self) -> Int { max(@listed, @measured else @assumed) }
+pub fn Door.cost(self) -> Int {
+  max(max(@listed, @measured else @assumed), @stuck_cost else 0)
+}
+
+pub fn Door.is_disputed(self) -> Bool { @stuck_cost is not none }
+
+// The door as a report leaves it, which may be a strike.
+fn Door.change_to(edit self, take now: Door) {
+  if now.cost() > @cost() {
+    now.strikes += 1
+    if now.strikes > 10 { now.stuck_cost = now.cost() }
+  }
+
+  self = now
+}
 
 pub data Trip { door: Int, cost: Int, margin: Int, was_untried: Bool }
 
@@ -68,8 +86,7 @@ fn Model.see(edit self, name: Str, exits: [Exit]) -> Int {
   for edit door in @doors {
     if door.node != node { continue }
     listed = exits.first_where(exit => exit.name == door.name)?.cost
-    door.is_seen = listed is not none
-    door.listed = listed else door.listed
+    door.change_to(Door { ..door, is_seen: listed is not none, listed: listed else door.listed })
   }
 
   for exit in exits {
@@ -89,24 +106,32 @@ pub fn Model.add_walker(edit self, name: Str, range: Int, margin: Int, home: Str
 pub fn Model.arrive(edit self, name: Str, place: Str, exits: [Exit], back: Text?, charge: Int?) {
   was = @team[name]
   trip = was.trip else panic("the walker was moving")
+  @attempt(trip)
   node = @see(place, exits)
   @doors[trip.door].is_blocked = false
   @doors[trip.door].beyond = node
   spent = was.charge - (charge else was.charge)
   is_overrun = spent > @doors[trip.door].listed
   if charge is not none {
-    @doors[trip.door].measured = if is_overrun { spent } else { 0 }
+    measured = if is_overrun { spent } else { 0 }
+    @doors[trip.door].change_to(Door { ..@doors[trip.door], measured })
   }
 
   if back is some(exit) and @door(node, exit) is some(id) {
     @doors[id].beyond = was.node
     if is_overrun {
-      @doors[id].assumed = if @doors[id].listed > spent { 0 } else { spent }
+      assumed = if @doors[id].listed > spent { 0 } else { spent }
+      @doors[id].change_to(Door { ..@doors[id], assumed })
     }
   }
 
   @team[name] = Member { ..was, node, charge: charge else (was.charge - trip.cost) }
   @team[name].end_trip()
+}
+
+fn Model.attempt(edit self, trip: Trip) {
+  if @doors[trip.door].is_blocked or @doors[trip.door].beyond is not none { return }
+  for edit door in @doors { door.strikes = 0 }
 }
 
 // It chooses afresh if its margin has changed on the way.
@@ -125,6 +150,7 @@ pub fn Model.is_stop(self, member: Member, node: Int) -> Bool {
 pub fn Model.blocked(edit self, name: Str, charge: Int?) {
   trip = @team[name].trip else panic("the walker was moving")
   @team[name].end_trip()
+  @attempt(trip)
   @doors[trip.door].is_blocked = true
   if charge is some(left) { @team[name].charge = left }
 }
@@ -133,6 +159,7 @@ pub fn Model.retry(edit self, node: Str, exit: Str) {
   for edit door in @doors {
     if @nodes[door.node] != node or door.name != exit { continue }
     (door.measured, door.assumed) = (none, 0)
+    (door.strikes, door.stuck_cost) = (0, none)
     door.is_blocked = false
   }
 }
