@@ -165,9 +165,8 @@ pub fn Explorer.blocked(edit self, name: Str, charge: Cost? = none) -> ignorable
 
   // The walker has what it says, or else what it set out with. No other exit is marked as blocked.
   claim if succeeds and was.move is some(ended) {
-    shut = (old @chart.atlas.edges)[ended.edge].shut()
     @team.walkers[name].has_stopped(was, was.node, charge else was.charge)
-      and @chart.atlas.changes_only(old @chart.atlas, ended.edge, shut)
+      and @chart.atlas.blocks_only(old @chart.atlas, ended.edge)
   }
 
   claim identical(@chart.chargers, old @chart.chargers)
@@ -318,8 +317,10 @@ pub fn Explorer.is_complete(self) -> Bool {
 // Whether no walker has anything left to do, because each is resting at home or stranded.
 pub fn Explorer.is_finished(self) -> Bool {
   claim if result {
-    every name, _ in @team.walkers {
-      @is_right_order(name, :wait) or @is_right_order(name, :stranded)
+    every name, walker in @team.walkers {
+      @is_right_order(name, :wait)
+        or @is_right_order(name, :stranded)
+        or (walker.move is none and walker.is_at_set_aside_way(@chart))
     }
   }
 

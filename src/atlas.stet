@@ -64,30 +64,44 @@ pub data Edge {
   is_left_out: Bool = false,
   // The cost that it rose to in its last strike that stuck, or else 0.
   floor: Cost = 0,
+  // It was shut in a strike that stuck. Even while it's open, it's only taken as a last way home.
+  is_set_aside: Bool = false,
 }
 
 // Whether a strike against it has stuck, so that later reports may be overridden.
-pub fn Edge.is_disputed(self) -> Bool { @floor > 0 }
+pub fn Edge.is_disputed(self) -> Bool { @floor > 0 or @is_set_aside }
 
 // Whether a walker may be sent through it.
 pub fn Edge.is_open(self) -> Bool { not @is_left_out and @end is not :blocked(_) }
 
-// Which of the known edges a route may use. An edge is shut if it's blocked or left out.
+// Whether plans may count on it.
+pub fn Edge.is_usable(self) -> Bool { @is_open() and not @is_set_aside }
+
+// Which of the known edges a route may use. An edge is shut if it's blocked or left out, and routes
+// treat one that's set aside as if it were.
 pub type Doors = open | open_or_shut
+
+// A walker that counts on shut doors has no other way home, so it isn't kept from one that's open.
+pub fn Edge.may_be_taken(self, doors: Doors) -> Bool {
+  @is_usable() or (@is_open() and @beyond(doors) is not none)
+}
 
 // The node that such a route can reach by it.
 pub fn Edge.beyond(self, doors: Doors) -> NodeId? {
-  // No open route goes through an exit that's blocked or left out, and no other kind forgets one.
+  // No open route goes through an exit that's shut or set aside, and no other kind forgets one.
   claim match @end {
-    :leads_to(node) if doors is :open_or_shut or not @is_left_out => result == node
+    :leads_to(node) if doors is :open_or_shut or not (@is_left_out or @is_set_aside) =>
+      result == node
     :blocked(node) if doors is :open_or_shut => result == node
     else => result is none
   }
 
-  if doors is :open_or_shut or @is_open() { @end.node() } else { none }
+  if doors is :open_or_shut or @is_usable() { @end.node() } else { none }
 }
 
 pub fn Edge.is_shut_way(self) -> Bool { @end.node() is not none and not @is_open() }
+
+fn Edge.is_unusable_way(self) -> Bool { @end.node() is not none and not @is_usable() }
 
 // Plans go by the worse of what was listed and what was learned. Otherwise a walker could set out
 // for the same exit, fall short and turn back, forever.
@@ -99,7 +113,7 @@ pub type Atlas {
   pub readonly nodes: List<Node> = [],
   pub readonly edges: List<Edge> = [],
   pub readonly untried: Set<EdgeId> = Set(),
-  // Whether an edge that's known to lead somewhere has ever been shut.
+  // Whether an edge that's known to lead somewhere has ever been shut or set aside.
   pub readonly has_had_shut_way: Bool = false,
   ids: Map<Text, NodeId> = Map(),
   strikes: Strikes = Strikes.new(),
@@ -120,7 +134,7 @@ pub type Atlas {
   claim every node_id, node in @nodes {
     every id in node.entrances { id < @edges.size and @edges[id].end.node() == node_id }
   }
-  claim @has_had_shut_way or is_all_open(@edges)
+  claim @has_had_shut_way or is_all_usable(@edges)
   claim every id in @untried { id < @edges.size }
   claim every id, edge in @edges { @untried.has(id) == not edge.end.is_tried() }
 
@@ -177,6 +191,10 @@ pub spec fn is_all_open(edges: [Edge]) -> Bool {
   every edge in edges { not edge.is_shut_way() }
 }
 
+pub spec fn is_all_usable(edges: [Edge]) -> Bool {
+  every edge in edges { not edge.is_unusable_way() }
+}
+
 // Letting a route use shut doors never breaks it, and makes no difference while none is shut.
 pub proof fn same_route(
   edges: [Edge],
@@ -187,7 +205,7 @@ pub proof fn same_route(
   to: NodeId,
   charge: Int,
 ) {
-  require terms.doors is :open or doors is :open_or_shut or is_all_open(edges)
+  require terms.doors is :open or doors is :open_or_shut or is_all_usable(edges)
   require is_route(edges, terms, route, from, to, charge)
   claim is_route(edges, Terms { ..terms, doors }, route, from, to, charge)
   decreases route.size
@@ -359,11 +377,13 @@ pub fn Atlas.record_move(
 
 // Records that a walker couldn't get through an edge.
 pub fn Atlas.block(edit self, id: EdgeId, edit news: News) {
-  claim @changes_only(old self, id, (old @edges)[id].shut())
+  claim @blocks_only(old self, id)
   claim news.adds_to(old news) and news.describes(old @edges, @edges)
 
   @note_attempt(id)
+  was_open = @edges[id].is_open()
   @set_end(id, @edges[id].end.shut(), edit news)
+  if was_open and not @strikes.forgive(id) { @edges[id].is_set_aside = true }
 }
 
 // Forgets that an edge was blocked, overran or had strikes against it.
@@ -373,7 +393,7 @@ pub fn Atlas.retry(edit self, id: EdgeId, edit news: News) {
 
   @strikes.forget(id)
   if @edges[id].is_disputed() {
-    @edges[id].floor = 0
+    (@edges[id].floor, @edges[id].is_set_aside) = (0, false)
     news.shortcuts.push(id)
   }
 
@@ -464,13 +484,19 @@ fn Atlas.set_costs(edit self, id: EdgeId, listed: Cost, learned: Cost, edit news
 }
 
 fn Atlas.set_left_out(edit self, id: EdgeId, is_left_out: Bool, edit news: News) {
-  claim @changes_only(old self, id, Edge { ..(old @edges)[id], is_left_out })
+  claim @changes_only(old self, id, Edge {
+    ..(old @edges)[id],
+    is_left_out,
+    is_set_aside: @edges[id].is_set_aside,
+  })
+
   claim news.adds_to(old news) and news.describes(old @edges, @edges)
 
   edit edge = @edges[id]
   if edge.is_left_out == is_left_out { return }
+  if edge.is_open() and not @strikes.forgive(id) { edge.is_set_aside = true }
   edge.is_left_out = is_left_out
-  if edge.is_shut_way() { @has_had_shut_way = true }
+  if edge.is_unusable_way() { @has_had_shut_way = true }
   if edge.end is :leads_to(_) {
     if is_left_out { news.has_setback = true } else { news.shortcuts.push(id) }
   }
@@ -495,5 +521,5 @@ pub fn Atlas.set_end(edit self, id: EdgeId, end: End, edit news: News) {
 
   if end.is_tried() { @untried.swap_remove(id) } else { @untried.add(id) }
   @edges[id].end = end
-  if @edges[id].is_shut_way() { @has_had_shut_way = true }
+  if @edges[id].is_unusable_way() { @has_had_shut_way = true }
 }

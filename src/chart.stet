@@ -4,7 +4,7 @@
 part chart_lemmas
 
 import ./atlas {
-  Atlas, Cost, Doors, Edge, EdgeId, Exit, News, NodeId, Terms, has_distinct_names, is_all_open,
+  Atlas, Cost, Doors, Edge, EdgeId, Exit, News, NodeId, Terms, has_distinct_names, is_all_usable,
   is_route, route_allows_more, route_cost, same_route,
 }
 import ./journeys {
@@ -206,7 +206,7 @@ pub fn Chart.record_move(
 
 // Records that a walker couldn't get through an edge.
 pub fn Chart.block(edit self, id: EdgeId) {
-  claim @atlas.changes_only(old @atlas, id, (old @atlas.edges)[id].shut())
+  claim @atlas.blocks_only(old @atlas, id)
   claim @keeps_bases(old self)
 
   var news = News {}
@@ -346,7 +346,7 @@ pub fn Chart.doors_for(self, base: Base, node: NodeId, charge: Int) -> Doors {
 // mustn't take it at all.
 fn Chart.charge_needed(self, base: Base, id: EdgeId, doors: Doors) -> Int? {
   edge = @atlas.edges[id]
-  if not edge.is_open() { return none }
+  if not edge.may_be_taken(doors) { return none }
 
   // A walker that knows no way home has nothing to save its charge for, and can only look for one.
   from_here = @reserve(base, edge.from, doors)
@@ -560,8 +560,9 @@ pub spec fn Chart.keeps_way_home(self, base: Base, id: EdgeId, charge: Int) -> B
 // The rule that `allows` follows.
 pub spec fn Chart.can_afford(self, base: Base, id: EdgeId, charge: Int) -> Bool {
   edge = @atlas.edges.get(id) else return false
-  if not edge.is_open() { return false }
   doors = @counted_on(base, edge.from, charge)
+  if not edge.is_open() { return false }
+  if edge.is_set_aside and (doors is :open or edge.end is :untried) { return false }
   if not @knows_way_home(base, edge.from, doors) { return edge.cost() <= charge }
   if edge.end is :leads_to(node) {
     return @can_get_home(base, node, charge - edge.cost(), doors)

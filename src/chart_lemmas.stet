@@ -207,18 +207,18 @@ pub proof fn compare_ways(chart: Chart, base: Base, node: NodeId, charge: Int) {
   spec has_any = chart.can_get_home(base, node, charge, :open_or_shut)
 
   claim if has_open { has_any }
-  claim if has_any and is_all_open(chart.atlas.edges) { has_open }
+  claim if has_any and is_all_usable(chart.atlas.edges) { has_open }
 
   if has_open {
     convert_way(chart, base, node, charge, :open, :open_or_shut)
-  } else if has_any and is_all_open(chart.atlas.edges) {
+  } else if has_any and is_all_usable(chart.atlas.edges) {
     convert_way(chart, base, node, charge, :open_or_shut, :open)
   }
 }
 
 proof fn convert_way(chart: Chart, base: Base, node: NodeId, charge: Int, from: Doors, to: Doors) {
   require chart.can_get_home(base, node, charge, from),
-    from is :open or is_all_open(chart.atlas.edges)
+    from is :open or is_all_usable(chart.atlas.edges)
   claim chart.can_get_home(base, node, charge, to)
 
   // No journey takes more than the range.

@@ -76,7 +76,7 @@ fn may_find_work(chart: Chart, start: Start, rivals: Rivals) -> Bool {
     and chart.least_spent(start.base, start.node) is some(spent)
     and start.charge <= start.base.range - spent
   chart.atlas.untried.any(id => {
-    chart.atlas.edges[id].is_open()
+    chart.atlas.edges[id].is_usable()
       and not rivals.has(id)
       and (not is_tethered or chart.is_in_range(start.base, id))
   })
@@ -128,7 +128,7 @@ fn search(chart: Chart, start: Start, is_goal: fn(NodeId) -> Bool) -> Errand? {
     for _, edge in chart.atlas.nodes[next.node].exits {
       invariant every visit in queue.items() { visit.follows(visits, chart, start) }
 
-      :leads_to(node) = chart.atlas.edges[edge].end else continue
+      node = chart.atlas.edges[edge].beyond(:open) else continue
       cost = chart.atlas.edges[edge].cost()
       charge = if chart.is_stop(start.base, node) { start.base.range } else { next.charge - cost }
       if most.get(node) is some(known) and known >= charge { continue }

@@ -34,14 +34,14 @@ pub fn Plan.is_open(self, chart: Chart) -> Bool {
   }
 
   target = chart.atlas.edges[@target]
-  target.end is :untried and target.is_open()
+  target.end is :untried and target.is_usable()
 }
 
 // A walker can take the plan's first step, so it won't be left standing with a plan.
 pub spec fn Plan.can_begin(self, chart: Chart, start: Start) -> Bool {
   chart.atlas.edges.get(@target) is some(target)
     and target.end is :untried
-    and target.is_open()
+    and target.is_usable()
     and start.can_take(chart, @next_edge())
     and (@route.is_empty() or chart.atlas.edges[@next_edge()].end is :leads_to(_))
 }
@@ -104,9 +104,11 @@ fn search(chart: Chart, start: Start, rivals: Rivals) -> Plan? {
       invariant every node, how in reached { how.is_usable(chart, start, node) }
       invariant reached.get(start.node)?.distance == 0
 
-      if not chart.allows(start.base, id, start.charge - next.distance) { continue }
-
       edge = chart.atlas.edges[id]
+      if edge.is_set_aside or not chart.allows(start.base, id, start.charge - next.distance) {
+        continue
+      }
+
       if edge.end is :leads_to(node) {
         distance = next.distance + edge.cost()
         if reached.get(node) is some(known) and known.distance <= distance { continue }
@@ -137,7 +139,7 @@ fn look_up(chart: Chart, start: Start, rivals: Rivals) -> Plan? {
     }
 
     edge = chart.atlas.edges[id]
-    if edge.is_left_out { continue }
+    if not edge.is_usable() { continue }
     way = chart.way_out(start.base.home, edge.from) else continue
     left = start.charge - way.cost - 2 * edge.cost()
     if not chart.is_enough(start.base, edge.from, left) { continue }

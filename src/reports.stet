@@ -112,7 +112,14 @@ pub spec fn Atlas.changes_only(self, before: Atlas, id: EdgeId, edge: Edge) -> B
     }
 }
 
-pub spec fn Edge.shut(self) -> Edge {
+// The edge is blocked, which may have set it aside, and the rest of the map is as it was.
+pub spec fn Atlas.blocks_only(self, before: Atlas, id: EdgeId) -> Bool {
+  was = before.edges.get(id) else return false
+  now = @edges.get(id) else return false
+  @changes_only(before, id, Edge { ..was.shut(), is_set_aside: now.is_set_aside })
+}
+
+spec fn Edge.shut(self) -> Edge {
   if @end is :blocked(_) { return self }
   Edge { ..self, end: if @end is :leads_to(node) { :blocked(node) } else { :blocked(none) } }
 }
@@ -124,5 +131,5 @@ pub spec fn Edge.retried(self) -> Edge {
     else => @end
   }
 
-  Edge { ..self, learned: 0, is_measured: false, end, floor: 0 }
+  Edge { ..self, learned: 0, is_measured: false, end, floor: 0, is_set_aside: false }
 }

@@ -19,8 +19,9 @@ pub data MappedExit {
   is_disputed: Bool = false,
 }
 
-// An exit is gone if it was tried, and the latest report of its node left it out.
-pub type ExitState = leads_to(Text) | blocked | gone | unexplored(Reason)
+// An exit is gone if it was tried, and the latest report of its node left it out. It's set aside
+// if it was tried and is open, but has been shut so often that no route counts on it.
+pub type ExitState = leads_to(Text) | blocked | gone | set_aside | unexplored(Reason)
 
 // Walkers that can't afford an open way home, even by spending their margins, don't count toward
 // any of these but the first.
@@ -32,12 +33,15 @@ pub type Reason =
   // It's within no walker's range. This is the least range that would do for any of them, from its
   // home and with its margin.
   | out_of_range(Int)
-  // No route is known from a walker's home to the exit and back.
+  // No route is known from a walker's home to the exit and back, but by exits that are shut or set
+  // aside.
   | no_route
   // No walker is left that can get home.
   | no_walker
   // The latest report of its node left it out.
   | missing
+  // It's listed, but has been left out so often that nobody is sent to it until it's retried.
+  | set_aside
 
 Reason is Shown {
   fn text(self) -> Text {
@@ -48,6 +52,7 @@ Reason is Shown {
       :no_route => "no known route there and back"
       :no_walker => "no walker is left that can get home"
       :missing => "not seen on the last visit"
+      :set_aside => "set aside, since reports of it keep disagreeing"
     }
   }
 }
@@ -67,6 +72,8 @@ pub fn survey(chart: Chart, team: Team) -> Survey {
     state: ExitState = match edge.end {
       :untried if edge.is_left_out => :unexplored(:missing)
       _ if edge.is_left_out => :gone
+      :untried if edge.is_set_aside => :unexplored(:set_aside)
+      :leads_to(_) if edge.is_set_aside => :set_aside
       :untried => :unexplored(reason(chart, team, id, edit ranges))
       :leads_to(node) => :leads_to(nodes[node])
       :blocked(_) => :blocked
@@ -147,6 +154,8 @@ pub spec fn shows(exit: MappedExit, chart: Chart, team: Team, id: EdgeId) -> Boo
   has_right_state = match edge.end {
     :untried if edge.is_left_out => exit.state is :unexplored(:missing)
     _ if edge.is_left_out => exit.state is :gone
+    :untried if edge.is_set_aside => exit.state is :unexplored(:set_aside)
+    :leads_to(_) if edge.is_set_aside => exit.state is :set_aside
     :untried => exit.state is :unexplored(why) and is_true_reason(why, chart, team, id)
     :leads_to(node) => exit.state is :leads_to(name) and name == chart.atlas.nodes[node].name
     :blocked(_) => exit.state is :blocked
@@ -177,7 +186,7 @@ pub spec fn is_true_reason(why: Reason, chart: Chart, team: Team, id: EdgeId) ->
         and every _, walker in team.walkers { needs_at_least(walker, chart, id, none) }
     }
     :no_walker => is_free and every _, walker in team.walkers { not is_available(walker, chart) }
-    :missing => false
+    :missing | :set_aside => false
   }
 }
 

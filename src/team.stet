@@ -197,5 +197,16 @@ pub fn Team.is_finished(self, chart: Chart) -> Bool {
   proved require every _, walker in @walkers { walker.is_on(chart) }
 
   @walkers.all((_, walker) => walker.move is none and not walker.needs_recharge(chart))
-    and @walkers.all((_, walker) => @choose_task(chart, walker) is :idle)
+    and @walkers.all((_, walker) => @has_nothing_to_do(chart, walker))
+}
+
+// An exit that's set aside may be listed by others and never by the walker that's stranded at it,
+// so the run doesn't wait for that.
+fn Team.has_nothing_to_do(self, chart: Chart, walker: Walker) -> Bool {
+  proved require walker.is_on(chart)
+
+  task = @choose_task(chart, walker)
+  task is :idle
+    or (Walker { ..walker, task }.next_edge(chart) is some(id)
+      and chart.atlas.edges[id].is_set_aside)
 }

@@ -81,6 +81,13 @@ pub spec fn Walker.is_held_up(self, chart: Chart) -> Bool {
   not @real_start().can_get_home(chart, :open) and start.is_held_up(chart)
 }
 
+// It can't really afford an open way home, and stands at a known exit that's set aside.
+pub spec fn Walker.is_at_set_aside_way(self, chart: Chart) -> Bool {
+  not @real_start().can_get_home(chart, :open) and any edge in chart.atlas.edges {
+    edge.from == @node and edge.is_set_aside and edge.end is :leads_to(_)
+  }
+}
+
 // It can only get home, by the doors that it really counts on, if it spends some of its margin.
 pub spec fn Walker.needs_margin(self, chart: Chart) -> Bool {
   doors = @real_start().counted_on(chart)

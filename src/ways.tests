@@ -21,7 +21,10 @@ fn plain_costs(atlas: Atlas, direction: Direction, doors: Doors) -> List<Total?>
   var costs: List<Total?> = [0, none, none, none]
   for _ in 0..4 {
     for edge in atlas.edges {
-      if doors is :open and (edge.is_left_out or edge.end is :blocked(_)) { continue }
+      if doors is :open and (edge.is_left_out or edge.is_set_aside or edge.end is :blocked(_)) {
+        continue
+      }
+
       :leads_to(to) = edge.end.reopened() else continue
       (a, b) = if direction is :from_home { (edge.from, to) } else { (to, edge.from) }
       known = costs[a] else continue

@@ -2,7 +2,7 @@
 // right by the model's account.
 
 import mapwalk { Cost, Exit, ExitState, Explorer, Order }
-import ./model { Member, Model, Trip }
+import ./model { Door, Member, Model, Trip }
 
 pub data Audited { real: Explorer = Explorer.new(), model: Model = Model {} }
 
@@ -133,11 +133,11 @@ fn check_trip(model: Model, member: Member, exit: Str, margin: Int) -> Trip {
   id = model.door(member.node, exit) else panic("the walker is at a node with that exit")
   door = model.doors[id]
   left = member.charge - door.cost()
-  expect left >= 0 and door.state() is :untried | :leads_to(_)
+  expect left >= 0 and (door.state() is :untried or is_way_on(model, member, door))
 
   reserves = model.counted_on(member).reserves(member)
   if reserves[member.node] is some(from_here) {
-    if door.state() is :leads_to(node) {
+    if door.beyond is some(node) {
       expect reserves[node] is some(from_there) and from_there <= left
     } else {
       expect door.cost() + from_here <= left
@@ -145,6 +145,13 @@ fn check_trip(model: Model, member: Member, exit: Str, margin: Int) -> Trip {
   }
 
   Trip { door: id, cost: door.cost(), margin, was_untried: door.state() is :untried }
+}
+
+// It's open and known to lead somewhere. If it's set aside, the walker has no other way home.
+fn is_way_on(model: Model, member: Member, door: Door) -> Bool {
+  door.beyond is not none
+    and not door.is_shut()
+    and (not door.is_set_aside or model.is_cut_off(member))
 }
 
 fn is_held(held: Map<Text, Int>, door: Int) -> Bool { held.any((_, id) => id == door) }
@@ -194,7 +201,7 @@ fn check_retreat(model: Model, member: Member, order: Order) {
   }
 
   door = model.doors[trip.door]
-  expect door.state() is :leads_to(_)
+  expect is_way_on(model, member, door)
   if model.refuge(member) is some(stop) {
     expect model.is_on_way(member, door, stop)
   } else {
@@ -263,6 +270,7 @@ fn Audited.check_map(self) -> Map<Text, Int> {
       :leads_to(node) => :leads_to(@model.nodes[node])
       :blocked => :blocked
       :gone => :gone
+      :set_aside => if door.beyond is none { :unexplored(:set_aside) } else { :set_aside }
     }
 
     expect exit.state == state

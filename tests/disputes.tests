@@ -125,6 +125,85 @@ test "any number are forgiven while untried exits are being tried" {
   expect house.mapped("dock", "hall") is some(exit) and exit.cost == 2 and not exit.is_disputed
 }
 
+// A passer-by overlooks the exit, and another sees it, this many times.
+fn House.blink(edit self, room: Str, name: Str, times: Int) {
+  all = copy @rooms[room]
+  for _ in 0..times {
+    @overlook(room, name)
+    @rooms[room] = all
+    @glance(room)
+  }
+}
+
+test "an untried exit that's left out an eleventh time is set aside until it's retried" {
+  var house = House.new()
+  house.room("dock", [("hall", 2)])
+  house.glance("dock")
+  house.blink("dock", "hall", 10)
+  expect house.state("dock", "hall") == :unexplored(:no_walker)
+  house.blink("dock", "hall", 1)
+  expect house.join("ada", 9) == :wait and not house.explorer.real.is_complete()
+  expect house.state("dock", "hall") == :unexplored(:set_aside)
+  expect house.mapped("dock", "hall")?.is_disputed == true
+
+  house.explorer.retry("dock", "hall")
+  expect house.explorer.next("ada") == :go("hall")
+}
+
+test "a known exit that's set aside is no route, until it's retried" {
+  var house = House.scouted([("dock", "hall", 2)], [])
+  house.add_exit("hall", "lab", 1)
+  house.blink("dock", "hall", 11)
+  expect house.join("ada", 9) == :wait and house.state("dock", "hall") == :set_aside
+  expect house.state("hall", "lab") == :unexplored(:no_route)
+
+  house.explorer.retry("dock", "hall")
+  expect house.explorer.next("ada") == :go("hall")
+}
+
+test "a walker takes an exit that's set aside if it's listed, and it has no other way home" {
+  var house = House.scouted([("dock", "hall", 1), ("hall", "yard", 3), ("yard", "dock", 3)], [])
+  house.add_exit("hall", "lab", 1)
+  range = each(6, 7)
+  house.join("ada", range)
+  house.blink("hall", "dock", 11)
+  house.rooms["hall"].retain(exit => exit.name != "lab")
+  expect house.arrive("ada", "hall") == if range == 7 { :go("yard") } else { :go("dock") }
+}
+
+test "but not while it's left out" {
+  var house = House.scouted([("dock", "hall", 1)], [])
+  house.add_exit("hall", "lab", 1)
+  house.join("ada", 9)
+  house.blink("hall", "dock", 11)
+  expect house.explorer.arrive("ada", "hall", [], back: none) == :stranded
+  expect house.explorer.look("ada", house.rooms["hall"][..1]) == :go("dock")
+}
+
+test "a run doesn't wait for a walker that's stranded at it, though another has listed it" {
+  var house = House.scouted([("dock", "hall", 1)], [])
+  house.add_exit("hall", "lab", 1)
+  house.join("ada", 9)
+  house.blink("hall", "dock", 11)
+  house.explorer.arrive("ada", "hall", [], back: none)
+  house.overlook("hall", "lab")
+  expect house.explorer.real.is_finished() and house.explorer.next("ada") == :go("dock")
+}
+
+test "a door that keeps stopping one walker and letting another through is set aside" {
+  var house = House.scouted([("dock", "hall", 1)], [])
+  for door in ["lab", "bay"] { house.add_exit("hall", door, 1) }
+  for _ in 0..11 {
+    expect house.state("dock", "hall") == :leads_to("hall")
+    for name in ["ada", "bob"] { house.join(name, 9) }
+    house.explorer.blocked("ada", none)
+    house.arrive("bob", "hall")
+    for name in ["ada", "bob"] { house.explorer.remove_walker(name) }
+  }
+
+  expect house.state("dock", "hall") == :set_aside
+}
+
 type Fault = overruns | lists_dearer | overlooks | is_blocked
 type Cause = who | from_where | which_move
 

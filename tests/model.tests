@@ -3,7 +3,7 @@
 
 import mapwalk { Exit, Reason }
 
-pub type State = untried | missing | leads_to(Int) | blocked | gone
+pub type State = untried | missing | leads_to(Int) | blocked | gone | set_aside
 
 // Nodes and doors are known by their positions in the model's lists.
 pub data Door {
@@ -22,6 +22,8 @@ pub data Door {
   // been made to cost after the tenth time.
   strikes: Int = 0,
   stuck_cost: Int? = none,
+  // It has been shut after the tenth time.
+  is_set_aside: Bool = false,
 }
 
 pub fn Door.state(self) -> State {
@@ -30,6 +32,7 @@ pub fn Door.state(self) -> State {
   }
 
   if @is_blocked { return :blocked }
+  if @is_set_aside { return :set_aside }
   if @beyond is some(node) { :leads_to(node) } else { :untried }
 }
 
@@ -37,14 +40,16 @@ pub fn Door.cost(self) -> Int {
   max(max(@listed, @measured else @assumed), @stuck_cost else 0)
 }
 
-pub fn Door.is_disputed(self) -> Bool { @stuck_cost is not none }
+pub fn Door.is_disputed(self) -> Bool { @stuck_cost is not none or @is_set_aside }
+
+pub fn Door.is_shut(self) -> Bool { @is_blocked or not @is_seen }
 
 // The door as a report leaves it, which may be a strike.
 fn Door.change_to(edit self, take now: Door) {
-  if now.cost() > @cost() {
-    now.strikes += 1
-    if now.strikes > 10 { now.stuck_cost = now.cost() }
-  }
+  (is_dearer, is_shut) = (now.cost() > @cost(), now.is_shut() and not @is_shut())
+  if is_dearer or is_shut { now.strikes += 1 }
+  if is_dearer and now.strikes > 10 { now.stuck_cost = now.cost() }
+  if is_shut and now.strikes > 10 { now.is_set_aside = true }
 
   self = now
 }
@@ -151,7 +156,7 @@ pub fn Model.blocked(edit self, name: Str, charge: Int?) {
   trip = @team[name].trip else panic("the walker was moving")
   @team[name].end_trip()
   @attempt(trip)
-  @doors[trip.door].is_blocked = true
+  @doors[trip.door].change_to(Door { ..@doors[trip.door], is_blocked: true })
   if charge is some(left) { @team[name].charge = left }
 }
 
@@ -159,16 +164,24 @@ pub fn Model.retry(edit self, node: Str, exit: Str) {
   for edit door in @doors {
     if @nodes[door.node] != node or door.name != exit { continue }
     (door.measured, door.assumed) = (none, 0)
-    (door.strikes, door.stuck_cost) = (0, none)
+    (door.strikes, door.stuck_cost, door.is_set_aside) = (0, none, false)
     door.is_blocked = false
   }
 }
 
 pub type Heading = away | toward
 
-// The same map, as it would be if every blocked or left-out door were open.
+// The same map, as it would be if every door were open, and none were set aside.
 pub fn Model.opened(self) -> Model {
-  Model { ..self, doors: @doors.map(door => Door { ..door, is_blocked: false, is_seen: true }) }
+  Model {
+    ..self,
+    doors: @doors.map(door => Door {
+      ..door,
+      is_blocked: false,
+      is_seen: true,
+      is_set_aside: false,
+    }),
+  }
 }
 
 // The cheapest known cost between one node and each of the others.
