@@ -31,7 +31,7 @@ None.
   1. It takes an exit, if its present charge covers getting there, going through and back, and then reaching a stop that counts.
   2. It heads for the nearest stop that counts where, once full, it could afford an exit that nobody holds. It goes by the cheapest open way that it can afford, and nearest means by that way's whole cost. Ties go to the stop that was discovered last.
   3. It goes home by the cheapest way that it can afford, which may be a detour to a charger.
-- On its way to a stop or home, a walker holds no exit. It carries on until it has to recharge or gets there, unless it passes an exit that it can take. It doesn't turn round because others have taken the exits there. If the map changes, it takes whichever way there is then the cheapest, and it chooses afresh if it can afford none or the stop no longer counts.
+- On its way to a stop or home, a walker holds no exit. It carries on until it has to recharge or gets there, unless it passes an exit that it can take. It doesn't turn round because others have taken the exits there. If the map changes, it takes whichever way there is then the cheapest, and it chooses afresh if it can afford none, the stop no longer counts, or it's blocked on its last step to a charger.
 - A walker is cut off if it can't afford any open way home, but could afford one if every blocked or left-out exit that's known to lead somewhere were open. It keeps enough for such a way, and on those terms takes untried exits and heads for stops by the usual rules. So a charger counts if it could get home from there with everything open. With nothing else to do, it follows the cheapest such way as far as that's open, and is stranded there. A walker that can afford an open way never counts on a shut one.
 - A walker that's on its way to a stop or home looks for an exit again when it becomes cut off, or stops being so.
 - A walker that couldn't get home even with everything open is stranded where it is, if it knows an open way that's too dear. If it knows none, it keeps nothing in reserve. It recharges at any charger that it reaches, but never heads for one. `recharged` is accepted anywhere, for a rescue.

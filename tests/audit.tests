@@ -171,6 +171,7 @@ fn check_heading(model: Model, name: Str, order: Order, held: Map<Text, Int>) ->
   // It keeps to its goal until it gets there, or becomes cut off or stops being so, or can't go on.
   var goals = member.goals.filter(goal => {
     goal != member.node
+      and (goal == member.home or goal != member.missed)
       and model.is_cut_off(member) == member.was_cut_off
       and reserves[goal] == 0
       and (goal == member.home or model.ways_to_stops(member).has(goal))

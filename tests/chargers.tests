@@ -375,3 +375,15 @@ test "case 8: four walkers map a floor that's far beyond their range" {
   expect explorer.is_complete() and map.nodes.size == 10_000 and map.chargers.size == 100
   expect squares == [0; 4]
 }
+
+test "a walker that's blocked on its last step to a charger chooses afresh" {
+  var house = House.scouted(
+    [("dock", "hall", 3), ("hall", "bay", 1), ("hall", "yard", 1), ("yard", "bay", 1)],
+    ["bay"],
+  )
+  house.add_exit("bay", "lab", 4)
+  house.join("ada", 9)
+  expect house.arrive("ada", "hall") == :go("bay")
+  house.overlook("bay", "lab")
+  expect house.explorer.blocked("ada", none) == :go("dock")
+}

@@ -66,6 +66,8 @@ pub data Member {
   // If it's on its way to a stop or home, the ones that its orders so far could be for.
   goals: List<Int> = [],
   was_cut_off: Bool = false,
+  // Where its last move would have led, if that was blocked.
+  missed: Int? = none,
   is_retreating: Bool = false,
 }
 
@@ -130,7 +132,7 @@ pub fn Model.arrive(edit self, name: Str, place: Str, exits: [Exit], back: Text?
     }
   }
 
-  @team[name] = Member { ..was, node, charge: charge else (was.charge - trip.cost) }
+  @team[name] = Member { ..was, node, charge: charge else (was.charge - trip.cost), missed: none }
   @team[name].end_trip()
 }
 
@@ -157,6 +159,7 @@ pub fn Model.blocked(edit self, name: Str, charge: Int?) {
   @team[name].end_trip()
   @attempt(trip)
   @doors[trip.door].change_to(Door { ..@doors[trip.door], is_blocked: true })
+  @team[name].missed = @doors[trip.door].beyond
   if charge is some(left) { @team[name].charge = left }
 }
 
