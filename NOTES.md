@@ -7,7 +7,7 @@ None.
 1. On two-way edges with truthful costs, no walker is sent farther than it can return from.
 2. Two walkers are never assigned the same unexplored exit.
 3. Exploration is called complete only when every exit of every discovered node has been tried.
-4. If the world stays the same, exploration ends. On two-way edges with truthful costs, unless an exit that's known to lead somewhere is shut, everyone is then home, and every listed exit in anyone's range, counting chargers and margins, has been tried.
+4. If the world stays the same and the caller neither retries nor changes anything, exploration ends, even if charges and lists differ from walker to walker or from visit to visit. On two-way edges with truthful costs, unless an exit that's known to lead somewhere is shut or set aside, everyone is then home, and every listed exit in anyone's range, counting chargers and margins, has been tried or set aside.
 5. The map shows only what was reported, with a true reason for each exit that's unexplored.
 6. A report that's refused changes nothing.
 7. On two-way edges with truthful costs, where each arrival names its way back and a blocked attempt costs nothing, no walker runs out between stops, and each can always get home, recharging on the way, once all shut exits are open again.
@@ -32,7 +32,7 @@ None.
   2. It heads for the nearest stop that counts where, once full, it could afford an exit that nobody holds. It goes by the cheapest open way that it can afford, and nearest means by that way's whole cost. Ties go to the stop that was discovered last.
   3. It goes home by the cheapest way that it can afford, which may be a detour to a charger.
 - On its way to a stop or home, a walker holds no exit. It carries on until it has to recharge or gets there, unless it passes an exit that it can take. It doesn't turn round because others have taken the exits there. If the map changes, it takes whichever way there is then the cheapest, and it chooses afresh if it can afford none, the stop no longer counts, or it's blocked on its last step to a charger.
-- A walker is cut off if it can't afford any open way home, but could afford one if every blocked or left-out exit that's known to lead somewhere were open. It keeps enough for such a way, and on those terms takes untried exits and heads for stops by the usual rules. So a charger counts if it could get home from there with everything open. With nothing else to do, it follows the cheapest such way as far as that's open, and is stranded there. A walker that can afford an open way never counts on a shut one.
+- A walker is cut off if it can't afford any open way home, but could afford one if every blocked, left-out or set-aside exit that's known to lead somewhere were open. It keeps enough for such a way, and on those terms takes untried exits and heads for stops by the usual rules. So a charger counts if it could get home from there with everything open. With nothing else to do, it follows the cheapest such way as far as that's open, and is stranded there. A walker that can afford an open way never counts on a shut one.
 - A walker that's on its way to a stop or home looks for an exit again when it becomes cut off, or stops being so.
 - A walker that couldn't get home even with everything open is stranded where it is, if it knows an open way that's too dear. If it knows none, it keeps nothing in reserve. It recharges at any charger that it reaches, but never heads for one. `recharged` is accepted anywhere, for a rescue.
 - A walker's margin is 0 unless it's given, and is never above its range. A walker chooses exits, stops and ways as it would if its range and its charge were both that much less, and a charger counts on those terms. It still recharges to its full range, and reports give its real charge.
@@ -43,8 +43,10 @@ None.
 - A retreat may go by chargers that only get the walker home on its full range. Otherwise a higher margin could strand it at one, against rule 4. One that's cut off, and can reach no stop that counts, follows its way home as far as that's open.
 - A walker that keeps nothing in reserve for a way home still keeps its margin: it only takes an exit that leaves it that much at the far end.
 - A known edge that has no known way back is never taken by a walker that can get home, or is cut off.
-- Where reports differ on an exit's cost or where it leads, the later one wins. But a blocked exit isn't opened by being named as the way back.
-- If a report leaves out an exit, it's `gone` if it's tried, and otherwise `missing`, which keeps the map incomplete. Once it's listed again it leads where it did, or is blocked or untried as it was, at its newly listed cost.
+- Where reports differ on an exit's cost or where it leads, the later one wins, unless a strike has stuck. But a blocked exit isn't opened by being named as the way back.
+- A strike is a rise in what an exit is taken to cost, or an open exit's being shut. An arrival's list and its charge can each give one. A move through an untried exit starts every count again before its own report counts, whether or not it gets through, but it lifts nothing that has stuck. A retry starts its own exit's count again.
+- An exit that's set aside counts as shut for every route, range and reason, so a walker goes a long way round or spends its margin before it uses one. While it's also left out or blocked, the map shows that instead.
+- If a report leaves out an exit, it's `gone` if it's tried, and otherwise `missing`, which keeps the map incomplete. Once it's listed again, unless it's set aside, it leads where it did, or is blocked or untried as it was, at its newly listed cost.
 - Only a list that has it brings a left-out exit back. A retry meanwhile counts, and so does the end of a move that was already under way, but it stays `gone` or `missing`. One that was blocked before anyone got through it goes from `gone` to `missing` when it's retried.
 - If an arrival's `charge` shows that a move cost more than was listed, plans use that cost, in that direction, until it's measured again or retried. Any other `charge` leaves the exit at whatever is last listed.
 - The exit that such an arrival names as its way back is taken to cost that much too, unless it's listed higher, or has been measured itself since any retry. That lasts until the way back is measured or retried, or a later overrun replaces it. A later one that's below the way back's listed cost puts it back to that.

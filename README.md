@@ -47,12 +47,12 @@ That prints `hall to roof: needs a range of 22`. demo/main.stet has two robots m
 | `set_margin(name, margin)` | Changes what a walker plans to have left at each stop. A move that's under way stands. |
 | `next(name)` | Repeats a walker's order, or looks for work for one that's waiting. |
 | `remove_walker(name)` | Drops a walker, and frees its exit. |
-| `retry(node, exit)` | Forgets that an exit was blocked, and what it was measured or taken to cost. If it's known where the exit leads, walkers count on it at once unless it's left out, even to get home, so wait until it's really open. |
+| `retry(node, exit)` | Forgets that an exit was blocked or disputed, and what it was measured or taken to cost. If it's known where the exit leads, walkers count on it at once unless it's left out, even to get home, so wait until it's really open. |
 | `is_finished()` | Says whether every walker is resting at home, or stranded. Loop until it's true. |
 | `is_complete()` | Says whether every exit of every discovered node has been tried. |
 | `map()` | Lists the nodes and exits, with where each exit leads or why it's unexplored, and the nodes that have chargers. |
 
-The first seven return the walker's order: `:go(exit)`, `:recharge`, `:wait` or `:stranded`. Walkers may report in any order. An unexplored exit's reason is `:assigned(walker)`, `:queued`, `:out_of_range(range_needed)`, `:no_route`, `:no_walker` or `:missing`, which src/survey.stet explains.
+The first seven return the walker's order: `:go(exit)`, `:recharge`, `:wait` or `:stranded`. Walkers may report in any order. An unexplored exit's reason is `:assigned(walker)`, `:queued`, `:out_of_range(range_needed)`, `:no_route`, `:no_walker`, `:missing` or `:set_aside`, which src/survey.stet explains.
 
 Nodes and exits are named by any text, compared exactly. An exit's name only has to be unique at its node, but should always lead to the same place, so don't report a browser's Back button as one. Costs, ranges and margins are whole numbers from 0 to 4,294,967,295. Without a margin, a plan may use a walker's last unit of charge, so if your costs are estimates, give it one.
 
@@ -76,11 +76,17 @@ A walker is *short* if it can only get home by spending some of its margin, as a
 An overrun is only noticed if you give the `charge`. An untried exit that overruns is taken to do so on the way back too, so allow twice the overrun that you expect.
 
 ## When things go wrong
-**An exit is overlooked.** While the latest list of its node leaves it out, nobody is sent through it. Once it's listed again, it's as it was before.
+**An exit is overlooked.** While the latest list of its node leaves it out, nobody is sent through it. Once it's listed again, it's as it was before, unless that keeps happening.
 
 **The way home is shut.** A walker is *cut off* if it can't afford any open way home, but could afford one through exits that are blocked or left out. It keeps enough for that way, and tries what exits it can with the rest, or from the chargers that it can reach. Then it goes as far along the way as is open, and is `:stranded` there. Have it `look` again, or `retry` the door once that's open and ask with `next`. A stranded walker counts as finished, so do that before you stop on `is_finished()`.
 
 **A move costs more than was listed.** If you give the `charge`, that exit is taken to cost what it did. So is its way back, unless that's listed higher or has been measured itself. Nothing warns that an untried exit will overrun, so that can still strand a walker whose margin doesn't cover it. If you only give the `charge` now and then, the last move is blamed for all the overrun since the reading before, so exits can look dearer than they are.
+
+**Reports keep disagreeing.** The later report usually wins, but that alone could send walkers round in circles. So each time that a report makes an exit dearer, leaves it out or blocks it is a *strike* against that exit. **Ten strikes are forgiven, and any more stick until you `retry` the exit.** Every count starts again when any walker tries an untried exit, so only a run that's getting nowhere reaches the limit.
+- If a higher cost sticks, the exit is taken to cost at least that, whatever is reported later.
+- If being shut sticks, the exit is *set aside*. Even once it's listed and open, the map shows it as `:set_aside`, or `:unexplored(:set_aside)` if it's untried, and plans treat it as shut. The one exception is a walker that's cut off, which goes through on its way home if the exit is then open. `is_finished()` doesn't wait for one that's stranded there.
+
+Either way, `map()` marks the exit `is_disputed`. The rule goes by the worst report, for every walker, so it may leave exits unexplored that one of them could have tried, or strand a walker that a lower cost would have got home. It doesn't cover reports that disagree on where an exit leads, such as a wrong `back`, which can still keep a run from ending.
 
 ## What's proved
 **For whole runs** (proved.stet). These hold in any unchanging world whose edges are all two-way, at the same cost in both directions, if the walkers obey and report truthfully. They may join, leave and take turns in any order, and their margins may change at any time. They may also find any door shut, at no cost, and overlook any charger, or any exit but the one that they've just come in by.
@@ -111,8 +117,9 @@ An overrun is only noticed if you give the `charge`. An untried exit that overru
 The proofs are about calls that return. They don't show that a call ends or never panics, and indexes and sums are checked as it runs. Nor do they show progress: an explorer that kept everyone at home would meet them.
 
 ## What's only tested
-Examples and generated worlds test the rest. In those worlds, each order and the whole map are compared with a plain model after every call (tests/audit.tests). Once those worlds have settled, an edge costs every walker the same each time. If it overruns only for some walkers or on some moves, exploration may never end (bug 1 in REVIEWS.md).
+Examples and generated worlds test the rest. In those worlds, each order and the whole map are compared with a plain model after every call (tests/audit.tests).
 - On two-way edges with truthful costs, exploration ends, with exactly the exits in someone's range tried, counting chargers. That includes walkers that take turns in step and are slow to recharge. It also ends among one-way edges, locked doors, left-out exits and understated costs, and once a changing world settles, though a walker may be lost.
+- Exploration ends when overruns, listed costs, overlooked exits and blocked doors depend on the walker, on where it came from or on which move it's making.
 - Once every shut door has been retried and every overlooked exit listed, walkers get home from where they were left, and explore all that's in their range.
 - Locked or overlooked exits that nobody has been through keep no walker from home, or from the other exits in its range.
 - A walker only waits if others hold all the exits in its range.
