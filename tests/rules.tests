@@ -369,6 +369,30 @@ test "locked or overlooked exits that nobody has been through don't keep anyone 
   }
 }
 
+// A door is locked in mid-run. Whoever finds that out may be behind it already, so each robot then
+// starts again from home.
+test "once a door is known to be locked, nobody is sent to either side of it, or stranded" (
+  seed: Int,
+) {
+  set_time_limit(120s)
+  var rng = random.new(seed)
+  var world = winding_world(edit rng, has_chargers: rng.chance(0.5))
+  for _ in 0..rng.below(150) { world.take_turn(rng.below(world.bodies.size)) }
+  :go(exit) = world.bodies[0].order else return
+  locked = passage_of(exit)
+  if not world.walked.has(locked) { return }
+
+  world.jam(0)
+  world.start(world.bodies.map(body => body.robot))
+  world.run(seed, now => {
+    for body in now.bodies {
+      expect body.order != :stranded
+        and body.order != :go("{locked}a")
+        and body.order != :go("{locked}b")
+    }
+  })
+}
+
 // Nothing warns of what an untried passage will overrun by, so a robot can fall short by that much
 // each way. Any other move has to leave it enough.
 test "a robot that reports its charge only falls short by trying a passage" (seed: Int) {
