@@ -21,6 +21,7 @@ None.
 - A nearer walker takes an exit over, unless its holder has been told to go through it. So rule 2 means "never at the same time".
 - A holder's distance is from where its move will end, and it keeps its exit in a tie. But once there's a charger, a full walker wins a tie with a holder that will have to recharge before it gets any nearer. Without that, rule 4 fails: walkers can take turns to lose an exit while they recharge, forever.
 - A blocked exit counts as tried, so a map can be complete and have blocked exits.
+- An exit that's marked as blocked is in every way one that was reported so. It's a strike, a left-out exit can be marked, and a move that was already under way opens it again by getting through. Marking is refused for one that was blocked before anyone got through, since that isn't known to lead anywhere.
 - A retry means that the door is open. One that was known to lead somewhere is a route again at once, and any other is untried.
 - An order isn't taken back once it's given. `next` repeats it until the walker reports, even if another has since found its exit blocked or left it out.
 - A walker takes the nearest exit that it can afford, by the cost of getting to its node. Ties go to the node that was discovered last, and then to the exit that was listed first. But away from home, a walker doesn't cross an edge of cost 0 just to win a tie.

@@ -47,6 +47,7 @@ That prints `hall to roof: needs a range of 22`. demo/main.stet has two robots m
 | `set_margin(name, margin)` | Changes what a walker plans to have left at each stop. A move that's under way stands. |
 | `next(name)` | Repeats a walker's order, or looks for work for one that's waiting. |
 | `remove_walker(name)` | Drops a walker, and frees its exit. |
+| `mark_blocked(node, exit)` | Marks an exit as blocked with no walker there, just as if one had reported it. It has to be known to lead somewhere. A move that's under way stands. |
 | `retry(node, exit)` | Forgets that an exit was blocked or disputed, and what it was measured or taken to cost. If it's known where the exit leads, walkers count on it at once unless it's left out, even to get home, so wait until it's really open. |
 | `is_finished()` | Says whether every walker is resting at home, or stranded. Loop until it's true. |
 | `is_complete()` | Says whether every exit of every discovered node has been tried. |
@@ -77,6 +78,8 @@ An overrun is only noticed if you give the `charge`. An untried exit that overru
 
 ## When things go wrong
 **An exit is overlooked.** While the latest list of its node leaves it out, nobody is sent through it. Once it's listed again, it's as it was before, unless that keeps happening.
+
+**A door is locked.** Some doors open from one side, so `blocked` only shuts the side that was tried. **The far side is counted on unless you mark it,** and a walker may be sent round behind the door with only enough to come back through it. If it's locked both ways, call `mark_blocked` for the far side before you report `blocked`, since that gives the walker's next order. `retry` each side once it's open.
 
 **The way home is shut.** A walker is *cut off* if it can't afford any open way home, but could afford one through exits that are blocked or left out. It keeps enough for that way, and tries what exits it can with the rest, or from the chargers that it can reach. Then it goes as far along the way as is open, and is `:stranded` there. Have it `look` again, or `retry` the door once that's open and ask with `next`. A stranded walker counts as finished, so do that before you stop on `is_finished()`.
 

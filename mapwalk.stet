@@ -36,6 +36,7 @@ pub type Problem =
   | duplicate_walker(Text)
   | duplicate_exit(Text)
   | unknown_exit(Text)
+  | unknown_destination(Text)
   | not_moving(Text)
   | still_moving(Text)
   | charge_over_range
@@ -48,6 +49,7 @@ Problem is Shown {
       :duplicate_walker(name) => "there's already a walker named {name}"
       :duplicate_exit(name) => "the node has two exits named {name}"
       :unknown_exit(name) => "the node has no exit named {name}"
+      :unknown_destination(name) => "the exit named {name} isn't known to lead anywhere"
       :not_moving(name) => "{name} wasn't told to go anywhere"
       :still_moving(name) => "{name} hasn't reported how its move ended"
       :charge_over_range => "the charge is more than the walker's range"
@@ -178,6 +180,25 @@ pub fn Explorer.blocked(edit self, name: Str, charge: Cost? = none) -> ignorable
   @chart.block(move.edge)
   @team.stop_at(name, walker.node, charge else walker.charge)
   @direct(name)
+}
+
+// Marks an exit as blocked with no walker there, as for the far side of a door that's locked both
+// ways. It has to be known to lead somewhere. From then on it's as if a walker had reported it
+// `blocked`, and a move that's under way stands.
+pub fn Explorer.mark_blocked(edit self, node: Str, exit: Str) fails Problem {
+  spec before = old @chart.atlas
+
+  claim identical(@team, old @team) and identical(@chart.chargers, old @chart.chargers)
+  claim if before.find_edge(node, exit) is some(id)
+      and before.edges[id].beyond(:open_or_shut) is not none {
+    succeeds and @chart.atlas.blocks_only(before, id)
+  } else {
+    fails
+  }
+
+  id = @chart.atlas.find_edge(node, exit) else fail :unknown_exit(exit)
+  if @chart.atlas.edges[id].beyond(:open_or_shut) is none { fail :unknown_destination(exit) }
+  @chart.block(id)
 }
 
 // Reports all the exits where a walker that isn't moving stands, as when it looks again for one

@@ -375,7 +375,7 @@ pub fn Atlas.record_move(
   node
 }
 
-// Records that a walker couldn't get through an edge.
+// Records that walkers can't get through an edge.
 pub fn Atlas.block(edit self, id: EdgeId, edit news: News) {
   claim @blocks_only(old self, id)
   claim news.adds_to(old news) and news.describes(old @edges, @edges)

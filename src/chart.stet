@@ -204,7 +204,7 @@ pub fn Chart.record_move(
   node
 }
 
-// Records that a walker couldn't get through an edge.
+// Records that walkers can't get through an edge.
 pub fn Chart.block(edit self, id: EdgeId) {
   claim @atlas.blocks_only(old @atlas, id)
   claim @keeps_bases(old self)

@@ -68,6 +68,12 @@ pub fn Audited.next(edit self, name: Str) -> Order {
   @obey(name, order)
 }
 
+pub fn Audited.mark_blocked(edit self, node: Str, exit: Str) {
+  @real.mark_blocked(node, exit)
+  @model.mark_blocked(node, exit)
+  _ = @check_map()
+}
+
 pub fn Audited.retry(edit self, node: Str, exit: Str) {
   @real.retry(node, exit)
   @model.retry(node, exit)

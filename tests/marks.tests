@@ -19,6 +19,7 @@ fn at_lab_door() -> House {
 
 test "case 5: a walker isn't sent round behind a door that's locked on both sides" {
   var house = at_lab_door()
+  house.explorer.mark_blocked("lab", "hall")
   house.explorer.blocked("ada", none)
   house.arrive("ada", "dock")
   expect house.recharge("ada") == :wait and house.explorer.real.is_finished()
@@ -28,4 +29,51 @@ test "case 5: a walker isn't sent round behind a door that's locked on both side
   house.explorer.retry("hall", "lab")
   for node in ["hall", "lab", "loft"] { house.arrive("ada", node) }
   expect house.arrive("ada", "lab", charge: 7) == :go("dock")
+}
+
+test "the far side of a blocked door is counted on unless it's marked" {
+  var house = at_lab_door()
+  house.explorer.blocked("ada", none)
+  house.arrive("ada", "dock")
+  expect house.recharge("ada") == :go("lab") and house.state("lab", "hall") == :leads_to("hall")
+}
+
+test "case 6: marking is refused unless the exit is known to lead somewhere" {
+  var house = at_lab_door()
+  before = copy house.explorer.real
+  expect house.explorer.mark_blocked("lab", "loft") fails :unknown_destination("loft")
+  expect house.explorer.mark_blocked("hall", "attic") fails :unknown_exit("attic")
+  expect house.explorer.mark_blocked("attic", "hall") fails :unknown_exit("hall")
+  expect house.explorer.real == before
+}
+
+test "case 6: marking again changes nothing, and a move that's under way stands" {
+  var house = at_lab_door()
+  house.explorer.mark_blocked("hall", "lab")
+  marked = copy house.explorer.real
+  for _ in 0..20 { house.explorer.mark_blocked("hall", "lab") }
+  expect house.explorer.real == marked and house.state("hall", "lab") == :blocked
+  expect house.explorer.next("ada") == :go("lab")
+
+  // As after another walker's report, getting through shows that it's open.
+  house.arrive("ada", "lab")
+  expect house.state("hall", "lab") == :leads_to("lab")
+}
+
+test "an exit that was blocked before anyone got through can't be marked" {
+  var house = at_lab_door()
+  house.arrive("ada", "lab")
+  house.explorer.blocked("ada", none)
+  expect house.explorer.mark_blocked("lab", "loft") fails :unknown_destination("loft")
+}
+
+test "an exit that's marked while it's left out is blocked once it's listed" {
+  var house = at_lab_door()
+  house.overlook("lab", "hall")
+  house.explorer.mark_blocked("lab", "hall")
+  expect house.state("lab", "hall") == :gone
+  house.add_exit("lab", "hall", 1)
+  expect house.state("lab", "hall") == :blocked
+  house.explorer.retry("lab", "hall")
+  expect house.state("lab", "hall") == :leads_to("hall")
 }

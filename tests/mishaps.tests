@@ -37,6 +37,7 @@ type Action =
   | arrive(Few, Costs, Few?, Range?)
   | blocked(Range?)
   | look(Costs)
+  | mark_blocked(Few, Few)
   | retry(Few, Few)
   | set_margin(Range)
   | recharged
@@ -62,6 +63,10 @@ fn make(edit explorer: Audited, name: Str, action: Action, has_charger: Bool) ->
     :set_margin(margin) => explorer.set_margin(name, margin)
     :recharged => explorer.recharged(name)
     :next => explorer.next(name)
+    :mark_blocked(node, exit) => {
+      explorer.mark_blocked("{node}", "{exit}")
+      none
+    }
     :retry(node, exit) => {
       explorer.retry("{node}", "{exit}")
       none

@@ -163,6 +163,13 @@ pub fn Model.blocked(edit self, name: Str, charge: Int?) {
   if charge is some(left) { @team[name].charge = left }
 }
 
+pub fn Model.mark_blocked(edit self, node: Str, exit: Str) {
+  edit door = @doors.first_where(door => @nodes[door.node] == node and door.name == exit)
+    else panic("it's on the map")
+  expect door.beyond is not none
+  door.change_to(Door { ..door, is_blocked: true })
+}
+
 pub fn Model.retry(edit self, node: Str, exit: Str) {
   for edit door in @doors {
     if @nodes[door.node] != node or door.name != exit { continue }

@@ -254,10 +254,12 @@ test "a robot with a margin does just what one with that much less range does" (
   expect world.explorer.real.is_finished()
 }
 
-// Gives a robot its turn, in which it may meet a shut door or overlook some exits.
+// Gives a robot its turn, in which it may meet a shut door or overlook some exits. The caller
+// may mark a door first.
 fn take_unlucky_turn(edit world: World, edit rng: random.Rng) {
   i = rng.below(world.bodies.size)
   overlooked = List.filled_by(rng.below(8), _ => rng.below(world.passages.size))
+  if rng.chance(0.03) and rng.choice(world.walked.keys()) is some(number) { world.mark(number) }
   match rng.below(10) {
     0 => world.jam(i)
     1 => world.look(i, overlooked)
@@ -268,7 +270,9 @@ fn take_unlucky_turn(edit world: World, edit rng: random.Rng) {
 // Retries every door, and has a passer-by list every exit.
 fn open_everything(edit world: World) {
   for exit in world.explorer.real.map().exits {
-    if exit.state is :blocked | :gone { world.explorer.retry(exit.node, exit.name) }
+    if exit.state is :blocked | :gone or exit.is_disputed {
+      world.explorer.retry(exit.node, exit.name)
+    }
   }
 
   for node in copy world.seen {
@@ -383,6 +387,7 @@ test "once a door is known to be locked, nobody is sent to either side of it, or
   if not world.walked.has(locked) { return }
 
   world.jam(0)
+  world.mark(locked)
   world.start(world.bodies.map(body => body.robot))
   world.run(seed, now => {
     for body in now.bodies {

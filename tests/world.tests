@@ -89,6 +89,12 @@ pub fn World.jam(edit self, i: Int) {
   if @bodies[i].order is :go(_) { @bodies[i].order = @explorer.blocked("{i}", none) }
 }
 
+// The caller marks both ends of a passage that has been walked.
+pub fn World.mark(edit self, number: Int) {
+  @explorer.mark_blocked("{@passages[number].a}", "{number}a")
+  @explorer.mark_blocked("{@passages[number].b}", "{number}b")
+}
+
 pub fn World.set_margin(edit self, i: Int, margin: Cost) {
   @bodies[i].robot.margin = margin
   @bodies[i].order = @explorer.set_margin("{i}", margin)
