@@ -9,10 +9,15 @@ data World {
   neighbors: List<List<Int>> = [],
   // The exits that nobody can get through, by their two ends.
   locked: Set<(Int, Int)> = Set(),
+  // These nodes also list a cliff, which nobody can afford.
+  cliffs: Set<Int> = Set(),
+  chargers: Set<Int> = Set(),
 }
 
 fn World.exits(self, node: Int) -> List<Exit> {
-  @neighbors[node].map(neighbor => Exit { name: "{neighbor}", cost: 1 })
+  var exits = @neighbors[node].map(neighbor => Exit { name: "{neighbor}", cost: 1 })
+  if @cliffs.has(node) { exits.push(Exit { name: "cliff", cost: 2_000_000 }) }
+  exits
 }
 
 // Returns its square 0,0.
@@ -43,10 +48,34 @@ fn floor_and_cellar(has_door: Bool) -> World {
   world
 }
 
-data Walker { range: Int = 1_000_000 }
+// The floor's first two exits drop into one corridor. Whoever is second can never catch the first.
+fn floor_and_corridor() -> World {
+  var world = World {}
+  world.add_floor(300)
+  top = world.neighbors.size
+  for step in 0..50_000 {
+    world.neighbors.push(
+      [step - 1, step + 1].filter(other => 0 <= other < 50_000).map(other => top + other)
+    )
+  }
+
+  world.neighbors.push([top])
+  for drop in [top + 50_000, top] { world.neighbors[0].insert(0, drop) }
+  world
+}
+
+// Once it's stranded, its margin is set to `late_margin`.
+data Walker { range: Int = 1_000_000, late_margin: Int? = none }
 
 // Every walker's home is node 0. All of them have to end there, but the first few are `stranded`.
-fn explore(title: Str, world: World, walkers: [Walker], stranded: Int = 0) {
+// They have to try every exit but the cliffs, unless the map `is_partial`.
+fn explore(
+  title: Str,
+  world: World,
+  walkers: [Walker],
+  stranded: Int = 0,
+  is_partial: Bool = false,
+) {
   started = Clock.monotonic()
   var explorer = Explorer.new(), places = List.filled(walkers.size, 0), orders = List<Order>()
   for i, walker in walkers {
@@ -59,14 +88,16 @@ fn explore(title: Str, world: World, walkers: [Walker], stranded: Int = 0) {
       order = match copy order {
         :go(exit) => walk(edit explorer, world, "{i}", edit places[i], exit)
         :recharge => explorer.recharged("{i}")
+        :stranded if walkers[i].late_margin is some(margin) => explorer.set_margin("{i}", margin)
         :wait | :stranded => explorer.next("{i}")
       }
     }
   }
 
-  if not explorer.is_complete() or explorer.map().nodes.size != world.neighbors.size {
-    panic("{title}: not all found")
-  }
+  map = explorer.map()
+  is_all_found = map.nodes.size == world.neighbors.size
+    and map.exits.count(exit => exit.state is :unexplored(_)) == world.cliffs.size
+  if not is_all_found and not is_partial { panic("{title}: not all found") }
 
   for i, order in orders {
     if order != if i < stranded { :stranded } else { :wait } {
@@ -82,11 +113,39 @@ fn walk(edit explorer: Explorer, world: World, name: Str, edit place: Int, exit:
   if world.locked.has((place, to)) { return explorer.blocked(name) }
   from = replace(edit place, to)
   back: Text? = if world.neighbors[to].has(from) { "{from}" } else { none }
-  explorer.arrive(name, exit, world.exits(to), back)
+  explorer.arrive(name, exit, world.exits(to), back, has_charger: world.chargers.has(to))
 }
 
-fn main() {
+fn explore_with_stranded_walkers() {
   two = [Walker {}, Walker {}]
-  explore("case 7, with a drop", floor_and_cellar(has_door: false), two, stranded: 1)
-  explore("case 7, with a door", floor_and_cellar(has_door: true), two, stranded: 1)
+  (drop, door) = (floor_and_cellar(has_door: false), floor_and_cellar(has_door: true))
+  explore("case 7, with a drop", drop, two, stranded: 1)
+  explore("case 7, with a door", door, two, stranded: 1)
+
+  in_cellar = Set.of(List.filled_by(20, i => 90_003 + 101 * 5 * i))
+  explore(
+    "a cellar with exits that are too dear",
+    World { ..drop, cliffs: in_cellar },
+    two,
+    stranded: 1,
+  )
+  charged = World { ..door, chargers: Set.of([1]) }
+  explore("a charger above the cellar", charged, two, stranded: 1)
+  short = [Walker { late_margin: 999_999 }, Walker {}]
+  explore("a walker in the cellar that's short of its margin", charged, short, stranded: 1)
+  explore(
+    "chargers that only reach part of the cellar",
+    World { ..door, chargers: in_cellar },
+    [Walker { range: 40 }, Walker {}],
+    stranded: 1,
+    is_partial: true,
+  )
+  explore(
+    "another walker in the same corridor",
+    floor_and_corridor(),
+    two + [Walker {}],
+    stranded: 2,
+  )
 }
+
+fn main() { explore_with_stranded_walkers() }
