@@ -144,9 +144,11 @@ pub data News {
   shortcuts: List<EdgeId> = [],
   // Whether a route that was good may now be broken, or cost more.
   has_setback: Bool = false,
+  // The untried exits that are new, or can be taken again. They make no difference to any route.
+  openings: List<EdgeId> = [],
 }
 
-pub fn News.is_empty(self) -> Bool { @shortcuts.is_empty() and not @has_setback }
+pub fn News.changes_routes(self) -> Bool { @has_setback or not @shortcuts.is_empty() }
 
 // The edges that a route may use, where it recharges, and what that gives it.
 pub spec data Terms { doors: Doors, chargers: Set<NodeId>, range: Int }
@@ -455,6 +457,7 @@ fn Atlas.record_exit(edit self, node: NodeId, exit: Exit, edit news: News) {
     @edges.push(Edge { from: node, name: exit.name, listed: exit.cost, end: :untried })
     @nodes[node].exits[exit.name] = id
     @untried.add(id)
+    news.openings.push(id)
   }
 }
 
@@ -500,6 +503,8 @@ fn Atlas.set_left_out(edit self, id: EdgeId, is_left_out: Bool, edit news: News)
   if edge.end is :leads_to(_) {
     if is_left_out { news.has_setback = true } else { news.shortcuts.push(id) }
   }
+
+  if edge.end is :untried and not is_left_out { news.openings.push(id) }
 }
 
 pub fn Atlas.set_end(edit self, id: EdgeId, end: End, edit news: News) {
@@ -520,6 +525,7 @@ pub fn Atlas.set_end(edit self, id: EdgeId, end: End, edit news: News) {
   }
 
   if end.is_tried() { @untried.swap_remove(id) } else { @untried.add(id) }
+  if end is :untried { news.openings.push(id) }
   @edges[id].end = end
   if @edges[id].is_unusable_way() { @has_had_shut_way = true }
 }

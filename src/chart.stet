@@ -7,6 +7,7 @@ import ./atlas {
   Atlas, Cost, Doors, Edge, EdgeId, Exit, News, NodeId, Terms, has_distinct_names, is_all_usable,
   is_route, route_allows_more, route_cost, same_route,
 }
+import ./journal { Journal }
 import ./journeys {
   Base, Journeys, journey_is_found, journey_is_link, journey_is_real, link_has_journey,
 }
@@ -23,6 +24,7 @@ pub type Chart {
   pub readonly chargers: Set<NodeId> = Set(),
   // Goes up with each change that could break a way to a stop, or give a cheaper one.
   pub readonly revision: Int = 0,
+  pub readonly journal: Journal = Journal.new(),
   homes: Map<NodeId, Home>,
   // Until there's a charger, a walker's range makes no difference to its ways, so these are none.
   reaches: Map<Base, Reach?> = Map(),
@@ -110,7 +112,8 @@ pub fn Chart.record(edit self, name: Str, exits: [Exit]) -> ignorable NodeId {
   update_homes(edit @homes, @atlas, news)
   proof reaches_survive(old self, @atlas, news)
   update_reaches(edit @reaches, @atlas, @chargers, news)
-  if not news.is_empty() { @revision += 1 }
+  @journal.record(@atlas, news)
+  if news.changes_routes() { @revision += 1 }
   node
 }
 
@@ -167,6 +170,7 @@ pub fn Chart.add_charger(edit self, node: NodeId) {
   news = News { shortcuts: @atlas.nodes[node].exits.values() + @atlas.nodes[node].entrances }
   proof reaches_gain_charger(old self, @chargers, node, news)
   update_reaches(edit @reaches, @atlas, @chargers, news)
+  @journal.record(@atlas, news)
   @revision += 1
 }
 
@@ -200,7 +204,8 @@ pub fn Chart.record_move(
   update_homes(edit @homes, @atlas, news)
   proof reaches_survive(old self, @atlas, news)
   update_reaches(edit @reaches, @atlas, @chargers, news)
-  if not news.is_empty() { @revision += 1 }
+  @journal.record(@atlas, news)
+  if news.changes_routes() { @revision += 1 }
   node
 }
 
@@ -214,7 +219,8 @@ pub fn Chart.block(edit self, id: EdgeId) {
   update_homes(edit @homes, @atlas, news)
   proof reaches_survive(old self, @atlas, news)
   update_reaches(edit @reaches, @atlas, @chargers, news)
-  if not news.is_empty() { @revision += 1 }
+  @journal.record(@atlas, news)
+  if news.changes_routes() { @revision += 1 }
 }
 
 // Forgets that an edge was blocked or disputed, or cost more than was listed.
@@ -227,7 +233,8 @@ pub fn Chart.retry(edit self, id: EdgeId) {
   update_homes(edit @homes, @atlas, news)
   proof reaches_survive(old self, @atlas, news)
   update_reaches(edit @reaches, @atlas, @chargers, news)
-  if not news.is_empty() { @revision += 1 }
+  @journal.record(@atlas, news)
+  if news.changes_routes() { @revision += 1 }
 }
 
 fn update_homes(edit homes: Map<NodeId, Home>, atlas: Atlas, news: News) {

@@ -3,10 +3,15 @@
 import ./atlas { Cost, NodeId }
 import ./chart { Chart }
 import ./errand { find_errand }
+import ./lookout { Lookout }
 import ./plan { Rivals, can_win, find_plan }
 import ./walker { Task, Walker }
 
-pub type Team { pub readonly walkers: Map<Text, Walker> }
+pub type Team {
+  pub readonly walkers: Map<Text, Walker>,
+  // These only save stranded walkers from searching again, and make no difference to any order.
+  lookouts: Map<Text, Lookout> = Map(),
+}
   // Two walkers are never assigned the same exit.
   claim every name, walker in @walkers {
     every other_name, other in @walkers {
@@ -30,7 +35,10 @@ pub fn Team.add(edit self, name: Str, range: Cost, margin: Cost, home: NodeId) {
   @walkers[name] = Walker { home, range, margin, node: home, charge: range }
 }
 
-pub fn Team.remove(edit self, name: Str) { @walkers.retain((other, _) => other != name) }
+pub fn Team.remove(edit self, name: Str) {
+  @walkers.retain((other, _) => other != name)
+  _ = @lookouts.swap_remove(name)
+}
 
 pub fn Team.set_margin(edit self, name: Str, margin: Cost) { @walkers[name].margin = margin }
 
@@ -99,10 +107,40 @@ pub fn Team.direct(edit self, chart: Chart, name: Str) {
   walker = @walkers[name]
   if walker.next_edge(chart) is none or @is_passing_work(chart, walker) {
     @walkers[name].task = :idle
+    if @is_still_stranded(chart, name) { return }
     @assign(name, @choose_task(chart, @walkers[name]))
+    if @walkers[name].task is :idle { @post_lookout(chart, name) }
   }
 
   @walkers[name].set_out(chart)
+}
+
+fn Team.is_still_stranded(edit self, chart: Chart, name: Str) -> Bool {
+  proved require @walkers.get(name) is some(walker) and walker.is_on(chart)
+  claim identical(@walkers, old @walkers)
+  claim if result {
+    walker = @walkers[name]
+    walker.node == walker.home or walker.needs_recharge(chart) or walker.is_held_up(chart)
+  }
+
+  if not @lookouts.has(name) { return false }
+  rivals = @rivals(chart, @walkers[name])
+  if @lookouts[name].sees_nothing(chart, @walkers[name], rivals) { return true }
+  _ = @lookouts.swap_remove(name)
+  false
+}
+
+// A lookout goes over all that the walker can get to. That isn't worth it while others hold every
+// exit, since a search for one then ends early.
+fn Team.post_lookout(edit self, chart: Chart, name: Str) {
+  claim identical(@walkers, old @walkers)
+
+  walker = @walkers[name]
+  if walker.node == walker.home { return }
+  rivals = @rivals(chart, walker)
+  if walker.is_short(chart) or chart.atlas.untried.any(id => not rivals.has(id)) {
+    @lookouts[name] = Lookout.new(chart, walker)
+  }
 }
 
 // On its way to a stop or home, a walker only looks at the exits that it passes, since a search at

@@ -21,24 +21,24 @@ fn World.exits(self, node: Int) -> List<Exit> {
 }
 
 // Returns its square 0,0.
-fn World.add_floor(edit self, side: Int) -> ignorable Int {
+fn World.add_floor(edit self, width: Int, depth: Int) -> ignorable Int {
   corner = @neighbors.size
-  for square in 0..side * side {
-    (x, y) = (square % side, square / side)
+  for square in 0..width * depth {
+    (x, y) = (square % width, square / width)
     beside = [(x + 1, y), (x, y + 1), (x - 1, y), (x, y - 1)].filter(
-      ((a, b)) => 0 <= a < side and 0 <= b < side
+      ((a, b)) => 0 <= a < width and 0 <= b < depth
     )
-    @neighbors.push(beside.map(((a, b)) => corner + side * b + a))
+    @neighbors.push(beside.map(((a, b)) => corner + width * b + a))
   }
 
   corner
 }
 
 // The floor's first exit goes down to the cellar, by a drop or by a door that's locked from below.
-fn floor_and_cellar(has_door: Bool) -> World {
+fn floor_and_cellar(width: Int, depth: Int, has_door: Bool) -> World {
   var world = World {}
-  world.add_floor(300)
-  cellar = world.add_floor(100)
+  world.add_floor(width, depth)
+  cellar = world.add_floor(100, 100)
   world.neighbors[0].insert(0, cellar)
   if has_door {
     world.neighbors[cellar].push(0)
@@ -48,19 +48,13 @@ fn floor_and_cellar(has_door: Bool) -> World {
   world
 }
 
-// The floor's first two exits drop into one corridor. Whoever is second can never catch the first.
-fn floor_and_corridor() -> World {
+// The first two exits drop into one tunnel. Whoever is second can never catch the first.
+fn corridor_and_tunnel() -> World {
   var world = World {}
-  world.add_floor(300)
-  top = world.neighbors.size
-  for step in 0..50_000 {
-    world.neighbors.push(
-      [step - 1, step + 1].filter(other => 0 <= other < 50_000).map(other => top + other)
-    )
-  }
-
-  world.neighbors.push([top])
-  for drop in [top + 50_000, top] { world.neighbors[0].insert(0, drop) }
+  world.add_floor(25_000, 2)
+  tunnel = world.add_floor(50_000, 1)
+  world.neighbors.push([tunnel])
+  for drop in [world.neighbors.size - 1, tunnel] { world.neighbors[0].insert(0, drop) }
   world
 }
 
@@ -118,11 +112,13 @@ fn walk(edit explorer: Explorer, world: World, name: Str, edit place: Int, exit:
 
 fn explore_with_stranded_walkers() {
   two = [Walker {}, Walker {}]
-  (drop, door) = (floor_and_cellar(has_door: false), floor_and_cellar(has_door: true))
-  explore("case 7, with a drop", drop, two, stranded: 1)
-  explore("case 7, with a door", door, two, stranded: 1)
+  explore("case 7, with a drop", floor_and_cellar(300, 300, has_door: false), two, stranded: 1)
+  explore("case 7, with a door", floor_and_cellar(300, 300, has_door: true), two, stranded: 1)
 
-  in_cellar = Set.of(List.filled_by(20, i => 90_003 + 101 * 5 * i))
+  // A narrow floor takes next to no time to map.
+  (drop, door) =
+    (floor_and_cellar(45_000, 2, has_door: false), floor_and_cellar(45_000, 2, has_door: true))
+  in_cellar = Set.of(List.filled_by(20, i => 90_000 + 505 * i))
   explore(
     "a cellar with exits that are too dear",
     World { ..drop, cliffs: in_cellar },
@@ -141,8 +137,8 @@ fn explore_with_stranded_walkers() {
     is_partial: true,
   )
   explore(
-    "another walker in the same corridor",
-    floor_and_corridor(),
+    "another walker in the same tunnel",
+    corridor_and_tunnel(),
     two + [Walker {}],
     stranded: 2,
   )

@@ -1,0 +1,30 @@
+// Says where the map has improved, so that a search that's kept can catch up and not start again.
+
+import ./atlas { Atlas, News, NodeId }
+
+// A place in a journal.
+pub type Bookmark = Size
+
+// The nodes at which an exit has appeared, opened or become a shortcut, oldest first.
+pub type Journal { first: Bookmark = 0, nodes: List<NodeId> = [] }
+
+pub fn Journal.new() -> Journal { Journal {} }
+
+pub fn Journal.end(self) -> Bookmark { @first + @nodes.size }
+
+// Returns none if the reader has to start again, as it does after any setback.
+pub fn Journal.since(self, bookmark: Bookmark) -> [NodeId]? {
+  if bookmark < @first { none } else { @nodes[bookmark - @first..] }
+}
+
+pub fn Journal.record(edit self, atlas: Atlas, news: News) {
+  // Once it's this long, starting again costs a reader no more than reading it would.
+  if news.has_setback or @nodes.size > 2 * atlas.edges.size {
+    @first = @end() + 1
+    @nodes.clear()
+    return
+  }
+
+  for id in news.shortcuts { @nodes.push(atlas.edges[id].from) }
+  for id in news.openings { @nodes.push(atlas.edges[id].from) }
+}
