@@ -7,6 +7,7 @@ import mapwalk { Exit, Explorer, Order }
 // one that leads back.
 data World {
   neighbors: List<List<Int>> = [],
+  home: Int = 0,
   // The exits that nobody can get through, by their two ends.
   locked: Set<(Int, Int)> = Set(),
   // These nodes also list a cliff, which nobody can afford.
@@ -58,10 +59,25 @@ fn corridor_and_tunnel() -> World {
   world
 }
 
+// Screen n lists its parent, its submenus, and then any one-way link that it has. Screen 0's parent
+// is the login screen, which is the last node.
+fn menus(link_from: fn(Int) -> Int?) -> World {
+  login = 100_000
+  var world = World { home: login }
+  for screen in 0..login {
+    submenus = List.filled_by(10, i => 10 * screen + 1 + i).filter(other => other < login)
+    world.neighbors.push([if screen == 0 { login } else { (screen - 1) / 10 }] + submenus)
+    if link_from(screen) is some(other) { world.neighbors[screen].push_unique(other) }
+  }
+
+  world.neighbors.push([0])
+  world
+}
+
 // Once it's stranded, its margin is set to `late_margin`.
 data Walker { range: Int = 1_000_000, late_margin: Int? = none }
 
-// Every walker's home is node 0. All of them have to end there, but the first few are `stranded`.
+// All the walkers have to end at home, but the first few are `stranded`.
 // They have to try every exit but the cliffs, unless the map `is_partial`.
 fn explore(
   title: Str,
@@ -71,9 +87,11 @@ fn explore(
   is_partial: Bool = false,
 ) {
   started = Clock.monotonic()
-  var explorer = Explorer.new(), places = List.filled(walkers.size, 0), orders = List<Order>()
+  var explorer = Explorer.new()
+  var places = List.filled(walkers.size, world.home)
+  var orders = List<Order>()
   for i, walker in walkers {
-    orders.push(explorer.add_walker("{i}", walker.range, "0", world.exits(0)))
+    orders.push(explorer.add_walker("{i}", walker.range, "{world.home}", world.exits(world.home)))
   }
 
   while not explorer.is_finished() {
@@ -144,4 +162,12 @@ fn explore_with_stranded_walkers() {
   )
 }
 
-fn main() { explore_with_stranded_walkers() }
+fn explore_menus() {
+  linked = menus(screen => if screen > 10 { 0 } else { none })
+  explore("case 8", linked, [Walker {}])
+}
+
+fn main() {
+  explore_menus()
+  explore_with_stranded_walkers()
+}
