@@ -74,6 +74,12 @@ fn menus(link_from: fn(Int) -> Int?) -> World {
   world
 }
 
+fn section_of(screen: Int) -> Int {
+  var section = screen
+  while section > 10 { section = (section - 1) / 10 }
+  section
+}
+
 // Once it's stranded, its margin is set to `late_margin`.
 data Walker { range: Int = 1_000_000, late_margin: Int? = none }
 
@@ -165,6 +171,24 @@ fn explore_with_stranded_walkers() {
 fn explore_menus() {
   linked = menus(screen => if screen > 10 { 0 } else { none })
   explore("case 8", linked, [Walker {}])
+  explore("a home at the main menu", World { ..linked, home: 0 }, [Walker {}])
+  explore("four crawlers that recharge", linked, List.filled(4, Walker { range: 200 }))
+  explore(
+    "no way back to the login",
+    World { ..linked, locked: Set.of([(0, linked.home)]) },
+    [Walker {}],
+    stranded: 1,
+  )
+  explore(
+    "links to each section's menu",
+    menus(screen => if screen > 10 { section_of(screen) } else { none }),
+    [Walker {}],
+  )
+  explore(
+    "links on every other screen",
+    menus(screen => if screen > 10 and screen % 2 == 0 { 0 } else { none }),
+    [Walker {}],
+  )
 }
 
 fn main() {
