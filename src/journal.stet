@@ -25,6 +25,12 @@ pub fn Journal.record(edit self, atlas: Atlas, news: News) {
     return
   }
 
-  for id in news.shortcuts { @nodes.push(atlas.edges[id].from) }
-  for id in news.openings { @nodes.push(atlas.edges[id].from) }
+  // A reader looks at all of a node's exits, so one entry does for any number of them.
+  earlier = @nodes.size
+  for id in news.openings { @add(atlas.edges[id].from, earlier) }
+  for id in news.shortcuts { @add(atlas.edges[id].from, earlier) }
+}
+
+fn Journal.add(edit self, node: NodeId, earlier: Size) {
+  if @nodes[earlier..].last() != node { @nodes.push(node) }
 }

@@ -60,14 +60,14 @@ pub fn find_plan(chart: Chart, start: Start, rivals: Rivals) -> Plan? {
   claim if result is some(plan) { plan.can_begin(chart, start) }
 
   if start.node == start.base.home {
-    look_up(chart, start, rivals)
+    look_up(chart, start, rivals, chart.atlas.untried)
   } else {
-    search(chart, start, rivals)
+    search(chart, start, rivals, _ => true)
   }
 }
 
-type Reached { distance: Int, edge: EdgeId? }
-type Queued { distance: Total, node: NodeId }
+pub data Reached { distance: Total, edge: EdgeId? }
+pub data Queued { distance: Total, node: NodeId }
 
 // The node is the start, or was reached by a known edge, which the walker can take if it's the
 // first.
@@ -82,12 +82,15 @@ spec fn may_use(chart: Chart, start: Start, id: EdgeId) -> Bool {
 }
 
 // Ties go to the node that was discovered last, which keeps a walker in the area it was exploring.
-fn is_nearer(a: Queued, b: Queued) -> Bool { (a.distance, b.node) < (b.distance, a.node) }
+pub fn is_nearer(a: Queued, b: Queued) -> Bool { (a.distance, b.node) < (b.distance, a.node) }
 
-// Dijkstra's algorithm, over just the edges that the walker could afford when it got to them.
-fn search(chart: Chart, start: Start, rivals: Rivals) -> Plan? {
+// Dijkstra's algorithm, over just the edges that the walker could afford when it got to them, and
+// the nodes that it `may_enter`.
+pub fn search(chart: Chart, start: Start, rivals: Rivals, may_enter: fn(NodeId) -> Bool) -> Plan? {
   proved require start.node != start.base.home
-  claim if result is some(plan) { plan.can_begin(chart, start) }
+  claim if result is some(plan) {
+    rivals.get(plan.target) != 0 and plan.can_begin(chart, start)
+  }
 
   var reached = Map.of_pairs([(start.node, Reached { distance: 0, edge: none })])
   var queue = Heap.of([Queued { distance: 0, node: start.node }], is_nearer)
@@ -110,6 +113,7 @@ fn search(chart: Chart, start: Start, rivals: Rivals) -> Plan? {
       }
 
       if edge.end is :leads_to(node) {
+        if not may_enter(node) { continue }
         distance = next.distance + edge.cost()
         if reached.get(node) is some(known) and known.distance <= distance { continue }
         reached[node] = Reached { distance, edge: id }
@@ -123,14 +127,16 @@ fn search(chart: Chart, start: Start, rivals: Rivals) -> Plan? {
   none
 }
 
-// The chart already has the routes from home, so this only has to look at each untried exit. That
+// The chart already has the routes from home, so this only has to look at each of these exits. That
 // keeps it cheap for a waiting walker to ask again and again.
-fn look_up(chart: Chart, start: Start, rivals: Rivals) -> Plan? {
+pub fn look_up(chart: Chart, start: Start, rivals: Rivals, exits: Set<EdgeId>) -> Plan? {
   proved require start.node == start.base.home and start.charge <= start.base.range
-  claim if result is some(plan) { plan.can_begin(chart, start) }
+  claim if result is some(plan) {
+    rivals.get(plan.target) != 0 and plan.can_begin(chart, start)
+  }
 
   var best: (Queued, EdgeId)? = none
-  for id in chart.atlas.untried {
+  for id in exits {
     invariant if best is some((goal, target)) {
       chart.can_afford(start.base, target, start.charge)
         and chart.atlas.edges[target].end is :untried
@@ -139,7 +145,7 @@ fn look_up(chart: Chart, start: Start, rivals: Rivals) -> Plan? {
     }
 
     edge = chart.atlas.edges[id]
-    if not edge.is_usable() { continue }
+    if edge.end is not :untried or not edge.is_usable() { continue }
     way = chart.way_out(start.base.home, edge.from) else continue
     left = start.charge - way.cost - 2 * edge.cost()
     if not chart.is_enough(start.base, edge.from, left) { continue }

@@ -42,7 +42,9 @@ test "an exit is taken over from a holder that's farther away" {
 test "from home, looking a plan up agrees with searching for it" {
   start = Start { node: 0, charge: each(0..14), base }
   rivals = Map.of_pairs([(EdgeId(1), each(0, 1)), (EdgeId(4), each(2, 3))])
-  expect look_up(corridor(), start, rivals) == search(corridor(), start, rivals)
+  chart = corridor()
+  expect look_up(chart, start, rivals, chart.atlas.untried)
+    == search(chart, start, rivals, _ => true)
 }
 
 // A spare walker searches each time that it loses an exit, which may be on every other move.

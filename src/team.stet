@@ -4,13 +4,15 @@ import ./atlas { Cost, NodeId }
 import ./chart { Chart }
 import ./errand { find_errand }
 import ./lookout { Lookout }
-import ./plan { Rivals, can_win, find_plan }
+import ./plan { Rivals, can_win }
+import ./vantage { Vantages }
 import ./walker { Task, Walker }
 
 pub type Team {
   pub readonly walkers: Map<Text, Walker>,
-  // These only save stranded walkers from searching again, and make no difference to any order.
+  // These only save walkers from searching the same ground again, and change no order.
   lookouts: Map<Text, Lookout> = Map(),
+  vantages: Vantages = Vantages.new(),
 }
   // Two walkers are never assigned the same exit.
   claim every name, walker in @walkers {
@@ -107,15 +109,17 @@ pub fn Team.direct(edit self, chart: Chart, name: Str) {
   walker = @walkers[name]
   if walker.next_edge(chart) is none or @is_passing_work(chart, walker) {
     @walkers[name].task = :idle
-    if @is_still_stranded(chart, name) { return }
-    @assign(name, @choose_task(chart, @walkers[name]))
-    if @walkers[name].task is :idle { @post_lookout(chart, name) }
+    rivals = @rivals(chart, @walkers[name])
+    if @is_still_stranded(chart, name, rivals) { return }
+    task = choose_task(chart, @walkers[name], rivals, edit @vantages)
+    if task is :idle { @post_lookout(chart, name, rivals) }
+    @assign(name, task)
   }
 
   @walkers[name].set_out(chart)
 }
 
-fn Team.is_still_stranded(edit self, chart: Chart, name: Str) -> Bool {
+fn Team.is_still_stranded(edit self, chart: Chart, name: Str, rivals: Rivals) -> Bool {
   proved require @walkers.get(name) is some(walker) and walker.is_on(chart)
   claim identical(@walkers, old @walkers)
   claim if result {
@@ -124,7 +128,6 @@ fn Team.is_still_stranded(edit self, chart: Chart, name: Str) -> Bool {
   }
 
   if not @lookouts.has(name) { return false }
-  rivals = @rivals(chart, @walkers[name])
   if @lookouts[name].sees_nothing(chart, @walkers[name], rivals) { return true }
   _ = @lookouts.swap_remove(name)
   false
@@ -132,12 +135,11 @@ fn Team.is_still_stranded(edit self, chart: Chart, name: Str) -> Bool {
 
 // A lookout goes over all that the walker can get to. That isn't worth it while others hold every
 // exit, since a search for one then ends early.
-fn Team.post_lookout(edit self, chart: Chart, name: Str) {
+fn Team.post_lookout(edit self, chart: Chart, name: Str, rivals: Rivals) {
   claim identical(@walkers, old @walkers)
 
   walker = @walkers[name]
   if walker.node == walker.home { return }
-  rivals = @rivals(chart, walker)
   if walker.is_short(chart) or chart.atlas.untried.any(id => not rivals.has(id)) {
     @lookouts[name] = Lookout.new(chart, walker)
   }
@@ -201,14 +203,11 @@ fn Team.rivals(self, chart: Chart, chooser: Walker) -> Rivals {
   rivals
 }
 
-fn Team.choose_task(self, chart: Chart, walker: Walker) -> Task {
+fn choose_task(chart: Chart, walker: Walker, rivals: Rivals, edit vantages: Vantages) -> Task {
   proved require walker.is_on(chart)
   claim result is :idle | :retreating(_) or not walker.needs_margin(chart)
   claim match result {
-    :approaching(plan) => {
-      plan.can_begin(chart, walker.start())
-        and every _, other in @walkers { other.task != :trying(plan.target) }
-    }
+    :approaching(plan) => plan.can_begin(chart, walker.start()) and rivals.get(plan.target) != 0
     :heading(errand) => errand.can_begin(chart, walker.start())
     :returning(doors) =>
       doors == walker.start().counted_on(chart) and walker.start().can_step_home(chart)
@@ -219,8 +218,8 @@ fn Team.choose_task(self, chart: Chart, walker: Walker) -> Task {
 
   if walker.is_short(chart) { return walker.retreat(chart) }
 
-  (start, rivals) = (walker.start(), @rivals(chart, walker))
-  if find_plan(chart, start, rivals) is some(plan) { return :approaching(plan) }
+  start = walker.start()
+  if vantages.find_plan(chart, start, rivals) is some(plan) { return :approaching(plan) }
 
   // If that stop is home, the way to it is the way home.
   if find_errand(chart, start, rivals) is some(errand) and errand.stop != walker.home {
@@ -243,7 +242,8 @@ pub fn Team.is_finished(self, chart: Chart) -> Bool {
 fn Team.has_nothing_to_do(self, chart: Chart, walker: Walker) -> Bool {
   proved require walker.is_on(chart)
 
-  task = @choose_task(chart, walker)
+  var vantages = Vantages.new()
+  task = choose_task(chart, walker, @rivals(chart, walker), edit vantages)
   task is :idle
     or (Walker { ..walker, task }.next_edge(chart) is some(id)
       and chart.atlas.edges[id].is_set_aside)

@@ -1,0 +1,205 @@
+// Keeps the searches from nodes that walkers keep coming back to, such as a main menu, so that each
+// carries on from where the last stopped. They only narrow a plain search, which makes the plan.
+
+import ./atlas { EdgeId, NodeId }
+import ./chart { Chart }
+import ./journal { Bookmark }
+import ./plan { Plan, Queued, Reached, Rivals, can_win, is_nearer, look_up, search }
+import ./start { Start }
+
+// These only trade one cost in time or memory against another.
+const most_kept = 16
+const edges_worth_keeping = 500
+const most_passed_over = 16
+
+// The one that was used last is last.
+pub type Vantages { kept: List<Vantage> = [] }
+
+// What's kept makes no difference to any plan, so it makes none to whether two explorers are equal.
+pub Vantages is Equal {
+  fn equals(self, _other: Vantages) -> Bool { true }
+}
+
+pub fn Vantages.new() -> Vantages { Vantages {} }
+
+// Gives just the plan that `find_plan` does.
+pub fn Vantages.find_plan(edit self, chart: Chart, start: Start, rivals: Rivals) -> Plan? {
+  require start.charge <= start.base.range
+  claim if result is some(plan) {
+    rivals.get(plan.target) != 0 and plan.can_begin(chart, start)
+  }
+
+  is_kept = @bring_up(chart, start.node)
+  if is_kept and @kept[@kept.size - 1].find_plan(chart, start, rivals) is some(plan) { return plan }
+
+  var edges_seen = 0
+  found = if start.node == start.base.home {
+    edges_seen = chart.atlas.untried.size
+    look_up(chart, start, rivals, chart.atlas.untried)
+  } else {
+    search(chart, start, rivals, _ => {
+      edges_seen += 1
+      true
+    })
+  }
+
+  if found is not none and edges_seen >= edges_worth_keeping and not is_kept {
+    if @kept.size == most_kept { _ = @kept.remove(0) }
+    @kept.push(Vantage.new(chart, start.node))
+  }
+
+  found
+}
+
+// Returns whether the search from this node is kept. If so, it's now up to date, and last.
+fn Vantages.bring_up(edit self, chart: Chart, origin: NodeId) -> Bool {
+  at = @kept.find_where(vantage => vantage.origin == origin) else return false
+  var vantage = @kept.remove(at)
+  if not vantage.catch_up(chart) { return false }
+  @kept.push(vantage)
+  true
+}
+
+// Dijkstra's algorithm over all the usable edges, for any walker, which only goes as far as it's
+// asked.
+type Vantage {
+  origin: NodeId,
+  bookmark: Bookmark,
+  reached: Map<NodeId, Reached>,
+  // The nodes whose exits haven't been looked at since they were reached, or since those changed.
+  unsettled: Heap<Queued>,
+  // The nodes that had an untried exit when they were looked at.
+  frontier: Heap<Queued> = Heap(),
+}
+
+fn Vantage.new(chart: Chart, origin: NodeId) -> Vantage {
+  Vantage {
+    origin,
+    bookmark: chart.journal.end(),
+    reached: Map.of_pairs([(origin, Reached { distance: 0, edge: none })]),
+    unsettled: Heap.of([Queued { distance: 0, node: origin }], is_nearer),
+  }
+}
+
+// Returns false if it can't, and is of no more use.
+fn Vantage.catch_up(edit self, chart: Chart) -> Bool {
+  for node in chart.journal.since(@bookmark) else return false {
+    distance = @reached.get(node)?.distance else continue
+    @unsettled.push(Queued { distance, node }, is_nearer)
+  }
+
+  @bookmark = chart.journal.end()
+  true
+}
+
+// Returns none if there's no plan, or if it takes a whole search to tell.
+fn Vantage.find_plan(edit self, chart: Chart, start: Start, rivals: Rivals) -> Plan? {
+  proved require start.charge <= start.base.range
+  claim if result is some(plan) {
+    rivals.get(plan.target) != 0 and plan.can_begin(chart, start)
+  }
+
+  goal = try @nearest_work(chart, start, rivals)
+  if start.node == start.base.home {
+    return look_up(chart, start, rivals, Set.of(chart.atlas.nodes[goal].exits.values()))
+  }
+
+  way = try @way_to(chart, goal)
+  search(chart, start, rivals, node => way.has(node))
+}
+
+// The nearest node that has an exit which the walker could take.
+fn Vantage.nearest_work(edit self, chart: Chart, start: Start, rivals: Rivals) -> NodeId? {
+  var seen = List<Queued>(), goal: NodeId? = none
+  while goal is none and seen.size < most_passed_over + rivals.size {
+    next = @pop_frontier(chart, start.charge) else break
+    if seen.last() == next { continue }
+    seen.push(next)
+    if has_work(chart, start, rivals, next) { goal = next.node }
+  }
+
+  for place in seen { @frontier.push(place, is_nearer) }
+  goal
+}
+
+fn is_on_offer(chart: Chart, id: EdgeId) -> Bool {
+  chart.atlas.edges[id].end is :untried and chart.atlas.edges[id].is_usable()
+}
+
+fn has_work(chart: Chart, start: Start, rivals: Rivals, place: Queued) -> Bool {
+  // A walker that has a way home doesn't go where it would have none.
+  (doors, left) = (start.doors(chart), start.charge - place.distance)
+  if chart.is_enough(start.base, start.node, start.charge, doors)
+      and not chart.is_enough(start.base, place.node, left, doors) {
+    return false
+  }
+
+  chart.atlas.nodes[place.node].exits.any((_, id) => {
+    is_on_offer(chart, id)
+      and chart.allows(start.base, id, left)
+      and can_win(rivals, id, place.distance)
+  })
+}
+
+// Takes out the nearest node that has an untried exit, if it's within this distance.
+fn Vantage.pop_frontier(edit self, chart: Chart, limit: Int) -> Queued? {
+  loop {
+    while @unsettled.peek() is some(next)
+        and next.distance <= min(limit, @frontier.peek()?.distance else limit) {
+      @settle(chart, @unsettled.pop(is_nearer) else panic("it isn't empty"))
+    }
+
+    if (try @frontier.peek()).distance > limit { return none }
+    place = try @frontier.pop(is_nearer)
+    if @is_latest(place)
+        and chart.atlas.nodes[place.node].exits.any((_, id) => is_on_offer(chart, id)) {
+      return place
+    }
+  }
+}
+
+fn Vantage.is_latest(self, place: Queued) -> Bool {
+  @reached[place.node].distance == place.distance
+}
+
+fn Vantage.settle(edit self, chart: Chart, place: Queued) {
+  if not @is_latest(place) { return }
+  exits = chart.atlas.nodes[place.node].exits
+  if exits.any((_, id) => is_on_offer(chart, id)) { @frontier.push(place, is_nearer) }
+  for _, id in exits {
+    node = chart.atlas.edges[id].beyond(:open) else continue
+    distance = place.distance + chart.atlas.edges[id].cost()
+    if edit @reached.get(node) is some(known) and known.distance <= distance {
+      if known.distance == distance
+          and known.edge is some(other)
+          and is_met_first(chart, id, other) {
+        known.edge = id
+      }
+
+      continue
+    }
+
+    @reached[node] = Reached { distance, edge: id }
+    @unsettled.push(Queued { distance, node }, is_nearer)
+  }
+}
+
+// Of two edges that end equally cheap ways to a node, a plain search takes the one that it meets
+// first. That's from the nearer node, or else from the one that was discovered last.
+fn is_met_first(chart: Chart, a: EdgeId, b: EdgeId) -> Bool {
+  (one, other) = (chart.atlas.edges[a], chart.atlas.edges[b])
+  (one.cost(), one.from) > (other.cost(), other.from)
+}
+
+// The nodes on the way that a plain search would take. That can't be told if a step costs nothing,
+// since a search doesn't then come to equally near nodes in the order that they were discovered.
+fn Vantage.way_to(self, chart: Chart, goal: NodeId) -> Set<NodeId>? {
+  var way = Set<NodeId>(), node = goal
+  while @reached[node].edge is some(id) {
+    if chart.atlas.edges[id].cost() == 0 { return none }
+    way.add(node)
+    node = chart.atlas.edges[id].from
+  }
+
+  way
+}
