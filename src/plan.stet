@@ -127,10 +127,11 @@ pub fn search(chart: Chart, start: Start, rivals: Rivals, may_enter: fn(NodeId) 
   none
 }
 
-// The chart already has the routes from home, so this only has to look at each of these exits. That
-// keeps it cheap for a waiting walker to ask again and again.
+// The chart already has the routes from home, so this only has to look at each of these untried
+// exits. That keeps it cheap for a waiting walker to ask again and again.
 pub fn look_up(chart: Chart, start: Start, rivals: Rivals, exits: Set<EdgeId>) -> Plan? {
   proved require start.node == start.base.home and start.charge <= start.base.range
+  proved require every id in exits { chart.atlas.untried.has(id) }
   claim if result is some(plan) {
     rivals.get(plan.target) != 0 and plan.can_begin(chart, start)
   }
@@ -145,7 +146,7 @@ pub fn look_up(chart: Chart, start: Start, rivals: Rivals, exits: Set<EdgeId>) -
     }
 
     edge = chart.atlas.edges[id]
-    if edge.end is not :untried or not edge.is_usable() { continue }
+    if edge.is_left_out or edge.is_set_aside { continue }
     way = chart.way_out(start.base.home, edge.from) else continue
     left = start.charge - way.cost - 2 * edge.cost()
     if not chart.is_enough(start.base, edge.from, left) { continue }

@@ -101,7 +101,8 @@ fn Vantage.find_plan(edit self, chart: Chart, start: Start, rivals: Rivals) -> P
 
   goal = try @nearest_work(chart, start, rivals)
   if start.node == start.base.home {
-    return look_up(chart, start, rivals, Set.of(chart.atlas.nodes[goal].exits.values()))
+    exits = chart.atlas.nodes[goal].exits.values().filter(id => chart.atlas.untried.has(id))
+    return look_up(chart, start, rivals, Set.of(exits))
   }
 
   way = try @way_to(chart, goal)
