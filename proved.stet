@@ -2,14 +2,16 @@
 // what really happens to the walkers. Callers don't import this file.
 //
 // A Run is any such world, with walkers that obey a real Explorer and tell it the truth, though
-// they may find a door shut or overlook an exit or a charger, and their margins may change. Its
-// claims hold after any sequence of its methods, so they cover runs of any length, in any order of
-// turns.
+// they may find a door shut or overlook an exit or a charger, doors may be marked, and margins may
+// change. Its claims hold after any sequence of its methods, so they cover runs of any length, in
+// any order of turns.
 
 part proofs/in_step
 
 import ./mapwalk { Cost, Exit, Explorer, Order, is_valid_report }
-import ./src/atlas { Atlas, Edge, EdgeId, NodeId, has_only_improved, is_all_open, is_route }
+import ./src/atlas {
+  Atlas, Edge, EdgeId, NodeId, has_only_improved, is_all_open, is_all_usable, is_route,
+}
 import ./src/chart { Chart, compare_ways, route_is_found, step_back, way_is_real }
 import ./src/journeys { Base }
 import ./src/walker { Walker }
@@ -64,7 +66,7 @@ pub type Run {
   // The nodes that a walker has stood at, and the exits that one has left or come in by.
   seen: Set<Text> = Set(),
   walked: Set<(Text, Text)> = Set(),
-  // Whether a walker has ever found a door shut, or overlooked an exit.
+  // Whether a walker has ever found a door shut or overlooked an exit, or one has been marked.
   has_had_mishap: Bool = false,
 }
   // No walker runs out of charge, and it takes a mishap for one to be told that it's stranded.
@@ -118,9 +120,9 @@ pub proof fn misses_nothing(run: Run, node: Text, exit: Text) {
 }
 
 pub fn Run.is_finished(self) -> Bool {
-  // Unless something is still shut, it's only called finished once every walker is really home and
-  // charged.
-  claim if result and (not @has_had_mishap or is_all_open(@explorer.chart.atlas.edges)) {
+  // Unless something is still shut or set aside, it's only called finished once every walker is
+  // really home and charged.
+  claim if result and (not @has_had_mishap or is_all_usable(@explorer.chart.atlas.edges)) {
     every _, body in @bodies { body.node == body.home and body.charge == body.range }
   }
 
@@ -304,6 +306,20 @@ pub fn Run.leave(edit self, name: Str) {
   @explorer.remove_walker(name)
   proof others_stay_in_step(before, @explorer, @bodies, name)
   _ = @bodies.swap_remove(name)
+}
+
+// The caller may mark any door, whether or not it's really shut.
+pub fn Run.mark(edit self, node: Str, exit: Str) {
+  spec before = @explorer
+  @explorer.mark_blocked(node, exit)
+  prove has_only_grown(before.chart.atlas, @explorer.chart.atlas)
+  prove every name, body in @bodies {
+    tracks(@explorer.chart, @explorer.team.walkers[name], body)
+  } by {
+    stays_in_step(before.chart, @explorer.chart, before.team.walkers[name], body)
+  }
+
+  @has_had_mishap = true
 }
 
 pub fn Run.retry(edit self, node: Str, exit: Str) {

@@ -57,6 +57,18 @@ test "a run with a shut door and an overlooked exit meets them too" {
   expect run.bodies["ada"].order == :go("dock")
 }
 
+test "so does a run in which a door is marked" {
+  world = house()
+  var run = Run.new(world)
+  run.join("ada", 4, "dock", world.exits("dock"))
+  run.walk("ada", world.exits("hall")[..1], false)
+  run.jam("ada", false)
+  run.mark("dock", "hall")
+  run.retry("hall", "dock")
+  run.ask("ada")
+  expect run.bodies["ada"].order == :go("dock")
+}
+
 test "so does a run that goes home by way of a charger" {
   world = World { ..house(), chargers: Set.of(["hall"]) }
   gives_charge = each(true, false)

@@ -13,6 +13,7 @@ spec fn is_true_edge(atlas: Atlas, world: World, edge: Edge) -> Bool {
   passage = world.passage(from.name, edge.name) else return false
   edge.listed == passage.cost
     and edge.learned <= passage.cost
+    and edge.floor <= passage.cost
     and if edge.beyond(:open_or_shut) is some(to) { is_named(atlas, to, passage.to) }
 }
 
@@ -27,7 +28,7 @@ spec fn is_named(atlas: Atlas, node: NodeId, name: Str) -> Bool {
 }
 
 spec fn is_clear(atlas: Atlas) -> Bool {
-  every edge in atlas.edges { edge.is_open() }
+  every edge in atlas.edges { edge.is_usable() }
 }
 
 spec fn has_all_exits(atlas: Atlas, world: World, seen: Set<Text>) -> Bool {
@@ -198,7 +199,8 @@ proof fn sets_out_safely(explorer: Explorer, world: World, name: Str) {
     can_finish_move(chart, walker)
   }
 
-  claim if is_all_open(chart.atlas.edges) {
+  claim if is_all_open(chart.atlas.edges) { not walker.is_held_up(chart) }
+  claim if is_all_usable(chart.atlas.edges) {
     chart.can_get_home(walker.base(), walker.node, walker.charge, :open)
   }
 

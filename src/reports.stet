@@ -57,11 +57,29 @@ pub spec fn Edge.learning_follows(self, was: Edge?) -> Bool {
   @learned == (was?.learned else 0) and @is_measured == (was?.is_measured else false)
 }
 
+// It's only held to a cost that this report lists or spent, and only set aside if that leaves it
+// out.
+pub spec fn Edge.dispute_follows(
+  self,
+  was: Edge?,
+  node: NodeId,
+  exits: [Exit],
+  spent: Int?,
+) -> Bool {
+  is_listed_so = Edge { ..self, listed: @floor }.is_listed(node, exits)
+  is_omitted = @from == node and every exit in exits { exit.name != @name }
+  (@floor == (was?.floor else 0) or is_listed_so or spent == @floor)
+    and (@is_set_aside == (was?.is_set_aside else false) or is_omitted)
+}
+
 // Nothing has changed that a report of this node doesn't account for.
 pub spec fn Atlas.follows_report(self, before: Atlas, node: NodeId, exits: [Exit]) -> Bool {
   @adds_only(before, node) and before.edges.size <= @edges.size and every id, edge in @edges {
     was = before.edges.get(id)
-    edge.listing_follows(was, node, exits) and edge.end_follows(was) and edge.learning_follows(was)
+    edge.listing_follows(was, node, exits)
+      and edge.end_follows(was)
+      and edge.learning_follows(was)
+      and edge.dispute_follows(was, node, exits, none)
   }
 }
 
@@ -98,7 +116,11 @@ pub spec fn Atlas.follows_move(
       edge.end_follows(was)
     }
 
-    edge.listing_follows(was, node, exits) and has_right_end and has_right_cost
+    blamed = if id == taken or is_back { spent } else { none }
+    edge.listing_follows(was, node, exits)
+      and has_right_end
+      and has_right_cost
+      and edge.dispute_follows(was, node, exits, blamed)
   }
 }
 
