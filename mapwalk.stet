@@ -92,6 +92,7 @@ pub fn Explorer.add_walker(
       and @chart.atlas.lists(node, exits)
       and @chart.atlas.leaves_out_others(node, exits)
       and @chart.atlas.follows_report(old @chart.atlas, node, exits)
+      and @chart.atlas.keeps_score(old @chart.atlas, none)
       and @chart.has_chargers_of(old @chart, node, has_charger)
   }
 
@@ -136,6 +137,7 @@ pub fn Explorer.arrive(
       and @chart.atlas.lists(here, exits)
       and @chart.atlas.leaves_out_others(here, exits)
       and @chart.atlas.follows_move(old @chart.atlas, ended.edge, here, exits, back, measured)
+      and @chart.atlas.keeps_score(old @chart.atlas, ended.edge)
       and @chart.has_chargers_of(old @chart, here, has_charger)
   }
 
@@ -223,6 +225,7 @@ pub fn Explorer.look(
       and @chart.atlas.lists(was.node, exits)
       and @chart.atlas.leaves_out_others(was.node, exits)
       and @chart.atlas.follows_report(old @chart.atlas, was.node, exits)
+      and @chart.atlas.keeps_score(old @chart.atlas, none)
       and @chart.has_chargers_of(old @chart, was.node, has_charger)
   }
 

@@ -314,6 +314,7 @@ pub fn Atlas.record(edit self, name: Str, exits: [Exit], edit news: News) -> Nod
   claim @lists(result, exits) and @follows_report(old self, result, exits)
   claim @leaves_out_others(result, exits)
   claim has_tried_nothing(old @edges, @edges)
+  claim @keeps_score(old self, none)
   claim news.adds_to(old news) and news.describes(old @edges, @edges)
 
   node = @ids.get(name) else { @add_node(name) }
@@ -345,6 +346,7 @@ pub fn Atlas.record_move(
   proved require has_distinct_names(exits)
   claim @nodes[result].name == name and @lists(result, exits) and @leaves_out_others(result, exits)
   claim @follows_move(old self, id, result, exits, back, spent)
+  claim @keeps_score(old self, id)
   claim news.adds_to(old news) and news.describes(old @edges, @edges)
 
   @note_attempt(id)
@@ -417,6 +419,7 @@ fn Atlas.leave_out_others(edit self, node: NodeId, exits: [Exit], edit news: New
   }
 
   claim has_tried_nothing(old @edges, @edges)
+  claim @keeps_score(old self, none)
   claim news.adds_to(old news) and news.describes(old @edges, @edges)
 
   seen = Set.of(exits.map(exit => exit.name))
@@ -447,6 +450,7 @@ fn Atlas.record_exit(edit self, node: NodeId, exit: Exit, edit news: News) {
   }
 
   claim has_tried_nothing(old @edges, @edges)
+  claim @keeps_score(old self, none)
   claim news.adds_to(old news) and news.describes(old @edges, @edges)
 
   if @nodes[node].exits.get(exit.name) is some(id) {
@@ -469,6 +473,7 @@ fn Atlas.set_learned(edit self, id: EdgeId, learned: Cost, is_measured: Bool, ed
     floor: @edges[id].floor,
   })
 
+  claim @keeps_score(old self, none)
   claim news.adds_to(old news) and news.describes(old @edges, @edges)
 
   @edges[id].is_measured = is_measured
@@ -493,6 +498,7 @@ fn Atlas.set_left_out(edit self, id: EdgeId, is_left_out: Bool, edit news: News)
     is_set_aside: @edges[id].is_set_aside,
   })
 
+  claim @keeps_score(old self, none)
   claim news.adds_to(old news) and news.describes(old @edges, @edges)
 
   edit edge = @edges[id]
@@ -509,6 +515,7 @@ fn Atlas.set_left_out(edit self, id: EdgeId, is_left_out: Bool, edit news: News)
 
 pub fn Atlas.set_end(edit self, id: EdgeId, end: End, edit news: News) {
   claim @changes_only(old self, id, Edge { ..(old @edges)[id], end })
+  claim identical(@strikes, old @strikes)
   claim news.adds_to(old news) and news.describes(old @edges, @edges)
 
   if @edges[id].end == end { return }

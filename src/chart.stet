@@ -104,7 +104,7 @@ pub fn Chart.record(edit self, name: Str, exits: [Exit]) -> ignorable NodeId {
   proved require has_distinct_names(exits)
   claim @atlas.nodes[result].name == name and @atlas.lists(result, exits)
   claim @atlas.leaves_out_others(result, exits)
-  claim @atlas.follows_report(old @atlas, result, exits)
+  claim @atlas.follows_report(old @atlas, result, exits) and @atlas.keeps_score(old @atlas, none)
   claim @keeps_bases(old self)
 
   var news = News {}
@@ -122,7 +122,7 @@ pub fn Chart.add_home(edit self, name: Str, exits: [Exit], range: Cost) -> NodeI
   proved require has_distinct_names(exits)
   claim @atlas.nodes[result].name == name and @atlas.lists(result, exits)
   claim @atlas.leaves_out_others(result, exits)
-  claim @atlas.follows_report(old @atlas, result, exits)
+  claim @atlas.follows_report(old @atlas, result, exits) and @atlas.keeps_score(old @atlas, none)
   claim @has_base(Base { home: result, range }) and @keeps_bases(old self)
 
   home = @record(name, exits)
@@ -189,6 +189,7 @@ pub fn Chart.record_move(
   claim @atlas.nodes[result].name == name and @atlas.lists(result, exits)
   claim @atlas.leaves_out_others(result, exits)
   claim @atlas.follows_move(old @atlas, id, result, exits, back, spent)
+  claim @atlas.keeps_score(old @atlas, id)
   claim @keeps_bases(old self)
 
   // The only exits that this marks as tried are the one that was taken and the way back.

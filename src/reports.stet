@@ -139,6 +139,7 @@ pub spec fn Atlas.blocks_only(self, before: Atlas, id: EdgeId) -> Bool {
   was = before.edges.get(id) else return false
   now = @edges.get(id) else return false
   @changes_only(before, id, Edge { ..was.shut(), is_set_aside: now.is_set_aside })
+    and @keeps_score(before, id)
 }
 
 spec fn Edge.shut(self) -> Edge {
@@ -154,4 +155,24 @@ pub spec fn Edge.retried(self) -> Edge {
   }
 
   Edge { ..self, learned: 0, is_measured: false, end, floor: 0, is_set_aside: false }
+}
+
+// Each edge that got worse has used up a strike or is held to it, and nothing else has stuck or
+// come unstuck. So until the counts start again, an edge can only get worse and recover so many
+// times.
+pub spec fn Atlas.keeps_score(self, before: Atlas, attempted: EdgeId?) -> Bool {
+  is_progress = attempted is some(id) and before.edges.get(id)?.end == :untried
+  before.edges.size <= @edges.size and every id, was in before.edges {
+    earlier = if is_progress { 0 } else { before.strikes.count(id) }
+    @edges[id].keeps_score(was, earlier, @strikes.count(id))
+  }
+}
+
+spec fn Edge.keeps_score(self, was: Edge, earlier: Int, strikes: Int) -> Bool {
+  is_forgiven = strikes > earlier
+  earlier <= strikes
+    and (@cost() <= was.cost() or is_forgiven or @floor == @cost())
+    and (@is_open() or not was.is_open() or is_forgiven or @is_set_aside)
+    and (@floor == was.floor or (strikes == 10 and @floor > was.floor))
+    and (@is_set_aside == was.is_set_aside or (strikes == 10 and @is_set_aside))
 }

@@ -6,10 +6,11 @@
 
 import ./atlas { EdgeId }
 
-pub const most_forgiven = 10
+const most_forgiven = 10
 
 // How many strikes each edge has been forgiven since a walker last tried an untried exit.
 pub type Strikes { forgiven: Map<EdgeId, Int> = Map() }
+  claim every _, count in @forgiven { 0 <= count <= most_forgiven }
 
 pub fn Strikes.new() -> Strikes { Strikes {} }
 

@@ -108,8 +108,9 @@ pub spec fn Walker.can_retreat(self, chart: Chart, errand: Errand) -> Bool {
   if errand.stop == @home { start.can_step_home(chart) } else { errand.can_begin(chart, start) }
 }
 
-// The exit is neither blocked nor left out. The move is at its cost and leaves enough to get home
-// with the margin unless it's a retreat. If the exit is untried, it's this walker's.
+// The exit is neither blocked nor left out, and only set aside if it's known and the walker is cut
+// off. The move is at its cost and leaves enough to get home with the margin unless it's a retreat.
+// If the exit is untried, it's this walker's.
 pub spec fn Walker.may_start(self, chart: Chart, move: Move) -> Bool {
   edge = chart.atlas.edges.get(move.edge) else return false
   not edge.is_left_out
