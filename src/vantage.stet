@@ -29,8 +29,7 @@ pub fn Vantages.find_plan(edit self, chart: Chart, start: Start, rivals: Rivals)
     rivals.get(plan.target) != 0 and plan.can_begin(chart, start)
   }
 
-  is_kept = @bring_up(chart, start.node)
-  if is_kept and @kept[@kept.size - 1].find_plan(chart, start, rivals) is some(plan) { return plan }
+  if @bring_up(chart, start.node) { return @kept[@kept.size - 1].find_plan(chart, start, rivals) }
 
   var edges_seen = 0
   found = if start.node == start.base.home {
@@ -43,7 +42,7 @@ pub fn Vantages.find_plan(edit self, chart: Chart, start: Start, rivals: Rivals)
     })
   }
 
-  if found is not none and edges_seen >= edges_worth_keeping and not is_kept {
+  if found is not none and edges_seen >= edges_worth_keeping {
     if @kept.size == most_kept { _ = @kept.remove(0) }
     @kept.push(Vantage.new(chart, start.node))
   }
@@ -92,25 +91,25 @@ fn Vantage.catch_up(edit self, chart: Chart) -> Bool {
   true
 }
 
-// Returns none if there's no plan, or if it takes a whole search to tell.
 fn Vantage.find_plan(edit self, chart: Chart, start: Start, rivals: Rivals) -> Plan? {
   proved require start.charge <= start.base.range
   claim if result is some(plan) {
     rivals.get(plan.target) != 0 and plan.can_begin(chart, start)
   }
 
-  goal = try @nearest_work(chart, start, rivals)
+  near = @work_in_front(chart, start, rivals)
   if start.node == start.base.home {
+    goal = near else return look_up(chart, start, rivals, chart.atlas.untried)
     exits = chart.atlas.nodes[goal].exits.values().filter(id => chart.atlas.untried.has(id))
     return look_up(chart, start, rivals, Set.of(exits))
   }
 
-  way = try @way_to(chart, goal)
-  search(chart, start, rivals, node => way.has(node))
+  way = @way_to(chart, try (near else @work_anywhere(chart, start, rivals)))
+  search(chart, start, rivals, node => way?.has(node) else true)
 }
 
-// The nearest node that has an exit which the walker could take.
-fn Vantage.nearest_work(edit self, chart: Chart, start: Start, rivals: Rivals) -> NodeId? {
+// The nearest node that has an exit which the walker could take, if it's among the first few.
+fn Vantage.work_in_front(edit self, chart: Chart, start: Start, rivals: Rivals) -> NodeId? {
   var seen = List<Queued>(), goal: NodeId? = none
   while goal is none and seen.size < most_passed_over + rivals.size {
     next = @pop_frontier(chart, start.charge) else break
@@ -121,6 +120,20 @@ fn Vantage.nearest_work(edit self, chart: Chart, start: Start, rivals: Rivals) -
 
   for place in seen { @frontier.push(place, is_nearer) }
   goal
+}
+
+// The same, wherever it is. It's quicker to look at the whole frontier than to take it out in
+// order.
+fn Vantage.work_anywhere(edit self, chart: Chart, start: Start, rivals: Rivals) -> NodeId? {
+  while @unsettled.peek() is some(next) and next.distance <= start.charge { @settle_next(chart) }
+
+  var best: Queued? = none
+  for place in @frontier.unordered() {
+    if best is some(other) and not is_nearer(place, other) { continue }
+    if has_work(chart, start, rivals, place) { best = place }
+  }
+
+  best?.node
 }
 
 fn is_on_offer(chart: Chart, id: EdgeId) -> Bool {
@@ -147,7 +160,7 @@ fn Vantage.pop_frontier(edit self, chart: Chart, limit: Int) -> Queued? {
   loop {
     while @unsettled.peek() is some(next)
         and next.distance <= min(limit, @frontier.peek()?.distance else limit) {
-      @settle(chart, @unsettled.pop(is_nearer) else panic("it isn't empty"))
+      @settle_next(chart)
     }
 
     if (try @frontier.peek()).distance > limit { return none }
@@ -163,7 +176,8 @@ fn Vantage.is_latest(self, place: Queued) -> Bool {
   @reached[place.node].distance == place.distance
 }
 
-fn Vantage.settle(edit self, chart: Chart, place: Queued) {
+fn Vantage.settle_next(edit self, chart: Chart) {
+  place = @unsettled.pop(is_nearer) else panic("it isn't empty")
   if not @is_latest(place) { return }
   exits = chart.atlas.nodes[place.node].exits
   if exits.any((_, id) => is_on_offer(chart, id)) { @frontier.push(place, is_nearer) }

@@ -15,10 +15,11 @@ test "a kept search gives just the plan that a plain one does" {
     if not vantage.catch_up(chart) { vantage = Vantage.new(chart, node) }
     (start, rivals) =
       (Start { node, charge: rng.between(0, base.range), base }, some_rivals(chart, edit rng))
-    (kept, plain) = (vantage.find_plan(chart, start, rivals), find_plan(chart, start, rivals))
+    plain = find_plan(chart, start, rivals)
+    expect vantage.find_plan(chart, start, rivals) == plain
 
-    // In a chart this small, it only gives up if some step costs nothing.
-    may_give_up = node != 0 and chart.atlas.edges.any(edge => edge.cost() == 0)
-    expect kept == plain or (kept is none and may_give_up)
+    // A chart this small has all of its frontier in front, so the other way to look is tried too.
+    expect (copy vantage).work_anywhere(chart, start, rivals)
+      == vantage.work_in_front(chart, start, rivals)
   }
 }
