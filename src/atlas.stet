@@ -49,21 +49,22 @@ pub fn End.reopened(self) -> End {
   if beyond is some(node) { :leads_to(node) } else { :untried }
 }
 
-// All that's known of one exit. A two-way passage is two edges.
+// All that's known of one exit. A two-way passage is two edges. Searches mostly wait for these to
+// load, so two of the costs are u32s, which keeps one to 64 bytes.
 pub data Edge {
   from: NodeId,
   name: Text,
   listed: Cost,
   // What a move spent that overran its listed cost, or else 0. That's its own last measured move if
   // it `is_measured`, and otherwise the last overrun that named it as the way back.
-  learned: Cost = 0,
+  learned: u32 = 0,
   is_measured: Bool = false,
   end: End,
   // The latest list of its node's exits doesn't have it. A sensor may just have overlooked it, so
   // the rest is kept, but nobody may take it.
   is_left_out: Bool = false,
   // The cost that it rose to in its last strike that stuck, or else 0.
-  floor: Cost = 0,
+  floor: u32 = 0,
   // It was shut in a strike that stuck. Even while it's open, it's only taken as a last way home.
   is_set_aside: Bool = false,
 }
@@ -144,8 +145,8 @@ pub data News {
   shortcuts: List<EdgeId> = [],
   // Whether a route that was good may now be broken, or cost more.
   has_setback: Bool = false,
-  // The untried exits that are new, or can be taken again. They make no difference to any route.
-  openings: List<EdgeId> = [],
+  // The untried exits that can be taken again. They make no difference to any route.
+  reopened: List<EdgeId> = [],
 }
 
 pub fn News.changes_routes(self) -> Bool { @has_setback or not @shortcuts.is_empty() }
@@ -461,14 +462,13 @@ fn Atlas.record_exit(edit self, node: NodeId, exit: Exit, edit news: News) {
     @edges.push(Edge { from: node, name: exit.name, listed: exit.cost, end: :untried })
     @nodes[node].exits[exit.name] = id
     @untried.add(id)
-    news.openings.push(id)
   }
 }
 
 fn Atlas.set_learned(edit self, id: EdgeId, learned: Cost, is_measured: Bool, edit news: News) {
   claim @changes_only(old self, id, Edge {
     ..(old @edges)[id],
-    learned,
+    learned: u32(learned),
     is_measured,
     floor: @edges[id].floor,
   })
@@ -483,8 +483,8 @@ fn Atlas.set_learned(edit self, id: EdgeId, learned: Cost, is_measured: Bool, ed
 fn Atlas.set_costs(edit self, id: EdgeId, listed: Cost, learned: Cost, edit news: News) {
   edit edge = @edges[id]
   before = edge.cost()
-  (edge.listed, edge.learned) = (listed, learned)
-  if edge.cost() > before and not @strikes.forgive(id) { edge.floor = edge.cost() }
+  (edge.listed, edge.learned) = (listed, u32(learned))
+  if edge.cost() > before and not @strikes.forgive(id) { edge.floor = u32(edge.cost()) }
   if edge.end.node() is not none {
     if edge.cost() > before { news.has_setback = true }
     if edge.cost() < before { news.shortcuts.push(id) }
@@ -510,7 +510,7 @@ fn Atlas.set_left_out(edit self, id: EdgeId, is_left_out: Bool, edit news: News)
     if is_left_out { news.has_setback = true } else { news.shortcuts.push(id) }
   }
 
-  if edge.end is :untried and not is_left_out { news.openings.push(id) }
+  if edge.end is :untried and not is_left_out { news.reopened.push(id) }
 }
 
 pub fn Atlas.set_end(edit self, id: EdgeId, end: End, edit news: News) {
@@ -532,7 +532,7 @@ pub fn Atlas.set_end(edit self, id: EdgeId, end: End, edit news: News) {
   }
 
   if end.is_tried() { @untried.swap_remove(id) } else { @untried.add(id) }
-  if end is :untried { news.openings.push(id) }
+  if end is :untried { news.reopened.push(id) }
   @edges[id].end = end
   if @edges[id].is_unusable_way() { @has_had_shut_way = true }
 }

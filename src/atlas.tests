@@ -7,7 +7,7 @@ fn hall_and_closet() -> Atlas {
   _ = atlas.record("hall", [north, east], edit news)
   closet = atlas.record("closet", [], edit news)
   atlas.set_end(0, :leads_to(closet), edit news)
-  expect news == News { shortcuts: [0], openings: [0, 1] }
+  expect news == News { shortcuts: [0] }
   atlas
 }
 

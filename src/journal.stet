@@ -6,7 +6,7 @@ import ./atlas { Atlas, News, NodeId }
 pub type Bookmark = Size
 
 // The nodes at which an exit has appeared, opened or become a shortcut, oldest first.
-pub type Journal { first: Bookmark = 0, nodes: List<NodeId> = [] }
+pub type Journal { first: Bookmark = 0, nodes: List<NodeId> = [], edge_count: Size = 0 }
 
 pub fn Journal.new() -> Journal { Journal {} }
 
@@ -18,6 +18,8 @@ pub fn Journal.since(self, bookmark: Bookmark) -> [NodeId]? {
 }
 
 pub fn Journal.record(edit self, atlas: Atlas, news: News) {
+  first_new = replace(edit @edge_count, atlas.edges.size)
+
   // Once it's this long, starting again costs a reader no more than reading it would.
   if news.has_setback or @nodes.size > 2 * atlas.edges.size {
     @first = @end() + 1
@@ -27,7 +29,8 @@ pub fn Journal.record(edit self, atlas: Atlas, news: News) {
 
   // A reader looks at all of a node's exits, so one entry does for any number of them.
   earlier = @nodes.size
-  for id in news.openings { @add(atlas.edges[id].from, earlier) }
+  for id in first_new..atlas.edges.size { @add(atlas.edges[id].from, earlier) }
+  for id in news.reopened { @add(atlas.edges[id].from, earlier) }
   for id in news.shortcuts { @add(atlas.edges[id].from, earlier) }
 }
 
