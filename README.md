@@ -51,7 +51,7 @@ That prints `hall to roof: needs a range of 22`. demo/main.stet has two robots m
 | `retry(node, exit)` | Forgets that an exit was blocked or disputed, and what it was measured or taken to cost. If it's known where the exit leads, walkers count on it at once unless it's left out, even to get home, so wait until it's really open. |
 | `is_finished()` | Says whether every walker is resting at home, or stranded. Loop until it's true. |
 | `is_complete()` | Says whether every exit of every discovered node has been tried. |
-| `map()` | Lists the nodes and exits, with where each exit leads or why it's unexplored, and the nodes that have chargers. |
+| `map()` | Lists the nodes and exits, with where each exit leads or why it's unexplored, whether it's disputed, and the nodes that have chargers. |
 
 The first seven return the walker's order: `:go(exit)`, `:recharge`, `:wait` or `:stranded`. Walkers may report in any order. An unexplored exit's reason is `:assigned(walker)`, `:queued`, `:out_of_range(range_needed)`, `:no_route`, `:no_walker`, `:missing` or `:set_aside`, which src/survey.stet explains.
 
@@ -81,7 +81,7 @@ An overrun is only noticed if you give the `charge`. An untried exit that overru
 
 **A door is locked.** Some doors open from one side, so `blocked` only shuts the side that was tried. **The far side is counted on unless you mark it,** and a walker may be sent round behind the door with only enough to come back through it. If it's locked both ways, call `mark_blocked` for the far side before you report `blocked`, since that gives the walker's next order. `retry` each side once it's open.
 
-**The way home is shut.** A walker is *cut off* if it can't afford any open way home, but could afford one through exits that are blocked or left out. It keeps enough for that way, and tries what exits it can with the rest, or from the chargers that it can reach. Then it goes as far along the way as is open, and is `:stranded` there. Have it `look` again, or `retry` the door once that's open and ask with `next`. A stranded walker counts as finished, so do that before you stop on `is_finished()`.
+**The way home is shut.** A walker is *cut off* if it can't afford any open way home, but could afford one through exits that are blocked, left out or set aside. It keeps enough for that way, and tries what exits it can with the rest, or from the chargers that it can reach. Then it goes as far along the way as is open, and is `:stranded` there. Have it `look` again, or `retry` the door once that's open and ask with `next`. A stranded walker counts as finished, so do that before you stop on `is_finished()`.
 
 **A move costs more than was listed.** If you give the `charge`, that exit is taken to cost what it did. So is its way back, unless that's listed higher or has been measured itself. Nothing warns that an untried exit will overrun, so that can still strand a walker whose margin doesn't cover it. If you only give the `charge` now and then, the last move is blamed for all the overrun since the reading before, so exits can look dearer than they are.
 
@@ -92,14 +92,14 @@ An overrun is only noticed if you give the `charge`. An untried exit that overru
 Either way, `map()` marks the exit `is_disputed`. The rule goes by the worst report, for every walker, so it may leave exits unexplored that one of them could have tried, or strand a walker that a lower cost would have got home. It doesn't cover reports that disagree on where an exit leads, such as a wrong `back`, which can still keep a run from ending.
 
 ## What's proved
-**For whole runs** (proved.stet). These hold in any unchanging world whose edges are all two-way, at the same cost in both directions, if the walkers obey and report truthfully. They may join, leave and take turns in any order, and their margins may change at any time. They may also find any door shut, at no cost, and overlook any charger, or any exit but the one that they've just come in by.
+**For whole runs** (proved.stet). These hold in any unchanging world whose edges are all two-way, at the same cost in both directions, if the walkers obey and report truthfully. They may join, leave and take turns in any order, and their margins may change and exits be marked at any time. They may also find any door shut, at no cost, and overlook any charger, or any exit but the one that they've just come in by.
 - No walker runs out of charge, and each can always really get home, recharging on the way, once the doors are open.
 - A walker is only told to recharge at its home, or where there really is a charger.
 - Two walkers are never under orders to take the same exit at once, unless it has been walked already.
-- While no exit that's known to lead somewhere is blocked or left out, `next` calls no walker stranded, and it's only called finished once every walker is home and charged.
-- If no exit has ever been shut or overlooked, no walker is called stranded, and it's only called complete once every exit of every visited node has been walked, in one direction or the other.
+- While no exit that's known to lead somewhere is blocked or left out, `next` calls no walker stranded. If none is set aside either, it's only called finished once every walker is home and charged.
+- If no exit has ever been shut, marked or overlooked, no walker is called stranded, and it's only called complete once every exit of every visited node has been walked, in one direction or the other.
 
-**For each call,** whatever has been reported (mapwalk.stet and src/). These go by the map, and take an untried exit to have a way back at the same cost. So a one-way edge, a dearer way back, an overrun or a blocked attempt that costs charge can still strand a walker.
+**For each call,** whatever has been reported (mapwalk.stet and src/). These go by the map, where a route is only *open* if none of its exits is blocked, left out or set aside. They take an untried exit to have a way back at the same cost. So a one-way edge, a dearer way back, an overrun or a blocked attempt that costs charge can still strand a walker.
 - If the map has any route home that a walker can afford, the cheapest such route is found, both by open exits alone and by shut ones too.
 - A walker that can afford an open route home is only sent through an exit if it can still afford one afterward. One that's cut off has to keep enough for a route that may be shut. For an untried exit, that includes coming back through it.
 - A walker only gets a new order to go through an untried exit if it would keep its margin: through the exit and back, and at each stop of a route home. But one that knows no open way home, and can't afford a shut one, only has to have its margin left at the far end.
@@ -107,12 +107,13 @@ Either way, `map()` marks the exit `is_disputed`. The rule goes by the worst rep
 - A walker is only called stranded if it can afford no open route home, even by spending its margin. If it's cut off, it's then at a shut exit of the cheapest route home that keeps its margin. If none does, it's at one on the cheapest that it can afford.
 - A walker that isn't moving is told to recharge just when it's at a stop and not full, and it then holds no exit. It only waits at home.
 - A node has a charger just if a report that was accepted has said so.
-- No new order is for an exit that's blocked or left out.
+- No new order is for an exit that's blocked or left out. One is only for an exit that's set aside if that's known to lead somewhere and the walker is cut off.
 - A walker's charge is what it last reported or recharged to, less each later move at the cost that it was ordered at. No call changes another walker's place, charge, margin or move, and a change of margin leaves the walker's own move as it is.
 - No two walkers hold the same exit at once. A walker is only sent through an untried exit that it holds, and keeps it while it's going through.
-- `add_walker`, `arrive` and `look` put each reported exit on the map at its listed cost, unless an overrun has raised that, and mark the node's other exits as left out. No list changes where an exit leads, or whether it's blocked. An arrival marks none as tried but the one that was taken and the way back.
-- An exit that overran is taken to cost what it did. So is its way back, unless that's listed higher or has been measured since it was last retried. Only a later measurement, overrun or retry undoes that.
-- An exit that's blocked and then retried leads where it did before.
+- `add_walker`, `arrive` and `look` put each reported exit on the map at its listed cost, unless an overrun or a dispute has raised that, and mark the node's other exits as left out. No list changes where an exit leads, or whether it's blocked. An arrival marks none as tried but the one that was taken and the way back.
+- An exit that overran is taken to cost what it did, or more if it's disputed. So is its way back, unless that's listed higher or has been measured since it was last retried. Only a later measurement, overrun or retry undoes that.
+- A report or a mark that leaves an exit dearer or shut either adds to its count of strikes or sticks. Nothing sticks until that count is ten, and only `retry` lifts what has. That the count goes up by just one for each strike, and that the rule ends a run, are only tested.
+- `mark_blocked` changes the map just as `blocked` does, and changes no walker. An exit that's blocked and then retried leads where it did before.
 - The map is called complete just when it has a node, and none of its exits is unexplored. A blocked exit counts as tried, and one that nobody has reported isn't counted.
 - `map()` lists what's on the map, and each reason is true of the known routes and the walkers. With or without chargers, the number in `:out_of_range` is exact: with that range, some walker that can get home could try the exit from its home and keep its margin, and with any less, none could.
 - A call is refused only for the mistakes that `Problem` lists, and then changes nothing.
@@ -123,7 +124,7 @@ The proofs are about calls that return. They don't show that a call ends or neve
 Examples and generated worlds test the rest. In those worlds, each order and the whole map are compared with a plain model after every call (tests/audit.tests).
 - On two-way edges with truthful costs, exploration ends, with exactly the exits in someone's range tried, counting chargers. That includes walkers that take turns in step and are slow to recharge. It also ends among one-way edges, locked doors, left-out exits and understated costs, and once a changing world settles, though a walker may be lost.
 - Exploration ends when overruns, listed costs, overlooked exits and blocked doors depend on the walker, on where it came from or on which move it's making.
-- Once every shut door has been retried and every overlooked exit listed, walkers get home from where they were left, and explore all that's in their range.
+- Once every shut or disputed exit has been retried and every overlooked exit listed, walkers get home from where they were left, and explore all that's in their range.
 - Locked or overlooked exits that nobody has been through keep no walker from home, or from the other exits in its range.
 - A walker only waits if others hold all the exits in its range.
 - A walker that's cut off is only stranded if others hold all the exits that it can afford, here or from a stop that counts.
@@ -132,12 +133,15 @@ Examples and generated worlds test the rest. In those worlds, each order and the
 - A retreat goes by a cheapest open way to the nearest stop that counts, and ends there.
 - Without chargers, if both directions overrun alike and every charge is given, a walker only falls short by the overrun of an exit that it has just tried.
 - A walker takes the nearest exit, and takes one over from a walker that's farther away. Only examples test these.
+- The searches that are kept to save time give the same answers as plain ones.
 
 ## Speed
-test/large.stet explores worlds of 100,000 nodes with up to 30 walkers, each in a few seconds. Four walkers of range 30 map a floor of 10,000 squares with 100 chargers in about half a second. But one call may go over the whole map, so some runs take time that grows with the square of its size:
+test/large.stet explores worlds of 100,000 nodes with up to 30 walkers, each in a few seconds. So does test/searches.stet, with walkers that are stranded and keep asking, and with menus whose screens link back to the main one. Four walkers of range 30 map a floor of 10,000 squares with 100 chargers in about half a second. But one call may go over the whole map, so some runs take time that grows with the square of its size:
 - **Frequent mishaps.** Each report of a known edge as dearer, blocked or left out works out all the routes again. A tree of 10,000 nodes took 3 s, and not 0.03 s, when half the moves overran. With chargers, four walkers with margins and one overrun in 100 moves took 0.5 s on a floor of 3,600 squares, 3 s on 10,000 and 100 s on 40,000. Rounding your costs up avoids that.
 - **Spare walkers in a long, narrow world.** They keep setting out for exits that the leader gets to first. Four walkers took 16 s on a ladder of 40,000 nodes, and one alone took 0.2 s.
-- **Many short trips.** A walker at home looks at every untried exit. Four walkers of range 50 took 9 s on a random graph of 40,000 nodes, and 1 s with no need to recharge.
+- **Many short trips.** A walker that can afford none of the nearest exits looks at all the rest, as it does at the end of each trip and whenever it's waiting or stranded. Four walkers of range 50 took 9 s on a random graph of 40,000 nodes, and 1 s with no need to recharge. One of range 50 took 8 s on 100,000 screens that link to the main menu.
 - **Far trips between chargers.** A walker with nothing near searches for a stop at each charger that it passes, and for its way there whenever the map changes. That floor took 30 s at 100,000 squares, and two minutes with one walker of range 10 chasing one that never had to stop.
 - **Many ranges.** Once there's a charger, routes are kept for each range as well as each home. Ten walkers of different ranges took 3 s on a floor of 10,000 squares. A walker with a margin counts as two ranges, and a change of margin may work out the routes for a new one, which took 60 ms at 40,000 squares.
 - **Long retreats.** Once there's a charger, a walker that's retreating searches again at each charger, and whenever the map changes. Four walkers took 20 s to cross a floor of 100,000 squares, with margins so high that no charger counted.
+
+Three more are slow, and NOTES.md asks whether that's acceptable. Four walkers with different homes took 157 s on a floor of 100,000 squares with uneven costs. A list of 200,000 nodes took 159 s when its exits cost 0, and a link to the main menu is still slow if the ways on from there cost 0. And searches are only kept from 16 nodes at a time, so 100,000 screens that link to 111 different menus took 29 s.
