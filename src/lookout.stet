@@ -8,7 +8,44 @@ import ./plan { Rivals, can_win }
 import ./start { Start }
 import ./walker { Walker }
 
-pub type Lookout {
+// By the names of their walkers.
+pub type Lookouts { kept: Map<Text, Lookout> = Map() }
+
+pub fn Lookouts.new() -> Lookouts { Lookouts {} }
+
+// Posts one for a walker that has just found nothing to do, if it's stranded.
+pub fn Lookouts.post(edit self, chart: Chart, name: Str, walker: Walker, rivals: Rivals) {
+  if walker.node == walker.home { return }
+
+  // A lookout goes over all that the walker can get to. That isn't worth it while others hold every
+  // exit, since a search for one then ends early.
+  if walker.is_short(chart) or chart.atlas.untried.any(id => not rivals.has(id)) {
+    @kept[name] = Lookout.new(chart, walker)
+  }
+}
+
+pub fn Lookouts.remove(edit self, name: Str) { _ = @kept.swap_remove(name) }
+
+// If this is false, the walker has to search to find out.
+pub fn Lookouts.is_still_stranded(
+  edit self,
+  chart: Chart,
+  name: Str,
+  walker: Walker,
+  rivals: Rivals,
+) -> Bool {
+  proved require walker.is_on(chart)
+  claim if result {
+    walker.node == walker.home or walker.needs_recharge(chart) or walker.is_held_up(chart)
+  }
+
+  edit lookout = @kept.get(name) else return false
+  if lookout.sees_nothing(chart, walker, rivals) { return true }
+  @remove(name)
+  false
+}
+
+type Lookout {
   start: Start,
   doors: Doors,
   bookmark: Bookmark,
@@ -25,7 +62,7 @@ fn start_of(chart: Chart, walker: Walker) -> Start {
   if walker.is_short(chart) { walker.real_start() } else { walker.start() }
 }
 
-pub fn Lookout.new(chart: Chart, walker: Walker) -> Lookout {
+fn Lookout.new(chart: Chart, walker: Walker) -> Lookout {
   start = start_of(chart, walker)
   var lookout = Lookout {
     start,
@@ -39,7 +76,7 @@ pub fn Lookout.new(chart: Chart, walker: Walker) -> Lookout {
 }
 
 // Whether the walker is sure to have nothing to do. If it isn't, this lookout is of no more use.
-pub fn Lookout.sees_nothing(edit self, chart: Chart, walker: Walker, rivals: Rivals) -> Bool {
+fn Lookout.sees_nothing(edit self, chart: Chart, walker: Walker, rivals: Rivals) -> Bool {
   proved require walker.is_on(chart)
   claim if result {
     walker.node == walker.home or walker.needs_recharge(chart) or walker.is_held_up(chart)

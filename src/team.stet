@@ -3,7 +3,7 @@
 import ./atlas { Cost, NodeId }
 import ./chart { Chart }
 import ./errand { find_errand }
-import ./lookout { Lookout }
+import ./lookout { Lookouts }
 import ./plan { Rivals, can_win }
 import ./vantage { Vantages }
 import ./walker { Task, Walker }
@@ -11,7 +11,7 @@ import ./walker { Task, Walker }
 pub type Team {
   pub readonly walkers: Map<Text, Walker>,
   // These only save walkers from searching the same ground again, and change no order.
-  lookouts: Map<Text, Lookout> = Map(),
+  lookouts: Lookouts = Lookouts.new(),
   vantages: Vantages = Vantages.new(),
 }
   // Two walkers are never assigned the same exit.
@@ -39,7 +39,7 @@ pub fn Team.add(edit self, name: Str, range: Cost, margin: Cost, home: NodeId) {
 
 pub fn Team.remove(edit self, name: Str) {
   @walkers.retain((other, _) => other != name)
-  _ = @lookouts.swap_remove(name)
+  @lookouts.remove(name)
 }
 
 pub fn Team.set_margin(edit self, name: Str, margin: Cost) { @walkers[name].margin = margin }
@@ -110,39 +110,13 @@ pub fn Team.direct(edit self, chart: Chart, name: Str) {
   if walker.next_edge(chart) is none or @is_passing_work(chart, walker) {
     @walkers[name].task = :idle
     rivals = @rivals(chart, @walkers[name])
-    if @is_still_stranded(chart, name, rivals) { return }
+    if @lookouts.is_still_stranded(chart, name, @walkers[name], rivals) { return }
     task = choose_task(chart, @walkers[name], rivals, edit @vantages)
-    if task is :idle { @post_lookout(chart, name, rivals) }
+    if task is :idle { @lookouts.post(chart, name, @walkers[name], rivals) }
     @assign(name, task)
   }
 
   @walkers[name].set_out(chart)
-}
-
-fn Team.is_still_stranded(edit self, chart: Chart, name: Str, rivals: Rivals) -> Bool {
-  proved require @walkers.get(name) is some(walker) and walker.is_on(chart)
-  claim identical(@walkers, old @walkers)
-  claim if result {
-    walker = @walkers[name]
-    walker.node == walker.home or walker.needs_recharge(chart) or walker.is_held_up(chart)
-  }
-
-  if not @lookouts.has(name) { return false }
-  if @lookouts[name].sees_nothing(chart, @walkers[name], rivals) { return true }
-  _ = @lookouts.swap_remove(name)
-  false
-}
-
-// A lookout goes over all that the walker can get to. That isn't worth it while others hold every
-// exit, since a search for one then ends early.
-fn Team.post_lookout(edit self, chart: Chart, name: Str, rivals: Rivals) {
-  claim identical(@walkers, old @walkers)
-
-  walker = @walkers[name]
-  if walker.node == walker.home { return }
-  if walker.is_short(chart) or chart.atlas.untried.any(id => not rivals.has(id)) {
-    @lookouts[name] = Lookout.new(chart, walker)
-  }
 }
 
 // On its way to a stop or home, a walker only looks at the exits that it passes, since a search at
