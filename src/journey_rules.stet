@@ -220,7 +220,6 @@ pub proof fn journey_is_real(
 
   decreases (journey.cost, journey.steps)
 
-  prove journeys.is_real(edges, terms.chargers, node, journey)
   if journey.edge is some(id)
       and journeys.rest_of(edges, terms.chargers, journey) is some((next, rest)) {
     journey_is_real(

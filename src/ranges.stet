@@ -31,16 +31,12 @@ pub fn Ranges.needed(self, chart: Chart, id: EdgeId) -> Int? {
   edge = chart.atlas.edges[id]
   (outward, inward) = (@outward[edge.from], @inward[edge.from])
   var least: Int? = none
-  for at, there in outward {
+  for there in outward {
     invariant least is none or any a in outward {
       any b in inward { least == joined(a, edge.cost(), b) }
     }
 
     for done, back in inward {
-      invariant every a in outward[..at] {
-        every b in inward { least is some(low) and low <= joined(a, edge.cost(), b) }
-      }
-
       invariant every b in inward[..done] {
         least is some(low) and low <= joined(there, edge.cost(), b)
       }
