@@ -1,8 +1,5 @@
 # Notes
 
-## Open questions
-- **Are the last three slow cases under Speed in README.md acceptable?** They're different homes on a large floor, exits that cost 0, and links to many different menus. No ticket names them, so they're left as they are.
-
 ## Rules that must always hold
 1. On two-way edges with truthful costs, no walker is sent farther than it can return from.
 2. Two walkers are never assigned the same unexplored exit.
@@ -55,5 +52,5 @@
 - A walker that overlooks the exit that it came in by, at a new node, can't name its way back. So the edge looks one-way, and it keeps no reserve. Looking again lists the exit as untried.
 - A `charge` that's only given now and then blames the last move for all the overrun since the one before.
 - The range that an exit needs is the least with which a walker could leave its home, try the exit and get home, by known open ways and chargers, plus that walker's margin. That decides whether it's in the walker's range, and the map gives the least for any walker that can get home, even by spending its margin.
-- The slow cases in the list under Speed in README.md are acceptable.
+- The slow cases under Speed in README.md are acceptable.
 - An explorer that has no nodes isn't complete, and one that has no walkers is finished.

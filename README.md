@@ -144,4 +144,4 @@ test/large.stet explores worlds of 100,000 nodes with up to 30 walkers, each in 
 - **Many ranges.** Once there's a charger, routes are kept for each range as well as each home. Ten walkers of different ranges took 3 s on a floor of 10,000 squares. A walker with a margin counts as two ranges, and a change of margin may work out the routes for a new one, which took 60 ms at 40,000 squares.
 - **Long retreats.** Once there's a charger, a walker that's retreating searches again at each charger, and whenever the map changes. Four walkers took 20 s to cross a floor of 100,000 squares, with margins so high that no charger counted.
 
-Three more are slow, and NOTES.md asks whether that's acceptable. Four walkers with different homes took 157 s on a floor of 100,000 squares with uneven costs. A list of 200,000 nodes took 159 s when its exits cost 0, and a link to the main menu is still slow if the ways on from there cost 0. And searches are only kept from 16 nodes at a time, so 100,000 screens that link to 111 different menus took 29 s.
+Three more are slow. Four walkers with different homes took 157 s on a floor of 100,000 squares with uneven costs. A list of 200,000 nodes took 159 s when its exits cost 0, and a link to the main menu is still slow if the ways on from there cost 0. And searches are only kept from 16 nodes at a time, so 100,000 screens that link to 111 different menus took 29 s.
