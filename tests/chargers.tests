@@ -16,6 +16,18 @@ test "the map lists each charger once, in the order that their nodes were discov
   expect house.chargers() == ["dock", "bay", "lab"]
 }
 
+test "a charger can't be taken back, so a walker at a broken one has to be removed" {
+  var house = House.new()
+  house.room("dock", [("hall", 2)])
+  house.room("hall", [("dock", 2)])
+  expect house.join("ada", 10) == :go("hall")
+  expect house.arrive("ada", "hall", has_charger: true) == :recharge
+  expect house.explorer.look("ada", house.rooms["hall"], has_charger: false) == :recharge
+  expect house.chargers() == ["hall"] and not house.explorer.real.is_finished()
+  house.explorer.remove_walker("ada")
+  expect house.chargers() == ["hall"] and house.explorer.real.is_finished()
+}
+
 test "walkers recharge together at a charger, and hold no exit meanwhile" {
   var house = House.new()
   house.room("dock", [("bay", 2)])

@@ -1,6 +1,6 @@
 // How a run ends when reports keep disagreeing.
 
-import mapwalk { Cost, Exit }
+import mapwalk { Cost, Exit, ExitState }
 import random
 import ./crew { Crew, Quirks, Robot }
 import ./house { House }
@@ -202,6 +202,96 @@ test "a door that keeps stopping one walker and letting another through is set a
   }
 
   expect house.state("dock", "hall") == :set_aside
+}
+
+// Ada has been to the hall and back, and is waiting at the dock.
+fn after_visiting_hall() -> House {
+  var house = House.new()
+  house.room("dock", [("hall", 2)])
+  house.room("hall", [("dock", 2)])
+  house.join("ada", 4)
+  for node in ["hall", "dock"] { house.arrive("ada", node) }
+  expect house.recharge("ada") == :wait
+  house
+}
+
+fn House.expect_hall_door(self, state: ExitState, is_disputed: Bool) {
+  expect @mapped("dock", "hall") is some(exit)
+    and exit.state == state
+    and exit.is_disputed == is_disputed
+}
+
+// Ada overlooks the dock's one exit, and then sees it, this many times.
+fn House.look_twice(edit self, times: Int) {
+  for _ in 0..times {
+    @look("ada", [])
+    @look("ada", [("hall", 2)])
+  }
+}
+
+test "an exit that's retried after each mark is never disputed" {
+  var house = after_visiting_hall()
+  for _ in 0..20 {
+    house.explorer.mark_blocked("dock", "hall")
+    house.explorer.retry("dock", "hall")
+  }
+
+  house.expect_hall_door(:leads_to("hall"), is_disputed: false)
+}
+
+test "an exit that's set aside is shown as gone or blocked while it is, and stays disputed" {
+  var house = after_visiting_hall()
+  house.look_twice(11)
+  house.expect_hall_door(:set_aside, is_disputed: true)
+  house.look("ada", [])
+  house.expect_hall_door(:gone, is_disputed: true)
+  house.look("ada", [("hall", 2)])
+  house.explorer.mark_blocked("dock", "hall")
+  house.expect_hall_door(:blocked, is_disputed: true)
+  house.explorer.retry("dock", "hall")
+  house.expect_hall_door(:leads_to("hall"), is_disputed: false)
+}
+
+test "an untried exit is held to its eleventh rise in cost, but not to its tenth" {
+  var house = House.new()
+  house.room("dock", [("hall", 2)])
+  expect house.join("ada", 3) == :wait
+  for cost in 3..=12 { house.look("ada", [("hall", cost)]) }
+  expect (copy house).look("ada", [("hall", 1)]) == :go("hall")
+
+  house.look("ada", [("hall", 13)])
+  expect house.look("ada", [("hall", 1)]) == :wait and house.mapped("dock", "hall")?.cost == 13
+  house.expect_hall_door(:unexplored(:out_of_range(26)), is_disputed: true)
+  house.explorer.retry("dock", "hall")
+  expect house.explorer.next("ada") == :go("hall")
+}
+
+test "a run can finish with an untried exit set aside, and the map says why" {
+  var house = House.new()
+  house.room("dock", [("hall", 2)])
+  expect house.join("ada", 3) == :wait
+  house.look_twice(11)
+  expect house.explorer.real.is_finished() and not house.explorer.real.is_complete()
+  expect house.state("dock", "hall") is some(:unexplored(reason))
+    and "{reason}" == "set aside, since reports of it keep disagreeing"
+}
+
+test "walkers share one cost for each exit, so a heavy one can keep a light one at home" {
+  var house = House.new()
+  house.room("dock", [("hall", 3)])
+  house.room("hall", [("dock", 3), ("lab", 3)])
+  house.room("lab", [("hall", 3), ("loft", 2)])
+  expect house.join("ada", 13) == :go("hall")
+
+  // Bob lists the true cost, which is 1 less than Ada lists and spends.
+  expect house.explorer.add_walker("bob", 13, "dock", [Exit { name: "hall", cost: 2 }]) == :wait
+  for (node, charge) in [("hall", 10), ("lab", 7), ("hall", 4), ("dock", 1)] {
+    house.arrive("ada", node, charge: charge)
+    expect house.explorer.next("bob") == :wait
+  }
+
+  expect house.recharge("ada") == :wait and house.explorer.real.is_finished()
+  expect house.state("lab", "loft") == :unexplored(:out_of_range(16))
 }
 
 type Fault = overruns | lists_dearer | overlooks | is_blocked

@@ -41,6 +41,24 @@ pub fn House.arrive(
   @explorer.arrive(name, node, @rooms[node], back, charge, has_charger)
 }
 
+// The same, but by a one-way edge.
+pub fn House.drop_into(
+  edit self,
+  name: Str,
+  node: Str,
+  has_charger: Bool = false,
+) -> ignorable Order {
+  expect @explorer.next(name) == :go(node)
+  @places[name] = node
+  @explorer.arrive(name, node, @rooms[node], back: none, has_charger: has_charger)
+}
+
+// The walker looks again, and finds that its room now has just these exits.
+pub fn House.look(edit self, name: Str, exits: [(Str, Cost)]) -> ignorable Order {
+  @room(@places[name], exits)
+  @explorer.look(name, @rooms[@places[name]])
+}
+
 // The walker has to have been told to recharge.
 pub fn House.recharge(edit self, name: Str) -> ignorable Order {
   expect @explorer.next(name) == :recharge

@@ -1,5 +1,6 @@
 // How the caller keeps walkers from counting on a door that it knows to be locked.
 
+import mapwalk { Problem }
 import ./house { House }
 
 // Zed has mapped all but the loft, and Ada has been told to go from the hall to the lab.
@@ -76,4 +77,23 @@ test "an exit that's marked while it's left out is blocked once it's listed" {
   expect house.state("lab", "hall") == :blocked
   house.explorer.retry("lab", "hall")
   expect house.state("lab", "hall") == :leads_to("hall")
+}
+
+test "a walker is stranded at a marked way home, and the run is finished until that's retried" {
+  var house = House.new()
+  house.room("dock", [("hall", 2)])
+  house.room("hall", [("dock", 2), ("lab", 1)])
+  house.room("lab", [("hall", 1)])
+  expect house.join("ada", 10) == :go("hall")
+  expect house.arrive("ada", "hall") == :go("lab")
+  expect house.explorer.mark_blocked("hall", "lab") fails :unknown_destination("lab")
+  expect "{Problem.unknown_destination("lab")}" == "the exit named lab isn't known to lead anywhere"
+
+  house.explorer.mark_blocked("hall", "dock")
+  expect house.arrive("ada", "lab") == :go("hall")
+  expect house.arrive("ada", "hall") == :stranded
+  expect house.explorer.real.is_finished() and house.explorer.real.is_complete()
+
+  house.explorer.retry("hall", "dock")
+  expect not house.explorer.real.is_finished() and house.explorer.next("ada") == :go("dock")
 }

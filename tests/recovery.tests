@@ -2,6 +2,7 @@
 
 import mapwalk { Cost, Exit, ExitState, MappedExit, Order }
 import ./audit { Audited }
+import ./house { House }
 
 // Her home is the dock, and each exit is named for the node that it leads to.
 data Ada { explorer: Audited, node: Text, order: Order }
@@ -222,4 +223,17 @@ test "a charge that's only given now and then blames the last move" {
   ada.arrive("hall", [("dock", 10), ("lab", 10)])
   ada.arrive("lab", [("hall", 10)], charge: 99 - 11 - 11)
   expect ada.explorer.real.map().exits.map(exit => exit.cost) == [10, 10, 12, 12]
+}
+
+test "a stranded walker that keeps asking sets out once another lists a cost that it can afford" {
+  var house = House.new()
+  house.room("dock", [("pit", 1)])
+  house.room("pit", [("stairs", 10)])
+  expect house.join("ada", 10) == :go("pit")
+  expect house.drop_into("ada", "pit") == :stranded
+  for _ in 0..2 { expect house.explorer.next("ada") == :stranded }
+
+  house.room("pit", [("stairs", 9)])
+  expect house.join("bob", 0, home: "pit") == :wait
+  expect house.explorer.next("ada") == :go("stairs")
 }
