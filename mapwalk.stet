@@ -27,7 +27,7 @@ pub type Order =
   | recharge
   // Stay home. Others may yet find something for this walker, so ask again with `next`.
   | wait
-  // Stay put, since the walker can't afford any open way home. Ask again with `next` or `look`.
+  // Stay put, since the walker can't afford any usable way home. Ask again with `next` or `look`.
   | stranded
 
 // Why a call was refused. A refused call changes nothing.
@@ -192,14 +192,14 @@ pub fn Explorer.mark_blocked(edit self, node: Str, exit: Str) fails Problem {
 
   claim identical(@team, old @team) and identical(@chart.chargers, old @chart.chargers)
   claim if before.find_edge(node, exit) is some(id)
-      and before.edges[id].beyond(:open_or_shut) is not none {
+      and before.edges[id].beyond(:known) is not none {
     succeeds and @chart.atlas.blocks_only(before, id)
   } else {
     fails
   }
 
   id = @chart.atlas.find_edge(node, exit) else fail :unknown_exit(exit)
-  if @chart.atlas.edges[id].beyond(:open_or_shut) is none { fail :unknown_destination(exit) }
+  if @chart.atlas.edges[id].beyond(:known) is none { fail :unknown_destination(exit) }
   @chart.block(id)
 }
 

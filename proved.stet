@@ -9,9 +9,7 @@
 part proofs/in_step
 
 import ./mapwalk { Cost, Exit, Explorer, Order, is_valid_report }
-import ./src/atlas {
-  Atlas, Edge, EdgeId, NodeId, has_only_improved, is_all_open, is_all_usable, is_route,
-}
+import ./src/atlas { Atlas, Edge, EdgeId, NodeId, has_only_improved, is_every_way_usable, is_route }
 import ./src/chart { Chart, compare_ways, route_is_found, step_back, way_is_real }
 import ./src/journeys { Base }
 import ./src/walker { Walker }
@@ -92,8 +90,8 @@ pub proof fn can_return(run: Run, name: Str) {
 
   chart = run.explorer.chart
   walker = run.explorer.team.walkers[name]
-  route = chart.route_home(walker.base(), walker.node, walker.charge, :open_or_shut)
-  way_is_real(chart, walker.base(), walker.node, walker.charge, :open_or_shut)
+  route = chart.route_home(walker.base(), walker.node, walker.charge, :known)
+  way_is_real(chart, walker.base(), walker.node, walker.charge, :known)
   route_is_real(chart, run.world, walker.base(), route, walker.node, walker.charge, walker.charge)
 }
 
@@ -122,7 +120,7 @@ pub proof fn misses_nothing(run: Run, node: Text, exit: Text) {
 pub fn Run.is_finished(self) -> Bool {
   // Unless something is still shut or set aside, it's only called finished once every walker is
   // really home and charged.
-  claim if result and (not @has_had_mishap or is_all_usable(@explorer.chart.atlas.edges)) {
+  claim if result and (not @has_had_mishap or is_every_way_usable(@explorer.chart.atlas.edges)) {
     every _, body in @bodies { body.node == body.home and body.charge == body.range }
   }
 
@@ -155,7 +153,7 @@ pub fn Run.join(
     node = @explorer.team.walkers[name].node
     true_report(was, now, @world, node, exits)
     keeps_exits(was, now, @world, @seen, node, exits)
-    route_is_found(@explorer.chart, Base { home: node, range }, node, range, :open_or_shut, [])
+    route_is_found(@explorer.chart, Base { home: node, range }, node, range, :known, [])
     sets_out_safely(@explorer, @world, name)
     others_stay_in_step(before, @explorer, @bodies, name)
   }
@@ -275,7 +273,7 @@ pub fn Run.recharge(edit self, name: Str) {
 
 pub fn Run.ask(edit self, name: Str) {
   // Once everything that was shut is open again, no walker stays stranded.
-  claim if succeeds and is_all_open(@explorer.chart.atlas.edges) {
+  claim if succeeds and has_no_shut_way(@explorer.chart.atlas.edges) {
     @bodies[name].order is not :stranded
   }
 

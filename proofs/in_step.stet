@@ -1,5 +1,5 @@
-// Why a Run keeps its claims: the map stays true, so no way home ever gets worse if shut exits
-// count, and each walker's record stays in step with its body.
+// Why a Run keeps its claims: the map stays true, so no way home ever gets worse if every known
+// exit counts, and each walker's record stays in step with its body.
 
 part of proved
 
@@ -14,7 +14,7 @@ spec fn is_true_edge(atlas: Atlas, world: World, edge: Edge) -> Bool {
   edge.listed == passage.cost
     and edge.learned <= passage.cost
     and edge.floor <= passage.cost
-    and if edge.beyond(:open_or_shut) is some(to) { is_named(atlas, to, passage.to) }
+    and if edge.beyond(:known) is some(to) { is_named(atlas, to, passage.to) }
 }
 
 spec fn has_true_chargers(chart: Chart, world: World) -> Bool {
@@ -25,6 +25,11 @@ spec fn has_true_chargers(chart: Chart, world: World) -> Bool {
 
 spec fn is_named(atlas: Atlas, node: NodeId, name: Str) -> Bool {
   node < atlas.nodes.size and atlas.nodes[node].name == name
+}
+
+// Some may still be set aside, but a walker that has no other way home goes through those.
+spec fn has_no_shut_way(edges: [Edge]) -> Bool {
+  every edge in edges { edge.beyond(:known) is none or edge.is_open() }
 }
 
 spec fn is_clear(atlas: Atlas) -> Bool {
@@ -43,7 +48,7 @@ spec fn has_exits_of(atlas: Atlas, world: World, node: Str) -> Bool {
 
 spec fn has_tried_only(atlas: Atlas, walked: Set<(Text, Text)>) -> Bool {
   every edge in atlas.edges {
-    edge.beyond(:open_or_shut) is none or walked.has((atlas.nodes[edge.from].name, edge.name))
+    edge.beyond(:known) is none or walked.has((atlas.nodes[edge.from].name, edge.name))
   }
 }
 
@@ -62,10 +67,10 @@ spec fn tracks(chart: Chart, walker: Walker, body: Body) -> Bool {
     and is_named(chart.atlas, walker.node, body.node)
     and walker.range == body.range
     and walker.charge == body.charge
-    and chart.can_get_home(walker.base(), walker.node, walker.charge, :open_or_shut)
+    and chart.can_get_home(walker.base(), walker.node, walker.charge, :known)
     and if walker.move is some(move) {
       can_finish_move(chart, walker)
-        and (chart.atlas.edges[move.edge].beyond(:open_or_shut) is not none
+        and (chart.atlas.edges[move.edge].beyond(:known) is not none
           or walker.task == :trying(move.edge))
         and body.order is :go(exit)
         and exit == chart.atlas.edges[move.edge].name
@@ -82,14 +87,13 @@ spec fn can_finish_move(chart: Chart, walker: Walker) -> Bool {
   edge = chart.atlas.edges.get(move.edge) else return false
   left = walker.charge - move.cost
   move.cost == edge.listed
-    and (chart.can_get_home(walker.base(), walker.node, left - move.cost, :open_or_shut)
-      or (edge.beyond(:open_or_shut) is some(to)
-        and chart.can_get_home(walker.base(), to, left, :open_or_shut)))
+    and (chart.can_get_home(walker.base(), walker.node, left - move.cost, :known)
+      or (edge.beyond(:known) is some(to) and chart.can_get_home(walker.base(), to, left, :known)))
 }
 
 // No known edge is worse, and each edge is the same exit at the same listed cost.
 spec fn has_only_grown(before: Atlas, after: Atlas) -> Bool {
-  has_only_improved(before.edges, after.edges, :open_or_shut)
+  has_only_improved(before.edges, after.edges, :known)
     and every id, node in before.nodes { is_named(after, id, node.name) }
     and every id, edge in before.edges {
       now = after.edges[id]
@@ -127,7 +131,7 @@ proof fn true_move(
 
   claim is_true_map(after, world) and has_only_grown(before, after)
   claim if world.has_just(passage.to, exits) and is_clear(before) { is_clear(after) }
-  claim after.edges[taken].beyond(:open_or_shut) == node
+  claim after.edges[taken].beyond(:known) == node
   claim any back in after.edges { is_step(back, node, out.from, passage.cost) }
 
   prove after.has_exit(node, passage.back)
@@ -161,28 +165,28 @@ proof fn keeps_exits(
 }
 
 spec fn is_step(edge: Edge, from: NodeId, to: NodeId, cost: Int) -> Bool {
-  edge.from == from and edge.beyond(:open_or_shut) == to and edge.cost() == cost
+  edge.from == from and edge.beyond(:known) == to and edge.cost() == cost
 }
 
 proof fn arrives_in_reach(before: Chart, after: Chart, was: Walker, here: NodeId) {
-  require has_only_improved(before.atlas.edges, after.atlas.edges, :open_or_shut),
+  require has_only_improved(before.atlas.edges, after.atlas.edges, :known),
     after.has_base(was.base())
   require keeps_chargers(before.chargers, after.chargers), was.charge <= was.range
   require can_finish_move(before, was)
 
   spec move = was.move else never
 
-  require after.atlas.edges[move.edge].beyond(:open_or_shut) == here
+  require after.atlas.edges[move.edge].beyond(:known) == here
   require any back in after.atlas.edges { is_step(back, here, was.node, move.cost) }
 
-  claim after.can_get_home(was.base(), here, was.charge - move.cost, :open_or_shut)
+  claim after.can_get_home(was.base(), here, was.charge - move.cost, :known)
 
   stays_in_reach(before, after, was.base(), here, was.charge - move.cost)
 
   // If the exit was untried, the walker's way home is back through it.
   stays_in_reach(before, after, was.base(), was.node, was.charge - move.cost - move.cost)
   if after.atlas.edges.first_where(edge => is_step(edge, here, was.node, move.cost)) is some(back) {
-    step_back(after, was.base(), back, was.charge - move.cost, :open_or_shut)
+    step_back(after, was.base(), back, was.charge - move.cost, :known)
   }
 }
 
@@ -193,15 +197,15 @@ proof fn sets_out_safely(explorer: Explorer, world: World, name: Str) {
   spec chart = explorer.chart
   spec walker = explorer.team.walkers[name]
 
-  require chart.can_get_home(walker.base(), walker.node, walker.charge, :open_or_shut)
+  require chart.can_get_home(walker.base(), walker.node, walker.charge, :known)
 
   claim if walker.move is some(move) and walker.may_start(chart, move) {
     can_finish_move(chart, walker)
   }
 
-  claim if is_all_open(chart.atlas.edges) { not walker.is_held_up(chart) }
-  claim if is_all_usable(chart.atlas.edges) {
-    chart.can_get_home(walker.base(), walker.node, walker.charge, :open)
+  claim if has_no_shut_way(chart.atlas.edges) { not walker.is_held_up(chart) }
+  claim if is_every_way_usable(chart.atlas.edges) {
+    chart.can_get_home(walker.base(), walker.node, walker.charge, :usable)
   }
 
   compare_ways(chart, walker.base(), walker.node, walker.charge)
@@ -244,7 +248,7 @@ proof fn stays_in_step(before: Chart, after: Chart, walker: Walker, body: Body) 
   if walker.move is some(move) {
     left = walker.charge - move.cost
     stays_in_reach(before, after, walker.base(), walker.node, left - move.cost)
-    if before.atlas.edges[move.edge].beyond(:open_or_shut) is some(to) {
+    if before.atlas.edges[move.edge].beyond(:known) is some(to) {
       stays_in_reach(before, after, walker.base(), to, left)
     }
   }
@@ -256,19 +260,19 @@ spec fn keeps_chargers(before: Set<NodeId>, after: Set<NodeId>) -> Bool {
 
 // The old way is a real route, which is still on the map, so the new ways find one too.
 proof fn stays_in_reach(before: Chart, after: Chart, base: Base, node: NodeId, charge: Int) {
-  require has_only_improved(before.atlas.edges, after.atlas.edges, :open_or_shut)
+  require has_only_improved(before.atlas.edges, after.atlas.edges, :known)
   require keeps_chargers(before.chargers, after.chargers),
     after.has_base(base),
     charge <= base.range
-  claim if before.can_get_home(base, node, charge, :open_or_shut) {
-    after.can_get_home(base, node, charge, :open_or_shut)
+  claim if before.can_get_home(base, node, charge, :known) {
+    after.can_get_home(base, node, charge, :known)
   }
 
-  if before.can_get_home(base, node, charge, :open_or_shut) {
-    route = before.route_home(base, node, charge, :open_or_shut)
-    way_is_real(before, base, node, charge, :open_or_shut)
+  if before.can_get_home(base, node, charge, :known) {
+    route = before.route_home(base, node, charge, :known)
+    way_is_real(before, base, node, charge, :known)
     route_survives(before, after, base, route, node, charge, charge)
-    route_is_found(after, base, node, charge, :open_or_shut, route)
+    route_is_found(after, base, node, charge, :known, route)
   }
 }
 
@@ -281,10 +285,10 @@ proof fn route_survives(
   less: Int,
   more: Int,
 ) {
-  spec was = before.terms(base, :open_or_shut)
-  spec now = after.terms(base, :open_or_shut)
+  spec was = before.terms(base, :known)
+  spec now = after.terms(base, :known)
 
-  require has_only_improved(before.atlas.edges, after.atlas.edges, :open_or_shut)
+  require has_only_improved(before.atlas.edges, after.atlas.edges, :known)
   require keeps_chargers(before.chargers, after.chargers), less <= more <= base.range
   require is_route(before.atlas.edges, was, route, from, base.home, less)
 
@@ -292,7 +296,7 @@ proof fn route_survives(
 
   decreases route.size
 
-  if route.first() is some(id) and before.atlas.edges[id].beyond(:open_or_shut) is some(next) {
+  if route.first() is some(id) and before.atlas.edges[id].beyond(:known) is some(next) {
     had = was.charge_at(from, less) - before.atlas.edges[id].cost()
     has = now.charge_at(from, more) - after.atlas.edges[id].cost()
     route_survives(before, after, base, route[1..], next, had, has)
@@ -316,7 +320,7 @@ proof fn route_is_real(
   real_charge: Int,
 ) {
   spec atlas = chart.atlas
-  spec terms = chart.terms(base, :open_or_shut)
+  spec terms = chart.terms(base, :known)
 
   require is_true_map(atlas, world), has_true_chargers(chart, world)
   require max(from, base.home) < atlas.nodes.size, charge <= real_charge <= base.range
@@ -332,7 +336,7 @@ proof fn route_is_real(
 
   decreases route.size
 
-  if route.first() is some(id) and atlas.edges[id].beyond(:open_or_shut) is some(next) {
+  if route.first() is some(id) and atlas.edges[id].beyond(:known) is some(next) {
     cost = atlas.edges[id].cost()
     full = if world.chargers.has(atlas.nodes[from].name) { base.range } else { real_charge }
     route_is_real(

@@ -1,5 +1,12 @@
 // The graph as far as the walkers have reported it. Where two reports differ, the later one wins,
 // unless they keep disagreeing.
+//
+// These words have one meaning each, in all of the package:
+// - An edge is *shut* if it's blocked or left out, and otherwise *open*. That's what the reports
+//   say of it, and nobody is ever sent through one that's shut.
+// - An edge is *usable* if it's open and isn't set aside. That's what plans may count on, so it's
+//   the test for choosing an exit or a route. A route is usable if each of its edges is.
+// - An edge is *known* if it's known to lead somewhere, whether or not it's open or usable.
 
 part reports
 
@@ -29,11 +36,11 @@ fn End.node(self) -> NodeId? {
   }
 }
 
-pub fn End.shut(self) -> End {
+pub fn End.as_blocked(self) -> End {
   claim result is :blocked(_)
 
-  // Shutting an exit and opening it again loses nothing.
-  claim result.reopened() == @reopened()
+  // Blocking an exit and unblocking it loses nothing.
+  claim result.unblocked() == @unblocked()
 
   match self {
     :leads_to(node) => :blocked(node)
@@ -42,7 +49,7 @@ pub fn End.shut(self) -> End {
   }
 }
 
-pub fn End.reopened(self) -> End {
+pub fn End.unblocked(self) -> End {
   claim result is not :blocked(_) and (self is :blocked(_) or result == self)
 
   :blocked(beyond) = self else return self
@@ -72,36 +79,35 @@ pub data Edge {
 // Whether a strike against it has stuck, so that later reports may be overridden.
 pub fn Edge.is_disputed(self) -> Bool { @floor > 0 or @is_set_aside }
 
-// Whether a walker may be sent through it.
 pub fn Edge.is_open(self) -> Bool { not @is_left_out and @end is not :blocked(_) }
 
-// Whether plans may count on it.
 pub fn Edge.is_usable(self) -> Bool { @is_open() and not @is_set_aside }
 
-// Which of the known edges a route may use. An edge is shut if it's blocked or left out, and routes
-// treat one that's set aside as if it were.
-pub type Doors = open | open_or_shut
+// Whether it's an untried exit that a walker may be given.
+pub fn Edge.is_on_offer(self) -> Bool { @end is :untried and @is_usable() }
 
-// A walker that counts on shut doors has no other way home, so it isn't kept from one that's open.
+// Which edges a route may go through: just the known ones that are usable, or every known one. The
+// second is the last resort of a walker that has no other way home.
+pub type Doors = usable | known
+
+// A walker that counts on every known door may go through one that's set aside, while that's open.
 pub fn Edge.may_be_taken(self, doors: Doors) -> Bool {
   @is_usable() or (@is_open() and @beyond(doors) is not none)
 }
 
-// The node that such a route can reach by it.
+// The node that a route through these doors can reach by it.
 pub fn Edge.beyond(self, doors: Doors) -> NodeId? {
-  // No open route goes through an exit that's shut or set aside, and no other kind forgets one.
+  // No usable route goes through an exit that's shut or set aside, and no other kind forgets one.
   claim match @end {
-    :leads_to(node) if doors is :open_or_shut or not (@is_left_out or @is_set_aside) =>
-      result == node
-    :blocked(node) if doors is :open_or_shut => result == node
+    :leads_to(node) if doors is :known or not (@is_left_out or @is_set_aside) => result == node
+    :blocked(node) if doors is :known => result == node
     else => result is none
   }
 
-  if doors is :open_or_shut or @is_usable() { @end.node() } else { none }
+  if doors is :known or @is_usable() { @end.node() } else { none }
 }
 
-pub fn Edge.is_shut_way(self) -> Bool { @end.node() is not none and not @is_open() }
-
+// Whether it's known but not usable, so that the two kinds of Doors differ on it.
 fn Edge.is_unusable_way(self) -> Bool { @end.node() is not none and not @is_usable() }
 
 // Plans go by the worse of what was listed and what was learned. Otherwise a walker could set out
@@ -114,8 +120,8 @@ pub type Atlas {
   pub readonly nodes: List<Node> = [],
   pub readonly edges: List<Edge> = [],
   pub readonly untried: Set<EdgeId> = Set(),
-  // Whether an edge that's known to lead somewhere has ever been shut or set aside.
-  pub readonly has_had_shut_way: Bool = false,
+  // Whether a known edge has ever been unusable. Until one has, Doors make no difference.
+  pub readonly has_had_unusable_way: Bool = false,
   ids: Map<Text, NodeId> = Map(),
   strikes: Strikes = Strikes.new(),
 }
@@ -135,7 +141,7 @@ pub type Atlas {
   claim every node_id, node in @nodes {
     every id in node.entrances { id < @edges.size and @edges[id].end.node() == node_id }
   }
-  claim @has_had_shut_way or is_all_usable(@edges)
+  claim @has_had_unusable_way or is_every_way_usable(@edges)
   claim every id in @untried { id < @edges.size }
   claim every id, edge in @edges { @untried.has(id) == not edge.end.is_tried() }
 
@@ -146,7 +152,7 @@ pub data News {
   // Whether a route that was good may now be broken, or cost more.
   has_setback: Bool = false,
   // The untried exits that can be taken again. They make no difference to any route.
-  reopened: List<EdgeId> = [],
+  back_on_offer: List<EdgeId> = [],
 }
 
 pub fn News.changes_routes(self) -> Bool { @has_setback or not @shortcuts.is_empty() }
@@ -190,15 +196,12 @@ pub spec fn route_cost(edges: [Edge], route: [EdgeId]) -> Int {
   edge.cost() + route_cost(edges, route[1..])
 }
 
-pub spec fn is_all_open(edges: [Edge]) -> Bool {
-  every edge in edges { not edge.is_shut_way() }
-}
-
-pub spec fn is_all_usable(edges: [Edge]) -> Bool {
+pub spec fn is_every_way_usable(edges: [Edge]) -> Bool {
   every edge in edges { not edge.is_unusable_way() }
 }
 
-// Letting a route use shut doors never breaks it, and makes no difference while none is shut.
+// Letting a route use every known door never breaks it, and makes no difference while all are
+// usable.
 pub proof fn same_route(
   edges: [Edge],
   terms: Terms,
@@ -208,7 +211,7 @@ pub proof fn same_route(
   to: NodeId,
   charge: Int,
 ) {
-  require terms.doors is :open or doors is :open_or_shut or is_all_usable(edges)
+  require terms.doors is :usable or doors is :known or is_every_way_usable(edges)
   require is_route(edges, terms, route, from, to, charge)
   claim is_route(edges, Terms { ..terms, doors }, route, from, to, charge)
   decreases route.size
@@ -264,7 +267,7 @@ pub spec fn has_only_improved(before: [Edge], after: [Edge], doors: Doors) -> Bo
 
 // Unless there's a setback, no known edge is worse, and each that's new or better is a shortcut.
 pub spec fn News.describes(self, before: [Edge], after: [Edge]) -> Bool {
-  @has_setback or (@covers(before, after, :open) and @covers(before, after, :open_or_shut))
+  @has_setback or (@covers(before, after, :usable) and @covers(before, after, :known))
 }
 
 spec fn News.covers(self, before: [Edge], after: [Edge], doors: Doors) -> Bool {
@@ -374,7 +377,11 @@ pub fn Atlas.record_move(
 
     // A door that someone couldn't open from this side stays shut, though it opens from the other.
     end = End.leads_to(@edges[id].from)
-    @set_end(reverse, if @edges[reverse].end is :blocked(_) { end.shut() } else { end }, edit news)
+    @set_end(
+      reverse,
+      if @edges[reverse].end is :blocked(_) { end.as_blocked() } else { end },
+      edit news,
+    )
   }
 
   node
@@ -387,7 +394,7 @@ pub fn Atlas.block(edit self, id: EdgeId, edit news: News) {
 
   @note_attempt(id)
   was_open = @edges[id].is_open()
-  @set_end(id, @edges[id].end.shut(), edit news)
+  @set_end(id, @edges[id].end.as_blocked(), edit news)
   if was_open and not @strikes.forgive(id) { @edges[id].is_set_aside = true }
 }
 
@@ -402,7 +409,7 @@ pub fn Atlas.retry(edit self, id: EdgeId, edit news: News) {
     news.shortcuts.push(id)
   }
 
-  @set_end(id, @edges[id].end.reopened(), edit news)
+  @set_end(id, @edges[id].end.unblocked(), edit news)
   @set_learned(id, 0, is_measured: false, edit news)
 }
 
@@ -505,12 +512,12 @@ fn Atlas.set_left_out(edit self, id: EdgeId, is_left_out: Bool, edit news: News)
   if edge.is_left_out == is_left_out { return }
   if edge.is_open() and not @strikes.forgive(id) { edge.is_set_aside = true }
   edge.is_left_out = is_left_out
-  if edge.is_unusable_way() { @has_had_shut_way = true }
+  if edge.is_unusable_way() { @has_had_unusable_way = true }
   if edge.end is :leads_to(_) {
     if is_left_out { news.has_setback = true } else { news.shortcuts.push(id) }
   }
 
-  if edge.end is :untried and not is_left_out { news.reopened.push(id) }
+  if edge.end is :untried and not is_left_out { news.back_on_offer.push(id) }
 }
 
 pub fn Atlas.set_end(edit self, id: EdgeId, end: End, edit news: News) {
@@ -532,7 +539,7 @@ pub fn Atlas.set_end(edit self, id: EdgeId, end: End, edit news: News) {
   }
 
   if end.is_tried() { @untried.swap_remove(id) } else { @untried.add(id) }
-  if end is :untried { news.reopened.push(id) }
+  if end is :untried { news.back_on_offer.push(id) }
   @edges[id].end = end
-  if @edges[id].is_unusable_way() { @has_had_shut_way = true }
+  if @edges[id].is_unusable_way() { @has_had_unusable_way = true }
 }

@@ -38,7 +38,7 @@ test "a known edge that gets cheaper is a shortcut, and one that gets dearer is 
 test "a known edge that's left out is a setback, and a shortcut when it comes back" {
   var atlas = hall_and_closet(), left_out = News {}, back = News {}
   _ = atlas.record("hall", [east], edit left_out)
-  expect atlas.edges[0].beyond(:open) is none and left_out.has_setback
+  expect atlas.edges[0].beyond(:usable) is none and left_out.has_setback
   _ = atlas.record("hall", [north, east], edit back)
   expect atlas.edges == hall_and_closet().edges and back == News { shortcuts: [0] }
 }

@@ -4,8 +4,8 @@
 part chart_lemmas
 
 import ./atlas {
-  Atlas, Cost, Doors, Edge, EdgeId, Exit, News, NodeId, Terms, has_distinct_names, is_all_usable,
-  is_route, route_allows_more, route_cost, same_route,
+  Atlas, Cost, Doors, Edge, EdgeId, Exit, News, NodeId, Terms, has_distinct_names,
+  is_every_way_usable, is_route, route_allows_more, route_cost, same_route,
 }
 import ./journal { Journal }
 import ./journeys {
@@ -15,9 +15,9 @@ import ./reach { Reach, reach_gains_charger, reach_survives }
 import ./trips { Trip, has_trip, join_links, split_trip, way_back, way_there }
 import ./ways { Way, Ways, finds_route, leads_home, link_has_way, way_is_link }
 
-// `if_opened` has the ways home through shut exits too. Until there's one of those, they'd be the
-// same as `inward`, so they aren't kept.
-type Home { inward: Ways, outward: Ways, if_opened: Ways? = none }
+// `last_resort` has the ways home through unusable exits too. Until there's one of those, they'd
+// be the same as `inward`, so they aren't kept.
+type Home { inward: Ways, outward: Ways, last_resort: Ways? = none }
 
 pub type Chart {
   pub readonly atlas: Atlas,
@@ -44,31 +44,31 @@ spec fn are_right(reaches: Map<Base, Reach?>, atlas: Atlas, chargers: Set<NodeId
 }
 
 spec fn Home.is_for(self, node: NodeId) -> Bool {
-  @inward.is_for(node, :to_home, :open)
-    and @outward.is_for(node, :from_home, :open)
-    and if @if_opened is some(ways) { ways.is_for(node, :to_home, :open_or_shut) }
+  @inward.is_for(node, :to_home, :usable)
+    and @outward.is_for(node, :from_home, :usable)
+    and if @last_resort is some(ways) { ways.is_for(node, :to_home, :known) }
 }
 
 spec fn Home.is_sound(self, edges: [Edge]) -> Bool {
   @inward.is_sound(edges)
     and @outward.is_sound(edges)
-    and if @if_opened is some(ways) { ways.is_sound(edges) }
+    and if @last_resort is some(ways) { ways.is_sound(edges) }
 }
 
 spec fn Home.is_cheapest(self, edges: [Edge]) -> Bool {
   @inward.is_cheapest(edges)
     and @outward.is_cheapest(edges)
-    and if @if_opened is some(ways) { ways.is_cheapest(edges) }
+    and if @last_resort is some(ways) { ways.is_cheapest(edges) }
 }
 
 spec fn Home.is_cheapest_but_for(self, edges: [Edge], shortcuts: [EdgeId]) -> Bool {
   @inward.is_cheapest_but_for(edges, shortcuts)
     and @outward.is_cheapest_but_for(edges, shortcuts)
-    and if @if_opened is some(ways) { ways.is_cheapest_but_for(edges, shortcuts) }
+    and if @last_resort is some(ways) { ways.is_cheapest_but_for(edges, shortcuts) }
 }
 
 spec fn Home.has_all_ways(self, atlas: Atlas) -> Bool {
-  @if_opened is not none or not atlas.has_had_shut_way
+  @last_resort is not none or not atlas.has_had_unusable_way
 }
 
 fn Home.update(edit self, atlas: Atlas, news: News) {
@@ -82,18 +82,18 @@ fn Home.update(edit self, atlas: Atlas, news: News) {
 
   @inward.update(atlas, news)
   @outward.update(atlas, news)
-  if edit @if_opened is some(ways) { ways.update(atlas, news) }
-  @add_ways_if_opened(atlas)
+  if edit @last_resort is some(ways) { ways.update(atlas, news) }
+  @add_last_resort(atlas)
 }
 
-fn Home.add_ways_if_opened(edit self, atlas: Atlas) {
-  if atlas.has_had_shut_way and @if_opened is none {
-    @if_opened = Ways.new(atlas, @inward.home, :to_home, :open_or_shut)
+fn Home.add_last_resort(edit self, atlas: Atlas) {
+  if atlas.has_had_unusable_way and @last_resort is none {
+    @last_resort = Ways.new(atlas, @inward.home, :to_home, :known)
   }
 }
 
 fn Home.ways_home(self, doors: Doors) -> read Ways {
-  if doors is :open_or_shut and @if_opened is some(ways) { return ways }
+  if doors is :known and @last_resort is some(ways) { return ways }
   @inward
 }
 
@@ -128,11 +128,11 @@ pub fn Chart.add_home(edit self, name: Str, exits: [Exit], range: Cost) -> NodeI
   home = @record(name, exits)
   if not @homes.has(home) {
     var added = Home {
-      inward: Ways.new(@atlas, home, :to_home, :open),
-      outward: Ways.new(@atlas, home, :from_home, :open),
+      inward: Ways.new(@atlas, home, :to_home, :usable),
+      outward: Ways.new(@atlas, home, :from_home, :usable),
     }
 
-    added.add_ways_if_opened(@atlas)
+    added.add_last_resort(@atlas)
     @homes[home] = added
   }
 
@@ -298,17 +298,17 @@ pub fn Chart.is_stop(self, base: Base, node: NodeId) -> Bool {
 }
 
 // The cheapest way home, whether or not a walker could afford it.
-pub fn Chart.way_home(self, home: NodeId, node: NodeId, doors: Doors = :open) -> Way? {
+pub fn Chart.way_home(self, home: NodeId, node: NodeId, doors: Doors = :usable) -> Way? {
   claim result?.cost == @cost_home(home, node, doors)
 
   @homes[home].ways_home(doors).get(node)
 }
 
-pub fn Chart.way_out(self, home: NodeId, node: NodeId) -> Way? { @homes[home].outward.get(node) }
+pub fn Chart.ways_out(self, home: NodeId) -> read Ways { @homes[home].outward }
 
 // The charge that a walker needs at a node to get home, which is what it takes to reach a stop that
 // counts. It's none or more than the range if no charge would do.
-pub inline fn Chart.reserve(self, base: Base, node: NodeId, doors: Doors = :open) -> Int? {
+pub inline fn Chart.reserve(self, base: Base, node: NodeId, doors: Doors = :usable) -> Int? {
   if @chargers.is_empty() { return @way_home(base.home, node, doors)?.cost }
   @reach(base).journeys_home(doors).least_stretch(node)
 }
@@ -318,7 +318,7 @@ pub inline fn Chart.is_enough(
   base: Base,
   node: NodeId,
   charge: Int,
-  doors: Doors = :open,
+  doors: Doors = :usable,
 ) -> Bool {
   claim result == @can_get_home(base, node, charge, doors)
 
@@ -337,17 +337,17 @@ pub fn Chart.first_step(self, base: Base, node: NodeId, charge: Int, doors: Door
   @reach(base).journeys_home(doors).cheapest(node, charge)?.edge
 }
 
-// The doors that a walker counts on to get home from a node. It only counts on shut ones if it's
-// cut off, which means that it can afford no open way, but could afford one through those.
+// The doors that a walker counts on to get home from a node. It only counts on unusable ones if
+// it's cut off, which means that it can afford no usable way, but could afford one through those.
 pub fn Chart.doors_for(self, base: Base, node: NodeId, charge: Int) -> Doors {
   claim result == @counted_on(base, node, charge)
 
   // A search asks this at every edge, so it's worth a short cut.
   proof compare_ways(self, base, node, charge)
-  if not @atlas.has_had_shut_way { return :open }
+  if not @atlas.has_had_unusable_way { return :usable }
 
-  if @is_enough(base, node, charge) { return :open }
-  if @is_enough(base, node, charge, :open_or_shut) { :open_or_shut } else { :open }
+  if @is_enough(base, node, charge) { return :usable }
+  if @is_enough(base, node, charge, :known) { :known } else { :usable }
 }
 
 // The least charge with which a walker that counts on these doors may take an edge, or none if it
@@ -381,11 +381,11 @@ pub fn Chart.allows(self, base: Base, id: EdgeId, charge: Int) -> Bool {
 // The least that a walker from home can have spent since its last stop when it gets to a node. It's
 // none or more than the range if it can't get there.
 pub fn Chart.least_spent(self, base: Base, node: NodeId) -> Int? {
-  if @chargers.is_empty() { return @way_out(base.home, node)?.cost }
+  if @chargers.is_empty() { return @ways_out(base.home).get(node)?.cost }
   @reach(base).outward.least_stretch(node)
 }
 
-// Whether a walker could leave home, try an exit and return, by known open ways and chargers.
+// Whether a walker could leave home, try an exit and return, by usable ways and chargers.
 pub fn Chart.is_in_range(self, base: Base, id: EdgeId) -> Bool {
   claim result == @can_try(base, id)
 
@@ -409,7 +409,7 @@ pub fn Chart.round_trip(self, home: NodeId, id: EdgeId) -> Int? {
   }
 
   edge = @atlas.edges[id]
-  outward = try @way_out(home, edge.from)
+  outward = try @ways_out(home).get(edge.from)
   inward = try @way_home(home, edge.from)
   outward.cost + 2 * edge.cost() + inward.cost
 }
@@ -479,10 +479,10 @@ pub spec fn Chart.step_home(self, base: Base, node: NodeId, charge: Int, doors: 
   (try @journeys_home(base, doors)).cheapest_at(node, charge)?.edge
 }
 
-// Whether the map has any open routes by which a walker of this range could leave home, go through
-// an exit and back, and get home, recharging on the way.
+// Whether the map has any usable routes by which a walker of this range could leave home, go
+// through an exit and back, and get home, recharging on the way.
 pub spec fn Chart.has_trip(self, home: NodeId, range: Int, id: EdgeId) -> Bool {
-  @atlas.edges.get(id) is some(exit) and has_trip(@atlas.edges, @open_terms(range), home, exit)
+  @atlas.edges.get(id) is some(exit) and has_trip(@atlas.edges, @usable_terms(range), home, exit)
 }
 
 // There's a trip for this range and none for any less, or if it's none, there's no trip at all.
@@ -492,8 +492,8 @@ pub spec fn Chart.is_least_range(self, home: NodeId, id: EdgeId, needed: Int?) -
   }
 }
 
-pub spec fn Chart.open_terms(self, range: Int) -> Terms {
-  Terms { doors: :open, chargers: @chargers, range }
+pub spec fn Chart.usable_terms(self, range: Int) -> Terms {
+  Terms { doors: :usable, chargers: @chargers, range }
 }
 
 // What `has_trip` says, but by the ways that are kept. `tries_are_trips` shows that the two agree.
@@ -502,19 +502,20 @@ pub spec fn Chart.can_try(self, base: Base, id: EdgeId) -> Bool {
   left = base.range - edge.cost() - edge.cost()
   if @chargers.is_empty() { return @can_visit(base, edge.from, left) }
   @reaches.get(base) is some(some(reach)) and any journey in reach.outward.at(edge.from) {
-    @can_get_home(base, edge.from, left - journey.stretch, :open)
+    @can_get_home(base, edge.from, left - journey.stretch, :usable)
   }
 }
 
 pub spec fn Chart.counted_on(self, base: Base, node: NodeId, charge: Int) -> Doors {
-  is_cut_off = @can_get_home(base, node, charge, :open_or_shut)
-    and not @can_get_home(base, node, charge, :open)
-  if is_cut_off { :open_or_shut } else { :open }
+  is_cut_off =
+    @can_get_home(base, node, charge, :known) and not @can_get_home(base, node, charge, :usable)
+  if is_cut_off { :known } else { :usable }
 }
 
 // Whether a walker that leaves home with this charge can go to a node and come back.
 pub spec fn Chart.can_visit(self, base: Base, node: NodeId, charge: Int) -> Bool {
-  @cost_from_home(base.home, node) is some(cost) and @can_get_home(base, node, charge - cost, :open)
+  @cost_from_home(base.home, node) is some(cost)
+    and @can_get_home(base, node, charge - cost, :usable)
 }
 
 // Whether the map has a route from a node to a home that this charge is enough for. It only takes
@@ -570,7 +571,7 @@ pub spec fn Chart.can_afford(self, base: Base, id: EdgeId, charge: Int) -> Bool 
   edge = @atlas.edges.get(id) else return false
   doors = @counted_on(base, edge.from, charge)
   if not edge.is_open() { return false }
-  if edge.is_set_aside and (doors is :open or edge.end is :untried) { return false }
+  if edge.is_set_aside and (doors is :usable or edge.end is :untried) { return false }
   if not @knows_way_home(base, edge.from, doors) { return edge.cost() <= charge }
   if edge.end is :leads_to(node) {
     return @can_get_home(base, node, charge - edge.cost(), doors)

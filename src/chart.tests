@@ -12,14 +12,14 @@ fn dock_and_hall(back: Str?) -> Chart {
 
 test "an edge needs enough charge to get home afterward" {
   chart = dock_and_hall("down")
-  expect chart.charge_needed(dock, 0, :open) == 6 and chart.charge_needed(dock, 1, :open) == 3
-  expect chart.charge_needed(dock, 2, :open) == 13 and chart.round_trip(0, 2) == 16
+  expect chart.charge_needed(dock, 0, :usable) == 6 and chart.charge_needed(dock, 1, :usable) == 3
+  expect chart.charge_needed(dock, 2, :usable) == 13 and chart.round_trip(0, 2) == 16
 }
 
 test "a known edge with no way back can't be taken, but a walker beyond it may go on" {
   chart = dock_and_hall(none)
-  expect chart.charge_needed(dock, 0, :open) is none
-  expect chart.charge_needed(dock, 2, :open) == 5 and chart.round_trip(0, 2) is none
+  expect chart.charge_needed(dock, 0, :usable) is none
+  expect chart.charge_needed(dock, 2, :usable) == 5 and chart.round_trip(0, 2) is none
 }
 
 test "each home has its own ways" {
@@ -33,13 +33,13 @@ test "each home has its own ways" {
 test "a way home through a shut exit is known, but only kept once there's such an exit" {
   var chart = dock_and_hall("down")
   chart.block(2)
-  expect chart.way_home(0, 1, :open_or_shut)?.cost == 3 and chart.homes[0].if_opened is none
+  expect chart.way_home(0, 1, :known)?.cost == 3 and chart.homes[0].last_resort is none
   if each(true, false) { chart.block(1) } else { chart.record("hall", []) }
-  expect chart.way_home(0, 1) is none and chart.way_home(0, 1, :open_or_shut)?.cost == 3
+  expect chart.way_home(0, 1) is none and chart.way_home(0, 1, :known)?.cost == 3
 
   chart.remove_base(dock)
   _ = chart.add_home("dock", [Exit { name: "up", cost: 3 }], dock.range)
-  expect chart.way_home(0, 1, :open_or_shut)?.cost == 3
+  expect chart.way_home(0, 1, :known)?.cost == 3
 }
 
 test "each range has its own journeys, but they're only kept once there's a charger" {

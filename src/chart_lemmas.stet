@@ -21,7 +21,7 @@ proof fn reaches_gain_charger(chart: Chart, after: Set<NodeId>, node: NodeId, ne
   }
 
   require every id, edge in chart.atlas.edges {
-    (edge.from != node and edge.beyond(:open_or_shut) != node) or news.shortcuts.has(id)
+    (edge.from != node and edge.beyond(:known) != node) or news.shortcuts.has(id)
   }
 
   claim can_catch_up(chart.reaches, chart.atlas, after, news)
@@ -189,36 +189,36 @@ pub proof fn way_is_known(chart: Chart, base: Base, node: NodeId, charge: Int, d
 pub proof fn can_visit_on_the_way(chart: Chart, base: Base, charge: Int) {
   require charge <= base.range
   claim every edge in chart.atlas.edges {
-    if edge.beyond(:open) is some(next)
+    if edge.beyond(:usable) is some(next)
         and chart.cost_from_home(base.home, edge.from) is some(cost)
-        and chart.can_get_home(base, next, charge - cost - edge.cost(), :open) {
+        and chart.can_get_home(base, next, charge - cost - edge.cost(), :usable) {
       chart.can_visit(base, edge.from, charge)
     }
   } by {
     if chart.cost_from_home(base.home, edge.from) is some(cost) {
-      step_back(chart, base, edge, charge - cost, :open)
+      step_back(chart, base, edge, charge - cost, :usable)
     }
   }
 }
 
-// An open way is still a way if shut exits count, and while none is shut, every way is open.
+// A usable way is still a way if every known exit counts, and while all are usable, so is each way.
 pub proof fn compare_ways(chart: Chart, base: Base, node: NodeId, charge: Int) {
-  spec has_open = chart.can_get_home(base, node, charge, :open)
-  spec has_any = chart.can_get_home(base, node, charge, :open_or_shut)
+  spec has_usable = chart.can_get_home(base, node, charge, :usable)
+  spec has_any = chart.can_get_home(base, node, charge, :known)
 
-  claim if has_open { has_any }
-  claim if has_any and is_all_usable(chart.atlas.edges) { has_open }
+  claim if has_usable { has_any }
+  claim if has_any and is_every_way_usable(chart.atlas.edges) { has_usable }
 
-  if has_open {
-    convert_way(chart, base, node, charge, :open, :open_or_shut)
-  } else if has_any and is_all_usable(chart.atlas.edges) {
-    convert_way(chart, base, node, charge, :open_or_shut, :open)
+  if has_usable {
+    convert_way(chart, base, node, charge, :usable, :known)
+  } else if has_any and is_every_way_usable(chart.atlas.edges) {
+    convert_way(chart, base, node, charge, :known, :usable)
   }
 }
 
 proof fn convert_way(chart: Chart, base: Base, node: NodeId, charge: Int, from: Doors, to: Doors) {
   require chart.can_get_home(base, node, charge, from),
-    from is :open or is_all_usable(chart.atlas.edges)
+    from is :usable or is_every_way_usable(chart.atlas.edges)
   claim chart.can_get_home(base, node, charge, to)
 
   // No journey takes more than the range.
@@ -252,14 +252,14 @@ proof fn round_trip_is_least(chart: Chart, home: NodeId, range: Int, id: EdgeId)
 
   spec exit = chart.atlas.edges[id]
   spec there = chart.cost_from_home(home, exit.from)
-  spec back = chart.cost_home(home, exit.from, :open)
+  spec back = chart.cost_home(home, exit.from, :usable)
 
   claim if chart.has_trip(home, range, id) { there is not none and back is not none }
   claim if chart.chargers.is_empty() and there is some(before) and back is some(after) {
     chart.has_trip(home, range, id) == (before + exit.cost() + exit.cost() + after <= range)
   }
 
-  (edges, terms, kept) = (chart.atlas.edges, chart.open_terms(range), chart.homes[home])
+  (edges, terms, kept) = (chart.atlas.edges, chart.usable_terms(range), chart.homes[home])
   prove every trip: Trip {
     if trip.tries(edges, terms, home, exit) {
       there is some(before)
@@ -300,7 +300,7 @@ pub proof fn tries_are_trips(chart: Chart, base: Base, id: EdgeId) {
   if chart.chargers.is_empty() { return }
 
   reach = chart.reaches[base] else never
-  (edges, terms, exit) = (chart.atlas.edges, chart.open_terms(base.range), chart.atlas.edges[id])
+  (edges, terms, exit) = (chart.atlas.edges, chart.usable_terms(base.range), chart.atlas.edges[id])
   (out, back) = (way_there(terms, base.home), way_back(terms, base.home))
   prove reach.is_right(base, chart.atlas, chart.chargers)
   prove every trip: Trip {

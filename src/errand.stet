@@ -49,7 +49,7 @@ pub fn find_errand(chart: Chart, start: Start, rivals: Rivals) -> Errand? {
   })
 }
 
-// The cheapest open way to a stop that the walker can afford, if that stop counts.
+// The cheapest usable way to a stop that the walker can afford, if that stop counts.
 pub fn route_to_stop(chart: Chart, start: Start, stop: NodeId) -> Errand? {
   claim if result is some(errand) { errand.can_begin(chart, start) }
 
@@ -76,7 +76,7 @@ fn may_find_work(chart: Chart, start: Start, rivals: Rivals) -> Bool {
     and chart.least_spent(start.base, start.node) is some(spent)
     and start.charge <= start.base.range - spent
   chart.atlas.untried.any(id => {
-    chart.atlas.edges[id].is_usable()
+    chart.atlas.edges[id].is_on_offer()
       and not rivals.has(id)
       and (not is_tethered or chart.is_in_range(start.base, id))
   })
@@ -128,7 +128,7 @@ fn search(chart: Chart, start: Start, is_goal: fn(NodeId) -> Bool) -> Errand? {
     for _, edge in chart.atlas.nodes[next.node].exits {
       invariant every visit in queue.items() { visit.follows(visits, chart, start) }
 
-      node = chart.atlas.edges[edge].beyond(:open) else continue
+      node = chart.atlas.edges[edge].beyond(:usable) else continue
       cost = chart.atlas.edges[edge].cost()
       charge = if chart.is_stop(start.base, node) { start.base.range } else { next.charge - cost }
       if most.get(node) is some(known) and known >= charge { continue }

@@ -30,7 +30,7 @@ pub fn Journal.record(edit self, atlas: Atlas, news: News) {
   // A reader looks at all of a node's exits, so one entry does for any number of them.
   earlier = @nodes.size
   for id in first_new..atlas.edges.size { @add(atlas.edges[id].from, earlier) }
-  for id in news.reopened { @add(atlas.edges[id].from, earlier) }
+  for id in news.back_on_offer { @add(atlas.edges[id].from, earlier) }
   for id in news.shortcuts { @add(atlas.edges[id].from, earlier) }
 }
 

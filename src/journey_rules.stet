@@ -162,7 +162,7 @@ pub proof fn journeys_gain_charger(
 ) {
   require every other: NodeId { after.has(other) == (before.has(other) or other == node) }
   require every id, edge in edges {
-    (edge.from != node and edge.beyond(:open_or_shut) != node) or shortcuts.has(id)
+    (edge.from != node and edge.beyond(:known) != node) or shortcuts.has(id)
   }
 
   require journeys.is_sound(edges, before), journeys.is_cheapest_but_for(edges, before, [])

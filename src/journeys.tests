@@ -85,7 +85,7 @@ test "a detour to a charger is only taken by a walker that needs it" {
     atlas.set_end(size * from + to, End.leads_to(to), edit news)
   }
 
-  journeys = Journeys.new(atlas, Set.of([NodeId(2)]), Base { home: 0, range: 4 }, :to_home, :open)
+  journeys = Journeys.new(atlas, Set.of([NodeId(2)]), Base { home: 0, range: 4 }, :to_home, :usable)
   expect journeys.cheapest(1, 3) == Journey { stretch: 3, cost: 3, steps: 1, edge: size }
   expect journeys.cheapest(1, 2) == Journey { stretch: 1, cost: 5, steps: 3, edge: size + 2 }
   expect journeys.cheapest(1, 0) is none

@@ -138,7 +138,7 @@ fn Lookout.spread(edit self, chart: Chart, nodes: [NodeId]) {
 
 fn Lookout.reach(edit self, chart: Chart, node: NodeId, left: Int, edit queue: Heap<Visit>) {
   // Only a walker that's cut off heads for chargers. Any other that's stranded has no way home.
-  recharges = @doors is :open_or_shut and chart.chargers.has(node) and node != @start.node
+  recharges = @doors is :known and chart.chargers.has(node) and node != @start.node
   if recharges { @chargers.add(node) }
   charge = if recharges { @start.base.range } else { left }
   if @charges.get(node) is some(known) and known >= charge { return }

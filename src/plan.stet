@@ -28,13 +28,12 @@ pub fn Plan.begins_at_stop(self, chart: Chart, base: Base) -> Bool {
 }
 
 // Whether the target is still there to be tried, and the next leg is still known to lead somewhere.
-pub fn Plan.is_open(self, chart: Chart) -> Bool {
+pub fn Plan.is_still_good(self, chart: Chart) -> Bool {
   if @route.last() is some(leg) and chart.atlas.edges[leg.edge].end is not :leads_to(_) {
     return false
   }
 
-  target = chart.atlas.edges[@target]
-  target.end is :untried and target.is_usable()
+  chart.atlas.edges[@target].is_on_offer()
 }
 
 // A walker can take the plan's first step, so it won't be left standing with a plan.
@@ -71,7 +70,7 @@ pub data Queued { distance: Total, node: NodeId }
 
 // The node is the start, or was reached by a known edge, which the walker can take if it's the
 // first.
-spec fn Reached.is_usable(self, chart: Chart, start: Start, node: NodeId) -> Bool {
+spec fn Reached.is_sound(self, chart: Chart, start: Start, node: NodeId) -> Bool {
   id = @edge else return node == start.node
   may_use(chart, start, id)
 }
@@ -95,7 +94,7 @@ pub fn search(chart: Chart, start: Start, rivals: Rivals, may_enter: fn(NodeId) 
   var reached = Map.of_pairs([(start.node, Reached { distance: 0, edge: none })])
   var queue = Heap.of([Queued { distance: 0, node: start.node }], is_nearer)
   while queue.pop(is_nearer) is some(next) {
-    invariant every node, how in reached { how.is_usable(chart, start, node) }
+    invariant every node, how in reached { how.is_sound(chart, start, node) }
     invariant reached.get(start.node)?.distance == 0
 
     if next.distance > reached[next.node].distance { continue }
@@ -104,7 +103,7 @@ pub fn search(chart: Chart, start: Start, rivals: Rivals, may_enter: fn(NodeId) 
     if not chart.atlas.untried.any(id => can_win(rivals, id, next.distance)) { return none }
 
     for _, id in chart.atlas.nodes[next.node].exits {
-      invariant every node, how in reached { how.is_usable(chart, start, node) }
+      invariant every node, how in reached { how.is_sound(chart, start, node) }
       invariant reached.get(start.node)?.distance == 0
 
       edge = chart.atlas.edges[id]
@@ -127,15 +126,15 @@ pub fn search(chart: Chart, start: Start, rivals: Rivals, may_enter: fn(NodeId) 
   none
 }
 
-// The chart already has the routes from home, so this only has to look at each of these untried
-// exits. That keeps it cheap for a waiting walker to ask again and again.
+// The chart already has the routes from home, so this only has to look at each of these exits.
+// That keeps it cheap for a waiting walker to ask again and again.
 pub fn look_up(chart: Chart, start: Start, rivals: Rivals, exits: Set<EdgeId>) -> Plan? {
   proved require start.node == start.base.home and start.charge <= start.base.range
-  proved require every id in exits { chart.atlas.untried.has(id) }
   claim if result is some(plan) {
     rivals.get(plan.target) != 0 and plan.can_begin(chart, start)
   }
 
+  ways_out = chart.ways_out(start.base.home)
   var best: (Queued, EdgeId)? = none
   for id in exits {
     invariant if best is some((goal, target)) {
@@ -146,8 +145,8 @@ pub fn look_up(chart: Chart, start: Start, rivals: Rivals, exits: Set<EdgeId>) -
     }
 
     edge = chart.atlas.edges[id]
-    if edge.is_left_out or edge.is_set_aside { continue }
-    way = chart.way_out(start.base.home, edge.from) else continue
+    if not edge.is_on_offer() { continue }
+    way = ways_out.get(edge.from) else continue
     left = start.charge - way.cost - 2 * edge.cost()
     if not chart.is_enough(start.base, edge.from, left) { continue }
 
@@ -175,7 +174,7 @@ pub fn look_up(chart: Chart, start: Start, rivals: Rivals, exits: Set<EdgeId>) -
 }
 
 fn reached_from_home(chart: Chart, home: NodeId, node: NodeId) -> Reached {
-  way = chart.way_out(home, node) else panic("the node is on a known route from home")
+  way = chart.ways_out(home).get(node) else panic("the node is on a known route from home")
   Reached { distance: way.cost, edge: way.edge }
 }
 
@@ -190,7 +189,7 @@ fn route_to(chart: Chart, start: Start, goal: NodeId, reached: fn(NodeId) -> Rea
   proved require may_pass(chart, start, goal)
   proved require every node: NodeId {
     if may_pass(chart, start, node) and reached(node) returns how {
-      how.is_usable(chart, start, node)
+      how.is_sound(chart, start, node)
         and if how.edge is some(id) { may_pass(chart, start, chart.atlas.edges[id].from) }
     }
   }

@@ -16,7 +16,7 @@ pub spec fn Ranges.is_right(self, chart: Chart, home: NodeId) -> Bool {
 spec data Search { chart: Chart, home: NodeId, direction: Direction }
 
 spec fn Search.half(self, range: Int) -> Half {
-  Half { terms: @chart.open_terms(range), direction: @direction, home: @home }
+  Half { terms: @chart.usable_terms(range), direction: @direction, home: @home }
 }
 
 spec fn Search.is_real(self, node: NodeId, span: Span) -> Bool {
@@ -147,18 +147,18 @@ pub proof fn spans_give_least_range(
     range = joined(there, exit.cost(), onward)
     widen_link(out.half(there.range), edges, exit.from, there.stretch, range, there.stretch)
     widen_link(back.half(onward.range), edges, exit.from, onward.stretch, range, onward.stretch)
-    join_links(edges, chart.open_terms(range), home, exit, there.stretch, onward.stretch)
+    join_links(edges, chart.usable_terms(range), home, exit, there.stretch, onward.stretch)
   }
 
   prove every range: Int {
     every trip: Trip {
-      if trip.tries(edges, chart.open_terms(range), home, exit) {
+      if trip.tries(edges, chart.usable_terms(range), home, exit) {
         needed is some(least) and least <= range
       }
     }
   } by {
-    spent = trip.spent(edges, chart.open_terms(range), home, exit)
-    split_trip(trip, edges, chart.open_terms(range), home, exit)
+    spent = trip.spent(edges, chart.usable_terms(range), home, exit)
+    split_trip(trip, edges, chart.usable_terms(range), home, exit)
     link_has_span(out, ranges.outward, range, trip.there, exit.from, spent)
     link_has_span(
       back,

@@ -24,7 +24,7 @@ pub fn Ranges.new(chart: Chart, home: NodeId) -> Ranges {
   Ranges { outward: find_spans(chart, home, :from_home), inward: find_spans(chart, home, :to_home) }
 }
 
-// The least range with which a walker could leave home, try an exit and return, by known open ways.
+// The least range with which a walker could leave home, try an exit and return, by usable ways.
 pub fn Ranges.needed(self, chart: Chart, id: EdgeId) -> Int? {
   claim @is_least(chart, id, result)
 
@@ -110,7 +110,7 @@ fn queue_onward(
     }
 
     edge = chart.atlas.edges[id]
-    to = edge.beyond(:open) else continue
+    to = edge.beyond(:usable) else continue
     far = if direction is :to_home { edge.from } else { to }
     stretch = near.span.stretch + edge.cost()
     span = Span {

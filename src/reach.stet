@@ -3,8 +3,8 @@
 import ./atlas { Atlas, Doors, Edge, EdgeId, News, NodeId }
 import ./journeys { Base, Journeys, journeys_gain_charger, journeys_survive }
 
-// As with a home's ways, `if_opened` isn't kept until something has been shut.
-pub data Reach { inward: Journeys, outward: Journeys, if_opened: Journeys? = none }
+// As with a home's ways, `last_resort` isn't kept until a known edge has been unusable.
+pub data Reach { inward: Journeys, outward: Journeys, last_resort: Journeys? = none }
 
 // It has the cheapest journeys for this base, on this atlas and with these chargers.
 pub spec fn Reach.is_right(self, base: Base, atlas: Atlas, chargers: Set<NodeId>) -> Bool {
@@ -13,19 +13,19 @@ pub spec fn Reach.is_right(self, base: Base, atlas: Atlas, chargers: Set<NodeId>
   @is_for(base)
     and @is_sound(atlas.edges, chargers)
     and @is_cheapest_but_for(atlas.edges, chargers, [])
-    and (@if_opened is not none or not atlas.has_had_shut_way)
+    and (@last_resort is not none or not atlas.has_had_unusable_way)
 }
 
 pub spec fn Reach.is_for(self, base: Base) -> Bool {
-  @inward.is_for(base, :to_home, :open)
-    and @outward.is_for(base, :from_home, :open)
-    and if @if_opened is some(journeys) { journeys.is_for(base, :to_home, :open_or_shut) }
+  @inward.is_for(base, :to_home, :usable)
+    and @outward.is_for(base, :from_home, :usable)
+    and if @last_resort is some(journeys) { journeys.is_for(base, :to_home, :known) }
 }
 
 pub spec fn Reach.is_sound(self, edges: [Edge], chargers: Set<NodeId>) -> Bool {
   @inward.is_sound(edges, chargers)
     and @outward.is_sound(edges, chargers)
-    and if @if_opened is some(journeys) { journeys.is_sound(edges, chargers) }
+    and if @last_resort is some(journeys) { journeys.is_sound(edges, chargers) }
 }
 
 pub spec fn Reach.is_cheapest_but_for(
@@ -36,7 +36,9 @@ pub spec fn Reach.is_cheapest_but_for(
 ) -> Bool {
   @inward.is_cheapest_but_for(edges, chargers, shortcuts)
     and @outward.is_cheapest_but_for(edges, chargers, shortcuts)
-    and if @if_opened is some(journeys) { journeys.is_cheapest_but_for(edges, chargers, shortcuts) }
+    and if @last_resort is some(journeys) {
+      journeys.is_cheapest_but_for(edges, chargers, shortcuts)
+    }
 }
 
 // It was right before the changes that the news describes.
@@ -56,11 +58,11 @@ pub fn Reach.new(atlas: Atlas, chargers: Set<NodeId>, base: Base) -> Reach {
   claim result.is_right(base, atlas, chargers)
 
   var reach = Reach {
-    inward: Journeys.new(atlas, chargers, base, :to_home, :open),
-    outward: Journeys.new(atlas, chargers, base, :from_home, :open),
+    inward: Journeys.new(atlas, chargers, base, :to_home, :usable),
+    outward: Journeys.new(atlas, chargers, base, :from_home, :usable),
   }
 
-  reach.add_if_opened(atlas, chargers)
+  reach.add_last_resort(atlas, chargers)
   reach
 }
 
@@ -70,18 +72,18 @@ pub fn Reach.update(edit self, atlas: Atlas, chargers: Set<NodeId>, news: News) 
 
   @inward.update(atlas, chargers, news)
   @outward.update(atlas, chargers, news)
-  if edit @if_opened is some(journeys) { journeys.update(atlas, chargers, news) }
-  @add_if_opened(atlas, chargers)
+  if edit @last_resort is some(journeys) { journeys.update(atlas, chargers, news) }
+  @add_last_resort(atlas, chargers)
 }
 
-fn Reach.add_if_opened(edit self, atlas: Atlas, chargers: Set<NodeId>) {
-  if atlas.has_had_shut_way and @if_opened is none {
-    @if_opened = Journeys.new(atlas, chargers, @inward.base, :to_home, :open_or_shut)
+fn Reach.add_last_resort(edit self, atlas: Atlas, chargers: Set<NodeId>) {
+  if atlas.has_had_unusable_way and @last_resort is none {
+    @last_resort = Journeys.new(atlas, chargers, @inward.base, :to_home, :known)
   }
 }
 
 pub fn Reach.journeys_home(self, doors: Doors) -> read Journeys {
-  if doors is :open_or_shut and @if_opened is some(journeys) { return journeys }
+  if doors is :known and @last_resort is some(journeys) { return journeys }
   @inward
 }
 
@@ -99,7 +101,7 @@ pub proof fn reach_survives(
   if news.has_setback { return }
   journeys_survive(reach.inward, before.edges, after.edges, chargers, news)
   journeys_survive(reach.outward, before.edges, after.edges, chargers, news)
-  if reach.if_opened is some(journeys) {
+  if reach.last_resort is some(journeys) {
     journeys_survive(journeys, before.edges, after.edges, chargers, news)
   }
 }
@@ -115,7 +117,7 @@ pub proof fn reach_gains_charger(
 ) {
   require every other: NodeId { after.has(other) == (before.has(other) or other == node) }
   require every id, edge in atlas.edges {
-    (edge.from != node and edge.beyond(:open_or_shut) != node) or news.shortcuts.has(id)
+    (edge.from != node and edge.beyond(:known) != node) or news.shortcuts.has(id)
   }
 
   require reach.is_right(base, atlas, before)
@@ -123,7 +125,7 @@ pub proof fn reach_gains_charger(
 
   journeys_gain_charger(reach.inward, atlas.edges, before, after, node, news.shortcuts)
   journeys_gain_charger(reach.outward, atlas.edges, before, after, node, news.shortcuts)
-  if reach.if_opened is some(journeys) {
+  if reach.last_resort is some(journeys) {
     journeys_gain_charger(journeys, atlas.edges, before, after, node, news.shortcuts)
   }
 }

@@ -138,11 +138,11 @@ pub spec fn Atlas.changes_only(self, before: Atlas, id: EdgeId, edge: Edge) -> B
 pub spec fn Atlas.blocks_only(self, before: Atlas, id: EdgeId) -> Bool {
   was = before.edges.get(id) else return false
   now = @edges.get(id) else return false
-  @changes_only(before, id, Edge { ..was.shut(), is_set_aside: now.is_set_aside })
+  @changes_only(before, id, Edge { ..was.as_blocked(), is_set_aside: now.is_set_aside })
     and @keeps_score(before, id)
 }
 
-spec fn Edge.shut(self) -> Edge {
+spec fn Edge.as_blocked(self) -> Edge {
   if @end is :blocked(_) { return self }
   Edge { ..self, end: if @end is :leads_to(node) { :blocked(node) } else { :blocked(none) } }
 }

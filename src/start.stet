@@ -46,13 +46,14 @@ pub fn Start.step_home(self, chart: Chart) -> EdgeId? {
   if @allows(chart, id) { id } else { none }
 }
 
-// It can't afford an open way home. If it can afford a shut one, it stands at a shut exit of the
+// It can't afford a usable way home. If it can afford any other, it stands at a shut exit of the
 // cheapest.
 pub spec fn Start.is_held_up(self, chart: Chart) -> Bool {
-  if @can_get_home(chart, :open) { return false }
-  if not @can_get_home(chart, :open_or_shut) { return true }
-  chart.step_home(@base, @node, @charge, :open_or_shut) is some(id)
+  if @can_get_home(chart, :usable) { return false }
+  if not @can_get_home(chart, :known) { return true }
+  chart.step_home(@base, @node, @charge, :known) is some(id)
     and chart.atlas.edges.get(id) is some(edge)
     and edge.from == @node
-    and edge.is_shut_way()
+    and edge.beyond(:known) is not none
+    and not edge.is_open()
 }

@@ -23,7 +23,7 @@ pub data MappedExit {
 // if it was tried and is open, but has been shut so often that no route counts on it.
 pub type ExitState = leads_to(Text) | blocked | gone | set_aside | unexplored(Reason)
 
-// Walkers that can't afford an open way home, even by spending their margins, don't count toward
+// Walkers that can't afford a usable way home, even by spending their margins, don't count toward
 // any of these but the first.
 pub type Reason =
   // This walker is on its way to the exit, or going through it.
@@ -191,7 +191,7 @@ pub spec fn is_true_reason(why: Reason, chart: Chart, team: Team, id: EdgeId) ->
 }
 
 pub spec fn is_available(walker: Walker, chart: Chart) -> Bool {
-  chart.can_get_home(walker.base(), walker.node, walker.charge, :open)
+  chart.can_get_home(walker.base(), walker.node, walker.charge, :usable)
 }
 
 // It can get home, and if it had this range, it could try the exit from there and keep its margin.

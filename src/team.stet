@@ -54,7 +54,7 @@ pub fn Team.direct(edit self, chart: Chart, name: Str) {
 
   proved require @walkers.get(name) is some(walker) and walker.is_on(chart)
 
-  // A walker that knows an open way home, or is cut off, is only sent where it will still have a
+  // A walker that knows a usable way home, or is cut off, is only sent where it will still have a
   // way of that kind that it can afford.
   claim if was.move is none and @walkers[name].move is some(move) {
     chart.atlas.edges[move.edge].from == was.node
@@ -124,7 +124,7 @@ pub fn Team.direct(edit self, chart: Chart, name: Str) {
 fn Team.is_passing_work(self, chart: Chart, walker: Walker) -> Bool {
   walker.task is :heading(_) | :returning(_)
     and chart.atlas.nodes[walker.node].exits.any((_, id) => {
-      chart.atlas.edges[id].end is :untried
+      chart.atlas.edges[id].is_on_offer()
         and walker.start().allows(chart, id)
         and can_win(@rivals(chart, walker), id, 0)
     })

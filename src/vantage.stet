@@ -100,8 +100,7 @@ fn Vantage.find_plan(edit self, chart: Chart, start: Start, rivals: Rivals) -> P
   near = @work_in_front(chart, start, rivals)
   if start.node == start.base.home {
     goal = near else return look_up(chart, start, rivals, chart.atlas.untried)
-    exits = chart.atlas.nodes[goal].exits.values().filter(id => chart.atlas.untried.has(id))
-    return look_up(chart, start, rivals, Set.of(exits))
+    return look_up(chart, start, rivals, Set.of(chart.atlas.nodes[goal].exits.values()))
   }
 
   way = @way_to(chart, try (near else @work_anywhere(chart, start, rivals)))
@@ -136,10 +135,6 @@ fn Vantage.work_anywhere(edit self, chart: Chart, start: Start, rivals: Rivals) 
   best?.node
 }
 
-fn is_on_offer(chart: Chart, id: EdgeId) -> Bool {
-  chart.atlas.edges[id].end is :untried and chart.atlas.edges[id].is_usable()
-}
-
 fn has_work(chart: Chart, start: Start, rivals: Rivals, place: Queued) -> Bool {
   // A walker that has a way home doesn't go where it would have none.
   (doors, left) = (start.doors(chart), start.charge - place.distance)
@@ -149,7 +144,7 @@ fn has_work(chart: Chart, start: Start, rivals: Rivals, place: Queued) -> Bool {
   }
 
   chart.atlas.nodes[place.node].exits.any((_, id) => {
-    is_on_offer(chart, id)
+    chart.atlas.edges[id].is_on_offer()
       and chart.allows(start.base, id, left)
       and can_win(rivals, id, place.distance)
   })
@@ -166,7 +161,9 @@ fn Vantage.pop_frontier(edit self, chart: Chart, limit: Int) -> Queued? {
     if (try @frontier.peek()).distance > limit { return none }
     place = try @frontier.pop(is_nearer)
     if @is_latest(place)
-        and chart.atlas.nodes[place.node].exits.any((_, id) => is_on_offer(chart, id)) {
+        and chart.atlas.nodes[place.node].exits.any(
+          (_, id) => chart.atlas.edges[id].is_on_offer()
+        ) {
       return place
     }
   }
@@ -180,9 +177,9 @@ fn Vantage.settle_next(edit self, chart: Chart) {
   place = @unsettled.pop(is_nearer) else panic("it isn't empty")
   if not @is_latest(place) { return }
   exits = chart.atlas.nodes[place.node].exits
-  if exits.any((_, id) => is_on_offer(chart, id)) { @frontier.push(place, is_nearer) }
+  if exits.any((_, id) => chart.atlas.edges[id].is_on_offer()) { @frontier.push(place, is_nearer) }
   for _, id in exits {
-    node = chart.atlas.edges[id].beyond(:open) else continue
+    node = chart.atlas.edges[id].beyond(:usable) else continue
     distance = place.distance + chart.atlas.edges[id].cost()
     if edit @reached.get(node) is some(known) and known.distance <= distance {
       if known.distance == distance

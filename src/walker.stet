@@ -74,16 +74,16 @@ pub spec fn Walker.is_on(self, chart: Chart) -> Bool {
     }
 }
 
-// It can't really afford an open way home. If it can afford a shut one, it stands at a shut exit of
+// It can't really afford a usable way home. If it can afford any other, it stands at a shut exit of
 // the cheapest that keeps its margin, or of the cheapest of all if none does.
 pub spec fn Walker.is_held_up(self, chart: Chart) -> Bool {
   start = if @needs_margin(chart) { @real_start() } else { @start() }
-  not @real_start().can_get_home(chart, :open) and start.is_held_up(chart)
+  not @real_start().can_get_home(chart, :usable) and start.is_held_up(chart)
 }
 
-// It can't really afford an open way home, and stands at a known exit that's set aside.
+// It can't really afford a usable way home, and stands at a known exit that's set aside.
 pub spec fn Walker.is_at_set_aside_way(self, chart: Chart) -> Bool {
-  not @real_start().can_get_home(chart, :open) and any edge in chart.atlas.edges {
+  not @real_start().can_get_home(chart, :usable) and any edge in chart.atlas.edges {
     edge.from == @node and edge.is_set_aside and edge.end is :leads_to(_)
   }
 }
@@ -175,7 +175,7 @@ fn Walker.step_of_retreat(self, chart: Chart, errand: Errand) -> EdgeId? {
 
   claim if @needs_margin(chart) and @can_retreat(chart, errand) { result is not none }
 
-  has_no_stop = errand.stop == @home and errand.doors is :open_or_shut
+  has_no_stop = errand.stop == @home and errand.doors is :known
   if (has_no_stop or chart.is_stop(@base(), @node)) and not @is_short(chart) { return none }
   start = @real_start()
   if errand.stop == @home { start.step_home(chart) } else { errand.next_edge(chart, start) }
@@ -200,7 +200,7 @@ pub fn Walker.next_edge(self, chart: Chart) -> EdgeId? {
   match @task {
     :retreating(errand) => @step_of_retreat(chart, errand)
     _ if @is_short(chart) => none
-    :approaching(plan) if plan.is_open(chart) and start.allows(chart, plan.next_edge()) =>
+    :approaching(plan) if plan.is_still_good(chart) and start.allows(chart, plan.next_edge()) =>
       plan.next_edge()
     // Being cut off, or no longer so, changes which exits it can afford, so it has to choose again.
     :returning(doors) if doors == start.doors(chart) => start.step_home(chart)
@@ -269,11 +269,11 @@ proof fn margin_only_adds(chart: Chart, walker: Walker) {
   require walker.is_on(chart), not walker.needs_margin(chart)
 
   claim walker.start().counted_on(chart) == real.counted_on(chart)
-  claim walker.start().can_get_home(chart, :open) == real.can_get_home(chart, :open)
+  claim walker.start().can_get_home(chart, :usable) == real.can_get_home(chart, :usable)
 
   start = walker.start()
-  more_range_helps(chart, start.base, real.base, start.node, start.charge, :open)
-  more_range_helps(chart, start.base, real.base, start.node, start.charge, :open_or_shut)
+  more_range_helps(chart, start.base, real.base, start.node, start.charge, :usable)
+  more_range_helps(chart, start.base, real.base, start.node, start.charge, :known)
 }
 
 // A step that's safe on a walker's planning terms is safe on its real range and charge too.

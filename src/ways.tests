@@ -21,11 +21,11 @@ fn plain_costs(atlas: Atlas, direction: Direction, doors: Doors) -> List<Total?>
   var costs: List<Total?> = [0, none, none, none]
   for _ in 0..4 {
     for edge in atlas.edges {
-      if doors is :open and (edge.is_left_out or edge.is_set_aside or edge.end is :blocked(_)) {
+      if doors is :usable and (edge.is_left_out or edge.is_set_aside or edge.end is :blocked(_)) {
         continue
       }
 
-      :leads_to(to) = edge.end.reopened() else continue
+      :leads_to(to) = edge.end.unblocked() else continue
       (a, b) = if direction is :from_home { (edge.from, to) } else { (to, edge.from) }
       known = costs[a] else continue
       costs[b] = min(known + edge.cost(), costs[b] else Int.max_value())
@@ -67,5 +67,5 @@ test "a way home over edges that cost nothing takes the fewest steps" {
     atlas.set_end(4 * from + to, End.leads_to(to), edit news)
   }
 
-  expect Ways.new(atlas, 0, :to_home, :open).get(3) == Way { cost: 0, steps: 1, edge: 12 }
+  expect Ways.new(atlas, 0, :to_home, :usable).get(3) == Way { cost: 0, steps: 1, edge: 12 }
 }
