@@ -45,7 +45,7 @@ pub fn find_errand(chart: Chart, start: Start, rivals: Rivals) -> Errand? {
   // Nobody can be nearer than 0, so none of these is taken over.
   held: Rivals = Map.of(rivals.keys(), id => (id, 0))
   search(chart, start, stop => {
-    find_plan(chart, Start { ..start, node: stop, charge: start.base.range }, held) is not none
+    find_plan(chart, Start { ..start, node: stop, charge: start.base.range }, held).plan is not none
   })
 }
 

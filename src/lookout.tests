@@ -6,7 +6,7 @@ import ./plan { find_plan }
 // By searching from nothing.
 fn has_anything_to_do(chart: Chart, walker: Walker, rivals: Rivals) -> Bool {
   if walker.is_short(chart) { return walker.retreat(chart) is not :idle }
-  find_plan(chart, walker.start(), rivals) is not none
+  find_plan(chart, walker.start(), rivals).plan is not none
     or find_errand(chart, walker.start(), rivals) is not none
     or walker.start().step_home(chart) is not none
 }

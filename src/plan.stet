@@ -53,16 +53,19 @@ pub fn can_win(rivals: Rivals, id: EdgeId, distance: Int) -> Bool {
   if rivals.get(id) is some(theirs) { distance < theirs } else { true }
 }
 
-pub fn find_plan(chart: Chart, start: Start, rivals: Rivals) -> Plan? {
-  require start.charge <= start.base.range
-  claim if result is some(plan) { rivals.get(plan.target) != 0 }
-  claim if result is some(plan) { plan.can_begin(chart, start) }
+// What a search found, and how many edges it had to look at.
+pub data Finding { plan: Plan?, edges_seen: Int }
 
-  if start.node == start.base.home {
-    look_up(chart, start, rivals, chart.atlas.untried)
-  } else {
-    search(chart, start, rivals, _ => true)
+// The plain way to find a plan, which keeps nothing from one call to the next.
+pub fn find_plan(chart: Chart, start: Start, rivals: Rivals) -> Finding {
+  require start.charge <= start.base.range
+  claim if result.plan is some(plan) {
+    rivals.get(plan.target) != 0 and plan.can_begin(chart, start)
   }
+
+  if start.node != start.base.home { return search(chart, start, rivals, _ => true) }
+  exits = chart.atlas.untried
+  Finding { plan: look_up(chart, start, rivals, exits), edges_seen: exits.size }
 }
 
 pub data Reached { distance: Total, edge: EdgeId? }
@@ -85,14 +88,20 @@ pub fn is_nearer(a: Queued, b: Queued) -> Bool { (a.distance, b.node) < (b.dista
 
 // Dijkstra's algorithm, over just the edges that the walker could afford when it got to them, and
 // the nodes that it `may_enter`.
-pub fn search(chart: Chart, start: Start, rivals: Rivals, may_enter: fn(NodeId) -> Bool) -> Plan? {
+pub fn search(
+  chart: Chart,
+  start: Start,
+  rivals: Rivals,
+  may_enter: fn(NodeId) -> Bool,
+) -> Finding {
   proved require start.node != start.base.home
-  claim if result is some(plan) {
+  claim if result.plan is some(plan) {
     rivals.get(plan.target) != 0 and plan.can_begin(chart, start)
   }
 
   var reached = Map.of_pairs([(start.node, Reached { distance: 0, edge: none })])
   var queue = Heap.of([Queued { distance: 0, node: start.node }], is_nearer)
+  var edges_seen = 0
   while queue.pop(is_nearer) is some(next) {
     invariant every node, how in reached { how.is_sound(chart, start, node) }
     invariant reached.get(start.node)?.distance == 0
@@ -100,7 +109,7 @@ pub fn search(chart: Chart, start: Start, rivals: Rivals, may_enter: fn(NodeId) 
     if next.distance > reached[next.node].distance { continue }
 
     // Once nearer walkers hold every exit, there's nothing to find farther out.
-    if not chart.atlas.untried.any(id => can_win(rivals, id, next.distance)) { return none }
+    if not chart.atlas.untried.any(id => can_win(rivals, id, next.distance)) { break }
 
     for _, id in chart.atlas.nodes[next.node].exits {
       invariant every node, how in reached { how.is_sound(chart, start, node) }
@@ -113,17 +122,19 @@ pub fn search(chart: Chart, start: Start, rivals: Rivals, may_enter: fn(NodeId) 
 
       if edge.end is :leads_to(node) {
         if not may_enter(node) { continue }
+        edges_seen += 1
         distance = next.distance + edge.cost()
         if reached.get(node) is some(known) and known.distance <= distance { continue }
         reached[node] = Reached { distance, edge: id }
         queue.push(Queued { distance, node }, is_nearer)
       } else if can_win(rivals, id, next.distance) {
-        return Plan { target: id, route: route_to(chart, start, next.node, node => reached[node]) }
+        route = route_to(chart, start, next.node, node => reached[node])
+        return Finding { plan: Plan { target: id, route }, edges_seen }
       }
     }
   }
 
-  none
+  Finding { plan: none, edges_seen }
 }
 
 // The chart already has the routes from home, so this only has to look at each of these exits.

@@ -18,7 +18,7 @@ fn corridor() -> Chart {
 }
 
 fn from_attic(charge: Int, rivals: [(EdgeId, Int)] = []) -> Plan? {
-  find_plan(corridor(), Start { node: 2, charge, base }, Map.of_pairs(rivals))
+  find_plan(corridor(), Start { node: 2, charge, base }, Map.of_pairs(rivals)).plan
 }
 
 test "the nearest exit is chosen if the charge just covers it and the way home" {
@@ -44,7 +44,7 @@ test "from home, looking a plan up agrees with searching for it" {
   rivals = Map.of_pairs([(EdgeId(1), each(0, 1)), (EdgeId(4), each(2, 3))])
   chart = corridor()
   expect look_up(chart, start, rivals, chart.atlas.untried)
-    == search(chart, start, rivals, _ => true)
+    == search(chart, start, rivals, _ => true).plan
 }
 
 // A spare walker searches each time that it loses an exit, which may be on every other move.
@@ -63,6 +63,6 @@ test "a search for exits that can't be won doesn't cover the map" {
 
   rivals = Map.of_pairs([(EdgeId(chart.atlas.edges.size - 1), 5)])
   for node in 1..29_990 {
-    expect find_plan(chart, Start { node, charge: 1_000_000, base }, rivals) is none
+    expect find_plan(chart, Start { node, charge: 1_000_000, base }, rivals).plan is none
   }
 }

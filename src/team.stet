@@ -193,7 +193,7 @@ fn choose_task(chart: Chart, walker: Walker, rivals: Rivals, edit vantages: Vant
   if walker.is_short(chart) { return walker.retreat(chart) }
 
   start = walker.start()
-  if vantages.find_plan(chart, start, rivals) is some(plan) { return :approaching(plan) }
+  if vantages.plan_for(chart, start, rivals) is some(plan) { return :approaching(plan) }
 
   // If that stop is home, the way to it is the way home.
   if find_errand(chart, start, rivals) is some(errand) and errand.stop != walker.home {

@@ -4,7 +4,7 @@
 import ./atlas { EdgeId, NodeId }
 import ./chart { Chart }
 import ./journal { Bookmark }
-import ./plan { Plan, Queued, Reached, Rivals, can_win, is_nearer, look_up, search }
+import ./plan { Plan, Queued, Reached, Rivals, can_win, find_plan, is_nearer, look_up, search }
 import ./start { Start }
 
 // These only trade one cost in time or memory against another.
@@ -22,32 +22,24 @@ pub Vantages is Equal {
 
 pub fn Vantages.new() -> Vantages { Vantages {} }
 
-// Gives just the plan that `find_plan` does.
-pub fn Vantages.find_plan(edit self, chart: Chart, start: Start, rivals: Rivals) -> Plan? {
+// Gives just the plan that `find_plan` does. If that took a long search, the node gets a vantage.
+pub fn Vantages.plan_for(edit self, chart: Chart, start: Start, rivals: Rivals) -> Plan? {
   require start.charge <= start.base.range
   claim if result is some(plan) {
     rivals.get(plan.target) != 0 and plan.can_begin(chart, start)
   }
 
-  if @bring_up(chart, start.node) { return @kept[@kept.size - 1].find_plan(chart, start, rivals) }
-
-  var edges_seen = 0
-  found = if start.node == start.base.home {
-    edges_seen = chart.atlas.untried.size
-    look_up(chart, start, rivals, chart.atlas.untried)
-  } else {
-    search(chart, start, rivals, _ => {
-      edges_seen += 1
-      true
-    })
+  if @bring_up(chart, start.node) {
+    return @kept[@kept.size - 1].guide_search(chart, start, rivals)
   }
 
-  if found is not none and edges_seen >= edges_worth_keeping {
+  found = find_plan(chart, start, rivals)
+  if found.plan is not none and found.edges_seen >= edges_worth_keeping {
     if @kept.size == most_kept { _ = @kept.remove(0) }
     @kept.push(Vantage.new(chart, start.node))
   }
 
-  found
+  found.plan
 }
 
 // Returns whether the search from this node is kept. If so, it's now up to date, and last.
@@ -91,7 +83,8 @@ fn Vantage.catch_up(edit self, chart: Chart) -> Bool {
   true
 }
 
-fn Vantage.find_plan(edit self, chart: Chart, start: Start, rivals: Rivals) -> Plan? {
+// Works out where the nearest exit is, so that the plain search only has to go there.
+fn Vantage.guide_search(edit self, chart: Chart, start: Start, rivals: Rivals) -> Plan? {
   proved require start.charge <= start.base.range
   claim if result is some(plan) {
     rivals.get(plan.target) != 0 and plan.can_begin(chart, start)
@@ -104,7 +97,7 @@ fn Vantage.find_plan(edit self, chart: Chart, start: Start, rivals: Rivals) -> P
   }
 
   way = @way_to(chart, try (near else @work_anywhere(chart, start, rivals)))
-  search(chart, start, rivals, node => way?.has(node) else true)
+  search(chart, start, rivals, node => way?.has(node) else true).plan
 }
 
 // The nearest node that has an exit which the walker could take, if it's among the first few.

@@ -15,8 +15,8 @@ test "a kept search gives just the plan that a plain one does" {
     if not vantage.catch_up(chart) { vantage = Vantage.new(chart, node) }
     (start, rivals) =
       (Start { node, charge: rng.between(0, base.range), base }, some_rivals(chart, edit rng))
-    plain = find_plan(chart, start, rivals)
-    expect vantage.find_plan(chart, start, rivals) == plain
+    plain = find_plan(chart, start, rivals).plan
+    expect vantage.guide_search(chart, start, rivals) == plain
 
     // A chart this small has all of its frontier in front, so the other way to look is tried too.
     expect (copy vantage).work_anywhere(chart, start, rivals)
