@@ -184,6 +184,15 @@ test "nobody follows a walker down an edge that has no known way back" {
   expect explorer.recharged("ada") == :go("ladder")
 }
 
+test "what's kept of a stranded walker's search doesn't make two explorers differ" {
+  var explorer = Explorer.new()
+  explorer.add_walker("ada", 10, "top", [exit("slide", 1)])
+  explorer.arrive("ada", "pit", [exit("ladder", 12)], back: none)
+  explorer.add_walker("bo", 0, "pit", [exit("ladder", 12), exit("rope", 11)])
+  before = copy explorer
+  expect explorer.next("ada") == :stranded and explorer == before
+}
+
 test "a removed walker's exit goes to another" {
   var explorer = Explorer.new()
   explorer.add_walker("ada", 10, "hall", hall)

@@ -1,4 +1,5 @@
 // Says where the map has improved, so that a search that's kept can catch up and not start again.
+// kept_searches.stet says how the vantages and the lookouts read it.
 
 import ./atlas { Atlas, News, NodeId }
 

@@ -1,5 +1,6 @@
 // Keeps the ground that a stranded walker has searched, so that asking it again only takes a look
 // at what has changed there, and at the exits that it couldn't take.
+// kept_searches.stet says how this fits with the vantages and the journal.
 
 import ./atlas { Doors, EdgeId, NodeId }
 import ./chart { Chart }

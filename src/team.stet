@@ -2,17 +2,14 @@
 
 import ./atlas { Cost, NodeId }
 import ./chart { Chart }
-import ./errand { find_errand }
-import ./lookout { Lookouts }
-import ./plan { Rivals, can_win }
-import ./vantage { Vantages }
+import ./choice { choose_task, is_good_choice }
+import ./kept_searches { KeptSearches }
+import ./plan { Rivals, can_win, find_plan }
 import ./walker { Task, Walker }
 
 pub type Team {
   pub readonly walkers: Map<Text, Walker>,
-  // These only save walkers from searching the same ground again, and change no order.
-  lookouts: Lookouts = Lookouts.new(),
-  vantages: Vantages = Vantages.new(),
+  searches: KeptSearches = KeptSearches.new(),
 }
   // Two walkers are never assigned the same exit.
   claim every name, walker in @walkers {
@@ -39,7 +36,7 @@ pub fn Team.add(edit self, name: Str, range: Cost, margin: Cost, home: NodeId) {
 
 pub fn Team.remove(edit self, name: Str) {
   @walkers.retain((other, _) => other != name)
-  @lookouts.remove(name)
+  @searches.forget_walker(name)
 }
 
 pub fn Team.set_margin(edit self, name: Str, margin: Cost) { @walkers[name].margin = margin }
@@ -109,10 +106,8 @@ pub fn Team.direct(edit self, chart: Chart, name: Str) {
   walker = @walkers[name]
   if walker.next_edge(chart) is none or @is_passing_work(chart, walker) {
     @walkers[name].task = :idle
-    rivals = @rivals(chart, @walkers[name])
-    if @lookouts.is_still_stranded(chart, name, @walkers[name], rivals) { return }
-    task = choose_task(chart, @walkers[name], rivals, edit @vantages)
-    if task is :idle { @lookouts.post(chart, name, @walkers[name], rivals) }
+    task = @searches.task_for(chart, name, @walkers[name], @rivals(chart, @walkers[name]))
+    if task is :idle { return }
     @assign(name, task)
   }
 
@@ -177,33 +172,6 @@ fn Team.rivals(self, chart: Chart, chooser: Walker) -> Rivals {
   rivals
 }
 
-fn choose_task(chart: Chart, walker: Walker, rivals: Rivals, edit vantages: Vantages) -> Task {
-  proved require walker.is_on(chart)
-  claim result is :idle | :retreating(_) or not walker.needs_margin(chart)
-  claim match result {
-    :approaching(plan) => plan.can_begin(chart, walker.start()) and rivals.get(plan.target) != 0
-    :heading(errand) => errand.can_begin(chart, walker.start())
-    :returning(doors) =>
-      doors == walker.start().counted_on(chart) and walker.start().can_step_home(chart)
-    :idle => walker.node == walker.home or walker.needs_recharge(chart) or walker.is_held_up(chart)
-    :retreating(errand) => walker.needs_margin(chart) and walker.can_retreat(chart, errand)
-    :trying(_) => false
-  }
-
-  if walker.is_short(chart) { return walker.retreat(chart) }
-
-  start = walker.start()
-  if vantages.plan_for(chart, start, rivals) is some(plan) { return :approaching(plan) }
-
-  // If that stop is home, the way to it is the way home.
-  if find_errand(chart, start, rivals) is some(errand) and errand.stop != walker.home {
-    return :heading(errand)
-  }
-
-  if walker.node == walker.home or start.step_home(chart) is none { return :idle }
-  :returning(start.doors(chart))
-}
-
 pub fn Team.is_finished(self, chart: Chart) -> Bool {
   proved require every _, walker in @walkers { walker.is_on(chart) }
 
@@ -216,8 +184,9 @@ pub fn Team.is_finished(self, chart: Chart) -> Bool {
 fn Team.has_nothing_to_do(self, chart: Chart, walker: Walker) -> Bool {
   proved require walker.is_on(chart)
 
-  var vantages = Vantages.new()
-  task = choose_task(chart, walker, @rivals(chart, walker), edit vantages)
+  rivals = @rivals(chart, walker)
+  task = choose_task(chart, walker, rivals, start => find_plan(chart, start, rivals).plan)
+  prove is_good_choice(task, chart, walker, rivals)
   task is :idle
     or (Walker { ..walker, task }.next_edge(chart) is some(id)
       and chart.atlas.edges[id].is_set_aside)

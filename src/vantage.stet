@@ -1,5 +1,6 @@
 // Keeps the searches from nodes that walkers keep coming back to, such as a main menu, so that each
 // carries on from where the last stopped. They only narrow a plain search, which makes the plan.
+// kept_searches.stet says how this fits with the lookouts and the journal.
 
 import ./atlas { EdgeId, NodeId }
 import ./chart { Chart }
@@ -14,11 +15,6 @@ const most_passed_over = 16
 
 // The one that was used last is last.
 pub type Vantages { kept: List<Vantage> = [] }
-
-// What's kept makes no difference to any plan, so it makes none to whether two explorers are equal.
-pub Vantages is Equal {
-  fn equals(self, _other: Vantages) -> Bool { true }
-}
 
 pub fn Vantages.new() -> Vantages { Vantages {} }
 
