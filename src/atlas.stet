@@ -153,9 +153,13 @@ pub data News {
   has_setback: Bool = false,
   // The untried exits that can be taken again. They make no difference to any route.
   back_on_offer: List<EdgeId> = [],
+  // No edge has changed, and the shortcuts are those at a node that has gained a charger.
+  is_just_a_charger: Bool = false,
 }
 
-pub fn News.changes_routes(self) -> Bool { @has_setback or not @shortcuts.is_empty() }
+pub fn News.changes_routes(self) -> Bool {
+  @has_setback or @is_just_a_charger or not @shortcuts.is_empty()
+}
 
 // The edges that a route may use, where it recharges, and what that gives it.
 pub spec data Terms { doors: Doors, chargers: Set<NodeId>, range: Int }

@@ -1,7 +1,7 @@
 // An atlas together with the ways to and from each walker's home. Every change goes through here,
 // so the ways are never out of date.
 
-part chart_questions, chart_rules, chart_lemmas
+part chart_caches, chart_questions, chart_rules, chart_lemmas
 
 import ./atlas {
   Atlas, Cost, Doors, Edge, EdgeId, Exit, News, NodeId, Terms, has_distinct_names,
@@ -17,30 +17,18 @@ import ./trips { Trip, has_trip, join_links, split_trip, way_back, way_there }
 import ./ways { Way, Ways, finds_route, leads_home, link_has_way, way_is_link }
 
 pub type Chart {
-  pub readonly atlas: Atlas,
+  pub readonly atlas: Atlas = Atlas.new(),
   pub readonly chargers: Set<NodeId> = Set(),
-  // Goes up with each change that could break a way to a stop, or give a cheaper one.
-  pub readonly revision: Int = 0,
-  pub readonly journal: Journal = Journal.new(),
-  homes: Map<NodeId, Home>,
-  // Until there's a charger, a walker's range makes no difference to its ways, so these are none.
-  reaches: Map<Base, Reach?> = Map(),
+  caches: Caches = Caches {},
 }
-  claim every node, home in @homes { home.is_for(node) and home.is_sound(@atlas.edges) }
-  claim every _, home in @homes { home.is_cheapest(@atlas.edges) and home.has_all_ways(@atlas) }
-  claim are_right(@reaches, @atlas, @chargers)
+  claim @caches.has_right_homes(@atlas) and @caches.has_right_reaches(@atlas, @chargers)
 
-spec fn are_right(reaches: Map<Base, Reach?>, atlas: Atlas, chargers: Set<NodeId>) -> Bool {
-  every base, kept in reaches {
-    if kept is some(reach) {
-      not chargers.is_empty() and reach.is_right(base, atlas, chargers)
-    } else {
-      chargers.is_empty()
-    }
-  }
-}
+pub fn Chart.new() -> Chart { Chart {} }
 
-pub fn Chart.new() -> Chart { Chart { atlas: Atlas.new(), homes: Map() } }
+// Goes up with each change that could break a way to a stop, or give a cheaper one.
+pub fn Chart.revision(self) -> Int { @caches.revision }
+
+pub fn Chart.journal(self) -> read Journal { @caches.journal }
 
 // Records a node with all of its exits.
 pub fn Chart.record(edit self, name: Str, exits: [Exit]) -> ignorable NodeId {
@@ -52,11 +40,8 @@ pub fn Chart.record(edit self, name: Str, exits: [Exit]) -> ignorable NodeId {
 
   var news = News {}
   node = @atlas.record(name, exits, edit news)
-  update_homes(edit @homes, @atlas, news)
   proof reaches_survive(old self, @atlas, news)
-  update_reaches(edit @reaches, @atlas, @chargers, news)
-  @journal.record(@atlas, news)
-  if news.changes_routes() { @revision += 1 }
+  @caches.catch_up(@atlas, @chargers, news)
   node
 }
 
@@ -69,7 +54,7 @@ pub fn Chart.add_home(edit self, name: Str, exits: [Exit], range: Cost) -> NodeI
   claim @has_base(Base { home: result, range }) and @keeps_bases(old self)
 
   home = @record(name, exits)
-  if not @homes.has(home) { @homes[home] = Home.new(@atlas, home) }
+  if not @caches.homes.has(home) { @caches.homes[home] = Home.new(@atlas, home) }
   @add_base(Base { home, range })
   home
 }
@@ -79,8 +64,12 @@ pub fn Chart.add_base(edit self, base: Base) {
   proved require @has_home(base.home)
   claim @has_base(base) and @keeps_bases(old self)
 
-  if not @reaches.has(base) {
-    @reaches[base] = if @chargers.is_empty() { none } else { Reach.new(@atlas, @chargers, base) }
+  if not @caches.reaches.has(base) {
+    @caches.reaches[base] = if @chargers.is_empty() {
+      none
+    } else {
+      Reach.new(@atlas, @chargers, base)
+    }
   }
 }
 
@@ -89,8 +78,10 @@ pub fn Chart.remove_base(edit self, base: Base) {
     if other != base and (old self).has_base(other) { @has_base(other) }
   }
 
-  _ = @reaches.swap_remove(base)
-  if not @reaches.any((other, _) => other.home == base.home) { _ = @homes.swap_remove(base.home) }
+  _ = @caches.reaches.swap_remove(base)
+  if not @caches.reaches.any((other, _) => other.home == base.home) {
+    _ = @caches.homes.swap_remove(base.home)
+  }
 }
 
 // Records that a node has a charger. Nothing ever takes that back.
@@ -101,11 +92,10 @@ pub fn Chart.add_charger(edit self, node: NodeId) {
   if not @chargers.add(node) { return }
 
   // Any way that comes to the node may now go farther.
-  news = News { shortcuts: @atlas.nodes[node].exits.values() + @atlas.nodes[node].entrances }
+  shortcuts = @atlas.nodes[node].exits.values() + @atlas.nodes[node].entrances
+  news = News { shortcuts, is_just_a_charger: true }
   proof reaches_gain_charger(old self, @chargers, node, news)
-  update_reaches(edit @reaches, @atlas, @chargers, news)
-  @journal.record(@atlas, news)
-  @revision += 1
+  @caches.catch_up(@atlas, @chargers, news)
 }
 
 // Records that an edge led to a node. `back` names the one of its exits that leads back, and
@@ -136,11 +126,8 @@ pub fn Chart.record_move(
 
   var news = News {}
   node = @atlas.record_move(id, name, exits, back, spent, edit news)
-  update_homes(edit @homes, @atlas, news)
   proof reaches_survive(old self, @atlas, news)
-  update_reaches(edit @reaches, @atlas, @chargers, news)
-  @journal.record(@atlas, news)
-  if news.changes_routes() { @revision += 1 }
+  @caches.catch_up(@atlas, @chargers, news)
   node
 }
 
@@ -151,11 +138,8 @@ pub fn Chart.block(edit self, id: EdgeId) {
 
   var news = News {}
   @atlas.block(id, edit news)
-  update_homes(edit @homes, @atlas, news)
   proof reaches_survive(old self, @atlas, news)
-  update_reaches(edit @reaches, @atlas, @chargers, news)
-  @journal.record(@atlas, news)
-  if news.changes_routes() { @revision += 1 }
+  @caches.catch_up(@atlas, @chargers, news)
 }
 
 // Forgets that an edge was blocked or disputed, or cost more than was listed.
@@ -165,62 +149,6 @@ pub fn Chart.retry(edit self, id: EdgeId) {
 
   var news = News {}
   @atlas.retry(id, edit news)
-  update_homes(edit @homes, @atlas, news)
   proof reaches_survive(old self, @atlas, news)
-  update_reaches(edit @reaches, @atlas, @chargers, news)
-  @journal.record(@atlas, news)
-  if news.changes_routes() { @revision += 1 }
-}
-
-fn update_homes(edit homes: Map<NodeId, Home>, atlas: Atlas, news: News) {
-  proved require every node, home in homes {
-    home.is_for(node) and (news.has_setback or home.is_sound(atlas.edges))
-  }
-
-  proved require news.has_setback
-    or every _, home in homes { home.is_cheapest_but_for(atlas.edges, news.shortcuts) }
-
-  claim every node, home in homes { home.is_for(node) and home.is_sound(atlas.edges) }
-  claim every _, home in homes { home.is_cheapest(atlas.edges) and home.has_all_ways(atlas) }
-  claim every node: NodeId { homes.has(node) == (old homes).has(node) }
-
-  for _, edit home in homes { home.update(atlas, news) }
-}
-
-fn update_reaches(
-  edit reaches: Map<Base, Reach?>,
-  atlas: Atlas,
-  chargers: Set<NodeId>,
-  news: News,
-) {
-  proved require can_catch_up(reaches, atlas, chargers, news)
-  claim are_right(reaches, atlas, chargers)
-  claim every base: Base { reaches.has(base) == (old reaches).has(base) }
-
-  if chargers.is_empty() { return }
-  for base, edit kept in reaches { update_reach(edit kept, base, atlas, chargers, news) }
-}
-
-fn update_reach(edit kept: Reach?, base: Base, atlas: Atlas, chargers: Set<NodeId>, news: News) {
-  proved require if kept is some(reach) { reach.can_catch_up(base, atlas.edges, chargers, news) }
-  claim kept is some(reach) and reach.is_right(base, atlas, chargers)
-
-  if edit kept is some(reach) {
-    reach.update(atlas, chargers, news)
-  } else {
-    kept = Reach.new(atlas, chargers, base)
-  }
-}
-
-spec fn can_catch_up(
-  reaches: Map<Base, Reach?>,
-  atlas: Atlas,
-  chargers: Set<NodeId>,
-  news: News,
-) -> Bool {
-  every base, kept in reaches {
-    if kept is some(reach) {
-      not chargers.is_empty() and reach.can_catch_up(base, atlas.edges, chargers, news)
-    }
-  }
+  @caches.catch_up(@atlas, @chargers, news)
 }

@@ -33,7 +33,7 @@ test "each home has its own ways" {
 test "a way home through a shut exit is known, but only kept once there's such an exit" {
   var chart = dock_and_hall("down")
   chart.block(2)
-  expect chart.way_home(0, 1, :known)?.cost == 3 and chart.homes[0].last_resort is none
+  expect chart.way_home(0, 1, :known)?.cost == 3 and chart.caches.homes[0].last_resort is none
   if each(true, false) { chart.block(1) } else { chart.record("hall", []) }
   expect chart.way_home(0, 1) is none and chart.way_home(0, 1, :known)?.cost == 3
 
@@ -46,12 +46,12 @@ test "each range has its own journeys, but they're only kept once there's a char
   var chart = dock_and_hall("down")
   short = Base { home: 0, range: 2 }
   _ = chart.add_home("dock", [Exit { name: "up", cost: 3 }], short.range)
-  expect chart.reserve(dock, 1) == 3 and chart.reaches.all((_, reach) => reach is none)
+  expect chart.reserve(dock, 1) == 3 and chart.caches.reaches.all((_, reach) => reach is none)
   chart.add_charger(1)
   expect chart.reserve(dock, 1) == 0 and chart.reserve(short, 1) is none
 
   chart.remove_base(dock)
   expect chart.reserve(short, 0) == 0 and chart.way_home(0, 1)?.cost == 3
   chart.remove_base(short)
-  expect chart.homes.is_empty() and chart.reaches.is_empty()
+  expect chart.caches.homes.is_empty() and chart.caches.reaches.is_empty()
 }

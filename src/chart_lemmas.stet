@@ -4,9 +4,9 @@ part of chart
 
 proof fn reaches_survive(chart: Chart, after: Atlas, news: News) {
   require news.describes(chart.atlas.edges, after.edges)
-  claim can_catch_up(chart.reaches, after, chart.chargers, news)
+  claim reaches_can_catch_up(chart.caches.reaches, after, chart.chargers, news)
 
-  prove every base, kept in chart.reaches {
+  prove every base, kept in chart.caches.reaches {
     if kept is some(reach) { reach.can_catch_up(base, after.edges, chart.chargers, news) }
   } by {
     if kept is some(reach) {
@@ -24,9 +24,9 @@ proof fn reaches_gain_charger(chart: Chart, after: Set<NodeId>, node: NodeId, ne
     (edge.from != node and edge.beyond(:known) != node) or news.shortcuts.has(id)
   }
 
-  claim can_catch_up(chart.reaches, chart.atlas, after, news)
+  claim reaches_can_catch_up(chart.caches.reaches, chart.atlas, after, news)
 
-  prove every base, kept in chart.reaches {
+  prove every base, kept in chart.caches.reaches {
     if kept is some(reach) { reach.can_catch_up(base, chart.atlas.edges, after, news) }
   } by {
     if kept is some(reach) {
@@ -62,7 +62,7 @@ pub proof fn route_is_found(
 
   // No edge of the route improves on the ways, so the whole route doesn't.
   if chart.chargers.is_empty() {
-    ways = chart.homes[base.home].ways_home(doors)
+    ways = chart.caches.homes[base.home].ways_home(doors)
     same_route(edges, terms, ways.doors, route, node, base.home, charge)
     finds_route(ways, edges, chart.terms(base, ways.doors), route, node, charge)
   } else if chart.journeys_home(base, doors) is some(journeys) {
@@ -86,7 +86,7 @@ pub proof fn way_is_real(chart: Chart, base: Base, node: NodeId, charge: Int, do
   claim chart.step_home(base, node, charge, doors) == route.first()
 
   if chart.chargers.is_empty() {
-    ways = chart.homes[base.home].ways_home(doors)
+    ways = chart.caches.homes[base.home].ways_home(doors)
     leads_home(ways, edges, chart.terms(base, ways.doors), node, charge)
     same_route(edges, chart.terms(base, ways.doors), doors, route, node, base.home, charge)
   } else if chart.journeys_home(base, doors) is some(journeys)
@@ -131,7 +131,7 @@ pub proof fn step_back(chart: Chart, base: Base, edge: Edge, charge: Int, doors:
     chart.can_get_home(base, edge.from, charge, doors)
   }
 
-  if not chart.chargers.is_empty() and chart.reaches.get(base) is some(some(reach)) {
+  if not chart.chargers.is_empty() and chart.caches.reaches.get(base) is some(some(reach)) {
     prove reach.is_right(base, chart.atlas, chart.chargers)
     prove reach.journeys_home(doors).is_settled(edge, chart.chargers, [])
   }
@@ -178,7 +178,7 @@ pub proof fn way_is_known(chart: Chart, base: Base, node: NodeId, charge: Int, d
   }
 
   if not chart.can_get_home(base, node, charge, doors) { return }
-  (edges, ways) = (chart.atlas.edges, chart.homes[base.home].ways_home(doors))
+  (edges, ways) = (chart.atlas.edges, chart.caches.homes[base.home].ways_home(doors))
   route = chart.route_home(base, node, charge, doors)
   way_is_real(chart, base, node, charge, doors)
   same_route(edges, chart.terms(base, doors), ways.doors, route, node, base.home, charge)
@@ -259,7 +259,7 @@ proof fn round_trip_is_least(chart: Chart, home: NodeId, range: Int, id: EdgeId)
     chart.has_trip(home, range, id) == (before + exit.cost() + exit.cost() + after <= range)
   }
 
-  (edges, terms, kept) = (chart.atlas.edges, chart.usable_terms(range), chart.homes[home])
+  (edges, terms, kept) = (chart.atlas.edges, chart.usable_terms(range), chart.caches.homes[home])
   prove every trip: Trip {
     if trip.tries(edges, terms, home, exit) {
       there is some(before)
@@ -299,7 +299,7 @@ pub proof fn tries_are_trips(chart: Chart, base: Base, id: EdgeId) {
   round_trip_is_least(chart, base.home, base.range, id)
   if chart.chargers.is_empty() { return }
 
-  reach = chart.reaches[base] else never
+  reach = chart.caches.reaches[base] else never
   (edges, terms, exit) = (chart.atlas.edges, chart.usable_terms(base.range), chart.atlas.edges[id])
   (out, back) = (way_there(terms, base.home), way_back(terms, base.home))
   prove reach.is_right(base, chart.atlas, chart.chargers)

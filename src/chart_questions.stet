@@ -2,7 +2,9 @@
 
 part of chart
 
-fn Chart.reach(self, base: Base) -> read Reach { @reaches[base] else panic("there's a charger") }
+fn Chart.reach(self, base: Base) -> read Reach {
+  @caches.reaches[base] else panic("there's a charger")
+}
 
 pub fn Chart.is_stop(self, base: Base, node: NodeId) -> Bool {
   node == base.home or @chargers.has(node)
@@ -12,10 +14,10 @@ pub fn Chart.is_stop(self, base: Base, node: NodeId) -> Bool {
 pub fn Chart.way_home(self, home: NodeId, node: NodeId, doors: Doors = :usable) -> Way? {
   claim result?.cost == @cost_home(home, node, doors)
 
-  @homes[home].ways_home(doors).get(node)
+  @caches.homes[home].ways_home(doors).get(node)
 }
 
-pub fn Chart.ways_out(self, home: NodeId) -> read Ways { @homes[home].outward }
+pub fn Chart.ways_out(self, home: NodeId) -> read Ways { @caches.homes[home].outward }
 
 // The charge that a walker needs at a node to get home, which is what it takes to reach a stop that
 // counts. It's none or more than the range if no charge would do.

@@ -4,9 +4,9 @@ part of chart
 
 pub spec fn Chart.has_base(self, base: Base) -> Bool { @has_home(base.home) and @has_reach(base) }
 
-pub spec fn Chart.has_home(self, home: NodeId) -> Bool { @homes.has(home) }
+pub spec fn Chart.has_home(self, home: NodeId) -> Bool { @caches.homes.has(home) }
 
-pub spec fn Chart.has_reach(self, base: Base) -> Bool { @reaches.has(base) }
+pub spec fn Chart.has_reach(self, base: Base) -> Bool { @caches.reaches.has(base) }
 
 pub spec fn Chart.keeps_bases(self, before: Chart) -> Bool {
   every base: Base {
@@ -22,12 +22,12 @@ pub spec fn Chart.has_chargers_of(self, before: Chart, node: NodeId, has_charger
 }
 
 pub spec fn Chart.cost_home(self, home: NodeId, node: NodeId, doors: Doors) -> Int? {
-  found = @homes.get(home) else return none
+  found = @caches.homes.get(home) else return none
   found.ways_home(doors).way_at(node)?.cost
 }
 
 pub spec fn Chart.cost_from_home(self, home: NodeId, node: NodeId) -> Int? {
-  found = @homes.get(home) else return none
+  found = @caches.homes.get(home) else return none
   found.outward.way_at(node)?.cost
 }
 
@@ -37,7 +37,7 @@ pub spec fn Chart.terms(self, base: Base, doors: Doors) -> Terms {
 
 // These are none until there's a charger.
 spec fn Chart.journeys_home(self, base: Base, doors: Doors) -> Journeys? {
-  reach = try try @reaches.get(base)
+  reach = try try @caches.reaches.get(base)
   reach.journeys_home(doors)
 }
 
@@ -60,7 +60,7 @@ pub spec fn Chart.knows_way_home(self, base: Base, node: NodeId, doors: Doors) -
 // The edge that the cheapest way home that a walker can afford begins with.
 pub spec fn Chart.step_home(self, base: Base, node: NodeId, charge: Int, doors: Doors) -> EdgeId? {
   if @chargers.is_empty() {
-    way = try (try @homes.get(base.home)).ways_home(doors).way_at(node)
+    way = try (try @caches.homes.get(base.home)).ways_home(doors).way_at(node)
     return if way.cost <= charge { way.edge } else { none }
   }
 
@@ -89,7 +89,7 @@ pub spec fn Chart.can_try(self, base: Base, id: EdgeId) -> Bool {
   edge = @atlas.edges.get(id) else return false
   left = base.range - edge.cost() - edge.cost()
   if @chargers.is_empty() { return @can_visit(base, edge.from, left) }
-  @reaches.get(base) is some(some(reach)) and any journey in reach.outward.at(edge.from) {
+  @caches.reaches.get(base) is some(some(reach)) and any journey in reach.outward.at(edge.from) {
     @can_get_home(base, edge.from, left - journey.stretch, :usable)
   }
 }
@@ -127,7 +127,7 @@ pub spec fn Chart.route_home(
   doors: Doors,
 ) -> [EdgeId] {
   if @chargers.is_empty() {
-    found = @homes.get(base.home) else return []
+    found = @caches.homes.get(base.home) else return []
     return found.ways_home(doors).route(@atlas.edges, node)
   }
 

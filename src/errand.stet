@@ -63,7 +63,7 @@ pub fn find_refuge(chart: Chart, start: Start, base: Base) -> Errand {
   claim result.stop == start.base.home or result.can_begin(chart, start)
 
   doors = start.doors(chart)
-  home = Errand { stop: start.base.home, route: [], doors, revision: chart.revision }
+  home = Errand { stop: start.base.home, route: [], doors, revision: chart.revision() }
   if chart.chargers.is_empty() { return home }
   search(chart, start, stop => chart.is_enough(base, stop, base.range, doors)) else home
 }
@@ -143,7 +143,7 @@ fn search(chart: Chart, start: Start, is_goal: fn(NodeId) -> Bool) -> Errand? {
     stop: last.node,
     route: route_to(chart, start, visits, last),
     doors,
-    revision: chart.revision,
+    revision: chart.revision(),
   }
 }
 

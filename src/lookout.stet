@@ -68,7 +68,7 @@ fn Lookout.new(chart: Chart, walker: Walker) -> Lookout {
   var lookout = Lookout {
     start,
     doors: start.doors(chart),
-    bookmark: chart.journal.end(),
+    bookmark: chart.journal().end(),
     charges: Map.of_pairs([(start.node, start.charge)]),
   }
 
@@ -88,8 +88,8 @@ fn Lookout.sees_nothing(edit self, chart: Chart, walker: Walker, rivals: Rivals)
     return false
   }
 
-  changed = chart.journal.since(@bookmark) else return false
-  @bookmark = chart.journal.end()
+  changed = chart.journal().since(@bookmark) else return false
+  @bookmark = chart.journal().end()
   @spread(chart, changed)
 
   if not walker.is_short(chart) {

@@ -62,7 +62,7 @@ type Vantage {
 fn Vantage.new(chart: Chart, origin: NodeId) -> Vantage {
   Vantage {
     origin,
-    bookmark: chart.journal.end(),
+    bookmark: chart.journal().end(),
     reached: Map.of_pairs([(origin, Reached { distance: 0, edge: none })]),
     unsettled: Heap.of([Queued { distance: 0, node: origin }], is_nearer),
   }
@@ -70,12 +70,12 @@ fn Vantage.new(chart: Chart, origin: NodeId) -> Vantage {
 
 // Returns false if it can't, and is of no more use.
 fn Vantage.catch_up(edit self, chart: Chart) -> Bool {
-  for node in chart.journal.since(@bookmark) else return false {
+  for node in chart.journal().since(@bookmark) else return false {
     distance = @reached.get(node)?.distance else continue
     @unsettled.push(Queued { distance, node }, is_nearer)
   }
 
-  @bookmark = chart.journal.end()
+  @bookmark = chart.journal().end()
   true
 }
 

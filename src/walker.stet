@@ -218,12 +218,12 @@ pub fn Walker.reroute(edit self, chart: Chart) {
     or (old @task is :retreating(_) and @task is :retreating(_) | :idle)
 
   if @task is :retreating(errand)
-      and (errand.revision != chart.revision or errand.doors != @real_start().doors(chart)) {
+      and (errand.revision != chart.revision() or errand.doors != @real_start().doors(chart)) {
     @task = @retreat(chart)
   }
 
   :heading(errand) = @task else return
-  if errand.revision == chart.revision
+  if errand.revision == chart.revision()
       or errand.route.is_empty()
       or errand.doors != @start().doors(chart) {
     return
