@@ -9,9 +9,10 @@
 part proofs/in_step
 
 import ./mapwalk { Cost, Exit, Explorer, Order, is_valid_report }
-import ./src/atlas { Atlas, Edge, EdgeId, NodeId, has_only_improved, is_every_way_usable, is_route }
+import ./src/atlas { Atlas, Edge, EdgeId, NodeId }
 import ./src/chart { Chart, compare_ways, route_is_found, step_back, way_is_real }
 import ./src/journeys { Base }
+import ./src/routes { has_only_improved, is_every_way_usable, is_route }
 import ./src/walker { Walker }
 
 // Where an exit really leads, and the name of the exit there that leads back.

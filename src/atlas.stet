@@ -10,6 +10,7 @@
 
 part reports
 
+import ./routes { has_only_improved, is_every_way_usable }
 import ./strikes { Strikes }
 
 // What a move costs or a walker can spend, in any unit. The limit keeps a route's total exact.
@@ -108,13 +109,29 @@ pub fn Edge.beyond(self, doors: Doors) -> NodeId? {
 }
 
 // Whether it's known but not usable, so that the two kinds of Doors differ on it.
-fn Edge.is_unusable_way(self) -> Bool { @end.node() is not none and not @is_usable() }
+pub fn Edge.is_unusable_way(self) -> Bool { @end.node() is not none and not @is_usable() }
 
 // Plans go by the worse of what was listed and what was learned. Otherwise a walker could set out
 // for the same exit, fall short and turn back, forever.
 pub fn Edge.cost(self) -> Cost { max(max(@listed, @learned), @floor) }
 
 pub data Node { name: Text, exits: Map<Text, EdgeId> = Map(), entrances: List<EdgeId> = [] }
+
+// What some changes to an atlas mean for the routes across it.
+pub data News {
+  // The edges that may give a cheaper route than before.
+  shortcuts: List<EdgeId> = [],
+  // Whether a route that was good may now be broken, or cost more.
+  has_setback: Bool = false,
+  // The untried exits that can be taken again. They make no difference to any route.
+  back_on_offer: List<EdgeId> = [],
+  // No edge has changed, and the shortcuts are those at a node that has gained a charger.
+  is_just_a_charger: Bool = false,
+}
+
+pub fn News.changes_routes(self) -> Bool {
+  @has_setback or @is_just_a_charger or not @shortcuts.is_empty()
+}
 
 pub type Atlas {
   pub readonly nodes: List<Node> = [],
@@ -144,160 +161,6 @@ pub type Atlas {
   claim @has_had_unusable_way or is_every_way_usable(@edges)
   claim every id in @untried { id < @edges.size }
   claim every id, edge in @edges { @untried.has(id) == not edge.end.is_tried() }
-
-// What some changes to an atlas mean for the routes across it.
-pub data News {
-  // The edges that may give a cheaper route than before.
-  shortcuts: List<EdgeId> = [],
-  // Whether a route that was good may now be broken, or cost more.
-  has_setback: Bool = false,
-  // The untried exits that can be taken again. They make no difference to any route.
-  back_on_offer: List<EdgeId> = [],
-  // No edge has changed, and the shortcuts are those at a node that has gained a charger.
-  is_just_a_charger: Bool = false,
-}
-
-pub fn News.changes_routes(self) -> Bool {
-  @has_setback or @is_just_a_charger or not @shortcuts.is_empty()
-}
-
-// The edges that a route may use, where it recharges, and what that gives it.
-pub spec data Terms { doors: Doors, chargers: Set<NodeId>, range: Int }
-
-// What a walker leaves a node with, if it gets there with this charge.
-pub spec fn Terms.charge_at(self, node: NodeId, charge: Int) -> Int {
-  if @chargers.has(node) { @range } else { charge }
-}
-
-// Whether these edges, taken in order, are known to lead from one node to another, and a walker
-// that starts with this charge never runs out.
-pub spec fn is_route(
-  edges: [Edge],
-  terms: Terms,
-  route: [EdgeId],
-  from: NodeId,
-  to: NodeId,
-  charge: Int,
-) -> Bool {
-  if charge < 0 { return false }
-  first = route.first() else return from == to
-  first < edges.size
-    and edges[first].from == from
-    and edges[first].beyond(terms.doors) is some(next)
-    and is_route(
-      edges,
-      terms,
-      route[1..],
-      next,
-      to,
-      terms.charge_at(from, charge) - edges[first].cost(),
-    )
-}
-
-pub spec fn route_cost(edges: [Edge], route: [EdgeId]) -> Int {
-  first = route.first() else return 0
-  edge = edges.get(first) else return 0
-  edge.cost() + route_cost(edges, route[1..])
-}
-
-pub spec fn is_every_way_usable(edges: [Edge]) -> Bool {
-  every edge in edges { not edge.is_unusable_way() }
-}
-
-// Letting a route use every known door never breaks it, and makes no difference while all are
-// usable.
-pub proof fn same_route(
-  edges: [Edge],
-  terms: Terms,
-  doors: Doors,
-  route: [EdgeId],
-  from: NodeId,
-  to: NodeId,
-  charge: Int,
-) {
-  require terms.doors is :usable or doors is :known or is_every_way_usable(edges)
-  require is_route(edges, terms, route, from, to, charge)
-  claim is_route(edges, Terms { ..terms, doors }, route, from, to, charge)
-  decreases route.size
-
-  if route.first() is some(id) and edges[id].beyond(terms.doors) is some(next) {
-    same_route(
-      edges,
-      terms,
-      doors,
-      route[1..],
-      next,
-      to,
-      terms.charge_at(from, charge) - edges[id].cost(),
-    )
-  }
-}
-
-// More range and more charge never break a route.
-pub proof fn route_allows_more(
-  edges: [Edge],
-  terms: Terms,
-  range: Cost,
-  route: [EdgeId],
-  from: NodeId,
-  to: NodeId,
-  less: Int,
-  more: Int,
-) {
-  spec wider = Terms { ..terms, range }
-
-  require is_route(edges, terms, route, from, to, less), terms.range <= range, less <= more
-
-  claim is_route(edges, wider, route, from, to, more)
-
-  decreases route.size
-
-  if route.first() is some(id) and edges[id].beyond(terms.doors) is some(next) {
-    had = terms.charge_at(from, less) - edges[id].cost()
-    has = wider.charge_at(from, more) - edges[id].cost()
-    route_allows_more(edges, terms, range, route[1..], next, to, had, has)
-  }
-}
-
-// Every edge that led somewhere still does, and costs no more.
-pub spec fn has_only_improved(before: [Edge], after: [Edge], doors: Doors) -> Bool {
-  before.size <= after.size and every id, edge in before {
-    if edge.beyond(doors) is some(node) {
-      now = after[id]
-      now.from == edge.from and now.beyond(doors) == node and now.cost() <= edge.cost()
-    }
-  }
-}
-
-// Unless there's a setback, no known edge is worse, and each that's new or better is a shortcut.
-pub spec fn News.describes(self, before: [Edge], after: [Edge]) -> Bool {
-  @has_setback or (@covers(before, after, :usable) and @covers(before, after, :known))
-}
-
-spec fn News.covers(self, before: [Edge], after: [Edge], doors: Doors) -> Bool {
-  has_only_improved(before, after, doors) and every id, edge in after {
-    if edge.beyond(doors) is some(node) and not @shortcuts.has(id) {
-      id < before.size and before[id].beyond(doors) == node and before[id].cost() == edge.cost()
-    }
-  }
-}
-
-pub spec fn News.adds_to(self, earlier: News) -> Bool {
-  @has_setback or (not earlier.has_setback and every id in earlier.shortcuts { @shortcuts.has(id) })
-}
-
-// No edge has become one that counts as tried.
-spec fn has_tried_nothing(before: [Edge], after: [Edge]) -> Bool {
-  every id, edge in after {
-    if edge.end.is_tried() { id < before.size and before[id].end.is_tried() }
-  }
-}
-
-pub spec fn Atlas.node_named(self, name: Str) -> NodeId? { @ids.get(name) }
-
-pub spec fn Atlas.has_exit(self, node: NodeId, name: Str) -> Bool {
-  node < @nodes.size and @nodes[node].exits.get(name) is some(id) and not @edges[id].is_left_out
-}
 
 pub fn Atlas.new() -> Atlas { Atlas {} }
 

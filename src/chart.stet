@@ -3,16 +3,14 @@
 
 part chart_caches, chart_questions, chart_rules, chart_lemmas
 
-import ./atlas {
-  Atlas, Cost, Doors, Edge, EdgeId, Exit, News, NodeId, Terms, has_distinct_names,
-  is_every_way_usable, is_route, route_allows_more, route_cost, same_route,
-}
+import ./atlas { Atlas, Cost, Doors, Edge, EdgeId, Exit, News, NodeId, has_distinct_names }
 import ./home { Home }
 import ./journal { Journal }
 import ./journeys {
   Base, Journeys, journey_is_found, journey_is_link, journey_is_real, link_has_journey,
 }
 import ./reach { Reach, reach_gains_charger, reach_survives }
+import ./routes { Terms, is_every_way_usable, is_route, route_allows_more, route_cost, same_route }
 import ./trips { Trip, has_trip, join_links, split_trip, way_back, way_there }
 import ./ways { Way, Ways, finds_route, leads_home, link_has_way, way_is_link }
 

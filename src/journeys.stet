@@ -4,9 +4,8 @@
 
 part journey_rules
 
-import ./atlas {
-  Atlas, Cost, Doors, Edge, EdgeId, News, NodeId, Terms, has_only_improved, is_route, route_cost,
-}
+import ./atlas { Atlas, Cost, Doors, Edge, EdgeId, News, NodeId }
+import ./routes { Terms, has_only_improved, is_route, route_cost }
 import ./trips { Half, extend_link, link_at_home }
 import ./ways { Direction, Total }
 

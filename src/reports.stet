@@ -176,3 +176,33 @@ spec fn Edge.keeps_score(self, was: Edge, earlier: Int, strikes: Int) -> Bool {
     and (@floor == was.floor or (strikes == 10 and @floor > was.floor))
     and (@is_set_aside == was.is_set_aside or (strikes == 10 and @is_set_aside))
 }
+
+// Unless there's a setback, no known edge is worse, and each that's new or better is a shortcut.
+pub spec fn News.describes(self, before: [Edge], after: [Edge]) -> Bool {
+  @has_setback or (@covers(before, after, :usable) and @covers(before, after, :known))
+}
+
+spec fn News.covers(self, before: [Edge], after: [Edge], doors: Doors) -> Bool {
+  has_only_improved(before, after, doors) and every id, edge in after {
+    if edge.beyond(doors) is some(node) and not @shortcuts.has(id) {
+      id < before.size and before[id].beyond(doors) == node and before[id].cost() == edge.cost()
+    }
+  }
+}
+
+pub spec fn News.adds_to(self, earlier: News) -> Bool {
+  @has_setback or (not earlier.has_setback and every id in earlier.shortcuts { @shortcuts.has(id) })
+}
+
+// No edge has become one that counts as tried.
+spec fn has_tried_nothing(before: [Edge], after: [Edge]) -> Bool {
+  every id, edge in after {
+    if edge.end.is_tried() { id < before.size and before[id].end.is_tried() }
+  }
+}
+
+pub spec fn Atlas.node_named(self, name: Str) -> NodeId? { @ids.get(name) }
+
+pub spec fn Atlas.has_exit(self, node: NodeId, name: Str) -> Bool {
+  node < @nodes.size and @nodes[node].exits.get(name) is some(id) and not @edges[id].is_left_out
+}

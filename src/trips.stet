@@ -1,7 +1,8 @@
 // What it means for a range to be enough for an exit, in terms of the map alone. Only claims use
 // this.
 
-import ./atlas { Edge, EdgeId, NodeId, Terms, is_route }
+import ./atlas { Edge, EdgeId, NodeId }
+import ./routes { Terms, is_route }
 import ./ways { Direction }
 
 // The edges of a way between a node and home, listed from the node's end.

@@ -1,7 +1,8 @@
 // The cheapest known ways between one home and every other node, kept up to date as the atlas
 // grows. A new edge only revisits the nodes that it brings nearer.
 
-import ./atlas { Atlas, Doors, Edge, EdgeId, News, NodeId, Terms, is_route }
+import ./atlas { Atlas, Doors, Edge, EdgeId, News, NodeId }
+import ./routes { Terms, is_route }
 import ./trips { Half, extend_link, link_at_home }
 
 pub type Direction = to_home | from_home
