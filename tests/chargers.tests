@@ -95,7 +95,7 @@ test "case 2: a walker only keeps enough to reach a charger, and goes home by wa
 
 test "case 3: a walker whose way to its charger is shut is stranded until it opens" {
   var house = house_after_lab()
-  expect house.explorer.blocked("ada", none) == :stranded
+  expect house.blocked("ada") == :stranded
   house.explorer.retry("hall", "bay")
   expect house.explorer.next("ada") == :go("bay")
 }
@@ -326,8 +326,7 @@ test "a walker that's cut off heads for a charger that has work, and then for th
   house.room("lab", [("bay", 4)])
   house.join("ada", 10)
   house.overlook("hall", "dock")
-  expect house.explorer.arrive("ada", "hall", house.rooms["hall"], back: none) == :go("bay")
-  house.places["ada"] = "hall"
+  expect house.drop_into("ada", "hall") == :go("bay")
   for node in ["bay", "lab", "bay"] {
     if house.arrive("ada", node) == :recharge { house.recharge("ada") }
   }
@@ -342,8 +341,7 @@ test "a walker that couldn't get home doesn't head for a charger, but recharges 
   house.room("bay", [("pit", 3), ("lab", 8)])
   house.room("lab", [("bay", 1), ("loft", 3)])
   house.join("ada", 10)
-  expect house.explorer.arrive("ada", "pit", house.rooms["pit"], back: none) == :go("bay")
-  house.places["ada"] = "pit"
+  expect house.drop_into("ada", "pit") == :go("bay")
   house.arrive("ada", "bay", has_charger: true)
   expect house.recharge("ada") == :go("lab")
   expect house.arrive("ada", "lab") == :stranded
@@ -397,5 +395,5 @@ test "a walker that's blocked on its last step to a charger chooses afresh" {
   house.join("ada", 9)
   expect house.arrive("ada", "hall") == :go("bay")
   house.overlook("bay", "lab")
-  expect house.explorer.blocked("ada", none) == :go("dock")
+  expect house.blocked("ada") == :go("dock")
 }

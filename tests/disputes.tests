@@ -119,7 +119,7 @@ test "any number are forgiven while untried exits are being tried" {
   house.join("ada", 9)
   for _ in 0..5 {
     house.haggle(10)
-    house.explorer.blocked("ada", none)
+    house.blocked("ada")
   }
 
   expect house.mapped("dock", "hall") is some(exit) and exit.cost == 2 and not exit.is_disputed
@@ -196,7 +196,7 @@ test "a door that keeps stopping one walker and letting another through is set a
   for _ in 0..11 {
     expect house.state("dock", "hall") == :leads_to("hall")
     for name in ["ada", "bob"] { house.join(name, 9) }
-    house.explorer.blocked("ada", none)
+    house.blocked("ada")
     house.arrive("bob", "hall")
     for name in ["ada", "bob"] { house.explorer.remove_walker(name) }
   }
@@ -260,7 +260,7 @@ test "an untried exit is held to its eleventh rise in cost, but not to its tenth
   expect (copy house).look("ada", [("hall", 1)]) == :go("hall")
 
   house.look("ada", [("hall", 13)])
-  expect house.look("ada", [("hall", 1)]) == :wait and house.mapped("dock", "hall")?.cost == 13
+  expect house.look("ada", [("hall", 1)]) == :wait and house.cost("dock", "hall") == 13
   house.expect_hall_door(:unexplored(:out_of_range(26)), is_disputed: true)
   house.explorer.retry("dock", "hall")
   expect house.explorer.next("ada") == :go("hall")

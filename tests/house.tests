@@ -3,7 +3,8 @@
 import mapwalk { Cost, Exit, ExitState, MappedExit, Order }
 import ./audit { Audited }
 
-// Each exit is named for the node that it leads to, and a node always lists the same exits.
+// Each exit is named for the node that it leads to, and a node lists the exits that its room has
+// now.
 pub data House {
   rooms: Map<Text, List<Exit>>,
   explorer: Audited = Audited {},
@@ -11,6 +12,14 @@ pub data House {
 }
 
 pub fn House.new() -> House { House { rooms: Map() } }
+
+// Ada has just joined at the dock, which has these exits.
+pub fn House.with_ada(range: Cost, dock: [(Str, Cost)]) -> House {
+  var house = House.new()
+  house.room("dock", dock)
+  house.join("ada", range)
+  house
+}
 
 pub fn House.room(edit self, name: Str, exits: [(Str, Cost)]) {
   @rooms[name] = exits.map(((to, cost)) => Exit { name: to, cost })
@@ -41,7 +50,20 @@ pub fn House.arrive(
   @explorer.arrive(name, node, @rooms[node], back, charge, has_charger)
 }
 
-// The same, but by a one-way edge.
+// The same, for a walker that's already under way, and finds that the room has just these exits.
+pub fn House.arrive_to_find(
+  edit self,
+  name: Str,
+  node: Str,
+  exits: [(Str, Cost)],
+  charge: Cost? = none,
+) -> ignorable Order {
+  expect @explorer.model.team[name].trip is not none
+  @room(node, exits)
+  @arrive(name, node, charge: charge)
+}
+
+// The walker has to have been sent to this node, and names no way back.
 pub fn House.drop_into(
   edit self,
   name: Str,
@@ -51,6 +73,10 @@ pub fn House.drop_into(
   expect @explorer.next(name) == :go(node)
   @places[name] = node
   @explorer.arrive(name, node, @rooms[node], back: none, has_charger: has_charger)
+}
+
+pub fn House.blocked(edit self, name: Str, charge: Cost? = none) -> ignorable Order {
+  @explorer.blocked(name, charge)
 }
 
 // The walker looks again, and finds that its room now has just these exits.
@@ -68,6 +94,8 @@ pub fn House.recharge(edit self, name: Str) -> ignorable Order {
 pub fn House.mapped(self, node: Str, name: Str) -> MappedExit? {
   @explorer.real.map().exits.first_where(exit => exit.node == node and exit.name == name)
 }
+
+pub fn House.cost(self, node: Str, name: Str) -> Cost? { @mapped(node, name)?.cost }
 
 pub fn House.state(self, node: Str, name: Str) -> ExitState? { @mapped(node, name)?.state }
 

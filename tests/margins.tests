@@ -107,7 +107,7 @@ test "a walker that knows no way home only takes an exit that leaves it its marg
   house.room("dock", [("pit", 1)])
   house.room("pit", [("lab", 8), ("bay", 7)])
   house.join("ada", 10, margin: 2)
-  expect house.explorer.arrive("ada", "pit", house.rooms["pit"], back: none) == :go("bay")
+  expect house.drop_into("ada", "pit") == :go("bay")
 }
 
 test "case 5: a walker that an overrun leaves short takes no exit, and spends its margin" {
@@ -180,7 +180,7 @@ test "a walker spends its margin to get round a shut door" {
   house.add_exit("hall", "lab", 1)
   house.join("ada", 8, margin: 3)
   house.overlook("hall", "dock")
-  expect house.explorer.arrive("ada", "hall", house.rooms["hall"], back: none) == :go("yard")
+  expect house.drop_into("ada", "hall") == :go("yard")
 }
 
 test "a walker that's short and cut off takes no exit, and keeps enough for the shut door" {

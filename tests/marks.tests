@@ -21,7 +21,7 @@ fn at_lab_door() -> House {
 test "case 5: a walker isn't sent round behind a door that's locked on both sides" {
   var house = at_lab_door()
   house.explorer.mark_blocked("lab", "hall")
-  house.explorer.blocked("ada", none)
+  house.blocked("ada")
   house.arrive("ada", "dock")
   expect house.recharge("ada") == :wait and house.explorer.real.is_finished()
   expect house.state("hall", "lab") == :blocked and house.state("lab", "hall") == :blocked
@@ -34,7 +34,7 @@ test "case 5: a walker isn't sent round behind a door that's locked on both side
 
 test "the far side of a blocked door is counted on unless it's marked" {
   var house = at_lab_door()
-  house.explorer.blocked("ada", none)
+  house.blocked("ada")
   house.arrive("ada", "dock")
   expect house.recharge("ada") == :go("lab") and house.state("lab", "hall") == :leads_to("hall")
 }
@@ -64,7 +64,7 @@ test "case 6: marking again changes nothing, and a move that's under way stands"
 test "an exit that was blocked before anyone got through can't be marked" {
   var house = at_lab_door()
   house.arrive("ada", "lab")
-  house.explorer.blocked("ada", none)
+  house.blocked("ada")
   expect house.explorer.mark_blocked("lab", "loft") fails :unknown_destination("loft")
 }
 
