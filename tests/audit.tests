@@ -86,6 +86,12 @@ pub fn Audited.remove_walker(edit self, name: Str) {
   _ = @check_map()
 }
 
+// A passer-by joins at a node just to list these exits there, and leaves.
+pub fn Audited.glance(edit self, node: Str, exits: [Exit], has_charger: Bool = false) {
+  @add_walker("passer-by", 0, node, exits, has_charger)
+  @remove_walker("passer-by")
+}
+
 // Notes any charger that the walker reported, checks its order, and notes the move that it starts.
 fn Audited.obey(edit self, name: Str, order: Order, has_charger: Bool = false) -> Order {
   if has_charger { @model.chargers.add(@model.team[name].node) }

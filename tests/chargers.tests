@@ -149,16 +149,10 @@ test "case 4: a walker that has the range heads for a charger, and holds no exit
 test "an exit needs enough range to get home from its charger, by an open way" {
   var house = house_with_far_bay()
   house.join("cy", 9)
-  house.explorer.add_walker(
-    "di",
-    0,
-    "bay",
-    [Exit { name: "dock", cost: 11 }] + house.rooms["bay"][1..],
-  )
-  house.explorer.remove_walker("di")
+  house.rooms["bay"][0].cost = 11
+  house.glance("bay")
   expect house.state("bay", "lab") == :unexplored(:out_of_range(11))
-  house.explorer.add_walker("di", 0, "bay", house.rooms["bay"][1..])
-  house.explorer.remove_walker("di")
+  house.overlook("bay", "dock")
   expect house.state("bay", "lab") == :unexplored(:no_route)
 }
 

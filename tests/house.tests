@@ -124,8 +124,7 @@ pub fn House.scouted(passages: [(Str, Str, Int)], chargers: [Str]) -> House {
 
 // A passer-by reports the room's exits as they now are.
 pub fn House.glance(edit self, room: Str, has_charger: Bool = false) {
-  @join("passer-by", 0, room, has_charger)
-  @explorer.remove_walker("passer-by")
+  @explorer.glance(room, @rooms[room], has_charger)
 }
 
 pub fn House.add_exit(edit self, room: Str, name: Str, cost: Cost) {

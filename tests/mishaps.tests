@@ -131,15 +131,10 @@ fn disturb(edit explorer: Audited, edit nodes: List<List<Arc>>, edit rng: random
       edit arc = nodes[node][exit.name.to_int() else panic("not an exit")]
       arc.cost /= 2
     }
-    else => glance(edit explorer, exit.node, listed(nodes[node]).filter(e => e.name != exit.name))
+    else => explorer.glance(exit.node, listed(nodes[node]).filter(e => e.name != exit.name))
   }
 
-  glance(edit explorer, exit.node, listed(nodes[node]))
-}
-
-fn glance(edit explorer: Audited, node: Str, exits: [Exit]) {
-  explorer.add_walker("passer-by", 0, node, exits)
-  explorer.remove_walker("passer-by")
+  explorer.glance(exit.node, listed(nodes[node]))
 }
 
 test "exploration ends in a world of one-way edges, locked doors and understated costs" {
@@ -238,7 +233,7 @@ test "while no move costs more than is listed, an exit costs what it was last li
     // Some node's exits are seen to go up or down in price.
     node = rng.below(nodes.size)
     for edit repriced in nodes[node] { repriced.cost = rng.below(4) }
-    glance(edit explorer, "{node}", listed(nodes[node]))
+    explorer.glance("{node}", listed(nodes[node]))
 
     map = explorer.real.map()
     arcs = map.nodes.flat_map(name => nodes[name.to_int() else panic("not a node")])
@@ -272,15 +267,15 @@ test "exits that were overlooked leave no trace once they're listed again" (seed
 
     var twin = copy explorer
     for _ in 0..2 {
-      glance(edit explorer, node, all.filter(_ => rng.chance(0.5)))
+      explorer.glance(node, all.filter(_ => rng.chance(0.5)))
       retried = copy rng.choice(all) else continue
       if rng.chance(0.5) { continue }
       explorer.retry(node, retried.name)
       twin.retry(node, retried.name)
     }
 
-    glance(edit explorer, node, all)
-    glance(edit twin, node, all)
+    explorer.glance(node, all)
+    twin.glance(node, all)
     expect explorer.real.map() == twin.real.map()
   }
 }

@@ -275,10 +275,7 @@ fn open_everything(edit world: World) {
     }
   }
 
-  for node in copy world.seen {
-    world.explorer.add_walker("passer-by", 0, "{node}", world.exits(node))
-    world.explorer.remove_walker("passer-by")
-  }
+  for node in copy world.seen { world.explorer.glance("{node}", world.exits(node)) }
 }
 
 test "whatever was shut or overlooked, everyone gets home once it's all open again" (seed: Int) {
