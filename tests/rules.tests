@@ -1,7 +1,7 @@
 // The rules in NOTES.md, checked from outside on generated worlds with two-way edges.
 
 import random
-import ./world { Passage, Robot, World, passage_of }
+import ./world { Passage, Profile, World, passage_of }
 
 // The true cost from the nearest of some nodes to each one that they're connected to.
 fn distances(passages: [Passage], starts: [Int]) -> Map<Int, Int> {
@@ -22,11 +22,11 @@ fn distances(passages: [Passage], starts: [Int]) -> Map<Int, Int> {
 }
 
 // The true cost from each node to the nearest stop that a robot could get home from by these links.
-fn to_stops(world: World, robot: Robot, links: [Passage]) -> Map<Int, Int> {
-  var stops: List<Int> = [robot.home]
+fn to_stops(world: World, profile: Profile, links: [Passage]) -> Map<Int, Int> {
+  var stops: List<Int> = [profile.home]
   for _ in world.chargers {
     for node, cost in distances(links, stops) {
-      if world.chargers.has(node) and cost <= robot.range { stops.push_unique(node) }
+      if world.chargers.has(node) and cost <= profile.range { stops.push_unique(node) }
     }
   }
 
@@ -34,7 +34,7 @@ fn to_stops(world: World, robot: Robot, links: [Passage]) -> Map<Int, Int> {
 }
 
 fn true_reserves(world: World) -> List<Map<Int, Int>> {
-  world.bodies.map(body => to_stops(world, body.robot, world.passages))
+  world.bodies.map(body => to_stops(world, body.profile, world.passages))
 }
 
 fn check_everyone_can_return(world: World, reserves: [Map<Int, Int>]) {
@@ -65,13 +65,13 @@ fn check_completeness(world: World) {
 fn check_ending(world: World, walked_before: Set<Int>) {
   var in_range = Set<Int>()
   for body in world.bodies {
-    robot = Robot { home: body.robot.home, range: body.robot.range - body.robot.margin }
-    from_stops = to_stops(world, robot, world.walked.map(number => world.passages[number]))
-    expect body.node == body.robot.home and body.charge == body.robot.range
+    profile = Profile { home: body.profile.home, range: body.profile.range - body.profile.margin }
+    from_stops = to_stops(world, profile, world.walked.map(number => world.passages[number]))
+    expect body.node == body.profile.home and body.charge == body.profile.range
     for number, passage in world.passages {
       distance = from_stops.get(passage.a) else continue
       nearer_end = min(distance, from_stops[passage.b])
-      if 2 * (nearer_end + passage.cost) <= robot.range { in_range.add(number) }
+      if 2 * (nearer_end + passage.cost) <= profile.range { in_range.add(number) }
     }
   }
 
@@ -81,7 +81,7 @@ fn check_ending(world: World, walked_before: Set<Int>) {
 // The map has every exit that was seen, where it really leads, and a reason if it's unexplored.
 fn check_map(world: World) {
   from_stops =
-    distances(world.passages, world.bodies.map(body => body.robot.home) + world.chargers.keys())
+    distances(world.passages, world.bodies.map(body => body.profile.home) + world.chargers.keys())
   map = world.explorer.real.map()
   expect map.nodes == world.seen.map(node => "{node}")
   expect map.chargers
@@ -113,8 +113,8 @@ fn check_map(world: World) {
   }
 }
 
-fn explore(passages: [Passage], robots: [Robot], seed: Int) {
-  finish(World.of(passages, robots), seed)
+fn explore(passages: [Passage], profiles: [Profile], seed: Int) {
+  finish(World.of(passages, profiles), seed)
 }
 
 fn finish(take world: World, seed: Int) {
@@ -135,7 +135,7 @@ type Range = Int where 0 <= it <= 30
 
 test "the rules hold in small worlds" (ends: [(Few, Few, Few)], starts: [(Few, Range)], seed: Int) {
   passages = ends.map(((a, b, cost)) => Passage { a, b, cost })
-  explore(passages, starts.map(((home, range)) => Robot { home, range }), seed)
+  explore(passages, starts.map(((home, range)) => Profile { home, range }), seed)
 }
 
 test "the rules hold in small worlds with chargers" (
@@ -146,8 +146,8 @@ test "the rules hold in small worlds with chargers" (
 ) {
   set_time_limit(120s)
   passages = ends.map(((a, b, cost)) => Passage { a, b, cost })
-  robots = starts.first_items(4).map(((home, a, b)) => Robot { home, range: a + b })
-  finish(World.of(passages, robots, [chargers.0, chargers.1, chargers.2]), seed)
+  profiles = starts.first_items(4).map(((home, a, b)) => Profile { home, range: a + b })
+  finish(World.of(passages, profiles, [chargers.0, chargers.1, chargers.2]), seed)
 }
 
 // Random turns would soon break any cycle of walkers that take an exit from each other.
@@ -157,13 +157,13 @@ test "exploration ends when robots take turns in step, however long they take to
   set_time_limit(120s)
   var rng = random.new(seed)
   passages = List.filled_by(5, i => Passage { a: i + 1, b: rng.below(i + 1), cost: rng.below(3) })
-  robots = List.filled_by(2 + rng.below(4), _ => Robot { home: 0, range: 12 })
-  var world = World.of(passages, robots, List.filled_by(3, _ => rng.below(6)))
-  var waited = List.filled(robots.size, 0)
+  profiles = List.filled_by(2 + rng.below(4), _ => Profile { home: 0, range: 12 })
+  var world = World.of(passages, profiles, List.filled_by(3, _ => rng.below(6)))
+  var waited = List.filled(profiles.size, 0)
   delay = rng.below(4)
   for _ in 0..200 {
     if world.explorer.real.is_finished() { break }
-    for i in 0..robots.size {
+    for i in 0..profiles.size {
       waited[i] = if world.bodies[i].order is :recharge and waited[i] < delay {
         waited[i] + 1
       } else {
@@ -183,8 +183,8 @@ test "doors that were shut leave no trace once they're retried" (
   ranges: (Range, Range),
   seed: Int,
 ) {
-  robots = [Robot { home: 0, range: ranges.0 }, Robot { home: 1, range: ranges.1 }]
-  var world = World.of(ends.map(((a, b, cost)) => Passage { a, b, cost }), robots)
+  profiles = [Profile { home: 0, range: ranges.0 }, Profile { home: 1, range: ranges.1 }]
+  var world = World.of(ends.map(((a, b, cost)) => Passage { a, b, cost }), profiles)
   var rng = random.new(seed)
   for _ in 0..rng.below(30) {
     if rng.chance(0.3) { world.jam(rng.below(2)) } else { world.take_turn(rng.below(2)) }
@@ -195,7 +195,7 @@ test "doors that were shut leave no trace once they're retried" (
   }
 
   // A shut door may have stranded a robot, so each starts again from home.
-  world.start(robots)
+  world.start(profiles)
   finish(world, seed)
 }
 
@@ -209,12 +209,12 @@ fn winding_world(edit rng: random.Rng, has_chargers: Bool = false) -> World {
     passages.push(Passage { a: rng.below(41), b: rng.below(41), cost: rng.below(9) })
   }
 
-  robots = List.filled_by(1 + rng.below(4), _ => {
-    Robot { home: 20 * rng.below(3), range: rng.below(if has_chargers { 25 } else { 80 }) }
+  profiles = List.filled_by(1 + rng.below(4), _ => {
+    Profile { home: 20 * rng.below(3), range: rng.below(if has_chargers { 25 } else { 80 }) }
   })
 
   chargers = List.filled_by(if has_chargers { 1 + rng.below(10) } else { 0 }, _ => rng.below(41))
-  World.of(passages, robots, chargers)
+  World.of(passages, profiles, chargers)
 }
 
 test "the rules hold in long, winding worlds" {
@@ -233,7 +233,7 @@ test "the rules hold in long, winding worlds with chargers" {
 fn add_margins(edit world: World, edit rng: random.Rng) {
   world.start(world.bodies.map(body => {
     margin = rng.below(6)
-    Robot { ..body.robot, range: body.robot.range + margin, margin }
+    Profile { ..body.profile, range: body.profile.range + margin, margin }
   }))
 }
 
@@ -248,7 +248,7 @@ test "a robot with a margin does just what one with that much less range does" (
     twin.take_turn(i)
     world.take_turn(i)
     expect world.bodies[i].order == twin.bodies[i].order
-    expect world.bodies[i].charge >= world.bodies[i].robot.margin
+    expect world.bodies[i].charge >= world.bodies[i].profile.margin
   }
 
   expect world.explorer.real.is_finished()
@@ -298,7 +298,7 @@ test "everyone gets home once it's all open again, however their margins were ch
 
 fn change_a_margin(edit world: World, edit rng: random.Rng) {
   i = rng.below(world.bodies.size)
-  world.set_margin(i, rng.between(0, world.bodies[i].robot.range / rng.between(1, 5)))
+  world.set_margin(i, rng.between(0, world.bodies[i].profile.range / rng.between(1, 5)))
 }
 
 test "no change of margin strands a robot, or keeps it from the exits then in its range" (
@@ -359,11 +359,11 @@ test "locked or overlooked exits that nobody has been through don't keep anyone 
   expect world.explorer.real.is_finished()
   links = world.walked.map(number => world.passages[number])
   for body in world.bodies {
-    expect body.node == body.robot.home
-    from_stops = to_stops(World { ..world, passages: links }, body.robot, links)
+    expect body.node == body.profile.home
+    from_stops = to_stops(World { ..world, passages: links }, body.profile, links)
     for exit in world.explorer.real.map().exits {
       distance = from_stops.get(exit.node.to_int() else panic("not a node")) else continue
-      if 2 * (distance + exit.cost) <= body.robot.range {
+      if 2 * (distance + exit.cost) <= body.profile.range {
         expect exit.state is not :unexplored(_) or exit.state is :unexplored(:missing)
       }
     }
@@ -385,7 +385,7 @@ test "once a door is known to be locked, nobody is sent to either side of it, or
 
   world.jam(0)
   world.mark(locked)
-  world.start(world.bodies.map(body => body.robot))
+  world.start(world.bodies.map(body => body.profile))
   world.run(seed, now => {
     for body in now.bodies {
       expect body.order != :stranded
@@ -431,5 +431,5 @@ test "a robot that reports its charge only falls short by trying a passage" (see
 test "the largest costs and ranges are exact" {
   most = 0xffff_ffff
   passages = [Passage { a: 0, b: 1, cost: most / 2 }, Passage { a: 1, b: 2, cost: most }]
-  explore(passages, [Robot { home: 0, range: each(most, most - 2) }], 0)
+  explore(passages, [Profile { home: 0, range: each(most, most - 2) }], 0)
 }

@@ -1,9 +1,9 @@
 // How well walkers share the work, counted in rounds in which each makes one move.
 
-import ./world { Passage, Robot, World }
+import ./world { Passage, Profile, World }
 
 fn rounds(passages: [Passage], walkers: Int) -> Int {
-  var world = World.of(passages, List.filled(walkers, Robot { home: 0, range: 1_000_000 }))
+  var world = World.of(passages, List.filled(walkers, Profile { home: 0, range: 1_000_000 }))
   count = world.run_in_rounds()
   expect world.explorer.real.is_complete()
   count

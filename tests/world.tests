@@ -9,10 +9,11 @@ import ./audit { Audited }
 // costs `extra` more than is listed.
 pub data Passage { a: Int, b: Int, cost: Cost, extra: Cost = 0 }
 
-pub data Robot { home: Int, range: Cost, margin: Cost = 0 }
+// What a robot joins with.
+pub data Profile { home: Int, range: Cost, margin: Cost = 0 }
 
 // A robot is named for its position in the list.
-pub data Body { robot: Robot, node: Int, charge: Int, order: Order }
+pub data Body { profile: Profile, node: Int, charge: Int, order: Order }
 
 pub data World {
   passages: List<Passage>,
@@ -25,27 +26,27 @@ pub data World {
   gives_charge: Bool = false,
 }
 
-pub fn World.of(passages: [Passage], robots: [Robot], chargers: [Int] = []) -> World {
+pub fn World.of(passages: [Passage], profiles: [Profile], chargers: [Int] = []) -> World {
   var world = World { passages, chargers: Set.of(chargers) }
-  world.start(robots)
+  world.start(profiles)
   world
 }
 
-// Puts these robots at their homes, in place of any that were out.
-pub fn World.start(edit self, robots: [Robot]) {
+// Puts robots with these profiles at their homes, in place of any that were out.
+pub fn World.start(edit self, profiles: [Profile]) {
   for i in 0..@bodies.size { @explorer.remove_walker("{i}") }
   @bodies.clear()
-  for i, robot in robots {
-    has_charger = @seen.add(robot.home) and @chargers.has(robot.home)
+  for i, profile in profiles {
+    has_charger = @seen.add(profile.home) and @chargers.has(profile.home)
     order = @explorer.add_walker(
       "{i}",
-      robot.range,
-      "{robot.home}",
-      @exits(robot.home),
+      profile.range,
+      "{profile.home}",
+      @exits(profile.home),
       has_charger,
-      robot.margin,
+      profile.margin,
     )
-    @bodies.push(Body { robot, node: robot.home, charge: robot.range, order })
+    @bodies.push(Body { profile, node: profile.home, charge: profile.range, order })
   }
 }
 
@@ -96,7 +97,7 @@ pub fn World.mark(edit self, number: Int) {
 }
 
 pub fn World.set_margin(edit self, i: Int, margin: Cost) {
-  @bodies[i].robot.margin = margin
+  @bodies[i].profile.margin = margin
   @bodies[i].order = @explorer.set_margin("{i}", margin)
 }
 
@@ -112,8 +113,8 @@ pub fn World.take_turn(edit self, i: Int, overlooked: [Int] = []) {
   @bodies[i].order = match copy @bodies[i].order {
     :go(exit) => @walk(i, exit, overlooked)
     :recharge => {
-      expect @bodies[i].node == @bodies[i].robot.home or @chargers.has(@bodies[i].node)
-      @bodies[i].charge = @bodies[i].robot.range
+      expect @bodies[i].node == @bodies[i].profile.home or @chargers.has(@bodies[i].node)
+      @bodies[i].charge = @bodies[i].profile.range
       @explorer.recharged("{i}")
     }
     :wait | :stranded => @explorer.next("{i}")
