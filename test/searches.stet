@@ -1,77 +1,49 @@
 // Explores worlds in which a walker would search the same ground again and again, through the built
 // package. Each has to be mapped within 10 seconds.
 
-import mapwalk { Exit, Explorer, Order }
+import /tests/outing { Outing, Rover }
+import /tests/site { Heading, Site }
 
-// Each exit is named for the node that it leads to, and costs 1. It's one-way unless that node has
-// one that leads back.
-data World {
-  neighbors: List<List<Int>> = [],
-  home: Int = 0,
-  // The exits that nobody can get through, by their two ends.
-  locked: Set<(Int, Int)> = Set(),
-  // These nodes also list a cliff, which nobody can afford.
-  cliffs: Set<Int> = Set(),
-  chargers: Set<Int> = Set(),
-}
-
-fn World.exits(self, node: Int) -> List<Exit> {
-  var exits = @neighbors[node].map(neighbor => Exit { name: "{neighbor}", cost: 1 })
-  if @cliffs.has(node) { exits.push(Exit { name: "cliff", cost: 2_000_000 }) }
-  exits
-}
-
-// Returns its square 0,0.
-fn World.add_floor(edit self, width: Int, depth: Int) -> ignorable Int {
-  corner = @neighbors.size
-  for square in 0..width * depth {
-    (x, y) = (square % width, square / width)
-    beside = [(x + 1, y), (x, y + 1), (x - 1, y), (x, y - 1)].filter(
-      ((a, b)) => 0 <= a < width and 0 <= b < depth
-    )
-    @neighbors.push(beside.map(((a, b)) => corner + width * b + a))
-  }
-
-  corner
-}
+const order: List<Heading> = [:east, :south, :west, :north]
+const time_limit = 10s
 
 // The floor's first exit goes down to the cellar, by a drop or by a door that's locked from below.
-fn floor_and_cellar(width: Int, depth: Int, has_door: Bool) -> World {
-  var world = World {}
-  world.add_floor(width, depth)
-  cellar = world.add_floor(100, 100)
-  world.neighbors[0].insert(0, cellar)
+fn floor_and_cellar(width: Int, depth: Int, has_door: Bool) -> Site {
+  var site = Site {}
+  site.add_floor(width, depth, order)
+  cellar = site.add_floor(100, 100, order)
+  site.neighbors[0].insert(0, cellar)
   if has_door {
-    world.neighbors[cellar].push(0)
-    world.locked.add((cellar, 0))
+    site.neighbors[cellar].push(0)
+    site.locked.add((cellar, 0))
   }
 
-  world
+  site
 }
 
 // The first two exits drop into one tunnel. Whoever is second can never catch the first.
-fn corridor_and_tunnel() -> World {
-  var world = World {}
-  world.add_floor(25_000, 2)
-  tunnel = world.add_floor(50_000, 1)
-  world.neighbors.push([tunnel])
-  for drop in [world.neighbors.size - 1, tunnel] { world.neighbors[0].insert(0, drop) }
-  world
+fn corridor_and_tunnel() -> Site {
+  var site = Site {}
+  site.add_floor(25_000, 2, order)
+  tunnel = site.add_floor(50_000, 1, order)
+  site.neighbors.push([tunnel])
+  for drop in [site.neighbors.size - 1, tunnel] { site.neighbors[0].insert(0, drop) }
+  site
 }
 
 // Screen n lists its parent, its submenus, and then any one-way link that it has. Screen 0's parent
 // is the login screen, which is the last node.
-fn menus(link_from: fn(Int) -> Int?) -> World {
+fn menus(link_from: fn(Int) -> Int?) -> Site {
   login = 100_000
-  var world = World { home: login }
+  var site = Site { home: login }
   for screen in 0..login {
     submenus = List.filled_by(10, i => 10 * screen + 1 + i).filter(other => other < login)
-    world.neighbors.push([if screen == 0 { login } else { (screen - 1) / 10 }] + submenus)
-    if link_from(screen) is some(other) { world.neighbors[screen].push_unique(other) }
+    site.neighbors.push([if screen == 0 { login } else { (screen - 1) / 10 }] + submenus)
+    if link_from(screen) is some(other) { site.neighbors[screen].push_unique(other) }
   }
 
-  world.neighbors.push([0])
-  world
+  site.neighbors.push([0])
+  site
 }
 
 fn section_of(screen: Int) -> Int {
@@ -80,115 +52,48 @@ fn section_of(screen: Int) -> Int {
   section
 }
 
-// Once it's stranded, its margin is set to `late_margin`.
-data Walker { range: Int = 1_000_000, late_margin: Int? = none }
-
-// All the walkers have to end at home, but the first few are `stranded`.
-// They have to try every exit but the cliffs, unless the map `is_partial`.
-fn explore(
-  title: Str,
-  world: World,
-  walkers: [Walker],
-  stranded: Int = 0,
-  is_partial: Bool = false,
-) {
-  started = Clock.monotonic()
-  var explorer = Explorer.new()
-  var places = List.filled(walkers.size, world.home)
-  var orders = List<Order>()
-  for i, walker in walkers {
-    orders.push(explorer.add_walker("{i}", walker.range, "{world.home}", world.exits(world.home)))
-  }
-
-  while not explorer.is_finished() {
-    if Clock.monotonic() - started >= 10s { panic("{title}: that has to take under 10 seconds") }
-    for i, edit order in orders {
-      order = match copy order {
-        :go(exit) => walk(edit explorer, world, "{i}", edit places[i], exit)
-        :recharge => explorer.recharged("{i}")
-        :stranded if walkers[i].late_margin is some(margin) => explorer.set_margin("{i}", margin)
-        :wait | :stranded => explorer.next("{i}")
-      }
-    }
-  }
-
-  map = explorer.map()
-  is_all_found = map.nodes.size == world.neighbors.size
-    and map.exits.count(exit => exit.state is :unexplored(_)) == world.cliffs.size
-  if not is_all_found and not is_partial { panic("{title}: not all found") }
-
-  for i, order in orders {
-    if order != if i < stranded { :stranded } else { :wait } {
-      panic("{title}: {i} ended with {order}")
-    }
-  }
-
-  Console.print("{title}: {(Clock.monotonic() - started).ms()} ms")
-}
-
-fn walk(edit explorer: Explorer, world: World, name: Str, edit place: Int, exit: Str) -> Order {
-  to = exit.to_int() else panic("not an exit")
-  if world.locked.has((place, to)) { return explorer.blocked(name) }
-  from = replace(edit place, to)
-  back: Text? = if world.neighbors[to].has(from) { "{from}" } else { none }
-  explorer.arrive(name, exit, world.exits(to), back, has_charger: world.chargers.has(to))
+fn outing(site: Site, rovers: [Rover], stranded: Int = 0) -> Outing {
+  Outing { site, rovers, stranded, time_limit }
 }
 
 fn explore_with_stranded_walkers() {
-  two = [Walker {}, Walker {}]
-  explore("case 7, with a drop", floor_and_cellar(300, 300, has_door: false), two, stranded: 1)
-  explore("case 7, with a door", floor_and_cellar(300, 300, has_door: true), two, stranded: 1)
+  two = [Rover {}; 2]
+  outing(floor_and_cellar(300, 300, has_door: false), two, stranded: 1).time("case 7, with a drop")
+  outing(floor_and_cellar(300, 300, has_door: true), two, stranded: 1).time("case 7, with a door")
 
   // A narrow floor takes next to no time to map.
-  (drop, door) =
-    (floor_and_cellar(45_000, 2, has_door: false), floor_and_cellar(45_000, 2, has_door: true))
+  drop = floor_and_cellar(45_000, 2, has_door: false)
+  door = floor_and_cellar(45_000, 2, has_door: true)
   in_cellar = Set.of(List.filled_by(20, i => 90_000 + 505 * i))
-  explore(
-    "a cellar with exits that are too dear",
-    World { ..drop, cliffs: in_cellar },
-    two,
-    stranded: 1,
-  )
-  charged = World { ..door, chargers: Set.of([1]) }
-  explore("a charger above the cellar", charged, two, stranded: 1)
-  short = [Walker { late_margin: 999_999 }, Walker {}]
-  explore("a walker in the cellar that's short of its margin", charged, short, stranded: 1)
-  explore(
-    "chargers that only reach part of the cellar",
-    World { ..door, chargers: in_cellar },
-    [Walker { range: 40 }, Walker {}],
-    stranded: 1,
-    is_partial: true,
-  )
-  explore(
-    "another walker in the same tunnel",
-    corridor_and_tunnel(),
-    two + [Walker {}],
-    stranded: 2,
-  )
+  cliffs = Site { ..drop, cliffs: in_cellar }
+  outing(cliffs, two, stranded: 1).time("a cellar with exits that are too dear")
+
+  above = Site { ..door, chargers: Set.of([1]) }
+  outing(above, two, stranded: 1).time("a charger above the cellar")
+  short = [Rover { late_margin: 999_999 }, Rover {}]
+  outing(above, short, stranded: 1).time("a walker in the cellar that's short of its margin")
+
+  below = outing(Site { ..door, chargers: in_cellar }, [Rover { range: 40 }, Rover {}], stranded: 1)
+  Outing { ..below, is_partial: true }.time("chargers that only reach part of the cellar")
+  outing(corridor_and_tunnel(), [Rover {}; 3], stranded: 2)
+    .time("another walker in the same tunnel")
 }
 
 fn explore_menus() {
+  one = [Rover {}]
   linked = menus(screen => if screen > 10 { 0 } else { none })
-  explore("case 8", linked, [Walker {}])
-  explore("a home at the main menu", World { ..linked, home: 0 }, [Walker {}])
-  explore("four crawlers that recharge", linked, List.filled(4, Walker { range: 200 }))
-  explore(
-    "no way back to the login",
-    World { ..linked, locked: Set.of([(0, linked.home)]) },
-    [Walker {}],
-    stranded: 1,
-  )
-  explore(
-    "links to each section's menu",
-    menus(screen => if screen > 10 { section_of(screen) } else { none }),
-    [Walker {}],
-  )
-  explore(
-    "links on every other screen",
-    menus(screen => if screen > 10 and screen % 2 == 0 { 0 } else { none }),
-    [Walker {}],
-  )
+  outing(linked, one).time("case 8")
+  outing(Site { ..linked, home: 0 }, one).time("a home at the main menu")
+  outing(linked, [Rover { range: 200 }; 4]).time("four crawlers that recharge")
+
+  locked_out = Site { ..linked, locked: Set.of([(0, linked.home)]) }
+  outing(locked_out, one, stranded: 1).time("no way back to the login")
+
+  by_section = menus(screen => if screen > 10 { section_of(screen) } else { none })
+  outing(by_section, one).time("links to each section's menu")
+
+  half_linked = menus(screen => if screen > 10 and screen % 2 == 0 { 0 } else { none })
+  outing(half_linked, one).time("links on every other screen")
 }
 
 fn main() {
