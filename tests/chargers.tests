@@ -1,7 +1,9 @@
 // How walkers use the chargers that they find.
 
-import mapwalk { Exit, Explorer }
+import mapwalk { Exit }
 import ./house { House }
+import ./outing { Outing, Rover }
+import ./site { Site }
 
 test "the map lists each charger once, in the order that their nodes were discovered" {
   var house = House.new()
@@ -341,45 +343,6 @@ test "a walker that couldn't get home doesn't head for a charger, but recharges 
   expect house.arrive("ada", "lab") == :stranded
 }
 
-// The squares are numbered row by row, and each exit is named for the square that it leads to.
-fn floor_exits(square: Int) -> List<Exit> {
-  (x, y) = (square % 100, square / 100)
-  [(x - 1, y), (x + 1, y), (x, y - 1), (x, y + 1)]
-    .filter(((a, b)) => 0 <= a < 100 and 0 <= b < 100)
-    .map(((a, b)) => Exit { name: "{100 * b + a}", cost: 10 })
-}
-
-fn is_charger_square(square: Int) -> Bool { square % 10 == 5 and square / 100 % 10 == 5 }
-
-// test/large.stet checks how long this takes.
-test "case 8: four walkers map a floor that's far beyond their range" {
-  set_time_limit(120s)
-  var explorer = Explorer.new(), squares = [0; 4], charges = [300; 4]
-  for i in 0..4 { explorer.add_walker("{i}", 300, "0", floor_exits(0)) }
-  while not explorer.is_finished() {
-    for i in 0..4 {
-      order = explorer.next("{i}")
-      expect order != :stranded
-      if order is :recharge {
-        expect squares[i] == 0 or is_charger_square(squares[i])
-        charges[i] = 300
-        explorer.recharged("{i}")
-      }
-
-      :go(exit) = order else continue
-      to = exit.to_int() else panic("not a square")
-      from = replace(edit squares[i], to)
-      charges[i] -= 10
-      expect charges[i] >= 0
-      explorer.arrive("{i}", exit, floor_exits(to), "{from}", has_charger: is_charger_square(to))
-    }
-  }
-
-  map = explorer.map()
-  expect explorer.is_complete() and map.nodes.size == 10_000 and map.chargers.size == 100
-  expect squares == [0; 4]
-}
-
 test "a walker that's blocked on its last step to a charger chooses afresh" {
   var house = House.scouted(
     [("dock", "hall", 3), ("hall", "bay", 1), ("hall", "yard", 1), ("yard", "bay", 1)],
@@ -390,4 +353,13 @@ test "a walker that's blocked on its last step to a charger chooses afresh" {
   expect house.arrive("ada", "hall") == :go("bay")
   house.overlook("bay", "lab")
   expect house.blocked("ada") == :go("dock")
+}
+
+// test/large.stet checks how long this takes.
+test "case 8: four walkers map a floor that's far beyond their range" {
+  set_time_limit(120s)
+  site = Site.floor_with_chargers(100, [:west, :east, :north, :south], cost: 10)
+  outing = Outing { site, rovers: [Rover { range: 300 }; 4], asking: :on_every_turn }
+  map = outing.explore("the floor").map
+  expect map.nodes.size == 10_000 and map.chargers.size == 100
 }

@@ -1,7 +1,9 @@
 // How walkers keep their safety margins.
 
-import mapwalk { Exit, Explorer }
+import mapwalk { Exit }
 import ./house { House }
+import ./outing { Outing, Overrun, Rover }
+import ./site { Site }
 
 fn small_house() -> House {
   var house = House.new()
@@ -228,42 +230,15 @@ test "a walker whose chargers no longer count for its margin still gets home by 
   expect house.state("yard", "lab") == :unexplored(:out_of_range(11))
 }
 
-// The squares are numbered row by row, and each exit is named for the square that it leads to.
-fn floor_exits(square: Int) -> List<Exit> {
-  (x, y) = (square % 60, square / 60)
-  [(x - 1, y), (x + 1, y), (x, y - 1), (x, y + 1)]
-    .filter(((a, b)) => 0 <= a < 60 and 0 <= b < 60)
-    .map(((a, b)) => Exit { name: "{60 * b + a}", cost: 10 })
-}
-
 test "case 8: four walkers with margins map a floor on which some moves overrun" {
   set_time_limit(120s)
-  var explorer = Explorer.new(), squares = [0; 4], charges = [300; 4], moves = [0; 4]
-  for i in 0..4 {
-    explorer.add_walker("{i}", 300, "0", floor_exits(0), margin: 40)
+  outing = Outing {
+    site: Site.floor_with_chargers(60, [:west, :east, :north, :south], cost: 10),
+    rovers: [Rover { range: 300, margin: 40 }; 4],
+    mishap: :overruns(Overrun { period: 100, extra: 5 }),
+    asking: :on_every_turn,
   }
 
-  while not explorer.is_finished() {
-    for i in 0..4 {
-      order = explorer.next("{i}")
-      expect order != :stranded
-      if order is :recharge {
-        charges[i] = 300
-        explorer.recharged("{i}")
-      }
-
-      :go(exit) = order else continue
-      to = exit.to_int() else panic("not a square")
-      from = replace(edit squares[i], to)
-      moves[i] += 1
-      charges[i] -= if moves[i] % 100 == 0 { 15 } else { 10 }
-      expect charges[i] >= 0
-      has_charger = to % 10 == 5 and to / 60 % 10 == 5
-      explorer.arrive("{i}", exit, floor_exits(to), "{from}", charges[i], has_charger)
-    }
-  }
-
-  map = explorer.map()
-  expect explorer.is_complete() and map.nodes.size == 3_600 and map.chargers.size == 36
-  expect squares == [0; 4]
+  map = outing.explore("the floor").map
+  expect map.nodes.size == 3_600 and map.chargers.size == 36
 }
