@@ -44,7 +44,7 @@ test "a run that meets the proof's conditions maps its whole world" {
     == [Body { home: "dock", range: 12, node: "dock", charge: 12, order: :wait }]
 }
 
-test "a run with a shut door and an overlooked exit meets them too" {
+test "a run with a shut door and an overlooked exit meets the proof's conditions" {
   world = house()
   var run = Run.new(world)
   run.join("ada", 4, "dock", world.exits("dock"))
@@ -57,7 +57,7 @@ test "a run with a shut door and an overlooked exit meets them too" {
   expect run.bodies["ada"].order == :go("dock")
 }
 
-test "so does a run in which a door is marked" {
+test "a run in which a door is marked meets the proof's conditions" {
   world = house()
   var run = Run.new(world)
   run.join("ada", 4, "dock", world.exits("dock"))
@@ -69,7 +69,7 @@ test "so does a run in which a door is marked" {
   expect run.bodies["ada"].order == :go("dock")
 }
 
-test "so does a run that goes home by way of a charger" {
+test "a run that goes home by way of a charger meets the proof's conditions" {
   world = World { ..house(), chargers: Set.of(["hall"]) }
   gives_charge = each(true, false)
   var run = Run.new(world)
@@ -85,7 +85,7 @@ test "so does a run that goes home by way of a charger" {
   expect run.explorer.is_complete() and run.explorer.map().chargers == ["hall"]
 }
 
-test "so does a run whose walker has to spend a margin that was raised" {
+test "a run whose walker has to spend a margin that was raised meets the proof's conditions" {
   world = house()
   var run = Run.new(world)
   run.join("ada", 12, "dock", world.exits("dock"), margin: 1)

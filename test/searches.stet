@@ -58,8 +58,9 @@ fn outing(site: Site, rovers: [Rover], stranded: Int = 0) -> Outing {
 
 fn explore_with_stranded_walkers() {
   two = [Rover {}; 2]
-  outing(floor_and_cellar(300, 300, has_door: false), two, stranded: 1).time("case 7, with a drop")
-  outing(floor_and_cellar(300, 300, has_door: true), two, stranded: 1).time("case 7, with a door")
+  outing(floor_and_cellar(300, 300, has_door: false), two, stranded: 1).time("a drop into a cellar")
+  outing(floor_and_cellar(300, 300, has_door: true), two, stranded: 1)
+    .time("a cellar door that's locked from below")
 
   // A narrow floor takes next to no time to map.
   drop = floor_and_cellar(45_000, 2, has_door: false)
@@ -82,7 +83,7 @@ fn explore_with_stranded_walkers() {
 fn explore_menus() {
   one = [Rover {}]
   linked = menus(screen => if screen > 10 { 0 } else { none })
-  outing(linked, one).time("case 8")
+  outing(linked, one).time("links to the main menu")
   outing(Site { ..linked, home: 0 }, one).time("a home at the main menu")
   outing(linked, [Rover { range: 200 }; 4]).time("four crawlers that recharge")
 

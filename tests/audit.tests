@@ -204,7 +204,7 @@ fn check_heading(model: Model, name: Str, order: Order, held: Map<Text, Int>) ->
   goals
 }
 
-// A walker that's retreating is on one of the cheapest open ways to the nearest stop that counts.
+// A walker that's retreating is on one of the cheapest usable ways to the nearest stop that counts.
 // If it's cut off from them all, it follows its way home as far as that's open.
 fn check_retreat(model: Model, member: Member, order: Order) {
   if order is :recharge { return }
@@ -238,7 +238,7 @@ fn check_waiting(model: Model, member: Member, held: Map<Text, Int>) {
 }
 
 // A walker that's cut off is only stranded at a shut door on one of its cheapest ways. Neither it
-// nor one that knows no open way home at all is stranded while it can afford a free exit.
+// nor one that knows no usable way home at all is stranded while it can afford a free exit.
 fn check_stranded(model: Model, member: Member, held: Map<Text, Int>) {
   expect not model.can_get_home(member)
   is_cut_off = model.is_cut_off(member)

@@ -52,7 +52,7 @@ test "a walker that's full neither recharges nor waits at a charger" {
   expect house.arrive("ada", "dock") == :wait
 }
 
-test "case 1: a charger takes a walker farther, and lowers the range that an exit needs" {
+test "a charger takes a walker farther, and lowers the range that an exit needs" {
   var house = House.new()
   house.room("dock", [("hall", 3)])
   house.room("hall", [("dock", 3), ("bay", 2)])
@@ -88,14 +88,14 @@ fn house_after_lab() -> House {
   house
 }
 
-test "case 2: a walker only keeps enough to reach a charger, and goes home by way of it" {
+test "a walker only keeps enough to reach a charger, and goes home by way of it" {
   var house = house_after_lab()
   house.arrive("ada", "bay")
   expect house.recharge("ada") == :go("hall")
   expect house.arrive("ada", "hall") == :go("dock")
 }
 
-test "case 3: a walker whose way to its charger is shut is stranded until it opens" {
+test "a walker whose way to its charger is shut is stranded until it opens" {
   var house = house_after_lab()
   expect house.blocked("ada") == :stranded
   house.explorer.retry("hall", "bay")
@@ -139,7 +139,7 @@ fn house_with_far_bay() -> House {
   house
 }
 
-test "case 4: a walker that has the range heads for a charger, and holds no exit meanwhile" {
+test "a walker that has the range heads for a charger, and holds no exit meanwhile" {
   var house = house_with_far_bay()
   expect house.join("cy", 9) == :wait
     and house.state("bay", "lab") == :unexplored(:out_of_range(10))
@@ -148,7 +148,7 @@ test "case 4: a walker that has the range heads for a charger, and holds no exit
   expect house.recharge("bob") == :go("lab")
 }
 
-test "an exit needs enough range to get home from its charger, by an open way" {
+test "an exit needs enough range to get home from its charger, by a usable way" {
   var house = house_with_far_bay()
   house.join("cy", 9)
   house.rooms["bay"][0].cost = 11
@@ -158,7 +158,7 @@ test "an exit needs enough range to get home from its charger, by an open way" {
   expect house.state("bay", "lab") == :unexplored(:no_route)
 }
 
-test "case 5: a walker heads for a stop that has work, though home is nearer" {
+test "a walker heads for a stop that has work, though home is nearer" {
   var house = House.new()
   house.room("dock", [("hall", 2)])
   house.room("hall", [("dock", 2), ("bay", 3), ("shed", 1)])
@@ -173,7 +173,7 @@ test "case 5: a walker heads for a stop that has work, though home is nearer" {
   expect house.recharge("ada") == :go("lab")
 }
 
-test "case 6: a charger that has no way home is used, but doesn't count" {
+test "a charger that has no way home is used, but doesn't count" {
   var house = House.new()
   house.room("dock", [("hall", 4)])
   house.room("hall", [("dock", 4), ("pit", 1), ("lab", 2)])
@@ -185,7 +185,7 @@ test "case 6: a charger that has no way home is used, but doesn't count" {
   expect house.state("hall", "lab") == :unexplored(:out_of_range(12))
 }
 
-test "case 7: another's home is only a charger once a report that's accepted says so" {
+test "another's home is only a charger once a report that's accepted says so" {
   var house = House.new()
   house.room("hall", [("dock", 2), ("lab", 4)])
   house.room("dock", [("hall", 2)])
@@ -248,7 +248,7 @@ test "a walker that has recharged takes its exit back from one that has yet to r
   expect house.recharge("ada") == :go("lab")
 }
 
-test "but not from one that's as near and needn't stop, or that's nearer" {
+test "a walker that has recharged leaves its exit to one that's nearer, or as near and needn't stop" {
   passages = [
     ("dock", "bay", 2),
     ("bay", "hall", 1),
@@ -356,7 +356,7 @@ test "a walker that's blocked on its last step to a charger chooses afresh" {
 }
 
 // test/large.stet checks how long this takes.
-test "case 8: four walkers map a floor that's far beyond their range" {
+test "four walkers map a floor that's far beyond their range" {
   set_time_limit(120s)
   site = Site.floor_with_chargers(100, [:west, :east, :north, :south], cost: 10)
   outing = Outing { site, rovers: [Rover { range: 300 }; 4], asking: :on_every_turn }

@@ -26,7 +26,7 @@ Habit is Quirks {
   }
 }
 
-test "case 1: it ends though one robot is heavier than the other" {
+test "a run ends though one robot is heavier than the other" {
   var crew = Crew.of([
     ("dock", [("hall", 2)]),
     ("hall", [("dock", 2), ("lab", 3), ("bay", 2)]),
@@ -41,7 +41,7 @@ test "case 1: it ends though one robot is heavier than the other" {
   expect crew.finishes(habit, rounds: 1_000) and crew.at_home() == ["ada", "bob"]
 }
 
-test "case 2: it ends though every eighth move overruns" {
+test "a run ends though every eighth move overruns" {
   var crew = Crew.of([
     ("dock", [("hall", 3)]),
     ("hall", [("dock", 3), ("bay", 1), ("lab", 2)]),
@@ -56,7 +56,7 @@ test "case 2: it ends though every eighth move overruns" {
   expect crew.finishes(habit, rounds: 1_000) and crew.at_home() == ["ada"]
 }
 
-test "case 3: it ends though each robot always overlooks a door" {
+test "a run ends though each robot always overlooks a door" {
   var crew = Crew.of([
     ("dock", [("hall", 1), ("lab", 1)]),
     ("hall", [("dock", 1), ("bay", 1), ("lab", 1)]),
@@ -73,7 +73,7 @@ test "case 3: it ends though each robot always overlooks a door" {
   expect crew.explorer.real.is_complete() == to_lab.all(door => door.beyond is not none)
 }
 
-test "case 4: it ends though a robot lists a cost for turning round" {
+test "a run ends though a robot lists a cost for turning round" {
   var crew = Crew.of([
     ("dock", [("hall", 3)]),
     ("hall", [("lab", 1), ("bay", 1), ("dock", 3)]),
@@ -171,7 +171,7 @@ test "a walker takes an exit that's set aside if it's listed, and it has no othe
   expect house.arrive("ada", "hall") == if range == 7 { :go("yard") } else { :go("dock") }
 }
 
-test "but not while it's left out" {
+test "a walker with no other way home doesn't take an exit that's set aside while it's left out" {
   var house = House.scouted([("dock", "hall", 1)], [])
   house.add_exit("hall", "lab", 1)
   house.join("ada", 9)
@@ -180,7 +180,7 @@ test "but not while it's left out" {
   expect house.explorer.look("ada", house.rooms["hall"][..1]) == :go("dock")
 }
 
-test "a run doesn't wait for a walker that's stranded at it, though another has listed it" {
+test "a run doesn't wait for a walker that's stranded at a set-aside exit that another has listed" {
   var house = House.scouted([("dock", "hall", 1)], [])
   house.add_exit("hall", "lab", 1)
   house.join("ada", 9)

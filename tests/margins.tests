@@ -13,7 +13,7 @@ fn small_house() -> House {
   house
 }
 
-fn after_case_1() -> House {
+fn with_lab_out_of_range() -> House {
   var house = small_house()
   house.join("ada", 10, margin: 2)
   for node in ["hall", "bay", "hall", "dock"] { house.arrive("ada", node) }
@@ -21,14 +21,14 @@ fn after_case_1() -> House {
   house
 }
 
-test "case 1: a walker leaves an exit that would take its margin" {
-  house = after_case_1()
+test "a walker leaves an exit that would take its margin" {
+  house = with_lab_out_of_range()
   expect house.explorer.real.is_finished()
   expect house.state("hall", "lab") == :unexplored(:out_of_range(12))
 }
 
-test "case 2: a margin can be changed, but not to more than the range" {
-  var house = after_case_1()
+test "a margin can be changed, but not to more than the range" {
+  var house = with_lab_out_of_range()
   before = copy house.explorer.real
   expect house.explorer.set_margin("ada", 11) fails :margin_over_range
   expect house.explorer.set_margin("zed", 1) fails :unknown_walker("zed")
@@ -41,15 +41,15 @@ test "case 2: a margin can be changed, but not to more than the range" {
   expect house.arrive("ada", "hall") == :go("lab")
 }
 
-test "case 3: each walker needs its own margin, and the map gives the least range" {
-  var house = after_case_1()
+test "each walker needs its own margin, and the map gives the least range" {
+  var house = with_lab_out_of_range()
   expect house.join("bob", 10, margin: 1) == :wait
   expect house.state("hall", "lab") == :unexplored(:out_of_range(11))
   expect house.join("cy", 11, margin: 1) == :go("hall")
   expect house.state("hall", "lab") == :unexplored(:assigned("cy"))
 }
 
-test "case 4: a move that's under way stands, and the next goes by the new margin" {
+test "a move that's under way stands, and the next goes by the new margin" {
   var house = small_house()
   expect house.join("ada", 10, margin: 2) == :go("hall")
   margin = each(0, 10)
@@ -80,7 +80,7 @@ fn leaving_lab() -> House {
   house
 }
 
-test "case 6: a walker goes home by way of a charger, to keep its margin" {
+test "a walker goes home by way of a charger, to keep its margin" {
   var house = leaving_lab()
   for node in ["hall", "bay"] { house.arrive("ada", node) }
   house.recharge("ada")
@@ -112,7 +112,7 @@ test "a walker that knows no way home only takes an exit that leaves it its marg
   expect house.drop_into("ada", "pit") == :go("bay")
 }
 
-test "case 5: a walker that an overrun leaves short takes no exit, and spends its margin" {
+test "a walker that an overrun leaves short takes no exit, and spends its margin" {
   var house = House.new()
   house.room("dock", [("hall", 4)])
   house.room("hall", [("dock", 4), ("bay", 0)])
@@ -124,7 +124,7 @@ test "case 5: a walker that an overrun leaves short takes no exit, and spends it
   expect house.state("hall", "bay") == :unexplored(:out_of_range(12))
 }
 
-test "case 7: it spends its margin on the nearest stop, though it could just get home" {
+test "a walker that's short spends its margin on the nearest stop, though it could just get home" {
   var house = leaving_lab()
   house.arrive("ada", "hall", charge: 2)
   house.arrive("ada", "bay", charge: 1)
@@ -230,7 +230,7 @@ test "a walker whose chargers no longer count for its margin still gets home by 
   expect house.state("yard", "lab") == :unexplored(:out_of_range(11))
 }
 
-test "case 8: four walkers with margins map a floor on which some moves overrun" {
+test "four walkers with margins map a floor on which some moves overrun" {
   set_time_limit(120s)
   outing = Outing {
     site: Site.floor_with_chargers(60, [:west, :east, :north, :south], cost: 10),

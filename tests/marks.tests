@@ -18,7 +18,7 @@ fn at_lab_door() -> House {
   house
 }
 
-test "case 5: a walker isn't sent round behind a door that's locked on both sides" {
+test "a walker isn't sent round behind a door that's locked on both sides" {
   var house = at_lab_door()
   house.explorer.mark_blocked("lab", "hall")
   house.blocked("ada")
@@ -39,7 +39,7 @@ test "the far side of a blocked door is counted on unless it's marked" {
   expect house.recharge("ada") == :go("lab") and house.state("lab", "hall") == :leads_to("hall")
 }
 
-test "case 6: marking is refused unless the exit is known to lead somewhere" {
+test "marking is refused unless the exit is known to lead somewhere" {
   var house = at_lab_door()
   before = copy house.explorer.real
   expect house.explorer.mark_blocked("lab", "loft") fails :unknown_destination("loft")
@@ -48,7 +48,7 @@ test "case 6: marking is refused unless the exit is known to lead somewhere" {
   expect house.explorer.real == before
 }
 
-test "case 6: marking again changes nothing, and a move that's under way stands" {
+test "marking again changes nothing, and a move that's under way stands" {
   var house = at_lab_door()
   house.explorer.mark_blocked("hall", "lab")
   marked = copy house.explorer.real

@@ -145,12 +145,15 @@ test "exploration ends once a world stops changing under the walkers' plans" (se
   explore_rough_world(seed, unsettled_turns: 100)
 }
 
-test "exploration ends in such worlds with chargers too" (seed: Int, is_unsettled: Bool) {
+test "exploration ends in rough or changing worlds that have chargers" (
+  seed: Int,
+  is_unsettled: Bool,
+) {
   set_time_limit(120s)
   explore_rough_world(seed, if is_unsettled { 100 } else { 0 }, chargers: [1, 4, 5, 7, 11])
 }
 
-test "exploration ends in such worlds with margins too" (
+test "exploration ends in rough or changing worlds when walkers have margins" (
   seed: Int,
   is_unsettled: Bool,
   has_chargers: Bool,
