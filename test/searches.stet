@@ -1,5 +1,5 @@
 // Explores worlds in which a walker would search the same ground again and again, through the built
-// package. Each has to be mapped within 10 seconds.
+// package. Each has to be mapped within 10 seconds, apart from the two wide floors.
 
 import /tests/outing { Outing, Rover }
 import /tests/site { Heading, Site }
@@ -56,13 +56,22 @@ fn outing(site: Site, rovers: [Rover], stranded: Int = 0) -> Outing {
   Outing { site, rovers, stranded, time_limit }
 }
 
+// A wide floor takes seconds to map, and far longer on a busy machine. So asking the stranded
+// walker is judged against the same run without that. Searching its cellar each time would take
+// minutes.
+fn explore_wide_floor(title: Str, has_door: Bool) {
+  usual = outing(floor_and_cellar(300, 300, has_door), [Rover {}; 2], stranded: 1)
+  unasked = Outing { ..usual, asking: :unless_stranded, time_limit: 60s }
+  mapping = unasked.time("{title}, if the walker there is never asked")
+  Outing { ..usual, time_limit: max(time_limit, mapping * 3) }.time(title)
+}
+
 fn explore_with_stranded_walkers() {
-  two = [Rover {}; 2]
-  outing(floor_and_cellar(300, 300, has_door: false), two, stranded: 1).time("a drop into a cellar")
-  outing(floor_and_cellar(300, 300, has_door: true), two, stranded: 1)
-    .time("a cellar door that's locked from below")
+  explore_wide_floor("a drop into a cellar", has_door: false)
+  explore_wide_floor("a cellar door that's locked from below", has_door: true)
 
   // A narrow floor takes next to no time to map.
+  two = [Rover {}; 2]
   drop = floor_and_cellar(45_000, 2, has_door: false)
   door = floor_and_cellar(45_000, 2, has_door: true)
   in_cellar = Set.of(List.filled_by(20, i => 90_000 + 505 * i))

@@ -18,8 +18,14 @@ pub type Mishap =
   // Once the map is complete, each walker's margin goes up to its whole range.
   | cold_snap
 
-// The turns on which a walker is asked for its order with `next`.
-pub type Asking = while_standing | while_waiting | on_every_turn
+// When a walker is asked for its order with `next`.
+pub type Asking =
+  // On each turn that it's waiting or stranded, as in README.md's loop.
+  | while_standing
+  // Only on those that it's waiting.
+  | unless_stranded
+  // Before each turn too, whatever it was last told.
+  | on_every_turn
 
 pub data Outing {
   site: Site,
@@ -96,7 +102,7 @@ fn Outing.take_turn(self, edit explorer: Explorer, edit body: Body) {
       body.charge = body.rover.range
       explorer.recharged(body.name)
     }
-    :stranded if @asking is :while_waiting => :stranded
+    :stranded if @asking is :unless_stranded => :stranded
     :stranded if body.rover.late_margin is some(margin) => explorer.set_margin(body.name, margin)
     :wait | :stranded => explorer.next(body.name)
   }
