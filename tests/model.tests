@@ -1,5 +1,5 @@
-// A slow, plain account of what has been reported, written from NOTES.md. It shares no code with
-// the package, and works every route out from nothing.
+// A slow, plain account of what has been reported, written from README.md and NOTES.md. It shares
+// no code with the package, and works every route out from nothing.
 
 import mapwalk { Exit, Reason }
 
