@@ -19,7 +19,7 @@ README.md explains the terms that are used here.
 - A walker only heads for a stop that counts, and only for an exit that nobody holds. It goes there or home by the cheapest usable way that it can afford, which may be a detour to a charger. The nearest stop goes by that way's whole cost, and ties go to the one that was discovered last.
 - A walker holds no exit while it recharges, or on its way to a stop or home. On that way it takes any exit that it passes and can afford, and otherwise carries on, even if others have taken the exits there. If the map changes, it takes whichever way is then the cheapest. It chooses afresh when it has recharged or got there, can afford no way there, finds that the stop no longer counts, is blocked on its last step to a charger, or becomes cut off or stops being so.
 - A walker that can get home, or is cut off, never takes a known passage that has no known way back.
-- An order isn't taken back, even if its exit is then shut. A walker that gets through unblocks the exit.
+- An order isn't taken back, even if its exit is then shut, and a walker that gets through unblocks the exit. Unless the arrival gives the `charge`, the move is taken to cost what it did when it was ordered.
 
 ### Margins and retreats
 - A walker chooses as it would if its range and its charge were both less by its margin, and a stop counts on those terms. It still recharges to its full range. After a change of margin, it holds its exit until its move ends, and then chooses afresh.
