@@ -186,6 +186,8 @@ fn Team.has_nothing_to_do(self, chart: Chart, walker: Walker) -> Bool {
 
   rivals = @rivals(chart, walker)
   task = choose_task(chart, walker, rivals, start => find_plan(chart, start, rivals).plan)
+
+  // So a walker that would be idle is at home, or can't go on along its way there.
   prove is_good_choice(task, chart, walker, rivals)
   task is :idle
     or (Walker { ..walker, task }.next_edge(chart) is some(id)
